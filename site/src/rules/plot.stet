@@ -1,0 +1,51 @@
+// One square of ground, with the brine that stands on it and the crust that has settled out.
+import ./brine { Brine }
+import ./minerals { Grams, Mineral, Minerals }
+
+pub data Plot { brine: Brine = Brine {}, crust: Minerals = Minerals {} }
+
+// All that the plot has of a mineral, whether dissolved or settled.
+pub fn Plot.grams(self, mineral: Mineral) -> Grams {
+  @brine.dissolved.grams(mineral) + @crust.grams(mineral)
+}
+
+// Whether a mineral's own concentration is past its limit. This has no division, so it's exact.
+pub spec fn is_past_limit(brine: Brine, mineral: Mineral) -> Bool {
+  brine.dissolved.grams(mineral) * 1000 > mineral.limit * brine.water
+}
+
+// The plot a moment later, when whatever the water can't hold has settled, and weak brine has eaten
+// a little of the crust.
+pub fn Plot.settled(self) -> Plot {
+  claim result.brine.water == @brine.water
+  claim every mineral: Mineral { result.grams(mineral) == @grams(mineral) }
+  claim every mineral: Mineral {
+    (result.crust.grams(mineral) > @crust.grams(mineral)) == is_past_limit(@brine, mineral)
+  }
+
+  claim every mineral: Mineral { not is_past_limit(result.brine, mineral) }
+
+  // Only the excess settles: with one gram more, the brine would be past the limit again.
+  claim every mineral: Mineral {
+    if is_past_limit(@brine, mineral) {
+      (result.brine.dissolved.grams(mineral) + 1) * 1000 > mineral.limit * @brine.water
+    }
+  }
+
+  dissolved = Minerals.by(mineral => @next_dissolved(mineral))
+  crust = Minerals.by(mineral => @grams(mineral) - dissolved.grams(mineral))
+  Plot { brine: Brine { water: @brine.water, dissolved }, crust }
+}
+
+fn Plot.next_dissolved(self, mineral: Mineral) -> Grams {
+  (dissolved, capacity) = (@brine.dissolved.grams(mineral), @brine.capacity(mineral))
+  if dissolved >= capacity { return capacity }
+  dissolved + min(@crust.grams(mineral), (capacity - dissolved) / slowness_to_dissolve(mineral))
+}
+
+// Each moment, brine takes back one part in this many of what it has room for. Chalk sets hard.
+table slowness_to_dissolve(mineral: Mineral) -> Int {
+  :chalk  => 20_000
+  :salt   => 60
+  :bitter => 20
+}
