@@ -5,7 +5,7 @@ import ./minerals { Grams, Mineral, Minerals }
 pub data Plot { brine: Brine = Brine {}, crust: Minerals = Minerals {} }
 
 // All that the plot has of a mineral, whether dissolved or settled.
-pub fn Plot.grams(self, mineral: Mineral) -> Grams {
+pub spec fn Plot.grams(self, mineral: Mineral) -> Int {
   @brine.dissolved.grams(mineral) + @crust.grams(mineral)
 }
 
@@ -33,7 +33,9 @@ pub fn Plot.settled(self) -> Plot {
   }
 
   dissolved = Minerals.by(mineral => @next_dissolved(mineral))
-  crust = Minerals.by(mineral => @grams(mineral) - dissolved.grams(mineral))
+  crust = Minerals.by(
+    mineral => @crust.grams(mineral) + @brine.dissolved.grams(mineral) - dissolved.grams(mineral)
+  )
   Plot { brine: Brine { water: @brine.water, dissolved }, crust }
 }
 

@@ -1,0 +1,119 @@
+// Every gram of water and mineral in the works, with a tally of what has come and gone. Other
+// modules can only change a Stock through these methods, so its books balance whatever they do.
+import ./brine { Brine, seawater }
+import ./land { Place, PlotId, plot_count }
+import ./minerals { Grams, Mineral, Minerals }
+import ./plot { Plot, is_past_limit }
+
+// The yard has this many places for heaps.
+pub const heap_count = 10
+pub type HeapId = Int where 0 <= it < heap_count
+
+pub type Stock {
+  pub readonly plots: List<Plot>,
+  pub readonly heaps: List<Minerals>,
+  pub readonly from_sea: Brine = Brine {},
+  pub readonly to_sea: Brine = Brine {},
+  pub readonly shipped: Minerals = Minerals {},
+  pub readonly rained: Grams = 0,
+  pub readonly evaporated: Grams = 0,
+} where plots.size == plot_count and heaps.size == heap_count
+  // Each gram of mineral that came from the sea is on a plot, in a heap, shipped or back in the
+  // sea.
+  claim every mineral: Mineral {
+    @from_sea.dissolved.grams(mineral)
+      == @plots.sum(plot => plot.grams(mineral))
+        + @heaps.sum(heap => heap.grams(mineral))
+        + @shipped.grams(mineral)
+        + @to_sea.dissolved.grams(mineral)
+  }
+  claim @from_sea.water + @rained
+    == @plots.sum(plot => plot.brine.water) + @to_sea.water + @evaporated
+
+pub fn Stock.new() -> Stock {
+  Stock { plots: List.filled(plot_count, Plot {}), heaps: List.filled(heap_count, Minerals {}) }
+}
+
+// Moves brine, and leaves every crust where it lies. The ditch is pumped into the sea, so it never
+// has anything to give.
+pub fn Stock.pour(edit self, from: Place, to: Place, water: Grams) {
+  claim every id in 0..plot_count { @plots[id].crust == (old @plots)[id].crust }
+  claim @heaps == old @heaps
+
+  var poured = Brine {}
+  match from {
+    :plot(id) => poured = @plots[id].brine.draw_off(water)
+    :sea => {
+      poured = seawater(water)
+      @from_sea = @from_sea.plus(poured)
+    }
+    :ditch => return
+  }
+
+  match to {
+    :plot(id) => @plots[id].brine = @plots[id].brine.plus(poured)
+    :sea | :ditch => @to_sea = @to_sea.plus(poured)
+  }
+}
+
+// The sun takes water from one plot, and changes nothing else.
+pub fn Stock.evaporate(edit self, id: PlotId, water: Grams) {
+  spec before = (old @plots)[id]
+  claim @plots[id].brine.water == max(before.brine.water - water, 0)
+  claim @plots[id].brine.dissolved == before.brine.dissolved and @plots[id].crust == before.crust
+  claim are_others_same(@plots, old @plots, id) and @heaps == old @heaps
+
+  taken = min(water, @plots[id].brine.water)
+  @plots[id].brine.water -= taken
+  @evaporated += taken
+}
+
+pub fn Stock.rain_on(edit self, id: PlotId, water: Grams) {
+  spec before = (old @plots)[id]
+  claim @plots[id].brine.water == before.brine.water + water
+  claim @plots[id].brine.dissolved == before.brine.dissolved and @plots[id].crust == before.crust
+  claim are_others_same(@plots, old @plots, id) and @heaps == old @heaps
+
+  @plots[id].brine.water += water
+  @rained += water
+}
+
+// This is the only way that a crust grows.
+pub fn Stock.settle(edit self, id: PlotId) {
+  spec before = (old @plots)[id]
+  claim every mineral: Mineral {
+    (@plots[id].crust.grams(mineral) > before.crust.grams(mineral))
+      == is_past_limit(before.brine, mineral)
+  }
+
+  claim are_others_same(@plots, old @plots, id) and @heaps == old @heaps
+
+  @plots[id] = @plots[id].settled()
+}
+
+// A rake can't tell one mineral from another, so the heap gets the whole crust, and no brine.
+pub fn Stock.rake(edit self, id: PlotId, heap: HeapId) {
+  spec before = (old @plots)[id]
+  claim every mineral: Mineral {
+    @heaps[heap].grams(mineral) == (old @heaps)[heap].grams(mineral) + before.crust.grams(mineral)
+  }
+
+  claim @plots[id] == Plot { brine: before.brine }
+  claim are_others_same(@plots, old @plots, id) and are_others_same(@heaps, old @heaps, heap)
+
+  @heaps[heap] = @heaps[heap].plus(@plots[id].crust)
+  @plots[id].crust = Minerals {}
+}
+
+// Clears a place in the yard, and returns the heap that stood there.
+pub fn Stock.ship(edit self, heap: HeapId) -> Minerals {
+  claim result == (old @heaps)[heap] and @heaps[heap] == Minerals {}
+  claim @plots == old @plots and are_others_same(@heaps, old @heaps, heap)
+
+  @shipped = @shipped.plus(@heaps[heap])
+  replace(edit @heaps[heap], Minerals {})
+}
+
+spec fn are_others_same<T: Equal>(now: [T], before: [T], changed: Int) -> Bool {
+  now.size == before.size and every k in 0..now.size { k == changed or now[k] == before[k] }
+}
