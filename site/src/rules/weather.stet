@@ -1,0 +1,45 @@
+// The calendar and the weather. A seed fixes every day's sky, so the forecast is never wrong.
+import random
+import ./minerals { Grams }
+
+pub const ticks_a_second = 20
+pub const ticks_an_hour = 40
+pub const ticks_a_day = 24 * ticks_an_hour
+
+// On a wet day, it rains between these hours.
+pub const rain_starts = 13
+pub const rain_ends = 18
+
+// `drying` is a percentage of a sunny day's, and `rain` is what falls on a plot in a tick.
+pub table Sky | label: Str | drying: Int | rain: Grams {
+  sunny       | "Sunny"    | 100         | 0
+  windy       | "Dry wind" | 135         | 0
+  cloudy      | "Cloudy"   | 65          | 0
+  shower      | "Shower"   | 60          | 6000
+  storm       | "Storm"    | 30          | 24_000
+}
+
+// Rain can only come on two days in ten, which leaves time for the ponds to recover. The first week
+// always has a storm.
+pub fn sky_on(day: Int, seed: Int) -> Sky {
+  var rng = random.stream(seed, day)
+  match (day % 10, rng.below(6)) {
+    (5, roll) if roll < 4 or day < 10 => :storm
+    (5, _) | (9, 0..=2) => :shower
+    (_, 0..=2) => :sunny
+    (_, 3..=4) => :windy
+    else => :cloudy
+  }
+}
+
+// The water that falls on one plot in a tick.
+pub fn Sky.rain_at(self, hour: Int) -> Grams {
+  if rain_starts <= hour < rain_ends { @rain } else { 0 }
+}
+
+// The water that one plot loses in a tick. It's most at noon, and less for stronger brine.
+pub fn Sky.evaporation_at(self, hour: Int, strength: Int) -> Grams {
+  if @rain_at(hour) > 0 { return 0 }
+  from_fresh_water = max(8000 - (hour - 12).abs() * 700, 2000) * @drying / 100
+  from_fresh_water * 1000 / (1000 + 6 * strength)
+}
