@@ -72,7 +72,7 @@ fn Currents.steer(edit self, crossing: Crossing, stock: Stock, edit walls: Walls
 
 // Water is slack when both sides are nearly level, or only a film is left on the sill.
 fn is_slack(near: Grams, far: Grams) -> Bool {
-  (near - far).abs() <= max(near, far) / 30 + millimeter / 10
+  (near - far).abs() <= max(near, far) / 30 + millimeter / 40
 }
 
 // Trades equal amounts of brine, so that a pond comes to be equally strong all over.

@@ -1,6 +1,9 @@
-// The walls and gates that the player inherits.
-import ./land { Edge }
+// The works that the player inherits: its walls and gates, and the batches that are under way.
+import ./land { PlotId, millimeter }
+import ./ponds { Survey }
+import ./stock { Stock }
 import ./walls { Walls }
+import ./works { Works }
 
 // Each plot is two characters wide and two high. `-` and `|` are walls, and `G` is a gate. Three
 // lines of ponds step down the terraces. The lone pond in the south-west has nowhere to send its
@@ -28,7 +31,7 @@ const drawing = """
   G       |                               G
   |       |                               |
   |       |                               |
-  +-------+-------------------------------+
+  +----G--+-------------------------------+
   """
 
 pub fn starting_walls() -> Walls {
@@ -41,4 +44,59 @@ pub fn starting_walls() -> Walls {
   }
 
   walls
+}
+
+// The pond that has plot (x, y) was given `poured` millimeters of seawater, and has `left` of them.
+// A batch that has moved on has left its chalk in the first pond of its row.
+data Batch { x: Int, y: Int, poured: Int, left: Int }
+
+const batches = [
+  Batch { x: 0, y: 0, poured: 100, left: 62 },
+  Batch { x: 7, y: 0, poured: 140, left: 41 },
+  Batch { x: 12, y: 0, poured: 175, left: 27 },
+  Batch { x: 16, y: 0, poured: 175, left: 9 },
+  Batch { x: 8, y: 3, poured: 160, left: 76 },
+  Batch { x: 13, y: 3, poured: 200, left: 48 },
+  Batch { x: 17, y: 3, poured: 266, left: 27 },
+  Batch { x: 0, y: 6, poured: 100, left: 80 },
+  Batch { x: 6, y: 6, poured: 120, left: 48 },
+  Batch { x: 11, y: 6, poured: 150, left: 30 },
+  Batch { x: 15, y: 6, poured: 120, left: 11 },
+  Batch { x: 0, y: 8, poured: 100, left: 30 },
+]
+
+// A working salt works, so that there's something to see and do from the first moment.
+pub fn starting_works(seed: Int) -> Works {
+  var works = Works(starting_walls(), seed)
+  survey = Survey(works)
+
+  // The oldest batches go first, while the ponds that they pass through are still empty.
+  for batch in batches.reversed() {
+    row_start = batch.y * land.columns
+    (first, last) = (survey.pond_by_plot[row_start], survey.pond_by_plot[row_start + batch.x])
+    lay(edit works.stock, batch, survey.ponds[first].plots, survey.ponds[last].plots)
+  }
+
+  works
+}
+
+// Even these batches come from the sea and dry in the sun, so the books balance from the start.
+fn lay(edit stock: Stock, batch: Batch, first_pond: [PlotId], pond: [PlotId]) {
+  poured = batch.poured * millimeter * pond.size / first_pond.size
+  moved = max(poured / 7, poured * batch.left / batch.poured)
+  for source in first_pond {
+    stock.pour(:sea, :plot(source), poured)
+    dry_to(edit stock, source, moved)
+    if first_pond == pond { continue }
+    for k, id in pond {
+      stock.pour(:plot(source), :plot(id), stock.plots[source].brine.water / (pond.size - k))
+    }
+  }
+
+  for id in pond { dry_to(edit stock, id, batch.left * millimeter) }
+}
+
+fn dry_to(edit stock: Stock, id: PlotId, water: Int) {
+  stock.evaporate(id, max(stock.plots[id].brine.water - water, 0))
+  stock.settle(id)
 }

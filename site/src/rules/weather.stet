@@ -40,6 +40,6 @@ pub fn Sky.rain_at(self, hour: Int) -> Grams {
 // The water that one plot loses in a tick. It's most at noon, and less for stronger brine.
 pub fn Sky.evaporation_at(self, hour: Int, strength: Int) -> Grams {
   if @rain_at(hour) > 0 { return 0 }
-  from_fresh_water = max(8000 - (hour - 12).abs() * 700, 2000) * @drying / 100
-  from_fresh_water * 1000 / (1000 + 6 * strength)
+  from_fresh_water = max(6000 - (hour - 12).abs() * 450, 2400) * @drying / 100
+  from_fresh_water * max(1000 - strength * 21 / 10, 100) / 1000
 }

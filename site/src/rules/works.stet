@@ -9,7 +9,7 @@ pub type Works {
   pub stock: Stock,
   pub walls: Walls,
   pub readonly currents: Currents,
-  pub readonly ticks: Int = 0,
+  pub readonly ticks: Int = 8 * ticks_an_hour,
   seed: Int,
 }
 

@@ -1,0 +1,104 @@
+// Finds the ponds that the walls enclose, and the gates that lead downhill from one to the next.
+import ./brine { Brine }
+import ./land { Edge, Place, PlotId }
+import ./minerals { Minerals }
+import ./works { Works }
+
+// `terrace` is the lowest that it reaches, since that's where its water lies.
+pub data Pond {
+  plots: List<PlotId> = [],
+  terrace: Int = 0,
+  brine: Brine = Brine {},
+  crust: Minerals = Minerals {},
+}
+
+pub fn Pond.millimeters(self) -> Int { @brine.water / (@plots.size * land.millimeter) }
+
+pub fn Pond.is_drained(self) -> Bool { @millimeters() == 0 }
+
+// A gate that leads downhill. With no pond above, it lets the sea in, and with no pond below, it
+// empties into the ditch.
+pub data Sluice { edge: Edge, above: Int?, below: Int?, is_open: Bool }
+
+pub data Survey { ponds: List<Pond>, pond_by_plot: List<Int>, sluices: List<Sluice> }
+
+pub fn Survey.new(works: Works) -> Survey {
+  var survey = Survey { ponds: [], pond_by_plot: [], sluices: [] }
+  for id, first in first_plots(works) {
+    if id == first { survey.ponds.push(Pond {}) }
+    number = if id == first { survey.ponds.size - 1 } else { survey.pond_by_plot[first] }
+    survey.pond_by_plot.push(number)
+
+    edit pond = survey.ponds[number]
+    pond.plots.push(id)
+    pond.terrace = max(pond.terrace, land.terrace(id))
+    pond.brine = pond.brine.plus(works.stock.plots[id].brine)
+    pond.crust = pond.crust.plus(works.stock.plots[id].crust)
+  }
+
+  survey.sluices = land.edges.filter_map(edge => survey.sluice_at(edge, works))
+  survey
+}
+
+// For each plot, the lowest-numbered plot of its pond.
+fn first_plots(works: Works) -> List<Int> {
+  var links = List.filled_by(land.plot_count, id => Int(id))
+  for edge in land.edges {
+    if works.walls.at(edge) == :nothing and edge.sides() is (:plot(a), :plot(b)) {
+      (first, other) = (follow(links, a), follow(links, b))
+      links[max(first, other)] = min(first, other)
+    }
+  }
+
+  links.map(id => follow(links, id))
+}
+
+fn follow(links: [Int], from: Int) -> Int {
+  var id = from
+  while links[id] != id { id = links[id] }
+  id
+}
+
+fn Survey.sluice_at(self, edge: Edge, works: Works) -> Sluice? {
+  barrier = works.walls.at(edge)
+  if not barrier.is_gate() { return none }
+  (near, far) = edge.sides()
+  if @step_of(near) == @step_of(far) { return none }
+  (above, below) = if @step_of(near) < @step_of(far) { (near, far) } else { (far, near) }
+  Sluice {
+    edge,
+    above: @pond_at(above),
+    below: @pond_at(below),
+    is_open: not barrier.holds_water(),
+  }
+}
+
+fn Survey.pond_at(self, place: Place) -> Int? {
+  if place is :plot(id) { @pond_by_plot[id] } else { none }
+}
+
+// How many steps down from the first terrace a place is.
+fn Survey.step_of(self, place: Place) -> Int {
+  match place {
+    :sea => -1
+    :plot(id) => @ponds[@pond_by_plot[id]].terrace
+    :ditch => land.lowest_terrace + 1
+  }
+}
+
+// How many more ponds a batch can pass through after this one. A pond with none is a pan, where the
+// salt is raked.
+pub fn Survey.ponds_below(self, pond: Int) -> Int {
+  var reached = Set.of([pond]), count = 0
+  loop {
+    onward = @sluices.filter(sluice => sluice.above is some(above) and reached.has(above))
+    reached = Set.of(onward.filter_map(sluice => sluice.below))
+    if reached.is_empty() { return count }
+    count += 1
+  }
+}
+
+// Whether brine is running into the pond, or out of it.
+pub fn Survey.is_running(self, pond: Int) -> Bool {
+  @sluices.any(sluice => sluice.is_open and (sluice.above == pond or sluice.below == pond))
+}
