@@ -1,0 +1,26 @@
+// Draws one frame, from the ground up.
+import browser
+import graphics { Frame }
+import shading { black }
+import ../world { World }
+import ./ground
+import ./stage { Stage }
+import ./tiles { Tiles }
+import ./view { View }
+
+pub fn draw(canvas: HTMLCanvasElement, world: World, view: View) {
+  frame = Frame.new(canvas)
+
+  // An F32 can't time ripples for ever, so the shaders' clock starts again each hour.
+  stage = Stage {
+    view,
+    pixel: view.camera.size.y / F32(frame.height),
+    time: F32(world.seconds % 3600.0),
+  }
+
+  tiles = Tiles(world.works)
+  frame.render_to_screen(black, (edit pass) => {
+    pass.camera = view.camera
+    pass.fill(pixel => ground.color_at(pixel.position_2d(), tiles, stage))
+  })
+}

@@ -1,0 +1,53 @@
+// Where the land appears in the window. A place on the *land* is measured in plots from its
+// north-west corner. The *scene* has the same scale, but its y always runs down the window, and the
+// grid is slightly bent in it, as if the walls had been laid out by eye.
+import shading { Camera2d, Vec2, sin, vec2 }
+
+// The part of the land that every window shows, with the sea and the yard.
+const middle = vec2(9, 4.3)
+const extent = vec2(27, 15.4)
+
+// The page's own bars take about this many pixels, above and below together.
+const bars_height: F32 = 130
+
+// A tall window turns the land so that the sea is at the top. `scale` is in pixels to a plot.
+pub data View { camera: Camera2d, is_turned: Bool, scale: F32 }
+
+pub fn View.new(window: Vec2) -> View {
+  is_turned = window.y > window.x
+  room = vec2(window.x, max(window.y - bars_height, window.y * 0.75)) / turn_if(is_turned, extent)
+  scale = max(min(room.x, room.y), 1)
+  size = window / scale
+  View {
+    camera: Camera2d { top_left: turn_if(is_turned, middle) - size / 2, size },
+    is_turned,
+    scale,
+  }
+}
+
+fn turn_if(is_turned: Bool, v: Vec2) -> Vec2 {
+  if is_turned { vec2(v.y, v.x) } else { v }
+}
+
+// Converts a direction on the land to one in the scene, or back.
+pub fn View.turn(self, direction: Vec2) -> Vec2 { turn_if(@is_turned, direction) }
+
+fn bend(at: Vec2) -> Vec2 {
+  vec2(
+    sin(at.y * 0.55 + at.x * 0.31) * 0.17 + sin(at.y * 1.3 - at.x * 0.5) * 0.04,
+    sin(at.x * 0.36 - at.y * 0.23 + 1) * 0.2 + sin(at.x * 1.1 + at.y * 0.7) * 0.04,
+  )
+}
+
+pub fn View.to_land(self, in_scene: Vec2) -> Vec2 { @turn(in_scene) + bend(@turn(in_scene)) }
+
+// The bend is gentle, so a few rounds of guessing undo it.
+pub fn View.to_scene(self, on_land: Vec2) -> Vec2 {
+  @turn(on_land - bend(on_land - bend(on_land - bend(on_land))))
+}
+
+pub fn View.land_under(self, pixel: Vec2) -> Vec2 { @to_land(@camera.top_left + pixel / @scale) }
+
+pub fn View.pixel_of(self, on_land: Vec2) -> Vec2 {
+  (@to_scene(on_land) - @camera.top_left) * @scale
+}

@@ -1,0 +1,49 @@
+// What the page's tests do with it. Places are on the land, in plots.
+import shading { vec2 }
+import test_tabs { BrowserTab, TestColor, css, open_blank_tab, wait }
+import ./draw/view { View }
+
+// A test's GPU is slow, so the page gets few frames, and only draws when the player looks.
+const frames_a_second = 4
+
+pub data Player { tab: BrowserTab, view: View }
+
+pub fn Player.new(width: Int = 810, height: Int = 600) -> Player {
+  tab = open_blank_tab()
+  tab.add_gpu()
+  tab.resize(width, height)
+  tab.set_frame_rate(frames_a_second)
+  tab.visit("/")
+  tab.set_gpu_drawing(false)
+  wait(1s / frames_a_second)
+  Player { tab, view: View(vec2(F32(width), F32(height))) }
+}
+
+// Draws a frame, for `color_at` to read.
+pub fn Player.look(self) {
+  @tab.set_gpu_drawing(true)
+  wait(1s / frames_a_second)
+  @tab.set_gpu_drawing(false)
+}
+
+pub fn Player.color_at(self, x: F32, y: F32) -> TestColor {
+  pixel = @view.pixel_of(vec2(x, y))
+  @tab.color_at(css("canvas"), F64(pixel.x), F64(pixel.y))
+}
+
+pub type Hue = white | gray | red | brown | yellow | green | blue | pink
+
+// What a person would call the color at a place.
+pub fn Player.hue_at(self, x: F32, y: F32) -> Hue {
+  color = @color_at(x, y)
+  (r, g, b) = (Int(color.r), Int(color.g), Int(color.b))
+  (most, least) = (max(r, max(g, b)), min(r, min(g, b)))
+  if most - least < 25 {
+    return if least > 195 { :white } else { :gray }
+  }
+
+  if most == b { return :blue }
+  if most == g { return :green }
+  if b > g { return :pink }
+  if r > g * 2 { :red } else if r > 200 and g > 175 and b < 130 { :yellow } else { :brown }
+}
