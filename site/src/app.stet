@@ -2,14 +2,11 @@
 import browser
 import gpu
 import graphics
-import shading { vec2 }
 import ./draw/scene
-import ./draw/view { View }
-import ./world { World }
+import ./game
 
 var screen: HTMLCanvasElement? = none
 var has_gpu: Bool? = none
-var world = World(Random.below(1_000_000))
 
 // A browser may take its GPU away, as after a long sleep. The world isn't kept there, so it goes on
 // from where it was.
@@ -33,11 +30,10 @@ task play {
     now = await Window.next_frame()
 
     // A hidden tab gets no frames, so the gap is limited.
-    @world.advance(min(now - last_frame, 250.0) / 1000.0)
+    game.advance(min(now - last_frame, 250.0) / 1000.0)
     last_frame = now
     graphics.resize_to_display(canvas, most_pixels: 3_000_000)
-    (width, height) = Window.size()
-    scene.draw(canvas, @world, View(vec2(F32(width), F32(height))))
+    scene.draw(canvas, game.world, game.current_view())
   }
 }
 
@@ -47,6 +43,9 @@ view Page() {
       role="img"
       aria-label="A seaside salt works. Its ponds step down from the sea, and turn from blue through green to pink."
       on.mount={@screen = element}
+      on.pointerdown={game.press(event)}
+      on.pointermove={game.move_pointer(event)}
+      on.pointerup={game.release()}
     ></canvas>
     if @has_gpu == false { <p>"This page needs WebGPU."</p> }
   </main>

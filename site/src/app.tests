@@ -15,6 +15,22 @@ test "the ponds go from blue through green to pink, between the sea and the yard
   expect player.hue_at(14.5, 9.5) == :brown
 }
 
+test "a click swings a gate open, and the sea fills the pond behind it" {
+  set_time_limit(3m)
+  player = Player()
+  player.look()
+  expect player.hue_at(0, 4.4) == :red and player.hue_at(2.5, 4.5) != :blue
+
+  player.click(0.3, 4.5)
+  wait(1s)
+  player.look()
+  expect player.hue_at(0, 4.4) != :red
+
+  wait(12s)
+  player.look()
+  expect player.hue_at(0, 4.4) == :red and player.hue_at(2.5, 4.5) == :blue
+}
+
 test "the picture comes back after the GPU is lost" {
   set_time_limit(3m)
   player = Player(width: 400, height: 300)

@@ -31,6 +31,17 @@ pub fn Player.color_at(self, x: F32, y: F32) -> TestColor {
   @tab.color_at(css("canvas"), F64(pixel.x), F64(pixel.y))
 }
 
+pub fn Player.point_at(self, x: F32, y: F32) {
+  pixel = @view.pixel_of(vec2(x, y))
+  @tab.point_at(css("canvas"), F64(pixel.x), F64(pixel.y))
+}
+
+pub fn Player.click(self, x: F32, y: F32) {
+  @point_at(x, y)
+  @tab.pointer_down()
+  @tab.pointer_up()
+}
+
 pub type Hue = white | gray | red | brown | yellow | green | blue | pink
 
 // What a person would call the color at a place.

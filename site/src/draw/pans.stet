@@ -59,7 +59,7 @@ fn crusted(floor: Rgb, at: Vec2, tile: Tile, height: F32) -> Rgb {
   grain = noise(at.rotate(vec2(15, 9)))
   chalky = saturate(tile.chalk / (tile.chalk + 14) * (0.1 + height + grain * 0.5))
   salty = smoothstep(0.1, 1, (tile.salt + tile.bitter) / 190 * (0.1 + height + grain * 0.3))
-  crust = palette.crust_color(tile.chalk, tile.salt, tile.bitter) * (0.76 + grain * 0.12)
+  crust = palette.crust_color(tile.chalk, tile.salt, tile.bitter) * (0.86 + grain * 0.12)
   floor.mix(chalk_bloom, chalky * 0.85).mix(crust, salty)
 }
 
@@ -72,7 +72,8 @@ fn under_brine(floor: Rgb, at: Vec2, tile: Tile, lumps: F32, rim: F32, stage: St
   depth =
     tile.depth * (1.3 - lumps * 0.6) * (1 - rim * 0.62) * (1 - shoal * saturate(tile.salt / 40))
   thickness = depth * (25 + tile.strength())
-  body = tint.mix(floor, exp(-thickness / 1700) * 0.9) * (0.86 + swirl * 0.26)
+  clearness = exp(-thickness / 1700) * 0.92
+  body = tint.mix(floor * tint.mix(white, clearness), clearness) * (0.9 + swirl * 0.26)
 
   // Gusts cross the ponds, and the ripples are brightest under them.
   gust = smoothstep(0.3, 0.8, noise(at * 0.35 - vec2(0.22, 0.05) * stage.time))
@@ -83,7 +84,7 @@ fn under_brine(floor: Rgb, at: Vec2, tile: Tile, lumps: F32, rim: F32, stage: St
 // Two sheets of foam drift with the current by turns, so that neither is stretched too far.
 fn foam(at: Vec2, tile: Tile, time: F32) -> F32 {
   current = vec2(tile.current_x, tile.current_y)
-  speed = current.length() / (current.length() + 3)
+  speed = current.length() / (current.length() + 7)
   if speed < 0.05 { return 0 }
   (drift, phase) = (current.normalize_or_zero() * speed * 1.6, fract(time * 1.3))
   first = mottle((at - drift * phase) * 5)

@@ -1,8 +1,10 @@
 // Draws one frame, from the ground up.
 import browser
+import gpu
 import graphics { Frame }
 import shading { black }
 import ../world { World }
+import ./gates
 import ./ground
 import ./stage { Stage }
 import ./tiles { Tiles }
@@ -22,5 +24,11 @@ pub fn draw(canvas: HTMLCanvasElement, world: World, view: View) {
   frame.render_to_screen(black, (edit pass) => {
     pass.camera = view.camera
     pass.fill(pixel => ground.color_at(pixel.position_2d(), tiles, stage))
+    pass.draw_quads(
+      gpu.Buffer.of(gates.all(world, view)),
+      :premultiplied,
+      gate => gate.quad(),
+      (pixel, gate) => gate.color_at(pixel.position_2d(), stage),
+    )
   })
 }
