@@ -2,8 +2,12 @@
 import browser
 import gpu
 import graphics
+import widgets/toasts
+import widgets/tooltips
 import ./draw/scene
 import ./game
+import ./panels/labels { HeapLabels }
+import ./panels/toolbar { Toolbar }
 
 var screen: HTMLCanvasElement? = none
 var has_gpu: Bool? = none
@@ -33,12 +37,12 @@ task play {
     game.advance(min(now - last_frame, 250.0) / 1000.0)
     last_frame = now
     graphics.resize_to_display(canvas, most_pixels: 3_000_000)
-    scene.draw(canvas, game.world, game.current_view())
+    scene.draw(canvas, game.world, game.viewpoint)
   }
 }
 
 view Page() {
-  <main>
+  <main class="light">
     <canvas
       role="img"
       aria-label="A seaside salt works. Its ponds step down from the sea, and turn from blue through green to pink."
@@ -46,7 +50,15 @@ view Page() {
       on.pointerdown={game.press(event)}
       on.pointermove={game.move_pointer(event)}
       on.pointerup={game.release()}
+      on.pointercancel={game.cancel()}
     ></canvas>
-    if @has_gpu == false { <p>"This page needs WebGPU."</p> }
+    if @has_gpu == false {
+      <p class="panel no-gpu">"This page needs WebGPU."</p>
+    } else {
+      <HeapLabels/>
+      <Toolbar/>
+    }
+    <toasts.ToastList/>
+    <tooltips.Tooltips/>
   </main>
 }

@@ -1,4 +1,4 @@
-import test_tabs { open_tab, wait }
+import test_tabs { css, open_tab, wait }
 import ./player { Player }
 
 with test_tabs
@@ -29,6 +29,28 @@ test "a click swings a gate open, and the sea fills the pond behind it" {
   wait(12s)
   player.look()
   expect player.hue_at(0, 4.4) == :red and player.hue_at(2.5, 4.5) == :blue
+}
+
+test "a drained pan is white with salt, which a rake moves to a heap that shows its purity" {
+  set_time_limit(3m)
+  player = Player()
+  player.click(20, 1.5)
+  wait(6s)
+  player.look()
+  expect player.hue_at(18, 1.5) == :white
+
+  // The first three heaps are stained by bitter salts, by chalk and by neither.
+  heap_hues = [3.5, 5.15, 6.8, 8.45].map(x => player.hue_at(F32(x), -2))
+  expect heap_hues == [:brown, :gray, :white, :brown]
+  expect player.color_at(3.5, -2).b + 40 < player.color_at(5.15, -2).b
+
+  player.tab.click("Rake")
+  player.drag([(16.5, 0.5), (19.5, 0.5), (19.5, 1.5), (16.5, 1.5), (16.5, 2.5), (19.5, 2.5)])
+  wait(2s)
+  player.look()
+  expect player.hue_at(18, 1.5) == :brown and player.hue_at(8.45, -2) == :white
+  expect player.tab.texts(css(".heap-label")) == ["75.00%", "84.43%", "97.06%", "96.65%"]
+  expect player.tab.is_visible("You raked 3,987 kg, 96.65% pure. Flower of salt, worth 398 coins.")
 }
 
 test "the picture comes back after the GPU is lost" {

@@ -1,27 +1,39 @@
 // The page's state, and the only ways to change it.
 import shading { Vec2, vec2 }
+import widgets/toasts
 import ./draw/view { View }
-import ./hand { Hand }
+import ./hand { Hand, Tool }
+import ./panels/wording
 import ./world { World }
 
 pub var world = World(Random.below(1_000_000))
 pub var hand = Hand()
+pub var viewpoint = fit_to_window()
 
-pub fn current_view() -> View {
+fn fit_to_window() -> View {
   (width, height) = Window.size()
   View(vec2(F32(width), F32(height)))
 }
 
-pub fn advance(seconds: F64) { @world.advance(seconds) }
-
-fn place_of(event: PointerEvent) -> Vec2 {
-  current_view().land_under(vec2(F32(event.x), F32(event.y)))
+pub fn advance(seconds: F64) {
+  @viewpoint = fit_to_window()
+  @world.advance(seconds)
 }
+
+pub fn pick_up(tool: Tool) { @hand.pick_up(tool) }
+
+fn place_of(event: PointerEvent) -> Vec2 { @viewpoint.land_under(vec2(F32(event.x), F32(event.y))) }
 
 pub fn press(event: PointerEvent) {
-  if event.button == 0 { @hand.press(place_of(event)) }
+  if event.button == 0 { @hand.press(place_of(event), edit @world) }
 }
 
-pub fn move_pointer(event: PointerEvent) { @hand.move_to(place_of(event)) }
+pub fn move_pointer(event: PointerEvent) { @hand.move_to(place_of(event), edit @world) }
 
-pub fn release() { @hand.release(edit @world) }
+pub fn cancel() { @hand.cancel() }
+
+pub fn release() {
+  if @hand.release(edit @world) is some(:raked(pile)) {
+    toasts.show("You raked {wording.heap_summary(pile)}")
+  }
+}

@@ -42,6 +42,13 @@ pub fn Player.click(self, x: F32, y: F32) {
   @tab.pointer_up()
 }
 
+pub fn Player.drag(self, path: [(F32, F32)]) {
+  @point_at(path[0].0, path[0].1)
+  @tab.pointer_down()
+  for (x, y) in path[1..] { @point_at(x, y) }
+  @tab.pointer_up()
+}
+
 pub type Hue = white | gray | red | brown | yellow | green | blue | pink
 
 // What a person would call the color at a place.

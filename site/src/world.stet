@@ -4,6 +4,7 @@ import ./rules/land
 import ./rules/plan
 import ./rules/weather
 import ./rules/works { Works }
+import ./yard { Yard }
 
 const tick_seconds = 1.0 / F64(weather.ticks_a_second)
 
@@ -11,13 +12,15 @@ const tick_seconds = 1.0 / F64(weather.ticks_a_second)
 // each edge looks, from 0 to 1.
 pub type World {
   pub works: Works,
+  pub yard: Yard,
   pub readonly seconds: F64 = 0.0,
   pub readonly swings: List<F32>,
   unspent: F64 = 0.0,
 }
 
 pub fn World.new(seed: Int) -> World {
-  World { works: plan.starting_works(seed), swings: List.filled(land.edge_id_count, F32(0)) }
+  works = plan.starting_works(seed)
+  World { works, yard: Yard(works.stock), swings: List.filled(land.edge_id_count, F32(0)) }
 }
 
 pub fn World.advance(edit self, seconds: F64) {
@@ -29,6 +32,7 @@ pub fn World.advance(edit self, seconds: F64) {
   }
 
   @swing_gates(F32(seconds))
+  @yard.animate(@works.stock, F32(seconds))
 }
 
 fn World.swing_gates(edit self, seconds: F32) {

@@ -5,7 +5,7 @@ import shading {
 import ../places
 import ../rules/land { Edge, Place, millimeter }
 import ../world { World }
-import ./ink { Ink }
+import ./ink { Ink, Painted }
 import ./palette
 import ./stage { Stage }
 import ./view { View }
@@ -36,29 +36,31 @@ fn strength_at(place: Place, world: World) -> Int {
   if place is :plot(id) { world.works.stock.plots[id].brine.strength() } else { 0 }
 }
 
-pub fn Gate.quad(self) -> Quad {
-  Quad.square(@at, if @gush == 0 { 0.75 } else { 1.3 })
-}
-
-pub fn Gate.color_at(self, in_scene: Vec2, stage: Stage) -> Rgba {
-  var ink = Ink(in_scene - @at, stage)
-  through = @through * vec2(1, -1)
-  @paint_gush(edit ink, through, stage.time)
-
-  rise = vec2(0, 0.09)
-  turned = direction(smoothstep(0, 1, @swing) * 1.75)
-  for side in [through.perpendicular().abs(), through.perpendicular().abs() * -1] {
-    hinge = side * 0.3
-    tip = hinge + (through * turned.y - side * turned.x) * 0.27
-    ink.cast_shadow(hinge, 0.13, 0.3)
-    ink.line(hinge, tip, 0.105, timber)
-    ink.line(hinge + rise, tip + rise, 0.105, timber)
-    ink.line(hinge + rise, tip + rise, 0.08, paint)
-    ink.line(side * 0.34, side * 0.34 + rise * 1.3, 0.1, timber)
-    ink.disc(side * 0.34 + rise * 1.3, 0.075, post_cap)
+pub Gate is Painted {
+  fn quad(self) -> Quad {
+    Quad.square(@at, if @gush == 0 { 0.75 } else { 1.3 })
   }
 
-  ink.color
+  fn color_at(self, in_scene: Vec2, stage: Stage) -> Rgba {
+    var ink = Ink(in_scene - @at, stage)
+    through = @through * vec2(1, -1)
+    @paint_gush(edit ink, through, stage.time)
+
+    rise = vec2(0, 0.09)
+    turned = direction(smoothstep(0, 1, @swing) * 1.75)
+    for side in [through.perpendicular().abs(), through.perpendicular().abs() * -1] {
+      hinge = side * 0.3
+      tip = hinge + (through * turned.y - side * turned.x) * 0.27
+      ink.cast_shadow(hinge, 0.13, 0.3)
+      ink.line(hinge, tip, 0.105, timber)
+      ink.line(hinge + rise, tip + rise, 0.105, timber)
+      ink.line(hinge + rise, tip + rise, 0.08, paint)
+      ink.line(side * 0.34, side * 0.34 + rise * 1.3, 0.1, timber)
+      ink.disc(side * 0.34 + rise * 1.3, 0.075, post_cap)
+    }
+
+    ink.color
+  }
 }
 
 // A fan of streaks, which spreads out below the gate.

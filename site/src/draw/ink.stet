@@ -1,8 +1,14 @@
 // Paints one pixel of a small thing, such as a gate or a bird, a shape at a time from back to
 // front.
-import shading { Rgb, Rgba, Vec2, rgb, smoothstep, transparent, vec2 }
+import shading { Quad, Rgb, Rgba, Vec2, rgb, smoothstep, transparent, vec2 }
 import ./shapes { to_box, to_line }
 import ./stage { Stage }
+
+// A thing that's painted within a quad of the scene. Its colors are premultiplied.
+pub trait Painted {
+  quad(self) -> Quad
+  color_at(self, in_scene: Vec2, stage: Stage) -> Rgba
+}
 
 // `at` is the pixel's place, measured from the thing's foot, with y running up. `color` is
 // premultiplied.

@@ -27,7 +27,7 @@ pub fn brine_color(strength: F32) -> Rgb {
 
 pub const chalk_color = srgb(0xa3957c)
 pub const salt_color = srgb(0xfffdfb)
-pub const bitter_color = srgb(0xd98a1e)
+pub const bitter_color = srgb(0xf0a010)
 
 // Pure salt is white. Chalk turns it gray and bitter salts turn it amber, and a little of either
 // goes a long way.
@@ -35,5 +35,5 @@ pub fn crust_color(chalk: F32, salt: F32, bitter: F32) -> Rgb {
   unwanted = max(chalk + bitter, 0.0001)
   stain = chalk_color.mix(bitter_color, bitter / unwanted)
   share = unwanted / (unwanted + max(salt, 0))
-  stain.mix(salt_color, exp(-share * (2 + share * 40)))
+  stain.mix(salt_color, exp(-share * (2 + share * 40)) * 0.88 + (1 - share) * 0.12)
 }

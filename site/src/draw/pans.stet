@@ -36,7 +36,8 @@ pub fn color_at(at: Vec2, tile: Tile, to_rim: F32, stage: Stage) -> Rgb {
 // Clay cracks as it dries, and each terrace is a little darker than the one above.
 fn clay(at: Vec2, tile: Tile, lumps: F32) -> Rgb {
   damp = smoothstep(0, 0.3, tile.depth)
-  color = high_clay.mix(low_clay, tile.terrace / 3) * (0.85 + lumps * 0.3 - damp * 0.3)
+  furrow = sin(at.y * 38 + lumps * 5) * tile.furrows * 0.25
+  color = high_clay.mix(low_clay, tile.terrace / 3) * (0.85 + lumps * 0.3 - damp * 0.3 + furrow)
   if damp == 1 { return color }
   crack = smoothstep(0.09, 0.01, to_crack(at * 3.2 + lumps)) * smoothstep(0.25, 0.6, lumps)
   color * (0.95 + noise(at * 22) * 0.1 - crack * (1 - damp) * 0.33)

@@ -1,11 +1,13 @@
 // Draws one frame, from the ground up.
 import browser
 import gpu
-import graphics { Frame }
+import graphics { Frame, RenderPass }
 import shading { black }
 import ../world { World }
 import ./gates
 import ./ground
+import ./heaps
+import ./ink { Painted }
 import ./stage { Stage }
 import ./tiles { Tiles }
 import ./view { View }
@@ -20,15 +22,21 @@ pub fn draw(canvas: HTMLCanvasElement, world: World, view: View) {
     time: F32(world.seconds % 3600.0),
   }
 
-  tiles = Tiles(world.works)
+  tiles = Tiles(world.works, world.yard.furrows)
   frame.render_to_screen(black, (edit pass) => {
     pass.camera = view.camera
     pass.fill(pixel => ground.color_at(pixel.position_2d(), tiles, stage))
-    pass.draw_quads(
-      gpu.Buffer.of(gates.all(world, view)),
-      :premultiplied,
-      gate => gate.quad(),
-      (pixel, gate) => gate.color_at(pixel.position_2d(), stage),
-    )
+    draw_all(edit pass, gates.all(world, view), stage)
+    draw_all(edit pass, heaps.cones(world, view), stage)
+    draw_all(edit pass, heaps.grains(world, view), stage)
   })
+}
+
+fn draw_all<T: Painted + Plain>(edit pass: RenderPass, things: [T], stage: Stage) {
+  pass.draw_quads(
+    gpu.Buffer.of(things),
+    :premultiplied,
+    thing => thing.quad(),
+    (pixel, thing) => thing.color_at(pixel.position_2d(), stage),
+  )
 }

@@ -13,7 +13,7 @@ const wet_sand = srgb(0xc4ab7e)
 const dry_grass = srgb(0xbdb877)
 const lush_grass = srgb(0x7c9a63)
 const samphire = srgb(0xa9806c)
-const yard_clay = srgb(0xa87c5c)
+const yard_clay = srgb(0x96705a)
 const ditch_bank = srgb(0x66593a)
 const ditch_water = srgb(0x3a7080)
 

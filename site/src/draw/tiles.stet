@@ -13,6 +13,7 @@ pub data Tile {
   salt: F32,
   bitter: F32,
   terrace: F32,
+  furrows: F32,
   current_x: F32,
   current_y: F32,
 }
@@ -25,13 +26,13 @@ data Joint { arms: Vec4, joins: Vec4 }
 
 pub type Tiles { tiles: gpu.Buffer<Tile>, joints: gpu.Buffer<Joint> }
 
-pub fn Tiles.new(works: Works) -> Tiles {
-  tiles = List.filled_by(land.plot_count, id => tile_of(id, works))
+pub fn Tiles.new(works: Works, furrows: [F32]) -> Tiles {
+  tiles = List.filled_by(land.plot_count, id => tile_of(id, works, furrows[id]))
   joints = land.corners.map(corner => joint_of(corner, works))
   Tiles { tiles: gpu.Buffer.of(tiles), joints: gpu.Buffer.of(joints) }
 }
 
-fn tile_of(id: land.PlotId, works: Works) -> Tile {
+fn tile_of(id: land.PlotId, works: Works, furrows: F32) -> Tile {
   (plot, x, y) = (works.stock.plots[id], id % land.columns, id / land.columns)
   eastward = works.currents.at(south_from(x, y)) + works.currents.at(south_from(x + 1, y))
   southward = works.currents.at(east_from(x, y)) + works.currents.at(east_from(x, y + 1))
@@ -42,6 +43,7 @@ fn tile_of(id: land.PlotId, works: Works) -> Tile {
     salt: F32(plot.crust.salt) / 1000,
     bitter: F32(plot.crust.bitter) / 1000,
     terrace: F32(land.terrace(id)),
+    furrows,
     current_x: F32(eastward) / (2 * millimeter),
     current_y: F32(southward) / (2 * millimeter),
   }

@@ -17,9 +17,9 @@ test "doing the chores on time makes the finest salt in a line of ponds, and gra
       match chore {
         :open(edge) => works.walls.open(edge)
         :rake(plots) => {
-          for id in plots { works.stock.rake(id, 0) }
+          for id in plots { works.stock.rake(id, 9) }
           edit heaps = if plots[0] == 160 { from_lone_pond } else { from_lines }
-          heaps.push(works.stock.ship(0))
+          heaps.push(works.stock.ship(9))
         }
       }
     }

@@ -1,7 +1,7 @@
 // The works that the player inherits: its walls and gates, and the batches that are under way.
 import ./land { PlotId, millimeter }
 import ./ponds { Survey }
-import ./stock { Stock }
+import ./stock { HeapId, Stock }
 import ./walls { Walls }
 import ./works { Works }
 
@@ -68,13 +68,14 @@ const batches = [
 // A working salt works, so that there's something to see and do from the first moment.
 pub fn starting_works(seed: Int) -> Works {
   var works = Works(starting_walls(), seed)
+  rake_first_heaps(edit works.stock)
   survey = Survey(works)
 
   // The oldest batches go first, while the ponds that they pass through are still empty.
   for batch in batches.reversed() {
     row_start = batch.y * land.columns
-    (first, last) = (survey.pond_by_plot[row_start], survey.pond_by_plot[row_start + batch.x])
-    lay(edit works.stock, batch, survey.ponds[first].plots, survey.ponds[last].plots)
+    (first, last) = (survey.pond_with(row_start), survey.pond_with(row_start + batch.x))
+    lay(edit works.stock, batch, first.plots, last.plots)
   }
 
   works
@@ -94,6 +95,32 @@ fn lay(edit stock: Stock, batch: Batch, first_pond: [PlotId], pond: [PlotId]) {
   }
 
   for id in pond { dry_to(edit stock, id, batch.left * millimeter) }
+}
+
+// Three heaps show what care is worth. The first is seawater that was simply dried, the second had
+// its bitter brine drained off, and the third left its chalk in another pond as well.
+fn rake_first_heaps(edit stock: Stock) {
+  batch = 1300 * millimeter
+  stock.pour(:sea, :plot(0), batch)
+  dry_to(edit stock, 0, 0)
+  stock.rake(0, 0)
+
+  stock.pour(:sea, :plot(0), batch)
+  harvest(edit stock, 0, batch / 25, 1)
+
+  for id in 0..7 {
+    stock.pour(:sea, :plot(id), batch / 5)
+    dry_to(edit stock, id, batch / 35)
+    stock.pour(:plot(id), :plot(16), batch)
+  }
+
+  harvest(edit stock, 16, batch / 18, 2)
+}
+
+fn harvest(edit stock: Stock, id: PlotId, bittern: Int, heap: HeapId) {
+  dry_to(edit stock, id, bittern)
+  stock.pour(:plot(id), :ditch, bittern)
+  stock.rake(id, heap)
 }
 
 fn dry_to(edit stock: Stock, id: PlotId, water: Int) {

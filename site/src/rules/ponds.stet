@@ -73,6 +73,8 @@ fn Survey.sluice_at(self, edge: Edge, works: Works) -> Sluice? {
   }
 }
 
+pub fn Survey.pond_with(self, plot: PlotId) -> Pond { @ponds[@pond_by_plot[plot]] }
+
 fn Survey.pond_at(self, place: Place) -> Int? {
   if place is :plot(id) { @pond_by_plot[id] } else { none }
 }

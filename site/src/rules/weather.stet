@@ -20,8 +20,9 @@ pub table Sky | label: Str | drying: Int | rain: Grams {
 }
 
 // Rain can only come on two days in ten, which leaves time for the ponds to recover. The first week
-// always has a storm.
+// always begins in sunshine, and always has a storm.
 pub fn sky_on(day: Int, seed: Int) -> Sky {
+  if day == 0 { return :sunny }
   var rng = random.stream(seed, day)
   match (day % 10, rng.below(6)) {
     (5, roll) if roll < 4 or day < 10 => :storm

@@ -1,0 +1,89 @@
+// The heaps in the yard, and the grains that fly to them from a rake.
+import shading {
+  Quad, Rgb, Rgba, Vec2, abs, noise, random, rgb, saturate, sin, smoothstep, sqrt, vec2,
+}
+import ../places
+import ../rules/minerals { Minerals }
+import ../world { World }
+import ../yard
+import ./ink { Ink, Painted }
+import ./palette
+import ./shapes { dice }
+import ./stage { Stage }
+import ./view { View }
+
+pub fn color_of(pile: Minerals) -> Rgb {
+  palette.crust_color(F32(pile.chalk), F32(pile.salt), F32(pile.bitter))
+}
+
+pub data Cone { at: Vec2, radius: F32, color: Rgb }
+
+pub fn cones(world: World, view: View) -> List<Cone> {
+  var all = List<Cone>()
+  for id, pile in world.works.stock.heaps {
+    if pile.weight() == 0 { continue }
+    radius = min(0.1 + 0.42 * world.yard.shown_tonnes[id].cbrt(), 0.95)
+    all.push(Cone { at: view.to_scene(yard.place_of(id)), radius, color: color_of(pile) })
+  }
+
+  all
+}
+
+pub Cone is Painted {
+  fn quad(self) -> Quad { Quad.rectangle(@at, vec2(5, 2.6) * @radius, 0) }
+
+  fn color_at(self, in_scene: Vec2, stage: Stage) -> Rgba {
+    var ink = Ink(in_scene - @at, stage, size: @radius)
+    ink.cast_shadow(Vec2.zero(), 1.03, 1.5)
+    paint_cone(edit ink, ink.at, @color, stage)
+    ink.color
+  }
+}
+
+// Paints a heap whose radius is 1, as measured by `at`.
+pub fn paint_cone(edit ink: Ink, at: Vec2, color: Rgb, stage: Stage) {
+  above_slope = (sqrt(at.x * at.x + 0.03) * 1.15 + at.y - 1.2) * 0.65
+  beyond_foot = (vec2(at.x, min(at.y, 0) * 2.2).length() - 1) * 0.5
+
+  // Furrows run down from the peak, and the side that's away from the sun is blue with skylight.
+  around = at.x / (abs(1.3 - at.y) + 0.05)
+  furrows = noise(vec2(around * 9, at.y * 2))
+  shade = smoothstep(-0.25, 0.55, around * stage.shadow.x * 1.3 + (furrows - 0.5) * 0.35)
+  luck = dice(at * 24)
+  glint = saturate(sin(stage.time * 1.5 + luck.y * 80)).powi(60) * smoothstep(0.8, 1, luck.x)
+  lit = color.mix(color * rgb(0.58, 0.62, 0.76), shade) * (0.96 + luck.x * 0.1 + glint)
+  ink.fill(max(above_slope, beyond_foot) + furrows * 0.025, lit)
+}
+
+pub data Grain { at: Vec2, radius: F32, color: Rgb }
+
+const grains_in_a_toss = 16
+
+pub fn grains(world: World, view: View) -> List<Grain> {
+  var all = List<Grain>()
+  for toss in world.yard.tosses {
+    to = view.to_scene(yard.place_of(toss.to)) - vec2(0, 0.3)
+    for k in 0..grains_in_a_toss {
+      progress = toss.age / yard.toss_seconds * 1.5 - F32(k) / grains_in_a_toss * 0.5
+      if not 0 < progress < 1 { continue }
+      scatter = vec2(random(toss.from * 99 + k), random(toss.from * 99 + k + 50)) - 0.5
+      from = view.to_scene(places.of_plot(toss.from) + scatter * 0.9)
+      lift = progress * (1 - progress) * (6 + scatter.x * 2)
+      at = from.mix(to, progress) - vec2(0, lift)
+      all.push(Grain { at, radius: 0.055 + scatter.y * 0.04, color: color_of(toss.crust) })
+    }
+  }
+
+  all
+}
+
+pub Grain is Painted {
+  fn quad(self) -> Quad { Quad.square(@at, @radius * 1.6) }
+
+  fn color_at(self, in_scene: Vec2, stage: Stage) -> Rgba {
+    var ink = Ink(in_scene - @at, stage, size: @radius)
+    ink.disc(vec2(0.1, -0.25), 1, @color * 0.5)
+    ink.disc(Vec2.zero(), 0.95, @color)
+    ink.color
+  }
+}

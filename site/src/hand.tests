@@ -1,0 +1,40 @@
+import shading { vec2 }
+import ./rules/heap
+import ./rules/land { south_from }
+
+fn drag(edit world: World, tool: Tool, path: [Vec2]) -> Deed? {
+  var hand = Hand()
+  hand.pick_up(tool)
+  hand.press(path[0], edit world)
+  for at in path { hand.move_to(at, edit world) }
+  hand.release(edit world)
+}
+
+test "a click works the gate that's near, and nothing where there's none" {
+  var world = World(1)
+  expect drag(edit world, :tend, [vec2(3, 4.5)]) is none
+  expect drag(edit world, :tend, [vec2(0.5, 4.9)]) == :worked_gate
+  expect land.edges.filter(edge => world.works.walls.at(edge) is :open_gate(_))
+    == [south_from(0, 4)]
+}
+
+test "one quick stroke rakes each plot that it crosses, but none beyond the wall" {
+  var world = World(1)
+  before = copy world.works.stock.plots
+  crossed = Minerals.by(mineral => before[16..20].sum(plot => plot.crust.grams(mineral)))
+  path = [vec2(21, 0.5), vec2(1, 0.5)]
+  expect drag(edit world, :rake, path) == :raked(crossed) and heap.grade(crossed) == :flower
+  expect world.works.stock.plots[..16] == before[..16]
+
+  // There's nothing left, so a second stroke starts no heap.
+  expect drag(edit world, :rake, path) is none
+}
+
+test "a full yard sells its oldest heap to make room" {
+  var world = World(1)
+  oldest = world.works.stock.heaps[0]
+  for x in 0..7 { _ = drag(edit world, :rake, [vec2(F32(x) + 0.5, 0.5)]) }
+  expect world.yard.coins == 0
+  _ = drag(edit world, :rake, [vec2(16.5, 0.5)])
+  expect world.works.stock.shipped == oldest and world.yard.coins == 26
+}

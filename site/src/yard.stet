@@ -1,0 +1,62 @@
+// The yard where raked salt is heaped up and sold. The heaps themselves are in the Stock.
+import shading { Vec2, exp, mix, vec2 }
+import ./rules/heap
+import ./rules/land { PlotId }
+import ./rules/minerals { Minerals }
+import ./rules/stock { HeapId, Stock, heap_count }
+
+pub const toss_seconds: F32 = 1.5
+
+// A plot's crust as it's seen flying to its heap. The Stock has moved it already.
+pub data Toss { from: PlotId, to: HeapId, crust: Minerals, age: F32 = 0 }
+
+// `shown_tonnes` follows each heap's weight, so that a heap is seen to grow and shrink. `furrows`
+// says how fresh the marks of a rake are on each plot, from 1 down to 0.
+pub type Yard {
+  pub readonly coins: Int = 0,
+  pub readonly tosses: List<Toss> = [],
+  pub readonly shown_tonnes: List<F32>,
+  pub readonly furrows: List<F32> = List.filled(land.plot_count, F32(0)),
+  next_place: HeapId,
+}
+
+pub fn Yard.new(stock: Stock) -> Yard {
+  Yard { shown_tonnes: stock.heaps.map(tonnes), next_place: stock.heaps.find(Minerals {}) else 0 }
+}
+
+fn tonnes(minerals: Minerals) -> F32 { F32(minerals.weight()) / 1_000_000 }
+
+pub fn place_of(id: HeapId) -> Vec2 { vec2(3.6 + F32(id) * 1.66, -1.75) }
+
+// Places are used in turn, so in a full yard the oldest heap is sold to make room.
+pub fn Yard.start_heap(edit self, edit stock: Stock) -> HeapId {
+  id = @next_place
+  @sell(id, edit stock)
+  @next_place = (id + 1) % heap_count
+  id
+}
+
+pub fn Yard.sell(edit self, id: HeapId, edit stock: Stock) { @coins += heap.price(stock.ship(id)) }
+
+// Rakes a plot into a raker's heap. That's only started once there's something to put on it.
+pub fn Yard.rake(edit self, plot: PlotId, edit into: HeapId?, edit stock: Stock) {
+  crust = stock.plots[plot].crust
+  if crust.weight() < least_raked { return }
+  id = into else @start_heap(edit stock)
+  into = id
+  stock.rake(plot, id)
+  @tosses.push(Toss { from: plot, to: id, crust })
+  @furrows[plot] = 1
+}
+
+// A rake can't lift a dusting of fewer grams than this.
+const least_raked = 1000
+
+pub fn Yard.animate(edit self, stock: Stock, seconds: F32) {
+  for edit toss in @tosses { toss.age += seconds }
+  @tosses.retain(toss => toss.age < toss_seconds)
+  for edit furrow in @furrows { furrow = max(furrow - seconds / 40, 0) }
+  for id, pile in stock.heaps {
+    @shown_tonnes[id] = mix(tonnes(pile), @shown_tonnes[id], exp(seconds * -1.6))
+  }
+}
