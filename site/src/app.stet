@@ -37,7 +37,7 @@ task play {
     game.advance(min(now - last_frame, 250.0) / 1000.0)
     last_frame = now
     graphics.resize_to_display(canvas, most_pixels: 3_000_000)
-    scene.draw(canvas, game.world, game.viewpoint)
+    scene.draw(canvas, game.world, game.hand, game.viewpoint)
   }
 }
 

@@ -53,6 +53,24 @@ test "a drained pan is white with salt, which a rake moves to a heap that shows 
   expect player.tab.is_visible("You raked 3,987 kg, 96.65% pure. Flower of salt, worth 398 coins.")
 }
 
+test "a wall is marked out during a drag, built at its end, and can be given a gate" {
+  set_time_limit(3m)
+  player = Player()
+  player.tab.click("Wall")
+  player.point_at(14, 8)
+  player.tab.pointer_down()
+  player.point_at(14, 11)
+  player.look()
+  expect player.hue_at(14, 9.4) == :white and player.hue_at(14, 10.4) == :white
+
+  player.tab.pointer_up()
+  player.tab.click("Gate")
+  player.click(14, 9.5)
+  player.look()
+  expect player.hue_at(14, 9.4) == :red
+  expect player.color_at(14, 10.5).g > player.color_at(13.5, 10.5).g + 15
+}
+
 test "the picture comes back after the GPU is lost" {
   set_time_limit(3m)
   player = Player(width: 400, height: 300)

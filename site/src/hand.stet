@@ -5,15 +5,22 @@ import ./rules/land { Edge, PlotId }
 import ./rules/minerals { Minerals }
 import ./rules/ponds { Survey }
 import ./rules/stock { HeapId }
+import ./rules/walls { Barrier }
 import ./world { World }
 
 pub table Tool | label: Str | tip: Str {
   tend         | "Tend"     | "Click a gate to open it"
   rake         | "Rake"     | "Drag over a pond to rake its crust into a heap"
+  wall         | "Wall"     | "Drag to draw a wall"
+  gate         | "Gate"     | "Click a wall to fit a gate in it"
+  dig          | "Dig"      | "Click or drag to take away walls and gates"
 }
 
 // A gate is small, so a press this many plots from it still counts.
-const gate_reach: F32 = 0.9
+const reach: F32 = 0.9
+
+// A pointer that moves more plots than this while it's down is dragging.
+const longest_click: F32 = 0.5
 
 // From a press to its release. A rake stays within `pond`, so that a slip over the wall doesn't
 // spoil the heap.
@@ -56,17 +63,40 @@ fn Stroke.rake(edit self, from: Vec2, to: Vec2, edit world: World) {
 }
 
 pub fn Hand.release(edit self, edit world: World) -> Deed? {
+  edges = @targets(world)
   stroke = try @stroke.take()
-  match @tool {
-    :tend => {
-      world.works.walls.toggle(try @gate(world))
-      :worked_gate
+  edit walls = world.works.walls
+  for edge in edges {
+    match @tool {
+      :tend => walls.toggle(edge)
+      :wall => walls.build(edge)
+      :gate => walls.fit_gate(edge)
+      :dig => walls.dig(edge)
+      :rake => {}
     }
-    :rake => :raked(world.works.stock.heaps[try stroke.heap])
   }
+
+  if @tool == :tend and not edges.is_empty() { return :worked_gate }
+  :raked(world.works.stock.heaps[try stroke.heap])
 }
 
-// The gate that a click would open or shut.
-pub fn Hand.gate(self, world: World) -> Edge? {
-  places.nearest_edge(try @at, gate_reach, edge => world.works.walls.at(edge).is_gate())
+// The edges that the tool would work on, if the pointer were let go where it is.
+pub fn Hand.targets(self, world: World) -> List<Edge> {
+  at = @at else return []
+  start = @stroke?.start else at
+  if @tool is :wall | :dig and (at - start).length() > longest_click {
+    return land.edges_between(places.nearest_corner(start), places.nearest_corner(at))
+  }
+
+  nearest = places.nearest_edge(at, reach, edge => can_click(@tool, world.works.walls.at(edge)))
+  [nearest else return []]
+}
+
+fn can_click(tool: Tool, barrier: Barrier) -> Bool {
+  match tool {
+    :tend => barrier.is_gate()
+    :gate => barrier == :wall
+    :dig => barrier != :nothing
+    :rake | :wall => false
+  }
 }

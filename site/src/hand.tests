@@ -1,6 +1,6 @@
 import shading { vec2 }
 import ./rules/heap
-import ./rules/land { south_from }
+import ./rules/land { east_from, south_from }
 
 fn drag(edit world: World, tool: Tool, path: [Vec2]) -> Deed? {
   var hand = Hand()
@@ -37,4 +37,35 @@ test "a full yard sells its oldest heap to make room" {
   expect world.yard.coins == 0
   _ = drag(edit world, :rake, [vec2(16.5, 0.5)])
   expect world.works.stock.shipped == oldest and world.yard.coins == 26
+}
+
+test "a wall across the flats makes a pond, and digging it away unmakes it" {
+  var world = World(1)
+  before = copy world.works.walls
+  path = [vec2(6.8, 8.2), vec2(7.3, 40)]
+  _ = drag(edit world, :wall, path)
+  expect Survey(world.works).pond_with(164).plots.size == 9
+
+  _ = drag(edit world, :gate, [vec2(7.1, 9.4)])
+  expect world.works.walls.at(south_from(7, 9)) == :shut_gate
+
+  _ = drag(edit world, :dig, path)
+  expect world.works.walls == before
+}
+
+test "a shaky click digs the one wall that's under it" {
+  var world = World(1)
+  var expected = copy world.works.walls
+  expected.dig(east_from(2, 3))
+  _ = drag(edit world, :dig, [vec2(2.45, 3.55), vec2(2.55, 3.45)])
+  expect world.works.walls == expected
+}
+
+test "a stroke that's canceled builds nothing" {
+  var world = World(1), hand = Hand()
+  hand.pick_up(:wall)
+  hand.press(vec2(7, 8), edit world)
+  hand.move_to(vec2(7, 11), edit world)
+  hand.cancel()
+  expect hand.release(edit world) is none and world.works.walls == World(1).works.walls
 }

@@ -3,16 +3,18 @@ import browser
 import gpu
 import graphics { Frame, RenderPass }
 import shading { black }
+import ../hand { Hand }
 import ../world { World }
 import ./gates
 import ./ground
 import ./heaps
 import ./ink { Painted }
+import ./marks
 import ./stage { Stage }
 import ./tiles { Tiles }
 import ./view { View }
 
-pub fn draw(canvas: HTMLCanvasElement, world: World, view: View) {
+pub fn draw(canvas: HTMLCanvasElement, world: World, hand: Hand, view: View) {
   frame = Frame.new(canvas)
 
   // An F32 can't time ripples for ever, so the shaders' clock starts again each hour.
@@ -29,6 +31,7 @@ pub fn draw(canvas: HTMLCanvasElement, world: World, view: View) {
     draw_all(edit pass, gates.all(world, view), stage)
     draw_all(edit pass, heaps.cones(world, view), stage)
     draw_all(edit pass, heaps.grains(world, view), stage)
+    draw_all(edit pass, marks.of_hand(hand, world, view), stage)
   })
 }
 

@@ -25,5 +25,8 @@ view ToolIcon(tool: Tool) {
   match tool {
     :tend => <Icon name={icons.pointer}/>
     :rake => <Icon name={icons.brush_cleaning}/>
+    :wall => <Icon name={icons.brick_wall}/>
+    :gate => <Icon name={icons.fence}/>
+    :dig => <Icon name={icons.shovel}/>
   }
 }
