@@ -33,6 +33,8 @@ main { user-select: none; }
 }
 .toolbar [aria-pressed="true"] { color: var(--primary-foreground); background: var(--primary); }
 
+.toolbar .crew { padding: 0 0.6rem; }
+
 .heap-label {
   position: fixed;
   translate: -50%;

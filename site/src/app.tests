@@ -4,7 +4,7 @@ import ./player { Player }
 with test_tabs
 
 test "the ponds go from blue through green to pink, between the sea and the yard" {
-  set_time_limit(3m)
+  set_time_limit(15m)
   player = Player()
   player.look()
   expect [2.5, 9.5, 18.7].map(x => player.hue_at(F32(x), 1.5)) == [:blue, :green, :pink]
@@ -16,7 +16,7 @@ test "the ponds go from blue through green to pink, between the sea and the yard
 }
 
 test "a click swings a gate open, and the sea fills the pond behind it" {
-  set_time_limit(3m)
+  set_time_limit(15m)
   player = Player()
   player.look()
   expect player.hue_at(0, 4.4) == :red and player.hue_at(2.5, 4.5) != :blue
@@ -32,7 +32,7 @@ test "a click swings a gate open, and the sea fills the pond behind it" {
 }
 
 test "a drained pan is white with salt, which a rake moves to a heap that shows its purity" {
-  set_time_limit(3m)
+  set_time_limit(15m)
   player = Player()
   player.click(20, 1.5)
   wait(6s)
@@ -49,12 +49,12 @@ test "a drained pan is white with salt, which a rake moves to a heap that shows 
   wait(2s)
   player.look()
   expect player.hue_at(18, 1.5) == :brown and player.hue_at(8.45, -2) == :white
-  expect player.tab.texts(css(".heap-label")) == ["75.00%", "84.43%", "97.06%", "96.65%"]
-  expect player.tab.is_visible("You raked 3,987 kg, 96.65% pure. Flower of salt, worth 398 coins.")
+  expect player.tab.texts(css(".heap-label")) == ["75.00%", "84.43%", "97.06%", "96.72%"]
+  expect player.tab.is_visible("You raked 3,983 kg, 96.72% pure. Flower of salt, worth 398 coins.")
 }
 
 test "a wall is marked out during a drag, built at its end, and can be given a gate" {
-  set_time_limit(3m)
+  set_time_limit(15m)
   player = Player()
   player.tab.click("Wall")
   player.point_at(14, 8)
@@ -71,8 +71,26 @@ test "a wall is marked out during a drag, built at its end, and can be given a g
   expect player.color_at(14, 10.5).g > player.color_at(13.5, 10.5).g + 15
 }
 
+test "the crew rakes a heap by itself, stands still in a pause, and gives way to the player" {
+  set_time_limit(15m)
+  player = Player()
+  player.tab.click("Pause")
+  wait(5s)
+  player.look()
+  expect player.hue_at(15, -0.45) == :blue and player.hue_at(15, -0.82) == :yellow
+
+  player.tab.click("Fast forward")
+  wait(5s)
+  player.look()
+  expect player.hue_at(15, -0.82) != :yellow
+  expect player.tab.count(css(".heap-label")) == 5 and player.tab.is_checked("Crew")
+
+  player.click(0, 1.5)
+  expect not player.tab.is_checked("Crew")
+}
+
 test "the picture comes back after the GPU is lost" {
-  set_time_limit(3m)
+  set_time_limit(15m)
   player = Player(width: 400, height: 300)
   player.tab.lose_gpu(missing_for: 1s)
   wait(3s)

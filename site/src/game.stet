@@ -6,6 +6,13 @@ import ./hand { Hand, Tool }
 import ./panels/wording
 import ./world { World }
 
+pub table Pace | label: Str     | times: Int {
+  paused       | "Pause"        | 0
+  steady       | "Play"         | 1
+  quick        | "Fast forward" | 4
+}
+
+pub var pace = Pace.steady
 pub var world = World(Random.below(1_000_000))
 pub var hand = Hand()
 pub var viewpoint = fit_to_window()
@@ -17,7 +24,7 @@ fn fit_to_window() -> View {
 
 pub fn advance(seconds: F64) {
   @viewpoint = fit_to_window()
-  @world.advance(seconds)
+  @world.advance(seconds, pace: @pace.times)
 }
 
 pub fn pick_up(tool: Tool) { @hand.pick_up(tool) }
@@ -33,7 +40,18 @@ pub fn move_pointer(event: PointerEvent) { @hand.move_to(place_of(event), edit @
 pub fn cancel() { @hand.cancel() }
 
 pub fn release() {
-  if @hand.release(edit @world) is some(:raked(pile)) {
-    toasts.show("You raked {wording.heap_summary(pile)}")
+  deed = @hand.release(edit @world)
+  if deed is not none and @world.crew.is_working {
+    set_crew_working(false)
+    toasts.show("The works are yours. Switch the crew on to hand them back.")
   }
+
+  if deed is some(:raked(pile)) { toasts.show("You raked {wording.heap_summary(pile)}") }
+  @world.review()
 }
+
+pub fn set_crew_working(is_working: Bool) {
+  @world.crew.set_working(is_working, @world.works.walls)
+}
+
+pub fn set_pace(chosen: Pace) { @pace = chosen }

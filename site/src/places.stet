@@ -8,6 +8,12 @@ pub fn of_edge(edge: Edge) -> Vec2 { (of_corner(edge.start) + of_corner(edge.end
 
 pub fn of_plot(id: PlotId) -> Vec2 { vec2(F32(id % land.columns), F32(id / land.columns)) + 0.5 }
 
+pub fn middle_of(plots: [PlotId]) -> Vec2 {
+  var sum = Vec2.zero()
+  for id in plots { sum += of_plot(id) }
+  sum / F32(plots.size)
+}
+
 pub fn plot_under(at: Vec2) -> PlotId? {
   land.plot_at(floor(at.x).to_int_clamped(), floor(at.y).to_int_clamped())
 }

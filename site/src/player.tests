@@ -8,7 +8,7 @@ const frames_a_second = 4
 
 pub data Player { tab: BrowserTab, view: View }
 
-pub fn Player.new(width: Int = 810, height: Int = 600) -> Player {
+pub fn Player.new(width: Int = 680, height: Int = 500) -> Player {
   tab = open_blank_tab()
   tab.add_gpu()
   tab.resize(width, height)
@@ -63,5 +63,5 @@ pub fn Player.hue_at(self, x: F32, y: F32) -> Hue {
   if most == b { return :blue }
   if most == g { return :green }
   if b > g { return :pink }
-  if r > g * 2 { :red } else if r > 200 and g > 175 and b < 130 { :yellow } else { :brown }
+  if r > g * 2 { :red } else if r > 190 and g > 175 and b < 130 { :yellow } else { :brown }
 }

@@ -1,5 +1,7 @@
 // The salt works and all that lives round it. It knows nothing of the page or the GPU.
 import shading { saturate }
+import ./crew { Crew }
+import ./rules/chores { Chore, chores }
 import ./rules/land
 import ./rules/plan
 import ./rules/weather
@@ -7,32 +9,52 @@ import ./rules/works { Works }
 import ./yard { Yard }
 
 const tick_seconds = 1.0 / F64(weather.ticks_a_second)
+const ticks_between_reviews = 10
 
-// `unspent` is the time that has passed since the last tick. `swings` says how far open the gate on
-// each edge looks, from 0 to 1.
+// `due` is what wanted doing at the last review. `swings` says how far open the gate on each edge
+// looks, from 0 to 1. `unspent` is the time that has passed since the last tick.
 pub type World {
   pub works: Works,
   pub yard: Yard,
+  pub crew: Crew = Crew(),
+  pub readonly due: List<Chore> = [],
+  pub readonly swings: List<F32> = List.filled(land.edge_id_count, F32(0)),
   pub readonly seconds: F64 = 0.0,
-  pub readonly swings: List<F32>,
   unspent: F64 = 0.0,
 }
 
 pub fn World.new(seed: Int) -> World {
   works = plan.starting_works(seed)
-  World { works, yard: Yard(works.stock), swings: List.filled(land.edge_id_count, F32(0)) }
+  World { works, yard: Yard(works.stock) }
 }
 
-pub fn World.advance(edit self, seconds: F64) {
-  @seconds += seconds
-  @unspent += seconds
-  while @unspent >= tick_seconds {
-    @works.tick()
-    @unspent -= tick_seconds
+// The works live through `pace` seconds for each real one. What's only for show keeps to real time,
+// so the waves still roll while the game is paused.
+pub fn World.advance(edit self, seconds: F64, pace: Int = 1) {
+  var left = seconds * F64(pace)
+  while left > 0.0 {
+    @work(min(left, tick_seconds))
+    left -= tick_seconds
   }
 
+  @seconds += seconds
   @swing_gates(F32(seconds))
   @yard.animate(@works.stock, F32(seconds))
+}
+
+// Moves on by no more than a tick.
+fn World.work(edit self, seconds: F64) {
+  @crew.advance(F32(seconds), edit @works, edit @yard)
+  @unspent += seconds
+  if @unspent < tick_seconds { return }
+  @unspent -= tick_seconds
+  @works.tick()
+  if @works.ticks % ticks_between_reviews == 0 { @review() }
+}
+
+pub fn World.review(edit self) {
+  @due = chores(@works)
+  @crew.share_out(@due, @works.walls)
 }
 
 fn World.swing_gates(edit self, seconds: F32) {

@@ -10,6 +10,7 @@ import ./ground
 import ./heaps
 import ./ink { Painted }
 import ./marks
+import ./salters
 import ./stage { Stage }
 import ./tiles { Tiles }
 import ./view { View }
@@ -30,6 +31,7 @@ pub fn draw(canvas: HTMLCanvasElement, world: World, hand: Hand, view: View) {
     pass.fill(pixel => ground.color_at(pixel.position_2d(), tiles, stage))
     draw_all(edit pass, gates.all(world, view), stage)
     draw_all(edit pass, heaps.cones(world, view), stage)
+    draw_all(edit pass, salters.all(world.crew, view), stage)
     draw_all(edit pass, heaps.grains(world, view), stage)
     draw_all(edit pass, marks.of_hand(hand, world, view), stage)
   })

@@ -61,13 +61,8 @@ fn joint_of(corner: Corner, works: Works) -> Joint {
 }
 
 fn around(corner: Corner, measure: fn(Edge) -> F32) -> Vec4 {
-  (x, y) = (corner.x, corner.y)
-  vec4(
-    measure(east_from(x - 1, y)),
-    measure(east_from(x, y)),
-    measure(south_from(x, y - 1)),
-    measure(south_from(x, y)),
-  )
+  [west, east, north, south] = corner.edges()
+  vec4(measure(west), measure(east), measure(north), measure(south))
 }
 
 fn is_joined(edge: Edge, works: Works) -> Bool {

@@ -1,6 +1,6 @@
 // The bar along the bottom of the window.
 import icons { Icon }
-import ../game
+import ../game { Pace }
 import ../hand { Tool }
 
 pub view Toolbar() {
@@ -18,6 +18,30 @@ pub view Toolbar() {
         </button>
       }
     </div>
+    <div class="panel row" role="group" aria-label="Time">
+      for pace in Pace.all {
+        <button
+          class="ghost icon"
+          aria-label={pace.label}
+          aria-pressed={game.pace == pace}
+          data-tip={pace.label}
+          on.click={game.set_pace(pace)}
+        >
+          <PaceIcon pace={pace}/>
+        </button>
+      }
+    </div>
+    <div class="panel row">
+      <label class="crew" data-tip="The salters work the gates and rake for you">
+        <input
+          type="checkbox"
+          role="switch"
+          checked={game.world.crew.is_working}
+          on.change={game.set_crew_working(checked)}
+        />
+        "Crew"
+      </label>
+    </div>
   </footer>
 }
 
@@ -28,5 +52,13 @@ view ToolIcon(tool: Tool) {
     :wall => <Icon name={icons.brick_wall}/>
     :gate => <Icon name={icons.fence}/>
     :dig => <Icon name={icons.shovel}/>
+  }
+}
+
+view PaceIcon(pace: Pace) {
+  match pace {
+    :paused => <Icon name={icons.pause}/>
+    :steady => <Icon name={icons.play}/>
+    :quick => <Icon name={icons.fast_forward}/>
   }
 }

@@ -11,7 +11,7 @@ test "doing the chores on time makes the finest salt in a line of ponds, and gra
   set_time_limit(2m)
   var works = plan.starting_works(1)
   var from_lines = List<Minerals>(), from_lone_pond = List<Minerals>()
-  while works.day() < 16 {
+  while works.day() < 18 {
     for _ in 0..weather.ticks_a_second { works.tick() }
     for chore in chores(works) {
       match chore {

@@ -72,6 +72,11 @@ pub fn east_from(x: Int, y: Int) -> Edge { Edge { start: Corner { x, y }, headin
 
 pub fn south_from(x: Int, y: Int) -> Edge { Edge { start: Corner { x, y }, heading: :south } }
 
+// The edges that meet at a corner: to its west, east, north and south.
+pub fn Corner.edges(self) -> [Edge; 4] {
+  [east_from(@x - 1, @y), east_from(@x, @y), south_from(@x, @y - 1), south_from(@x, @y)]
+}
+
 pub const edges = corners
   .flat_map(corner => [east_from(corner.x, corner.y), south_from(corner.x, corner.y)])
   .filter(edge => edge.is_on_land())

@@ -53,7 +53,7 @@ data Batch { x: Int, y: Int, poured: Int, left: Int }
 const batches = [
   Batch { x: 0, y: 0, poured: 100, left: 62 },
   Batch { x: 7, y: 0, poured: 140, left: 41 },
-  Batch { x: 12, y: 0, poured: 175, left: 27 },
+  Batch { x: 12, y: 0, poured: 175, left: 30 },
   Batch { x: 16, y: 0, poured: 175, left: 9 },
   Batch { x: 8, y: 3, poured: 160, left: 76 },
   Batch { x: 13, y: 3, poured: 200, left: 48 },

@@ -41,6 +41,9 @@ pub fn Sky.rain_at(self, hour: Int) -> Grams {
 // The water that one plot loses in a tick. It's most at noon, and less for stronger brine.
 pub fn Sky.evaporation_at(self, hour: Int, strength: Int) -> Grams {
   if @rain_at(hour) > 0 { return 0 }
-  from_fresh_water = max(6000 - (hour - 12).abs() * 450, 2400) * @drying / 100
-  from_fresh_water * max(1000 - strength * 21 / 10, 100) / 1000
+  from_fresh_water = max(4400 - (hour - 12).abs() * 280, 2200) * @drying / 100
+
+  // Bitter brine hardly dries at all, which gives the player time to drain it.
+  held_back = strength * 3 / 2 + max(strength - 345, 0) * 6
+  from_fresh_water * max(1000 - held_back, 120) / 1000
 }

@@ -1,0 +1,119 @@
+// The hired salters, who work the gates and rake the pans for as long as the player lets them.
+import shading { Vec2, sign, vec2 }
+import ./places
+import ./routes
+import ./rules/chores { Chore, chores }
+import ./rules/land { PlotId }
+import ./rules/stock { HeapId }
+import ./rules/walls { Walls }
+import ./rules/works { Works }
+import ./yard { Yard }
+
+// In plots a second.
+const walking_speed: F32 = 2.2
+const raking_speed: F32 = 1.5
+
+// A place to go to, and the plot to rake on getting there.
+data Leg { to: Vec2, rakes: PlotId? = none }
+
+// `facing` is a direction on the land, and `walked` is in plots.
+pub type Salter {
+  pub readonly at: Vec2,
+  pub readonly facing: Vec2 = vec2(1, 1),
+  pub readonly walked: F32 = 0,
+  job: Chore? = none,
+  legs: List<Leg> = [],
+  heap: HeapId? = none,
+}
+
+pub type Crew { pub readonly salters: List<Salter>, pub readonly is_working: Bool = true }
+
+pub fn Crew.new() -> Crew {
+  Crew { salters: [vec2(5, 3), vec2(11, 6), vec2(15, 0), vec2(17, 8)].map(at => Salter { at }) }
+}
+
+// A crew that isn't working drops what it's doing, and waits by the hut.
+pub fn Crew.set_working(edit self, is_working: Bool, walls: Walls) {
+  if replace(edit @is_working, is_working) == is_working or is_working { return }
+  for number, edit salter in @salters {
+    (salter.job, salter.heap) = (none, none)
+    salter.head_for(vec2(20, -1), walls)
+    salter.legs.push(Leg { to: vec2(20.3 + F32(number) * 0.5, -1.15 + F32(number) * 0.12) })
+  }
+}
+
+// Gives each chore that nobody has to the nearest salter who is free.
+pub fn Crew.share_out(edit self, due: [Chore], walls: Walls) {
+  if not @is_working { return }
+  for chore in due {
+    if @salters.any(salter => salter.job == chore) { continue }
+    free =
+      List.filled_by(@salters.size, number => number).filter(number => @salters[number].job is none)
+    nearest = free.min_by(number => (@salters[number].at - place_of(chore)).length()) else return
+    @salters[nearest].take_on(chore, walls)
+  }
+}
+
+pub fn place_of(chore: Chore) -> Vec2 {
+  match chore {
+    :open(edge) => places.of_edge(edge)
+    :rake(plots) => places.middle_of(plots)
+  }
+}
+
+fn Salter.take_on(edit self, chore: Chore, walls: Walls) {
+  @job = chore
+  match chore {
+    :open(edge) => @head_for(places.of_corner(edge.start), walls)
+    :rake(plots) => {
+      in_order = plots.sorted_by(raking_order)
+      @head_for(places.of_plot(in_order[0]), walls)
+      for plot in in_order { @legs.push(Leg { to: places.of_plot(plot), rakes: plot }) }
+    }
+  }
+}
+
+// A pan is raked to and fro, a row at a time.
+fn raking_order(plot: PlotId) -> (Int, Int) {
+  row = plot / land.columns
+  (row, if row % 2 == 0 { plot } else { -plot })
+}
+
+fn Salter.head_for(edit self, goal: Vec2, walls: Walls) {
+  route = routes.between(places.nearest_corner(@at), places.nearest_corner(goal), walls)
+  @legs = route.map(corner => Leg { to: places.of_corner(corner) })
+  @legs.push(Leg { to: goal })
+}
+
+pub fn Salter.is_walking(self) -> Bool { not @legs.is_empty() }
+
+pub fn Salter.is_raking(self) -> Bool { @legs.first() is some(leg) and leg.rakes is not none }
+
+pub fn Crew.advance(edit self, seconds: F32, edit works: Works, edit yard: Yard) {
+  for edit salter in @salters {
+    salter.walk(seconds, edit works, edit yard)
+    if not salter.is_walking() { salter.finish(edit works) }
+  }
+}
+
+fn Salter.walk(edit self, seconds: F32, edit works: Works, edit yard: Yard) {
+  var stride = seconds * (if @is_raking() { raking_speed } else { walking_speed })
+  @walked = (@walked + stride) % 1000
+  while @legs.first() is some(leg) {
+    way = leg.to - @at
+    if way.length() > stride {
+      @at += way * (stride / way.length())
+      @facing = (way + @facing * 0.01).map(sign)
+      return
+    }
+
+    (@at, stride) = (leg.to, stride - way.length())
+    if @legs.remove(0).rakes is some(plot) { yard.rake(plot, edit @heap, edit works.stock) }
+  }
+}
+
+// The rain or another salter may have come first, so a gate is only opened if that's still right.
+fn Salter.finish(edit self, edit works: Works) {
+  @heap = none
+  if @job.take() is some(:open(edge)) and chores(works).has(:open(edge)) { works.walls.open(edge) }
+}

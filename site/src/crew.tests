@@ -1,0 +1,64 @@
+import ./rules/heap { Grade }
+import ./rules/land { south_from }
+import ./rules/minerals { Minerals }
+import ./world { World }
+
+// Each heap that the crew rakes in these days, with the first plot that went into it.
+fn harvest(edit world: World, days: Int) -> List<(PlotId, Minerals)> {
+  var finished = List<(PlotId, Minerals)>(), growing = Map<HeapId, PlotId>()
+  while world.works.day() < days {
+    world.advance(0.25)
+    for toss in world.yard.tosses { _ = growing.get_or_insert(toss.to, toss.from) }
+    for id, plot in copy growing {
+      if world.yard.tosses.any(toss => toss.to == id)
+          or world.crew.salters.any(it => it.heap == id) {
+        continue
+      }
+
+      finished.push((plot, world.works.stock.heaps[id]))
+      _ = growing.swap_remove(id)
+    }
+  }
+
+  finished
+}
+
+test "four salters who work at once keep all three lines making good salt, through any weather" {
+  set_time_limit(3m)
+  var world = World(each(1, 2, 3))
+  from_lines = harvest(edit world, 14).filter(((plot, _)) => plot < 160)
+  for first in [0, 60, 120] {
+    expect from_lines
+        .filter(((plot, _)) => first <= plot < first + 60)
+        .sum(((_, pile)) => pile.salt)
+      > 12_000_000
+  }
+
+  expect from_lines.all(((_, pile)) => heap.grade(pile) is :flower | :kitchen)
+}
+
+test "the crew works a line of ponds that the player builds" {
+  set_time_limit(3m)
+  var world = World(1)
+  world.works.walls.fit_gate(south_from(4, 9))
+  for y in 8..11 {
+    world.works.walls.dig(south_from(4, y))
+    for x in [7, 16] { world.works.walls.build(south_from(x, y)) }
+  }
+
+  for x in [7, 16] { world.works.walls.fit_gate(south_from(x, 9)) }
+  from_new_line = harvest(edit world, 14).filter(((plot, _)) => plot >= 160)
+  expect from_new_line.size >= 2 and from_new_line.all(((_, pile)) => heap.grade(pile) == :flower)
+}
+
+test "a crew that's stood down drops its jobs, and goes to the hut" {
+  var world = World(1)
+  world.advance(1.0)
+  expect world.crew.salters.count(salter => salter.job is not none) == 2
+
+  world.crew.set_working(false, world.works.walls)
+  (from_sea, to_sea) = (world.works.stock.from_sea, world.works.stock.to_sea)
+  world.advance(20.0)
+  expect (world.works.stock.from_sea, world.works.stock.to_sea) == (from_sea, to_sea)
+  expect world.crew.salters.all(salter => salter.at.x > 20 and salter.at.y < 0)
+}
