@@ -6,6 +6,7 @@ import widgets/toasts
 import widgets/tooltips
 import ./draw/scene
 import ./game
+import ./panels/almanac { Almanac }
 import ./panels/labels { HeapLabels }
 import ./panels/toolbar { Toolbar }
 
@@ -56,6 +57,7 @@ view Page() {
       <p class="panel no-gpu">"This page needs WebGPU."</p>
     } else {
       <HeapLabels/>
+      <Almanac/>
       <Toolbar/>
     }
     <toasts.ToastList/>

@@ -89,6 +89,34 @@ test "the crew rakes a heap by itself, stands still in a pause, and gives way to
   expect not player.tab.is_checked("Crew")
 }
 
+test "night falls with lamps, and the storm that was forecast floods the flats" {
+  set_time_limit(15m)
+  player = Player()
+  expect player.tab.texts(css(".date")) == ["Day 1, 08:00"]
+  player.tab.click("Fast forward")
+  wait(8s)
+  player.tab.click("Pause")
+  player.look()
+  expect player.tab.texts(css(".date")) == ["Day 2, 00:00"]
+  expect player.tab.texts(css(".forecast .sr-only"))[4] == "Storm"
+  expect 40 < player.color_at(9.5, 10).r < 100
+
+  // Left alone, the crew stands by the hut, and the ponds dry out until the storm.
+  player.tab.click("Crew")
+  player.tab.click("Fast forward")
+  wait(48s)
+  player.look()
+  expect player.color_at(20.5, -1.9).r > player.color_at(17.7, -1.3).r + 50
+
+  wait(7750ms)
+  player.look()
+  expect player.tab.texts(css(".date")) == ["Day 6, 16:00"]
+  expect player.hue_at(18, 9.5) == :blue
+
+  // Out on the dark sea, only a streak of rain is this pale.
+  expect List.filled_by(80, k => player.color_at(-4.3, F32(k) / 7).r).any(red => red > 110)
+}
+
 test "the picture comes back after the GPU is lost" {
   set_time_limit(15m)
   player = Player(width: 400, height: 300)

@@ -48,7 +48,11 @@ test "the crew works a line of ponds that the player builds" {
 
   for x in [7, 16] { world.works.walls.fit_gate(south_from(x, 9)) }
   from_new_line = harvest(edit world, 14).filter(((plot, _)) => plot >= 160)
-  expect from_new_line.size >= 2 and from_new_line.all(((_, pile)) => heap.grade(pile) == :flower)
+  fine = from_new_line.filter(((_, pile)) => heap.grade(pile) == :flower)
+  expect fine.sum(((_, pile)) => pile.salt) > 8_000_000
+
+  // A pan that's raked before rain has little left, so its film of bitter brine counts for more.
+  expect from_new_line.all(((_, pile)) => heap.grade(pile) == :flower or pile.weight() < 1_000_000)
 }
 
 test "a crew that's stood down drops its jobs, and goes to the hut" {

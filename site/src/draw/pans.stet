@@ -5,6 +5,7 @@ import shading {
 }
 import ./palette
 import ./shapes { caustics, dice, mottle, to_box }
+import ./sky
 import ./stage { Stage }
 import ./tiles { Tile }
 
@@ -78,8 +79,12 @@ fn under_brine(floor: Rgb, at: Vec2, tile: Tile, lumps: F32, rim: F32, stage: St
 
   // Gusts cross the ponds, and the ripples are brightest under them.
   gust = smoothstep(0.3, 0.8, noise(at * 0.35 - vec2(0.22, 0.05) * stage.time))
-  ripples = caustics(at * vec2(3.6, 4.4), stage.time * 1.3) * (0.04 + gust * 0.13)
-  (body + tint.mix(white, 0.6) * ripples).mix(white, foam(at, tile, stage.time))
+  ripples =
+    caustics(at * vec2(3.6, 4.4), stage.time * 1.3) * (0.04 + gust * (0.13 + stage.wind * 0.1))
+  (body + tint.mix(white, 0.6) * ripples).mix(
+    white,
+    max(foam(at, tile, stage.time), sky.on_water(at, stage)),
+  )
 }
 
 // Two sheets of foam drift with the current by turns, so that neither is stretched too far.

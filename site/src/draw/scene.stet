@@ -2,7 +2,7 @@
 import browser
 import gpu
 import graphics { Frame, RenderPass }
-import shading { black }
+import shading { black, vec2 }
 import ../hand { Hand }
 import ../world { World }
 import ./gates
@@ -11,20 +11,14 @@ import ./heaps
 import ./ink { Painted }
 import ./marks
 import ./salters
+import ./sky
 import ./stage { Stage }
 import ./tiles { Tiles }
 import ./view { View }
 
 pub fn draw(canvas: HTMLCanvasElement, world: World, hand: Hand, view: View) {
   frame = Frame.new(canvas)
-
-  // An F32 can't time ripples for ever, so the shaders' clock starts again each hour.
-  stage = Stage {
-    view,
-    pixel: view.camera.size.y / F32(frame.height),
-    time: F32(world.seconds % 3600.0),
-  }
-
+  stage = Stage(world, view, frame.height)
   tiles = Tiles(world.works, world.yard.furrows)
   frame.render_to_screen(black, (edit pass) => {
     pass.camera = view.camera
@@ -33,8 +27,20 @@ pub fn draw(canvas: HTMLCanvasElement, world: World, hand: Hand, view: View) {
     draw_all(edit pass, heaps.cones(world, view), stage)
     draw_all(edit pass, salters.all(world.crew, view), stage)
     draw_all(edit pass, heaps.grains(world, view), stage)
+    draw_sky(edit pass, world, stage)
     draw_all(edit pass, marks.of_hand(hand, world, view), stage)
   })
+}
+
+// Each salter carries a lamp.
+fn draw_sky(edit pass: RenderPass, world: World, stage: Stage) {
+  lamps =
+    gpu.Buffer.of(world.crew.salters.map(salter => stage.view.to_scene(salter.at) - vec2(0, 0.3)))
+  pass.fill_with_alpha(
+    :multiply,
+    pixel => sky.light_at(pixel.position_2d(), lamps.items(), stage).opaque(),
+  )
+  pass.fill_with_alpha(:alpha, pixel => sky.air_at(pixel.position_2d(), stage))
 }
 
 fn draw_all<T: Painted + Plain>(edit pass: RenderPass, things: [T], stage: Stage) {

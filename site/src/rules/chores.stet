@@ -49,8 +49,8 @@ fn should_open(sluice: Sluice, survey: Survey) -> Bool {
 fn is_ripe(pond: Pond, ponds_after_next: Int) -> Bool {
   wanted = match ponds_after_next {
     0 => 88
-    1 => 48
-    else => 25
+    1 => 40
+    else => 22
   }
 
   not pond.is_drained() and pond.brine.saturation(:salt) >= wanted
