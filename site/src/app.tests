@@ -13,6 +13,13 @@ test "the ponds go from blue through green to pink, between the sea and the yard
   // A wall parts two green ponds, and the flats are bare clay.
   expect [2.5, 2.95].map(y => player.hue_at(10.3, F32(y))) == [:green, :brown]
   expect player.hue_at(14.5, 9.5) == :brown
+
+  // The mill's door, the hut's roof and the jetty.
+  expect player.hue_at(1.35, -1.15) == :blue and player.hue_at(20.8, -2.6) == :red
+  expect player.hue_at(-3.2, -1.7) == :brown
+
+  // Sea lavender flowers on the marsh.
+  expect List.filled_by(40, k => player.hue_at(6.5 + F32(k) / 20, -3.4)).has(:blue)
 }
 
 test "a click swings a gate open, and the sea fills the pond behind it" {

@@ -5,11 +5,13 @@ import graphics { Frame, RenderPass }
 import shading { black, vec2 }
 import ../hand { Hand }
 import ../world { World }
+import ./buildings
 import ./gates
 import ./ground
 import ./heaps
 import ./ink { Painted }
 import ./marks
+import ./plants
 import ./salters
 import ./sky
 import ./stage { Stage }
@@ -23,6 +25,10 @@ pub fn draw(canvas: HTMLCanvasElement, world: World, hand: Hand, view: View) {
   frame.render_to_screen(black, (edit pass) => {
     pass.camera = view.camera
     pass.fill(pixel => ground.color_at(pixel.position_2d(), tiles, stage))
+    draw_all(edit pass, plants.all(view), stage)
+    draw_all(edit pass, buildings.planks(view), stage)
+    draw_all(edit pass, [buildings.mill(view)], stage)
+    draw_all(edit pass, [buildings.hut(view)], stage)
     draw_all(edit pass, gates.all(world, view), stage)
     draw_all(edit pass, heaps.cones(world, view), stage)
     draw_all(edit pass, salters.all(world.crew, view), stage)
@@ -32,10 +38,11 @@ pub fn draw(canvas: HTMLCanvasElement, world: World, hand: Hand, view: View) {
   })
 }
 
-// Each salter carries a lamp.
+// Each salter carries a lamp, and there is one in the hut.
 fn draw_sky(edit pass: RenderPass, world: World, stage: Stage) {
-  lamps =
-    gpu.Buffer.of(world.crew.salters.map(salter => stage.view.to_scene(salter.at) - vec2(0, 0.3)))
+  var lit = world.crew.salters.map(salter => stage.view.to_scene(salter.at))
+  lit.push(buildings.hut(stage.view).at)
+  lamps = gpu.Buffer.of(lit.map(foot => foot - vec2(0, 0.3)))
   pass.fill_with_alpha(
     :multiply,
     pixel => sky.light_at(pixel.position_2d(), lamps.items(), stage).opaque(),

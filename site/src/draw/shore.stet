@@ -21,6 +21,8 @@ const half_works = vec2(F32(land.columns), F32(land.rows)) / 2
 
 pub fn to_dike(at: Vec2) -> F32 { to_box(at - half_works, half_works) }
 
+pub fn to_yard(at: Vec2) -> F32 { to_box(at - vec2(10, -1.75), vec2(11.8, 0.3)) - 0.55 }
+
 pub fn color_at(at: Vec2, stage: Stage) -> Rgb {
   inland = at.x - coast(at.y)
   swash = sin(stage.time * 0.88 + at.y * 0.6) * 0.07 + noise(at * 3) * 0.08
@@ -56,11 +58,18 @@ fn ground(at: Vec2, inland: F32, stage: Stage) -> Rgb {
     .mix(lush_grass, smoothstep(0.3, 0.95, patches + grain * 0.3))
     .mix(samphire, smoothstep(0.75, 1.1, noise(at * 0.5 + 40) + grain * 0.4) * 0.6)
   beach = wet_sand.mix(sand, smoothstep(0.1, 0.45, inland))
-  to_yard = to_box(at - vec2(10, -1.75), vec2(11.6, 0.3)) - 0.5 + (patches - 0.5) * 0.5
+  trodden = smoothstep(0.2, 0.08, to_yard(at) + (patches - 0.5) * 0.5 + grain * 0.25)
   earth = marsh
-    .mix(yard_clay * (0.8 + patches * 0.4), smoothstep(0.2, 0.08, to_yard + grain * 0.25))
+    .mix(yard(at, patches, grain), trodden)
     .mix(beach, smoothstep(3.1, 2.7, inland + patches * 1.6 + grain * 0.7))
   with_ditch(earth * (0.88 + grain * 0.24), at, grain, stage)
+}
+
+// Carts have worn ruts in the yard, and spilled salt has dusted it.
+fn yard(at: Vec2, patches: F32, grain: F32) -> Rgb {
+  rut = smoothstep(0.06, 0.01, abs(abs(at.y + 1.25 + patches * 0.25) - 0.16))
+  dust = smoothstep(1.02, 1.5, patches + grain - abs(at.y + 1.9) * 0.2)
+  (yard_clay * (0.85 + patches * 0.4 - rut * 0.22)).mix(sand, dust * 0.55)
 }
 
 fn with_ditch(earth: Rgb, at: Vec2, grain: F32, stage: Stage) -> Rgb {
