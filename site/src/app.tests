@@ -78,7 +78,7 @@ test "a wall is marked out during a drag, built at its end, and can be given a g
   expect player.color_at(14, 10.5).g > player.color_at(13.5, 10.5).g + 15
 }
 
-test "the crew rakes a heap by itself, stands still in a pause, and gives way to the player" {
+test "the crew rakes heaps for the boat, stands still in a pause, and gives way to the player" {
   set_time_limit(15m)
   player = Player()
   player.tab.click("Pause")
@@ -90,7 +90,12 @@ test "the crew rakes a heap by itself, stands still in a pause, and gives way to
   wait(5s)
   player.look()
   expect player.hue_at(15, -0.82) != :yellow
-  expect player.tab.count(css(".heap-label")) == 5 and player.tab.is_checked("Crew")
+  expect player.tab.is_checked("Crew")
+
+  // Two heaps have been raked, and the boat at the jetty has bought the oldest.
+  expect player.tab.texts(css(".heap-label")) == ["84.43%", "97.06%", "96.71%", "96.73%"]
+  expect player.tab.texts(css(".coins")) == ["26 coins"]
+  expect player.hue_at(-2.1, -0.85) == :brown
 
   player.click(0, 1.5)
   expect not player.tab.is_checked("Crew")

@@ -1,5 +1,6 @@
 // The salt works and all that lives round it. It knows nothing of the page or the GPU.
 import shading { saturate }
+import ./boat { Boat }
 import ./crew { Crew }
 import ./rules/chores { Chore, chores }
 import ./rules/land
@@ -17,6 +18,7 @@ pub type World {
   pub works: Works,
   pub yard: Yard,
   pub crew: Crew = Crew(),
+  pub readonly boat: Boat = Boat(),
   pub readonly due: List<Chore> = [],
   pub readonly swings: List<F32> = List.filled(land.edge_id_count, F32(0)),
   pub readonly seconds: F64 = 0.0,
@@ -45,6 +47,7 @@ pub fn World.advance(edit self, seconds: F64, pace: Int = 1) {
 // Moves on by no more than a tick.
 fn World.work(edit self, seconds: F64) {
   @crew.advance(F32(seconds), edit @works, edit @yard)
+  @boat.advance(F32(seconds), edit @yard, edit @works.stock)
   @unspent += seconds
   if @unspent < tick_seconds { return }
   @unspent -= tick_seconds

@@ -6,6 +6,10 @@ import ./rules/minerals { Minerals }
 import ./rules/stock { HeapId, Stock, heap_count }
 
 pub const toss_seconds: F32 = 1.5
+const kept_on_show = 4
+
+// A rake can't lift a dusting of fewer grams than this.
+const least_raked = 1000
 
 // A plot's crust as it's seen flying to its heap. The Stock has moved it already.
 pub data Toss { from: PlotId, to: HeapId, crust: Minerals, age: F32 = 0 }
@@ -36,6 +40,12 @@ pub fn Yard.start_heap(edit self, edit stock: Stock) -> HeapId {
   id
 }
 
+// The oldest heap, unless it's one of the few that are kept on show.
+pub fn Yard.next_for_sale(self, stock: Stock) -> HeapId? {
+  by_age = List.filled_by(heap_count - kept_on_show, age => (@next_place + age) % heap_count)
+  HeapId.of(try by_age.first_where(id => stock.heaps[id].weight() > 0))
+}
+
 pub fn Yard.sell(edit self, id: HeapId, edit stock: Stock) { @coins += heap.price(stock.ship(id)) }
 
 // Rakes a plot into a raker's heap. That's only started once there's something to put on it.
@@ -48,9 +58,6 @@ pub fn Yard.rake(edit self, plot: PlotId, edit into: HeapId?, edit stock: Stock)
   @tosses.push(Toss { from: plot, to: id, crust })
   @furrows[plot] = 1
 }
-
-// A rake can't lift a dusting of fewer grams than this.
-const least_raked = 1000
 
 pub fn Yard.animate(edit self, stock: Stock, seconds: F32) {
   for edit toss in @tosses { toss.age += seconds }

@@ -2,17 +2,19 @@
 import shading {
   Quad, Rgb, Rgba, Vec2, abs, noise, random, rgb, saturate, sin, smoothstep, sqrt, vec2,
 }
+import ../boat
 import ../places
 import ../rules/minerals { Minerals }
 import ../world { World }
 import ../yard
+import ./hull { Hull }
 import ./ink { Ink, Painted }
 import ./palette
 import ./shapes { dice }
 import ./stage { Stage }
 import ./view { View }
 
-pub fn color_of(pile: Minerals) -> Rgb {
+fn color_of(pile: Minerals) -> Rgb {
   palette.crust_color(F32(pile.chalk), F32(pile.salt), F32(pile.bitter))
 }
 
@@ -29,19 +31,34 @@ pub fn cones(world: World, view: View) -> List<Cone> {
   all
 }
 
+// The heaps that the boat has bought, each of which hops from the yard to the deck.
+pub fn cargo(world: World, hull: Hull, view: View) -> List<Cone> {
+  List.filled_by(world.boat.cargo.size, number => {
+    load = world.boat.cargo[number]
+    progress = smoothstep(0, boat.loading_seconds, world.boat.clock - load.loaded)
+    below = view.to_scene(yard.place_of(load.from)).mix(hull.berth(number), progress)
+    Cone {
+      at: below - vec2(0, progress * (1 - progress) * 4),
+      radius: 0.7 - progress * 0.42,
+      color: color_of(load.heap),
+    }
+  })
+}
+
 pub Cone is Painted {
   fn quad(self) -> Quad { Quad.rectangle(@at, vec2(5, 2.6) * @radius, 0) }
 
   fn color_at(self, in_scene: Vec2, stage: Stage) -> Rgba {
     var ink = Ink(in_scene - @at, stage, size: @radius)
     ink.cast_shadow(Vec2.zero(), 1.03, 1.5)
-    paint_cone(edit ink, ink.at, @color, stage)
+    paint_cone(edit ink, @color, stage)
     ink.color
   }
 }
 
-// Paints a heap whose radius is 1, as measured by `at`.
-pub fn paint_cone(edit ink: Ink, at: Vec2, color: Rgb, stage: Stage) {
+// Paints a heap whose radius is 1.
+fn paint_cone(edit ink: Ink, color: Rgb, stage: Stage) {
+  at = ink.at
   above_slope = (sqrt(at.x * at.x + 0.03) * 1.15 + at.y - 1.2) * 0.65
   beyond_foot = (vec2(at.x, min(at.y, 0) * 2.2).length() - 1) * 0.5
 

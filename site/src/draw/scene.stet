@@ -9,6 +9,7 @@ import ./buildings
 import ./gates
 import ./ground
 import ./heaps
+import ./hull { Hull }
 import ./ink { Painted }
 import ./marks
 import ./plants
@@ -21,6 +22,7 @@ import ./view { View }
 pub fn draw(canvas: HTMLCanvasElement, world: World, hand: Hand, view: View) {
   frame = Frame.new(canvas)
   stage = Stage(world, view, frame.height)
+  hull = Hull(world.boat, stage)
   tiles = Tiles(world.works, world.yard.furrows)
   frame.render_to_screen(black, (edit pass) => {
     pass.camera = view.camera
@@ -30,7 +32,8 @@ pub fn draw(canvas: HTMLCanvasElement, world: World, hand: Hand, view: View) {
     draw_all(edit pass, [buildings.mill(view)], stage)
     draw_all(edit pass, [buildings.hut(view)], stage)
     draw_all(edit pass, gates.all(world, view), stage)
-    draw_all(edit pass, heaps.cones(world, view), stage)
+    draw_all(edit pass, [hull], stage)
+    draw_all(edit pass, heaps.cones(world, view) + heaps.cargo(world, hull, view), stage)
     draw_all(edit pass, salters.all(world.crew, view), stage)
     draw_all(edit pass, heaps.grains(world, view), stage)
     draw_sky(edit pass, world, stage)

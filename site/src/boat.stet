@@ -1,0 +1,43 @@
+// The boat that calls every other day, and buys the older heaps.
+import shading { Vec2, saturate, vec2 }
+import ./rules/minerals { Minerals }
+import ./rules/stock { HeapId, Stock }
+import ./yard { Yard }
+
+// These are seconds into a voyage.
+const moors: F32 = 14
+const casts_off: F32 = 30
+const voyage_seconds: F32 = 96
+
+// It takes this long to sail between the jetty and a place that's well out of sight.
+const sailing_seconds: F32 = 36
+pub const loading_seconds: F32 = 2
+const most_heaps = 4
+const mooring = vec2(-2.5, -0.6)
+
+// `loaded` is when the heap left its place in the yard.
+pub data Cargo { heap: Minerals, from: HeapId, loaded: F32 }
+
+pub type Boat { pub readonly clock: F32 = 0, pub readonly cargo: List<Cargo> = [] }
+
+pub fn Boat.new() -> Boat { Boat {} }
+
+pub fn Boat.is_leaving(self) -> Bool { @clock > casts_off }
+
+// From 0 at the jetty to 1 out of sight.
+pub fn Boat.way_out(self) -> F32 {
+  saturate(max(moors - @clock, @clock - casts_off) / sailing_seconds)
+}
+
+pub fn Boat.at(self) -> Vec2 { mooring + vec2(-5, 34) * @way_out().powi(2) }
+
+pub fn Boat.advance(edit self, seconds: F32, edit yard: Yard, edit stock: Stock) {
+  @clock += seconds
+  if @clock > casts_off + sailing_seconds { (@clock, @cargo) = (@clock - voyage_seconds, []) }
+
+  is_ready = @clock >= (@cargo.last()?.loaded else moors) + loading_seconds
+  if not is_ready or @clock + loading_seconds > casts_off or @cargo.size == most_heaps { return }
+  from = yard.next_for_sale(stock) else return
+  @cargo.push(Cargo { heap: stock.heaps[from], from, loaded: @clock })
+  yard.sell(from, edit stock)
+}
