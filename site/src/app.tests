@@ -7,7 +7,7 @@ test "the ponds go from blue through green to pink, between the sea and the yard
   set_time_limit(15m)
   player = Player()
   player.look()
-  expect [2.5, 9.5, 18.7].map(x => player.hue_at(F32(x), 1.5)) == [:blue, :green, :pink]
+  expect [2.5, 7.7, 18.7].map(x => player.hue_at(F32(x), 1.5)) == [:blue, :green, :pink]
   expect player.hue_at(-3.5, 6) == :blue and player.hue_at(10, -1.2) == :brown
 
   // A wall parts two green ponds, and the flats are bare clay.
@@ -17,6 +17,11 @@ test "the ponds go from blue through green to pink, between the sea and the yard
   // The mill's door, the hut's roof and the jetty.
   expect player.hue_at(1.35, -1.15) == :blue and player.hue_at(20.8, -2.6) == :red
   expect player.hue_at(-3.2, -1.7) == :brown
+
+  // Flamingos wade in the green brine.
+  expect List
+    .filled_by(30, k => player.hue_at(8.3 + F32(k % 5) / 10, 0.9 + F32(k / 5) / 10))
+    .has(:pink)
 
   // Sea lavender flowers on the marsh.
   expect List.filled_by(40, k => player.hue_at(6.5 + F32(k) / 20, -3.4)).has(:blue)
@@ -135,7 +140,7 @@ test "the picture comes back after the GPU is lost" {
   player.tab.lose_gpu(missing_for: 1s)
   wait(3s)
   player.look()
-  expect player.hue_at(9.5, 1.5) == :green
+  expect player.hue_at(7.7, 1.5) == :green
 }
 
 test "a browser with no GPU is told so" {

@@ -43,6 +43,7 @@ pub fn Hand.cancel(edit self) { @stroke = none }
 
 pub fn Hand.press(edit self, at: Vec2, edit world: World) {
   (@at, @stroke) = (at, Stroke { start: at })
+  world.flock.startle(at, world.works.stock)
   @move_to(at, edit world)
 }
 

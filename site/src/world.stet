@@ -2,6 +2,7 @@
 import shading { saturate }
 import ./boat { Boat }
 import ./crew { Crew }
+import ./flock { Flock }
 import ./rules/chores { Chore, chores }
 import ./rules/land
 import ./rules/plan
@@ -17,6 +18,7 @@ const ticks_between_reviews = 10
 pub type World {
   pub works: Works,
   pub yard: Yard,
+  pub flock: Flock,
   pub crew: Crew = Crew(),
   pub readonly boat: Boat = Boat(),
   pub readonly due: List<Chore> = [],
@@ -27,7 +29,7 @@ pub type World {
 
 pub fn World.new(seed: Int) -> World {
   works = plan.starting_works(seed)
-  World { works, yard: Yard(works.stock) }
+  World { works, yard: Yard(works.stock), flock: Flock(seed) }
 }
 
 // The works live through `pace` seconds for each real one. What's only for show keeps to real time,
@@ -48,6 +50,7 @@ pub fn World.advance(edit self, seconds: F64, pace: Int = 1) {
 fn World.work(edit self, seconds: F64) {
   @crew.advance(F32(seconds), edit @works, edit @yard)
   @boat.advance(F32(seconds), edit @yard, edit @works.stock)
+  @flock.advance(F32(seconds), @works.stock)
   @unspent += seconds
   if @unspent < tick_seconds { return }
   @unspent -= tick_seconds

@@ -6,6 +6,7 @@ import shading { black, vec2 }
 import ../hand { Hand }
 import ../world { World }
 import ./buildings
+import ./flamingos
 import ./gates
 import ./ground
 import ./heaps
@@ -35,6 +36,7 @@ pub fn draw(canvas: HTMLCanvasElement, world: World, hand: Hand, view: View) {
     draw_all(edit pass, [hull], stage)
     draw_all(edit pass, heaps.cones(world, view) + heaps.cargo(world, hull, view), stage)
     draw_all(edit pass, salters.all(world.crew, view), stage)
+    draw_all(edit pass, flamingos.all(world.flock, view), stage)
     draw_all(edit pass, heaps.grains(world, view), stage)
     draw_sky(edit pass, world, stage)
     draw_all(edit pass, marks.of_hand(hand, world, view), stage)
