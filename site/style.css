@@ -58,14 +58,46 @@ main { user-select: none; }
 
 .toolbar .crew { padding: 0 0.6rem; }
 
+.inspector { position: fixed; left: 0.6rem; bottom: 4.2rem; width: 13.5rem; padding: 0.6rem 0.8rem; pointer-events: none; font-size: 0.8rem; }
+.inspector h2 { margin: 0; font-size: 1.05rem; }
+.inspector p { margin: 0; color: var(--muted-foreground); }
+.inspector .verdict { margin-top: 0.5rem; color: inherit; font-weight: 600; }
+
+.gauge { display: grid; grid-template-columns: 1fr auto; margin-top: 0.35rem; font-variant-numeric: tabular-nums; }
+.gauge [role="meter"] { grid-column: span 2; overflow: hidden; border-radius: 4px; background: #0002; }
+.gauge [role="meter"] div { height: 7px; background: var(--mineral); }
+.gauge-chalk { --mineral: #93856c; }
+.gauge-salt { --mineral: #f2699a; }
+.gauge-bitter { --mineral: #e8960c; }
+
+.heap-label, .hint, .invitation { position: fixed; pointer-events: none; }
+.hint {
+  translate: -50% -100%;
+  padding: 0.05rem 0.5rem;
+  border-radius: 1rem;
+  white-space: nowrap;
+  font-size: 0.8rem;
+  font-weight: 700;
+  color: #402800;
+  background: #ffd84a;
+  box-shadow: 0 1px 4px #0008;
+}
+.hint::after { content: ""; position: absolute; top: 100%; left: 50%; translate: -50%; border: 5px solid transparent; border-top-color: #ffd84a; }
+.invitation { translate: -50% -50%; white-space: nowrap; font: italic clamp(13px, 1.5vmax, 22px) var(--font-heading); color: #fff6e4; text-shadow: 0 1px 3px #402810; }
 .heap-label {
-  position: fixed;
   translate: -50%;
   font-size: clamp(9px, 1vmax, 13px);
   font-weight: 600;
   color: white;
   text-shadow: 0 1px 2px #301808;
-  pointer-events: none;
 }
 
 .toasts { --toasts-inset: auto 0.6rem 4.2rem auto; }
+
+/* In a tall window the sea is at the top, so the card goes there. */
+@media (orientation: portrait) {
+  .inspector { inset: 0.6rem 0.6rem auto; width: auto; display: grid; grid-template-columns: repeat(3, 1fr); column-gap: 0.7rem; }
+  .inspector > :not(.gauge) { grid-column: span 3; }
+  .gauge > * { grid-column: span 2; }
+  .invitation { rotate: -90deg; }
+}

@@ -7,7 +7,8 @@ import widgets/tooltips
 import ./draw/scene
 import ./game
 import ./panels/almanac { Almanac }
-import ./panels/labels { HeapLabels }
+import ./panels/inspector { Inspector }
+import ./panels/labels { Labels }
 import ./panels/toolbar { Toolbar }
 
 var screen: HTMLCanvasElement? = none
@@ -52,12 +53,14 @@ view Page() {
       on.pointermove={game.move_pointer(event)}
       on.pointerup={game.release()}
       on.pointercancel={game.cancel()}
+      on.pointerleave={if not event.touch { game.cancel() }}
     ></canvas>
     if @has_gpu == false {
       <p class="panel no-gpu">"This page needs WebGPU."</p>
     } else {
-      <HeapLabels/>
+      <Labels/>
       <Almanac/>
+      <Inspector/>
       <Toolbar/>
     }
     <toasts.ToastList/>

@@ -68,6 +68,7 @@ test "a drained pan is white with salt, which a rake moves to a heap that shows 
 test "a wall is marked out during a drag, built at its end, and can be given a gate" {
   set_time_limit(15m)
   player = Player()
+  expect player.tab.is_visible("Wall in ponds of your own here")
   player.tab.click("Wall")
   player.point_at(14, 8)
   player.tab.pointer_down()
@@ -79,6 +80,7 @@ test "a wall is marked out during a drag, built at its end, and can be given a g
   player.tab.click("Gate")
   player.click(14, 9.5)
   player.look()
+  expect not player.tab.is_visible("Wall in ponds of your own here")
   expect player.hue_at(14, 9.4) == :red
   expect player.color_at(14, 10.5).g > player.color_at(13.5, 10.5).g + 15
 }
@@ -123,7 +125,7 @@ test "night falls with lamps, and the storm that was forecast floods the flats" 
   player.tab.click("Fast forward")
   wait(48s)
   player.look()
-  expect player.color_at(20.5, -1.9).r > player.color_at(17.7, -1.3).r + 50
+  expect player.color_at(19.8, -1.4).r > player.color_at(17.7, -1.3).r + 50
 
   wait(7750ms)
   player.look()
@@ -132,6 +134,46 @@ test "night falls with lamps, and the storm that was forecast floods the flats" 
 
   // Out on the dark sea, only a streak of rain is this pale.
   expect List.filled_by(80, k => player.color_at(-4.3, F32(k) / 7).r).any(red => red > 110)
+}
+
+test "the card reads out the pond or the heap under the pointer" {
+  set_time_limit(15m)
+  player = Player()
+  player.tab.click("Pause")
+
+  // This heap is all that was in 130 tonnes of seawater.
+  player.point_at(3.6, -1.3)
+  expect player.tab.texts(css(".gauge small")) == ["520 kg", "3,900 kg", "780 kg"]
+  expect player.tab.texts(css(".inspector h2, .verdict"))
+    == ["Road salt", "75.00% pure, worth 26 coins."]
+
+  // This pond has dried from 140 mm to just under 41, so it's 3.4 times as strong as the sea.
+  player.point_at(9.5, 1.5)
+  expect player.tab.texts(css(".inspector h2")) == ["Chalk is settling"]
+  percents = ["chalk", "salt", "bitter"].map(
+    name => player.tab.attribute(css(".gauge-{name} > div"), "aria-valuenow")
+  )
+  expect percents == ["100", "43", "11"]
+
+  for (x, y, state) in [
+    (18, 1, "Salt is settling"), (3, 7, "Seawater"), (3, 4, "Drained"), (9, 9, "Bare clay"),
+  ] {
+    player.point_at(F32(x), F32(y))
+    expect player.tab.texts(css(".inspector h2")) == [state]
+  }
+}
+
+test "a player who works alone is shown what's due, until it's done" {
+  set_time_limit(15m)
+  player = Player()
+  expect player.tab.count(css(".hint")) == 0
+  player.tab.click("Crew")
+  wait(1s)
+  expect player.tab.texts(css(".hint")) == ["Drain", "Fill"]
+
+  player.click(20, 1.5)
+  wait(6s)
+  expect player.tab.texts(css(".hint")) == ["Fill", "Rake the salt"]
 }
 
 test "the picture comes back after the GPU is lost" {

@@ -39,7 +39,7 @@ pub fn Hand.new() -> Hand { Hand {} }
 
 pub fn Hand.pick_up(edit self, tool: Tool) { (@tool, @stroke) = (tool, none) }
 
-pub fn Hand.cancel(edit self) { @stroke = none }
+pub fn Hand.cancel(edit self) { (@at, @stroke) = (none, none) }
 
 pub fn Hand.press(edit self, at: Vec2, edit world: World) {
   (@at, @stroke) = (at, Stroke { start: at })

@@ -2,6 +2,7 @@
 import icons { Icon }
 import ../game
 import ../rules/weather { Sky }
+import ./wording
 
 const days_forecast = 5
 
@@ -17,7 +18,7 @@ pub view Almanac() {
       <p class="row">
         <span class="date">"Day {@today + 1}, {@hour.zero_pad(2)}:00"</span>
         <span class="coins end" data-tip="Earned from the heaps that have been shipped">
-          {@coins.with_noun("coin", "coins")}
+          {wording.coins(@coins)}
         </span>
       </p>
     </div>

@@ -1,20 +1,44 @@
 // Words that are pinned to places in the picture.
+import shading { Vec2, vec2 }
+import ../crew
 import ../game
+import ../rules/chores { Chore }
+import ../rules/plan
 import ../yard
 import ./wording
 
-pub view HeapLabels() {
+pub view Labels() {
   live piles = game.world.works.stock.heaps
+  live hints = if game.world.crew.is_working { [] } else { game.world.due }
+  live are_flats_bare = not plan.are_flats_built_on(game.world.works.walls)
 
   for id, pile in @piles key id {
-    if pile.weight() == 0 { continue }
-    pixel = game.viewpoint.pixel_of(yard.place_of(id))
-    <span
-      class="heap-label"
-      style.left="{pixel.x}px"
-      style.top="{pixel.y + game.viewpoint.scale * 0.4}px"
-    >
-      {wording.purity(pile)}
-    </span>
+    if pile.weight() > 0 {
+      <Pinned at={yard.place_of(id)} below={0.4} class="heap-label">{wording.purity(pile)}</Pinned>
+    }
+  }
+  for number, chore in @hints key number {
+    <Pinned at={crew.place_of(chore)} below={-0.5} class="hint">{advice(chore)}</Pinned>
+  }
+  if @are_flats_bare and game.hand.tool != :wall {
+    <Pinned at={vec2(12, 9.5)} below={0} class="invitation">
+      "Wall in ponds of your own here"
+    </Pinned>
+  }
+}
+
+// `below` is in plots, down the window.
+view Pinned(at: Vec2, below: F32, children: view(), ...span) {
+  live pixel = game.viewpoint.pixel_of(at) + vec2(0, below * game.viewpoint.scale)
+
+  <span style.left="{@pixel.x}px" style.top="{@pixel.y}px" ...>children()</span>
+}
+
+fn advice(chore: Chore) -> Str {
+  :open(edge) = chore else return "Rake the salt"
+  match edge.sides() {
+    (:sea, _) => "Fill"
+    (:plot(_), :plot(_)) => "Move on"
+    else => "Drain"
   }
 }

@@ -6,13 +6,15 @@ pub fn kilograms(grams: Grams) -> Text {
   if 0 < grams < 1000 { "{grams} g" } else { "{(grams / 1000).with_commas()} kg" }
 }
 
+pub fn coins(count: Int) -> Text { count.with_noun("coin", "coins") }
+
 pub fn purity(pile: Minerals) -> Text {
   hundredths = heap.purity(pile)
   "{hundredths / 100}.{(hundredths % 100).zero_pad(2)}%"
 }
 
 pub fn heap_summary(pile: Minerals) -> Text {
-  worth = heap.price(pile).with_noun("coin", "coins")
+  worth = coins(heap.price(pile))
   "{kilograms(pile.weight())}, {purity(pile)} pure. {heap.grade(pile).label}, worth {worth}."
 }
 

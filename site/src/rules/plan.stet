@@ -46,6 +46,13 @@ pub fn starting_walls() -> Walls {
   walls
 }
 
+const edges_on_flats =
+  land.edges.filter(edge => edge.end().x > 4 and edge.end().y > 8 and not edge.is_dike())
+
+pub fn are_flats_built_on(walls: Walls) -> Bool {
+  edges_on_flats.any(edge => walls.at(edge) != :nothing)
+}
+
 // The pond that has plot (x, y) was given `poured` millimeters of seawater, and has `left` of them.
 // A batch that has moved on has left its chalk in the first pond of its row.
 data Batch { x: Int, y: Int, poured: Int, left: Int }

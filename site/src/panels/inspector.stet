@@ -1,0 +1,93 @@
+// A card that tells what's in the pond or the heap under the pointer.
+import shading { Vec2 }
+import ../game
+import ../places
+import ../rules/heap
+import ../rules/minerals { Mineral, Minerals }
+import ../rules/ponds { Pond, Survey }
+import ../rules/works { Works }
+import ../yard
+import ./wording
+
+type Subject = pond(Pond) | heap(Minerals)
+
+fn subject_at(at: Vec2, works: Works) -> Subject? {
+  if places.plot_under(at) is some(plot) { return :pond(Survey(works).pond_with(plot)) }
+  for id, pile in works.stock.heaps {
+    if pile.weight() > 0 and (yard.place_of(id) - at).length() < 0.85 { return :heap(pile) }
+  }
+
+  none
+}
+
+pub view Inspector() {
+  live subject = if game.hand.at is some(at) { subject_at(at, game.world.works) } else { none }
+
+  if @subject is some(subject) {
+    <aside class="panel inspector">
+      match subject {
+        :pond(pond) => <PondFacts pond={pond}/>
+        :heap(pile) => <HeapFacts pile={pile}/>
+      }
+    </aside>
+  }
+}
+
+view PondFacts(pond: Pond) {
+  <h2>{state_of(pond)}</h2>
+  <p>"{pond.millimeters()} mm deep. A mineral settles once its bar is full."</p>
+  for mineral in Mineral.all {
+    percent = if pond.is_drained() { 0 } else { pond.brine.saturation(mineral) }
+    <Gauge
+      mineral={mineral}
+      percent={percent}
+      amount="{wording.kilograms(pond.crust.grams(mineral))} settled"
+    />
+  }
+  if pond.crust.salt > 0 {
+    <p class="verdict">"The crust is {wording.purity(pond.crust)} salt."</p>
+  }
+}
+
+view HeapFacts(pile: Minerals) {
+  <h2>{heap.grade(pile).label}</h2>
+  for mineral in Mineral.all {
+    grams = pile.grams(mineral)
+    <Gauge
+      mineral={mineral}
+      percent={grams * 100 / pile.weight()}
+      amount={wording.kilograms(grams)}
+    />
+  }
+  <p class="verdict">"{wording.purity(pile)} pure, worth {wording.coins(heap.price(pile))}."</p>
+}
+
+view Gauge(mineral: Mineral, percent: Int, amount: Str) {
+  <div class="gauge gauge-{mineral.name}">
+    <span>{mineral.label}</span>
+    <small>{amount}</small>
+    <div role="meter" aria-label={mineral.label} aria-valuenow={percent}>
+      <div style.width="{percent}%"></div>
+    </div>
+  </div>
+}
+
+fn state_of(pond: Pond) -> Str {
+  if pond.is_drained() {
+    return if pond.crust.weight() == 0 { "Bare clay" } else { "Drained" }
+  }
+
+  brine = pond.brine
+  name_of_brine(brine.saturation(:chalk), brine.saturation(:salt), brine.saturation(:bitter))
+}
+
+// Each number is a percentage of that mineral's limit.
+table name_of_brine(chalk: Int, salt: Int, bitter: Int) -> Str {
+  _   | _       | 100 => "Turning bitter"
+  _   | 100     | _   => "Salt is settling"
+  _   | 85..=99 | _   => "Nearly ready to salt"
+  100 | _       | _   => "Chalk is settling"
+  _   | 0..=4   | _   => "Rainwater"
+  _   | 5..=19  | _   => "Seawater"
+  _   | _       | _   => "Brine"
+}
