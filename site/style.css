@@ -58,7 +58,7 @@ main { user-select: none; }
 
 .toolbar .crew { padding: 0 0.6rem; }
 
-.inspector { position: fixed; left: 0.6rem; bottom: 4.2rem; width: 13.5rem; padding: 0.6rem 0.8rem; pointer-events: none; font-size: 0.8rem; }
+.inspector { position: fixed; left: 0.6rem; bottom: 4.2rem; width: 12rem; padding: 0.6rem; pointer-events: none; font-size: 0.8rem; }
 .inspector h2 { margin: 0; font-size: 1.05rem; }
 .inspector p { margin: 0; color: var(--muted-foreground); }
 .inspector .verdict { margin-top: 0.5rem; color: inherit; font-weight: 600; }
@@ -92,12 +92,37 @@ main { user-select: none; }
   text-shadow: 0 1px 2px #301808;
 }
 
+.help > *, .ledger > * { margin-block: 0 0.8rem; }
+.help > button, .ledger > button { margin-bottom: 0; }
+.help h2 { outline: none; }
+dialog.help, dialog.ledger { width: 38rem; }
+.ledger tbody tr:last-of-type { font-weight: 700; }
+
+/* These are palette.stet's colors for brine, from seawater's strength to the bitter salts' limit. */
+.legend {
+  display: grid;
+  grid-template-columns: 12fr 46fr 28fr 14fr;
+  padding-top: 1.3rem;
+  text-align: center;
+  font-size: 0.8rem;
+  background: linear-gradient(to right, #1f86d0 4%, #1cb3c0 14%, #45c486 26%, #b4d66a 42%, #ffb592 54%, #fb7fa6 64%, #e84c86 77%, #96285e 90%) top / 100% 1.1rem no-repeat;
+}
+.legend span + span { border-left: 1px solid; }
+
 .toasts { --toasts-inset: auto 0.6rem 4.2rem auto; }
 
 /* In a tall window the sea is at the top, so the card goes there. */
 @media (orientation: portrait) {
-  .inspector { inset: 0.6rem 0.6rem auto; width: auto; display: grid; grid-template-columns: repeat(3, 1fr); column-gap: 0.7rem; }
+  .inspector p:not(.verdict) { display: none; }
+  .inspector .verdict { position: absolute; inset: 0.3rem 0.6rem auto auto; }
+  .inspector { inset: 4.2rem 0.6rem auto; width: auto; display: grid; grid-template-columns: repeat(3, 1fr); column-gap: 0.7rem; }
   .inspector > :not(.gauge) { grid-column: span 3; }
   .gauge > * { grid-column: span 2; }
   .invitation { rotate: -90deg; }
+  .toasts { --toasts-inset: 4.4rem 0.6rem auto auto; }
+}
+
+@media (max-width: 760px) {
+  .toolbar { column-gap: 0.3rem; }
+  .toolbar button:not(.icon) { gap: 0.2rem; padding-inline: 0.4rem; }
 }

@@ -2,15 +2,22 @@
 import browser
 import gpu
 import graphics
+import widgets/shortcuts
 import widgets/toasts
 import widgets/tooltips
 import ./draw/scene
 import ./game
 import ./panels/almanac { Almanac }
+import ./panels/help { Action, Help }
 import ./panels/inspector { Inspector }
 import ./panels/labels { Labels }
+import ./panels/ledger { Ledger }
 import ./panels/toolbar { Toolbar }
 
+type Sheet = help | ledger
+
+var sheet: Sheet? = none
+var keys = shortcuts.Listener()
 var screen: HTMLCanvasElement? = none
 var has_gpu: Bool? = none
 
@@ -28,6 +35,14 @@ task find_gpu {
   }
 }
 
+task welcome {
+  run while @has_gpu == true
+
+  if game.world.crew.is_working {
+    toasts.show("The crew is at work. Watch them, or click a red gate to take over.", duration: 9s)
+  }
+}
+
 task play {
   run while @has_gpu == true and @screen is some(canvas)
 
@@ -36,15 +51,29 @@ task play {
     now = await Window.next_frame()
 
     // A hidden tab gets no frames, so the gap is limited.
-    game.advance(min(now - last_frame, 250.0) / 1000.0)
+    game.advance(min(now - last_frame, 250.0) / 1000.0, is_held: @sheet == :help)
     last_frame = now
     graphics.resize_to_display(canvas, most_pixels: 3_000_000)
     scene.draw(canvas, game.world, game.hand, game.viewpoint)
   }
 }
 
+fn act(chosen: Action) {
+  match chosen {
+    :pick_up(tool) => game.pick_up(tool)
+    :pause => game.set_pace(if game.pace == :paused { :steady } else { :paused })
+    :hurry => game.set_pace(if game.pace == :quick { :steady } else { :quick })
+    :switch_crew => game.set_crew_working(not game.world.crew.is_working)
+    :show_ledger => @sheet = :ledger
+    :show_help => @sheet = :help
+  }
+}
+
 view Page() {
-  <main class="light">
+  <main
+    class="light"
+    on.keydown={if @keys.press(event, help.commands) is some(chosen) { act(chosen) }}
+  >
     <canvas
       role="img"
       aria-label="A seaside salt works. Its ponds step down from the sea, and turn from blue through green to pink."
@@ -61,8 +90,10 @@ view Page() {
       <Labels/>
       <Almanac/>
       <Inspector/>
-      <Toolbar/>
+      <Toolbar on.ledger={@sheet = :ledger} on.help={@sheet = :help}/>
     }
+    if @sheet == :help { <Help on.close={@sheet = none}/> }
+    if @sheet == :ledger { <Ledger on.close={@sheet = none}/> }
     <toasts.ToastList/>
     <tooltips.Tooltips/>
   </main>

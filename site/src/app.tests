@@ -176,6 +176,38 @@ test "a player who works alone is shown what's due, until it's done" {
   expect player.tab.texts(css(".hint")) == ["Fill", "Rake the salt"]
 }
 
+test "the ledger adds up to the gram" {
+  set_time_limit(15m)
+  player = Player()
+  player.tab.press("f")
+  wait(7s)
+  player.tab.click("Ledger")
+  for column in 2..=4 {
+    cells = player.tab.texts(css(".ledger tbody tr > :nth-child({column})"))
+    grams = cells.filter_map(cell => cell.replace(",", "").to_int())
+    expect grams.size == 6 and grams[..5].sum() == grams[5]
+
+    // By now the boat has bought the heap of road salt that the yard began with.
+    expect grams[3] == [520_000, 3_900_000, 780_000][column - 2]
+  }
+}
+
+test "keys pick up the tools, and open the help, which stops the clock" {
+  set_time_limit(15m)
+  player = Player()
+  for (key, tool) in [("r", "Rake"), ("w", "Wall"), ("g", "Gate"), ("d", "Dig"), ("t", "Tend")] {
+    player.tab.press(key)
+    expect player.tab.texts(css("[aria-label=Tools] [aria-pressed=true]")) == [tool]
+  }
+
+  player.tab.press("?")
+  wait(5s)
+  expect player.tab.is_visible("How to make salt")
+  expect player.tab.texts(css(".date")) == ["Day 1, 08:00"]
+  player.tab.click("Close")
+  expect not player.tab.is_visible("How to make salt")
+}
+
 test "the picture comes back after the GPU is lost" {
   set_time_limit(15m)
   player = Player(width: 400, height: 300)

@@ -22,9 +22,10 @@ fn fit_to_window() -> View {
   View(vec2(F32(width), F32(height)))
 }
 
-pub fn advance(seconds: F64) {
+// The works are held still while the player reads how to play.
+pub fn advance(seconds: F64, is_held: Bool) {
   @viewpoint = fit_to_window()
-  @world.advance(seconds, pace: @pace.times)
+  @world.advance(seconds, pace: if is_held { 0 } else { @pace.times })
 }
 
 pub fn pick_up(tool: Tool) { @hand.pick_up(tool) }

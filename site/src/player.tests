@@ -16,6 +16,7 @@ pub fn Player.new(width: Int = 680, height: Int = 500) -> Player {
   tab.visit("/")
   tab.set_gpu_drawing(false)
   wait(1s / frames_a_second)
+  tab.click("Dismiss")
   Player { tab, view: View(vec2(F32(width), F32(height))) }
 }
 

@@ -3,7 +3,7 @@ import icons { Icon }
 import ../game { Pace }
 import ../hand { Tool }
 
-pub view Toolbar() {
+pub view Toolbar(on.ledger, on.help) {
   <footer class="toolbar">
     <div class="panel row" role="group" aria-label="Tools">
       for tool in Tool.all {
@@ -41,6 +41,17 @@ pub view Toolbar() {
         />
         "Crew"
       </label>
+      <button class="ghost icon" aria-label="Ledger" data-tip="Ledger" on.click={on.ledger()}>
+        <Icon name={icons.scale}/>
+      </button>
+      <button
+        class="ghost icon"
+        aria-label="How to play"
+        data-tip="How to play"
+        on.click={on.help()}
+      >
+        <Icon name={icons.circle_question_mark}/>
+      </button>
     </div>
   </footer>
 }

@@ -1,0 +1,58 @@
+// How to play, and the keyboard's shortcuts.
+import widgets/dialog
+import widgets/shortcuts { Command }
+import ../hand { Tool }
+
+pub type Action = pick_up(Tool) | pause | hurry | switch_crew | show_ledger | show_help
+
+pub const commands: List<Command<Action>> = [
+  Command { id: :pick_up(:tend), label: "Tend the gates", keys: "t" },
+  Command { id: :pick_up(:rake), label: "Rake", keys: "r" },
+  Command { id: :pick_up(:wall), label: "Draw a wall", keys: "w" },
+  Command { id: :pick_up(:gate), label: "Fit a gate", keys: "g" },
+  Command { id: :pick_up(:dig), label: "Dig", keys: "d" },
+  Command { id: :pause, label: "Pause or play", keys: "p" },
+  Command { id: :hurry, label: "Fast forward", keys: "f" },
+  Command { id: :switch_crew, label: "Crew on or off", keys: "c" },
+  Command { id: :show_ledger, label: "Ledger", keys: "l" },
+  Command { id: :show_help, label: "How to play", keys: "?" },
+]
+
+pub view Help(on.close) {
+  <dialog.Dialog class="help" aria-label="How to play" on.close={on.close()}>
+    <h2 tabindex="-1" autofocus>"How to make salt"</h2>
+    <p>
+      "The sun takes only water. What's left grows stronger, and each mineral settles in its turn."
+    </p>
+    <div class="legend">
+      <span>"Sea"</span>
+      <span>"Chalk settles"</span>
+      <span>"Salt settles"</span>
+      <span>"Bitter"</span>
+    </div>
+    <ol>
+      <li>
+        <b>"Fill"</b>" a pond by clicking its sea gate. A gate drops shut when the water stops."
+      </li>
+      <li>
+        <b>"Move the batch on"</b>
+        " as it turns green, so that its chalk stays behind. It should reach the last pond while it's peach."
+      </li>
+      <li>
+        <b>"Drain"</b>" that pond into the ditch when it's deep pink, before it darkens to wine."
+      </li>
+      <li>
+        <b>"Rake"</b>
+        " the salt. Chalk makes a heap gray, and bitter salts make it amber. The boat pays best for 96% or better."
+      </li>
+    </ol>
+    <p>
+      "Watch the forecast: rain dissolves the salt in a pond, but not in a heap. The land steps down from the sea, and the crew will work any ponds that you build on it."
+    </p>
+    <details>
+      <summary>"Keys"</summary>
+      <shortcuts.Sheet commands={commands}/>
+    </details>
+    <button class="primary" on.click={on.close()}>"Close"</button>
+  </dialog.Dialog>
+}
