@@ -80,9 +80,10 @@ view Page() {
       on.mount={@screen = element}
       on.pointerdown={game.press(event)}
       on.pointermove={game.move_pointer(event)}
-      on.pointerup={game.release()}
-      on.pointercancel={game.cancel()}
-      on.pointerleave={if not event.touch { game.cancel() }}
+      on.pointerup={game.release(event)}
+      on.wheel.prevent={game.turn_wheel(event)}
+      on.pointercancel={game.cancel(event)}
+      on.pointerleave={if not event.touch { game.cancel(event) }}
     ></canvas>
     if @has_gpu == false {
       <p class="panel no-gpu">"This page needs WebGPU."</p>

@@ -1,5 +1,6 @@
 // The page's state, and the only ways to change it.
 import shading { Vec2, vec2 }
+import extra/gestures { Motion, Placement, Pointers }
 import widgets/toasts
 import ./draw/view { View }
 import ./hand { Hand, Tool }
@@ -12,35 +13,61 @@ pub table Pace | label: Str     | times: Int {
   quick        | "Fast forward" | 4
 }
 
+const most_zoom = 4.0
+
 pub var pace = Pace.steady
 pub var world = World(Random.below(1_000_000))
 pub var hand = Hand()
-pub var viewpoint = fit_to_window()
+var window = window_size()
+var placement = Placement {}
+var pointers = Pointers()
 
-fn fit_to_window() -> View {
+pub live viewpoint =
+  View(@window).zoomed(F32(@placement.scale), vec2(F32(@placement.x), F32(@placement.y)))
+
+fn window_size() -> Vec2 {
   (width, height) = Window.size()
-  View(vec2(F32(width), F32(height)))
+  vec2(F32(width), F32(height))
 }
 
 // The works are held still while the player reads how to play.
 pub fn advance(seconds: F64, is_held: Bool) {
-  @viewpoint = fit_to_window()
+  if window_size() != @window { (@window, @placement) = (window_size(), Placement {}) }
   @world.advance(seconds, pace: if is_held { 0 } else { @pace.times })
+}
+
+pub fn set_pace(chosen: Pace) { @pace = chosen }
+
+pub fn set_crew_working(is_working: Bool) {
+  @world.crew.set_working(is_working, @world.works.walls)
 }
 
 pub fn pick_up(tool: Tool) { @hand.pick_up(tool) }
 
+// ## The pointer
+
 fn place_of(event: PointerEvent) -> Vec2 { @viewpoint.land_under(vec2(F32(event.x), F32(event.y))) }
 
+// A second finger turns a stroke into a pinch.
 pub fn press(event: PointerEvent) {
-  if event.button == 0 { @hand.press(place_of(event), edit @world) }
+  if event.button != 0 { return }
+  @pointers.press(event)
+  if @pointers.count() == 1 { @hand.press(place_of(event), edit @world) } else { @hand.cancel() }
 }
 
-pub fn move_pointer(event: PointerEvent) { @hand.move_to(place_of(event), edit @world) }
+// Tending needs no dragging, so with that tool a drag moves the view, if it's zoomed in.
+pub fn move_pointer(event: PointerEvent) {
+  can_drag_view = @hand.tool == :tend and @placement.scale > 1.0
+  if @pointers.move(event) is some(motion) and (motion.pointer_count > 1 or can_drag_view) {
+    @hand.cancel()
+    follow(motion)
+  } else {
+    @hand.move_to(place_of(event), edit @world)
+  }
+}
 
-pub fn cancel() { @hand.cancel() }
-
-pub fn release() {
+pub fn release(event: PointerEvent) {
+  @pointers.lift(event)
   deed = @hand.release(edit @world)
   if deed is not none and @world.crew.is_working {
     set_crew_working(false)
@@ -51,8 +78,16 @@ pub fn release() {
   @world.review()
 }
 
-pub fn set_crew_working(is_working: Bool) {
-  @world.crew.set_working(is_working, @world.works.walls)
+pub fn cancel(event: PointerEvent) {
+  @pointers.cancel(event)
+  @hand.cancel()
 }
 
-pub fn set_pace(chosen: Pace) { @pace = chosen }
+pub fn turn_wheel(event: PointerEvent) { follow(gestures.wheel(event, always_zooms: true)) }
+
+// The enlarged picture always covers the window, so the works can't be lost.
+fn follow(motion: Motion) {
+  @placement.follow(motion, min_scale: 1.0, max_scale: most_zoom)
+  @placement.x = @placement.x.clamp(F64(@window.x) * (1.0 - @placement.scale), 0.0)
+  @placement.y = @placement.y.clamp(F64(@window.y) * (1.0 - @placement.scale), 0.0)
+}

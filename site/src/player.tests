@@ -50,6 +50,21 @@ pub fn Player.drag(self, path: [(F32, F32)]) {
   @tab.pointer_up()
 }
 
+// Pinches outward from a place, as far as the page will zoom.
+pub fn Player.spread_fingers(self, x: F32, y: F32) {
+  pixel = @view.pixel_of(vec2(x, y)).to_f64()
+  fingers = [(1, -1.0), (2, 1.0)]
+  for (finger, side) in fingers {
+    @tab.finger_down(css("canvas"), pixel.x + side * 20.0, pixel.y, finger: finger)
+  }
+
+  for (finger, side) in fingers {
+    @tab.finger_move(css("canvas"), pixel.x + side * 90.0, pixel.y, finger: finger)
+  }
+
+  for (finger, _) in fingers { @tab.finger_up(finger: finger) }
+}
+
 pub type Hue = white | gray | red | brown | yellow | green | blue | pink
 
 // What a person would call the color at a place.

@@ -25,6 +25,16 @@ pub fn View.new(window: Vec2) -> View {
   }
 }
 
+// The view once its picture has been enlarged by `zoom`, and then moved by `shift` pixels.
+pub fn View.zoomed(self, zoom: F32, shift: Vec2) -> View {
+  scale = @scale * zoom
+  View {
+    ..self,
+    camera: Camera2d { top_left: @camera.top_left - shift / scale, size: @camera.size / zoom },
+    scale,
+  }
+}
+
 fn turn_if(is_turned: Bool, v: Vec2) -> Vec2 {
   if is_turned { vec2(v.y, v.x) } else { v }
 }
