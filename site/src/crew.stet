@@ -69,6 +69,9 @@ fn Salter.take_on(edit self, chore: Chore, walls: Walls) {
       in_order = plots.sorted_by(raking_order)
       @head_for(places.of_plot(in_order[0]), walls)
       for plot in in_order { @legs.push(Leg { to: places.of_plot(plot), rakes: plot }) }
+
+      // The last row has a wall along its south side, to step up on.
+      @legs.push(Leg { to: places.of_plot(in_order[in_order.size - 1]) + vec2(0, 0.5) })
     }
   }
 }

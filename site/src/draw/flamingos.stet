@@ -1,5 +1,5 @@
 // The flamingos, wading and in flight.
-import shading { Quad, Rgba, Vec2, sin, smoothstep, srgb, vec2 }
+import shading { Quad, Rgb, Rgba, Vec2, sin, smoothstep, srgb, vec2 }
 import ../flock { Flock }
 import ./ink { Ink, Painted }
 import ./stage { Stage }
@@ -58,13 +58,22 @@ fn paint_wading(edit ink: Ink, body: Vec2, dip: F32) {
 }
 
 fn paint_flying(edit ink: Ink, body: Vec2, flap: F32) {
-  tip = body + vec2(-0.08, flap * 0.36)
-  ink.line(body, body + vec2(0.08, flap * 0.26 + 0.08), 0.05, leg_red)
+  paint_wing(edit ink, body, vec2(0.08, flap * 0.3 + 0.08), leg_red)
   ink.line(body, body - vec2(0.5, 0.04), 0.014, leg_red)
-  ink.line(body, body + vec2(0.53, 0), 0.018, wing_tip)
+  ink.line(body + vec2(0.45, 0.02), body + vec2(0.52, -0.02), 0.018, wing_tip)
   ink.line(body, body + vec2(0.42, 0.02), 0.028, plumage)
   ink.disc(body + vec2(0.43, 0.02), 0.045, plumage)
   ink.oval(body, vec2(0.19, 0.075), plumage)
-  ink.line(body.mix(tip, 0.5), tip, 0.05, wing_tip)
-  ink.line(body, body.mix(tip, 0.65), 0.07, wing_pink)
+  paint_wing(edit ink, body, vec2(-0.14, flap * 0.4), wing_pink)
+}
+
+// A wing tapers to a black tip.
+fn paint_wing(edit ink: Ink, root: Vec2, span: Vec2, color: Rgb) {
+  along = (ink.at - root).length() / span.length()
+  ink.line(
+    root,
+    root + span,
+    0.085 - along * along * 0.07,
+    color.mix(wing_tip, smoothstep(0.65, 0.72, along)),
+  )
 }

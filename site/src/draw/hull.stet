@@ -31,7 +31,7 @@ pub Hull is Painted {
     var ink = Ink(in_scene - @at, stage, facing: @facing)
     wake =
       ((ink.at - vec2(0, -0.14)) / vec2(1.25, 0.33)).length() + noise(ink.at * 6 + stage.time) * 0.3
-    ink.fill(-1, white, opacity: smoothstep(1.25, 0.95, wake) * (0.35 + @spread * 0.35))
+    ink.fill(-1, white, opacity: smoothstep(1.25, 0.95, wake) * (0.2 + @spread * 0.25))
 
     // The sheer rises toward the bow and the stern.
     height = ink.at.y - ink.at.x * ink.at.x * 0.2

@@ -1,7 +1,7 @@
 // The colors that tell the player something: how strong a brine is, and what a crust is made of.
 import shading { Rgb, exp, smoothstep, srgb }
 
-const rainwater = srgb(0x6f9dc4)
+const rainwater = srgb(0x6cb8ea)
 const sea_blue = srgb(0x1f86d0)
 const teal = srgb(0x1cb3c0)
 const green = srgb(0x45c486)

@@ -73,7 +73,7 @@ fn under_brine(floor: Rgb, at: Vec2, tile: Tile, lumps: F32, rim: F32, stage: St
   shoal = smoothstep(0.85, 1.45, lumps + rim * 0.55 + sqrt(saturate(tile.salt / 350)) * 0.55)
   depth =
     tile.depth * (1.3 - lumps * 0.6) * (1 - rim * 0.62) * (1 - shoal * saturate(tile.salt / 40))
-  thickness = depth * (25 + tile.strength())
+  thickness = depth * (55 + tile.strength())
   clearness = exp(-thickness / 1700) * 0.92
   body = tint.mix(floor * tint.mix(white, clearness), clearness) * (0.9 + swirl * 0.26)
 

@@ -6,7 +6,7 @@ import shading {
 import ./shapes { dice, mottle }
 import ./stage { Stage }
 
-const cloud_shade = rgb(0.62, 0.67, 0.78)
+const cloud_shade = rgb(0.68, 0.73, 0.88)
 const rain_gloom = rgb(0.56, 0.62, 0.7)
 const lamplight = rgb(0.95, 0.66, 0.28)
 const spray = rgb(0.8, 0.88, 1)
