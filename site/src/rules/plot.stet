@@ -1,5 +1,5 @@
 // One square of ground, with the brine that stands on it and the crust that has settled out.
-import ./brine { Brine }
+import ./brine { Brine, seawater }
 import ./minerals { Grams, Mineral, Minerals }
 
 pub data Plot { brine: Brine = Brine {}, crust: Minerals = Minerals {} }
@@ -14,6 +14,18 @@ pub spec fn is_past_limit(brine: Brine, mineral: Mineral) -> Bool {
   brine.dissolved.grams(mineral) * 1000 > mineral.limit * brine.water
 }
 
+pub spec fn is_within_limits(brine: Brine) -> Bool {
+  every mineral: Mineral { not is_past_limit(brine, mineral) }
+}
+
+// However far a tonne of seawater has dried, salt doesn't settle before chalk, nor bitter salts
+// before salt.
+pub proof fn minerals_settle_in_order(water: Grams) {
+  spec dried = Brine { ..seawater(1_000_000), water }
+  claim if is_past_limit(dried, :salt) { is_past_limit(dried, :chalk) }
+  claim if is_past_limit(dried, :bitter) { is_past_limit(dried, :salt) }
+}
+
 // The plot a moment later, when whatever the water can't hold has settled, and weak brine has eaten
 // a little of the crust.
 pub fn Plot.settled(self) -> Plot {
@@ -23,7 +35,7 @@ pub fn Plot.settled(self) -> Plot {
     (result.crust.grams(mineral) > @crust.grams(mineral)) == is_past_limit(@brine, mineral)
   }
 
-  claim every mineral: Mineral { not is_past_limit(result.brine, mineral) }
+  claim is_within_limits(result.brine)
 
   // Only the excess settles: with one gram more, the brine would be past the limit again.
   claim every mineral: Mineral {

@@ -1,5 +1,3 @@
-import ./brine { seawater }
-
 // What settles from a tonne of seawater that has dried down to this much.
 fn crust_at(water: Grams) -> Minerals {
   Plot { brine: Brine { ..seawater(1_000_000), water } }.settled().crust

@@ -3,7 +3,7 @@
 import ./brine { Brine, seawater }
 import ./land { Place, PlotId, plot_count }
 import ./minerals { Grams, Mineral, Minerals }
-import ./plot { Plot, is_past_limit }
+import ./plot { Plot, is_past_limit, is_within_limits }
 
 // The yard has this many places for heaps.
 pub const heap_count = 10
@@ -39,6 +39,11 @@ pub fn Stock.new() -> Stock {
 pub fn Stock.pour(edit self, from: Place, to: Place, water: Grams) {
   claim every id in 0..plot_count { @plots[id].crust == (old @plots)[id].crust }
   claim @heaps == old @heaps
+
+  // The tallies can't be used to hide a leak.
+  claim from == :sea or @from_sea == old @from_sea
+  claim to is not :plot(_) or @to_sea == old @to_sea
+  claim @shipped == old @shipped and @rained == old @rained and @evaporated == old @evaporated
 
   var poured = Brine {}
   match from {
@@ -85,6 +90,10 @@ pub fn Stock.settle(edit self, id: PlotId) {
     (@plots[id].crust.grams(mineral) > before.crust.grams(mineral))
       == is_past_limit(before.brine, mineral)
   }
+
+  claim every mineral: Mineral { @plots[id].grams(mineral) == before.grams(mineral) }
+  claim is_within_limits(@plots[id].brine)
+  claim @plots[id].brine.water == before.brine.water
 
   claim are_others_same(@plots, old @plots, id) and @heaps == old @heaps
 
