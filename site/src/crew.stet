@@ -56,7 +56,7 @@ pub fn Crew.share_out(edit self, due: [Chore], walls: Walls) {
 
 pub fn place_of(chore: Chore) -> Vec2 {
   match chore {
-    :open(edge) => places.of_edge(edge)
+    :open(edge) | :shut(edge) => places.of_edge(edge)
     :rake(plots) => places.middle_of(plots)
   }
 }
@@ -64,7 +64,7 @@ pub fn place_of(chore: Chore) -> Vec2 {
 fn Salter.take_on(edit self, chore: Chore, walls: Walls) {
   @job = chore
   match chore {
-    :open(edge) => @head_for(places.of_corner(edge.start), walls)
+    :open(edge) | :shut(edge) => @head_for(places.of_corner(edge.start), walls)
     :rake(plots) => {
       in_order = plots.sorted_by(raking_order)
       @head_for(places.of_plot(in_order[0]), walls)
@@ -115,8 +115,9 @@ fn Salter.walk(edit self, seconds: F32, edit works: Works, edit yard: Yard) {
   }
 }
 
-// The rain or another salter may have come first, so a gate is only opened if that's still right.
+// The rain or another salter may have come first, so a gate is only worked if that's still right.
 fn Salter.finish(edit self, edit works: Works) {
   @heap = none
-  if @job.take() is some(:open(edge)) and chores(works).has(:open(edge)) { works.walls.open(edge) }
+  job = @job.take() else return
+  if job is :open(edge) | :shut(edge) and chores(works).has(job) { works.walls.toggle(edge) }
 }

@@ -66,3 +66,21 @@ test "a crew that's stood down drops its jobs, and goes to the hut" {
   expect (world.works.stock.from_sea, world.works.stock.to_sea) == (from_sea, to_sea)
   expect world.crew.salters.all(salter => salter.at.x > 20 and salter.at.y < 0)
 }
+
+test "the crew shuts out the sea, if the player has left it running through to the ditch" {
+  var world = World(1)
+  for edge in land.edges { world.works.walls.open(edge) }
+  world.advance(90.0)
+  expect land.edges.count(edge => world.works.walls.at(edge) is :open_gate(_)) <= 4
+}
+
+test "the crew doesn't leave the sea pouring into a pond that reaches down the terraces" {
+  var world = World(1)
+  world.works.walls.dig(south_from(4, 9))
+  world.works.walls.open(south_from(0, 9))
+  world.advance(15.0)
+  for _ in 0..300 {
+    expect world.works.walls.at(south_from(0, 9)) == :shut_gate
+    world.advance(1.0)
+  }
+}

@@ -47,7 +47,7 @@ pub view Help(on.close) {
       </li>
     </ol>
     <p>
-      "Watch the forecast: rain dissolves the salt in a pond, but not in a heap. The land steps down from the sea, and the crew will work any ponds that you build on it. Scroll or pinch to look closer."
+      "Watch the forecast: rain dissolves the salt in a pond, but not in a heap. The land steps down from the sea. Put a wall and a gate at each step of the flats, and the crew will work those ponds too. Scroll or pinch to look closer."
     </p>
     <details>
       <summary>"Keys"</summary>

@@ -35,10 +35,11 @@ view Pinned(at: Vec2, below: F32, children: view(), ...span) {
 }
 
 fn advice(chore: Chore) -> Str {
-  :open(edge) = chore else return "Rake the salt"
-  match edge.sides() {
-    (:sea, _) => "Fill"
-    (:plot(_), :plot(_)) => "Move on"
-    else => "Drain"
+  match chore {
+    :open(edge) if edge.sides().0 == :sea => "Fill"
+    :open(edge) if edge.is_dike() => "Drain"
+    :open(_) => "Move on"
+    :shut(_) => "Shut"
+    :rake(_) => "Rake the salt"
   }
 }

@@ -5,7 +5,7 @@ import ./ponds { Pond, Sluice, Survey }
 import ./weather
 import ./works { Works }
 
-pub type Chore = open(Edge) | rake(List<PlotId>)
+pub type Chore = open(Edge) | shut(Edge) | rake(List<PlotId>)
 
 // Thinner salt than this, in grams on a plot, is left for the next batch.
 const least_worth_raking = 25_000
@@ -23,6 +23,7 @@ pub fn chores(works: Works) -> List<Chore> {
   var found = List<Chore>()
   for sluice in survey.sluices {
     if should_open(sluice, survey) { found.push(:open(sluice.edge)) }
+    if should_shut(sluice, survey) { found.push(:shut(sluice.edge)) }
   }
 
   for number, pond in survey.ponds {
@@ -39,11 +40,23 @@ fn should_open(sluice: Sluice, survey: Survey) -> Bool {
   match (sluice.above, sluice.below) {
     (some(above), some(below)) =>
       has_room(below, survey) and is_ripe(survey.ponds[above], survey.ponds_below(below))
-    (none, some(below)) => has_room(below, survey)
+    (none, some(below)) => has_room(below, survey) and can_hold_sea(survey.ponds[below])
     (some(above), none) => survey.ponds_below(above) == 0 and is_spent(survey.ponds[above])
     (none, none) => false
   }
 }
+
+// The sea never runs out. So its gate won't drop by itself while the water can run on, through
+// another gate or down to a lower terrace.
+fn should_shut(sluice: Sluice, survey: Survey) -> Bool {
+  (true, none, some(below)) = (sluice.is_open, sluice.above, sluice.below) else return false
+  pond = survey.ponds[below]
+  (not can_hold_sea(pond) and pond.deepest > land.sea_depth / 2)
+    or survey.sluices.any(other => other.is_open and other.above == below)
+}
+
+// On any lower terrace, the sea would rise above the walls and flood the neighbors.
+fn can_hold_sea(pond: Pond) -> Bool { pond.terrace == 0 }
 
 // A batch should reach its pan just before its salt begins to settle.
 fn is_ripe(pond: Pond, ponds_after_next: Int) -> Bool {

@@ -15,7 +15,7 @@ test "doing the chores on time makes the finest salt in a line of ponds, and gra
     for _ in 0..weather.ticks_a_second { works.tick() }
     for chore in chores(works) {
       match chore {
-        :open(edge) => works.walls.open(edge)
+        :open(edge) | :shut(edge) => works.walls.toggle(edge)
         :rake(plots) => {
           for id in plots { works.stock.rake(id, 9) }
           edit heaps = if plots[0] == 160 { from_lone_pond } else { from_lines }

@@ -1,13 +1,14 @@
 // Finds the ponds that the walls enclose, and the gates that lead downhill from one to the next.
 import ./brine { Brine }
 import ./land { Edge, Place, PlotId }
-import ./minerals { Minerals }
+import ./minerals { Grams, Minerals }
 import ./works { Works }
 
 // `terrace` is the lowest that it reaches, since that's where its water lies.
 pub data Pond {
   plots: List<PlotId> = [],
   terrace: Int = 0,
+  deepest: Grams = 0,
   brine: Brine = Brine {},
   crust: Minerals = Minerals {},
 }
@@ -32,6 +33,7 @@ pub fn Survey.new(works: Works) -> Survey {
     edit pond = survey.ponds[number]
     pond.plots.push(id)
     pond.terrace = max(pond.terrace, land.terrace(id))
+    pond.deepest = max(pond.deepest, works.stock.plots[id].brine.water)
     pond.brine = pond.brine.plus(works.stock.plots[id].brine)
     pond.crust = pond.crust.plus(works.stock.plots[id].crust)
   }
