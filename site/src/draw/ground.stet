@@ -7,7 +7,7 @@ import ./stage { Stage }
 import ./tiles { Tiles }
 
 const wall_half_width: F32 = 0.115
-pub const wall_height: F32 = 0.09
+const wall_height: F32 = 0.09
 
 const wall_top = srgb(0xe6c592)
 const wall_side = srgb(0x8a6040)

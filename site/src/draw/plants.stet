@@ -3,7 +3,7 @@ import shading { Quad, Rgb, Rgba, Vec2, abs, noise, random, sin, smoothstep, srg
 import ./ink { Ink, Painted }
 import ./shore
 import ./stage { Stage }
-import ./view { View }
+import ./view { View, place_in_scene }
 
 type Kind = rushes | lavender | saltbush | stone
 
@@ -38,13 +38,20 @@ fn sow(number: Int) -> Plant? {
   Plant { at, kind: if flowers < 0.6 { :rushes } else { :lavender }, size: 0.24 + luck * 0.2, luck }
 }
 
-// The ones that are in sight, from far to near.
-pub fn all(view: View) -> List<Plant> {
-  middle = view.camera.top_left + view.camera.size / 2
+// Plants never move, so they're placed and sorted from far to near as the page is built.
+const in_wide_scene = placed(false)
+const in_tall_scene = placed(true)
+
+fn placed(is_turned: Bool) -> List<Plant> {
   sown
-    .map(plant => Plant { ..plant, at: view.to_scene(plant.at) })
-    .filter(plant => ((plant.at - middle) / (view.camera.size + 3)).max_abs_component() < 0.5)
+    .map(plant => Plant { ..plant, at: place_in_scene(plant.at, is_turned) })
     .sorted_by(plant => plant.at.y)
+}
+
+pub fn in_sight(view: View) -> List<Plant> {
+  (first, last) = (view.camera.top_left - 1.5, view.camera.top_left + view.camera.size + 1.5)
+  all = if view.is_turned { in_tall_scene } else { in_wide_scene }
+  all.filter(plant => first.x < plant.at.x < last.x and first.y < plant.at.y < last.y)
 }
 
 pub Plant is Painted {

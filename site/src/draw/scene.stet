@@ -28,7 +28,7 @@ pub fn draw(canvas: HTMLCanvasElement, world: World, hand: Hand, view: View) {
   frame.render_to_screen(black, (edit pass) => {
     pass.camera = view.camera
     pass.fill(pixel => ground.color_at(pixel.position_2d(), tiles, stage))
-    draw_all(edit pass, plants.all(view), stage)
+    draw_all(edit pass, plants.in_sight(view), stage)
     draw_all(edit pass, buildings.planks(view), stage)
     draw_all(edit pass, [buildings.mill(view)], stage)
     draw_all(edit pass, [buildings.hut(view)], stage)

@@ -51,9 +51,11 @@ fn bend(at: Vec2) -> Vec2 {
 
 pub fn View.to_land(self, in_scene: Vec2) -> Vec2 { @turn(in_scene) + bend(@turn(in_scene)) }
 
+pub fn View.to_scene(self, on_land: Vec2) -> Vec2 { place_in_scene(on_land, @is_turned) }
+
 // The bend is gentle, so a few rounds of guessing undo it.
-pub fn View.to_scene(self, on_land: Vec2) -> Vec2 {
-  @turn(on_land - bend(on_land - bend(on_land - bend(on_land))))
+pub fn place_in_scene(on_land: Vec2, is_turned: Bool) -> Vec2 {
+  turn_if(is_turned, on_land - bend(on_land - bend(on_land - bend(on_land))))
 }
 
 pub fn View.land_under(self, pixel: Vec2) -> Vec2 { @to_land(@camera.top_left + pixel / @scale) }

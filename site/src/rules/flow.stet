@@ -6,7 +6,7 @@ import ./stock { Stock }
 import ./walls { Walls }
 
 // The walls are low, so a pond that's deeper than this spills over.
-pub const wall_height = 135 * millimeter
+const wall_height = 135 * millimeter
 const most_through_a_gate = 22 * millimeter
 
 // Stirring is costly and needn't be quick, so each edge has its turn once in this many ticks.
