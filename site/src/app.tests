@@ -19,9 +19,7 @@ test "the ponds go from blue through green to pink, between the sea and the yard
   expect player.hue_at(-3.2, -1.7) == :brown
 
   // Flamingos wade in the green brine.
-  expect List
-    .filled_by(30, k => player.hue_at(8.3 + F32(k % 5) / 10, 0.9 + F32(k / 5) / 10))
-    .has(:pink)
+  expect player.sees_near(8.5, 1.2, :pink)
 
   // Sea lavender flowers on the marsh.
   expect List.filled_by(40, k => player.hue_at(6.5 + F32(k) / 20, -3.4)).has(:blue)
@@ -47,7 +45,11 @@ test "a drained pan is white with salt, which a rake moves to a heap that shows 
   set_time_limit(15m)
   player = Player()
   player.click(20, 1.5)
-  wait(6s)
+  wait(500ms)
+  player.look()
+  expect player.sees_near(20.45, 1.5, :pink)  // The brine gushes into the ditch.
+
+  wait(5250ms)
   player.look()
   expect player.hue_at(18, 1.5) == :white
 
@@ -58,8 +60,13 @@ test "a drained pan is white with salt, which a rake moves to a heap that shows 
 
   player.tab.click("Rake")
   player.drag([(16.5, 0.5), (19.5, 0.5), (19.5, 1.5), (16.5, 1.5), (16.5, 2.5), (19.5, 2.5)])
-  wait(2s)
+  wait(750ms)
   player.look()
+  expect player.sees_near(12.5, -2, :white)  // The grains are in the air over the yard.
+
+  wait(1s)
+  player.look()
+  expect not player.sees_near(12.5, -2, :white)
   expect player.hue_at(18, 1.5) == :brown and player.hue_at(8.45, -2) == :white
   expect player.tab.texts(css(".heap-label")) == ["75.00%", "84.43%", "97.06%", "96.72%"]
   expect player.tab.is_visible("You raked 3,983 kg, 96.72% pure. Flower of salt, worth 398 coins.")
@@ -91,6 +98,7 @@ test "the crew rakes heaps for the boat, stands still in a pause, and gives way 
   player.tab.click("Pause")
   wait(5s)
   player.look()
+  expect player.sees_near(-3.4, 3.3, :red)  // The boat is under sail.
   expect player.hue_at(15, -0.45) == :blue and player.hue_at(15, -0.82) == :yellow
 
   player.tab.click("Fast forward")
@@ -102,13 +110,13 @@ test "the crew rakes heaps for the boat, stands still in a pause, and gives way 
   // Two heaps have been raked, and the boat at the jetty has bought the oldest.
   expect player.tab.texts(css(".heap-label")) == ["84.43%", "97.06%", "96.71%", "96.73%"]
   expect player.tab.texts(css(".coins")) == ["26 coins"]
-  expect player.hue_at(-2.1, -0.85) == :brown
+  expect player.hue_at(-2.1, -0.85) == :brown and player.hue_at(-3.08, -1) == :brown
 
   player.click(0, 1.5)
   expect not player.tab.is_checked("Crew")
 }
 
-test "night falls with lamps, and the storm that was forecast floods the flats" {
+test "night falls with lamps, and the storm that was forecast dissolves the salt" {
   set_time_limit(15m)
   player = Player()
   expect player.tab.texts(css(".date")) == ["Day 1, 08:00"]
@@ -127,10 +135,17 @@ test "night falls with lamps, and the storm that was forecast floods the flats" 
   player.look()
   expect player.color_at(19.8, -1.4).r > player.color_at(17.7, -1.3).r + 50
 
-  wait(7750ms)
+  wait(5s)
+  player.look()
+  expect player.hue_at(18.5, 4.5) == :brown  // Bitter salts have stained the pan.
+  player.point_at(18.5, 4.5)
+  expect player.kilograms_settled("salt") > 7000 and player.kilograms_settled("bitter") > 1000
+
+  wait(2500ms)
   player.look()
   expect player.tab.texts(css(".date")) == ["Day 6, 16:00"]
   expect player.hue_at(18, 9.5) == :blue
+  expect player.kilograms_settled("salt") < 3000 and player.kilograms_settled("bitter") == 0
 
   // Out on the dark sea, only a streak of rain is this pale.
   expect List.filled_by(80, k => player.color_at(-4.3, F32(k) / 7).r).any(red => red > 110)

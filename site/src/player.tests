@@ -67,6 +67,15 @@ pub fn Player.spread_fingers(self, x: F32, y: F32) {
 
 pub type Hue = white | gray | red | brown | yellow | green | blue | pink
 
+// Whether any of a small grid of points round a place has this hue. It finds things that move.
+pub fn Player.sees_near(self, x: F32, y: F32, hue: Hue) -> Bool {
+  for k in 0..49 {
+    if @hue_at(x + F32(k % 7 - 3) / 10, y + F32(k / 7 - 3) / 10) == hue { return true }
+  }
+
+  false
+}
+
 // What a person would call the color at a place.
 pub fn Player.hue_at(self, x: F32, y: F32) -> Hue {
   color = @color_at(x, y)
@@ -80,4 +89,10 @@ pub fn Player.hue_at(self, x: F32, y: F32) -> Hue {
   if most == g { return :green }
   if b > g { return :pink }
   if r > g * 2 { :red } else if r > 190 and g > 175 and b < 130 { :yellow } else { :brown }
+}
+
+// What the card says of a mineral in the pond under the pointer.
+pub fn Player.kilograms_settled(self, mineral: Str) -> Int {
+  text = @tab.texts(css(".gauge-{mineral} small"))[0]
+  text.replace(",", "").replace(" kg settled", "").to_int() else panic("That isn't a weight.")
 }
