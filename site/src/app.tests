@@ -47,7 +47,7 @@ test "a drained pan is white with salt, which a rake moves to a heap that shows 
   player.click(20, 1.5)
   wait(500ms)
   player.look()
-  expect player.sees_near(20.45, 1.5, :pink)  // The brine gushes into the ditch.
+  expect player.sees_near(20.75, 1.5, :pink)  // The brine gushes into the ditch.
 
   wait(5250ms)
   player.look()
@@ -185,6 +185,8 @@ test "a player who works alone is shown what's due, until it's done" {
   player.tab.click("Crew")
   wait(1s)
   expect player.tab.texts(css(".hint")) == ["Drain", "Fill"]
+  expect player.distance_to(css(".hint", text: "Drain"), 20, 0.5) < 0.5
+  expect player.distance_to(css(".heap-label", text: "84.43%"), 5.26, -1.1) < 0.5
 
   player.click(20, 1.5)
   wait(6s)

@@ -96,3 +96,10 @@ pub fn Player.kilograms_settled(self, mineral: Str) -> Int {
   text = @tab.texts(css(".gauge-{mineral} small"))[0]
   text.replace(",", "").replace(" kg settled", "").to_int() else panic("That isn't a weight.")
 }
+
+// How many plots it is from a place to the middle of something on the page.
+pub fn Player.distance_to(self, target: Str, x: F32, y: F32) -> F32 {
+  box = @tab.bounding_box(target)
+  middle = vec2(F32(box.x + box.width / 2.0), F32(box.y + box.height / 2.0))
+  (@view.land_under(middle) - vec2(x, y)).length()
+}
