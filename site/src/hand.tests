@@ -1,3 +1,4 @@
+import random
 import shading { vec2 }
 import ./rules/heap
 import ./rules/land { east_from, south_from }
@@ -68,4 +69,20 @@ test "a stroke that's canceled builds nothing" {
   hand.move_to(vec2(7, 11), edit world)
   hand.cancel()
   expect hand.release(edit world) is none and world.works.walls == World(1).works.walls
+}
+
+test "the dike stands and the crew stays ashore, through days of scribbling with every tool" {
+  set_time_limit(3m)
+  seed = each(0..4)
+  var world = World(seed), rng = random.new(seed)
+  for _ in 0..400 {
+    (x, y) = rng.float32_pair()
+    start = vec2(x * 24 - 2, y * 15 - 2)
+    end = start + vec2(F32(rng.between(-6, 6)), F32(rng.between(-6, 6))) * F32(rng.below(2))
+    _ = drag(edit world, Tool.all[rng.below(Tool.all.size)], [start, end])
+    world.advance(0.5)
+    expect world.crew.salters.all(salter => 0 <= salter.at.x <= 20 and 0 <= salter.at.y <= 11)
+  }
+
+  expect land.edges.all(edge => not edge.is_dike() or world.works.walls.at(edge) != :nothing)
 }
