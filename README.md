@@ -10,7 +10,7 @@ A seaside salt works in the browser, written in Stet and drawn by WebGPU. Seawat
 - **Watch.** Four salters work the gates and rake the pans, flamingos follow the green brine, and a boat buys the heaps. You can pause, hurry and zoom.
 - **Take over.** Click a gate or rake a pond, and the crew stands down and leaves you hints. A gate drops shut when its water stops.
 - **Rake.** A clean heap is white, a chalky one is gray and a bitter one is amber. Seawater that's simply dried is 75% salt, and the boat pays twenty times as much for 96%.
-- **Build.** Draw walls, fit gates and dig them away. The crew works the ponds that you make. Only the outer dike can't be dug.
+- **Build.** Draw walls, fit gates and dig them away. The crew works the ponds that you make, by the gates that lead down to a lower terrace. Only the outer dike can't be dug.
 - **Look closer.** Point at a pond to see how near each mineral is to its limit, or open the ledger to see where every gram has gone.
 
 Nothing is saved, so a reload starts a new works with new weather. The minerals settle in their real order, but their limits are chosen for play.

@@ -40,13 +40,11 @@ test "four salters who work at once keep all three lines making good salt, throu
 test "the crew works a line of ponds that the player builds" {
   set_time_limit(3m)
   var world = World(1)
-  world.works.walls.fit_gate(south_from(4, 9))
   for y in 8..11 {
-    world.works.walls.dig(south_from(4, y))
-    for x in [7, 16] { world.works.walls.build(south_from(x, y)) }
+    for x in [12, 16] { world.works.walls.build(south_from(x, y)) }
   }
 
-  for x in [7, 16] { world.works.walls.fit_gate(south_from(x, 9)) }
+  for x in [7, 12, 16] { world.works.walls.fit_gate(south_from(x, 9)) }
   from_new_line = harvest(edit world, 14).filter(((plot, _)) => plot >= 160)
   fine = from_new_line.filter(((_, pile)) => heap.grade(pile) == :flower)
   expect fine.sum(((_, pile)) => pile.salt) > 8_000_000
@@ -76,7 +74,7 @@ test "the crew shuts out the sea, if the player has left it running through to t
 
 test "the crew doesn't leave the sea pouring into a pond that reaches down the terraces" {
   var world = World(1)
-  world.works.walls.dig(south_from(4, 9))
+  world.works.walls.dig(south_from(7, 9))
   world.works.walls.open(south_from(0, 9))
   world.advance(15.0)
   for _ in 0..300 {

@@ -43,12 +43,12 @@ test "a full yard sells its oldest heap to make room" {
 test "a wall across the flats makes a pond, and digging it away unmakes it" {
   var world = World(1)
   before = copy world.works.walls
-  path = [vec2(6.8, 8.2), vec2(7.3, 40)]
+  path = [vec2(11.8, 8.2), vec2(12.3, 40)]
   _ = drag(edit world, :wall, path)
-  expect Survey(world.works).pond_with(164).plots.size == 9
+  expect Survey(world.works).pond_with(167).plots.size == 15
 
-  _ = drag(edit world, :gate, [vec2(7.1, 9.4)])
-  expect world.works.walls.at(south_from(7, 9)) == :shut_gate
+  _ = drag(edit world, :gate, [vec2(12.1, 9.4)])
+  expect world.works.walls.at(south_from(12, 9)) == :shut_gate
 
   _ = drag(edit world, :dig, path)
   expect world.works.walls == before
@@ -65,8 +65,8 @@ test "a shaky click digs the one wall that's under it" {
 test "a stroke that's canceled builds nothing" {
   var world = World(1), hand = Hand()
   hand.pick_up(:wall)
-  hand.press(vec2(7, 8), edit world)
-  hand.move_to(vec2(7, 11), edit world)
+  hand.press(vec2(12, 8), edit world)
+  hand.move_to(vec2(12, 11), edit world)
   hand.cancel()
   expect hand.release(edit world) is none and world.works.walls == World(1).works.walls
 }

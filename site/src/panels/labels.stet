@@ -21,7 +21,7 @@ pub view Labels() {
     <Pinned at={crew.place_of(chore)} below={-0.5} class="hint">{advice(chore)}</Pinned>
   }
   if @are_flats_bare and game.hand.tool != :wall {
-    <Pinned at={vec2(12, 9.5)} below={0} class="invitation">
+    <Pinned at={vec2(13.5, 9.5)} below={0} class="invitation">
       "Wall in ponds of your own here"
     </Pinned>
   }

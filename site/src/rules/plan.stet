@@ -25,13 +25,13 @@ const drawing = """
   G           |         G       |         G
   |           |         |       |         |
   |           G         |       G         |
-  +-------+---+---------+-------+---------+
-  |       |                               |
-  |       |                               |
-  G       |                               G
-  |       |                               |
-  |       |                               |
-  +----G--+-------------------------------+
+  +-----------+-+-------+-------+---------+
+  |             |                         |
+  |             |                         |
+  G             |                         G
+  |             |                         |
+  |             |                         |
+  +----G--------+-------------------------+
   """
 
 pub fn starting_walls() -> Walls {
@@ -47,7 +47,7 @@ pub fn starting_walls() -> Walls {
 }
 
 const edges_on_flats =
-  land.edges.filter(edge => edge.end().x > 4 and edge.end().y > 8 and not edge.is_dike())
+  land.edges.filter(edge => edge.end().x > 7 and edge.end().y > 8 and not edge.is_dike())
 
 pub fn are_flats_built_on(walls: Walls) -> Bool {
   edges_on_flats.any(edge => walls.at(edge) != :nothing)

@@ -4,7 +4,7 @@ import ./plan
 test "the starting plan has three lines of four ponds, a lone pond and the flats" {
   survey = Survey(plan.starting_works(1))
   expect survey.ponds.map(pond => pond.plots.size)
-    == [21, 15, 12, 12, 24, 15, 12, 9, 12, 10, 8, 10, 12, 48]
+    == [21, 15, 12, 12, 24, 15, 12, 9, 12, 10, 8, 10, 21, 39]
   expect List.filled_by(14, pond => survey.ponds_below(pond))
     == [3, 2, 1, 0, 3, 2, 1, 0, 3, 2, 1, 0, 0, 0]
   expect survey.sluices.size == 18
