@@ -3,6 +3,16 @@ import ./minerals { Grams, Mineral, Minerals }
 
 pub data Brine { water: Grams = 0, dissolved: Minerals = Minerals {} }
 
+// Anything that's counted in grams.
+pub spec type Substance = water | mineral(Mineral)
+
+pub spec fn Brine.grams(self, substance: Substance) -> Int {
+  match substance {
+    :water => @water
+    :mineral(mineral) => @dissolved.grams(mineral)
+  }
+}
+
 pub fn seawater(water: Grams) -> Brine {
   Brine { water, dissolved: Minerals.by(mineral => water * mineral.in_sea / 1000) }
 }

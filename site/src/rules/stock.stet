@@ -1,6 +1,6 @@
 // Every gram of water and mineral in the works, with a tally of what has come and gone. Other
 // modules can only change a Stock through these methods, so its books balance whatever they do.
-import ./brine { Brine, seawater }
+import ./brine { Brine, Substance, seawater }
 import ./land { Place, PlotId, plot_count }
 import ./minerals { Grams, Mineral, Minerals }
 import ./plot { Plot, is_past_limit, is_within_limits }
@@ -34,13 +34,45 @@ pub fn Stock.new() -> Stock {
   Stock { plots: List.filled(plot_count, Plot {}), heaps: List.filled(heap_count, Minerals {}) }
 }
 
-// Moves brine, and leaves every crust where it lies. The ditch is pumped into the sea, so it never
-// has anything to give.
+// What a place gives when it's asked for this much water. A plot gives no more than it has, and
+// each mineral goes with the water in proportion. The ditch is pumped into the sea, so it has
+// nothing.
+pub spec fn Stock.given(self, from: Place, water: Grams, substance: Substance) -> Int {
+  match (from, substance) {
+    (:plot(id), :water) => min(water, @plots[id].brine.water)
+    (:plot(id), :mineral(mineral)) => {
+      brine = @plots[id].brine
+      brine.dissolved.grams(mineral) * min(water, brine.water) / max(brine.water, 1)
+    }
+    (:sea, :water) => water
+    (:sea, :mineral(mineral)) => water * mineral.in_sea / 1000
+    (:ditch, _) => 0
+  }
+}
+
+// Moves brine, and leaves every crust where it lies.
 pub fn Stock.pour(edit self, from: Place, to: Place, water: Grams) {
+  // All that's given leaves `from` and reaches `to`, and no other plot's brine changes.
+  claim every substance: Substance {
+    moved = (old self).given(from, water, substance)
+    every id in 0..plot_count {
+      @plots[id].brine.grams(substance)
+        == (old @plots)[id].brine.grams(substance)
+          - (if from == :plot(id) { moved } else { 0 })
+          + (if to == :plot(id) { moved } else { 0 })
+    }
+  }
+
   claim every id in 0..plot_count { @plots[id].crust == (old @plots)[id].crust }
   claim @heaps == old @heaps
 
   // The tallies can't be used to hide a leak.
+  claim every substance: Substance {
+    moved = (old self).given(from, water, substance)
+    (from != :sea or @from_sea.grams(substance) == (old @from_sea).grams(substance) + moved)
+      and (to is :plot(_) or @to_sea.grams(substance) == (old @to_sea).grams(substance) + moved)
+  }
+
   claim from == :sea or @from_sea == old @from_sea
   claim to is not :plot(_) or @to_sea == old @to_sea
   claim @shipped == old @shipped and @rained == old @rained and @evaporated == old @evaporated

@@ -32,3 +32,18 @@ test "raking a chalky plot into a clean heap lowers its purity" {
   expect heap.purity(stock.heaps[3]) == 8443
   expect stock.ship(3) == Minerals { chalk: 3760, salt: 20_400 }
 }
+
+test "a pour moves what it's asked to, or all that there is" {
+  var stock = Stock()
+  stock.pour(:sea, :plot(5), 1_000_000)
+  stock.pour(:plot(5), :plot(5), 300_000)
+  stock.pour(:plot(5), :plot(7), 250_000)
+  stock.pour(:ditch, :plot(6), 250_000)
+  expect stock.plots[5..8].map(plot => plot.brine)
+    == [seawater(750_000), Brine {}, seawater(250_000)]
+
+  stock.pour(:plot(7), :ditch, 9_000_000)
+  expect stock.plots[7] == Plot {}
+  expect stock.to_sea
+    == Brine { water: 250_000, dissolved: Minerals { chalk: 1000, salt: 7500, bitter: 1500 } }
+}
