@@ -43,6 +43,10 @@ pub fn Currents.at(self, edge: Edge) -> Int { @by_edge[edge.id()] }
 
 // Every current is chosen before any water moves, so that no direction gets a head start.
 pub fn Currents.run(edit self, edit stock: Stock, edit walls: Walls, tick: Int) {
+  claim every id, plot in old stock.plots { stock.plots[id].crust == plot.crust }
+  claim stock.heaps == old stock.heaps
+  claim stock.rained == old stock.rained and stock.evaporated == old stock.evaporated
+
   for crossing in crossings { @steer(crossing, stock, edit walls) }
 
   for turn, crossing in crossings {

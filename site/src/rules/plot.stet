@@ -18,6 +18,11 @@ pub spec fn is_within_limits(brine: Brine) -> Bool {
   every mineral: Mineral { not is_past_limit(brine, mineral) }
 }
 
+// Whether one gram more would take a mineral past its limit.
+pub spec fn is_saturated(brine: Brine, mineral: Mineral) -> Bool {
+  (brine.dissolved.grams(mineral) + 1) * 1000 > mineral.limit * brine.water
+}
+
 // However far a tonne of seawater has dried, salt doesn't settle before chalk, nor bitter salts
 // before salt.
 pub proof fn minerals_settle_in_order(water: Grams) {
@@ -37,11 +42,9 @@ pub fn Plot.settled(self) -> Plot {
 
   claim is_within_limits(result.brine)
 
-  // Only the excess settles: with one gram more, the brine would be past the limit again.
+  // Only the excess settles.
   claim every mineral: Mineral {
-    if is_past_limit(@brine, mineral) {
-      (result.brine.dissolved.grams(mineral) + 1) * 1000 > mineral.limit * @brine.water
-    }
+    if is_past_limit(@brine, mineral) { is_saturated(result.brine, mineral) }
   }
 
   dissolved = Minerals.by(mineral => @next_dissolved(mineral))

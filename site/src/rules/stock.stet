@@ -3,7 +3,7 @@
 import ./brine { Brine, Substance, seawater }
 import ./land { Place, PlotId, plot_count }
 import ./minerals { Grams, Mineral, Minerals }
-import ./plot { Plot, is_past_limit, is_within_limits }
+import ./plot { Plot, is_past_limit, is_saturated, is_within_limits }
 
 // The yard has this many places for heaps.
 pub const heap_count = 10
@@ -97,6 +97,7 @@ pub fn Stock.pour(edit self, from: Place, to: Place, water: Grams) {
 pub fn Stock.evaporate(edit self, id: PlotId, water: Grams) {
   spec before = (old @plots)[id]
   claim @plots[id].brine.water == max(before.brine.water - water, 0)
+  claim @evaporated == old @evaporated + min(water, before.brine.water) and @rained == old @rained
   claim @plots[id].brine.dissolved == before.brine.dissolved and @plots[id].crust == before.crust
   claim are_others_same(@plots, old @plots, id) and @heaps == old @heaps
 
@@ -108,6 +109,7 @@ pub fn Stock.evaporate(edit self, id: PlotId, water: Grams) {
 pub fn Stock.rain_on(edit self, id: PlotId, water: Grams) {
   spec before = (old @plots)[id]
   claim @plots[id].brine.water == before.brine.water + water
+  claim @rained == old @rained + water and @evaporated == old @evaporated
   claim @plots[id].brine.dissolved == before.brine.dissolved and @plots[id].crust == before.crust
   claim are_others_same(@plots, old @plots, id) and @heaps == old @heaps
 
@@ -125,6 +127,10 @@ pub fn Stock.settle(edit self, id: PlotId) {
 
   claim every mineral: Mineral { @plots[id].grams(mineral) == before.grams(mineral) }
   claim is_within_limits(@plots[id].brine)
+  claim every mineral: Mineral {
+    if is_past_limit(before.brine, mineral) { is_saturated(@plots[id].brine, mineral) }
+  }
+
   claim @plots[id].brine.water == before.brine.water
 
   claim are_others_same(@plots, old @plots, id) and @heaps == old @heaps

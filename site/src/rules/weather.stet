@@ -35,11 +35,16 @@ pub fn sky_on(day: Int, seed: Int) -> Sky {
 
 // The water that falls on one plot in a tick.
 pub fn Sky.rain_at(self, hour: Int) -> Grams {
+  claim (result > 0) == (self is :shower | :storm and rain_starts <= hour < rain_ends)
+
   if rain_starts <= hour < rain_ends { @rain } else { 0 }
 }
 
 // The water that one plot loses in a tick. It's most at noon, and less for stronger brine.
 pub fn Sky.evaporation_at(self, hour: Int, strength: Int) -> Grams {
+  // Any brine dries a little, whenever it isn't raining.
+  claim (result > 0) == (@rain_at(hour) == 0)
+
   if @rain_at(hour) > 0 { return 0 }
   from_fresh_water = max(4400 - (hour - 12).abs() * 280, 2200) * @drying / 100
 

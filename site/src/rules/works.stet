@@ -1,7 +1,8 @@
 // The salt works as time passes: the weather, then the flow, then the settling.
 import ./flow { Currents }
 import ./land
-import ./plot { is_within_limits }
+import ./minerals { Mineral }
+import ./plot { Plot, is_saturated, is_within_limits }
 import ./stock { Stock }
 import ./walls { Walls }
 import ./weather { Sky, ticks_a_day, ticks_an_hour }
@@ -24,19 +25,88 @@ pub fn Works.hour(self) -> Int { @ticks % ticks_a_day / ticks_an_hour }
 
 pub fn Works.sky(self, days_ahead: Int = 0) -> Sky { weather.sky_on(@day() + days_ahead, @seed) }
 
+// The water that falls on each plot in the coming tick.
+spec fn Works.rain_due(self) -> Int { @sky().rain_at(@hour()) }
+
+// The water that a plot loses in a tick, which is no more than it has.
+spec fn drying_due(plot: Plot, sky: Sky, hour: Int) -> Int {
+  min(plot.brine.water, sky.evaporation_at(hour, plot.brine.strength()))
+}
+
 pub fn Works.tick(edit self) {
+  spec before = old self
+
   // No weather or flood can harm salt that has been raked.
   claim @stock.heaps == old @stock.heaps
   claim every id in 0..land.plot_count { is_within_limits(@stock.plots[id].brine) }
 
-  (sky, hour) = (@sky(), @hour())
-  rain = sky.rain_at(hour)
-  for id in 0..land.plot_count {
-    @stock.rain_on(id, rain)
-    @stock.evaporate(id, sky.evaporation_at(hour, @stock.plots[id].brine.strength()))
+  // Nothing settles out of weak brine: where a crust has grown, the brine can hold no more of it.
+  claim every id in 0..land.plot_count {
+    every mineral: Mineral {
+      if @stock.plots[id].crust.grams(mineral) > before.stock.plots[id].crust.grams(mineral) {
+        is_saturated(@stock.plots[id].brine, mineral)
+      }
+    }
   }
 
+  // Just as much water falls and dries as the hour's weather says.
+  claim @stock.rained == before.stock.rained + land.plot_count * before.rain_due()
+  claim @stock.evaporated
+    == before.stock.evaporated
+      + before.stock.plots.sum(plot => drying_due(plot, before.sky(), before.hour()))
+
+  expose(edit @stock, @sky(), @hour())
   @currents.run(edit @stock, edit @walls, @ticks)
-  for id in 0..land.plot_count { @stock.settle(id) }
+  settle_all(edit @stock)
   @ticks += 1
+}
+
+// Gives every plot one tick of weather.
+fn expose(edit stock: Stock, sky: Sky, hour: Int) {
+  spec before = old stock
+  claim every id, plot in before.plots { is_weathered(stock.plots[id], plot, sky, hour) }
+  claim stock.rained == before.rained + land.plot_count * sky.rain_at(hour)
+  claim stock.evaporated
+    == before.evaporated + before.plots.sum(plot => drying_due(plot, sky, hour))
+  claim stock.heaps == before.heaps
+
+  rain = sky.rain_at(hour)
+  for id in 0..land.plot_count {
+    invariant every k in 0..id { is_weathered(stock.plots[k], before.plots[k], sky, hour) }
+    invariant every k in id..land.plot_count { stock.plots[k] == before.plots[k] }
+    invariant stock.rained == before.rained + id * rain
+    invariant stock.evaporated
+      == before.evaporated + before.plots[..id].sum(plot => drying_due(plot, sky, hour))
+
+    stock.rain_on(id, rain)
+    stock.evaporate(id, sky.evaporation_at(hour, stock.plots[id].brine.strength()))
+  }
+}
+
+spec fn is_weathered(now: Plot, before: Plot, sky: Sky, hour: Int) -> Bool {
+  now.brine.water == before.brine.water + sky.rain_at(hour) - drying_due(before, sky, hour)
+    and now.brine.dissolved == before.brine.dissolved
+    and now.crust == before.crust
+}
+
+fn settle_all(edit stock: Stock) {
+  spec before = old stock
+  claim every id, plot in before.plots { is_settled(stock.plots[id], plot) }
+  claim stock.rained == before.rained and stock.evaporated == before.evaporated
+  claim stock.heaps == before.heaps
+
+  for id in 0..land.plot_count {
+    invariant every k in 0..id { is_settled(stock.plots[k], before.plots[k]) }
+    invariant every k in id..land.plot_count { stock.plots[k] == before.plots[k] }
+
+    stock.settle(id)
+  }
+}
+
+spec fn is_settled(now: Plot, before: Plot) -> Bool {
+  now.brine.water == before.brine.water and is_within_limits(now.brine) and every mineral: Mineral {
+    now.grams(mineral) == before.grams(mineral)
+      and (now.crust.grams(mineral) <= before.crust.grams(mineral)
+        or is_saturated(now.brine, mineral))
+  }
 }

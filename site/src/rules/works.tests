@@ -1,5 +1,4 @@
 import ./land { Edge, millimeter, south_from }
-import ./minerals { Mineral }
 import ./plan
 
 const seed = 1
@@ -43,6 +42,18 @@ test "a storm dissolves the salt in a pan, but not a heap" {
   works.run_hours(5)
   expect works.stock.rained == 48 * millimeter * land.plot_count
   expect works.crust(:salt) == 0 and works.stock.heaps[0].salt == 300_000
+}
+
+test "a tick dries seawater by the hour's sun, or else rains on it" {
+  // At noon fresh water loses 4,400 g, at night half as much, and seawater loses 6% less.
+  (day, hour, gained) = each((0, 12, -4136), (0, 23, -2068), (5, 13, 24_000))
+  var works = Works(Walls(), seed)
+  for edge in land.edges { works.walls.build(edge) }
+  works.stock.pour(:sea, :plot(30), 10 * millimeter)
+  works.ticks = day * ticks_a_day + hour * ticks_an_hour
+  works.tick()
+  expect works.stock.plots[30].brine.water == 10 * millimeter + gained
+  expect works.stock.plots[30].brine.dissolved == works.stock.from_sea.dissolved
 }
 
 test "the forecast comes true" {
