@@ -53,6 +53,14 @@ test "a pond that's too full spills over its walls" {
   expect bench.stock.to_sea.water > 0
 }
 
+test "a wall holds 135 mm to the gram, and no more" {
+  (extra, does_spill) = each((0, false), (100, true))
+  var bench = Bench()
+  for id in 7..12 { bench.stock.pour(:sea, :plot(id), 135 * millimeter + extra) }
+  bench.run(8)
+  expect (bench.stock.to_sea.water > 0) == does_spill
+}
+
 test "fresh water and seawater mix within a pond" {
   var bench = Bench()
   for id in 0..3 { bench.stock.pour(:sea, :plot(id), 50 * millimeter) }

@@ -94,6 +94,15 @@ pub fn Edge.is_on_land(self) -> Bool { @start.is_on_land() and @end().is_on_land
 
 // What's to the edge's north or west, and then what's to its south or east.
 pub fn Edge.sides(self) -> (Place, Place) {
+  // A plot lies between its own four sides, and touches no other edge.
+  claim every id in 0..plot_count {
+    (column, row) = (id % columns, id / columns)
+    (result.0 == :plot(id))
+        == (self == east_from(column, row + 1) or self == south_from(column + 1, row))
+      and (result.1 == :plot(id))
+        == (self == east_from(column, row) or self == south_from(column, row))
+  }
+
   (x, y) = (@start.x, @start.y)
   match @heading {
     :east => (place_at(x, y - 1), place_at(x, y))

@@ -1,6 +1,7 @@
 // Every gram of water and mineral in the works, with a tally of what has come and gone. Other
 // modules can only change a Stock through these methods, so its books balance whatever they do.
 import ./brine { Brine, Substance, seawater }
+import ./holdings { has_stayed_between }
 import ./land { Place, PlotId, plot_count }
 import ./minerals { Grams, Mineral, Minerals }
 import ./plot { Plot, is_past_limit, is_saturated, is_within_limits }
@@ -61,6 +62,10 @@ pub fn Stock.pour(edit self, from: Place, to: Place, water: Grams) {
           - (if from == :plot(id) { moved } else { 0 })
           + (if to == :plot(id) { moved } else { 0 })
     }
+  }
+
+  claim has_stayed_between(from, to, self, old self) by {
+    holdings.pour_stays_between(self, old self, from, to, water)
   }
 
   claim every id in 0..plot_count { @plots[id].crust == (old @plots)[id].crust }

@@ -11,7 +11,7 @@ pub fn Barrier.is_gate(self) -> Bool { self is :shut_gate | :open_gate(_) }
 pub fn Barrier.holds_water(self) -> Bool { self is :wall | :shut_gate }
 
 // `barriers` is indexed by an edge's id.
-pub type Walls { barriers: List<Barrier> }
+pub type Walls { barriers: List<Barrier> } where barriers.size == land.edge_id_count
 
 // At first there's only the dike.
 pub fn Walls.new() -> Walls {
@@ -54,8 +54,21 @@ pub fn Walls.toggle(edit self, edge: Edge) {
   if @at(edge) is :open_gate(_) { @set(edge, :shut_gate) } else { @open(edge) }
 }
 
+// Whether nothing has changed but gates that were open, which may have dropped shut.
+pub spec fn Walls.have_only_dropped(self, before: Walls) -> Bool {
+  every edge: Edge {
+    if before.at(edge) is :open_gate(_) {
+      @at(edge).is_gate()
+    } else {
+      @at(edge) == before.at(edge)
+    }
+  }
+}
+
 // Tells an open gate whether its water was slack during this tick.
 pub fn Walls.note_slack(edit self, edge: Edge, is_slack: Bool) {
+  claim @have_only_dropped(old self)
+
   :open_gate(ticks) = @at(edge) else return
   slack_ticks = if is_slack { ticks + 1 } else { 0 }
   @set(edge, if slack_ticks < slack_ticks_to_shut { :open_gate(slack_ticks) } else { :shut_gate })

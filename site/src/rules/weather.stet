@@ -44,6 +44,7 @@ pub fn Sky.rain_at(self, hour: Int) -> Grams {
 pub fn Sky.evaporation_at(self, hour: Int, strength: Int) -> Grams {
   // Any brine dries a little, whenever it isn't raining.
   claim (result > 0) == (@rain_at(hour) == 0)
+  claim result == @exact_evaporation(hour, strength)
 
   if @rain_at(hour) > 0 { return 0 }
   from_fresh_water = max(4400 - (hour - 12).abs() * 280, 2200) * @drying / 100
@@ -51,4 +52,15 @@ pub fn Sky.evaporation_at(self, hour: Int, strength: Int) -> Grams {
   // Bitter brine hardly dries at all, which gives the player time to drain it.
   held_back = strength * 3 / 2 + max(strength - 345, 0) * 6
   from_fresh_water * max(1000 - held_back, 120) / 1000
+}
+
+// The same for claims that add it up over plots, which need a formula that can't overflow.
+pub spec fn Sky.exact_evaporation(self, hour: Int, strength: Int) -> Int {
+  opaque
+
+  claim result >= 0
+
+  if @rain > 0 and rain_starts <= hour < rain_ends { return 0 }
+  sun = max(4400 - max(hour - 12, 12 - hour) * 280, 2200) * @drying / 100
+  sun * max(1000 - strength * 3 / 2 - max(strength - 345, 0) * 6, 120) / 1000
 }

@@ -1,11 +1,14 @@
 // The salt works as time passes: the weather, then the flow, then the settling.
-import ./flow { Currents }
-import ./land
+import ./flow { Currents, is_closed }
+import ./holdings { in_pond, over_pond }
+import ./land { PlotId }
 import ./minerals { Mineral }
 import ./plot { Plot, is_saturated, is_within_limits }
 import ./stock { Stock }
 import ./walls { Walls }
 import ./weather { Sky, ticks_a_day, ticks_an_hour }
+
+part proofs/works
 
 pub type Works {
   pub stock: Stock,
@@ -25,12 +28,12 @@ pub fn Works.hour(self) -> Int { @ticks % ticks_a_day / ticks_an_hour }
 
 pub fn Works.sky(self, days_ahead: Int = 0) -> Sky { weather.sky_on(@day() + days_ahead, @seed) }
 
-// The water that falls on each plot in the coming tick.
-spec fn Works.rain_due(self) -> Int { @sky().rain_at(@hour()) }
-
 // The water that a plot loses in a tick, which is no more than it has.
 spec fn drying_due(plot: Plot, sky: Sky, hour: Int) -> Int {
-  min(plot.brine.water, sky.evaporation_at(hour, plot.brine.strength()))
+  (water, dissolved) = (plot.brine.water, plot.brine.dissolved)
+  if water == 0 { return 0 }
+  strength = (dissolved.chalk + dissolved.salt + dissolved.bitter) * 1000 / water
+  min(water, sky.exact_evaporation(hour, strength))
 }
 
 pub fn Works.tick(edit self) {
@@ -50,15 +53,54 @@ pub fn Works.tick(edit self) {
   }
 
   // Just as much water falls and dries as the hour's weather says.
-  claim @stock.rained == before.stock.rained + land.plot_count * before.rain_due()
+  claim @stock.rained == before.stock.rained + land.plot_count * before.sky().rain_at(before.hour())
   claim @stock.evaporated
     == before.stock.evaporated
       + before.stock.plots.sum(plot => drying_due(plot, before.sky(), before.hour()))
 
-  expose(edit @stock, @sky(), @hour())
+  // A closed pond neither loses nor gains a gram of any mineral, and only the weather changes its
+  // water.
+  claim have_closed_ponds_held(@stock, before.stock, before.walls, before.sky(), before.hour())
+
+  // No wall comes down and no gate opens by itself.
+  claim @walls.have_only_dropped(before.walls)
+
+  (sky, hour) = (@sky(), @hour())
+  expose(edit @stock, sky, hour)
+  spec exposed = @stock
   @currents.run(edit @stock, edit @walls, @ticks)
+  spec flowed = @stock
   settle_all(edit @stock)
   @ticks += 1
+  proof closed_ponds_hold(before.stock, exposed, flowed, @stock, before.walls, sky, hour)
+}
+
+spec fn have_closed_ponds_held(
+  now: Stock,
+  before: Stock,
+  walls: Walls,
+  sky: Sky,
+  hour: Int,
+) -> Bool {
+  every pond: List<PlotId> {
+    if is_closed(pond, walls, before, sky.rain_at(hour)) { has_held(pond, now, before, sky, hour) }
+  }
+}
+
+spec fn has_held(pond: [PlotId], now: Stock, before: Stock, sky: Sky, hour: Int) -> Bool {
+  in_pond(now, pond, :water)
+      == in_pond(before, pond, :water)
+        + over_pond(pond, before.plots.map(plot => water_due(plot, sky, hour)))
+    and every mineral: Mineral {
+      in_pond(now, pond, :mineral(mineral)) == in_pond(before, pond, :mineral(mineral))
+    }
+}
+
+// What the weather adds to a plot in a tick, which is negative when it dries.
+spec fn water_due(plot: Plot, sky: Sky, hour: Int) -> Int {
+  opaque
+
+  sky.rain_at(hour) - drying_due(plot, sky, hour)
 }
 
 // Gives every plot one tick of weather.
@@ -84,7 +126,7 @@ fn expose(edit stock: Stock, sky: Sky, hour: Int) {
 }
 
 spec fn is_weathered(now: Plot, before: Plot, sky: Sky, hour: Int) -> Bool {
-  now.brine.water == before.brine.water + sky.rain_at(hour) - drying_due(before, sky, hour)
+  now.brine.water == before.brine.water + water_due(before, sky, hour)
     and now.brine.dissolved == before.brine.dissolved
     and now.crust == before.crust
 }

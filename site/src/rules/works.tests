@@ -1,5 +1,6 @@
 import ./land { Edge, millimeter, south_from }
 import ./plan
+import ./ponds { Survey }
 
 const seed = 1
 
@@ -54,6 +55,17 @@ test "a tick dries seawater by the hour's sun, or else rains on it" {
   works.tick()
   expect works.stock.plots[30].brine.water == 10 * millimeter + gained
   expect works.stock.plots[30].brine.dissolved == works.stock.from_sea.dissolved
+}
+
+// The claim about closed ponds would be no use if the real ones didn't count as closed.
+test "behind shut gates, each pond of the starting works keeps its minerals under every sky" {
+  sky = each(Sky.sunny, :windy, :cloudy, :shower, :storm)
+  var works = plan.starting_works(seed)
+  works.ticks = 12 * ticks_an_hour
+  while works.sky() != sky { works.ticks += ticks_a_day }
+  before = Survey(works).ponds.map(pond => pond.crust.plus(pond.brine.dissolved))
+  works.run_hours(2)
+  expect Survey(works).ponds.map(pond => pond.crust.plus(pond.brine.dissolved)) == before
 }
 
 test "the forecast comes true" {
