@@ -5,8 +5,8 @@ test "the boat pays for the oldest heaps, leaves the newest four, and comes back
   var stock = plan.starting_works(1).stock
   var yard = Yard(stock), boat = Boat()
   for plot in 16..20 {
-    var into: HeapId? = none
-    yard.rake(plot, edit into, edit stock)
+    yard.rake(:player, plot, edit stock)
+    _ = yard.finish_heap(:player, stock)
   }
 
   before = copy stock.heaps

@@ -4,10 +4,9 @@ import ./places
 import ./routes
 import ./rules/chores { Chore, chores }
 import ./rules/land { PlotId }
-import ./rules/stock { HeapId }
 import ./rules/walls { Walls }
 import ./rules/works { Works }
-import ./yard { Yard }
+import ./yard { Raker, Yard }
 
 // In plots a second.
 const walking_speed: F32 = 2.2
@@ -23,7 +22,6 @@ pub type Salter {
   pub readonly walked: F32 = 0,
   job: Chore? = none,
   legs: List<Leg> = [],
-  heap: HeapId? = none,
 }
 
 pub type Crew { pub readonly salters: List<Salter>, pub readonly is_working: Bool = true }
@@ -33,11 +31,12 @@ pub fn Crew.new() -> Crew {
 }
 
 // A crew that isn't working drops what it's doing, and waits by the hut.
-pub fn Crew.set_working(edit self, is_working: Bool, walls: Walls) {
+pub fn Crew.set_working(edit self, is_working: Bool, works: Works, edit yard: Yard) {
   if replace(edit @is_working, is_working) == is_working or is_working { return }
   for number, edit salter in @salters {
-    (salter.job, salter.heap) = (none, none)
-    salter.head_for(vec2(20, -1), walls)
+    _ = yard.finish_heap(:salter(number), works.stock)
+    salter.job = none
+    salter.head_for(vec2(20, -1), works.walls)
     salter.legs.push(Leg { to: vec2(20.3 + F32(number) * 0.5, -1.15 + F32(number) * 0.12) })
   }
 }
@@ -93,13 +92,13 @@ pub fn Salter.is_walking(self) -> Bool { not @legs.is_empty() }
 pub fn Salter.is_raking(self) -> Bool { @legs.first() is some(leg) and leg.rakes is not none }
 
 pub fn Crew.advance(edit self, seconds: F32, edit works: Works, edit yard: Yard) {
-  for edit salter in @salters {
-    salter.walk(seconds, edit works, edit yard)
-    if not salter.is_walking() { salter.finish(edit works) }
+  for number, edit salter in @salters {
+    salter.walk(:salter(number), seconds, edit works, edit yard)
+    if not salter.is_walking() { salter.finish(:salter(number), edit works, edit yard) }
   }
 }
 
-fn Salter.walk(edit self, seconds: F32, edit works: Works, edit yard: Yard) {
+fn Salter.walk(edit self, raker: Raker, seconds: F32, edit works: Works, edit yard: Yard) {
   var stride = seconds * (if @is_raking() { raking_speed } else { walking_speed })
   @walked = (@walked + stride) % 1000
   while @legs.first() is some(leg) {
@@ -111,13 +110,13 @@ fn Salter.walk(edit self, seconds: F32, edit works: Works, edit yard: Yard) {
     }
 
     (@at, stride) = (leg.to, stride - way.length())
-    if @legs.remove(0).rakes is some(plot) { yard.rake(plot, edit @heap, edit works.stock) }
+    if @legs.remove(0).rakes is some(plot) { yard.rake(raker, plot, edit works.stock) }
   }
 }
 
 // The rain or another salter may have come first, so a gate is only worked if that's still right.
-fn Salter.finish(edit self, edit works: Works) {
-  @heap = none
+fn Salter.finish(edit self, raker: Raker, edit works: Works, edit yard: Yard) {
+  _ = yard.finish_heap(raker, works.stock)
   job = @job.take() else return
   if job is :open(edge) | :shut(edge) and chores(works).has(job) { works.walls.toggle(edge) }
 }

@@ -1,6 +1,8 @@
+import ./hand { Hand }
 import ./rules/heap { Grade }
 import ./rules/land { south_from }
 import ./rules/minerals { Minerals }
+import ./rules/stock { HeapId }
 import ./world { World }
 
 // Each heap that the crew rakes in these days, with the first plot that went into it.
@@ -10,10 +12,7 @@ fn harvest(edit world: World, days: Int) -> List<(PlotId, Minerals)> {
     world.advance(0.25)
     for toss in world.yard.tosses { _ = growing.get_or_insert(toss.to, toss.from) }
     for id, plot in copy growing {
-      if world.yard.tosses.any(toss => toss.to == id)
-          or world.crew.salters.any(it => it.heap == id) {
-        continue
-      }
+      if world.yard.tosses.any(toss => toss.to == id) or world.yard.is_growing(id) { continue }
 
       finished.push((plot, world.works.stock.heaps[id]))
       _ = growing.swap_remove(id)
@@ -53,12 +52,28 @@ test "the crew works a line of ponds that the player builds" {
   expect from_new_line.all(((_, pile)) => heap.grade(pile) == :flower or pile.weight() < 1_000_000)
 }
 
+test "a salter's heap is neither sold nor shared, however many the player starts meanwhile" {
+  var world = World(1), hand = Hand()
+  while world.yard.tosses.is_empty() { world.advance(0.05) }
+  first = world.yard.tosses[0]
+
+  // A stroke that's canceled doesn't stand the crew down.
+  hand.pick_up(:rake, edit world)
+  for k in 0..12 {
+    hand.press(vec2(F32(k % 6), F32(k / 6)) + 0.5, edit world)
+    hand.cancel(edit world)
+  }
+
+  expect world.yard.tosses.size == 13
+  expect world.works.stock.heaps[first.to] == first.crust
+}
+
 test "a crew that's stood down drops its jobs, and goes to the hut" {
   var world = World(1)
   world.advance(1.0)
   expect world.crew.salters.count(salter => salter.job is not none) == 2
 
-  world.crew.set_working(false, world.works.walls)
+  world.set_crew_working(false)
   (from_sea, to_sea) = (world.works.stock.from_sea, world.works.stock.to_sea)
   world.advance(20.0)
   expect (world.works.stock.from_sea, world.works.stock.to_sea) == (from_sea, to_sea)

@@ -38,11 +38,9 @@ pub fn advance(seconds: F64, is_held: Bool) {
 
 pub fn set_pace(chosen: Pace) { @pace = chosen }
 
-pub fn set_crew_working(is_working: Bool) {
-  @world.crew.set_working(is_working, @world.works.walls)
-}
+pub fn set_crew_working(is_working: Bool) { @world.set_crew_working(is_working) }
 
-pub fn pick_up(tool: Tool) { @hand.pick_up(tool) }
+pub fn pick_up(tool: Tool) { @hand.pick_up(tool, edit @world) }
 
 // ## The pointer
 
@@ -52,14 +50,18 @@ fn place_of(event: PointerEvent) -> Vec2 { @viewpoint.land_under(vec2(F32(event.
 pub fn press(event: PointerEvent) {
   if event.button != 0 { return }
   @pointers.press(event)
-  if @pointers.count() == 1 { @hand.press(place_of(event), edit @world) } else { @hand.cancel() }
+  if @pointers.count() == 1 {
+    @hand.press(place_of(event), edit @world)
+  } else {
+    @hand.cancel(edit @world)
+  }
 }
 
 // Tending needs no dragging, so with that tool a drag moves the view, if it's zoomed in.
 pub fn move_pointer(event: PointerEvent) {
   can_drag_view = @hand.tool == :tend and @placement.scale > 1.0
   if @pointers.move(event) is some(motion) and (motion.pointer_count > 1 or can_drag_view) {
-    @hand.cancel()
+    @hand.cancel(edit @world)
     follow(motion)
   } else {
     @hand.move_to(place_of(event), edit @world)
@@ -80,7 +82,7 @@ pub fn release(event: PointerEvent) {
 
 pub fn cancel(event: PointerEvent) {
   @pointers.cancel(event)
-  @hand.cancel()
+  @hand.cancel(edit @world)
 }
 
 pub fn turn_wheel(event: PointerEvent) { follow(gestures.wheel(event, always_zooms: true)) }

@@ -4,7 +4,6 @@ import ./places
 import ./rules/land { Edge, PlotId }
 import ./rules/minerals { Minerals }
 import ./rules/ponds { Survey }
-import ./rules/stock { HeapId }
 import ./rules/walls { Barrier }
 import ./world { World }
 
@@ -24,7 +23,7 @@ const longest_click: F32 = 0.5
 
 // From a press to its release. A rake stays within `pond`, so that a slip over the wall doesn't
 // spoil the heap.
-data Stroke { start: Vec2, pond: List<PlotId> = [], heap: HeapId? = none }
+data Stroke { start: Vec2, pond: List<PlotId> = [] }
 
 pub type Hand {
   pub readonly tool: Tool = :tend,
@@ -37,11 +36,24 @@ pub type Deed = worked_gate | raked(Minerals)
 
 pub fn Hand.new() -> Hand { Hand {} }
 
-pub fn Hand.pick_up(edit self, tool: Tool) { (@tool, @stroke) = (tool, none) }
+pub fn Hand.pick_up(edit self, tool: Tool, edit world: World) {
+  @break_off(edit world)
+  @tool = tool
+}
 
-pub fn Hand.cancel(edit self) { (@at, @stroke) = (none, none) }
+pub fn Hand.cancel(edit self, edit world: World) {
+  @break_off(edit world)
+  @at = none
+}
+
+// What the stroke has raked so far stays in the yard, as a finished heap.
+fn Hand.break_off(edit self, edit world: World) {
+  @stroke = none
+  _ = world.finish_stroke()
+}
 
 pub fn Hand.press(edit self, at: Vec2, edit world: World) {
+  @break_off(edit world)
   (@at, @stroke) = (at, Stroke { start: at })
   world.flock.startle(at, world.works.stock)
   @move_to(at, edit world)
@@ -59,13 +71,13 @@ fn Stroke.rake(edit self, from: Vec2, to: Vec2, edit world: World) {
   for step in 0..=steps {
     plot = places.plot_under(from.mix(to, F32(step) / F32(steps))) else continue
     if @pond.is_empty() { @pond = Survey(world.works).pond_with(plot).plots }
-    if @pond.has(plot) { world.yard.rake(plot, edit @heap, edit world.works.stock) }
+    if @pond.has(plot) { world.rake(plot) }
   }
 }
 
 pub fn Hand.release(edit self, edit world: World) -> Deed? {
   edges = @targets(world)
-  stroke = try @stroke.take()
+  _ = try @stroke.take()
   edit walls = world.works.walls
   for edge in edges {
     match @tool {
@@ -78,7 +90,7 @@ pub fn Hand.release(edit self, edit world: World) -> Deed? {
   }
 
   if @tool == :tend and not edges.is_empty() { return :worked_gate }
-  :raked(world.works.stock.heaps[try stroke.heap])
+  :raked(try world.finish_stroke())
 }
 
 // The edges that the tool would work on, if the pointer were let go where it is.

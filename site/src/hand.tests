@@ -5,7 +5,7 @@ import ./rules/land { east_from, south_from }
 
 fn drag(edit world: World, tool: Tool, path: [Vec2]) -> Deed? {
   var hand = Hand()
-  hand.pick_up(tool)
+  hand.pick_up(tool, edit world)
   hand.press(path[0], edit world)
   for at in path { hand.move_to(at, edit world) }
   hand.release(edit world)
@@ -29,6 +29,33 @@ test "one quick stroke rakes each plot that it crosses, but none beyond the wall
 
   // There's nothing left, so a second stroke starts no heap.
   expect drag(edit world, :rake, path) is none
+}
+
+test "a rake that's held down for days keeps its heap from the boat and the crew" {
+  set_time_limit(3m)
+  var world = World(1), hand = Hand()
+  crust = world.works.stock.plots[16].crust
+  hand.pick_up(:rake, edit world)
+  hand.press(vec2(16.5, 0.5), edit world)
+  world.advance(each(120.0, 400.0))
+  expect hand.release(edit world) == :raked(crust)
+}
+
+test "however a stroke is broken off, its heap is finished, and the next stroke has its own" {
+  var world = World(1), hand = Hand()
+  crusts = world.works.stock.plots[16..18].map(plot => plot.crust)
+  hand.pick_up(:rake, edit world)
+  hand.press(vec2(16.5, 0.5), edit world)
+  expect world.yard.is_growing(3)
+  match each(0..3) {
+    0 => hand.cancel(edit world)
+    1 => hand.pick_up(:rake, edit world)
+    else => hand.press(vec2(16.5, -5), edit world)
+  }
+
+  expect not world.yard.is_growing(3)
+  hand.press(vec2(17.5, 0.5), edit world)
+  expect hand.release(edit world) == :raked(crusts[1]) and world.works.stock.heaps[3..5] == crusts
 }
 
 test "a full yard sells its oldest heap to make room" {
@@ -64,10 +91,10 @@ test "a shaky click digs the one wall that's under it" {
 
 test "a stroke that's canceled builds nothing" {
   var world = World(1), hand = Hand()
-  hand.pick_up(:wall)
+  hand.pick_up(:wall, edit world)
   hand.press(vec2(12, 8), edit world)
   hand.move_to(vec2(12, 11), edit world)
-  hand.cancel()
+  hand.cancel(edit world)
   expect hand.release(edit world) is none and world.works.walls == World(1).works.walls
 }
 

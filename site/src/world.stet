@@ -4,7 +4,8 @@ import ./boat { Boat }
 import ./crew { Crew }
 import ./flock { Flock }
 import ./rules/chores { Chore, chores }
-import ./rules/land
+import ./rules/land { PlotId }
+import ./rules/minerals { Minerals }
 import ./rules/plan
 import ./rules/weather
 import ./rules/works { Works }
@@ -56,6 +57,15 @@ fn World.work(edit self, seconds: F64) {
   @unspent -= tick_seconds
   @works.tick()
   if @works.ticks % ticks_between_reviews == 0 { @review() }
+}
+
+// The player rakes a plot.
+pub fn World.rake(edit self, plot: PlotId) { @yard.rake(:player, plot, edit @works.stock) }
+
+pub fn World.finish_stroke(edit self) -> Minerals? { @yard.finish_heap(:player, @works.stock) }
+
+pub fn World.set_crew_working(edit self, is_working: Bool) {
+  @crew.set_working(is_working, @works, edit @yard)
 }
 
 pub fn World.review(edit self) {
