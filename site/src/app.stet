@@ -13,6 +13,19 @@ import ./panels/inspector { Inspector }
 import ./panels/labels { Labels }
 import ./panels/ledger { Ledger }
 import ./panels/toolbar { Toolbar }
+import ./rules/plan
+import ./rules/stock { Stock }
+import ./rules/works { Works }
+import ./yard { Yard }
+
+// Once the works are laid out, only a tick moves, dries or settles brine, and only the yard rakes
+// or ships. So no handler can go round their claims.
+claim never uses Stock.pour except [Works.tick, plan.starting_works]
+claim never uses Stock.rain_on except [Works.tick]
+claim never uses Stock.evaporate except [Works.tick, plan.starting_works]
+claim never uses Stock.settle except [Works.tick, plan.starting_works]
+claim never uses Stock.rake except [Yard.rake, plan.starting_works]
+claim never uses Stock.ship except [Yard.sell]
 
 type Sheet = help | ledger
 

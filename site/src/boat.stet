@@ -2,7 +2,7 @@
 import shading { Vec2, saturate, vec2 }
 import ./rules/minerals { Minerals }
 import ./rules/stock { HeapId, Stock }
-import ./yard { Yard }
+import ./yard { Raker, Yard }
 
 // These are seconds into a voyage.
 const moors: F32 = 14
@@ -32,6 +32,10 @@ pub fn Boat.way_out(self) -> F32 {
 pub fn Boat.at(self) -> Vec2 { mooring + vec2(-5, 34) * @way_out().powi(2) }
 
 pub fn Boat.advance(edit self, seconds: F32, edit yard: Yard, edit stock: Stock) {
+  claim every raker: Raker {
+    yard.with_stock(stock).has_spared(raker, old yard.with_stock(stock))
+  }
+
   @clock += seconds
   if @clock > casts_off + sailing_seconds { (@clock, @cargo) = (@clock - voyage_seconds, []) }
 

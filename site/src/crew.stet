@@ -23,6 +23,8 @@ pub type Salter {
   job: Chore? = none,
   legs: List<Leg> = [],
 }
+  // Nobody rakes but on a job.
+  claim @job is not none or every leg in @legs { leg.rakes is none }
 
 pub type Crew { pub readonly salters: List<Salter>, pub readonly is_working: Bool = true }
 
@@ -30,12 +32,23 @@ pub fn Crew.new() -> Crew {
   Crew { salters: [vec2(5, 3), vec2(11, 6), vec2(15, 0), vec2(17, 8)].map(at => Salter { at }) }
 }
 
+// Whether only salters who are on a job have a heap under way, so that each job starts a new one.
+pub spec fn Crew.has_finished_heaps(self, yard: Yard) -> Bool {
+  every number, salter in @salters {
+    salter.job is not none or yard.place_kept_for(:salter(number)) is none
+  }
+}
+
 // A crew that isn't working drops what it's doing, and waits by the hut.
 pub fn Crew.set_working(edit self, is_working: Bool, works: Works, edit yard: Yard) {
+  proved require @has_finished_heaps(yard)
+  claim @has_finished_heaps(yard)
+  claim yard.place_kept_for(:player) == old yard.place_kept_for(:player)
+
   if replace(edit @is_working, is_working) == is_working or is_working { return }
   for number, edit salter in @salters {
     _ = yard.finish_heap(:salter(number), works.stock)
-    salter.job = none
+    (salter.job, salter.legs) = (none, [])
     salter.head_for(vec2(20, -1), works.walls)
     salter.legs.push(Leg { to: vec2(20.3 + F32(number) * 0.5, -1.15 + F32(number) * 0.12) })
   }
@@ -43,6 +56,11 @@ pub fn Crew.set_working(edit self, is_working: Bool, works: Works, edit yard: Ya
 
 // Gives each chore that nobody has to the nearest salter who is free.
 pub fn Crew.share_out(edit self, due: [Chore], walls: Walls) {
+  claim @salters.size == old @salters.size
+  claim every number, salter in old @salters {
+    salter.job is none or @salters[number].job == salter.job
+  }
+
   if not @is_working { return }
   for chore in due {
     if @salters.any(salter => salter.job == chore) { continue }
@@ -92,6 +110,18 @@ pub fn Salter.is_walking(self) -> Bool { not @legs.is_empty() }
 pub fn Salter.is_raking(self) -> Bool { @legs.first() is some(leg) and leg.rakes is not none }
 
 pub fn Crew.advance(edit self, seconds: F32, edit works: Works, edit yard: Yard) {
+  spec before = old yard.with_stock(works.stock)
+  proved require @has_finished_heaps(yard)
+  claim @has_finished_heaps(yard)
+  claim yard.with_stock(works.stock).has_spared(:player, before)
+
+  // A salter keeps to one heap for as long as the job lasts.
+  claim every number, salter in @salters {
+    if salter.job is not none and before.yard.place_kept_for(:salter(number)) is some(id) {
+      yard.place_kept_for(:salter(number)) == id
+    }
+  }
+
   for number, edit salter in @salters {
     salter.walk(:salter(number), seconds, edit works, edit yard)
     if not salter.is_walking() { salter.finish(:salter(number), edit works, edit yard) }
@@ -99,9 +129,18 @@ pub fn Crew.advance(edit self, seconds: F32, edit works: Works, edit yard: Yard)
 }
 
 fn Salter.walk(edit self, raker: Raker, seconds: F32, edit works: Works, edit yard: Yard) {
+  spec before = old yard.with_stock(works.stock)
+  claim yard.with_stock(works.stock).is_raking_by(raker, before)
+  claim @job == old @job
+  claim if @job is none {
+    yard.place_kept_for(raker) == before.yard.place_kept_for(raker)
+  }
+
   var stride = seconds * (if @is_raking() { raking_speed } else { walking_speed })
   @walked = (@walked + stride) % 1000
   while @legs.first() is some(leg) {
+    invariant yard.with_stock(works.stock).is_raking_by(raker, before)
+
     way = leg.to - @at
     if way.length() > stride {
       @at += way * (stride / way.length())
@@ -116,6 +155,14 @@ fn Salter.walk(edit self, raker: Raker, seconds: F32, edit works: Works, edit ya
 
 // The rain or another salter may have come first, so a gate is only worked if that's still right.
 fn Salter.finish(edit self, raker: Raker, edit works: Works, edit yard: Yard) {
+  proved require not @is_walking()
+  claim @job is none and yard.place_kept_for(raker) is none
+  claim every other: Raker {
+    other == raker or yard.place_kept_for(other) == (old yard).place_kept_for(other)
+  }
+
+  claim identical(works.stock, old works.stock)
+
   _ = yard.finish_heap(raker, works.stock)
   job = @job.take() else return
   if job is :open(edge) | :shut(edge) and chores(works).has(job) { works.walls.toggle(edge) }

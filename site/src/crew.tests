@@ -40,10 +40,10 @@ test "the crew works a line of ponds that the player builds" {
   set_time_limit(3m)
   var world = World(1)
   for y in 8..11 {
-    for x in [12, 16] { world.works.walls.build(south_from(x, y)) }
+    for x in [12, 16] { world.walls().build(south_from(x, y)) }
   }
 
-  for x in [7, 12, 16] { world.works.walls.fit_gate(south_from(x, 9)) }
+  for x in [7, 12, 16] { world.walls().fit_gate(south_from(x, 9)) }
   from_new_line = harvest(edit world, 14).filter(((plot, _)) => plot >= 160)
   fine = from_new_line.filter(((_, pile)) => heap.grade(pile) == :flower)
   expect fine.sum(((_, pile)) => pile.salt) > 8_000_000
@@ -82,15 +82,15 @@ test "a crew that's stood down drops its jobs, and goes to the hut" {
 
 test "the crew shuts out the sea, if the player has left it running through to the ditch" {
   var world = World(1)
-  for edge in land.edges { world.works.walls.open(edge) }
+  for edge in land.edges { world.walls().open(edge) }
   world.advance(90.0)
   expect land.edges.count(edge => world.works.walls.at(edge) is :open_gate(_)) <= 4
 }
 
 test "the crew doesn't leave the sea pouring into a pond that reaches down the terraces" {
   var world = World(1)
-  world.works.walls.dig(south_from(7, 9))
-  world.works.walls.open(south_from(0, 9))
+  world.walls().dig(south_from(7, 9))
+  world.walls().open(south_from(0, 9))
   world.advance(15.0)
   for _ in 0..300 {
     expect world.works.walls.at(south_from(0, 9)) == :shut_gate

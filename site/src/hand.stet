@@ -2,7 +2,7 @@
 import shading { Vec2 }
 import ./places
 import ./rules/land { Edge, PlotId }
-import ./rules/minerals { Minerals }
+import ./rules/minerals { Mineral, Minerals }
 import ./rules/ponds { Survey }
 import ./rules/walls { Barrier }
 import ./world { World }
@@ -53,6 +53,12 @@ fn Hand.break_off(edit self, edit world: World) {
 }
 
 pub fn Hand.press(edit self, at: Vec2, edit world: World) {
+  // A stroke starts a heap of its own, with nothing from the last one.
+  claim every mineral: Mineral {
+    world.snapshot().raked_by(:player, mineral)
+      == (old world.snapshot()).in_crusts(mineral) - world.snapshot().in_crusts(mineral)
+  }
+
   @break_off(edit world)
   (@at, @stroke) = (at, Stroke { start: at })
   world.flock.startle(at, world.works.stock)
@@ -60,6 +66,8 @@ pub fn Hand.press(edit self, at: Vec2, edit world: World) {
 }
 
 pub fn Hand.move_to(edit self, to: Vec2, edit world: World) {
+  claim world.snapshot().is_raking_by(:player, old world.snapshot())
+
   from = @at else to
   @at = to
   if @tool == :rake and edit @stroke is some(stroke) { stroke.rake(from, to, edit world) }
@@ -67,8 +75,12 @@ pub fn Hand.move_to(edit self, to: Vec2, edit world: World) {
 
 // A quick pointer jumps, so this rakes all along the way.
 fn Stroke.rake(edit self, from: Vec2, to: Vec2, edit world: World) {
+  claim world.snapshot().is_raking_by(:player, old world.snapshot())
+
   steps = ((to - from).length() * 5).to_int_clamped(1, 500)
-  for step in 0..=steps {
+  for step in 0..steps + 1 {
+    invariant world.snapshot().is_raking_by(:player, old world.snapshot())
+
     plot = places.plot_under(from.mix(to, F32(step) / F32(steps))) else continue
     if @pond.is_empty() { @pond = Survey(world.works).pond_with(plot).plots }
     if @pond.has(plot) { world.rake(plot) }
@@ -76,9 +88,18 @@ fn Stroke.rake(edit self, from: Vec2, to: Vec2, edit world: World) {
 }
 
 pub fn Hand.release(edit self, edit world: World) -> Deed? {
+  // The player is told of the stroke's own heap, and the yard is then free to sell it.
+  spec own_heap = (old world.snapshot()).heap_of(:player)
+  claim if result is some(:raked(pile)) { own_heap == pile }
+  claim if @tool == :rake and old @stroke is not none and own_heap is some(pile) {
+    result == :raked(pile) and world.snapshot().heap_of(:player) is none
+  }
+
+  claim world.works.stock == old world.works.stock
+
   edges = @targets(world)
   _ = try @stroke.take()
-  edit walls = world.works.walls
+  edit walls = world.walls()
   for edge in edges {
     match @tool {
       :tend => walls.toggle(edge)

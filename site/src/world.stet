@@ -9,7 +9,8 @@ import ./rules/minerals { Minerals }
 import ./rules/plan
 import ./rules/weather
 import ./rules/works { Works }
-import ./yard { Yard }
+import ./yard { Snapshot, Yard }
+import ./rules/walls { Walls }
 
 const tick_seconds = 1.0 / F64(weather.ticks_a_second)
 const ticks_between_reviews = 10
@@ -17,16 +18,23 @@ const ticks_between_reviews = 10
 // `due` is what wanted doing at the last review. `swings` says how far open the gate on each edge
 // looks, from 0 to 1. `unspent` is the time that has passed since the last tick.
 pub type World {
-  pub works: Works,
-  pub yard: Yard,
+  pub readonly works: Works,
+  pub readonly yard: Yard,
   pub flock: Flock,
-  pub crew: Crew = Crew(),
+  pub readonly crew: Crew = Crew(),
   pub readonly boat: Boat = Boat(),
   pub readonly due: List<Chore> = [],
   pub readonly swings: List<F32> = List.filled(land.edge_id_count, F32(0)),
   pub readonly seconds: F64 = 0.0,
   unspent: F64 = 0.0,
 }
+  claim @crew.has_finished_heaps(@yard)
+  // However long a stroke lasts, the crew, the boat and the weather leave its heap alone.
+  claim every method except [rake, finish_stroke, walls] {
+    @yard.with_stock(@works.stock).has_spared(:player, old @yard.with_stock(@works.stock))
+  }
+
+pub spec fn World.snapshot(self) -> Snapshot { @yard.with_stock(@works.stock) }
 
 pub fn World.new(seed: Int) -> World {
   works = plan.starting_works(seed)
@@ -59,10 +67,23 @@ fn World.work(edit self, seconds: F64) {
   if @works.ticks % ticks_between_reviews == 0 { @review() }
 }
 
-// The player rakes a plot.
-pub fn World.rake(edit self, plot: PlotId) { @yard.rake(:player, plot, edit @works.stock) }
+// The walls are the one part of the works that other modules may change for themselves.
+pub fn World.walls(self) -> edit Walls { @works.walls }
 
-pub fn World.finish_stroke(edit self) -> Minerals? { @yard.finish_heap(:player, @works.stock) }
+// The player rakes a plot.
+pub fn World.rake(edit self, plot: PlotId) {
+  claim @snapshot().is_raking_by(:player, old @snapshot())
+
+  @yard.rake(:player, plot, edit @works.stock)
+}
+
+pub fn World.finish_stroke(edit self) -> Minerals? {
+  claim result == (old @snapshot()).heap_of(:player) and @snapshot().heap_of(:player) is none
+  claim @snapshot().has_spared_all_but(:player, old @snapshot())
+  claim identical(@works, old @works)
+
+  @yard.finish_heap(:player, @works.stock)
+}
 
 pub fn World.set_crew_working(edit self, is_working: Bool) {
   @crew.set_working(is_working, @works, edit @yard)

@@ -2,7 +2,7 @@
 import shading { Vec2, exp, mix, vec2 }
 import ./rules/heap
 import ./rules/land { PlotId }
-import ./rules/minerals { Minerals }
+import ./rules/minerals { Mineral, Minerals }
 import ./rules/stock { HeapId, Stock, heap_count }
 
 pub const toss_seconds: F32 = 1.5
@@ -28,6 +28,48 @@ pub type Yard {
   next_place: HeapId,
   growing: Map<Raker, HeapId> = Map(),
 }
+  // No two rakers share a heap.
+  claim every raker, place in @growing {
+    every other, other_place in @growing { raker == other or place != other_place }
+  }
+
+pub fn Yard.place_kept_for(self, raker: Raker) -> HeapId? { @growing.get(raker) }
+
+// The yard and its heaps at one moment, for claims to compare with another.
+pub spec data Snapshot { yard: Yard, stock: Stock }
+
+pub spec fn Yard.with_stock(self, stock: Stock) -> Snapshot { Snapshot { yard: self, stock } }
+
+// The heap of the stroke or job that a raker has under way, if that has raked anything yet.
+pub spec fn Snapshot.heap_of(self, raker: Raker) -> Minerals? {
+  if @yard.place_kept_for(raker) is some(id) { @stock.heaps[id] } else { none }
+}
+
+pub spec fn Snapshot.raked_by(self, raker: Raker, mineral: Mineral) -> Int {
+  if @heap_of(raker) is some(pile) { pile.grams(mineral) } else { 0 }
+}
+
+pub spec fn Snapshot.in_crusts(self, mineral: Mineral) -> Int { @stock.in_crusts(mineral) }
+
+pub spec fn Snapshot.has_spared(self, raker: Raker, before: Snapshot) -> Bool {
+  @yard.place_kept_for(raker) == before.yard.place_kept_for(raker)
+    and @heap_of(raker) == before.heap_of(raker)
+}
+
+pub spec fn Snapshot.has_spared_all_but(self, raker: Raker, before: Snapshot) -> Bool {
+  every other: Raker { other == raker or @has_spared(other, before) }
+}
+
+// Whether all the crust that has left the ground is on this raker's one heap, and nothing else is.
+pub spec fn Snapshot.is_raking_by(self, raker: Raker, before: Snapshot) -> Bool {
+  @has_spared_all_but(raker, before)
+    and (before.heap_of(raker) is none
+      or @yard.place_kept_for(raker) == before.yard.place_kept_for(raker))
+    and every mineral: Mineral {
+      @raked_by(raker, mineral) - before.raked_by(raker, mineral)
+        == before.in_crusts(mineral) - @in_crusts(mineral)
+    }
+}
 
 pub fn Yard.new(stock: Stock) -> Yard {
   Yard { shown_tonnes: stock.heaps.map(tonnes), next_place: stock.heaps.find(Minerals {}) else 0 }
@@ -42,6 +84,10 @@ pub fn Yard.is_growing(self, id: Int) -> Bool { @growing.any((_, place) => place
 // Places are used in turn, so in a full yard the oldest finished heap is sold to make room. There
 // are more places than rakers, so one is always found.
 fn Yard.start_heap(edit self, raker: Raker, edit stock: Stock) -> HeapId {
+  claim @place_kept_for(raker) == result and stock.heaps[result] == Minerals {}
+  claim stock.plots == old stock.plots
+  claim @with_stock(stock).has_spared_all_but(raker, old @with_stock(stock))
+
   var id = @next_place
   while @is_growing(id) { id = (id + 1) % heap_count }
   @sell(id, edit stock)
@@ -52,19 +98,34 @@ fn Yard.start_heap(edit self, raker: Raker, edit stock: Stock) -> HeapId {
 
 // Ends a stroke or a job, and returns its heap if it raked anything.
 pub fn Yard.finish_heap(edit self, raker: Raker, stock: Stock) -> Minerals? {
+  claim result == (old self).with_stock(stock).heap_of(raker) and @place_kept_for(raker) is none
+  claim every other: Raker {
+    other == raker or @place_kept_for(other) == (old self).place_kept_for(other)
+  }
+
   stock.heaps[try @growing.swap_remove(raker)]
 }
 
 // The oldest finished heap, unless it's one of the few that are kept on show.
 pub fn Yard.next_for_sale(self, stock: Stock) -> HeapId? {
+  claim if result is some(id) { not @is_growing(id) }
+
   by_age = List.filled_by(heap_count - kept_on_show, age => (@next_place + age) % heap_count)
   HeapId.of(try by_age.first_where(id => stock.heaps[id].weight() > 0 and not @is_growing(id)))
 }
 
-pub fn Yard.sell(edit self, id: HeapId, edit stock: Stock) { @coins += heap.price(stock.ship(id)) }
+pub fn Yard.sell(edit self, id: HeapId, edit stock: Stock) {
+  proved require not @is_growing(id)
+  claim every raker: Raker { @with_stock(stock).has_spared(raker, old @with_stock(stock)) }
+
+  @coins += heap.price(stock.ship(id))
+}
 
 // Rakes a plot into a raker's heap. That's only started once there's something to put on it.
 pub fn Yard.rake(edit self, raker: Raker, plot: PlotId, edit stock: Stock) {
+  claim @with_stock(stock).is_raking_by(raker, old @with_stock(stock))
+  claim stock.plots[plot].crust.weight() < least_raked
+
   crust = stock.plots[plot].crust
   if crust.weight() < least_raked { return }
   id = @growing.get(raker) else @start_heap(raker, edit stock)

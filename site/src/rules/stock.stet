@@ -143,11 +143,19 @@ pub fn Stock.settle(edit self, id: PlotId) {
   @plots[id] = @plots[id].settled()
 }
 
+pub spec fn Stock.in_crusts(self, mineral: Mineral) -> Int {
+  @plots.sum(plot => plot.crust.grams(mineral))
+}
+
 // A rake can't tell one mineral from another, so the heap gets the whole crust, and no brine.
 pub fn Stock.rake(edit self, id: PlotId, heap: HeapId) {
   spec before = (old @plots)[id]
   claim every mineral: Mineral {
     @heaps[heap].grams(mineral) == (old @heaps)[heap].grams(mineral) + before.crust.grams(mineral)
+  }
+
+  claim every mineral: Mineral {
+    @in_crusts(mineral) == (old self).in_crusts(mineral) - before.crust.grams(mineral)
   }
 
   claim @plots[id] == Plot { brine: before.brine }
