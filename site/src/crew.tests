@@ -1,4 +1,5 @@
-import ./hand { Hand }
+import random
+import ./hand { Deed, Hand }
 import ./rules/heap { Grade }
 import ./rules/land { south_from }
 import ./rules/minerals { Minerals }
@@ -66,6 +67,70 @@ test "a salter's heap is neither sold nor shared, however many the player starts
 
   expect world.yard.tosses.size == 13
   expect world.works.stock.heaps[first.to] == first.crust
+}
+
+// What each raker has lifted in its stroke or job so far. It goes by the crusts that lay on the
+// ground, and not by the yard's own records.
+type Tally { lifted: Map<Raker, Minerals> = Map() }
+
+fn Tally.add(edit self, raker: Raker, crust: Minerals) {
+  if crust.weight() >= 1000 {
+    @lifted[raker] = crust.plus(@lifted.get(raker) else Minerals {})
+  }
+}
+
+// Moves the world on by a tick, and notes the plots that each salter reaches.
+fn Tally.follow_crew(edit self, edit world: World) {
+  (salters, plots) = (copy world.crew.salters, copy world.works.stock.plots)
+  world.advance(0.05)
+  for number, before in salters {
+    now = world.crew.salters[number]
+    if now.job != before.job or now.legs.size > before.legs.size {
+      _ = @lifted.swap_remove(:salter(number))
+      continue
+    }
+
+    for leg in before.legs[..before.legs.size - now.legs.size] {
+      if leg.rakes is some(plot) { @add(:salter(number), plots[plot].crust) }
+    }
+  }
+}
+
+test "while the player, the crew and the boat share the yard, each heap is what its raker lifted" {
+  set_time_limit(3m)
+  (seed, ticks_a_stroke) = each((1, 4), (2, 40), (3, 1000))
+  var world = World(seed), hand = Hand(), rng = random.new(seed), tally = Tally {}
+  var most_at_once = 0, row_start = 0
+  hand.pick_up(:rake, edit world)
+  for tick in 0..3000 {
+    // The player keeps to the ponds by the sea, which leaves the pans for the crew.
+    if tick % ticks_a_stroke == 0 {
+      lifted = tally.lifted.swap_remove(:player)
+      if rng.below(2) == 0 {
+        expect hand.release(edit world) == lifted.map(pile => Deed.raked(pile))
+      }
+
+      row_start = rng.below(land.rows) * land.columns
+      hand.press(places.of_plot(row_start) - vec2(1, 0), edit world)
+    }
+
+    if rng.below(4) == 0 {
+      plots = copy world.works.stock.plots
+      hand.move_to(places.of_plot(row_start + rng.below(6)), edit world)
+      for id, plot in plots {
+        if world.works.stock.plots[id] != plot { tally.add(:player, plot.crust) }
+      }
+    }
+
+    tally.follow_crew(edit world)
+    most_at_once = max(most_at_once, tally.lifted.size)
+    for raker in [Raker.player, :salter(0), :salter(1), :salter(2), :salter(3)] {
+      expect world.yard.place_kept_for(raker).map(id => world.works.stock.heaps[id])
+        == tally.lifted.get(raker)
+    }
+  }
+
+  expect most_at_once >= 3 and world.works.stock.shipped.weight() > 0
 }
 
 test "a crew that's stood down drops its jobs, and goes to the hut" {
