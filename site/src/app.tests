@@ -1,7 +1,36 @@
 import test_tabs { css, open_tab, wait }
 import ./player { Player }
+import ./rules/minerals { Minerals }
+import ./rules/ponds { Survey }
+import ./world { World }
 
 with test_tabs
+
+// The labels of the heaps that the yard begins with, which plan.tests works out from the rules.
+const first_labels: List<Text> = ["75.00%", "84.43%", "97.06%"]
+
+// The share of salt, by long division, and without the page's own code for it.
+fn share_of_salt(pile: Minerals) -> Text {
+  weight = pile.chalk + pile.salt + pile.bitter
+  "{pile.salt * 100 / weight}.{pile.salt * 1000 / weight % 10}{pile.salt * 10_000 / weight % 10}%"
+}
+
+// The crust that the crew lifts from each pan in the first ticks, going by what vanishes from the
+// ground. The first day is always sunny, so any seed will do.
+fn lifted_by_crew(ticks: Int) -> List<Minerals> {
+  var world = World(1), by_pond = Map<Int, Minerals>()
+  ponds = Survey(world.works).pond_by_plot
+  for _ in 0..ticks {
+    before = copy world.works.stock.plots
+    world.advance(0.05)
+    for id, plot in before {
+      if world.works.stock.plots[id].crust.salt + 10_000 > plot.crust.salt { continue }
+      by_pond[ponds[id]] = plot.crust.plus(by_pond.get(ponds[id]) else Minerals {})
+    }
+  }
+
+  by_pond.values()
+}
 
 test "the ponds go from blue through green to pink, between the sea and the yard" {
   set_time_limit(15m)
@@ -44,6 +73,7 @@ test "a click swings a gate open, and the sea fills the pond behind it" {
 test "a drained pan is white with salt, which a rake moves to a heap that shows its purity" {
   set_time_limit(15m)
   player = Player()
+  at_first = player.read_ledger()
   player.click(20, 1.5)
   wait(500ms)
   player.look()
@@ -58,8 +88,11 @@ test "a drained pan is white with salt, which a rake moves to a heap that shows 
   expect heap_hues == [:brown, :gray, :white, :brown]
   expect player.color_at(3.5, -2).b + 40 < player.color_at(5.15, -2).b
 
+  unraked = player.read_ledger()
   player.tab.click("Rake")
   player.drag([(16.5, 0.5), (19.5, 0.5), (19.5, 1.5), (16.5, 1.5), (16.5, 2.5), (19.5, 2.5)])
+  expect player.tab.texts(css(".gauge small")) == ["0 kg settled"; 3]
+  raked = player.read_ledger()
   wait(750ms)
   player.look()
   expect player.sees_near(12.5, -2, :white)  // The grains are in the air over the yard.
@@ -68,8 +101,20 @@ test "a drained pan is white with salt, which a rake moves to a heap that shows 
   player.look()
   expect not player.sees_near(12.5, -2, :white)
   expect player.hue_at(18, 1.5) == :brown and player.hue_at(8.45, -2) == :white
-  expect player.tab.texts(css(".heap-label")) == ["75.00%", "84.43%", "97.06%", "96.72%"]
-  expect player.tab.is_visible("You raked 3,983 kg, 96.72% pure. Flower of salt, worth 398 coins.")
+
+  // The heap is the crust that left the ground, and flower of salt fetches a coin for 10 kg.
+  lifted = Minerals.by(it => unraked["In crusts"].grams(it) - raked["In crusts"].grams(it))
+  (kilograms, share) = (lifted.weight() / 1000, share_of_salt(lifted))
+  expect raked["In heaps"] == unraked["In heaps"].plus(lifted)
+  expect player.tab.texts(css(".heap-label")) == first_labels + [share]
+  expect player.tab.is_visible(
+    "You raked {kilograms.with_commas()} kg, {share} pure. Flower of salt, worth {kilograms / 10} coins."
+  )
+
+  // This pan's 210 tonnes of seawater had 6,300 kg of salt. What didn't drain away has been raked,
+  // but for a film of brine, which holds 288 kg if it's a whole millimeter deep.
+  drained = raked["Back in the sea"].salt - at_first["Back in the sea"].salt
+  expect 0 <= 6_300_000 - drained - lifted.salt < 288_000
 }
 
 test "a wall is marked out during a drag, built at its end, and can be given a gate" {
@@ -107,8 +152,11 @@ test "the crew rakes heaps for the boat, stands still in a pause, and gives way 
   expect player.hue_at(15, -0.82) != :yellow
   expect player.tab.is_checked("Crew")
 
-  // Two heaps have been raked, and the boat at the jetty has bought the oldest.
-  expect player.tab.texts(css(".heap-label")) == ["84.43%", "97.06%", "96.71%", "96.73%"]
+  // One heap has been raked and another begun, and the boat at the jetty has bought the oldest.
+  // There was a frame of 5 ticks before the pause, and there have been 21 quick ones of 20 since.
+  lifted = lifted_by_crew(5 + 21 * 20)
+  expect lifted.size == 2
+  expect player.tab.texts(css(".heap-label")) == first_labels[1..] + lifted.map(share_of_salt)
   expect player.tab.texts(css(".coins")) == ["26 coins"]
   expect player.hue_at(-2.1, -0.85) == :brown and player.hue_at(-3.08, -1) == :brown
 
@@ -186,7 +234,7 @@ test "a player who works alone is shown what's due, until it's done" {
   wait(1s)
   expect player.tab.texts(css(".hint")) == ["Drain", "Fill"]
   expect player.distance_to(css(".hint", text: "Drain"), 20, 0.5) < 0.5
-  expect player.distance_to(css(".heap-label", text: "84.43%"), 5.26, -1.1) < 0.5
+  expect player.distance_to(css(".heap-label", text: first_labels[1]), 5.26, -1.1) < 0.5
 
   player.click(20, 1.5)
   wait(6s)

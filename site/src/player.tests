@@ -2,6 +2,7 @@
 import shading { vec2 }
 import test_tabs { BrowserTab, TestColor, css, open_blank_tab, wait }
 import ./draw/view { View }
+import ./rules/minerals { Minerals }
 
 // A test's GPU is slow, so the page gets few frames, and only draws when the player looks.
 const frames_a_second = 4
@@ -95,6 +96,21 @@ pub fn Player.hue_at(self, x: F32, y: F32) -> Hue {
 pub fn Player.kilograms_settled(self, mineral: Str) -> Int {
   text = @tab.texts(css(".gauge-{mineral} small"))[0]
   text.replace(",", "").replace(" kg settled", "").to_int() else panic("That isn't a weight.")
+}
+
+// Opens the ledger, reads each row by its name, and closes it again.
+pub fn Player.read_ledger(self) -> Map<Text, Minerals> {
+  @tab.click("Ledger")
+  cells = @tab.texts(css(".ledger tbody tr > *"))
+  @tab.click("Close")
+  var rows = Map<Text, Minerals>()
+  for row in cells.chunks(4) {
+    rows[row[0]] = Minerals.by(
+      mineral => row[1 + Int(mineral)].replace(",", "").to_int() else panic("That isn't a weight.")
+    )
+  }
+
+  rows
 }
 
 // How many plots it is from a place to the middle of something on the page.
