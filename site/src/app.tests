@@ -117,7 +117,7 @@ test "a drained pan is white with salt, which a rake moves to a heap that shows 
   expect 0 <= 6_300_000 - drained - lifted.salt < 288_000
 }
 
-test "a wall is marked out during a drag, built at its end, and can be given a gate" {
+test "a wall is marked out during a drag, built at its end, and can be given a gate or dug away" {
   set_time_limit(15m)
   player = Player()
   expect player.tab.is_visible("Wall in ponds of your own here")
@@ -135,6 +135,17 @@ test "a wall is marked out during a drag, built at its end, and can be given a g
   expect not player.tab.is_visible("Wall in ponds of your own here")
   expect player.hue_at(14, 9.4) == :red
   expect player.color_at(14, 10.5).g > player.color_at(13.5, 10.5).g + 15
+
+  player.tab.click("Dig")
+  player.point_at(14, 10.5)
+  player.look()
+  expect player.hue_at(14, 10.4) == :red
+
+  player.click(14, 10.5)
+  player.tab.click("Tend")
+  player.look()
+  expect player.hue_at(14, 10.4) == :brown
+  expect player.color_at(14, 10.5).g <= player.color_at(13.5, 10.5).g + 15
 }
 
 test "the crew rakes heaps for the boat, stands still in a pause, and gives way to the player" {
