@@ -138,6 +138,7 @@ fn settle_all(edit stock: Stock) {
   claim stock.heaps == before.heaps
 
   for id in 0..land.plot_count {
+    // The plots so far have settled, and the rest are as they were.
     invariant every k in 0..id { is_settled(stock.plots[k], before.plots[k]) }
     invariant every k in id..land.plot_count { stock.plots[k] == before.plots[k] }
 

@@ -1,27 +1,6 @@
 // How a change to some plots changes a pond's total.
 part of holdings
 
-// A pond gains what its plots do.
-pub proof fn gains_add_up(
-  now: Stock,
-  before: Stock,
-  pond: [PlotId],
-  substance: Substance,
-  gains: [Int],
-) {
-  require gains.size == plot_count
-  require every id, plot in before.plots {
-    on_plot(now.plots[id], substance) == on_plot(plot, substance) + gains[id]
-  }
-
-  claim in_pond(now, pond, substance) == in_pond(before, pond, substance) + over_pond(pond, gains)
-
-  prove every count in 0..=plot_count {
-    in_first(count, pond, by_plot(now, substance))
-      == in_first(count, pond, by_plot(before, substance)) + in_first(count, pond, gains)
-  }
-}
-
 pub proof fn same_plots_hold_the_same(
   now: Stock,
   before: Stock,
@@ -33,8 +12,6 @@ pub proof fn same_plots_hold_the_same(
   }
 
   claim in_pond(now, pond, substance) == in_pond(before, pond, substance)
-
-  gains_add_up(now, before, pond, substance, before.plots.map(_ => 0))
 }
 
 // Whether these grams have gone from one place to the other, and no others have moved.

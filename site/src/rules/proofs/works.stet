@@ -36,7 +36,4 @@ proof fn weather_adds_up(pond: [PlotId], now: Stock, before: Stock, sky: Sky, ho
   require every id, plot in before.plots { is_weathered(now.plots[id], plot, sky, hour) }
 
   claim in_pond(now, pond, :water) == in_pond(before, pond, :water) + over_pond(pond, gains)
-
-  prove every id, plot in before.plots { now.plots[id].brine.water == plot.brine.water + gains[id] }
-  holdings.gains_add_up(now, before, pond, :water, gains)
 }
