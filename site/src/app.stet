@@ -5,8 +5,10 @@ import graphics
 import widgets/shortcuts
 import widgets/toasts
 import widgets/tooltips
+import ./crew { Crew, Salter }
 import ./draw/scene
 import ./game
+import ./hand { Hand }
 import ./panels/almanac { Almanac }
 import ./panels/help { Action, Help }
 import ./panels/inspector { Inspector }
@@ -26,6 +28,16 @@ claim never uses Stock.evaporate except [Works.tick, plan.starting_works]
 claim never uses Stock.settle except [Works.tick, plan.starting_works]
 claim never uses Stock.rake except [Yard.rake, plan.starting_works]
 claim never uses Stock.ship except [Yard.sell]
+
+// Only the player's hand and the crew add to a heap, or say that it's finished.
+claim never uses Yard.rake except [Hand.move_to, Salter.walk]
+
+claim never uses Yard.finish_heap except [
+  Hand.break_off,
+  Hand.release,
+  Salter.finish,
+  Crew.set_working,
+]
 
 type Sheet = help | ledger
 
