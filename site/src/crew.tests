@@ -1,7 +1,7 @@
 import random
 import ./hand { Deed, Hand }
 import ./rules/heap { Grade }
-import ./rules/land { south_from }
+import ./rules/land { east_from, south_from }
 import ./rules/minerals { Minerals }
 import ./rules/stock { HeapId }
 import ./world { World }
@@ -160,5 +160,18 @@ test "the crew doesn't leave the sea pouring into a pond that reaches down the t
   for _ in 0..300 {
     expect world.works.walls.at(south_from(0, 9)) == :shut_gate
     world.advance(1.0)
+  }
+}
+
+test "the crew leaves alone a gate that has a step up behind it" {
+  set_time_limit(3m)
+
+  // The flats reach lower than the pond to this gate's north, but here they're a terrace higher.
+  gate = east_from(11, 8)
+  var world = World(1)
+  world.walls().fit_gate(gate)
+  while world.works.day() < 3 {
+    world.advance(0.5)
+    expect world.works.walls.at(gate) == :shut_gate
   }
 }
