@@ -1,4 +1,5 @@
-import ./land { east_from, south_from }
+import ./flow { Currents }
+import ./land { east_from, millimeter, south_from }
 import ./plan
 
 test "the starting plan has three lines of four ponds, a lone pond and the flats" {
@@ -25,4 +26,47 @@ test "a sluice leads downhill, even northward, and a level gate isn't one" {
   added = Survey(works).sluices
     .filter(sluice => sluice.edge.start.y == 3 and sluice.edge.heading == :east)
   expect added == [Sluice { edge: east_from(7, 3), above: 4, below: 1, is_open: false }]
+}
+
+type Pick = Int where 0 <= it < 1000
+
+fn Works.edges_with_walls(self) -> List<Edge> {
+  land.edges.filter(edge => @walls.at(edge) == :wall)
+}
+
+// Lets water run, with no weather.
+fn Works.let_run(edit self, ticks: Int) {
+  var currents = Currents()
+  for tick in 0..ticks { currents.run(edit @stock, edit @walls, tick) }
+}
+
+// The starting plan with some walls dug away, so that ponds reach over several terraces. Rain has
+// fallen on it, and has run to the low end of each.
+fn after_rain(dug: [Pick], water: Grams) -> Works {
+  var works = Works(plan.starting_walls(), 1)
+  walled = works.edges_with_walls()
+  for pick in dug { works.walls.dig(walled[pick % walled.size]) }
+  for id in 0..land.plot_count { works.stock.rain_on(id, water) }
+  works.let_run(400)
+  works
+}
+
+test "wherever a gate is fitted, it's only a sluice if its pond's water runs out by it" (
+  dug: [Pick; 3],
+) {
+  set_time_limit(5m)
+  rained_on = after_rain(dug, 5 * millimeter)
+  var tried = 0
+  for edge in rained_on.edges_with_walls() {
+    var works = copy rained_on
+    works.walls.fit_gate(edge)
+    before = Survey(works)
+    above = before.sluices.first_where(sluice => sluice.edge == edge)?.above else continue
+    works.walls.open(edge)
+    works.let_run(3)
+    expect Survey(works).ponds[above].brine.water < before.ponds[above].brine.water - millimeter
+    tried += 1
+  }
+
+  expect tried > 30
 }
