@@ -2,6 +2,7 @@
 import ./brine { Brine }
 import ./land { Edge, Place, PlotId }
 import ./minerals { Grams, Minerals }
+import ./walls { Walls }
 import ./works { Works }
 
 // `terrace` is the lowest that it reaches, since that's where its water lies.
@@ -25,7 +26,7 @@ pub data Survey { ponds: List<Pond>, pond_by_plot: List<Int>, sluices: List<Slui
 
 pub fn Survey.new(works: Works) -> Survey {
   var survey = Survey { ponds: [], pond_by_plot: [], sluices: [] }
-  for id, first in first_plots(works) {
+  for id, first in first_plots(works.walls, (_, _) => true) {
     if id == first { survey.ponds.push(Pond {}) }
     number = if id == first { survey.ponds.size - 1 } else { survey.pond_by_plot[first] }
     survey.pond_by_plot.push(number)
@@ -42,11 +43,12 @@ pub fn Survey.new(works: Works) -> Survey {
   survey
 }
 
-// For each plot, the lowest-numbered plot of its pond.
-fn first_plots(works: Works) -> List<Int> {
+// For each plot, the lowest-numbered plot of its group. Two neighbors are in one group if nothing
+// stands between them, and they're alike.
+fn first_plots(walls: Walls, are_alike: fn(PlotId, PlotId) -> Bool) -> List<Int> {
   var links = List.filled_by(land.plot_count, id => Int(id))
   for edge in land.edges {
-    if works.walls.at(edge) == :nothing and edge.sides() is (:plot(a), :plot(b)) {
+    if walls.at(edge) == :nothing and edge.sides() is (:plot(a), :plot(b)) and are_alike(a, b) {
       (first, other) = (follow(links, a), follow(links, b))
       links[max(first, other)] = min(first, other)
     }
@@ -67,12 +69,28 @@ fn Survey.sluice_at(self, edge: Edge, works: Works) -> Sluice? {
   (near, far) = edge.sides()
   if @step_of(near) == @step_of(far) { return none }
   (above, below) = if @step_of(near) < @step_of(far) { (near, far) } else { (far, near) }
+
+  // A pond may reach over several terraces, so the ground at the gate has to lead down as well.
+  step = @step_of(above)
+  if above is :plot(id) and land.terrace(id) < step { return none }
+  if below is :plot(id) and not leads_below(step, id, works.walls) { return none }
   Sluice {
     edge,
     above: @pond_at(above),
     below: @pond_at(below),
     is_open: not barrier.holds_water(),
   }
+}
+
+// Whether water from a terrace can get to a lower one by way of this plot, without climbing.
+fn leads_below(terrace: Int, plot: PlotId, walls: Walls) -> Bool {
+  if land.terrace(plot) != terrace { return land.terrace(plot) > terrace }
+  level = first_plots(walls, (a, b) => land.terrace(a) == land.terrace(b))
+  land.edges.any(edge => {
+    (:nothing, (:plot(a), :plot(b))) = (walls.at(edge), edge.sides()) else return false
+    (level[a] == level[plot] or level[b] == level[plot])
+      and max(land.terrace(a), land.terrace(b)) > terrace
+  })
 }
 
 pub fn Survey.pond_with(self, plot: PlotId) -> Pond { @ponds[@pond_by_plot[plot]] }

@@ -28,6 +28,15 @@ test "a sluice leads downhill, even northward, and a level gate isn't one" {
   expect added == [Sluice { edge: east_from(7, 3), above: 4, below: 1, is_open: false }]
 }
 
+test "a level gate is a sluice if the ground behind it goes on down, but not if that's a pocket" {
+  var works = plan.starting_works(1)
+  works.walls.dig(east_from(11, 8))
+  (into_pocket, onto_flats) = (east_from(13, 6), east_from(7, 8))
+  for edge in [into_pocket, onto_flats] { works.walls.fit_gate(edge) }
+  edges = Survey(works).sluices.map(sluice => sluice.edge)
+  expect edges.has(onto_flats) and not edges.has(into_pocket)
+}
+
 type Pick = Int where 0 <= it < 1000
 
 fn Works.edges_with_walls(self) -> List<Edge> {
