@@ -79,3 +79,9 @@ test "wherever a gate is fitted, it's only a sluice if its pond's water runs out
 
   expect tried > 30
 }
+
+test "the flats are as deep as the water at their low end" {
+  // The rain on 39 plots runs down to the 12 on the lowest terrace, and 10 mm make 32.5.
+  flats = Survey(after_rain([], 10 * millimeter)).pond_with(219)
+  expect flats.millimeters() == 32
+}
