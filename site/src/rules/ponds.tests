@@ -85,3 +85,18 @@ test "the flats are as deep as the water at their low end" {
   flats = Survey(after_rain([], 10 * millimeter)).pond_with(219)
   expect flats.millimeters() == 32
 }
+
+type Rainfall = Int where 0 <= it <= 20 * millimeter
+
+test "in any pond, water stands as deep as is said and no deeper, so a drained one has only a film" (
+  dug: [Pick; 6],
+  rainfall: Rainfall,
+) {
+  set_time_limit(5m)
+  works = after_rain(dug, rainfall)
+  for pond in Survey(works).ponds {
+    depths = pond.plots.map(id => works.stock.plots[id].brine.water / millimeter)
+    expect depths.has(pond.millimeters()) and depths.all(depth => depth <= pond.millimeters())
+    expect pond.is_drained() == depths.all(depth => depth == 0)
+  }
+}
