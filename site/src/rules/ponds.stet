@@ -14,7 +14,8 @@ pub data Pond {
   crust: Minerals = Minerals {},
 }
 
-pub fn Pond.millimeters(self) -> Int { @brine.water / (@plots.size * land.millimeter) }
+// Its depth where it's deepest, since a pond that reaches over several terraces is partly dry.
+pub fn Pond.millimeters(self) -> Int { @deepest / land.millimeter }
 
 pub fn Pond.is_drained(self) -> Bool { @millimeters() == 0 }
 
