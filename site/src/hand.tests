@@ -67,6 +67,23 @@ test "a full yard sells its oldest heap to make room" {
   expect world.works.stock.shipped == oldest and world.yard.coins == 26
 }
 
+test "a yard with room sells nothing, even after the boat has passed over a heap" {
+  set_time_limit(3m)
+  var world = World(1), hand = Hand()
+  hand.pick_up(:rake, edit world)
+  hand.press(vec2(0.5, 0.5), edit world)
+  world.advance(120.0)
+  _ = hand.release(edit world)
+  shipped = world.works.stock.shipped
+  room = world.works.stock.heaps.count(pile => pile.weight() == 0)
+  expect room >= 2
+  for x in 1..=room {
+    expect drag(edit world, :rake, [vec2(F32(x) + 0.5, 0.5)]) is not none
+  }
+
+  expect world.works.stock.shipped == shipped
+}
+
 test "a wall across the flats makes a pond, and digging it away unmakes it" {
   var world = World(1)
   before = copy world.works.walls
