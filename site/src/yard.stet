@@ -51,6 +51,10 @@ pub spec fn Snapshot.raked_by(self, raker: Raker, mineral: Mineral) -> Int {
 
 pub spec fn Snapshot.in_crusts(self, mineral: Mineral) -> Int { @stock.in_crusts(mineral) }
 
+spec fn Snapshot.has_room(self) -> Bool {
+  any id in 0..heap_count { @stock.heaps[id].weight() == 0 and not @yard.is_growing(id) }
+}
+
 pub spec fn Snapshot.has_spared(self, raker: Raker, before: Snapshot) -> Bool {
   @yard.place_kept_for(raker) == before.yard.place_kept_for(raker)
     and @heap_of(raker) == before.heap_of(raker)
@@ -125,6 +129,7 @@ pub fn Yard.sell(edit self, id: HeapId, edit stock: Stock) {
 pub fn Yard.rake(edit self, raker: Raker, plot: PlotId, edit stock: Stock) {
   claim @with_stock(stock).is_raking_by(raker, old @with_stock(stock))
   claim stock.plots[plot].crust.weight() < least_raked
+  claim if (old @with_stock(stock)).has_room() { stock.shipped == old stock.shipped }
 
   crust = stock.plots[plot].crust
   if crust.weight() < least_raked { return }
