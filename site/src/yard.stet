@@ -18,16 +18,18 @@ pub data Toss { from: PlotId, to: HeapId, crust: Minerals, age: F32 = 0 }
 pub type Raker = player | salter(Int)
 
 // `shown_tonnes` follows each heap's weight, so that a heap is seen to grow and shrink. `furrows`
-// says how fresh the marks of a rake are on each plot, from 1 down to 0. `growing` has the place of
-// each heap that's still being raked, which is kept for its raker until the stroke or job is over.
+// says how fresh the marks of a rake are on each plot, from 1 down to 0. `by_age` has every place,
+// in the order that their last heaps were started. `growing` has the place of each heap that's
+// still being raked, which is kept for its raker until the stroke or job is over.
 pub type Yard {
   pub readonly coins: Int = 0,
   pub readonly tosses: List<Toss> = [],
   pub readonly shown_tonnes: List<F32>,
   pub readonly furrows: List<F32> = List.filled(land.plot_count, F32(0)),
-  next_place: HeapId,
+  by_age: List<HeapId>,
   growing: Map<Raker, HeapId> = Map(),
 }
+  claim every id in 0..heap_count { @by_age.has(id) }
   // No two rakers share a heap.
   claim every raker, place in @growing {
     every other, other_place in @growing { raker == other or place != other_place }
@@ -76,7 +78,10 @@ pub spec fn Snapshot.is_raking_by(self, raker: Raker, before: Snapshot) -> Bool 
 }
 
 pub fn Yard.new(stock: Stock) -> Yard {
-  Yard { shown_tonnes: stock.heaps.map(tonnes), next_place: stock.heaps.find(Minerals {}) else 0 }
+  Yard {
+    shown_tonnes: stock.heaps.map(tonnes),
+    by_age: List.filled_by(heap_count, id => HeapId(id)),
+  }
 }
 
 fn tonnes(minerals: Minerals) -> F32 { F32(minerals.weight()) / 1_000_000 }
@@ -85,17 +90,18 @@ pub fn place_of(id: HeapId) -> Vec2 { vec2(3.6 + F32(id) * 1.66, -1.75) }
 
 pub fn Yard.is_growing(self, id: Int) -> Bool { @growing.any((_, place) => place == id) }
 
-// Places are used in turn, so in a full yard the oldest finished heap is sold to make room. There
-// are more places than rakers, so one is always found.
+// Empty places are used in turn. In a full yard, the oldest finished heap is sold to make room.
 fn Yard.start_heap(edit self, raker: Raker, edit stock: Stock) -> HeapId {
   claim @place_kept_for(raker) == result and stock.heaps[result] == Minerals {}
   claim stock.plots == old stock.plots
+  claim if (old @with_stock(stock)).has_room() { stock.shipped == old stock.shipped }
   claim @with_stock(stock).has_spared_all_but(raker, old @with_stock(stock))
 
-  var id = @next_place
-  while @is_growing(id) { id = (id + 1) % heap_count }
+  id = @by_age.first_where(it => stock.heaps[it].weight() == 0 and not @is_growing(it))
+    else @by_age.first_where(it => not @is_growing(it))
+    else panic("There are more places than rakers.")
   @sell(id, edit stock)
-  @next_place = (id + 1) % heap_count
+  @by_age = @by_age.filter(it => it != id) + [id]
   @growing[raker] = id
   id
 }
@@ -114,8 +120,8 @@ pub fn Yard.finish_heap(edit self, raker: Raker, stock: Stock) -> Minerals? {
 pub fn Yard.next_for_sale(self, stock: Stock) -> HeapId? {
   claim if result is some(id) { not @is_growing(id) }
 
-  by_age = List.filled_by(heap_count - kept_on_show, age => (@next_place + age) % heap_count)
-  HeapId.of(try by_age.first_where(id => stock.heaps[id].weight() > 0 and not @is_growing(id)))
+  standing = @by_age.filter(id => stock.heaps[id].weight() > 0)
+  standing[..max(standing.size - kept_on_show, 0)].first_where(id => not @is_growing(id))
 }
 
 pub fn Yard.sell(edit self, id: HeapId, edit stock: Stock) {
