@@ -1,4 +1,5 @@
-import test_tabs { css, wait }
+import test_tabs { css }
+import ./hand { Tool }
 import ./player { Player }
 
 with test_tabs
@@ -9,4 +10,41 @@ test "a pinch with the rake in hand starts no heap" {
   player.tab.click("Rake")
   player.spread_fingers(3, 1.5)
   expect player.tab.count(css(".heap-label")) == 3
+}
+
+test "a pinch changes nothing in the works with any tool, but a finger by itself does" {
+  set_time_limit(15m)
+  player = Player()
+  player.tab.click("Pause")
+  at_first = player.read_ledger()
+
+  // These are a pan's gate and a wall of the flats. The pinch is inward, so the view stays put.
+  for tool in Tool.all {
+    player.tab.click(tool.label)
+    for (x, y) in [(19.7, 1.5), (13.5, 7.8)] {
+      player.touch(F32(x), F32(y))
+      player.touch(12, 10, finger: 2)
+      player.slide_to(13, 9)
+      for finger in 1..=2 { player.tab.finger_up(finger: finger) }
+    }
+  }
+
+  player.tab.click("Rake")
+  player.look()
+  expect player.read_ledger() == at_first and player.tab.is_checked("Crew")
+  expect player.tab.is_visible("Wall in ponds of your own here")
+  expect player.hue_at(20, 1.4) == :red and player.hue_at(13.5, 7.95) == :brown
+
+  // A tap and a slide rake all of the pan's twelve plots between them.
+  player.touch(19.5, 0.5)
+  player.tab.finger_up()
+  expect player.tab.count(css(".heap-label")) == 4
+  player.touch(18.5, 0.5)
+  for (x, y) in [(16.5, 0.5), (16.5, 1.5), (19.5, 1.5), (19.5, 2.5), (16.5, 2.5)] {
+    player.slide_to(F32(x), F32(y))
+  }
+
+  player.tab.finger_up()
+  expect player.tab.count(css(".heap-label")) == 5
+  expect player.tab.texts(css(".gauge small")) == ["0 kg settled"; 3]
 }

@@ -51,6 +51,18 @@ pub fn Player.drag(self, path: [(F32, F32)]) {
   @tab.pointer_up()
 }
 
+// Puts a finger on a place, where it trembles a little, as a real one does.
+pub fn Player.touch(self, x: F32, y: F32, finger: Int = 1) {
+  pixel = @view.pixel_of(vec2(x, y)).to_f64()
+  @tab.finger_down(css("canvas"), pixel.x, pixel.y, finger: finger)
+  @tab.finger_move(css("canvas"), pixel.x + 2.0, pixel.y, finger: finger)
+}
+
+pub fn Player.slide_to(self, x: F32, y: F32, finger: Int = 1) {
+  pixel = @view.pixel_of(vec2(x, y)).to_f64()
+  @tab.finger_move(css("canvas"), pixel.x, pixel.y, finger: finger)
+}
+
 // Pinches outward from a place, as far as the page will zoom.
 pub fn Player.spread_fingers(self, x: F32, y: F32) {
   pixel = @view.pixel_of(vec2(x, y)).to_f64()
