@@ -22,6 +22,10 @@ var window = window_size()
 var placement = Placement {}
 var pointers = Pointers()
 
+// Where a press came down, until its stroke starts. A finger's waits for it to slide or lift, since
+// it may be half of a pinch.
+var landing: Vec2? = none
+
 pub live viewpoint =
   View(@window).zoomed(F32(@placement.scale), vec2(F32(@placement.x), F32(@placement.y)))
 
@@ -50,26 +54,40 @@ fn place_of(event: PointerEvent) -> Vec2 { @viewpoint.land_under(vec2(F32(event.
 pub fn press(event: PointerEvent) {
   if event.button != 0 { return }
   @pointers.press(event)
-  if @pointers.count() == 1 {
-    @hand.press(place_of(event), edit @world)
-  } else {
-    @hand.cancel(edit @world)
-  }
+  break_off()
+  if @pointers.count() > 1 { return }
+  @hand.move_to(place_of(event), edit @world)
+  @landing = place_of(event)
+  if not event.touch { start_stroke() }
+}
+
+fn start_stroke() {
+  if @landing.take() is some(at) { @hand.press(at, edit @world) }
+}
+
+fn break_off() {
+  @landing = none
+  @hand.cancel(edit @world)
 }
 
 // Tending needs no dragging, so with that tool a drag moves the view, if it's zoomed in.
 pub fn move_pointer(event: PointerEvent) {
   can_drag_view = @hand.tool == :tend and @placement.scale > 1.0
-  if @pointers.move(event) is some(motion) and (motion.pointer_count > 1 or can_drag_view) {
-    @hand.cancel(edit @world)
-    follow(motion)
-  } else {
-    @hand.move_to(place_of(event), edit @world)
+  if @pointers.move(event) is some(motion) {
+    if motion.pointer_count > 1 or can_drag_view {
+      break_off()
+      return follow(motion)
+    }
+
+    start_stroke()
   }
+
+  @hand.move_to(place_of(event), edit @world)
 }
 
 pub fn release(event: PointerEvent) {
   @pointers.lift(event)
+  start_stroke()
   deed = @hand.release(edit @world)
   if deed is not none and @world.crew.is_working {
     set_crew_working(false)
@@ -82,7 +100,7 @@ pub fn release(event: PointerEvent) {
 
 pub fn cancel(event: PointerEvent) {
   @pointers.cancel(event)
-  @hand.cancel(edit @world)
+  break_off()
 }
 
 pub fn turn_wheel(event: PointerEvent) { follow(gestures.wheel(event, always_zooms: true)) }
