@@ -48,3 +48,14 @@ test "a pinch changes nothing in the works with any tool, but a finger by itself
   expect player.tab.count(css(".heap-label")) == 5
   expect player.tab.texts(css(".gauge small")) == ["0 kg settled"; 3]
 }
+
+test "a rake that's interrupted still tells of its heap, and stands the crew down" {
+  set_time_limit(15m)
+  player = Player()
+  player.tab.click("Rake")
+  player.touch(16.5, 0.5)
+  player.slide_to(19.5, 0.5)
+  player.tab.cancel_touch()
+  expect player.tab.count(css(".heap-label")) == 4
+  expect not player.tab.is_checked("Crew") and player.tab.has_text(css(".toasts"), "You raked")
+}
