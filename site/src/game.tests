@@ -1,4 +1,4 @@
-import test_tabs { css }
+import test_tabs { css, wait }
 import ./hand { Tool }
 import ./player { Player }
 
@@ -58,4 +58,35 @@ test "a rake that's interrupted still tells of its heap, and stands the crew dow
   player.tab.cancel_touch()
   expect player.tab.count(css(".heap-label")) == 4
   expect not player.tab.is_checked("Crew") and player.tab.has_text(css(".toasts"), "You raked")
+}
+
+type Ending = lift | interruption | second_finger | other_tool | same_tool
+
+test "however a stroke ends, the player hears of its heap once, and takes over only if it raked" {
+  set_time_limit(15m)
+  player = Player()
+  player.tab.click("Pause")
+  for row, ending in Ending.all {
+    // The flats are bare, and each row of the ponds by the sea has chalk.
+    for (x, y, heaps) in [(9.5, 9.5, 0), (4.5, F32(row) + 0.5, 1)] {
+      player.tab.press("r")
+      player.touch(F32(x), y)
+      player.slide_to(F32(x) + 2, y)
+      match ending {
+        :lift => {}
+        :interruption => player.tab.cancel_touch()
+        :second_finger => player.touch(14, 9.5, finger: 2)
+        :other_tool => player.tab.press("w")
+        :same_tool => player.tab.press("r")
+      }
+
+      if ending != :interruption { player.tab.finger_up() }
+      if ending == :second_finger { player.tab.finger_up(finger: 2) }
+      told = player.tab.screen().split_text("You raked").list().size - 1
+      expect (ending, told, player.tab.is_checked("Crew")) == (ending, heaps, heaps == 0)
+    }
+
+    player.tab.press("c")
+    wait(6s)
+  }
 }
