@@ -58,11 +58,11 @@ test "a salter's heap is neither sold nor shared, however many the player starts
   while world.yard.tosses.is_empty() { world.advance(0.05) }
   first = world.yard.tosses[0]
 
-  // A stroke that's canceled doesn't stand the crew down.
-  hand.pick_up(:rake, edit world)
+  // It's the page that stands the crew down, so here they keep their jobs.
+  _ = hand.pick_up(:rake, edit world)
   for k in 0..12 {
     hand.press(vec2(F32(k % 6), F32(k / 6)) + 0.5, edit world)
-    hand.cancel(edit world)
+    _ = hand.cancel(edit world)
   }
 
   expect world.yard.tosses.size == 13
@@ -101,7 +101,7 @@ test "while the player, the crew and the boat share the yard, each heap is what 
   (seed, ticks_a_stroke) = each((1, 4), (2, 40), (3, 1000))
   var world = World(seed), hand = Hand(), rng = random.new(seed), tally = Tally {}
   var most_at_once = 0, row_start = 0
-  hand.pick_up(:rake, edit world)
+  _ = hand.pick_up(:rake, edit world)
   for tick in 0..3000 {
     // The player keeps to the ponds by the sea, which leaves the pans for the crew.
     if tick % ticks_a_stroke == 0 {

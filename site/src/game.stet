@@ -3,7 +3,7 @@ import shading { Vec2, vec2 }
 import extra/gestures { Motion, Placement, Pointers }
 import widgets/toasts
 import ./draw/view { View }
-import ./hand { Hand, Tool }
+import ./hand { Deed, Hand, Tool }
 import ./panels/wording
 import ./world { World }
 
@@ -44,7 +44,19 @@ pub fn set_pace(chosen: Pace) { @pace = chosen }
 
 pub fn set_crew_working(is_working: Bool) { @world.set_crew_working(is_working) }
 
-pub fn pick_up(tool: Tool) { @hand.pick_up(tool, edit @world) }
+pub fn pick_up(tool: Tool) { heed(@hand.pick_up(tool, edit @world)) }
+
+// A player who works a gate or rakes has taken over, however the stroke came to an end.
+fn heed(deed: Deed?) {
+  if deed is none { return }
+  if @world.crew.is_working {
+    set_crew_working(false)
+    toasts.show("The works are yours. Switch the crew on to hand them back.")
+  }
+
+  if deed is some(:raked(pile)) { toasts.show("You raked {wording.heap_summary(pile)}") }
+  @world.review()
+}
 
 // ## The pointer
 
@@ -67,7 +79,7 @@ fn start_stroke() {
 
 fn break_off() {
   @landing = none
-  @hand.cancel(edit @world)
+  heed(@hand.cancel(edit @world))
 }
 
 // Tending needs no dragging, so with that tool a drag moves the view, if it's zoomed in.
@@ -88,13 +100,9 @@ pub fn move_pointer(event: PointerEvent) {
 pub fn release(event: PointerEvent) {
   @pointers.lift(event)
   start_stroke()
-  deed = @hand.release(edit @world)
-  if deed is not none and @world.crew.is_working {
-    set_crew_working(false)
-    toasts.show("The works are yours. Switch the crew on to hand them back.")
-  }
+  heed(@hand.release(edit @world))
 
-  if deed is some(:raked(pile)) { toasts.show("You raked {wording.heap_summary(pile)}") }
+  // Building is no deed, but it changes what's due.
   @world.review()
 }
 

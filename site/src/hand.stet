@@ -36,20 +36,34 @@ pub type Deed = worked_gate | raked(Minerals)
 
 pub fn Hand.new() -> Hand { Hand {} }
 
-pub fn Hand.pick_up(edit self, tool: Tool, edit world: World) {
-  @break_off(edit world)
+pub fn Hand.pick_up(edit self, tool: Tool, edit world: World) -> Deed? {
+  claim tells_of_heap(result, world, old world)
+
   @tool = tool
+  @break_off(edit world)
 }
 
-pub fn Hand.cancel(edit self, edit world: World) {
-  @break_off(edit world)
+pub fn Hand.cancel(edit self, edit world: World) -> Deed? {
+  claim tells_of_heap(result, world, old world)
+
   @at = none
+  @break_off(edit world)
 }
 
 // What the stroke has raked so far stays in the yard, as a finished heap.
-fn Hand.break_off(edit self, edit world: World) {
+fn Hand.break_off(edit self, edit world: World) -> Deed? {
   @stroke = none
-  _ = world.finish_stroke()
+  :raked(try world.finish_stroke())
+}
+
+// Whether the player's heap is finished, and the deed is that heap, or none if there wasn't one.
+spec fn tells_of_heap(deed: Deed?, now: World, before: World) -> Bool {
+  now.snapshot().heap_of(:player) is none
+    and if before.snapshot().heap_of(:player) is some(pile) {
+      deed == :raked(pile)
+    } else {
+      deed is none
+    }
 }
 
 pub fn Hand.press(edit self, at: Vec2, edit world: World) {
@@ -59,7 +73,7 @@ pub fn Hand.press(edit self, at: Vec2, edit world: World) {
       == (old world.snapshot()).in_crusts(mineral) - world.snapshot().in_crusts(mineral)
   }
 
-  @break_off(edit world)
+  _ = @break_off(edit world)
   (@at, @stroke) = (at, Stroke { start: at })
   world.flock.startle(at, world.works.stock)
   @move_to(at, edit world)

@@ -5,7 +5,7 @@ import ./rules/land { east_from, south_from }
 
 fn drag(edit world: World, tool: Tool, path: [Vec2]) -> Deed? {
   var hand = Hand()
-  hand.pick_up(tool, edit world)
+  _ = hand.pick_up(tool, edit world)
   hand.press(path[0], edit world)
   for at in path { hand.move_to(at, edit world) }
   hand.release(edit world)
@@ -35,7 +35,7 @@ test "a rake that's held down for days keeps its heap from the boat and the crew
   set_time_limit(3m)
   var world = World(1), hand = Hand()
   crust = world.works.stock.plots[16].crust
-  hand.pick_up(:rake, edit world)
+  _ = hand.pick_up(:rake, edit world)
   hand.press(vec2(16.5, 0.5), edit world)
   world.advance(each(120.0, 400.0))
   expect hand.release(edit world) == :raked(crust)
@@ -44,12 +44,12 @@ test "a rake that's held down for days keeps its heap from the boat and the crew
 test "however a stroke is broken off, its heap is finished, and the next stroke has its own" {
   var world = World(1), hand = Hand()
   crusts = world.works.stock.plots[16..18].map(plot => plot.crust)
-  hand.pick_up(:rake, edit world)
+  _ = hand.pick_up(:rake, edit world)
   hand.press(vec2(16.5, 0.5), edit world)
   expect world.yard.is_growing(3)
   match each(0..3) {
-    0 => hand.cancel(edit world)
-    1 => hand.pick_up(:rake, edit world)
+    0 => expect hand.cancel(edit world) == :raked(crusts[0])
+    1 => expect hand.pick_up(:rake, edit world) == :raked(crusts[0])
     else => hand.press(vec2(16.5, -5), edit world)
   }
 
@@ -70,7 +70,7 @@ test "a full yard sells its oldest heap to make room" {
 test "a yard with room sells nothing, even after the boat has passed over a heap" {
   set_time_limit(3m)
   var world = World(1), hand = Hand()
-  hand.pick_up(:rake, edit world)
+  _ = hand.pick_up(:rake, edit world)
   hand.press(vec2(0.5, 0.5), edit world)
   world.advance(120.0)
   _ = hand.release(edit world)
@@ -108,10 +108,10 @@ test "a shaky click digs the one wall that's under it" {
 
 test "a stroke that's canceled builds nothing" {
   var world = World(1), hand = Hand()
-  hand.pick_up(:wall, edit world)
+  _ = hand.pick_up(:wall, edit world)
   hand.press(vec2(12, 8), edit world)
   hand.move_to(vec2(12, 11), edit world)
-  hand.cancel(edit world)
+  _ = hand.cancel(edit world)
   expect hand.release(edit world) is none and world.works.walls == World(1).works.walls
 }
 
