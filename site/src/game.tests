@@ -90,3 +90,12 @@ test "however a stroke ends, the player hears of its heap once, and takes over o
     wait(6s)
   }
 }
+
+test "P still pauses if it's held long enough to repeat" {
+  set_time_limit(15m)
+  player = Player()
+  player.tab.key_down("p")
+  player.tab.key_repeat("p")
+  player.tab.key_up("p")
+  expect player.tab.attribute("Pause", "aria-pressed") == "true"
+}
