@@ -1,5 +1,6 @@
 import test_tabs { css, wait }
 import ./hand { Tool }
+import ./panels/help
 import ./player { Player }
 
 with test_tabs
@@ -98,4 +99,17 @@ test "P still pauses if it's held long enough to repeat" {
   player.tab.key_repeat("p")
   player.tab.key_up("p")
   expect player.tab.attribute("Pause", "aria-pressed") == "true"
+}
+
+test "the repeats of a shortcut that's held change nothing more" {
+  set_time_limit(15m)
+  player = Player()
+  for command in help.commands {
+    player.tab.key_down(command.keys)
+    pressed_once = player.controls()
+    player.tab.key_repeat(command.keys)
+    player.tab.key_up(command.keys)
+    expect (command.label, player.controls()) == (command.label, pressed_once)
+    player.tab.press("escape")
+  }
 }

@@ -131,3 +131,9 @@ pub fn Player.distance_to(self, target: Str, x: F32, y: F32) -> F32 {
   middle = vec2(F32(box.x + box.width / 2.0), F32(box.y + box.height / 2.0))
   (@view.land_under(middle) - vec2(x, y)).length()
 }
+
+// The state of the pace, the crew's switch and the dialogs, to compare with another time.
+pub fn Player.controls(self) -> List<Int> {
+  ["[aria-label=Pause][aria-pressed=true]", "[aria-label=Play][aria-pressed=true]", ":checked", "dialog"]
+    .map(selector => Int(@tab.count(css(selector))))
+}
