@@ -97,7 +97,9 @@ fn act(chosen: Action) {
 view Page() {
   <main
     class="light"
-    on.keydown={if @keys.press(event, help.commands) is some(chosen) and not event.repeat { act(chosen) }}
+    on.keydown={
+      if @keys.press(event, help.commands) is some(chosen) and not event.repeat { act(chosen) }
+    }
   >
     <canvas
       role="img"

@@ -237,6 +237,14 @@ test "the card reads out the pond or the heap under the pointer" {
   }
 }
 
+test "on a phone, the card doesn't hide the sea gate that has just been tapped" {
+  set_time_limit(15m)
+  player = Player(width: 360, height: 640)
+  player.click(0.3, 4.5)
+  expect player.tab.is_visible(css(".inspector"))
+  expect not player.is_under(css(".inspector"), 0, 4.5)
+}
+
 test "a player who works alone is shown what's due, until it's done" {
   set_time_limit(15m)
   player = Player()

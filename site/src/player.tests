@@ -137,3 +137,11 @@ pub fn Player.controls(self) -> List<Int> {
   ["[aria-label=Pause][aria-pressed=true]", "[aria-label=Play][aria-pressed=true]", ":checked", "dialog"]
     .map(selector => Int(@tab.count(css(selector))))
 }
+
+// Whether something on the page lies over a place.
+pub fn Player.is_under(self, target: Str, x: F32, y: F32) -> Bool {
+  pixel = @view.pixel_of(vec2(x, y)).to_f64()
+  @tab.bounding_boxes(target).any(
+    box => box.x <= pixel.x <= box.x + box.width and box.y <= pixel.y <= box.y + box.height
+  )
+}
