@@ -111,11 +111,16 @@ dialog.help, dialog.ledger { width: 38rem; }
 
 .toasts { --toasts-inset: auto 0.6rem 4.2rem auto; }
 
+@media (orientation: landscape) {
+  .inspector.near-left { inset: 4.6rem 0.6rem auto auto; }
+}
+
 /* In a tall window the sea is at the top, so the card goes there. */
 @media (orientation: portrait) {
   .inspector p:not(.verdict) { display: none; }
   .inspector .verdict { position: absolute; inset: 0.3rem 0.6rem auto auto; }
   .inspector { inset: 4.2rem 0.6rem auto; width: auto; display: grid; grid-template-columns: repeat(3, 1fr); column-gap: 0.7rem; }
+  .inspector.near-top { inset: auto 0.6rem 6.8rem; }
   .inspector > :not(.gauge) { grid-column: span 3; }
   .gauge > * { grid-column: span 2; }
   .invitation { rotate: -90deg; }

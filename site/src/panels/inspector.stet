@@ -9,6 +9,10 @@ import ../rules/works { Works }
 import ../yard
 import ./wording
 
+// The card lies along the window's left or top. Within this many pixels of that side, the pointer sends
+// it to the other.
+const shy_distance: F32 = 260
+
 type Subject = pond(Pond) | heap(Minerals)
 
 fn subject_at(at: Vec2, works: Works) -> Subject? {
@@ -22,9 +26,10 @@ fn subject_at(at: Vec2, works: Works) -> Subject? {
 
 pub view Inspector() {
   live subject = if game.hand.at is some(at) { subject_at(at, game.world.works) } else { none }
+  live pixel = game.viewpoint.pixel_of(game.hand.at else Vec2.zero())
 
   if @subject is some(subject) {
-    <aside class="panel inspector">
+    <aside class="panel inspector" class.near-left={@pixel.x < shy_distance} class.near-top={@pixel.y < shy_distance}>
       match subject {
         :pond(pond) => <PondFacts pond={pond}/>
         :heap(pile) => <HeapFacts pile={pile}/>
