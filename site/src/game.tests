@@ -113,3 +113,15 @@ test "the repeats of a shortcut that's held change nothing more" {
     player.tab.press("escape")
   }
 }
+
+// The cursor starts at (10, 4.5).
+test "a gate can be opened with only the keyboard" {
+  set_time_limit(15m)
+  player = Player()
+  player.tab.press_in(css("canvas"), "left")
+  player.steer("left", 9.5)
+  player.tab.press("space")
+  wait(1s)
+  player.look()
+  expect player.hue_at(0, 4.4) != :red and not player.tab.is_checked("Crew")
+}

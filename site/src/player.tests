@@ -145,3 +145,8 @@ pub fn Player.is_under(self, target: Str, x: F32, y: F32) -> Bool {
     box => box.x <= pixel.x <= box.x + box.width and box.y <= pixel.y <= box.y + box.height
   )
 }
+
+// Presses an arrow key until the cursor has gone this many plots. Each press is half a plot.
+pub fn Player.steer(self, key: Str, plots: F64) {
+  for _ in 0..(plots * 2.0).to_int_clamped() { @tab.press(key) }
+}
