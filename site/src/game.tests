@@ -1,7 +1,7 @@
 import test_tabs { css, wait }
 import ./hand { Tool }
 import ./panels/help
-import ./player { Player }
+import ./player { Hue, Player }
 
 with test_tabs
 
@@ -124,4 +124,81 @@ test "a gate can be opened with only the keyboard" {
   wait(1s)
   player.look()
   expect player.hue_at(0, 4.4) != :red and not player.tab.is_checked("Crew")
+}
+
+test "with each tool, the keyboard leaves the works and the card just as the mouse does" {
+  set_time_limit(15m)
+  var outcomes = List<(Text, List<Hue>)>()
+  for is_by_keys in [false, true] {
+    player = Player()
+    player.tab.click("Pause")
+    player.tab.focus(css("canvas"))
+    var at = (10.0, 4.5), cards = ""
+
+    // Each stroke is a tool, where it starts and where it ends.
+    for (tool, from, to) in [
+      ("r", (17.5, 4.5), (19.5, 4.5)),
+      ("t", (20.0, 4.5), (20.0, 4.5)),
+      ("w", (14.0, 8.0), (14.0, 11.0)),
+      ("g", (14.0, 9.5), (14.0, 9.5)),
+      ("d", (12.0, 1.5), (12.0, 1.5)),
+      ("t", (8.5, -1.5), (8.5, -1.5)),
+    ] {
+      player.tab.press(tool)
+      if is_by_keys {
+        player.steer_between(at, from)
+        player.tab.key_down("space")
+        player.steer_between(from, to)
+        player.tab.key_up("space")
+      } else {
+        player.drag([from, to].map(((x, y)) => (F32(x), F32(y))))
+      }
+
+      at = to
+      if tool == "r" or to.1 < 0.0 { cards.add(player.tab.texts(css(".inspector")).join("")) }
+      wait(6s)  // A toast may lie over the next place.
+    }
+
+    player.look()
+    hues = [(20, 4.4), (14, 9.4), (12, 1.5)].map(((x, y)) => player.hue_at(F32(x), F32(y)))
+    expect hues[0] != :red and hues[1] == :red and hues[2] != :brown and cards.contains("pure")
+    outcomes.push((cards + player.tab.texts(css(".heap-label, .hint")).join(" "), hues))
+    player.tab.close()
+  }
+
+  expect outcomes[1] == outcomes[0]
+}
+
+test "Space does nothing unseen, and a stroke by the keys ends when the focus leaves" {
+  set_time_limit(15m)
+  player = Player()
+  player.tab.press("r")
+  player.tab.press_in(css("canvas"), "space")
+  expect player.tab.is_visible(css(".cursor")) and player.tab.count(css(".heap-label")) == 3
+
+  player.steer("right", 8.5)
+  player.tab.key_down("space")
+  player.tab.press("tab")
+  expect player.tab.has_text(css(".toasts"), "You raked")
+    and not player.tab.is_visible(css(".cursor"))
+}
+
+test "keys zoom in, and the view follows the cursor, which goes the way that the window shows" {
+  set_time_limit(15m)
+  player = Player(width: 360, height: 640)
+  player.tab.press_in(css("canvas"), "down")
+  expect player.distance_to(css(".cursor"), 10.5, 4.5) < 0.1
+
+  for _ in 0..10 { player.tab.press("+") }
+  player.steer("up", 9.0)
+  player.steer("left", 3.0)
+  player.look()
+  cross = player.tab.bounding_box(css(".cursor"))
+  expect 0.0 < cross.x < 360.0 and 0.0 < cross.y < 640.0
+
+  // Unzoomed, these pixels show a green pond and a yellow one.
+  expect player.hue_at(9, 2) == :blue and player.hue_at(14, 2) == :blue
+
+  player.tab.press("0")
+  expect player.distance_to(css(".cursor"), 1.5, 1.5) < 0.1
 }

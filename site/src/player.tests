@@ -150,3 +150,9 @@ pub fn Player.is_under(self, target: Str, x: F32, y: F32) -> Bool {
 pub fn Player.steer(self, key: Str, plots: F64) {
   for _ in 0..(plots * 2.0).to_int_clamped() { @tab.press(key) }
 }
+
+// This is for a wide window, where the land isn't turned.
+pub fn Player.steer_between(self, from: (F64, F64), to: (F64, F64)) {
+  @steer(if to.0 < from.0 { "left" } else { "right" }, (to.0 - from.0).abs())
+  @steer(if to.1 < from.1 { "up" } else { "down" }, (to.1 - from.1).abs())
+}
