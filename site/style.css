@@ -8,6 +8,7 @@
 
 html, body { height: 100%; overflow: hidden; background: #1274c4; }
 canvas { position: fixed; inset: 0; width: 100%; height: 100%; touch-action: none; }
+canvas:focus-visible { outline: 2px solid white; outline-offset: -2px; }
 main { user-select: none; }
 
 .panel {
@@ -70,7 +71,8 @@ main { user-select: none; }
 .gauge-salt { --mineral: #f2699a; }
 .gauge-bitter { --mineral: #e8960c; }
 
-.heap-label, .hint, .invitation { position: fixed; pointer-events: none; }
+.heap-label, .hint, .invitation, .cursor { position: fixed; pointer-events: none; }
+.cursor { translate: -50% -50%; font: 700 1.6rem / 1 sans-serif; color: white; text-shadow: 0 0 2px black, 0 0 2px black; }
 .hint {
   translate: -50% -100%;
   padding: 0.05rem 0.5rem;

@@ -102,8 +102,9 @@ view Page() {
     }
   >
     <canvas
-      role="img"
-      aria-label="A seaside salt works. Its ponds step down from the sea, and turn from blue through green to pink."
+      role="application"
+      tabindex="0"
+      aria-label="A seaside salt works. Its ponds step down from the sea, and turn from blue through green to pink. The arrow keys move a cursor, and Space uses the tool."
       on.mount={@screen = element}
       on.pointerdown={game.press(event)}
       on.pointermove={game.move_pointer(event)}
@@ -111,6 +112,9 @@ view Page() {
       on.wheel.prevent={game.turn_wheel(event)}
       on.pointercancel={game.cancel(event)}
       on.pointerleave={if not event.touch { game.cancel(event) }}
+      on.keydown={game.press_key(event)}
+      on.keyup={game.release_key(event)}
+      on.blur={game.leave_keys()}
     ></canvas>
     if @has_gpu == false {
       <p class="panel no-gpu">"This page needs WebGPU."</p>

@@ -5,6 +5,7 @@ import widgets/toasts
 import ./draw/view { View }
 import ./hand { Deed, Hand, Tool }
 import ./panels/wording
+import ./rules/land
 import ./world { World }
 
 pub table Pace | label: Str     | times: Int {
@@ -25,6 +26,10 @@ var pointers = Pointers()
 // Where a press came down, until its stroke starts. A finger's waits for it to slide or lift, since
 // it may be half of a pinch.
 var landing: Vec2? = none
+
+// Where the arrow keys have got to, and whether it's they that have the hand.
+var cursor = vec2(10, 4.5)
+pub var is_keyed = false
 
 pub live viewpoint =
   View(@window).zoomed(F32(@placement.scale), vec2(F32(@placement.x), F32(@placement.y)))
@@ -78,12 +83,13 @@ fn start_stroke() {
 }
 
 fn break_off() {
-  @landing = none
+  (@landing, @is_keyed) = (none, false)
   heed(@hand.cancel(edit @world))
 }
 
 // Tending needs no dragging, so with that tool a drag moves the view, if it's zoomed in.
 pub fn move_pointer(event: PointerEvent) {
+  leave_keys()
   can_drag_view = @hand.tool == :tend and @placement.scale > 1.0
   if @pointers.move(event) is some(motion) {
     if motion.pointer_count > 1 or can_drag_view {
@@ -100,6 +106,10 @@ pub fn move_pointer(event: PointerEvent) {
 pub fn release(event: PointerEvent) {
   @pointers.lift(event)
   start_stroke()
+  end_stroke()
+}
+
+fn end_stroke() {
   heed(@hand.release(edit @world))
 
   // Building is no deed, but it changes what's due.
@@ -118,4 +128,50 @@ fn follow(motion: Motion) {
   @placement.follow(motion, min_scale: 1.0, max_scale: most_zoom)
   @placement.x = @placement.x.clamp(F64(@window.x) * (1.0 - @placement.scale), 0.0)
   @placement.y = @placement.y.clamp(F64(@window.y) * (1.0 - @placement.scale), 0.0)
+}
+
+// ## The keyboard
+
+// The arrows move the hand, and Space is its button. A pointer that's down keeps the hand.
+pub fn press_key(event: KeyEvent) {
+  if @pointers.count() > 0 or event.ctrl or event.alt or event.meta { return }
+  match event.key {
+    "ArrowLeft" => move_cursor(vec2(-1, 0))
+    "ArrowRight" => move_cursor(vec2(1, 0))
+    "ArrowUp" => move_cursor(vec2(0, -1))
+    "ArrowDown" => move_cursor(vec2(0, 1))
+    // A cursor that's hidden is only shown, so that no tool is used where the player can't see it.
+    " " if not @is_keyed => move_cursor(Vec2.zero())
+    " " => if not event.repeat { @hand.press(@cursor, edit @world) }
+    else => {
+      follow(gestures.key(event, F64(@window.x), F64(@window.y)) else return)
+      if @is_keyed { follow_cursor() }
+    }
+  }
+
+  event.prevent_default()
+}
+
+pub fn release_key(event: KeyEvent) {
+  if event.key == " " and @is_keyed { end_stroke() }
+}
+
+pub fn leave_keys() {
+  if @is_keyed { break_off() }
+}
+
+// Steps of half a plot reach every corner, gate, plot and heap.
+fn move_cursor(on_screen: Vec2) {
+  moved = @cursor + @viewpoint.turn(on_screen) / 2
+  @cursor = moved.max(vec2(0, -1.5)).min(vec2(land.columns, land.rows))
+  @is_keyed = true
+  @hand.move_to(@cursor, edit @world)
+  follow_cursor()
+}
+
+// Keeps the cursor in the middle half of the window, as far as the zoom allows.
+fn follow_cursor() {
+  pixel = @viewpoint.pixel_of(@cursor)
+  shift = (pixel.max(@window / 4).min(@window * 0.75) - pixel).to_f64()
+  follow(Motion { x: 0.0, y: 0.0, dx: shift.x, dy: shift.y })
 }

@@ -25,6 +25,9 @@ pub view Labels() {
       "Wall in ponds of your own here"
     </Pinned>
   }
+  if game.is_keyed and game.hand.at is some(at) {
+    <Pinned at={at} below={0} class="cursor" aria-hidden="true">"+"</Pinned>
+  }
 }
 
 // `below` is in plots, down the window.
