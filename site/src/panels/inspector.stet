@@ -9,9 +9,10 @@ import ../rules/works { Works }
 import ../yard
 import ./wording
 
-// The card lies along the window's left or top. Within this many pixels of that side, the pointer sends
-// it to the other.
-const shy_distance: F32 = 260
+// The card lies along the window's left or top, and goes to the far side when the pointer is within
+// this many pixels of that. There it covers more of the works, so it waits until it has to.
+const near_left: F32 = 230
+const near_top: F32 = 180
 
 type Subject = pond(Pond) | heap(Minerals)
 
@@ -29,7 +30,7 @@ pub view Inspector() {
   live pixel = game.viewpoint.pixel_of(game.hand.at else Vec2.zero())
 
   if @subject is some(subject) {
-    <aside class="panel inspector" class.near-left={@pixel.x < shy_distance} class.near-top={@pixel.y < shy_distance}>
+    <aside class="panel inspector" class.near-left={@pixel.x < near_left} class.near-top={@pixel.y < near_top}>
       match subject {
         :pond(pond) => <PondFacts pond={pond}/>
         :heap(pile) => <HeapFacts pile={pile}/>
