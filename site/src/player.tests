@@ -134,16 +134,17 @@ pub fn Player.distance_to(self, target: Str, x: F32, y: F32) -> F32 {
 
 // The state of the pace, the crew's switch and the dialogs, to compare with another time.
 pub fn Player.controls(self) -> List<Int> {
-  ["[aria-label=Pause][aria-pressed=true]", "[aria-label=Play][aria-pressed=true]", ":checked", "dialog"]
-    .map(selector => Int(@tab.count(css(selector))))
+  [
+    "[aria-label=Pause][aria-pressed=true]", "[aria-label=Play][aria-pressed=true]", ":checked",
+    "dialog",
+  ].map(selector => Int(@tab.count(css(selector))))
 }
 
 // Whether something on the page lies over a place.
 pub fn Player.is_under(self, target: Str, x: F32, y: F32) -> Bool {
   pixel = @view.pixel_of(vec2(x, y)).to_f64()
-  @tab.bounding_boxes(target).any(
-    box => box.x <= pixel.x <= box.x + box.width and box.y <= pixel.y <= box.y + box.height
-  )
+  @tab.bounding_boxes(target)
+    .any(box => box.x <= pixel.x <= box.x + box.width and box.y <= pixel.y <= box.y + box.height)
 }
 
 // Presses an arrow key until the cursor has gone this many plots. Each press is half a plot.

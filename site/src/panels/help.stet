@@ -51,7 +51,9 @@ pub view Help(on.close) {
     </p>
     <details>
       <summary>"Keys"</summary>
-      <p>"Tab to the works, and the arrows move a cursor over them. Press Space to click, or hold it to drag. Plus and minus zoom."</p>
+      <p>
+        "Tab to the works, and the arrows move a cursor over them. Press Space to click, or hold it to drag. Plus and minus zoom."
+      </p>
       <shortcuts.Sheet commands={commands}/>
     </details>
     <button class="primary" on.click={on.close()}>"Close"</button>

@@ -30,7 +30,11 @@ pub view Inspector() {
   live pixel = game.viewpoint.pixel_of(game.hand.at else Vec2.zero())
 
   if @subject is some(subject) {
-    <aside class="panel inspector" class.near-left={@pixel.x < near_left} class.near-top={@pixel.y < near_top}>
+    <aside
+      class="panel inspector"
+      class.near-left={@pixel.x < near_left}
+      class.near-top={@pixel.y < near_top}
+    >
       match subject {
         :pond(pond) => <PondFacts pond={pond}/>
         :heap(pile) => <HeapFacts pile={pile}/>
