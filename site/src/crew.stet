@@ -39,6 +39,10 @@ pub spec fn Crew.has_finished_heaps(self, yard: Yard) -> Bool {
   }
 }
 
+spec fn Crew.is_on_a_job(self, raker: Raker) -> Bool {
+  raker is :salter(number) and 0 <= number < @salters.size and @salters[number].job is not none
+}
+
 // A crew that isn't working drops what it's doing, and waits by the hut.
 pub fn Crew.set_working(edit self, is_working: Bool, works: Works, edit yard: Yard) {
   proved require @has_finished_heaps(yard)
@@ -113,7 +117,12 @@ pub fn Crew.advance(edit self, seconds: F32, edit works: Works, edit yard: Yard)
   spec before = old yard.with_stock(works.stock)
   proved require @has_finished_heaps(yard)
   claim @has_finished_heaps(yard)
-  claim yard.with_stock(works.stock).has_spared(:player, before)
+  claim works.walls.stand_as_in(old works.walls)
+
+  // Only a salter who's on a job has a heap that changes, so none can be shared under another name.
+  claim every raker: Raker {
+    (old self).is_on_a_job(raker) or yard.with_stock(works.stock).has_spared(raker, before)
+  }
 
   // A salter keeps to one heap for as long as the job lasts.
   claim every number, salter in @salters {
@@ -162,6 +171,7 @@ fn Salter.finish(edit self, raker: Raker, edit works: Works, edit yard: Yard) {
   }
 
   claim identical(works.stock, old works.stock)
+  claim works.walls.stand_as_in(old works.walls)
 
   _ = yard.finish_heap(raker, works.stock)
   job = @job.take() else return

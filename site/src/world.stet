@@ -33,6 +33,8 @@ pub type World {
   claim every method except [rake, finish_stroke, walls] {
     @yard.with_stock(@works.stock).has_spared(:player, old @yard.with_stock(@works.stock))
   }
+  // The crew and the weather never build or take away a wall or a gate.
+  claim every method except [walls] { @works.walls.stand_as_in(old @works.walls) }
 
 pub spec fn World.snapshot(self) -> Snapshot { @yard.with_stock(@works.stock) }
 

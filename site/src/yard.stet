@@ -127,6 +127,7 @@ pub fn Yard.next_for_sale(self, stock: Stock) -> HeapId? {
 pub fn Yard.sell(edit self, id: HeapId, edit stock: Stock) {
   proved require not @is_growing(id)
   claim every raker: Raker { @with_stock(stock).has_spared(raker, old @with_stock(stock)) }
+  claim @coins == old @coins + heap.price((old stock.heaps)[id]) and stock.heaps[id] == Minerals {}
 
   @coins += heap.price(stock.ship(id))
 }

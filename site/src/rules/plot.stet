@@ -29,6 +29,12 @@ pub proof fn minerals_settle_in_order(water: Grams) {
   spec dried = Brine { ..seawater(1_000_000), water }
   claim if is_past_limit(dried, :salt) { is_past_limit(dried, :chalk) }
   claim if is_past_limit(dried, :bitter) { is_past_limit(dried, :salt) }
+
+  // Nor do two settle together, or no moment would be right to move a batch on. By the time that
+  // one starts, the water can't hold even a third of the one before.
+  spec a_third = Brine { ..seawater(333_000), water }
+  claim if is_past_limit(dried, :salt) { is_past_limit(a_third, :chalk) }
+  claim if is_past_limit(dried, :bitter) { is_past_limit(a_third, :salt) }
 }
 
 // The plot a moment later, when whatever the water can't hold has settled, and weak brine has eaten

@@ -169,6 +169,9 @@ pub fn Stock.rake(edit self, id: PlotId, heap: HeapId) {
 pub fn Stock.ship(edit self, heap: HeapId) -> Minerals {
   claim result == (old @heaps)[heap] and @heaps[heap] == Minerals {}
   claim @plots == old @plots and are_others_same(@heaps, old @heaps, heap)
+  claim every mineral: Mineral {
+    @shipped.grams(mineral) == (old @shipped).grams(mineral) + result.grams(mineral)
+  }
 
   @shipped = @shipped.plus(@heaps[heap])
   replace(edit @heaps[heap], Minerals {})

@@ -65,6 +65,13 @@ pub spec fn Walls.have_only_dropped(self, before: Walls) -> Bool {
   }
 }
 
+// Whether every wall and gate stands where it did, with none added. A gate may have opened or shut.
+pub spec fn Walls.stand_as_in(self, before: Walls) -> Bool {
+  every edge: Edge {
+    if before.at(edge).is_gate() { @at(edge).is_gate() } else { @at(edge) == before.at(edge) }
+  }
+}
+
 // Tells an open gate whether its water was slack during this tick.
 pub fn Walls.note_slack(edit self, edge: Edge, is_slack: Bool) {
   claim @have_only_dropped(old self)

@@ -39,6 +39,8 @@ spec fn drying_due(plot: Plot, sky: Sky, hour: Int) -> Int {
 pub fn Works.tick(edit self) {
   spec before = old self
 
+  claim @ticks == before.ticks + 1
+
   // No weather or flood can harm salt that has been raked.
   claim @stock.heaps == old @stock.heaps
   claim every id in 0..land.plot_count { is_within_limits(@stock.plots[id].brine) }
