@@ -6,14 +6,19 @@ A seaside salt works in the browser, written in Stet and drawn by WebGPU. Seawat
     stet prove   # proves the claims
     stet test    # runs the tests, some of them in Chromium
 
+## Questions for the owner
+- **Should the works be saved?** Nothing is, so a reload starts a new works with new weather, and the player's ponds and coins are lost. The alternative is to keep them in the browser, with a button to start again.
+- **Should a storm cost a whole week?** It dissolves the salt in every pond, but its 48 mm dry again in about two sunny days. A longer setback would take more rain than the walls hold.
+
 ## What you can do
 - **Watch.** Four salters work the gates and rake the pans, flamingos follow the green brine, and a boat buys the heaps. You can pause, hurry and zoom.
 - **Take over.** Click a gate or rake a pond, and the crew stands down and leaves you hints. A gate drops shut when its water stops.
-- **Rake.** A clean heap is white, a chalky one is gray and a bitter one is amber. Seawater that's simply dried is 75% salt, and the boat pays twenty times as much for 96%. A full yard sells its oldest heap to make room, but no heap is sold while it's still being raked.
-- **Build.** Draw walls, fit gates and dig them away. The crew works the ponds that you make, by the gates that lead down to a lower terrace. Only the outer dike can't be dug.
-- **Look closer.** Point at a pond to see how near each mineral is to its limit, or open the ledger to see where every gram has gone.
+- **Rake.** A clean heap is white, a chalky one is gray and a bitter one is amber. Seawater that's simply dried is 75% salt, and the boat pays twenty times as much for 96%. Only a full yard sells a heap to make room, and it picks the oldest, but no heap is sold while it's still being raked.
+- **Build.** Draw walls, fit gates and dig them away. The crew works the ponds that you make, by the gates that lead down to a lower terrace from where a pond's water lies. Only the outer dike can't be dug.
+- **Look closer.** Point at a pond to see its greatest depth and how near each mineral is to its limit, or open the ledger to see where every gram has gone.
+- **Use the keyboard.** Tab to the works, and the arrows move a cursor. Space clicks, or drags while it's held, and plus and minus zoom.
 
-Nothing is saved, so a reload starts a new works with new weather. The minerals settle in their real order, but their limits are chosen for play.
+The minerals settle in their real order, but their limits are chosen for play.
 
 ## Its rules
 Water and minerals are counted in whole grams, in one `Stock`, whose fields no other module can write.
@@ -22,21 +27,23 @@ These are **proved**:
 - **Every mineral is conserved to the gram.** What has come from the sea always equals what's in brine, crusts and heaps, plus what has been shipped or has gone back to the sea. Water balances too, counting rain and evaporation.
 - **Evaporation removes only water,** and rain adds only water. In each tick, the works gain and lose just as much as that hour's sky says. Rain falls only in the wet hours of a shower or a storm, and brine dries at all other times. Which sky a day has is only tested.
 - **Brine arrives where it's sent.** A pour moves the water that's asked for, or all that there is, with its share of each mineral rounded down. It changes no other plot, and no crust.
-- **A closed pond keeps its minerals.** Any group of plots that's ringed by walls and shut gates has the same grams of each mineral after a tick, and only the weather changes its water. That holds while the water on both sides, with that tick's rain, is no higher than the walls. A tick never opens a gate or takes down a wall. That a wall is 135 mm high, and what flows once a gate is open or a wall is topped, are only tested.
-- **A mineral settles when its own concentration is past its limit, and only then.** Just the excess settles. After each tick no brine is past any limit, and wherever a crust has gained a mineral, the brine on it can't hold another gram of that. A tonne of seawater, however far it has dried, is never past salt's limit before chalk's, or past the bitter salts' before salt's.
-- **A heap holds just what its stroke or its salter's job raked.** Each stroke and job starts with no heap, keeps to one, and adds exactly the crust that it takes off the ground, and no brine. Until it's over, the boat can't buy that heap, a full yard can't sell it, and nobody else adds to it. The heap that a stroke reports is its own. Which plots get raked is only tested.
+- **A closed pond keeps its minerals.** Any group of plots that's ringed by walls and shut gates has the same grams of each mineral after a tick, and only the weather changes its water. That holds while the water on both sides, with that tick's rain, is no higher than the walls. A tick never opens a gate, and neither it nor the crew builds or takes away a wall or a gate. That a wall is 135 mm high, and what flows once a gate is open or a wall is topped, are only tested.
+- **A mineral settles when its own concentration is past its limit, and only then.** Just the excess settles. After each tick no brine is past any limit, and wherever a crust has gained a mineral, the brine on it can't hold another gram of that. A tonne of seawater, however far it has dried, is never past salt's limit until two thirds of its chalk is more than it can hold, or past the bitter salts' until two thirds of its salt is.
+- **A heap holds just what its stroke or its salter's job raked.** Each stroke and job starts with no heap, keeps to one, and adds exactly the crust that it takes off the ground, and no brine. Until it's over, the boat can't buy that heap, a full yard can't sell it, and nobody else adds to it. A stroke that's let go or broken off reports its own heap. Which plots get raked is only tested.
+- **A heap that's sold is paid for at its price,** and is booked as shipped. Raking sells nothing while the yard has an empty place. What the price is, and that the oldest heap goes first, are only tested.
 - **A heap's purity is its share of salt,** rounded down to a hundredth of a percent, and is 100% only if there's nothing else in it.
 - **No weather or flood changes a heap.**
 
 The compiler also checks that the page has no way round these: once the works are laid out, only a tick moves, dries or settles brine, and only the hand and the crew rake. The proofs are about calls that return, so they don't rule out a panic or a hang, and they stop short of what the page prints and draws.
 
-These are **checked at run time**, wherever the compiler hasn't proved them: that no count of grams is negative or overflows, and that an index is in range.
+These are **checked at run time**, wherever the compiler hasn't proved them: that no count of grams is negative or overflows, that an index is in range, and that the yard has a place for each raker.
 
 These are **only tested**:
 - How fast brine flows and mixes, when a gate drops, and that rain dissolves a crust of salt.
-- Finding the ponds, which plots a stroke or a job rakes, that a canceled stroke frees its heap for sale, the other tools, grades and prices.
+- Finding the ponds, their depths and the gates that lead down, which plots a stroke or a job rakes, the other tools, grades and prices.
+- That a pinch changes nothing, that the keyboard does what the mouse does, and that any stroke that rakes stands the crew down.
 - The starting works, the crew's choices and hints, when the boat calls, the flamingos and the forecast.
-- That brine goes from blue through green to pink, and that a purer heap is whiter.
+- That brine goes from blue through green to pink, and that of two heaps with the same impurity, the purer is whiter.
 - What the page shows. Its tests read the text, and look in the picture for the brines, crusts, walls, gates, heaps, salters, birds, boat, buildings, night and rain. Their heap figures are worked out from the minerals' limits, or from the crust that left the ground.
 
 Ripples, foam, cloud shadows, wind and other fine detail have only been looked at. It has only been run on a GPU that's drawn in software, so its frame rate on a real one hasn't been measured.
