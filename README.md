@@ -8,7 +8,7 @@ A seaside salt works in the browser, written in Stet and drawn by WebGPU. Seawat
 
 ## Questions for the owner
 - **Should the works be saved?** Nothing is, so a reload starts a new works with new weather, and the player's ponds and coins are lost. The alternative is to keep them in the browser, with a button to start again.
-- **Should a storm cost a whole week?** It dissolves the salt in every pond, but its 48 mm dry again in about two sunny days. A longer setback would take more rain than the walls hold.
+- **Should a storm cost a whole week?** It dissolves the salt in the pans, but its 48 mm dry again in about two sunny days. A longer setback would take more rain than the walls hold.
 
 ## What you can do
 - **Watch.** Four salters work the gates and rake the pans, flamingos follow the green brine, and a boat buys the heaps. You can pause, hurry and zoom.
