@@ -6,10 +6,6 @@ A seaside salt works in the browser, written in Stet and drawn by WebGPU. Seawat
     stet prove   # proves the claims
     stet test    # runs the tests, some of them in Chromium
 
-## Questions for the owner
-- **Should the works be saved?** Nothing is, so a reload starts a new works with new weather, and the player's ponds and coins are lost. The alternative is to keep them in the browser, with a button to start again.
-- **Should a storm cost a whole week?** It dissolves the salt in the pans, but its 48 mm dry again in about two sunny days. A longer setback would take more rain than the walls hold.
-
 ## What you can do
 - **Watch.** Four salters work the gates and rake the pans, flamingos follow the green brine, and a boat buys the heaps. You can pause, hurry and zoom.
 - **Take over.** Click a gate or rake a pond, and the crew stands down and leaves you hints. A gate drops shut when its water stops.
@@ -19,6 +15,14 @@ A seaside salt works in the browser, written in Stet and drawn by WebGPU. Seawat
 - **Use the keyboard.** Tab to the works, and the arrows move a cursor. Space clicks, or drags while it's held, and plus and minus zoom.
 
 The minerals settle in their real order, but their limits are chosen for play.
+
+## What's kept
+The browser keeps the works, with no button to press, and no time passes while the page is closed.
+- **A reload or a later visit** brings back the brine, crusts, walls, gates, heaps and their order of age, coins, ledger, clock, forecast, boat, crew's switch and pace, all as they stood at one moment. It loses at most the last half second of play, and nothing if the game was paused. The birds, the salters' places, the tool and the zoom start afresh, and there's no welcome.
+- **An unfinished stroke or job** comes back as a finished heap. A salter rakes the rest of its pan into a new one, however little is left.
+- **Start again** asks first, with the clock stopped. It gives what a first visit does: the starting works with new weather and no coins, at the usual pace and with the crew on.
+- **If what's saved can't be read, or its books don't balance,** a new works takes its place, and the page says which it was. If the browser won't save, play goes on, and the page says so once and keeps trying.
+- **With two tabs,** the one opened last has the works. The other stops, says so, and offers to take them back as they now stand.
 
 ## Its rules
 Water and minerals are counted in whole grams, in one `Stock`, whose fields no other module can write.
