@@ -1,4 +1,5 @@
 // The boat that calls every other day, and buys the older heaps.
+import json { Json }
 import shading { Vec2, saturate, vec2 }
 import ./rules/minerals { Minerals }
 import ./rules/stock { HeapId, Stock }
@@ -16,11 +17,17 @@ const most_heaps = 4
 const mooring = vec2(-2.5, -0.6)
 
 // `loaded` is when the heap left its place in the yard.
-pub data Cargo { heap: Minerals, from: HeapId, loaded: F32 }
+pub data Cargo is Json { heap: Minerals, from: HeapId, loaded: F32 }
 
 pub type Boat { pub readonly clock: F32 = 0, pub readonly cargo: List<Cargo> = [] }
+pub Boat is Json
 
 pub fn Boat.new() -> Boat { Boat {} }
+
+pub fn Boat.is_on_course(self) -> Bool {
+  last_seen = casts_off + sailing_seconds
+  last_seen - voyage_seconds <= @clock <= last_seen and @cargo.size <= most_heaps
+}
 
 pub fn Boat.is_leaving(self) -> Bool { @clock > casts_off }
 

@@ -1,4 +1,5 @@
 // The hired salters, who work the gates and rake the pans for as long as the player lets them.
+import json { Json }
 import shading { Vec2, sign, vec2 }
 import ./places
 import ./routes
@@ -28,8 +29,42 @@ pub type Salter {
 
 pub type Crew { pub readonly salters: List<Salter>, pub readonly is_working: Bool = true }
 
-pub fn Crew.new() -> Crew {
-  Crew { salters: [vec2(5, 3), vec2(11, 6), vec2(15, 0), vec2(17, 8)].map(at => Salter { at }) }
+const first_places = [vec2(5, 3), vec2(11, 6), vec2(15, 0), vec2(17, 8)]
+
+pub fn Crew.new() -> Crew { Crew { salters: first_places.map(at => Salter { at }) } }
+
+// A salter's job of raking, and the plots of it that are still to do.
+pub data Raking is Json { pan: List<PlotId>, left: List<PlotId> } where left.size > 0
+
+// What a reload keeps. A review finds the jobs at the gates again, but a pan that's half raked may
+// no longer look worth raking.
+pub data KeptCrew is Json { is_working: Bool, rakings: List<Raking> }
+  where rakings.size <= first_places.size
+
+pub fn Crew.kept(self) -> KeptCrew {
+  KeptCrew { is_working: @is_working, rakings: @salters.filter_map(salter => salter.raking()) }
+}
+
+fn Salter.raking(self) -> Raking? {
+  :rake(pan) = try @job else return none
+  left = @legs.filter_map(leg => leg.rakes)
+  if left.is_empty() { none } else { Raking { pan, left } }
+}
+
+pub fn Crew.restored(kept: KeptCrew, walls: Walls) -> Crew {
+  var crew = Crew { ..Crew(), is_working: kept.is_working }
+  for number, edit salter in crew.salters {
+    if not kept.is_working {
+      salter.at = place_by_hut(number)
+    } else if kept.rakings.get(number) is some(raking) {
+      salter.take_on(:rake(raking.left), walls)
+
+      // The job is still the whole pan, so that nobody else is given it.
+      salter.job = :rake(raking.pan)
+    }
+  }
+
+  crew
 }
 
 // Whether only salters who are on a job have a heap under way, so that each job starts a new one.
@@ -54,9 +89,11 @@ pub fn Crew.set_working(edit self, is_working: Bool, works: Works, edit yard: Ya
     _ = yard.finish_heap(:salter(number), works.stock)
     (salter.job, salter.legs) = (none, [])
     salter.head_for(vec2(20, -1), works.walls)
-    salter.legs.push(Leg { to: vec2(20.3 + F32(number) * 0.5, -1.15 + F32(number) * 0.12) })
+    salter.legs.push(Leg { to: place_by_hut(number) })
   }
 }
+
+fn place_by_hut(number: Int) -> Vec2 { vec2(20.3 + F32(number) * 0.5, -1.15 + F32(number) * 0.12) }
 
 // Gives each chore that nobody has to the nearest salter who is free.
 pub fn Crew.share_out(edit self, due: [Chore], walls: Walls) {

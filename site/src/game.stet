@@ -6,13 +6,7 @@ import ./draw/view { View }
 import ./hand { Deed, Hand, Tool }
 import ./panels/wording
 import ./rules/land
-import ./world { World }
-
-pub table Pace | label: Str     | times: Int {
-  paused       | "Pause"        | 0
-  steady       | "Play"         | 1
-  quick        | "Fast forward" | 4
-}
+import ./world { Pace, World }
 
 const most_zoom = 4.0
 

@@ -1,7 +1,8 @@
 // The salt works and all that lives round it. It knows nothing of the page or the GPU.
+import json { Json }
 import shading { saturate }
 import ./boat { Boat }
-import ./crew { Crew }
+import ./crew { Crew, KeptCrew }
 import ./flock { Flock }
 import ./rules/chores { Chore, chores }
 import ./rules/land { PlotId }
@@ -9,11 +10,19 @@ import ./rules/minerals { Minerals }
 import ./rules/plan
 import ./rules/weather
 import ./rules/works { Works }
-import ./yard { Snapshot, Yard }
+import ./yard { KeptYard, Raker, Snapshot, Yard }
 import ./rules/walls { Walls }
 
 const tick_seconds = 1.0 / F64(weather.ticks_a_second)
 const ticks_between_reviews = 10
+
+pub table Pace | label: Str     | times: Int {
+  paused       | "Pause"        | 0
+  steady       | "Play"         | 1
+  quick        | "Fast forward" | 4
+}
+
+pub Pace is Json
 
 // `due` is what wanted doing at the last review. `swings` says how far open the gate on each edge
 // looks, from 0 to 1. `unspent` is the time that has passed since the last tick.
@@ -41,6 +50,54 @@ pub spec fn World.snapshot(self) -> Snapshot { @yard.with_stock(@works.stock) }
 pub fn World.new(seed: Int) -> World {
   works = plan.starting_works(seed)
   World { works, yard: Yard(works.stock), flock: Flock(seed) }
+}
+
+// What a reload keeps. The `where` refuses a world that no play could have left.
+pub data KeptWorld is Json {
+  works: Works,
+  yard: KeptYard,
+  crew: KeptCrew,
+  boat: Boat,
+  unspent: F64,
+} where works.is_sound() and boat.is_on_course() and 0.0 <= unspent <= tick_seconds
+
+// Whether the two have the same grams, walls, clock, weather, coins, order of heaps and boat.
+pub spec fn World.agrees_with(self, kept: KeptWorld) -> Bool {
+  identical(@works, kept.works)
+    and @yard.agrees_with(kept.yard)
+    and @crew.is_working == kept.crew.is_working
+    and identical(@boat, kept.boat)
+    and identical(@unspent, kept.unspent)
+}
+
+pub fn World.kept(self) -> KeptWorld {
+  claim @agrees_with(result)
+
+  KeptWorld {
+    works: @works,
+    yard: @yard.kept(),
+    crew: @crew.kept(),
+    boat: @boat,
+    unspent: @unspent,
+  }
+}
+
+pub fn World.restored(kept: KeptWorld) -> World {
+  claim result.agrees_with(kept)
+  claim every raker: Raker { result.snapshot().heap_of(raker) is none }
+
+  var world = World {
+    works: kept.works,
+    yard: Yard.restored(kept.yard, kept.works.stock),
+    flock: Flock(kept.works.ticks),
+    crew: Crew.restored(kept.crew, kept.works.walls),
+    boat: kept.boat,
+    unspent: kept.unspent,
+  }
+
+  world.swing_gates(1)  // That's long enough for an open gate to look it.
+  world.review()
+  world
 }
 
 // The works live through `pace` seconds for each real one. What's only for show keeps to real time,

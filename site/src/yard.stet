@@ -1,4 +1,5 @@
 // The yard where raked salt is heaped up and sold. The heaps themselves are in the Stock.
+import json { Json }
 import shading { Vec2, exp, mix, vec2 }
 import ./rules/heap
 import ./rules/land { PlotId }
@@ -78,10 +79,21 @@ pub spec fn Snapshot.is_raking_by(self, raker: Raker, before: Snapshot) -> Bool 
 }
 
 pub fn Yard.new(stock: Stock) -> Yard {
-  Yard {
-    shown_tonnes: stock.heaps.map(tonnes),
-    by_age: List.filled_by(heap_count, id => HeapId(id)),
-  }
+  Yard.restored(KeptYard { coins: 0, by_age: List.filled_by(heap_count, id => HeapId(id)) }, stock)
+}
+
+// What a reload keeps. Nobody is raking after one, so every heap comes back finished.
+pub data KeptYard is Json { coins: Int, by_age: List<HeapId> }
+  where coins >= 0 and by_age.size == heap_count and every id in 0..heap_count { by_age.has(id) }
+
+pub fn Yard.kept(self) -> KeptYard { KeptYard { coins: @coins, by_age: @by_age } }
+
+pub fn Yard.restored(kept: KeptYard, stock: Stock) -> Yard {
+  Yard { coins: kept.coins, shown_tonnes: stock.heaps.map(tonnes), by_age: kept.by_age }
+}
+
+pub spec fn Yard.agrees_with(self, kept: KeptYard) -> Bool {
+  @coins == kept.coins and @by_age == kept.by_age
 }
 
 fn tonnes(minerals: Minerals) -> F32 { F32(minerals.weight()) / 1_000_000 }

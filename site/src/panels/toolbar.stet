@@ -1,7 +1,8 @@
 // The bar along the bottom of the window.
 import icons { Icon }
-import ../game { Pace }
+import ../game
 import ../hand { Tool }
+import ../world { Pace }
 
 pub view Toolbar(on.ledger, on.help) {
   <footer class="toolbar">

@@ -1,7 +1,8 @@
 // Water, and the minerals that are dissolved in it.
+import json { Json }
 import ./minerals { Grams, Mineral, Minerals }
 
-pub data Brine { water: Grams = 0, dissolved: Minerals = Minerals {} }
+pub data Brine is Json { water: Grams = 0, dissolved: Minerals = Minerals {} }
 
 // Anything that's counted in grams.
 pub spec type Substance = water | mineral(Mineral)

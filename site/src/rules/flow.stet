@@ -1,5 +1,6 @@
 // How brine runs from plot to plot. This only chooses amounts, and the Stock does the moving, so no
 // mistake here can lose a gram.
+import json { Json }
 import ./brine { Substance }
 import ./holdings { has_stayed_between, in_pond, is_inside }
 import ./land { Edge, Place, PlotId, millimeter }
@@ -93,6 +94,7 @@ proof fn crossing_keeps_closed_ponds(
 
 // The grams that cross each edge in a tick, toward the south or the east.
 pub type Currents { by_edge: List<Int> } where by_edge.size == land.edge_id_count
+pub Currents is Json
 
 pub fn Currents.new() -> Currents { Currents { by_edge: List.filled(land.edge_id_count, 0) } }
 

@@ -1,4 +1,5 @@
 // The three minerals in seawater. They're counted in whole grams, so that none is lost to rounding.
+import json { Json }
 
 pub type Grams = Int where it >= 0
 
@@ -12,7 +13,7 @@ pub table Mineral | label: Str     | in_sea: Grams | limit: Grams {
 }
 
 // Some of each mineral.
-pub data Minerals { chalk: Grams = 0, salt: Grams = 0, bitter: Grams = 0 }
+pub data Minerals is Json { chalk: Grams = 0, salt: Grams = 0, bitter: Grams = 0 }
 
 pub fn Minerals.by(grams_of: fn(Mineral) -> Grams) -> Minerals {
   Minerals { chalk: grams_of(:chalk), salt: grams_of(:salt), bitter: grams_of(:bitter) }

@@ -1,8 +1,9 @@
 // One square of ground, with the brine that stands on it and the crust that has settled out.
+import json { Json }
 import ./brine { Brine, seawater }
 import ./minerals { Grams, Mineral, Minerals }
 
-pub data Plot { brine: Brine = Brine {}, crust: Minerals = Minerals {} }
+pub data Plot is Json { brine: Brine = Brine {}, crust: Minerals = Minerals {} }
 
 // All that the plot has of a mineral, whether dissolved or settled.
 pub spec fn Plot.grams(self, mineral: Mineral) -> Int {

@@ -1,5 +1,6 @@
 // Every gram of water and mineral in the works, with a tally of what has come and gone. Other
 // modules can only change a Stock through these methods, so its books balance whatever they do.
+import json { Json }
 import ./brine { Brine, Substance, seawater }
 import ./holdings { has_stayed_between }
 import ./land { Place, PlotId, plot_count }
@@ -21,15 +22,20 @@ pub type Stock {
 } where plots.size == plot_count and heaps.size == heap_count
   // Each gram of mineral that came from the sea is on a plot, in a heap, shipped or back in the
   // sea.
-  claim every mineral: Mineral {
+  claim every mineral in Mineral.all {
     @from_sea.dissolved.grams(mineral)
       == @plots.sum(plot => plot.grams(mineral))
         + @heaps.sum(heap => heap.grams(mineral))
         + @shipped.grams(mineral)
         + @to_sea.dissolved.grams(mineral)
-  }
+  },
+    "doesn't balance"
   claim @from_sea.water + @rained
-    == @plots.sum(plot => plot.brine.water) + @to_sea.water + @evaporated
+      == @plots.sum(plot => plot.brine.water) + @to_sea.water + @evaporated,
+    "doesn't balance"
+
+// A reader tests the claims above, and refuses a Stock that breaks one.
+pub Stock is Json
 
 pub fn Stock.new() -> Stock {
   Stock { plots: List.filled(plot_count, Plot {}), heaps: List.filled(heap_count, Minerals {}) }

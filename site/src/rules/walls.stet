@@ -1,10 +1,12 @@
 // The walls and gates that divide the land into ponds.
+import json { Json }
 import ./land { Edge }
 
 // An open gate drops shut by itself, once the water has been slack for this many ticks.
 const slack_ticks_to_shut = 30
 
-pub type Barrier = nothing | wall | shut_gate | open_gate(slack_ticks: Int)
+pub type Barrier = nothing | wall | shut_gate | open_gate(slack_ticks: Size)
+pub Barrier is Json
 
 pub fn Barrier.is_gate(self) -> Bool { self is :shut_gate | :open_gate(_) }
 
@@ -12,6 +14,7 @@ pub fn Barrier.holds_water(self) -> Bool { self is :wall | :shut_gate }
 
 // `barriers` is indexed by an edge's id.
 pub type Walls { barriers: List<Barrier> } where barriers.size == land.edge_id_count
+pub Walls is Json
 
 // At first there's only the dike.
 pub fn Walls.new() -> Walls {

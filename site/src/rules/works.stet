@@ -1,4 +1,5 @@
 // The salt works as time passes: the weather, then the flow, then the settling.
+import json { Json }
 import ./flow { Currents, is_closed }
 import ./holdings { in_pond, over_pond }
 import ./land { PlotId }
@@ -18,8 +19,20 @@ pub type Works {
   seed: Int,
 }
 
+pub Works is Json
+
 pub fn Works.new(take walls: Walls, seed: Int) -> Works {
   Works { stock: Stock(), walls, currents: Currents(), seed }
+}
+
+// Whether the clock has started, the dike stands, and no current has more water than ever came in.
+pub fn Works.is_sound(self) -> Bool {
+  most = max(@stock.from_sea.water, @stock.rained)
+  @ticks >= 0
+    and land.edges.all(
+      edge => (not edge.is_dike() or @walls.at(edge) != :nothing)
+        and -most <= @currents.at(edge) <= most
+    )
 }
 
 pub fn Works.day(self) -> Int { @ticks / ticks_a_day }

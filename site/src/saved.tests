@@ -1,0 +1,152 @@
+import random
+import shading { vec2 }
+import ./hand { Hand, Tool }
+import ./rules/heap
+import ./rules/land { south_from }
+
+import ./rules/weather { ticks_a_day, ticks_an_hour }
+import ./yard { Toss }
+
+fn reloaded(world: World) -> World { read(write(world, :paused)).0 }
+
+pub fn run_until(edit world: World, tick: Int) {
+  while world.works.ticks < tick { world.advance(0.05) }
+}
+
+// Adds to the first number that has this name, after `within`.
+pub fn add_to(text: Str, within: Str, name: Str, added: Int) -> Text {
+  (head, some(part)) = text.cut_text("\"{within}\":") else panic("There's no such part.")
+  (before, some(rest)) = part.cut_text("\"{name}\":") else panic("There's no such number.")
+  end = rest.skip(0, digits)
+  number = rest[..end].to_int() else panic("That isn't a number.")
+  "{head}\"{within}\":{before}\"{name}\":{number + added}{rest[end..]}"
+}
+
+const digits = ascii_set("0123456789")
+
+test "works that are saved an hour before the storm go on just as the original does" {
+  set_time_limit(3m)
+  var world = World(1)
+  world.advance(200.0)
+  world.set_crew_working(false)
+  run_until(edit world, 5 * ticks_a_day + 12 * ticks_an_hour - 1)
+
+  // Water is running, and the moment falls between two ticks.
+  for edge in [south_from(0, 4), south_from(7, 2)] { world.walls().open(edge) }
+  world.advance(0.08)
+  expect (world.works.day(), world.works.hour(), world.works.sky()) == (5, 12, :storm)
+
+  var loaded = reloaded(world)
+  coins = world.yard.coins
+  while world.works.day() < 8 or world.works.hour() < 12 {
+    world.advance(0.07)
+    loaded.advance(0.07)
+    expect loaded.works == world.works and loaded.yard.coins == world.yard.coins
+  }
+
+  expect loaded.boat == world.boat and world.yard.coins > coins
+}
+
+test "a heap that the boat has bought is paid for once, however often the works are reloaded" {
+  set_time_limit(3m)
+  var world = World(1)
+  first = world.works.stock.heaps[0]
+  while world.yard.coins == 0 { world.advance(0.05) }
+  while not world.boat.is_leaving() {
+    world = reloaded(world)
+    expect world.boat.cargo[0].heap == first and not world.works.stock.heaps.has(first)
+    expect world.yard.coins == world.boat.cargo.sum(load => heap.price(load.heap))
+    expect world.works.stock.shipped.salt == world.boat.cargo.sum(load => load.heap.salt)
+    world.advance(0.5)
+  }
+}
+
+test "an unfinished stroke comes back as a finished heap, and the next stroke has its own" {
+  var world = World(1), hand = Hand()
+  crusts = world.works.stock.plots[16..18].map(plot => plot.crust)
+  _ = hand.pick_up(:rake, edit world)
+  hand.press(vec2(16.5, 0.5), edit world)
+
+  var loaded = reloaded(world)
+  expect world.yard.is_growing(3) and not loaded.yard.is_growing(3)
+  loaded.rake(17)
+  expect loaded.works.stock.heaps[3..5] == crusts
+}
+
+test "a salter who was part of the way through a pan rakes the rest into one new heap" {
+  var world = World(1)
+  pan = [16, 17, 18, 19, 36, 37, 38, 39, 56, 57, 58, 59]
+  raked = each(1, 6, 11)
+  while pan.count(id => world.yard.furrows[id] > 0) < raked { world.advance(0.05) }
+  left = pan.filter(id => world.yard.furrows[id] == 0)
+
+  // A second reload comes before the salter has got back to the pan.
+  var loaded = reloaded(reloaded(world)), tosses = Map<Int, Toss>()
+  for _ in 0..400 {
+    loaded.advance(0.05)
+    for toss in loaded.yard.tosses {
+      if pan.has(toss.from) { tosses[toss.from] = toss }
+    }
+  }
+
+  expect tosses.keys().sorted() == left
+  expect Set.of(tosses.values().map(toss => toss.to)).size == 1
+  expect loaded.works.stock.heaps[3] == world.works.stock.heaps[3]
+}
+
+test "whatever the player has done, the works can be saved and come back the same" (seed: Int) {
+  set_time_limit(5m)
+  var world = World(seed), hand = Hand(), rng = random.new(seed)
+  for _ in 0..30 {
+    _ = hand.pick_up(Tool.all[rng.below(Tool.all.size)], edit world)
+    hand.press(vec2(F32(rng.below(41)), F32(rng.below(23))) / 2, edit world)
+    hand.move_to(vec2(F32(rng.below(41)), F32(rng.below(23))) / 2, edit world)
+    if rng.below(2) == 0 { _ = hand.release(edit world) }
+    world.set_crew_working(rng.below(8) > 0)
+    world.advance(rng.float() * 3.0)
+
+    loaded = reloaded(world)
+    (before, after) = (world.kept(), loaded.kept())
+    expect KeptWorld { ..after, crew: before.crew } == before
+
+    // The crew may have been given new jobs as well.
+    expect after.crew.is_working == before.crew.is_working
+    expect before.crew.rakings.all(raking => after.crew.rakings.has(raking))
+    expect land.edges.all(
+      edge => (loaded.swings[edge.id()] == 1) == (loaded.works.walls.at(edge) is :open_gate(_))
+    )
+    world = loaded
+  }
+}
+
+test "a gram more in any of the books is refused" {
+  (within, name) = each(
+    ("heaps", "salt"),
+    ("plots", "water"),
+    ("crust", "chalk"),
+    ("shipped", "bitter"),
+    ("from_sea", "salt"),
+    ("to_sea", "water"),
+    ("stock", "rained"),
+  )
+  expect read(add_to(write(World(1), :paused), within, name, 1)) fails Flaw.unbalanced
+}
+
+test "text that's cut off, or that no play could have left, can't be read" {
+  text = write(World(1), :paused)
+  for damaged in [
+    "",
+    text[..text.size / 2],
+    add_to(text, "yard", "coins", -1),
+    add_to(text, "works", "ticks", -321),
+    add_to(text, "boat", "clock", 67),
+    add_to(text, "world", "unspent", 1),
+    text.replace(`"barriers":["wall"`, `"barriers":["nothing"`),
+    text.replace(`"by_edge":[0`, `"by_edge":[9000000000000000000`),
+    text.replace(`"by_age":[0`, `"by_age":[1`),
+    text.replace(`"by_age":[0`, `"by_age":[0,0`),
+    text.replace(`"rakings":[]`, `"rakings":[{"pan":[1],"left":[]}]`),
+  ] {
+    expect read(damaged) fails Flaw.unreadable
+  }
+}
