@@ -9,6 +9,7 @@ import ./crew { Crew, Salter }
 import ./draw/scene
 import ./game
 import ./hand { Hand }
+import ./keeper
 import ./panels/almanac { Almanac }
 import ./panels/help { Action, Help }
 import ./panels/inspector { Inspector }
@@ -61,7 +62,7 @@ task find_gpu {
 }
 
 task welcome {
-  run while @has_gpu == true
+  run while @has_gpu == true and keeper.is_new
 
   if game.world.crew.is_working {
     toasts.show("The crew is at work. Watch them, or click a red gate to take over.", duration: 9s)

@@ -11,7 +11,7 @@ import ./world { Pace, World }
 const most_zoom = 4.0
 
 pub var pace = Pace.steady
-pub var world = World(Random.below(1_000_000))
+pub var world = new_world()
 pub var hand = Hand()
 var window = window_size()
 var placement = Placement {}
@@ -31,6 +31,14 @@ pub live viewpoint =
 fn window_size() -> Vec2 {
   (width, height) = Window.size()
   vec2(F32(width), F32(height))
+}
+
+pub fn new_world() -> World { World(Random.below(1_000_000)) }
+
+// Puts other works in the place of these. A stroke that's under way goes with the old ones.
+pub fn resume(take other: World, chosen: Pace) {
+  (@world, @pace) = (other, chosen)
+  (@hand, @landing, @is_keyed) = (Hand(), none, false)
 }
 
 // The works are held still while the player reads how to play.

@@ -9,16 +9,45 @@ const frames_a_second = 4
 
 pub data Player { tab: BrowserTab, view: View }
 
+// Opens a new works, and dismisses the welcome.
 pub fn Player.new(width: Int = 680, height: Int = 500) -> Player {
+  player = Player.with_saved(none, width: width, height: height)
+  player.tab.click("Dismiss")
+  player
+}
+
+pub fn Player.with_saved(text: Str?, width: Int = 680, height: Int = 500) -> Player {
+  player = Player.at_blank_tab(width: width, height: height)
+  player.tab.store(:local, "works", text)
+  player.visit()
+  player
+}
+
+pub fn Player.at_blank_tab(width: Int = 680, height: Int = 500) -> Player {
   tab = open_blank_tab()
   tab.add_gpu()
   tab.resize(width, height)
   tab.set_frame_rate(frames_a_second)
-  tab.visit("/")
-  tab.set_gpu_drawing(false)
-  wait(1s / frames_a_second)
-  tab.click("Dismiss")
   Player { tab, view: View(vec2(F32(width), F32(height))) }
+}
+
+pub fn Player.visit(self) {
+  @tab.visit("/")
+  @await_first_frame()
+}
+
+pub fn Player.reload(self) {
+  @tab.reload()
+  @await_first_frame()
+}
+
+fn Player.await_first_frame(self) {
+  @tab.set_gpu_drawing(false)
+  wait(1s / frames_a_second)
+}
+
+pub fn Player.messages(self) -> List<Text> {
+  @tab.texts(css(".toast")).map(text => text.replace("×", "").trim())
 }
 
 // Draws a frame, for `color_at` to read.

@@ -1,0 +1,135 @@
+import test_tabs { css, wait }
+import ./player { Player }
+import ./rules/minerals { Minerals }
+import ./saved { add_to, run_until }
+import ./world { World }
+
+with test_tabs
+
+const welcome = "The crew is at work. Watch them, or click a red gate to take over."
+
+fn Player.almanac(self) -> List<Text> { @tab.texts(css(".date, .coins, .forecast li")) }
+
+fn Player.heaps(self) -> List<Text> { @tab.texts(css(".heap-label")) }
+
+fn Player.saved_world(self) -> World {
+  saved.read(@tab.stored(:local, works_key) else panic("Nothing is saved.")).0
+}
+
+test "a reload brings back paused works with their hour, forecast, walls, gates and ledger" {
+  set_time_limit(15m)
+  player = Player()
+  wait(3s)
+  player.tab.click("Pause")
+  player.tab.click("Wall")
+  player.drag([(14, 8), (14, 11)])
+  player.tab.click("Gate")
+  player.click(14, 9.5)
+  (almanac, ledger) = (player.almanac(), player.read_ledger())
+  player.tab.click("Tend")
+  player.click(0.3, 9.5)
+
+  player.reload()
+  wait(5s)
+  player.look()
+  expect player.almanac() == almanac and almanac[0] == "Day 1, 09:00"
+  expect player.read_ledger() == ledger
+  expect player.tab.attribute("Pause", "aria-pressed") == "true"
+    and not player.tab.is_checked("Crew")
+  expect player.hue_at(14, 9.4) == :red
+  expect player.color_at(14, 10.5).g > player.color_at(13.5, 10.5).g + 15
+  expect player.hue_at(0, 9.4) != :red and player.hue_at(0, 1.4) == :red
+  expect player.messages().is_empty()
+}
+
+test "only a new works has a welcome, and no time passes while the page is closed" {
+  set_time_limit(15m)
+  player = Player.with_saved(none)
+  expect player.messages() == [welcome]
+  player.tab.click("Fast forward")
+  wait(5250ms)
+  expect player.almanac()[0] == "Day 1, 18:00"
+  player.tab.close()
+
+  wait(5m)
+  later = Player.at_blank_tab()
+  later.visit()
+  expect later.almanac()[0] == "Day 1, 18:00" and later.messages().is_empty()
+  expect later.tab.attribute("Fast forward", "aria-pressed") == "true"
+  expect later.tab.is_checked("Crew")
+}
+
+test "a reload just after the boat's first purchase neither loses its coins nor pays them again" {
+  set_time_limit(15m)
+  player = Player()
+  player.tab.click("Fast forward")
+  while player.almanac()[1] == "0 coins" { wait(250ms) }
+  player.tab.click("Pause")
+  player.reload()
+  for _ in 0..2 {
+    expect player.almanac()[1] == "26 coins" and not player.heaps().has("75.00%")
+    expect player.read_ledger()["Shipped"]
+      == Minerals { chalk: 520_000, salt: 3_900_000, bitter: 780_000 }
+    player.tab.click("Fast forward")
+    wait(1s)
+  }
+}
+
+test "a reload in the middle of a stroke leaves a finished heap of just what was raked" {
+  set_time_limit(15m)
+  player = Player()
+  player.tab.click("Pause")
+  before = player.saved_world().works.stock
+  player.tab.click("Rake")
+  player.point_at(16.5, 0.5)
+  player.tab.pointer_down()
+  for (x, y) in [(16.5, 2.5), (17.5, 2.5), (17.5, 0.5)] { player.point_at(F32(x), F32(y)) }
+
+  player.reload()
+  player.tab.pointer_up()
+  (west, east) = ([16, 17, 36, 37, 56, 57], [18, 19, 38, 39, 58, 59])
+  halves = [west, east].map(
+    half => Minerals.by(mineral => half.sum(id => before.plots[id].crust.grams(mineral)))
+  )
+  expect player.heaps().size == 4
+  expect player.saved_world().works.stock.heaps[3..5] == [halves[0], Minerals {}]
+
+  player.tab.click("Rake")
+  player.drag([(18.5, 0.5), (18.5, 2.5), (19.5, 2.5), (19.5, 0.5)])
+  expect player.heaps().size == 5 and player.saved_world().works.stock.heaps[3..5] == halves
+}
+
+test "saved works with a gram too many, or cut off halfway, give way to new ones, and say why" {
+  set_time_limit(15m)
+  var world = World(1)
+  world.advance(20.0)
+  text = saved.write(world, :paused)
+  (damaged, why) = each(
+    (add_to(text, "heaps", "salt", 1), "its books don't balance"),
+    (Text(text[..text.size / 2]), "it couldn't be read"),
+  )
+  player = Player.with_saved(damaged)
+  expect player.almanac()[..2] == ["Day 1, 08:00", "0 coins"]
+  expect player.messages().sorted()
+    == [welcome, "The saved works couldn't be used, because {why}. This is a new one."]
+
+  player.reload()
+  expect player.messages().is_empty()
+}
+
+test "if the browser won't save, play goes on, the page says so once, and it saves when it can" {
+  set_time_limit(15m)
+  player = Player.at_blank_tab()
+  player.tab.set_storage_full(true)
+  player.visit()
+  wait(10s)
+  expect player.messages()
+    == ["This browser won't save the works. You can play on, but a reload will lose what you do."]
+  player.tab.click("Dismiss")
+  wait(2s)
+  expect player.messages().is_empty() and player.almanac()[0] == "Day 1, 14:00"
+
+  player.tab.set_storage_full(false)
+  wait(1s)
+  expect player.saved_world().works.hour() == 14
+}
