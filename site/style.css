@@ -131,5 +131,7 @@ dialog.help, dialog.ledger { width: 38rem; }
 
 @media (max-width: 760px) {
   .toolbar { column-gap: 0.3rem; }
+  .toolbar .panel { --gap: 0rem; }
+  .toolbar .crew { padding-inline: 0.25rem; }
   .toolbar button:not(.icon) { gap: 0.2rem; padding-inline: 0.4rem; }
 }

@@ -2,6 +2,7 @@
 import browser
 import gpu
 import graphics
+import widgets/dialog
 import widgets/shortcuts
 import widgets/toasts
 import widgets/tooltips
@@ -40,12 +41,18 @@ claim never uses Yard.finish_heap except [
   Crew.set_working,
 ]
 
+// The works are only thrown away once the player has agreed.
+claim before keeper.start_again() { dialog.confirm returned true }
+
 type Sheet = help | ledger
 
 var sheet: Sheet? = none
 var keys = shortcuts.Listener()
 var screen: HTMLCanvasElement? = none
 var has_gpu: Bool? = none
+
+// The works are held still while the player reads how to play, or has a question to answer.
+live is_held = @sheet == :help or keeper.ask_to_start_again.running
 
 // A browser may take its GPU away, as after a long sleep. The world isn't kept there, so it goes on
 // from where it was.
@@ -62,7 +69,8 @@ task find_gpu {
 }
 
 task welcome {
-  run while @has_gpu == true and keeper.is_new
+  run while @has_gpu == true and keeper.new_works is not none
+  restart on keeper.new_works
 
   if game.world.crew.is_working {
     toasts.show("The crew is at work. Watch them, or click a red gate to take over.", duration: 9s)
@@ -77,7 +85,7 @@ task play {
     now = await Window.next_frame()
 
     // A hidden tab gets no frames, so the gap is limited.
-    game.advance(min(now - last_frame, 250.0) / 1000.0, is_held: @sheet == :help)
+    game.advance(min(now - last_frame, 250.0) / 1000.0, is_held: @is_held)
     last_frame = now
     graphics.resize_to_display(canvas, most_pixels: 3_000_000)
     scene.draw(canvas, game.world, game.hand, game.viewpoint)
@@ -127,6 +135,7 @@ view Page() {
     }
     if @sheet == :help { <Help on.close={@sheet = none}/> }
     if @sheet == :ledger { <Ledger on.close={@sheet = none}/> }
+    <dialog.ConfirmDialog/>
     <toasts.ToastList/>
     <tooltips.Tooltips/>
   </main>

@@ -41,7 +41,6 @@ pub fn resume(take other: World, chosen: Pace) {
   (@hand, @landing, @is_keyed) = (Hand(), none, false)
 }
 
-// The works are held still while the player reads how to play.
 pub fn advance(seconds: F64, is_held: Bool) {
   if window_size() != @window { (@window, @placement) = (window_size(), Placement {}) }
   @world.advance(seconds, pace: if is_held { 0 } else { @pace.times })

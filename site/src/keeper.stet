@@ -1,4 +1,5 @@
 // Keeps the works in the browser from one visit to the next.
+import widgets/dialog
 import widgets/toasts
 import ./game
 import ./saved { Flaw }
@@ -11,7 +12,9 @@ const time_between_saves = 500ms
 type Whereabouts = unopened | here
 
 var whereabouts = Whereabouts.unopened
-pub var is_new = false
+
+// How many new works this page has begun, or none if it has a saved one.
+pub var new_works: Int? = none
 var has_warned = false
 
 // Only the player changes works that are paused, and each change is saved at once.
@@ -41,7 +44,7 @@ fn take_works() {
     return start_new()
   }
 
-  @is_new = false
+  @new_works = none
   game.resume(world, pace)
 }
 
@@ -51,8 +54,28 @@ table reason(flaw: Flaw) -> Str {
 }
 
 fn start_new() {
-  @is_new = true
+  @new_works = (@new_works else 0) + 1
   game.resume(game.new_world(), :steady)
+}
+
+pub action ask_to_start_again() {
+  skip if running
+
+  is_agreed = await dialog.confirm(
+    "Start again?",
+    detail: "Your ponds, heaps and coins will be lost, and you'll get the starting works with new weather.",
+    accept: "Yes, start again",
+    decline: "Keep my works",
+    is_destructive: true,
+  )
+  if is_agreed { start_again() }
+}
+
+fn start_again() {
+  // The old works mustn't come back, even if there's no room to save the new.
+  _ = Storage.set(:local, works_key, none)
+  start_new()
+  save()
 }
 
 fn save() {

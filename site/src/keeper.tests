@@ -1,6 +1,7 @@
 import test_tabs { css, wait }
 import ./player { Player }
 import ./rules/minerals { Minerals }
+import ./rules/weather
 import ./saved { add_to, run_until }
 import ./world { World }
 
@@ -132,4 +133,46 @@ test "if the browser won't save, play goes on, the page says so once, and it sav
   player.tab.set_storage_full(false)
   wait(1s)
   expect player.saved_world().works.hour() == 14
+}
+
+fn on_day_three() -> Text {
+  var world = World(1)
+  run_until(edit world, 2 * weather.ticks_a_day)
+  saved.write(world, :quick)
+}
+
+test "Start again changes nothing if it's declined, and otherwise gives the starting works for good" {
+  set_time_limit(15m)
+  player = Player.with_saved(on_day_three())
+  player.tab.click("Start again")
+  wait(1s)
+  before = player.tab.stored(:local, works_key)
+  for key in ["c", "p"] { player.tab.press(key) }
+  wait(3s)
+  player.tab.click("Keep my works")
+  expect player.tab.stored(:local, works_key) == before
+  expect player.almanac()[0] == "Day 3, 00:00" and player.almanac()[1] != "0 coins"
+
+  wait(1s)
+  player.tab.click("Start again")
+  player.tab.click("Yes, start again")
+  expect player.messages() == [welcome]
+  for _ in 0..2 {
+    expect player.almanac()[..2] == ["Day 1, 08:00", "0 coins"]
+    expect player.heaps() == ["75.00%", "84.43%", "97.06%"]
+    player.reload()
+  }
+
+  (first, second) = (World(1).works, player.saved_world().works)
+  expect any day in 0..30 { first.sky(day) != second.sky(day) }
+}
+
+test "works that were given up don't come back, even if the new ones couldn't be saved" {
+  set_time_limit(15m)
+  player = Player.with_saved(on_day_three())
+  player.tab.set_storage_full(true)
+  player.tab.click("Start again")
+  player.tab.click("Yes, start again")
+  player.reload()
+  expect player.almanac()[..2] == ["Day 1, 08:00", "0 coins"]
 }

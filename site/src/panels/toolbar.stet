@@ -2,6 +2,7 @@
 import icons { Icon }
 import ../game
 import ../hand { Tool }
+import ../keeper
 import ../world { Pace }
 
 pub view Toolbar(on.ledger, on.help) {
@@ -44,6 +45,14 @@ pub view Toolbar(on.ledger, on.help) {
       </label>
       <button class="ghost icon" aria-label="Ledger" data-tip="Ledger" on.click={on.ledger()}>
         <Icon name={icons.scale}/>
+      </button>
+      <button
+        class="ghost icon"
+        aria-label="Start again"
+        data-tip="Start again"
+        on.click={keeper.ask_to_start_again()}
+      >
+        <Icon name={icons.rotate_ccw}/>
       </button>
       <button
         class="ghost icon"
