@@ -94,8 +94,8 @@ main { user-select: none; }
   text-shadow: 0 1px 2px #301808;
 }
 
-.help > *, .ledger > * { margin-block: 0 0.8rem; }
-.help > button, .ledger > button { margin-bottom: 0; }
+.help > *, .ledger > *, .stopped > * { margin-block: 0 0.8rem; }
+.help > button, .ledger > button, .stopped > button { margin-bottom: 0; }
 .help h2 { outline: none; }
 dialog.help, dialog.ledger { width: 38rem; }
 .ledger tbody tr:last-of-type { font-weight: 700; }

@@ -16,6 +16,7 @@ import ./panels/help { Action, Help }
 import ./panels/inspector { Inspector }
 import ./panels/labels { Labels }
 import ./panels/ledger { Ledger }
+import ./panels/stopped { Stopped }
 import ./panels/toolbar { Toolbar }
 import ./rules/plan
 import ./rules/stock { Stock }
@@ -44,6 +45,9 @@ claim never uses Yard.finish_heap except [
 // The works are only thrown away once the player has agreed.
 claim before keeper.start_again() { dialog.confirm returned true }
 
+// A tab that has lost the works can't overwrite them.
+claim before Storage.set(_, key, _) { key == keeper.holder_key or keeper.has_works() returned true }
+
 type Sheet = help | ledger
 
 var sheet: Sheet? = none
@@ -52,7 +56,7 @@ var screen: HTMLCanvasElement? = none
 var has_gpu: Bool? = none
 
 // The works are held still while the player reads how to play, or has a question to answer.
-live is_held = @sheet == :help or keeper.ask_to_start_again.running
+live is_held = @sheet == :help or keeper.ask_to_start_again.running or keeper.whereabouts != :here
 
 // A browser may take its GPU away, as after a long sleep. The world isn't kept there, so it goes on
 // from where it was.
@@ -135,6 +139,7 @@ view Page() {
     }
     if @sheet == :help { <Help on.close={@sheet = none}/> }
     if @sheet == :ledger { <Ledger on.close={@sheet = none}/> }
+    if keeper.whereabouts == :in_another_tab { <Stopped/> }
     <dialog.ConfirmDialog/>
     <toasts.ToastList/>
     <tooltips.Tooltips/>

@@ -13,6 +13,7 @@ const most_zoom = 4.0
 pub var pace = Pace.steady
 pub var world = new_world()
 pub var hand = Hand()
+pub var strokes_ended = 0
 var window = window_size()
 var placement = Placement {}
 var pointers = Pointers()
@@ -115,6 +116,7 @@ fn end_stroke() {
 
   // Building is no deed, but it changes what's due.
   @world.review()
+  @strokes_ended += 1
 }
 
 pub fn cancel(event: PointerEvent) {

@@ -1,4 +1,6 @@
-// Keeps the works in the browser from one visit to the next.
+// Keeps the works in the browser from one visit to the next, and in one tab at a time.
+import page
+import storage
 import widgets/dialog
 import widgets/toasts
 import ./game
@@ -6,25 +8,35 @@ import ./saved { Flaw }
 
 const works_key = "works"
 
+// This names the tab that has the works. No other tab may save.
+pub const holder_key = "holder"
+
 // Even at fast forward, this is only two seconds of the works' own time.
 const time_between_saves = 500ms
 
-type Whereabouts = unopened | here
+pub type Whereabouts = unopened | here | in_another_tab
 
-var whereabouts = Whereabouts.unopened
+pub var whereabouts = Whereabouts.unopened
+var this_tab = page.uuid()
+
+// The holder that this tab last saw. It's an earlier one only if the browser won't store our name.
+var known_holder: Text? = none
 
 // How many new works this page has begun, or none if it has a saved one.
 pub var new_works: Int? = none
 var has_warned = false
 
-// Only the player changes works that are paused, and each change is saved at once.
+// Only the player changes works that are paused, so even half a stroke is saved at once.
 live while_paused = if game.pace == :paused { game.world.kept() } else { none }
+
+// Trying to save finds out if another tab has taken the works. It also undoes a save that the last
+// holder made just as this tab took them.
+live other_tabs = storage.watch("", on.outside_change: save())
 
 task open { take_works() }
 
 task keep {
-  run while @whereabouts == :here
-  restart on game.pace, @while_paused
+  restart on game.pace, game.world.crew.is_working, game.strokes_ended, @while_paused
 
   loop {
     save()
@@ -32,8 +44,10 @@ task keep {
   }
 }
 
-fn take_works() {
-  @whereabouts = :here
+// Takes the works as they're saved, from whichever tab has them.
+pub fn take_works() {
+  (@whereabouts, @known_holder) = (:here, Storage.get(:local, holder_key))
+  _ = sign()
   text = Storage.get(:local, works_key) else return start_new()
   (world, pace) = saved.read(text) catch flaw {
     toasts.show(
@@ -72,14 +86,36 @@ pub action ask_to_start_again() {
 }
 
 fn start_again() {
+  if not has_works() { return }
+
   // The old works mustn't come back, even if there's no room to save the new.
   _ = Storage.set(:local, works_key, none)
   start_new()
   save()
 }
 
+// Whether this tab still has the works. It stops if another has taken them.
+fn has_works() -> Bool {
+  if Storage.get(:local, holder_key) is some(holder) and holder != @known_holder {
+    @whereabouts = :in_another_tab
+    ask_to_start_again.stop()
+  }
+
+  @whereabouts == :here
+}
+
+// Names this tab as the holder, or returns false if the browser won't.
+fn sign() -> Bool {
+  if Storage.get(:local, holder_key) == @this_tab { return true }
+  is_signed = Storage.set(:local, holder_key, @this_tab)
+  if is_signed { @known_holder = @this_tab }
+  is_signed
+}
+
 fn save() {
-  if Storage.set(:local, works_key, saved.write(game.world, game.pace)) or @has_warned { return }
+  if not has_works() { return }
+  is_saved = sign() and Storage.set(:local, works_key, saved.write(game.world, game.pace))
+  if is_saved or @has_warned { return }
   @has_warned = true
   toasts.show(
     "This browser won't save the works. You can play on, but a reload will lose what you do.",

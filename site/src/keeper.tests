@@ -1,5 +1,6 @@
-import test_tabs { css, wait }
+import test_tabs { css, open_tab, wait }
 import ./player { Player }
+import ./rules/land
 import ./rules/minerals { Minerals }
 import ./rules/weather
 import ./saved { add_to, run_until }
@@ -175,4 +176,67 @@ test "works that were given up don't come back, even if the new ones couldn't be
   player.tab.click("Yes, start again")
   player.reload()
   expect player.almanac()[..2] == ["Day 1, 08:00", "0 coins"]
+}
+
+const stopped = "The works are open in another tab"
+
+test "the tab that was opened last has the works, until the other takes them back as they stand" {
+  set_time_limit(15m)
+  first = Player.with_saved(on_day_three())
+  wait(1s)
+  second = Player.at_blank_tab()
+  second.visit()
+  expect first.tab.is_visible(stopped) and not second.tab.is_visible(stopped)
+  at_stop = first.almanac()
+  expect second.almanac() == at_stop and at_stop[0] == "Day 3, 02:00"
+
+  for key in ["escape", "escape", "p", "c"] { first.tab.press(key) }
+  wait(2s)
+  second.tab.click("Wall")
+  second.drag([(14, 8), (14, 11)])
+  expect first.almanac() == at_stop and first.tab.is_visible(stopped)
+  expect first.tab.is_visible("Wall in ponds of your own here")
+
+  first.tab.click("Take the works back")
+  expect first.almanac() == second.almanac() and first.almanac()[0] == "Day 3, 06:00"
+  wait(1s)
+  expect second.tab.is_visible(stopped) and not first.tab.is_visible(stopped)
+  expect [first, second].map(player => player.almanac()[0]) == ["Day 3, 08:00", "Day 3, 06:00"]
+  expect not first.tab.is_visible("Wall in ponds of your own here")
+  expect first.saved_world().works.walls.at(land.south_from(14, 9)) == :wall
+}
+
+test "a tab that didn't hear the works being taken neither saves over them nor throws them away" {
+  set_time_limit(15m)
+  player = Player()
+  is_starting_again = each(false, true)
+  if is_starting_again { player.tab.click("Start again") }
+  player.tab.store(:local, holder_key, "another tab", is_heard: false)
+  player.tab.store(:local, works_key, on_day_three(), is_heard: false)
+  if is_starting_again { player.tab.click("Yes, start again") }
+  wait(1s)
+  expect player.tab.is_visible(stopped) and player.tab.stored(:local, works_key) == on_day_three()
+}
+
+// A test that has parameters would have its random numbers drawn too, and give two tabs one uuid.
+test "of three tabs that take the works in any order, all stop but the last to take them" {
+  set_time_limit(5m)
+  takers = [each(0..3), each(0..3), each(0..3)]
+  tabs = List.filled_by(3, _ => open_tab("/"))
+  var holder = 2
+  wait(1s)
+  for taker in takers {
+    if taker == holder { tabs[taker].reload() } else { tabs[taker].click("Take the works back") }
+    holder = taker
+    wait(1s)
+    expect every number, tab in tabs { tab.is_visible(stopped) == (number != holder) }
+  }
+}
+
+test "a browser that's full doesn't take a tab that has closed for one that has the works" {
+  tab = open_tab("/")
+  tab.set_storage_full(true)
+  tab.reload()
+  wait(2s)
+  expect not tab.is_visible(stopped)
 }
