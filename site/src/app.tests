@@ -2,6 +2,8 @@ import test_tabs { css, open_tab, wait }
 import ./player { Player }
 import ./rules/minerals { Minerals }
 import ./rules/ponds { Survey }
+import ./rules/weather { ticks_a_day, ticks_an_hour }
+import ./saved { run_until }
 import ./world { World }
 
 with test_tabs
@@ -208,6 +210,24 @@ test "night falls with lamps, and the storm that was forecast dissolves the salt
 
   // Out on the dark sea, only a streak of rain is this pale.
   expect List.filled_by(80, k => player.color_at(-4.3, F32(k) / 7).r).any(red => red > 110)
+}
+
+// The works as the crew has them at 01:00 on day 2.
+fn in_the_small_hours() -> World {
+  var world = World(1)
+  run_until(edit world, ticks_a_day + ticks_an_hour)
+  world
+}
+
+test "at night, peach brine isn't gray, pink brine isn't wine, and a clean heap is white" {
+  set_time_limit(15m)
+  player = Player.with_saved(saved.write(in_the_small_hours(), :paused))
+  player.look()
+  expect player.tab.texts(css(".date")) == ["Day 2, 01:00"]
+  (peach, pink) = (player.color_at(14, 1.5), player.color_at(18, 1.5))
+  expect peach.r > 200 and peach.r > peach.b + 60
+  expect pink.r > 200 and player.hue_at(18, 1.5) == :pink
+  expect player.hue_at(6.8, -2) == :white
 }
 
 test "the card reads out the pond or the heap under the pointer" {
