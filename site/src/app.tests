@@ -3,7 +3,7 @@ import ./player { Player }
 import ./rules/minerals { Minerals }
 import ./rules/ponds { Survey }
 import ./rules/weather { ticks_a_day, ticks_an_hour }
-import ./saved { run_until }
+import ./saved { add_to, run_until }
 import ./world { World }
 
 with test_tabs
@@ -228,6 +228,35 @@ test "at night, peach brine isn't gray, pink brine isn't wine, and a clean heap 
   expect peach.r > 200 and peach.r > peach.b + 60
   expect pink.r > 200 and player.hue_at(18, 1.5) == :pink
   expect player.hue_at(6.8, -2) == :white
+}
+
+test "in any light, strong brine and heaps look as they do at noon, though the land grows dark" {
+  set_time_limit(15m)
+  world = in_the_small_hours()
+  text = saved.write(world, :paused)
+
+  // These are brines from peach to deep pink, and a gray heap and a white one.
+  telling = [(14.5, 1.5), (3.5, 9.5), (17.5, 7), (18, 1.5), (18.5, 4.5), (5.15, -2), (6.8, -2)]
+  var at_noon = List<[Int; 3]>(), clay_at_noon = 0
+
+  // After the noon come a dawn, a dusk, a twilight, a night and the storm. Only the clock differs.
+  for (day, hour, is_dark) in [
+    (0, 12, false), (1, 5, false), (0, 19, false), (0, 21, true), (1, 1, true), (5, 15, true),
+  ] {
+    later = day * ticks_a_day + hour * ticks_an_hour - world.works.ticks
+    player = Player.with_saved(add_to(text, "works", "ticks", later))
+    player.look()
+    colors = telling.map(((x, y)) => player.color_round(F32(x), F32(y)))
+    clay = player.color_round(9.5, 10)[0]
+    player.tab.close()
+    if at_noon.is_empty() { (at_noon, clay_at_noon) = (colors, clay) }
+
+    strays = List
+      .filled_by(telling.size, k => k)
+      .filter(k => any part in 0..3 { (colors[k][part] - at_noon[k][part]).abs() > 28 })
+    expect (hour, strays.map(k => telling[k])) == (hour, [])
+    expect (hour, clay * 4 < clay_at_noon * 3) == (hour, is_dark)
+  }
 }
 
 test "the card reads out the pond or the heap under the pointer" {

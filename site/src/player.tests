@@ -62,6 +62,16 @@ pub fn Player.color_at(self, x: F32, y: F32) -> TestColor {
   @tab.color_at(css("canvas"), F64(pixel.x), F64(pixel.y))
 }
 
+// The median red, green and blue round a place, which a glint or a raindrop doesn't sway.
+pub fn Player.color_round(self, x: F32, y: F32) -> [Int; 3] {
+  colors = List.filled_by(5, k => @color_at(x + F32(k - 2) * 0.06, y))
+  [
+    colors.map(it => it.r).sorted()[2],
+    colors.map(it => it.g).sorted()[2],
+    colors.map(it => it.b).sorted()[2],
+  ]
+}
+
 pub fn Player.point_at(self, x: F32, y: F32) {
   pixel = @view.pixel_of(vec2(x, y))
   @tab.point_at(css("canvas"), F64(pixel.x), F64(pixel.y))
