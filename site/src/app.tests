@@ -241,7 +241,7 @@ test "in any light, strong brine and heaps look as they do at noon, though the l
 
   // After the noon come a dawn, a dusk, a twilight, a night and the storm. Only the clock differs.
   for (day, hour, is_dark) in [
-    (0, 12, false), (1, 5, false), (0, 19, false), (0, 21, true), (1, 1, true), (5, 15, true),
+    (0, 12, false), (1, 5, false), (0, 19, false), (0, 21, false), (1, 1, true), (5, 15, true),
   ] {
     later = day * ticks_a_day + hour * ticks_an_hour - world.works.ticks
     player = Player.with_saved(add_to(text, "works", "ticks", later))

@@ -27,6 +27,13 @@ pub fn color_at(in_scene: Vec2, tiles: Tiles, stage: Stage) -> Rgb {
   with_wall(flat, at, tiles, stage)
 }
 
+// The share of its light that a place keeps in the dark. Only the ponds keep any.
+pub fn shine_at(in_scene: Vec2, tiles: Tiles, stage: Stage) -> F32 {
+  at = stage.view.to_land(in_scene)
+  if shore.to_dike(at) > 0 { return 0 }
+  pans.shine_of(tiles.sample(at)) * smoothstep(wall_half_width, 0.28, tiles.to_rim(at))
+}
+
 // The viewer is a little to the south, so a wall's top is drawn above its foot.
 fn with_wall(flat: Rgb, at: Vec2, tiles: Tiles, stage: Stage) -> Rgb {
   grain = mottle(at * 6)

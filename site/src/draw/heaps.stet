@@ -59,8 +59,6 @@ pub Cone is Painted {
 // Paints a heap whose radius is 1.
 fn paint_cone(edit ink: Ink, color: Rgb, stage: Stage) {
   at = ink.at
-  above_slope = (sqrt(at.x * at.x + 0.03) * 1.15 + at.y - 1.2) * 0.65
-  beyond_foot = (vec2(at.x, min(at.y, 0) * 2.2).length() - 1) * 0.5
 
   // Furrows run down from the peak, and the side that's away from the sun is blue with skylight.
   around = at.x / (abs(1.3 - at.y) + 0.05)
@@ -69,7 +67,25 @@ fn paint_cone(edit ink: Ink, color: Rgb, stage: Stage) {
   luck = dice(at * 24)
   glint = saturate(sin(stage.time * 1.5 + luck.y * 80)).powi(60) * smoothstep(0.8, 1, luck.x)
   lit = color.mix(color * rgb(0.58, 0.62, 0.76), shade) * (0.96 + luck.x * 0.1 + glint)
-  ink.fill(max(above_slope, beyond_foot) + furrows * 0.025, lit)
+  ink.fill(to_cone(at) + furrows * 0.025, lit)
+}
+
+// The distance to the outline of a heap whose radius is 1, with y running up from its foot.
+fn to_cone(at: Vec2) -> F32 {
+  above_slope = (sqrt(at.x * at.x + 0.03) * 1.15 + at.y - 1.2) * 0.65
+  beyond_foot = (vec2(at.x, min(at.y, 0) * 2.2).length() - 1) * 0.5
+  max(above_slope, beyond_foot)
+}
+
+// Any tint would pass for an impurity, so a heap keeps nearly all of its light in the dark.
+pub fn shine_at(in_scene: Vec2, all: [Cone], stage: Stage) -> F32 {
+  var nearest: F32 = 1
+  for cone in all {
+    at = (in_scene - cone.at) * vec2(1, -1) / cone.radius
+    if at.length_squared() < 2 { nearest = min(nearest, (to_cone(at) + 0.012) * cone.radius) }
+  }
+
+  stage.cover(nearest) * 0.95
 }
 
 pub data Grain { at: Vec2, radius: F32, color: Rgb }

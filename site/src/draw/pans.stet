@@ -34,6 +34,13 @@ pub fn color_at(at: Vec2, tile: Tile, to_rim: F32, stage: Stage) -> Rgb {
   color * (1 - smoothstep(0.09, 0.02, to_rim + lumps * 0.03) * 0.45)
 }
 
+// The share of its light that a pond keeps in the dark. Moonlight is blue, so weak brine needs
+// little, but peach, pink and a crust of salt need most.
+pub fn shine_of(tile: Tile) -> F32 {
+  brine = smoothstep(0.3, 3, tile.depth) * mix(0.25, 1, smoothstep(60, 220, tile.strength()))
+  max(brine, smoothstep(20, 190, tile.salt + tile.bitter)) * 0.83
+}
+
 // Clay cracks as it dries, and each terrace is a little darker than the one above.
 fn clay(at: Vec2, tile: Tile, lumps: F32) -> Rgb {
   damp = smoothstep(0, 0.3, tile.depth)

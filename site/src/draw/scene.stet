@@ -9,7 +9,7 @@ import ./buildings
 import ./flamingos
 import ./gates
 import ./ground
-import ./heaps
+import ./heaps { Cone }
 import ./hull { Hull }
 import ./ink { Painted }
 import ./marks
@@ -25,6 +25,7 @@ pub fn draw(canvas: HTMLCanvasElement, world: World, hand: Hand, view: View) {
   stage = Stage(world, view, frame.height)
   hull = Hull(world.boat, stage)
   tiles = Tiles(world.works, world.yard.furrows)
+  cones = heaps.cones(world, view) + heaps.cargo(world, hull, view)
   frame.render_to_screen(black, (edit pass) => {
     pass.camera = view.camera
     pass.fill(pixel => ground.color_at(pixel.position_2d(), tiles, stage))
@@ -34,24 +35,26 @@ pub fn draw(canvas: HTMLCanvasElement, world: World, hand: Hand, view: View) {
     draw_all(edit pass, [buildings.hut(view)], stage)
     draw_all(edit pass, gates.all(world, view), stage)
     draw_all(edit pass, [hull], stage)
-    draw_all(edit pass, heaps.cones(world, view) + heaps.cargo(world, hull, view), stage)
+    draw_all(edit pass, cones, stage)
     draw_all(edit pass, salters.all(world.crew, view), stage)
     draw_all(edit pass, flamingos.all(world.flock, view), stage)
     draw_all(edit pass, heaps.grains(world, view), stage)
-    draw_sky(edit pass, world, stage)
+    draw_sky(edit pass, world, tiles, cones, stage)
     draw_all(edit pass, marks.of_hand(hand, world, view), stage)
   })
 }
 
 // Each salter carries a lamp, and there is one in the hut.
-fn draw_sky(edit pass: RenderPass, world: World, stage: Stage) {
+fn draw_sky(edit pass: RenderPass, world: World, tiles: Tiles, cones: [Cone], stage: Stage) {
   var lit = world.crew.salters.map(salter => stage.view.to_scene(salter.at))
   lit.push(buildings.hut(stage.view).at)
   lamps = gpu.Buffer.of(lit.map(foot => foot - vec2(0, 0.3)))
-  pass.fill_with_alpha(
-    :multiply,
-    pixel => sky.light_at(pixel.position_2d(), lamps.items(), stage).opaque(),
-  )
+  piles = gpu.Buffer.of(cones)
+  pass.fill_with_alpha(:multiply, pixel => {
+    at = pixel.position_2d()
+    shine = max(ground.shine_at(at, tiles, stage), heaps.shine_at(at, piles.items(), stage))
+    sky.light_at(at, shine, lamps.items(), stage).opaque()
+  })
   pass.fill_with_alpha(:alpha, pixel => sky.air_at(pixel.position_2d(), stage))
 }
 

@@ -11,16 +11,16 @@ const rain_gloom = rgb(0.56, 0.62, 0.7)
 const lamplight = rgb(0.95, 0.66, 0.28)
 const spray = rgb(0.8, 0.88, 1)
 
-// The scene is drawn as if at noon, and then multiplied by this.
-pub fn light_at(at: Vec2, lamps: [Vec2], stage: Stage) -> Rgb {
+// The scene is drawn as if at noon, and then multiplied by this. The player acts on some colors,
+// so those have a `shine`, which is a share of white light that they get however dark it is.
+pub fn light_at(at: Vec2, shine: F32, lamps: [Vec2], stage: Stage) -> Rgb {
   billow = mottle(at * 0.13 - vec2(0.035, 0.008) * stage.time)
   shade =
     white.mix(cloud_shade, smoothstep(0.68, 0.84, billow + stage.cloud * 0.5) * (1 - stage.night))
   var glow: F32 = 0
   for lamp in lamps { glow += exp((at - lamp).length_squared() * -0.7) }
-  (stage.light * shade * white.mix(rain_gloom, stage.rain) + lamplight * (glow * stage.night)).min(
-    white
-  )
+  light = stage.light * shade * white.mix(rain_gloom, stage.rain) + lamplight * (glow * stage.night)
+  light.max(white * shine).min(white)
 }
 
 // Streaks of rain, and wisps of dust on a dry wind.
