@@ -286,6 +286,28 @@ test "the card reads out the pond or the heap under the pointer" {
   }
 }
 
+test "the north pan is turning bitter from the tick when bitter salts settle, and not before" {
+  set_time_limit(15m)
+  var world = World(1)
+  world.set_crew_working(false)
+  run_until(edit world, 885)
+  world.advance(0.025)  // Each frame then ends well between two ticks.
+  player = Player.with_saved(saved.write(world, :paused))
+  player.tab.set_frame_rate(20)
+  wait(1s)
+  player.point_at(18, 1.5)
+  for tick in 885..=913 {
+    title = player.tab.texts(css(".inspector h2"))[0]
+    is_full = player.tab.attribute(css(".gauge-bitter > div"), "aria-valuenow") == "100"
+    expect (player.saved_world().works.ticks, title, is_full)
+      == (tick, if tick < 896 { "Salt is settling" } else { "Turning bitter" }, tick >= 896)
+
+    player.tab.press("p")
+    wait(50ms)
+    player.tab.press("p")
+  }
+}
+
 test "on a phone, the card doesn't hide the sea gate that has just been tapped" {
   set_time_limit(15m)
   player = Player(width: 360, height: 640)

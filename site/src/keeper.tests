@@ -14,10 +14,6 @@ fn Player.almanac(self) -> List<Text> { @tab.texts(css(".date, .coins, .forecast
 
 fn Player.heaps(self) -> List<Text> { @tab.texts(css(".heap-label")) }
 
-fn Player.saved_world(self) -> World {
-  saved.read(@tab.stored(:local, works_key) else panic("Nothing is saved.")).0
-}
-
 test "a reload brings back paused works with their hour, forecast, walls, gates and ledger" {
   set_time_limit(15m)
   player = Player()

@@ -3,6 +3,8 @@ import shading { vec2 }
 import test_tabs { BrowserTab, TestColor, css, open_blank_tab, wait }
 import ./draw/view { View }
 import ./rules/minerals { Minerals }
+import ./saved
+import ./world { World }
 
 // A test's GPU is slow, so the page gets few frames, and only draws when the player looks.
 const frames_a_second = 4
@@ -44,6 +46,10 @@ pub fn Player.reload(self) {
 fn Player.await_first_frame(self) {
   @tab.set_gpu_drawing(false)
   wait(1s / frames_a_second)
+}
+
+pub fn Player.saved_world(self) -> World {
+  saved.read(@tab.stored(:local, "works") else panic("Nothing is saved.")).0
 }
 
 pub fn Player.messages(self) -> List<Text> {
