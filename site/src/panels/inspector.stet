@@ -5,6 +5,7 @@ import ../places
 import ../rules/heap
 import ../rules/minerals { Mineral, Minerals }
 import ../rules/ponds { Pond, Survey }
+import ../rules/stock { Stock }
 import ../rules/works { Works }
 import ../yard
 import ./wording
@@ -44,13 +45,12 @@ pub view Inspector() {
 }
 
 view PondFacts(pond: Pond) {
-  <h2>{state_of(pond)}</h2>
+  <h2>{state_of(pond, game.world.works.stock)}</h2>
   <p>"{pond.millimeters()} mm deep. A mineral settles once its bar is full."</p>
   for mineral in Mineral.all {
-    percent = if pond.is_drained() { 0 } else { pond.brine.saturation(mineral) }
     <Gauge
       mineral={mineral}
-      percent={percent}
+      percent={pond.fullness(mineral, game.world.works.stock)}
       amount="{wording.kilograms(pond.crust.grams(mineral))} settled"
     />
   }
@@ -82,13 +82,16 @@ view Gauge(mineral: Mineral, percent: Int, amount: Str) {
   </div>
 }
 
-fn state_of(pond: Pond) -> Str {
+fn state_of(pond: Pond, stock: Stock) -> Str {
   if pond.is_drained() {
     return if pond.crust.weight() == 0 { "Bare clay" } else { "Drained" }
   }
 
-  brine = pond.brine
-  name_of_brine(brine.saturation(:chalk), brine.saturation(:salt), brine.saturation(:bitter))
+  name_of_brine(
+    pond.fullness(:chalk, stock),
+    pond.fullness(:salt, stock),
+    pond.fullness(:bitter, stock),
+  )
 }
 
 // Each number is a percentage of that mineral's limit.

@@ -1,7 +1,9 @@
 // Finds the ponds that the walls enclose, and the gates that lead downhill from one to the next.
 import ./brine { Brine }
 import ./land { Edge, Place, PlotId }
-import ./minerals { Grams, Minerals }
+import ./minerals { Grams, Mineral, Minerals }
+import ./plot { is_saturated }
+import ./stock { Stock }
 import ./walls { Walls }
 import ./works { Works }
 
@@ -18,6 +20,18 @@ pub data Pond {
 pub fn Pond.millimeters(self) -> Int { @deepest / land.millimeter }
 
 pub fn Pond.is_drained(self) -> Bool { @millimeters() == 0 }
+
+// How near a mineral is to its limit, in percent.
+pub fn Pond.fullness(self, mineral: Mineral, stock: Stock) -> Int {
+  // A mineral settles plot by plot, out of brine that can't hold another gram of it. A film that's
+  // drying on a high spot says nothing of the pond.
+  claim result <= 100
+  claim (result == 100) == any id in @plots {
+    stock.plots[id].brine.water >= land.millimeter and is_saturated(stock.plots[id].brine, mineral)
+  }
+
+  if @is_drained() { 0 } else { @brine.saturation(mineral) }
+}
 
 // A gate that leads downhill. With no pond above, it lets the sea in, and with no pond below, it
 // empties into the ditch.
