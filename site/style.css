@@ -67,6 +67,8 @@ main { user-select: none; }
 .gauge { display: grid; grid-template-columns: 1fr auto; margin-top: 0.35rem; font-variant-numeric: tabular-nums; }
 .gauge [role="meter"] { grid-column: span 2; overflow: hidden; border-radius: 4px; background: #0002; }
 .gauge [role="meter"] div { height: 7px; background: var(--mineral); }
+/* On so short a bar, 99% would look full. */
+.gauge [role="meter"]:not([aria-valuenow="100"]) div { max-width: calc(100% - 5px); }
 .gauge-chalk { --mineral: #93856c; }
 .gauge-salt { --mineral: #f2699a; }
 .gauge-bitter { --mineral: #e8960c; }

@@ -7,8 +7,8 @@ table title_while_settling(mineral: Mineral) -> Str {
   :bitter => "Turning bitter"
 }
 
-// This goes by the crusts, and not by the limits. Brine may stand just at its limit for a tick
-// without a whole gram settling, so the bar may be full if the crust grows in the next.
+// This goes by the crusts, and not by the limits. The slowest drying takes three ticks to settle a
+// whole gram of chalk, so a bar may also be full if the crust grows in the next two.
 test "through a week and its storm, a bar is full, and the title says so, just while it settles" {
   set_time_limit(10m)
   var world = World(1), settled = Set<Mineral>()
@@ -18,7 +18,7 @@ test "through a week and its storm, a bar is full, and the title says so, just w
     world.advance(0.05)
     (now, survey) = (world.works.stock, Survey(world.works))
     var next = copy world.works
-    next.tick()
+    for _ in 0..2 { next.tick() }
     for pond in survey.ponds {
       full = Mineral.all.filter(mineral => pond.fullness(mineral, now) == 100)
       for mineral in Mineral.all {
@@ -35,7 +35,9 @@ test "through a week and its storm, a bar is full, and the title says so, just w
     }
   }
 
-  expect settled.has(:chalk) and settled.has(:salt)
+  expect settled.has(:chalk)
+    and settled.has(:salt)
+    and (settled.has(:bitter) or world.crew.is_working)
 }
 
 fn has_grown(id: Int, mineral: Mineral, now: Stock, before: Stock) -> Bool {

@@ -30,7 +30,11 @@ pub fn Pond.fullness(self, mineral: Mineral, stock: Stock) -> Int {
     stock.plots[id].brine.water >= land.millimeter and is_saturated(stock.plots[id].brine, mineral)
   }
 
-  if @is_drained() { 0 } else { @brine.saturation(mineral) }
+  is_at_limit = @plots.any(id => {
+    brine = stock.plots[id].brine
+    brine.water >= land.millimeter and brine.dissolved.grams(mineral) >= brine.capacity(mineral)
+  })
+  if is_at_limit { 100 } else if @is_drained() { 0 } else { min(@brine.saturation(mineral), 99) }
 }
 
 // A gate that leads downhill. With no pond above, it lets the sea in, and with no pond below, it
