@@ -150,6 +150,25 @@ test "a wall is marked out during a drag, built at its end, and can be given a g
   expect player.color_at(14, 10.5).g <= player.color_at(13.5, 10.5).g + 15
 }
 
+test "Dig doesn't mark the dike, but for a gate in it" {
+  set_time_limit(15m)
+  player = Player()
+  player.tab.click("Pause")
+  player.tab.click("Dig")
+  player.point_at(12.5, 0)
+  player.look()
+  expect player.hue_at(12.5, -0.05) == :brown
+
+  // The gate's own red is darker than the mark's.
+  expect player.color_at(20, 1.5).r < 230
+  player.point_at(20, 0)
+  player.tab.pointer_down()
+  player.point_at(20, 3)
+  player.look()
+  expect player.color_at(20, 1.5).r > 230
+  expect player.hue_at(20, 0.5) == :brown and player.hue_at(20, 2.5) == :brown
+}
+
 test "the crew rakes heaps for the boat, stands still in a pause, and gives way to the player" {
   set_time_limit(15m)
   player = Player()
