@@ -106,6 +106,23 @@ test "a shaky click digs the one wall that's under it" {
   expect world.works.walls == expected
 }
 
+test "with any tool, the edges that are marked are just those that change when it's let go" (
+  seed: Int,
+) {
+  var world = World(1), hand = Hand(), rng = random.new(seed)
+  for _ in 0..40 {
+    start = vec2(F32(rng.below(41)), F32(rng.below(23))) / 2
+    way = vec2(F32(rng.between(-6, 6)), F32(rng.between(-6, 6))) * F32(rng.below(2))
+    _ = hand.pick_up(Tool.all[rng.below(Tool.all.size)], edit world)
+    hand.press(start, edit world)
+    hand.move_to(start + way, edit world)
+    (marked, before) = (hand.targets(world), copy world.works.walls)
+    _ = hand.release(edit world)
+    changed = land.edges.filter(edge => world.works.walls.at(edge) != before.at(edge))
+    expect (hand.tool, marked.sorted_by(edge => edge.id())) == (hand.tool, changed)
+  }
+}
+
 test "a stroke that's canceled builds nothing" {
   var world = World(1), hand = Hand()
   _ = hand.pick_up(:wall, edit world)
