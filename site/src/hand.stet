@@ -4,7 +4,7 @@ import ./places
 import ./rules/land { Edge, PlotId }
 import ./rules/minerals { Mineral, Minerals }
 import ./rules/ponds { Survey }
-import ./rules/walls { Barrier }
+import ./rules/walls { Barrier, Walls }
 import ./world { World }
 
 pub table Tool | label: Str | tip: Str {
@@ -113,9 +113,14 @@ pub fn Hand.release(edit self, edit world: World) -> Deed? {
 
   edges = @targets(world)
   _ = try @stroke.take()
-  edit walls = world.walls()
+  @tool.work_on(edges, edit world.walls())
+  if @tool == :tend and not edges.is_empty() { return :worked_gate }
+  :raked(try world.finish_stroke())
+}
+
+fn Tool.work_on(self, edges: [Edge], edit walls: Walls) {
   for edge in edges {
-    match @tool {
+    match self {
       :tend => walls.toggle(edge)
       :wall => walls.build(edge)
       :gate => walls.fit_gate(edge)
@@ -123,13 +128,17 @@ pub fn Hand.release(edit self, edit world: World) -> Deed? {
       :rake => {}
     }
   }
-
-  if @tool == :tend and not edges.is_empty() { return :worked_gate }
-  :raked(try world.finish_stroke())
 }
 
-// The edges that the tool would work on, if the pointer were let go where it is.
+// The edges that the tool would change, if the pointer were let go where it is.
 pub fn Hand.targets(self, world: World) -> List<Edge> {
+  edges = @edges_aimed_at(world)
+  var trial = copy world.works.walls
+  @tool.work_on(edges, edit trial)
+  edges.filter(edge => trial.at(edge) != world.works.walls.at(edge))
+}
+
+fn Hand.edges_aimed_at(self, world: World) -> List<Edge> {
   at = @at else return []
   start = @stroke?.start else at
   if @tool is :wall | :dig and (at - start).length() > longest_click {
