@@ -48,6 +48,12 @@ fn Player.await_first_frame(self) {
   wait(1s / frames_a_second)
 }
 
+pub fn Player.resize(edit self, width: Int, height: Int) {
+  @tab.resize(width, height)
+  @view = View(vec2(F32(width), F32(height)))
+  wait(1s / frames_a_second)
+}
+
 pub fn Player.saved_world(self) -> World {
   saved.read(@tab.stored(:local, "works") else panic("Nothing is saved.")).0
 }

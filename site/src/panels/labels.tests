@@ -1,5 +1,8 @@
-import test_tabs { BoundingBox, css, wait }
+import test_tabs { BoundingBox, css }
 import ../player { Player }
+import ../rules/stock { heap_count }
+import ../saved
+import ../world { World }
 
 with test_tabs
 
@@ -18,4 +21,43 @@ test "on a phone held sideways, the heaps' labels stand apart" {
   set_time_limit(15m)
   player = Player(width: 780, height: 390)
   expect are_apart(player.tab.bounding_boxes(css(".heap-label")))
+}
+
+// Every heap is pure salt, which has the widest label. Rain takes that out of dried seawater, and
+// leaves the chalk.
+fn with_full_yard() -> World {
+  var kept = World(1).kept()
+  edit stock = kept.works.stock
+  for id in 0..heap_count {
+    _ = stock.ship(id)
+    stock.pour(:sea, :plot(218), 100_000)
+    stock.evaporate(218, 100_000)
+    stock.settle(218)
+    stock.rain_on(218, 100_000)
+    for _ in 0..300 { stock.settle(218) }
+    stock.pour(:plot(218), :plot(219), 100_000)
+    stock.evaporate(219, 95_000)
+    stock.settle(219)
+    stock.pour(:plot(219), :ditch, 100_000)
+    stock.rake(219, id)
+  }
+
+  World.restored(kept)
+}
+
+test "in any window, a full yard's labels stand apart, each by its own heap" {
+  set_time_limit(15m)
+  var player = Player.with_saved(saved.write(with_full_yard(), :paused))
+  expect player.tab.texts(css(".heap-label")) == ["100.00%"; heap_count]
+  for width in [320, 390, 568, 680, 780, 932, 1280, 1600] {
+    for height in [320, 390, 500, 640, 900] {
+      player.resize(width, height)
+      boxes = player.tab.bounding_boxes(css(".heap-label"))
+      expect (width, height, are_apart(boxes)) == (width, height, true)
+      for id, box in boxes {
+        top = player.view.land_under(vec2(F32(box.x + box.width / 2.0), F32(box.y)))
+        expect (top.x - yard.place_of(id).x).abs() < 0.6 and top.y < 0
+      }
+    }
+  }
 }
