@@ -9,6 +9,9 @@ import ./rules/stock { HeapId, Stock, heap_count }
 pub const toss_seconds: F32 = 1.5
 const kept_on_show = 4
 
+// In plots.
+pub const heap_spacing: F32 = 1.66
+
 // A rake can't lift a dusting of fewer grams than this.
 const least_raked = 1000
 
@@ -98,7 +101,7 @@ pub spec fn Yard.agrees_with(self, kept: KeptYard) -> Bool {
 
 fn tonnes(minerals: Minerals) -> F32 { F32(minerals.weight()) / 1_000_000 }
 
-pub fn place_of(id: HeapId) -> Vec2 { vec2(3.6 + F32(id) * 1.66, -1.75) }
+pub fn place_of(id: HeapId) -> Vec2 { vec2(3.6 + F32(id) * heap_spacing, -1.75) }
 
 pub fn Yard.is_growing(self, id: Int) -> Bool { @growing.any((_, place) => place == id) }
 

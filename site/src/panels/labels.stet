@@ -14,7 +14,15 @@ pub view Labels() {
 
   for id, pile in @piles key id {
     if pile.weight() > 0 {
-      <Pinned at={yard.place_of(id)} below={0.4} class="heap-label">{wording.purity(pile)}</Pinned>
+      <Pinned
+        at={yard.place_of(id)}
+        below={0.4}
+        class="heap-label"
+        class.may-drop={id % 2 == 0 and not game.viewpoint.is_turned}
+        style.--spacing="{yard.heap_spacing * game.viewpoint.scale}px"
+      >
+        {wording.purity(pile)}
+      </Pinned>
     }
   }
   for number, chore in @hints key number {
