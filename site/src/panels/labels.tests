@@ -1,4 +1,4 @@
-import test_tabs { BoundingBox, css }
+import test_tabs { BoundingBox, css, wait }
 import ../player { Player }
 import ../rules/stock { heap_count }
 import ../saved
@@ -60,4 +60,26 @@ test "in any window, a full yard's labels stand apart, each by its own heap" {
       }
     }
   }
+}
+
+fn Player.overlaps_card(self, target: Str) -> Bool {
+  card = @tab.bounding_box(css(".inspector"))
+  @tab.bounding_boxes(target).any(box => box.overlaps(card))
+}
+
+test "on a phone, neither the message nor the hint to fill lies where the card is" {
+  set_time_limit(15m)
+  player = Player(width: 390, height: 780)
+  player.click(20, 1.5)
+  player.point_at(18, 1.5)
+  wait(250ms)
+  expect player.messages() == ["The works are yours. Switch the crew on to hand them back."]
+  expect not player.overlaps_card(css(".toast"))
+  expect not player.overlaps_card(css(".hint", text: "Fill"))
+
+  // With the message gone, the card is back at the top, and the hint is still at its gate.
+  wait(6s)
+  expect player.messages().is_empty() and player.tab.bounding_box(css(".inspector")).y < 70.0
+  expect not player.overlaps_card(css(".hint", text: "Fill"))
+  expect player.distance_to(css(".hint", text: "Fill"), 0, 4.5) < 1.1
 }
