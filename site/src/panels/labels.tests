@@ -1,5 +1,6 @@
 import test_tabs { BoundingBox, css, wait }
 import ../player { Player }
+import ../rules/land { south_from }
 import ../rules/stock { heap_count }
 import ../saved
 import ../world { World }
@@ -82,4 +83,47 @@ test "on a phone, neither the message nor the hint to fill lies where the card i
   expect player.messages().is_empty() and player.tab.bounding_box(css(".inspector")).y < 70.0
   expect not player.overlaps_card(css(".hint", text: "Fill"))
   expect player.distance_to(css(".hint", text: "Fill"), 0, 4.5) < 1.1
+}
+
+// Left alone since the first morning, the works have hints from the sea to the pans.
+fn with_many_hints() -> World {
+  var world = World(1)
+  world.set_crew_working(false)
+  for edge in [south_from(7, 2), south_from(11, 6), south_from(20, 1)] { world.walls().open(edge) }
+  world.advance(45.0)
+  world
+}
+
+test "wherever the card is, no message covers it, and every hint shows clear of it" {
+  set_time_limit(15m)
+  (width, height) = each((390, 780), (360, 640), (780, 390), (640, 360), (1024, 768))
+  player = Player.with_saved(saved.write(with_many_hints(), :paused), width: width, height: height)
+  player.tab.click("Rake")
+  expect Set.of(player.tab.texts(css(".hint"))).size == 4
+  for messages in 0..=3 {
+    // Each stroke rakes a plot of chalk, and brings a message.
+    wait(6s)
+    for k in 0..messages { player.click(8.5 + F32(k), F32(messages) - 0.5) }
+    var tried = 0
+    for (x, y) in [(0.5, 9.5), (0.5, 1.5), (3.6, -1.75), (6.5, 4.5), (10.5, 1.5), (19.5, 0.5)] {
+      (across, down) = (F32(x), F32(y))
+      if messages > 0 and player.is_under(css(".toasts"), across, down) { continue }
+      player.point_at(across, down)
+      wait(500ms)
+      expect player.messages().size == messages
+      expect (messages, x, messages > 0 and player.overlaps_card(css(".toast")))
+        == (messages, x, false)
+      expect (messages, x, player.overlaps_card(css(".hint"))) == (messages, x, false)
+      expect not player.is_under(css(".inspector"), across, down)
+      expect not player.overlaps_card(css(".almanac, .toolbar"))
+      expect player.tab.bounding_boxes(css(".hint")).all(box => is_in_window(box, width, height))
+      tried += 1
+    }
+
+    expect tried >= 2
+  }
+}
+
+fn is_in_window(box: BoundingBox, width: Int, height: Int) -> Bool {
+  0.0 <= box.x <= F64(width) - box.width and 0.0 <= box.y <= F64(height) - box.height
 }
