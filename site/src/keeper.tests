@@ -214,6 +214,15 @@ test "a tab that didn't hear the works being taken neither saves over them nor t
   expect player.tab.is_visible(stopped) and player.tab.stored(:local, works_key) == on_day_three()
 }
 
+test "a tab that loses the works drops its question about starting again" {
+  set_time_limit(15m)
+  first = Player()
+  first.tab.click("Start again")
+  expect first.tab.is_visible("Start again?")
+  Player.at_blank_tab().visit()
+  expect first.tab.is_visible(stopped) and not first.tab.is_visible("Start again?")
+}
+
 // A test that has parameters would have its random numbers drawn too, and give two tabs one uuid.
 test "of three tabs that take the works in any order, all stop but the last to take them" {
   set_time_limit(5m)
