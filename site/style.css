@@ -76,17 +76,21 @@ main { user-select: none; }
 .heap-label, .hint, .invitation, .cursor { position: fixed; pointer-events: none; }
 .cursor { translate: -50% -50%; font: 700 1.6rem / 1 sans-serif; color: white; text-shadow: 0 0 2px black, 0 0 2px black; }
 .hint {
-  translate: -50% -100%;
-  padding: 0.05rem 0.5rem;
+  translate: -50% -50%;
+  padding: 1px 8px;
   border-radius: 1rem;
   white-space: nowrap;
-  font-size: 0.8rem;
+  font-size: 13px;
   font-weight: 700;
   color: #402800;
   background: #ffd84a;
   box-shadow: 0 1px 4px #0008;
 }
-.hint::after { content: ""; position: absolute; top: 100%; left: 50%; translate: -50%; border: 5px solid transparent; border-top-color: #ffd84a; }
+.hint::after { content: ""; position: absolute; border: 5px solid transparent; }
+.hint-above::after { top: 100%; left: 50%; translate: -50%; border-top-color: #ffd84a; }
+.hint-below::after { bottom: 100%; left: 50%; translate: -50%; border-bottom-color: #ffd84a; }
+.hint-left::after { left: 100%; top: 50%; translate: -1px -50%; border-left-color: #ffd84a; }
+.hint-right::after { right: 100%; top: 50%; translate: 1px -50%; border-right-color: #ffd84a; }
 .invitation { translate: -50% -50%; white-space: nowrap; font: italic clamp(13px, 1.5vmax, 22px) var(--font-heading); color: #fff6e4; text-shadow: 0 1px 3px #402810; }
 .heap-label {
   translate: -50% 0.2em;
@@ -120,13 +124,19 @@ dialog.help, dialog.ledger { width: 38rem; }
 
 @media (orientation: landscape) {
   .inspector.near-left { inset: 4.6rem 0.6rem auto auto; }
+  .toasts { max-width: calc(100vw - 13.8rem); }
+}
+
+/* A low window has no room for messages under the card, so they stand between it and the pointer. */
+@media (orientation: landscape) and (max-height: 44rem) {
+  main:has(.inspector.near-left) .toasts { --toasts-inset: auto 13.2rem 4.2rem auto; max-width: max(100vw - 13.2rem - 235px, 12rem); }
 }
 
 /* In a tall window the sea is at the top, so the card goes there. */
 @media (orientation: portrait) {
   .inspector p:not(.verdict) { display: none; }
   .inspector .verdict { position: absolute; inset: 0.3rem 0.6rem auto auto; }
-  .inspector { inset: 4.2rem 0.6rem auto; width: auto; display: grid; grid-template-columns: repeat(3, 1fr); column-gap: 0.7rem; }
+  .inspector { inset: calc(4.2rem + var(--drop)) 0.6rem auto; width: auto; display: grid; grid-template-columns: repeat(3, 1fr); column-gap: 0.7rem; }
   .inspector.near-top { inset: auto 0.6rem 6.8rem; }
   .inspector > :not(.gauge) { grid-column: span 3; }
   .gauge > * { grid-column: span 2; }

@@ -14,7 +14,7 @@ pub var pace = Pace.steady
 pub var world = new_world()
 pub var hand = Hand()
 pub var strokes_ended = 0
-var window = window_size()
+pub var window = window_size()
 var placement = Placement {}
 var pointers = Pointers()
 

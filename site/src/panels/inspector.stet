@@ -8,12 +8,24 @@ import ../rules/ponds { Pond, Survey }
 import ../rules/stock { Stock }
 import ../rules/works { Works }
 import ../yard
+import ./areas
+import ./spots { Area }
 import ./wording
 
 // The card lies along the window's left or top, and goes to the far side when the pointer is within
 // this many pixels of that. There it covers more of the works, so it waits until it has to.
 const near_left: F32 = 230
 const near_top: F32 = 180
+
+// In a tall window, the card's top is usually this many pixels down.
+const usual_top: F32 = 67
+
+// How far the card drops in a tall window, where messages come in its usual place. It goes on past
+// the sea gates, which are a quarter of the way down.
+fn drop_for(messages: Area?, window: Vec2) -> F32 {
+  area = messages else return 0
+  max(F32(area.bottom + 10), window.y * 0.27) - usual_top
+}
 
 type Subject = pond(Pond) | heap(Minerals)
 
@@ -29,12 +41,14 @@ fn subject_at(at: Vec2, works: Works) -> Subject? {
 pub view Inspector() {
   live subject = if game.hand.at is some(at) { subject_at(at, game.world.works) } else { none }
   live pixel = game.viewpoint.pixel_of(game.hand.at else Vec2.zero())
+  live drop = drop_for(areas.messages.area, game.window)
 
   if @subject is some(subject) {
     <aside
       class="panel inspector"
       class.near-left={@pixel.x < near_left}
-      class.near-top={@pixel.y < near_top}
+      class.near-top={@pixel.y < near_top + @drop}
+      style.--drop="{@drop}px"
     >
       match subject {
         :pond(pond) => <PondFacts pond={pond}/>

@@ -1,15 +1,17 @@
 // Words that are pinned to places in the picture.
 import shading { Vec2, vec2 }
 import ../crew
+import ../draw/view { View }
 import ../game
 import ../rules/chores { Chore }
 import ../rules/plan
 import ../yard
+import ./areas
+import ./spots { Hint }
 import ./wording
 
 pub view Labels() {
   live piles = game.world.works.stock.heaps
-  live hints = if game.world.crew.is_working { [] } else { game.world.due }
   live are_flats_bare = not plan.are_flats_built_on(game.world.works.walls)
 
   for id, pile in @piles key id {
@@ -25,9 +27,7 @@ pub view Labels() {
       </Pinned>
     }
   }
-  for number, chore in @hints key number {
-    <Pinned at={crew.place_of(chore)} below={-0.5} class="hint">{advice(chore)}</Pinned>
-  }
+  if not game.world.crew.is_working { <Hints/> }
   if @are_flats_bare and game.hand.tool != :wall {
     <Pinned at={vec2(13.5, 9.5)} below={0} class="invitation">
       "Wall in ponds of your own here"
@@ -35,6 +35,36 @@ pub view Labels() {
   }
   if game.is_keyed and game.hand.at is some(at) {
     <Pinned at={at} below={0} class="cursor" aria-hidden="true">"+"</Pinned>
+  }
+}
+
+view Hints() {
+  live due = game.world.due
+  live taken = [areas.messages.area, areas.almanac.area, areas.toolbar.area].filter_map(it => it)
+    + spots.round_window(game.window.x.to_int_clamped(), game.window.y.to_int_clamped())
+  live placed =
+    spots.for_hints(@due.map(chore => hint_for(chore, game.viewpoint)), areas.card.area, @taken)
+
+  for number, spot in @placed key number {
+    <span
+      class="hint hint-{spot.side.name}"
+      style.left="{(spot.area.left + spot.area.right) / 2}px"
+      style.top="{(spot.area.top + spot.area.bottom) / 2}px"
+    >
+      {advice(@due[number])}
+    </span>
+  }
+}
+
+// The size allows 8 pixels for each letter, and room all round for the padding and the arrow.
+fn hint_for(chore: Chore, view: View) -> Hint {
+  pixel = view.pixel_of(crew.place_of(chore))
+  Hint {
+    x: pixel.x.to_int_clamped(),
+    y: pixel.y.to_int_clamped(),
+    gap: (view.scale / 2).to_int_clamped() - 6,
+    width: advice(chore).size * 8 + 26,
+    height: 32,
   }
 }
 

@@ -107,6 +107,10 @@ test "wherever the card is, no message covers it, and every hint shows clear of 
     var tried = 0
     for (x, y) in [(0.5, 9.5), (0.5, 1.5), (3.6, -1.75), (6.5, 4.5), (10.5, 1.5), (19.5, 0.5)] {
       (across, down) = (F32(x), F32(y))
+
+      // A place that's under a message can't be pointed at. With no card, messages are where they
+      // are for any place but those on the left.
+      player.tab.hover("Pause")
       if messages > 0 and player.is_under(css(".toasts"), across, down) { continue }
       player.point_at(across, down)
       wait(500ms)
