@@ -7,18 +7,18 @@ A seaside salt works in the browser, written in Stet and drawn by WebGPU. Seawat
     stet test    # runs the tests, some of them in Chromium
 
 ## What you can do
-- **Watch.** Four salters work the gates and rake the pans, flamingos follow the green brine, and a boat buys the heaps. You can pause, hurry and zoom.
+- **Watch.** Four salters work the gates and rake the pans, flamingos follow the green brine, and a boat buys the heaps. You can pause, hurry and zoom. Strong brine, salt and heaps keep their colors at night and in a storm.
 - **Take over.** Click a gate or rake a pond, and the crew stands down and leaves you hints. A gate drops shut when its water stops.
 - **Rake.** A clean heap is white, a chalky one is gray and a bitter one is amber. Seawater that's simply dried is 75% salt, and the boat pays twenty times as much for 96%. Only a full yard sells a heap to make room, and it picks the oldest, but no heap is sold while it's still being raked.
-- **Build.** Draw walls, fit gates and dig them away. The crew works the ponds that you make, by the gates that lead down to a lower terrace from where a pond's water lies. Only the outer dike can't be dug.
-- **Look closer.** Point at a pond to see its greatest depth and how near each mineral is to its limit, or open the ledger to see where every gram has gone.
+- **Build.** Draw walls, fit gates and dig them away. The crew works the ponds that you make, by the gates that lead down to a lower terrace from where a pond's water lies. Only the outer dike can't be dug. A tool marks just the walls and gates that it will change.
+- **Look closer.** Point at a pond to see its greatest depth and how near each mineral is to its limit, or open the ledger to see where every gram has gone. A bar is full just while its mineral is at its limit somewhere in the pond, not counting a film of less than a millimeter. The title names the last mineral to get there, but "Nearly ready to salt" goes before chalk.
 - **Use the keyboard.** Tab to the works, and the arrows move a cursor. Space clicks, or drags while it's held, and plus and minus zoom.
 
 The minerals settle in their real order, but their limits are chosen for play.
 
 ## What's kept
 The browser keeps the works, with no button to press, and no time passes while the page is closed.
-- **A reload or a later visit** brings back the brine, crusts, walls, gates, heaps and their order of age, coins, ledger, clock, forecast, boat, crew's switch and pace, all as they stood at one moment. It loses at most the last half second of play, and nothing if the game was paused. The birds, the salters' places, the tool and the zoom start afresh, and there's no welcome.
+- **A reload or a later visit** brings back the brine, crusts, walls, gates, heaps and their order of age, coins, ledger, clock, forecast, boat, crew's switch and pace, all as they stood at one moment. It loses at most the last half second of play, and nothing if the game was paused, though a browser that's killed may lose a minute. The birds, the salters' places, the tool and the zoom start afresh, and there's no welcome.
 - **An unfinished stroke or job** comes back as a finished heap. A salter rakes the rest of its pan into a new one, however little is left.
 - **Start again** asks first, with the clock stopped. It gives what a first visit does: the starting works with new weather and no coins, at the usual pace and with the crew on.
 - **If what's saved can't be read, or its books don't balance,** a new works takes its place, and the page says which it was. If the browser won't save, play goes on, and the page says so once and keeps trying.
@@ -37,17 +37,23 @@ These are **proved**:
 - **A heap that's sold is paid for at its price,** and is booked as shipped. Raking sells nothing while the yard has an empty place. What the price is, and that the oldest heap goes first, are only tested.
 - **A heap's purity is its share of salt,** rounded down to a hundredth of a percent, and is 100% only if there's nothing else in it.
 - **No weather or flood changes a heap.**
+- **What's saved reads back as it was:** the same grams in every place, walls, gates, currents, clock, weather, coins, order of heaps, boat, crew's switch and pace, with every heap finished. Text whose books don't balance is never loaded, and all of the rules above hold of works that were. When the page saves, and that a salter rakes the rest of its pan, are only tested.
+- **Start again only happens after a yes,** and a tab only writes the works after a check has said that it still has them. That check itself is only tested.
+- **A pond's bar is full just when one of its plots has a millimeter or more of brine that can't hold another gram of that mineral.** The title, and how full the bar is short of that, are only tested.
+- **The spot that's chosen for a hint is clear of the card.** Measuring the card and the hint is only tested.
 
-The compiler also checks that the page has no way round these: once the works are laid out, only a tick moves, dries or settles brine, and only the hand and the crew rake. The proofs are about calls that return, so they don't rule out a panic or a hang, and they stop short of what the page prints and draws.
+The compiler also checks that the page has no way round these: once the works are laid out or loaded, only a tick moves, dries or settles brine, and only the hand and the crew rake. The proofs are about calls that return, so they don't rule out a panic or a hang, and they stop short of what the page prints and draws.
 
-These are **checked at run time**, wherever the compiler hasn't proved them: that no count of grams is negative or overflows, that an index is in range, and that the yard has a place for each raker.
+These are **checked at run time**, wherever the compiler hasn't proved them: that no count of grams is negative or overflows, that an index is in range, and that the yard has a place for each raker. Each save and load also checks that the dike stands, that the yard's order has each place once, and that the coins, clocks and currents are in range. Coins aren't checked against what was shipped, since the books don't keep each sale's grade.
 
 These are **only tested**:
 - How fast brine flows and mixes, when a gate drops, and that rain dissolves a crust of salt.
 - Finding the ponds, their depths and the gates that lead down, which plots a stroke or a job rakes, the other tools, grades and prices.
 - That a pinch changes nothing, that the keyboard does what the mouse does, and that any stroke that rakes stands the crew down.
 - The starting works, the crew's choices and hints, when the boat calls, the flamingos and the forecast.
-- That brine goes from blue through green to pink, and that of two heaps with the same impurity, the purer is whiter.
+- That brine goes from blue through green to pink, that of two heaps with the same impurity, the purer is whiter, and that strong brine and heaps look much the same in any light.
+- That loaded works go on as the original would, the messages about saving, and which tab has the works.
+- That a tool marks what it will change, that no message covers the card, and that the heaps' labels stand apart.
 - What the page shows. Its tests read the text, and look in the picture for the brines, crusts, walls, gates, heaps, salters, birds, boat, buildings, night and rain. Their heap figures are worked out from the minerals' limits, or from the crust that left the ground.
 
 Ripples, foam, cloud shadows, wind and other fine detail have only been looked at. It has only been run on a GPU that's drawn in software, so its frame rate on a real one hasn't been measured.
@@ -56,7 +62,8 @@ Ripples, foam, cloud shadows, wind and other fine detail have only been looked a
 It's all in site/src.
 - rules/ has the works, in whole numbers. Start with plot.stet, stock.stet and works.stet, which have the claims about brine. Their lemmas are in rules/proofs.
 - world.stet adds the crew, the yard, the boat and the flock, and hand.stet has the player's tools. The claims about heaps start in yard.stet.
+- saved.stet turns a world into text and back, and keeper.stet keeps that in the browser. If you change a type that's saved, run `stet accept`.
 - draw/ paints it all, starting from scene.stet. There are no images, since each shape is cut out by a shader.
 - app.stet, game.stet and panels/ are the page.
 
-The page uses Stet's look, icons, dialog, toasts, tooltips, shortcuts, data_table and gestures. It leaves out extra/zoomable, which enlarges finished markup and pans at any drag. Here the shaders redraw at each zoom, and the tools need the drags.
+The page uses Stet's look, icons, dialog, toasts, tooltips, shortcuts, data_table and gestures. It leaves out extra/zoomable, which enlarges finished markup and pans at any drag. Here the shaders redraw at each zoom, and the tools need the drags. It leaves out widgets/floating for the hints, since that keeps a box inside the window but not clear of another box. It uses `Storage` and not a slot, which would have every tab follow each save, and doesn't say why a value couldn't be read.

@@ -57,6 +57,24 @@ test "only a new works has a welcome, and no time passes while the page is close
   expect later.tab.is_checked("Crew")
 }
 
+test "while the works run, what's saved is never more than half a second behind" {
+  set_time_limit(15m)
+  player = Player()
+  player.tab.set_frame_rate(20)
+  wait(1s)
+  var seen = List<Int>()
+  for _ in 0..40 {
+    wait(50ms)
+    seen.push(player.saved_world().works.ticks)
+  }
+
+  // There's a tick in each frame, and no save in most.
+  player.tab.click("Pause")
+  expect 0 <= player.saved_world().works.ticks - seen[39] <= 10
+  expect every frame in 10..40 { 9 <= seen[frame] - seen[frame - 10] <= 11 }
+  expect Set.of(seen).size <= 5
+}
+
 test "a reload just after the boat's first purchase neither loses its coins nor pays them again" {
   set_time_limit(15m)
   player = Player()
