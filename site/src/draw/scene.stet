@@ -55,6 +55,7 @@ fn draw_sky(edit pass: RenderPass, world: World, tiles: Tiles, cones: [Cone], st
     shine = max(ground.shine_at(at, tiles, stage), heaps.shine_at(at, piles.items(), stage))
     sky.light_at(at, shine, lamps.items(), stage).opaque()
   })
+
   pass.fill_with_alpha(:alpha, pixel => sky.air_at(pixel.position_2d(), stage))
 }
 

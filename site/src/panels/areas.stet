@@ -10,7 +10,9 @@ pub live toolbar = watch(".toolbar")
 pub helper watch(selector: Str) {
   pub var area: Area? = none
 
-  task measure { await page.watch_rect(selector, rect => @area = area_of(rect)) }
+  task measure {
+    await page.watch_rect(selector, rect => @area = area_of(rect))
+  }
 }
 
 fn area_of(found: page.Rect?) -> Area? {

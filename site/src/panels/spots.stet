@@ -42,7 +42,9 @@ pub fn Hint.spot_clear_of(self, card: Area, taken: [Area]) -> Spot {
   ([card] + taken)
       .flat_map(area => Side.all.map(side => @spot_beyond(area, side)))
       .filter(spot => not spot.area.overlaps(card) and not taken.any(it => spot.area.overlaps(it)))
-      .min_by(spot => (spot.area.left + @width / 2 - @x).abs() + (spot.area.top + @height / 2 - @y).abs())
+      .min_by(
+        spot => (spot.area.left + @width / 2 - @x).abs() + (spot.area.top + @height / 2 - @y).abs()
+      )
     else @spot_beyond(card, :below)
 }
 

@@ -34,6 +34,7 @@ pub fn Pond.fullness(self, mineral: Mineral, stock: Stock) -> Int {
     brine = stock.plots[id].brine
     brine.water >= land.millimeter and brine.dissolved.grams(mineral) >= brine.capacity(mineral)
   })
+
   if is_at_limit { 100 } else if @is_drained() { 0 } else { min(@brine.saturation(mineral), 99) }
 }
 
