@@ -243,8 +243,10 @@ test "a tab that loses the works drops its question about starting again" {
 
 // A test that has parameters would have its random numbers drawn too, and give two tabs one uuid.
 test "of three tabs that take the works in any order, all stop but the last to take them" {
-  set_time_limit(5m)
-  takers = [each(0..3), each(0..3), each(0..3)]
+  set_time_limit(15m)
+
+  // Each of the 27 runs of three turns is somewhere in this.
+  takers = "00010020110120210221112122200".bytes.map(digit => Int(digit - '0'))
   tabs = List.filled_by(3, _ => open_tab("/"))
   var holder = 2
   wait(1s)
