@@ -9,18 +9,35 @@ A seaside salt works in the browser, written in Stet and drawn by WebGPU. Seawat
 ## What you can do
 - **Watch.** Four salters work the gates and rake the pans, flamingos follow the green brine, and a boat buys the heaps. You can pause, hurry and zoom. Strong brine, salt and heaps keep their colors at night and in a storm.
 - **Take over.** Click a gate or rake a pond, and the crew stands down and leaves you hints. A gate drops shut when its water stops.
-- **Rake.** A clean heap is white, a chalky one is gray and a bitter one is amber. Seawater that's simply dried is 75% salt, and the boat pays twenty times as much for 96%. Only a full yard sells a heap to make room, and it picks the oldest, but no heap is sold while it's still being raked.
+- **Rake.** A clean heap is white, a chalky one is gray and a bitter one is amber. Seawater that's simply dried is 75% salt, and the boat pays twenty times as much for 96%. Only a full yard sells a heap to make room, and it picks the oldest that isn't promised, but no heap is sold while it's still being raked.
+- **Fill orders.** Click a heap with Tend to promise it to an order for salt, chalk or bitter salts. The Orders button opens the list.
 - **Build.** Draw walls, fit gates and dig them away. The crew works the ponds that you make, by the gates that lead down to a lower terrace from where a pond's water lies. Only the outer dike can't be dug. A tool marks just the walls and gates that it will change.
 - **Look closer.** Point at a pond to see its greatest depth and how near each mineral is to its limit, or open the ledger to see where every gram has gone. A bar is full just while its mineral is at its limit somewhere in the pond, not counting a film of less than a millimeter. The title names the last mineral to get there, but "Nearly ready to salt" goes before chalk.
 - **Use the keyboard.** Tab to the works, and the arrows move a cursor. Space clicks, or drags while it's held, and plus and minus zoom.
 
 The minerals settle in their real order, but their limits are chosen for play.
 
+## Orders
+Each mineral has three orders, open one at a time. Each gives a weight of heaps, the least share of that mineral in each heap, the days allowed and a reward in coins.
+
+| Mineral | First | Second | Third |
+|-|-|-|-|
+| Salt | 3 t, 96%, 2 days, 200 | 12 t, 97%, 6 days, 1,000 | 10 t, 97.5%, 10 days, 3,000 |
+| Chalk | 2 t, 90%, 2 days, 200 | 5 t, 95%, 6 days, 800 | 8 t, 99%, 12 days, 2,000 |
+| Bitter salts | 2 t, 30%, 4 days, 400 | 5 t, 35%, 8 days, 1,200 | 8 t, 41%, 12 days, 3,000 |
+
+- **When it's due.** An order that opens on day 1 with 2 days is due by the end of day 3. A late one stays open, for half its reward. The day that its last heap is loaded decides, and not the day of the promise.
+- **Promising.** With Tend, a click, a tap or Space promises a finished heap to the open order whose share it reaches, and gives it a flag. Another takes it back. The crew stays at work, and never promises. A heap that's still being raked, one that suits no order and a fifth are refused, with the first of those reasons that applies.
+- **The boat** loads promised heaps first, oldest first, even if that leaves fewer than four on show. Then it buys the oldest of the rest, down to four on show. It holds four in all. A promised heap is paid for at its usual price, and its whole weight counts toward its order. No other sale counts.
+- **Once the weight is reached,** the reward is paid, the page says so, and that mineral's next order opens from zero. Heaps that were promised to the old order pass to the new one if they reach its share. Otherwise, or after the third, they're freed.
+- **When all nine are filled,** the page celebrates once, with the day and how many were on time. Play goes on.
+
 ## What's kept
 The browser keeps the works, with no button to press, and no time passes while the page is closed.
-- **A reload or a later visit** brings back the brine, crusts, walls, gates, heaps and their order of age, coins, ledger, clock, forecast, boat, crew's switch and pace, all as they stood at one moment. It loses at most the last half second of play, and nothing if the game was paused, though a browser that's killed may lose a minute. The birds, the salters' places, the tool and the zoom start afresh, and there's no welcome.
+- **A reload or a later visit** brings back the brine, crusts, walls, gates, heaps and their order of age, orders, promises, coins, ledger, clock, forecast, boat, crew's switch and pace, all as they stood at one moment. It loses at most the last half second of play, and nothing if the game was paused, though a browser that's killed may lose a minute. The birds, the salters' places, the tool and the zoom start afresh, and there's no welcome.
 - **An unfinished stroke or job** comes back as a finished heap. A salter rakes the rest of its pan into a new one, however little is left.
-- **Start again** asks first, with the clock stopped. It gives what a first visit does: the starting works with new weather and no coins, at the usual pace and with the crew on.
+- **Start again** asks first, with the clock stopped. It gives what a first visit does: the starting works with new weather, no coins and the first three orders, at the usual pace and with the crew on.
+- **A save from before there were orders** opens with the first three, which count their days from its current day.
 - **If what's saved can't be read, or its books don't balance,** a new works takes its place, and the page says which it was. If the browser won't save, play goes on, and the page says so once and keeps trying.
 - **With two tabs,** the one opened last has the works. The other stops, says so, and offers to take them back as they now stand.
 
