@@ -1,10 +1,22 @@
 // What a heap of raked crust is worth.
-import ./minerals { Minerals }
+import ./minerals { Mineral, Minerals }
 
 // In hundredths of a percent.
 pub type Purity = Int where 0 <= it <= 10_000
 
-// The share of salt in a heap. It's rounded down, so no heap is called purer than it is.
+// The share of one mineral in a heap. It's rounded down, so no heap is called purer than it is.
+pub fn share(heap: Minerals, mineral: Mineral) -> Purity {
+  spec weight = heap.chalk + heap.salt + heap.bitter
+  claim if weight > 0 {
+    result * weight <= heap.grams(mineral) * 10_000 < (result + 1) * weight
+  } else {
+    result == 0
+  }
+
+  if heap.weight() == 0 { 0 } else { heap.grams(mineral) * 10_000 / heap.weight() }
+}
+
+// The share of salt in a heap.
 pub fn purity(heap: Minerals) -> Purity {
   spec weight = heap.chalk + heap.salt + heap.bitter
   claim if weight > 0 {
@@ -13,7 +25,7 @@ pub fn purity(heap: Minerals) -> Purity {
 
   claim (result == 10_000) == (heap.salt > 0 and heap.chalk == 0 and heap.bitter == 0)
 
-  if heap.weight() == 0 { 0 } else { heap.salt * 10_000 / heap.weight() }
+  share(heap, :salt)
 }
 
 pub table Grade | label: Str       | least_purity: Purity | coins_a_tonne: Int {
