@@ -6,6 +6,7 @@ import widgets/dialog
 import widgets/shortcuts
 import widgets/toasts
 import widgets/tooltips
+import ./boat { Boat }
 import ./crew { Crew, Salter }
 import ./draw/scene
 import ./game
@@ -18,6 +19,7 @@ import ./panels/labels { Labels }
 import ./panels/ledger { Ledger }
 import ./panels/stopped { Stopped }
 import ./panels/toolbar { Toolbar }
+import ./rules/orders { Orders }
 import ./rules/plan
 import ./rules/stock { Stock }
 import ./rules/works { Works }
@@ -31,6 +33,10 @@ claim never uses Stock.evaporate except [Works.tick, plan.starting_works]
 claim never uses Stock.settle except [Works.tick, plan.starting_works]
 claim never uses Stock.rake except [Yard.rake, plan.starting_works]
 claim never uses Stock.ship except [Yard.sell]
+
+// A heap only counts toward an order as the boat loads it.
+claim never uses Yard.load except [Boat.advance]
+claim never uses Orders.deliver except [Yard.load]
 
 // Only the player's hand and the crew add to a heap, or say that it's finished.
 claim never uses Yard.rake except [Hand.move_to, Salter.walk]

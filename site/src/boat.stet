@@ -1,4 +1,4 @@
-// The boat that calls every other day, and buys the older heaps.
+// The boat that calls every other day, and buys the promised heaps and the older ones.
 import json { Json }
 import shading { Vec2, saturate, vec2 }
 import ./rules/minerals { Minerals }
@@ -38,10 +38,16 @@ pub fn Boat.way_out(self) -> F32 {
 
 pub fn Boat.at(self) -> Vec2 { mooring + vec2(-5, 34) * @way_out().powi(2) }
 
-pub fn Boat.advance(edit self, seconds: F32, edit yard: Yard, edit stock: Stock) {
-  claim every raker: Raker {
-    yard.with_stock(stock).has_spared(raker, old yard.with_stock(stock))
-  }
+pub fn Boat.advance(edit self, seconds: F32, today: Int, edit yard: Yard, edit stock: Stock) {
+  spec before = old yard.with_stock(stock)
+  proved require yard.with_stock(stock).can_keep_promises()
+  claim every raker: Raker { yard.with_stock(stock).has_spared(raker, before) }
+
+  // Nothing changes in the yard, unless a heap goes from there to the deck.
+  claim identical(yard.with_stock(stock), before)
+    or @cargo.last() is some(load)
+      and load.heap == before.stock.heaps[load.from]
+      and yard.with_stock(stock).has_loaded(load.from, today, before)
 
   @clock += seconds
   if @clock > casts_off + sailing_seconds { (@clock, @cargo) = (@clock - voyage_seconds, []) }
@@ -50,5 +56,5 @@ pub fn Boat.advance(edit self, seconds: F32, edit yard: Yard, edit stock: Stock)
   if not is_ready or @clock + loading_seconds > casts_off or @cargo.size == most_heaps { return }
   from = yard.next_for_sale(stock) else return
   @cargo.push(Cargo { heap: stock.heaps[from], from, loaded: @clock })
-  yard.sell(from, edit stock)
+  yard.load(from, today, edit stock)
 }

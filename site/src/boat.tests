@@ -10,11 +10,11 @@ test "the boat pays for the oldest heaps, leaves the newest four, and comes back
   }
 
   before = copy stock.heaps
-  for _ in 0..30 { boat.advance(1, edit yard, edit stock) }
+  for _ in 0..30 { boat.advance(1, 0, edit yard, edit stock) }
   expect boat.at() == mooring and boat.cargo.map(it => it.heap) == before[..3]
   expect stock.heaps[..3] == [Minerals {}; 3] and stock.heaps[3..] == before[3..]
   expect yard.coins == before[..3].sum(heap.price)
 
-  for _ in 30..96 { boat.advance(1, edit yard, edit stock) }
+  for _ in 30..96 { boat.advance(1, 0, edit yard, edit stock) }
   expect boat == Boat()
 }

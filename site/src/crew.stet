@@ -83,6 +83,7 @@ pub fn Crew.set_working(edit self, is_working: Bool, works: Works, edit yard: Ya
   proved require @has_finished_heaps(yard)
   claim @has_finished_heaps(yard)
   claim yard.place_kept_for(:player) == old yard.place_kept_for(:player)
+  claim identical(yard.orders, old yard.orders) and yard.promised == old yard.promised
 
   if replace(edit @is_working, is_working) == is_working or is_working { return }
   for number, edit salter in @salters {
@@ -156,6 +157,9 @@ pub fn Crew.advance(edit self, seconds: F32, edit works: Works, edit yard: Yard)
   claim @has_finished_heaps(yard)
   claim works.walls.stand_as_in(old works.walls)
 
+  // The crew never promises, and never touches a promised heap or an order.
+  claim yard.with_stock(works.stock).has_left_promises(before)
+
   // Only a salter who's on a job has a heap that changes, so none can be shared under another name.
   claim every raker: Raker {
     (old self).is_on_a_job(raker) or yard.with_stock(works.stock).has_spared(raker, before)
@@ -208,6 +212,7 @@ fn Salter.finish(edit self, raker: Raker, edit works: Works, edit yard: Yard) {
   }
 
   claim identical(works.stock, old works.stock)
+  claim identical(yard.orders, old yard.orders) and yard.promised == old yard.promised
   claim works.walls.stand_as_in(old works.walls)
 
   _ = yard.finish_heap(raker, works.stock)

@@ -8,9 +8,10 @@ import ./rules/chores { Chore, chores }
 import ./rules/land { PlotId }
 import ./rules/minerals { Minerals }
 import ./rules/plan
+import ./rules/stock { HeapId }
 import ./rules/weather
 import ./rules/works { Works }
-import ./yard { KeptYard, Raker, Snapshot, Yard }
+import ./yard { KeptYard, Raker, Refusal, Snapshot, Yard }
 import ./rules/walls { Walls }
 
 const tick_seconds = 1.0 / F64(weather.ticks_a_second)
@@ -41,6 +42,12 @@ pub type World {
   // However long a stroke lasts, the crew, the boat and the weather leave its heap alone.
   claim every method except [rake, finish_stroke, walls] {
     @yard.with_stock(@works.stock).has_spared(:player, old @yard.with_stock(@works.stock))
+  }
+  // Each promised heap reaches the share of an open order.
+  claim @yard.with_stock(@works.stock).can_keep_promises()
+  // Only the player's click and the boat's call change a promise, a promised heap or an order.
+  claim every method except [toggle_promise, advance, work, walls] {
+    @yard.with_stock(@works.stock).has_left_promises(old @yard.with_stock(@works.stock))
   }
   // The crew and the weather never build or take away a wall or a gate.
   claim every method except [walls] { @works.walls.stand_as_in(old @works.walls) }
@@ -88,7 +95,7 @@ pub fn World.restored(kept: KeptWorld) -> World {
 
   var world = World {
     works: kept.works,
-    yard: Yard.restored(kept.yard, kept.works.stock),
+    yard: Yard.restored(kept.yard, kept.works.stock, kept.works.day()),
     flock: Flock(kept.works.ticks),
     crew: Crew.restored(kept.crew, kept.works.walls),
     boat: kept.boat,
@@ -117,7 +124,7 @@ pub fn World.advance(edit self, seconds: F64, pace: Int = 1) {
 // Moves on by no more than a tick.
 fn World.work(edit self, seconds: F64) {
   @crew.advance(F32(seconds), edit @works, edit @yard)
-  @boat.advance(F32(seconds), edit @yard, edit @works.stock)
+  @boat.advance(F32(seconds), @works.day(), edit @yard, edit @works.stock)
   @flock.advance(F32(seconds), @works.stock)
   @unspent += seconds
   if @unspent < tick_seconds { return }
@@ -142,6 +149,12 @@ pub fn World.finish_stroke(edit self) -> Minerals? {
   claim identical(@works, old @works)
 
   @yard.finish_heap(:player, @works.stock)
+}
+
+pub fn World.toggle_promise(edit self, id: HeapId) -> Refusal? {
+  claim identical(@works, old @works) and identical(@crew, old @crew)
+
+  @yard.toggle_promise(id, @works.stock)
 }
 
 pub fn World.set_crew_working(edit self, is_working: Bool) {

@@ -1,13 +1,15 @@
-// The yard where raked salt is heaped up and sold. The heaps themselves are in the Stock.
+// The yard where raked salt is heaped up, promised and sold. The heaps themselves are in the Stock.
 import json { Json }
 import shading { Vec2, exp, mix, vec2 }
 import ./rules/heap
 import ./rules/land { PlotId }
 import ./rules/minerals { Mineral, Minerals }
+import ./rules/orders { Orders }
 import ./rules/stock { HeapId, Stock, heap_count }
 
 pub const toss_seconds: F32 = 1.5
 const kept_on_show = 4
+pub const most_promised = 4
 
 // In plots.
 pub const heap_spacing: F32 = 1.66
@@ -24,9 +26,12 @@ pub type Raker = player | salter(Int)
 // `shown_tonnes` follows each heap's weight, so that a heap is seen to grow and shrink. `furrows`
 // says how fresh the marks of a rake are on each plot, from 1 down to 0. `by_age` has every place,
 // in the order that their last heaps were started. `growing` has the place of each heap that's
-// still being raked, which is kept for its raker until the stroke or job is over.
+// still being raked, which is kept for its raker until the stroke or job is over. A heap
+// that's `promised` is for the one open order that it suits.
 pub type Yard {
   pub readonly coins: Int = 0,
+  pub readonly orders: Orders,
+  pub readonly promised: List<HeapId> = [],
   pub readonly tosses: List<Toss> = [],
   pub readonly shown_tonnes: List<F32>,
   pub readonly furrows: List<F32> = List.filled(land.plot_count, F32(0)),
@@ -38,6 +43,13 @@ pub type Yard {
   claim every raker, place in @growing {
     every other, other_place in @growing { raker == other or place != other_place }
   }
+  // Only finished heaps are promised, each once, and no more than four.
+  claim @promised.size <= most_promised and are_distinct(@promised)
+  claim every _, place in @growing { not @promised.has(place) }
+
+fn are_distinct(ids: [HeapId]) -> Bool {
+  every id in 0..heap_count { ids.count(it => it == id) <= 1 }
+}
 
 pub fn Yard.place_kept_for(self, raker: Raker) -> HeapId? { @growing.get(raker) }
 
@@ -58,7 +70,19 @@ pub spec fn Snapshot.raked_by(self, raker: Raker, mineral: Mineral) -> Int {
 pub spec fn Snapshot.in_crusts(self, mineral: Mineral) -> Int { @stock.in_crusts(mineral) }
 
 spec fn Snapshot.has_room(self) -> Bool {
-  any id in 0..heap_count { @stock.heaps[id].weight() == 0 and not @yard.is_growing(id) }
+  any id in 0..heap_count { @stock.heaps[id].weight() == 0 and @yard.is_free(id) }
+}
+
+// Whether each promised heap has an open order whose share it reaches.
+pub spec fn Snapshot.can_keep_promises(self) -> Bool {
+  every id in @yard.promised { @yard.orders.suited_by(@stock.heaps[id]) is not none }
+}
+
+// Whether the orders, the promises and the promised heaps are all just as they were.
+pub spec fn Snapshot.has_left_promises(self, before: Snapshot) -> Bool {
+  identical(@yard.orders, before.yard.orders)
+    and @yard.promised == before.yard.promised
+    and every id in before.yard.promised { @stock.heaps[id] == before.stock.heaps[id] }
 }
 
 pub spec fn Snapshot.has_spared(self, raker: Raker, before: Snapshot) -> Bool {
@@ -73,6 +97,7 @@ pub spec fn Snapshot.has_spared_all_but(self, raker: Raker, before: Snapshot) ->
 // Whether all the crust that has left the ground is on this raker's one heap, and nothing else is.
 pub spec fn Snapshot.is_raking_by(self, raker: Raker, before: Snapshot) -> Bool {
   @has_spared_all_but(raker, before)
+    and @has_left_promises(before)
     and (before.heap_of(raker) is none
       or @yard.place_kept_for(raker) == before.yard.place_kept_for(raker))
     and every mineral: Mineral {
@@ -82,7 +107,11 @@ pub spec fn Snapshot.is_raking_by(self, raker: Raker, before: Snapshot) -> Bool 
 }
 
 pub fn Yard.new(stock: Stock) -> Yard {
-  Yard.restored(KeptYard { coins: 0, by_age: List.filled_by(heap_count, id => HeapId(id)) }, stock)
+  Yard.restored(
+    KeptYard { coins: 0, by_age: List.filled_by(heap_count, id => HeapId(id)) },
+    stock,
+    0,
+  )
 }
 
 // What a reload keeps. Nobody is raking after one, so every heap comes back finished.
@@ -91,8 +120,13 @@ pub data KeptYard is Json { coins: Int, by_age: List<HeapId> }
 
 pub fn Yard.kept(self) -> KeptYard { KeptYard { coins: @coins, by_age: @by_age } }
 
-pub fn Yard.restored(kept: KeptYard, stock: Stock) -> Yard {
-  Yard { coins: kept.coins, shown_tonnes: stock.heaps.map(tonnes), by_age: kept.by_age }
+pub fn Yard.restored(kept: KeptYard, stock: Stock, today: Int) -> Yard {
+  Yard {
+    coins: kept.coins,
+    orders: Orders(today),
+    shown_tonnes: stock.heaps.map(tonnes),
+    by_age: kept.by_age,
+  }
 }
 
 pub spec fn Yard.agrees_with(self, kept: KeptYard) -> Bool {
@@ -105,16 +139,21 @@ pub fn place_of(id: HeapId) -> Vec2 { vec2(3.6 + F32(id) * heap_spacing, -1.75) 
 
 pub fn Yard.is_growing(self, id: Int) -> Bool { @growing.any((_, place) => place == id) }
 
-// Empty places are used in turn. In a full yard, the oldest finished heap is sold to make room.
+pub fn Yard.is_promised(self, id: HeapId) -> Bool { @promised.has(id) }
+
+fn Yard.is_free(self, id: HeapId) -> Bool { not @is_growing(id) and not @is_promised(id) }
+
+// Empty places are used in turn. A full yard sells its oldest finished heap that isn't promised.
 fn Yard.start_heap(edit self, raker: Raker, edit stock: Stock) -> HeapId {
   claim @place_kept_for(raker) == result and stock.heaps[result] == Minerals {}
   claim stock.plots == old stock.plots
   claim if (old @with_stock(stock)).has_room() { stock.shipped == old stock.shipped }
   claim @with_stock(stock).has_spared_all_but(raker, old @with_stock(stock))
+  claim @with_stock(stock).has_left_promises(old @with_stock(stock))
 
-  id = @by_age.first_where(it => stock.heaps[it].weight() == 0 and not @is_growing(it))
-    else @by_age.first_where(it => not @is_growing(it))
-    else panic("There are more places than rakers.")
+  id = @by_age.first_where(it => stock.heaps[it].weight() == 0 and @is_free(it))
+    else @by_age.first_where(it => @is_free(it))
+    else panic("There are more places than rakers and promises.")
   @sell(id, edit stock)
   @by_age = @by_age.filter(it => it != id) + [id]
   @growing[raker] = id
@@ -128,19 +167,91 @@ pub fn Yard.finish_heap(edit self, raker: Raker, stock: Stock) -> Minerals? {
     other == raker or @place_kept_for(other) == (old self).place_kept_for(other)
   }
 
+  claim identical(@orders, old @orders) and @promised == old @promised
+
   stock.heaps[try @growing.swap_remove(raker)]
 }
 
-// The oldest finished heap, unless it's one of the few that are kept on show.
+// Why a heap can't be promised.
+pub type Refusal = unfinished | unsuited(Minerals) | too_many
+
+// Promises a heap to the order that it suits, or takes it back if it's promised already.
+pub fn Yard.toggle_promise(edit self, id: HeapId, stock: Stock) -> Refusal? {
+  spec before = old self
+  spec can_promise = not before.is_growing(id)
+    and before.orders.suited_by(stock.heaps[id]) is not none
+    and before.promised.size < 4
+  claim (result is none) == (before.is_promised(id) or can_promise)
+  claim @is_promised(id) == (can_promise and not before.is_promised(id))
+  claim every other: HeapId {
+    other == id or @is_promised(other) == before.is_promised(other)
+  }
+
+  claim identical(self, Yard { ..before, promised: @promised })
+
+  if @is_promised(id) {
+    @promised = @promised.filter(it => it != id)
+    return none
+  }
+
+  if @is_growing(id) { return :unfinished }
+  if @orders.suited_by(stock.heaps[id]) is none { return :unsuited(stock.heaps[id]) }
+  if @promised.size == most_promised { return :too_many }
+  @promised.push(id)
+  none
+}
+
+// The oldest promised heap. Failing that it's the oldest finished heap, unless that's one of the
+// few that are kept on show.
 pub fn Yard.next_for_sale(self, stock: Stock) -> HeapId? {
   claim if result is some(id) { not @is_growing(id) }
+  claim @promised.is_empty() or result is some(id) and @is_promised(id)
 
+  if @by_age.first_where(id => @is_promised(id)) is some(id) { return id }
   standing = @by_age.filter(id => stock.heaps[id].weight() > 0)
   standing[..max(standing.size - kept_on_show, 0)].first_where(id => not @is_growing(id))
 }
 
-pub fn Yard.sell(edit self, id: HeapId, edit stock: Stock) {
-  proved require not @is_growing(id)
+// Sells a heap to the boat. If it was promised, it counts toward its order.
+pub fn Yard.load(edit self, id: HeapId, today: Int, edit stock: Stock) {
+  spec before = old @with_stock(stock)
+  proved require not @is_growing(id) and @with_stock(stock).can_keep_promises()
+  claim every raker: Raker { @with_stock(stock).has_spared(raker, before) }
+  claim @with_stock(stock).has_loaded(id, today, before)
+
+  if @is_promised(id) {
+    @coins += @orders.deliver(stock.heaps[id], today)
+
+    // If that filled the order, the next one may ask for more than a promised heap has.
+    @promised = @promised.filter(it => it != id and @orders.suited_by(stock.heaps[it]) is not none)
+  }
+
+  @sell(id, edit stock)
+}
+
+// Whether just this heap has gone, for its price and any reward, and counted only if it was
+// promised. Any other promise stands, so long as an open order will take its heap.
+pub spec fn Snapshot.has_loaded(self, id: HeapId, today: Int, before: Snapshot) -> Bool {
+  (pile, now, was) = (before.stock.heaps[id], @yard, before.yard)
+  @stock.heaps[id] == Minerals {}
+    and now.coins == was.coins + heap.price(pile) + now.orders.rewards() - was.orders.rewards()
+    and (if was.is_promised(id) {
+      now.orders.have_counted(pile, today, was.orders)
+    } else {
+      identical(now.orders, was.orders)
+    })
+    and every other: HeapId {
+      (other == id or @stock.heaps[other] == before.stock.heaps[other])
+        and now.is_promised(other)
+          == (other != id
+            and was.is_promised(other)
+            and now.orders.suited_by(@stock.heaps[other]) is not none)
+    }
+}
+
+fn Yard.sell(edit self, id: HeapId, edit stock: Stock) {
+  proved require @is_free(id)
+  claim @with_stock(stock).has_left_promises(old @with_stock(stock))
   claim every raker: Raker { @with_stock(stock).has_spared(raker, old @with_stock(stock)) }
   claim @coins == old @coins + heap.price((old stock.heaps)[id]) and stock.heaps[id] == Minerals {}
 

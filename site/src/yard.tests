@@ -1,4 +1,6 @@
 import random
+import ./rules/orders { heap_with }
+import ./rules/stock { add_to_heap }
 
 type Step = rake | finish | call_boat
 
@@ -40,7 +42,7 @@ test "heaps are sold oldest first, by the boat or a yard that's full, whoever is
         if own is some(k) { piles[k].raker = none }
       }
       :call_boat => {
-        if yard.next_for_sale(stock) is some(id) { yard.sell(id, edit stock) }
+        if yard.next_for_sale(stock) is some(id) { yard.load(id, 0, edit stock) }
         if piles[..max(piles.size - 4, 0)].find_where(it => it.raker is none) is some(oldest) {
           shipped = shipped.plus(piles.remove(oldest).minerals)
         }
@@ -49,5 +51,129 @@ test "heaps are sold oldest first, by the boat or a yard that's full, whoever is
 
     expect stock.shipped == shipped
     expect piles.all(pile => stock.heaps.has(pile.minerals))
+  }
+}
+
+// Adds to a raker's heap, as if these grams had been raked.
+fn pile_on(edit yard: Yard, raker: Raker, pile: Minerals, edit stock: Stock) -> HeapId {
+  id = yard.place_kept_for(raker) else yard.start_heap(raker, edit stock)
+  add_to_heap(edit stock, id, pile)
+  id
+}
+
+// Puts a finished heap in the yard.
+pub fn put_heap(edit yard: Yard, pile: Minerals, edit stock: Stock) -> HeapId {
+  id = pile_on(edit yard, :player, pile, edit stock)
+  _ = yard.finish_heap(:player, stock)
+  id
+}
+
+// The model of the orders is written from the ticket, and has a Book for each mineral. A promise
+// names its mineral, where the yard goes by what a heap suits.
+data Book { filled: Int = 0, opened: Int = 0, delivered: Int = 0 }
+data Lot { id: HeapId, minerals: Minerals, raker: Raker?, promised_to: Mineral? = none }
+type Model { books: List<Book> = List.filled(3, Book {}), lots: List<Lot> = [], coins: Int = 0 }
+
+// The tonnes, the share in thousandths, the days and the reward.
+fn Model.terms(self, mineral: Mineral) -> (Int, Int, Int, Int)? {
+  three = match mineral {
+    :salt => [(3, 960, 2, 200), (12, 970, 6, 1000), (10, 975, 10, 3000)]
+    :chalk => [(2, 900, 2, 200), (5, 950, 6, 800), (8, 990, 12, 2000)]
+    :bitter => [(2, 300, 4, 400), (5, 350, 8, 1200), (8, 410, 12, 3000)]
+  }
+
+  three.get(@books[Int(mineral)].filled)
+}
+
+fn Model.reaches(self, pile: Minerals, mineral: Mineral) -> Bool {
+  @terms(mineral) is some((_, share, _, _)) and pile.grams(mineral) * 1000 >= share * pile.weight()
+}
+
+fn Model.click(edit self, k: Int) -> Refusal? {
+  if @lots[k].promised_to.take() is not none { return none }
+  if @lots[k].raker is not none { return :unfinished }
+  wanted = Mineral.all.first_where(it => @reaches(@lots[k].minerals, it))
+  if wanted is none { return :unsuited(@lots[k].minerals) }
+  if @lots.count(lot => lot.promised_to is not none) == 4 { return :too_many }
+  @lots[k].promised_to = wanted
+  none
+}
+
+fn Model.load(edit self, today: Int) {
+  k = @lots.find_where(lot => lot.promised_to is not none)
+    else @lots[..max(@lots.size - 4, 0)].find_where(lot => lot.raker is none)
+    else return
+  loaded = @lots.remove(k)
+  @coins += heap.price(loaded.minerals)
+  mineral = loaded.promised_to else return
+  (tonnes, _, days, reward) = @terms(mineral) else panic("It's promised to no order.")
+  @books[Int(mineral)].delivered += loaded.minerals.weight()
+  book = @books[Int(mineral)]
+  if book.delivered < tonnes * 1_000_000 { return }
+  @coins += if today <= book.opened + days { reward } else { reward / 2 }
+  @books[Int(mineral)] = Book { filled: book.filled + 1, opened: today }
+  for other in 0..@lots.size {
+    if @lots[other].promised_to == mineral and not @reaches(@lots[other].minerals, mineral) {
+      @lots[other].promised_to = none
+    }
+  }
+}
+
+fn Model.rake(edit self, id: HeapId, raker: Raker, pile: Minerals) {
+  if @lots.find_where(lot => lot.raker == raker) is some(own) {
+    @lots[own].minerals = @lots[own].minerals.plus(pile)
+    return
+  }
+
+  if @lots.size == 10 {
+    oldest = @lots.find_where(lot => lot.raker is none and lot.promised_to is none)
+    @coins += heap.price(@lots.remove(oldest else panic("There's no place.")).minerals)
+  }
+
+  @lots.push(Lot { id, minerals: pile, raker })
+}
+
+test "while five rake, the player promises and the boat loads, the yard agrees with a plain model" (
+  seed: Int,
+) {
+  var stock = Stock(), rng = random.new(seed)
+  var yard = Yard(stock), model = Model {}
+  for step in 0..800 {
+    today = step / 20
+    raker = [Raker.player, :salter(0), :salter(1), :salter(2), :salter(3)][rng.below(5)]
+    match rng.below(12) {
+      0..=2 => {
+        // A heap is at one of the nine shares, or just short of it.
+        terms = orders.Terms.all[rng.below(9)]
+        pile =
+          heap_with(terms.mineral, terms.share - rng.below(3) / 2, rng.between(1, 4) * 1_000_000)
+        model.rake(pile_on(edit yard, raker, pile, edit stock), raker, pile)
+      }
+      3..=6 => {
+        _ = yard.finish_heap(raker, stock)
+        for edit lot in model.lots {
+          if lot.raker == raker { lot.raker = none }
+        }
+      }
+      7..=10 => if not model.lots.is_empty() {
+        k = rng.below(model.lots.size)
+        expect yard.toggle_promise(model.lots[k].id, stock) == model.click(k)
+      }
+      else => {
+        if yard.next_for_sale(stock) is some(id) { yard.load(id, today, edit stock) }
+        model.load(today)
+      }
+    }
+
+    expect yard.coins == model.coins
+    expect stock.heaps.count(pile => pile.weight() > 0) == model.lots.size
+    expect model.lots.all(lot => stock.heaps[lot.id] == lot.minerals)
+    expect yard.promised.sorted()
+      == model.lots.filter(lot => lot.promised_to is not none).map(lot => lot.id).sorted()
+    for mineral in Mineral.all {
+      book = model.books[Int(mineral)]
+      expect yard.orders.open_for(mineral).map(it => (it.terms.rank, it.due, it.delivered))
+        == model.terms(mineral).map(it => (book.filled + 1, book.opened + it.2, book.delivered))
+    }
   }
 }
