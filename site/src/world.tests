@@ -1,0 +1,178 @@
+import ./rules/heap
+import ./rules/minerals { Mineral }
+import ./rules/orders { Order, heap_with }
+import ./rules/ponds { Survey }
+import ./rules/weather { ticks_a_day, ticks_an_hour }
+import ./saved { run_until }
+
+// Days are counted from 1 here, as the page does.
+pub fn tick_at(day: Int, hour: Int) -> Int { (day - 1) * ticks_a_day + hour * ticks_an_hour }
+
+fn due_day(world: World, mineral: Mineral) -> Int? {
+  world.yard.orders.open_for(mineral).map(order => order.due + 1)
+}
+
+pub fn put_heap(edit world: World, pile: Minerals) -> HeapId {
+  yard.put_heap(edit world.yard, pile, edit world.works.stock)
+}
+
+pub fn put_promised(edit world: World, pile: Minerals) -> HeapId {
+  id = put_heap(edit world, pile)
+  if world.toggle_promise(id) is not none { panic("That heap was refused.") }
+  id
+}
+
+// Delivers a heap at once, without waiting for the boat.
+pub fn deliver(edit world: World, pile: Minerals) {
+  id = put_promised(edit world, pile)
+  world.yard.load(id, world.works.day(), edit world.works.stock)
+}
+
+// A new works whose three heaps have been sold, and whose crew is off.
+pub fn with_bare_yard() -> World {
+  var world = World(1)
+  world.set_crew_working(false)
+  for id in 0..3 { world.yard.load(id, 0, edit world.works.stock) }
+  world
+}
+
+// Runs until the boat has loaded one more heap, and returns what was paid.
+fn load_next(edit world: World) -> Int {
+  (coins, shipped) = (world.yard.coins, world.works.stock.shipped)
+  while world.works.stock.shipped == shipped { world.advance(0.05) }
+  world.yard.coins - coins
+}
+
+// Rakes the whole pond that a plot is in.
+pub fn rake_pond(edit world: World, plot: PlotId) -> Minerals {
+  for id in Survey(world.works).pond_with(plot).plots { world.rake(id) }
+  world.finish_stroke() else panic("There was nothing to rake.")
+}
+
+fn promise(edit world: World, pile: Minerals) -> Refusal? {
+  world.toggle_promise(world.works.stock.heaps.find(pile) else panic("There's no such heap."))
+}
+
+test "the boat's first purchase is the promised heap, which fills the first salt order" {
+  var world = World(1)
+  expect [Mineral.salt, :chalk, :bitter].map(it => due_day(world, it)) == [3, 3, 5]
+  expect world.toggle_promise(1) == :unsuited(world.works.stock.heaps[1])
+  expect world.toggle_promise(2) is none
+  expect load_next(edit world) == 383 + 200 and world.works.day() == 0
+  expect world.boat.cargo.map(load => load.heap.weight()) == [3_839_329]
+  expect world.yard.orders.open_for(:salt) == Order { terms: :second_salt, due: 6, delivered: 0 }
+}
+
+test "a promise that's taken back counts for nothing, and nor does any other sale" {
+  set_time_limit(3m)
+  var world = World(1)
+  for _ in 0..2 { _ = world.toggle_promise(2) }
+  clean = world.works.stock.heaps[2]
+  run_until(edit world, tick_at(4, 0))
+  expect world.boat.cargo.any(load => load.heap == clean)
+  expect world.yard.orders == World(1).yard.orders
+}
+
+test "a late order stays open for half its reward, and the next has its full time" {
+  set_time_limit(3m)
+  var world = World(1)
+  world.set_crew_working(false)
+
+  // The last call that's in time has gone by the last hour of day 3.
+  run_until(edit world, each(tick_at(3, 23), tick_at(4, 12)))
+  expect world.toggle_promise(2) is none
+  expect load_next(edit world) == 383 + 100 and world.works.day() + 1 == 5
+  expect due_day(world, :salt) == 11
+}
+
+test "brine that's left to dry after its salt is raked fills the order for bitter salts" {
+  set_time_limit(3m)
+  var world = World(1)
+  world.set_crew_working(false)
+  run_until(edit world, 880)
+  salty = rake_pond(edit world, 16)
+  expect (salty.weight(), heap.purity(salty)) == (4_745_615, 9709)
+
+  run_until(edit world, tick_at(4, 12))
+  amber = rake_pond(edit world, 16)
+  expect (amber.weight(), heap.share(amber, :bitter)) == (2_994_376, 4207)
+  expect promise(edit world, amber) is none
+  run_until(edit world, tick_at(6, 0))
+  expect world.yard.coins == 400 and due_day(world, :bitter) == 13
+}
+
+// Fills every order but the third for salt, and delivers this much toward that.
+pub fn leave_last_order(edit world: World, delivered: Int) {
+  for terms in orders.Terms.all {
+    if terms == :third_salt { continue }
+    deliver(edit world, heap_with(terms.mineral, 10_000, terms.grams()))
+  }
+
+  deliver(edit world, Minerals { salt: delivered })
+}
+
+test "the last order goes by the gram, both in a heap's share and in its weight" {
+  (delivered, paid, filled) = each((5_999_999, 400, 8), (6_000_000, 3400, 9))
+  var world = with_bare_yard()
+  leave_last_order(edit world, delivered)
+  (enough, short) =
+    (Minerals { salt: 3_900_000, chalk: 100_000 }, Minerals { salt: 3_900_000, chalk: 100_001 })
+  for pile in [short, enough] { _ = put_heap(edit world, pile) }
+  expect promise(edit world, short) == :unsuited(short) and promise(edit world, enough) is none
+  expect load_next(edit world) == paid and world.yard.orders.filled.size == filled
+}
+
+test "heaps that are promised to a third order are freed once it's filled" {
+  var world = with_bare_yard()
+  leave_last_order(edit world, 9_000_000)
+  for _ in 0..3 { _ = put_promised(edit world, Minerals { salt: 1_000_000 }) }
+  expect load_next(edit world) == 100 + 3000 and world.yard.promised.is_empty()
+  run_until(edit world, tick_at(2, 0))
+  expect world.boat.cargo.size == 1
+}
+
+test "when an order is filled, its heaps pass to the next if they reach its share" {
+  var world = with_bare_yard()
+  for grams in [3_000_000, 10_000_000] { deliver(edit world, Minerals { salt: grams }) }
+  ids = [9720, 9730, 9760].map(
+    share => put_promised(edit world, heap_with(:salt, share, 4_000_000))
+  )
+  expect load_next(edit world) == 400 + 1000 and world.yard.promised == [ids[2]]
+  expect load_next(edit world) == 400
+  expect world.yard.orders.open_for(:salt)
+    == Order { terms: :third_salt, due: 10, delivered: 4_000_000 }
+
+  run_until(edit world, tick_at(2, 0))
+  expect world.works.stock.heaps.filter(pile => pile.weight() > 0)
+    == [heap_with(:salt, 9730, 4_000_000)]
+}
+
+test "the boat takes promised heaps by their age, and then the oldest others, but four in all" {
+  var world = with_bare_yard()
+  piles = List.filled_by(10, k => Minerals { salt: 100_000 + k })
+  for pile in piles { _ = put_heap(edit world, pile) }
+  for k in [8, 3, 6] { _ = promise(edit world, piles[k]) }
+  run_until(edit world, tick_at(2, 0))
+  expect world.boat.cargo.map(load => load.heap) == [3, 6, 8, 0].map(k => piles[k])
+  expect world.yard.orders.open_for(:salt)?.delivered == 300_017
+}
+
+test "in a full yard with four promises, the player and all four salters find places" {
+  var world = with_bare_yard()
+  piles = List.filled_by(10, k => Minerals { salt: (k + 1) * 1_000_000 })
+  ids = piles.map(pile => put_heap(edit world, pile))
+  for id in ids[..4] { expect world.toggle_promise(id) is none }
+  expect world.toggle_promise(ids[4]) == :too_many
+
+  before = copy world.yard
+  world.rake(16)
+  expect world.yard.place_kept_for(:player) == ids[4] and world.yard.coins == before.coins + 500
+  expect world.toggle_promise(ids[4]) == :unfinished
+  for number in 0..4 {
+    world.yard.rake(:salter(number), 36 + number, edit world.works.stock)
+    expect world.yard.place_kept_for(:salter(number)) == ids[5 + number]
+  }
+
+  expect ids[..4].map(id => world.works.stock.heaps[id]) == piles[..4]
+  expect world.yard.promised == before.promised and world.yard.orders == before.orders
+}
