@@ -3,8 +3,10 @@ import shading { vec2 }
 import ./hand { Hand, Tool }
 import ./rules/heap
 import ./rules/land { south_from }
-
+import ./rules/minerals { Mineral, Minerals }
+import ./rules/orders { Orders }
 import ./rules/weather { ticks_a_day, ticks_an_hour }
+import ./world { deliver, leave_last_order, put_promised, tick_at, with_bare_yard }
 import ./yard { Toss }
 
 fn reloaded(world: World) -> World { read(write(world, :paused)).0 }
@@ -149,4 +151,72 @@ test "text that's cut off, or that no play could have left, can't be read" {
   ] {
     expect read(damaged) fails Flaw.unreadable
   }
+}
+
+test "a promised heap is counted and rewarded once, however often the works are reloaded" {
+  set_time_limit(3m)
+  var world = World(1)
+  _ = world.toggle_promise(2)
+  while not world.boat.is_leaving() {
+    world = reloaded(world)
+    is_loaded = not world.boat.cargo.is_empty()
+    expect world.yard.is_promised(2) != is_loaded
+    expect world.yard.orders.filled.size == if is_loaded { 1 } else { 0 }
+    expect world.yard.coins
+      == world.boat.cargo.sum(load => heap.price(load.heap)) + (if is_loaded { 200 } else { 0 })
+    world.advance(0.5)
+  }
+
+  expect world.yard.orders.filled.map(it => it.order.delivered) == [3_839_329]
+}
+
+// The program wrote this before it had orders, with seed 1, at 10:00 on day 6.
+pub const before_orders: Str = embed "golden/before_orders.json"
+
+test "a save from before orders opens as it was, and its crew earns what it would have" {
+  set_time_limit(10m)
+  var world = read(before_orders).0
+  expect before_orders.contains(json.encode(world.works))
+  expect (world.works.ticks, world.yard.coins) == (tick_at(6, 10), 2307)
+  expect [Mineral.salt, :chalk, :bitter].map(it => world.yard.orders.open_for(it)?.due)
+    == [8 - 1, 8 - 1, 10 - 1]
+
+  // These figures are that program's too.
+  run_until(edit world, tick_at(36, 10))
+  expect world.yard.coins == 17_761
+  expect world.works.stock.shipped
+    == Minerals { chalk: 10_275_636, salt: 196_270_181, bitter: 1_430_150 }
+  expect reloaded(world).yard.orders == Orders(5)
+}
+
+test "orders and promises that no play could have left can't be read" {
+  var world = with_bare_yard()
+  for grams in [3_000_000, 500_000] { deliver(edit world, Minerals { salt: grams }) }
+  for _ in 0..5 {
+    id = put_promised(edit world, Minerals { chalk: 1000 })
+    if id != 5 { _ = world.toggle_promise(id) }
+  }
+
+  text = write(world, :paused)
+  expect read(text).0.yard.kept() == world.yard.kept()
+  for damaged in [
+    text.replace(`"promised":[5]`, `"promised":[5,5]`),
+    text.replace(`"promised":[5]`, `"promised":[5,6,7,8,9]`),
+    text.replace(`"promised":[5]`, `"promised":[0]`),
+    text.replace("second_salt", "first_salt"),
+    text.replace("second_salt", "third_salt"),
+    add_to(text, "open", "delivered", 11_500_000),
+    add_to(text, "open", "due", 1),
+    add_to(text, "filled", "day", 1),
+    add_to(text, "filled", "delivered", -1),
+    add_to(text, "filled", "delivered", 9_000_000_000_000_000_000),
+  ] {
+    expect read(damaged) fails Flaw.unreadable
+  }
+}
+
+test "works whose nine orders are filled come back with none open" {
+  var world = with_bare_yard()
+  leave_last_order(edit world, 10_000_000)
+  expect world.yard.orders.filled.size == 9 and reloaded(world).yard.orders == world.yard.orders
 }

@@ -66,12 +66,17 @@ pub data KeptWorld is Json {
   crew: KeptCrew,
   boat: Boat,
   unspent: F64,
-} where works.is_sound() and boat.is_on_course() and 0.0 <= unspent <= tick_seconds
+}
+  where works.is_sound()
+    and boat.is_on_course()
+    and 0.0 <= unspent <= tick_seconds
+    and yard.is_sound(works.stock, works.day())
 
-// Whether the two have the same grams, walls, clock, weather, coins, order of heaps and boat.
+// Whether the two have the same grams, walls, clock, weather, coins, order of heaps, orders,
+// promises and boat.
 pub spec fn World.agrees_with(self, kept: KeptWorld) -> Bool {
   identical(@works, kept.works)
-    and @yard.agrees_with(kept.yard)
+    and @yard.agrees_with(kept.yard, kept.works.day())
     and @crew.is_working == kept.crew.is_working
     and identical(@boat, kept.boat)
     and identical(@unspent, kept.unspent)

@@ -1,5 +1,6 @@
 // The orders that there are to fill. Each mineral has three, which are open one at a time. Days
 // are counted from 0.
+import json { Json }
 import ./heap { Purity }
 import ./minerals { Grams, Mineral, Minerals }
 
@@ -16,6 +17,8 @@ pub table Terms | mineral: Mineral | rank: Int | tonnes: Int | share: Purity | d
   third_bitter  | :bitter | 3 | 8  | 4100 | 12 | 3000
 }
 
+pub Terms is Json
+
 pub fn Terms.grams(self) -> Grams { @tonnes * 1_000_000 }
 
 pub fn Terms.next(self) -> Terms? {
@@ -31,7 +34,7 @@ pub fn Terms.are_met_by(self, pile: Minerals) -> Bool {
 }
 
 // An order is due by the end of the day `due`.
-pub data Order { terms: Terms, due: Int, delivered: Grams = 0 }
+pub data Order is Json { terms: Terms, due: Int, delivered: Grams = 0 }
 
 fn Order.new(terms: Terms, today: Int) -> Order { Order { terms, due: today + terms.days } }
 
@@ -41,24 +44,37 @@ pub fn Order.reward_on(self, day: Int) -> Int {
   if @is_late(day) { @terms.reward / 2 } else { @terms.reward }
 }
 
-pub data Filled { order: Order, day: Int }
+pub data Filled is Json { order: Order, day: Int }
 
 pub fn Filled.is_on_time(self) -> Bool { not @order.is_late(@day) }
 
 pub fn Filled.reward(self) -> Int { @order.reward_on(@day) }
 
-// `filled` is in the order that they were filled.
-pub type Orders { open: Map<Mineral, Order>, pub readonly filled: List<Filled> = [] }
+// `open` has a place for each mineral, and `filled` is in the order that they were filled.
+pub type Orders { open: [Order?; 3], pub readonly filled: List<Filled> = [] }
   // An order is open until its weight is reached, and no longer.
-  claim every mineral, order in @open {
-    order.terms.mineral == mineral and order.delivered < order.terms.grams()
+  claim every mineral in Mineral.all {
+    if @open[Int(mineral)] is some(order) {
+      order.terms.mineral == mineral and order.delivered < order.terms.grams()
+    }
   }
   claim every it in @filled { it.order.delivered >= it.order.terms.grams() }
   // No order is skipped, and none is filled twice.
   claim every terms in Terms.all {
     @filled.count(it => it.order.terms == terms)
-      == if @open.get(terms.mineral) is some(now) and now.terms.rank <= terms.rank { 0 } else { 1 }
+      == if @open[Int(terms.mineral)] is some(now) and now.terms.rank <= terms.rank { 0 } else { 1 }
   }
+
+// A reader tests the claims above, and refuses Orders that break one.
+pub Orders is Json
+
+// Whether no order is dated in the future, and they've had no more than was shipped.
+pub fn Orders.are_sound(self, today: Int, shipped: Minerals) -> Bool {
+  all = @open.filter_map(it => it) + @filled.map(it => it.order)
+  all.all(order => order.terms.days <= order.due <= today + order.terms.days)
+    and @filled.all(it => 0 <= it.day <= today)
+    and all.sum(order => i128(order.delivered)) <= shipped.weight()
+}
 
 pub fn Orders.new(today: Int) -> Orders {
   claim result.filled.is_empty()
@@ -66,14 +82,12 @@ pub fn Orders.new(today: Int) -> Orders {
     terms.rank != 1 or result.open_for(terms.mineral) == Order { terms, due: today + terms.days }
   }
 
-  var open = Map<Mineral, Order>()
-  open[:salt] = Order(:first_salt, today)
-  open[:chalk] = Order(:first_chalk, today)
-  open[:bitter] = Order(:first_bitter, today)
-  Orders { open }
+  Orders {
+    open: [Order(:first_chalk, today), Order(:first_salt, today), Order(:first_bitter, today)],
+  }
 }
 
-pub fn Orders.open_for(self, mineral: Mineral) -> Order? { @open.get(mineral) }
+pub fn Orders.open_for(self, mineral: Mineral) -> Order? { @open[Int(mineral)] }
 
 // The open order whose share a heap reaches. The shares are so high that there can't be two.
 pub fn Orders.suited_by(self, pile: Minerals) -> Order? {
@@ -83,7 +97,7 @@ pub fn Orders.suited_by(self, pile: Minerals) -> Order? {
   }
 
   for mineral in Mineral.all {
-    if @open.get(mineral) is some(order) and order.terms.are_met_by(pile) { return order }
+    if @open_for(mineral) is some(order) and order.terms.are_met_by(pile) { return order }
   }
 
   none
@@ -129,19 +143,14 @@ pub fn Orders.deliver(edit self, pile: Minerals, today: Int) -> Int {
   }
 
   var order = @suited_by(pile) else panic("Only a heap that suits an order is delivered.")
-  mineral = order.terms.mineral
+  place = Int(order.terms.mineral)
   order.delivered += pile.weight()
   if order.delivered < order.terms.grams() {
-    @open[mineral] = order
+    @open[place] = order
     return 0
   }
 
   @filled.push(Filled { order, day: today })
-  if order.terms.next() is some(next) {
-    @open[mineral] = Order(next, today)
-  } else {
-    _ = @open.swap_remove(mineral)
-  }
-
+  @open[place] = order.terms.next().map(next => Order(next, today))
   order.reward_on(today)
 }
