@@ -34,7 +34,8 @@ claim never uses Stock.settle except [Works.tick, plan.starting_works]
 claim never uses Stock.rake except [Yard.rake, plan.starting_works]
 claim never uses Stock.ship except [Yard.sell]
 
-// A heap only counts toward an order as the boat loads it.
+// Only the player promises a heap, and it only counts toward an order as the boat loads it.
+claim never uses Yard.toggle_promise except [Hand.release]
 claim never uses Yard.load except [Boat.advance]
 claim never uses Orders.deliver except [Yard.load]
 

@@ -110,7 +110,7 @@ test "a drained pan is white with salt, which a rake moves to a heap that shows 
   expect raked["In heaps"] == unraked["In heaps"].plus(lifted)
   expect player.tab.texts(css(".heap-label")) == first_labels + [share]
   expect player.tab.is_visible(
-    "You raked {kilograms.with_commas()} kg, {share} pure. Flower of salt, worth {kilograms / 10} coins."
+    "You raked {kilograms.with_commas()} kg, {share} pure. Flower of salt, worth {kilograms / 10} coins. It's {share} salt and suits the salt order."
   )
 
   // This pan's 210 tonnes of seawater had 6,300 kg of salt. What didn't drain away has been raked,

@@ -56,12 +56,16 @@ pub fn pick_up(tool: Tool) { heed(@hand.pick_up(tool, edit @world)) }
 // A player who works a gate or rakes has taken over, however the stroke came to an end.
 fn heed(deed: Deed?) {
   if deed is none { return }
+  if deed is some(:refused(why)) { return toasts.show(wording.refusal(why, @world.yard.orders)) }
   if @world.crew.is_working {
     set_crew_working(false)
     toasts.show("The works are yours. Switch the crew on to hand them back.")
   }
 
-  if deed is some(:raked(pile)) { toasts.show("You raked {wording.heap_summary(pile)}") }
+  if deed is some(:raked(pile)) {
+    toasts.show("You raked {wording.heap_summary(pile, @world.yard.orders)}")
+  }
+
   @world.review()
 }
 

@@ -2,6 +2,9 @@ import test_tabs { css, wait }
 import ./hand { Tool }
 import ./panels/help
 import ./player { Hue, Player }
+import ./rules/minerals { Minerals }
+import ./saved
+import ./world { put_heap, put_promised }
 
 with test_tabs
 
@@ -201,4 +204,75 @@ test "keys zoom in, and the view follows the cursor, which goes the way that the
 
   player.tab.press("0")
   expect player.distance_to(css(".cursor"), 1.5, 1.5) < 0.1
+}
+
+test "a heap is promised and taken back by a click, a tap or Space, and the crew stays on" {
+  set_time_limit(15m)
+  player = Player()
+  player.tab.click("Pause")
+  way = each("click", "tap", "space")
+  if way == "space" {
+    player.tab.focus(css("canvas"))
+    player.steer_between((10.0, 4.5), (7.0, -1.5))
+  }
+
+  for (promised, note) in [(1, " Promised."), (0, "")] {
+    match way {
+      "click" => player.click_heap(2)
+      "tap" => {
+        player.touch(6.9, -2)
+        player.tab.finger_up()
+      }
+      else => player.tab.press("space")
+    }
+
+    expect player.saved_world().yard.promised.count(id => id == 2) == promised
+    expect player.tab.texts(css(".suits")) == ["It's 97.06% salt and suits the salt order.{note}"]
+    expect player.tab.is_checked("Crew") and player.messages().is_empty()
+  }
+}
+
+test "a heap that can't be promised is refused with the reason, and the crew stays on" {
+  set_time_limit(15m)
+  var full = World(1)
+  for _ in 0..4 { _ = put_promised(edit full, Minerals { chalk: 1_000_000 }) }
+  _ = put_heap(edit full, Minerals { salt: 700_001, bitter: 300_000 })
+  player = Player.with_saved(saved.write(full, :steady))
+  while player.saved_world().works.stock.heaps[8].weight() == 0 { wait(250ms) }
+  player.tab.click("Pause")
+  for (id, reason) in [
+    (1, "That heap suits no order. It's 84.43% salt, and the salt order needs 96%."),
+    (
+      7,
+      "That heap suits no order. It's 29.99% bitter salts, and the order for bitter salts needs 30%.",
+    ),
+    (2, "Only four heaps can be promised at once. Click one with a flag to take it back."),
+    (8, "That heap is still being raked. You can promise it once it's finished."),
+  ] {
+    player.click_heap(id)
+    expect player.messages() == [reason] and player.tab.is_checked("Crew")
+    player.tab.click("Dismiss")
+  }
+
+  expect player.saved_world().yard.promised == [3, 4, 5, 6]
+}
+
+test "a pond of chalk is raked, named as suiting its order, promised and shipped" {
+  set_time_limit(15m)
+  player = Player.with_saved(saved.write(World(1), :paused))
+  player.tab.click("Rake")
+  player.drag([(0.5, 0.5), (6.5, 0.5), (6.5, 1.5), (0.5, 1.5), (0.5, 2.5), (6.5, 2.5)])
+  suited = "It's 100.00% chalk and suits the chalk order."
+  expect player.messages().has("You raked 2,385 kg, 0.00% pure. Spoil, worth 0 coins. {suited}")
+
+  player.tab.click("Tend")
+  player.point_at(8.6, -1.75)
+  expect player.tab.texts(css(".suits")) == [suited]
+  expect player.tab.texts(css(".heap-label"))[3] == "0.00%"
+  player.click_heap(3)
+  player.tab.press("f")
+  wait(7750ms)
+  expect player.tab.texts(css(".date, .coins")) == ["Day 1, 23:00", "200 coins"]
+  expect player.tab.texts(css(".heap-label")) == ["75.00%", "84.43%", "97.06%"]
+  expect player.read_ledger()["Shipped"] == Minerals { chalk: 2_385_838 }
 }

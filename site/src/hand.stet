@@ -4,11 +4,13 @@ import ./places
 import ./rules/land { Edge, PlotId }
 import ./rules/minerals { Mineral, Minerals }
 import ./rules/ponds { Survey }
+import ./rules/stock { HeapId }
 import ./rules/walls { Barrier, Walls }
 import ./world { World }
+import ./yard { Refusal }
 
 pub table Tool | label: Str | tip: Str {
-  tend         | "Tend"     | "Click a gate to open it"
+  tend         | "Tend"     | "Click a gate to open it, or a heap to promise it to an order"
   rake         | "Rake"     | "Drag over a pond to rake its crust into a heap"
   wall         | "Wall"     | "Drag to draw a wall"
   gate         | "Gate"     | "Click a wall to fit a gate in it"
@@ -32,7 +34,7 @@ pub type Hand {
 }
 
 // What a stroke has done that the page may want to tell of.
-pub type Deed = worked_gate | raked(Minerals)
+pub type Deed = worked_gate | raked(Minerals) | refused(Refusal)
 
 pub fn Hand.new() -> Hand { Hand {} }
 
@@ -112,10 +114,21 @@ pub fn Hand.release(edit self, edit world: World) -> Deed? {
   claim world.works.stock == old world.works.stock
 
   edges = @targets(world)
-  _ = try @stroke.take()
+  stroke = try @stroke.take()
   @tool.work_on(edges, edit world.walls())
   if @tool == :tend and not edges.is_empty() { return :worked_gate }
+  if @heap_clicked(stroke, world) is some(id) { return :refused(try world.toggle_promise(id)) }
   :raked(try world.finish_stroke())
+}
+
+// A drag that only ends on a heap isn't a click on it.
+fn Hand.heap_clicked(self, stroke: Stroke, world: World) -> HeapId? {
+  pressed = yard.heap_at(stroke.start, world.works.stock)
+  if @tool == :tend and yard.heap_at(try @at, world.works.stock) == pressed {
+    pressed
+  } else {
+    none
+  }
 }
 
 fn Tool.work_on(self, edges: [Edge], edit walls: Walls) {

@@ -147,3 +147,24 @@ test "the dike stands and the crew stays ashore, through days of scribbling with
 
   expect land.edges.all(edge => not edge.is_dike() or world.works.walls.at(edge) != :nothing)
 }
+
+test "a click with Tend promises a heap or takes it back, but no drag or other tool does" {
+  var world = World(1)
+  (clean, beside) = (yard.place_of(2), yard.place_of(3))
+  for tool in [Tool.rake, :wall, :gate, :dig] { _ = drag(edit world, tool, [clean]) }
+  for path in [[beside, clean], [clean, beside], [yard.place_of(1), clean], [beside, beside]] {
+    expect drag(edit world, :tend, path) is none
+  }
+
+  expect world.yard.promised.is_empty()
+  expect drag(edit world, :tend, [clean, clean + 0.2]) is none and world.yard.promised == [2]
+  expect drag(edit world, :tend, [clean]) is none and world.yard.promised.is_empty()
+}
+
+test "a heap that a salter is raking is refused until it's finished" {
+  var world = World(1)
+  while not world.yard.is_growing(3) { world.advance(0.05) }
+  expect drag(edit world, :tend, [yard.place_of(3)]) == :refused(:unfinished)
+  while world.yard.is_growing(3) { world.advance(0.05) }
+  expect drag(edit world, :tend, [yard.place_of(3)]) is none and world.yard.promised == [3]
+}

@@ -3,8 +3,10 @@ import shading { vec2 }
 import test_tabs { BrowserTab, TestColor, css, open_blank_tab, wait }
 import ./draw/view { View }
 import ./rules/minerals { Minerals }
+import ./rules/stock { HeapId }
 import ./saved
 import ./world { World }
+import ./yard
 
 // A test's GPU is slow, so the page gets few frames, and only draws when the player looks.
 const frames_a_second = 4
@@ -94,6 +96,8 @@ pub fn Player.click(self, x: F32, y: F32) {
   @tab.pointer_down()
   @tab.pointer_up()
 }
+
+pub fn Player.click_heap(self, id: HeapId) { @click(yard.place_of(id).x, yard.place_of(id).y) }
 
 pub fn Player.drag(self, path: [(F32, F32)]) {
   @point_at(path[0].0, path[0].1)

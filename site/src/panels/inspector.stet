@@ -5,7 +5,7 @@ import ../places
 import ../rules/heap
 import ../rules/minerals { Mineral, Minerals }
 import ../rules/ponds { Pond, Survey }
-import ../rules/stock { Stock }
+import ../rules/stock { HeapId, Stock }
 import ../rules/works { Works }
 import ../yard
 import ./areas
@@ -27,15 +27,11 @@ fn drop_for(messages: Area?, window: Vec2) -> F32 {
   max(F32(area.bottom + 10), window.y * 0.27) - usual_top
 }
 
-type Subject = pond(Pond) | heap(Minerals)
+type Subject = pond(Pond) | heap(HeapId)
 
 fn subject_at(at: Vec2, works: Works) -> Subject? {
   if places.plot_under(at) is some(plot) { return :pond(Survey(works).pond_with(plot)) }
-  for id, pile in works.stock.heaps {
-    if pile.weight() > 0 and (yard.place_of(id) - at).length() < 0.85 { return :heap(pile) }
-  }
-
-  none
+  :heap(try yard.heap_at(at, works.stock))
 }
 
 pub view Inspector() {
@@ -52,7 +48,10 @@ pub view Inspector() {
     >
       match subject {
         :pond(pond) => <PondFacts pond={pond}/>
-        :heap(pile) => <HeapFacts pile={pile}/>
+        :heap(id) => <HeapFacts
+          pile={game.world.works.stock.heaps[id]}
+          is_promised={game.world.yard.is_promised(id)}
+        />
       }
     </aside>
   }
@@ -73,7 +72,7 @@ view PondFacts(pond: Pond) {
   }
 }
 
-view HeapFacts(pile: Minerals) {
+view HeapFacts(pile: Minerals, is_promised: Bool) {
   <h2>{heap.grade(pile).label}</h2>
   for mineral in Mineral.all {
     grams = pile.grams(mineral)
@@ -84,6 +83,12 @@ view HeapFacts(pile: Minerals) {
     />
   }
   <p class="verdict">"{wording.purity(pile)} pure, worth {wording.coins(heap.price(pile))}."</p>
+  if wording.order_suited(pile, game.world.yard.orders) is some(suited) {
+    <p class="suits">
+      {suited}
+      if is_promised { " "<b>"Promised."</b> }
+    </p>
+  }
 }
 
 view Gauge(mineral: Mineral, percent: Int, amount: Str) {

@@ -1,6 +1,8 @@
 // How the page words its figures.
-import ../rules/heap
-import ../rules/minerals { Grams, Minerals }
+import ../rules/heap { Purity }
+import ../rules/minerals { Grams, Mineral, Minerals }
+import ../rules/orders { Orders }
+import ../yard { Refusal }
 
 pub fn kilograms(grams: Grams) -> Text {
   if 0 < grams < 1000 { "{grams} g" } else { "{(grams / 1000).with_commas()} kg" }
@@ -8,15 +10,52 @@ pub fn kilograms(grams: Grams) -> Text {
 
 pub fn coins(count: Int) -> Text { count.with_noun("coin", "coins") }
 
-pub fn purity(pile: Minerals) -> Text {
-  hundredths = heap.purity(pile)
-  "{hundredths / 100}.{(hundredths % 100).zero_pad(2)}%"
+fn percent(hundredths: Purity) -> Text { "{hundredths / 100}.{(hundredths % 100).zero_pad(2)}%" }
+
+pub fn purity(pile: Minerals) -> Text { percent(heap.purity(pile)) }
+
+// The share that an order asks for is a round figure.
+pub fn least_share(hundredths: Purity) -> Text { "{F64(hundredths) / 100.0}%" }
+
+pub table order_for(mineral: Mineral) -> Str {
+  :chalk  => "the chalk order"
+  :salt   => "the salt order"
+  :bitter => "the order for bitter salts"
 }
 
-pub fn heap_summary(pile: Minerals) -> Text {
+fn share_of(mineral: Mineral, pile: Minerals) -> Text {
+  "{percent(heap.share(pile, mineral))} {mineral.label.lower_ascii()}"
+}
+
+// Names the order that a heap suits, if there is one.
+pub fn order_suited(pile: Minerals, orders: Orders) -> Text? {
+  mineral = (try orders.suited_by(pile)).terms.mineral
+  "It's {share_of(mineral, pile)} and suits {order_for(mineral)}."
+}
+
+pub fn heap_summary(pile: Minerals, orders: Orders) -> Text {
   worth = coins(heap.price(pile))
-  "{kilograms(pile.weight())}, {purity(pile)} pure. {heap.grade(pile).label}, worth {worth}."
+  summary =
+    "{kilograms(pile.weight())}, {purity(pile)} pure. {heap.grade(pile).label}, worth {worth}."
+  if order_suited(pile, orders) is some(suited) { "{summary} {suited}" } else { summary }
+}
+
+pub fn refusal(why: Refusal, orders: Orders) -> Text {
+  match why {
+    :unfinished => "That heap is still being raked. You can promise it once it's finished."
+    :too_many => "Only four heaps can be promised at once. Click one with a flag to take it back."
+    :unsuited(pile) => "That heap suits no order. {nearest_miss(pile, orders)}"
+  }
+}
+
+// Tells of the open order whose share the heap has the greatest part of.
+fn nearest_miss(pile: Minerals, orders: Orders) -> Text {
+  open = Mineral.all.filter_map(mineral => orders.open_for(mineral)?.terms)
+  terms = open.max_by(it => heap.share(pile, it.mineral) * 10_000 / it.share)
+    else return "They've all been filled."
+  "It's {share_of(terms.mineral, pile)}, and {order_for(terms.mineral)} needs {least_share(terms.share)}."
 }
 
 expect purity(Minerals { salt: 9705, chalk: 295 }) == "97.05%"
 expect [0, 999, 1_234_999].map(grams => kilograms(grams)) == ["0 kg", "999 g", "1,234 kg"]
+expect [9750, 9000].map(share => least_share(share)) == ["97.5%", "90%"]
