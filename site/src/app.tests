@@ -278,6 +278,25 @@ test "in any light, strong brine and heaps look as they do at noon, though the l
   }
 }
 
+test "a promised heap has a flag, by day or night and either way up, until it's taken back" {
+  set_time_limit(15m)
+  (width, height, pennant, is_night) =
+    each((680, 500, (7.1, -2.7), false), (390, 780, (6.4, -2.65), true))
+  player = Player.with_saved(
+    saved.write(if is_night { in_the_small_hours() } else { World(1) }, :paused),
+    width: width,
+    height: height,
+  )
+  (x, y) = (F32(pennant.0), F32(pennant.1))
+  for is_flagged in [true, false] {
+    player.click_heap(2)
+    player.look()
+    color = player.color_at(x, y)
+    expect (color.b > 200 and color.r < 90) == is_flagged
+    expect player.tab.texts(css(".heap-label")).has("97.06%")
+  }
+}
+
 test "the card reads out the pond or the heap under the pointer" {
   set_time_limit(15m)
   player = Player()

@@ -1,6 +1,7 @@
-// The heaps in the yard, and the grains that fly to them from a rake.
+// The heaps in the yard, their flags, and the grains that fly to them from a rake.
 import shading {
-  Quad, Rgb, Rgba, Vec2, abs, noise, random, rgb, saturate, sin, smoothstep, sqrt, vec2,
+  Quad, Rgb, Rgba, Vec2, abs, noise, random, rgb, saturate, sin, smoothstep, sqrt, srgb, vec2,
+  white,
 }
 import ../boat
 import ../places
@@ -20,11 +21,15 @@ fn color_of(pile: Minerals) -> Rgb {
 
 pub data Cone { at: Vec2, radius: F32, color: Rgb }
 
+fn radius_of(id: Int, world: World) -> F32 {
+  min(0.1 + 0.42 * world.yard.shown_tonnes[id].cbrt(), 0.95)
+}
+
 pub fn cones(world: World, view: View) -> List<Cone> {
   var all = List<Cone>()
   for id, pile in world.works.stock.heaps {
     if pile.weight() == 0 { continue }
-    radius = min(0.1 + 0.42 * world.yard.shown_tonnes[id].cbrt(), 0.95)
+    radius = radius_of(id, world)
     all.push(Cone { at: view.to_scene(yard.place_of(id)), radius, color: color_of(pile) })
   }
 
@@ -86,6 +91,36 @@ pub fn shine_at(in_scene: Vec2, all: [Cone], stage: Stage) -> F32 {
   }
 
   stage.cover(nearest) * 0.95
+}
+
+const pole = srgb(0x50301c)
+const bunting = srgb(0x1f5cf0)
+
+// `at` is the foot of its pole.
+pub data Flag { at: Vec2, facing: F32 }
+
+// In a tall window another heap's label is just above each heap, so there a flag flies to the side.
+pub fn flags(world: World, view: View) -> List<Flag> {
+  world.yard.promised.map(id => {
+    foot = view.to_scene(yard.place_of(id))
+    if view.is_turned { return Flag { at: foot + vec2(-0.7, 0.2), facing: -1 } }
+    Flag { at: foot - vec2(0, radius_of(id, world) * 0.3), facing: 1 }
+  })
+}
+
+pub Flag is Painted {
+  fn quad(self) -> Quad { Quad.square(@at + vec2(@facing * 0.3, -0.5), 0.7) }
+
+  fn color_at(self, in_scene: Vec2, stage: Stage) -> Rgba {
+    var ink = Ink(in_scene - @at, stage, facing: @facing)
+    along = ink.at.x
+    ripple = sin(along * 9 - stage.time * 6 + @at.x + @at.y)
+    to_pennant = max(-along, abs(ink.at.y - 0.72 - ripple * along * 0.07) - (0.8 - along) * 0.34)
+    ink.fill(max(to_pennant - 0.04, along - 0.85), white)
+    ink.fill(to_pennant, bunting * (0.9 + ripple * 0.1))
+    ink.line(Vec2.zero(), vec2(0, 1.02), 0.04, pole)
+    ink.color
+  }
 }
 
 pub data Grain { at: Vec2, radius: F32, color: Rgb }

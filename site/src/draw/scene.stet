@@ -40,6 +40,9 @@ pub fn draw(canvas: HTMLCanvasElement, world: World, hand: Hand, view: View) {
     draw_all(edit pass, flamingos.all(world.flock, view), stage)
     draw_all(edit pass, heaps.grains(world, view), stage)
     draw_sky(edit pass, world, tiles, cones, stage)
+
+    // These come after the sky, so that they're as plain at night as by day.
+    draw_all(edit pass, heaps.flags(world, view), stage)
     draw_all(edit pass, marks.of_hand(hand, world, view), stage)
   })
 }
