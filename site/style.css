@@ -37,6 +37,13 @@ main { user-select: none; }
 .title p { margin: 0; font-size: clamp(0.65rem, 2.6vw, 0.85rem); font-variant-numeric: tabular-nums; }
 .coins { font-weight: 600; color: #8a5a00; }
 
+.orders-button { display: flex; align-items: center; gap: 0.4rem; width: auto; padding: 0.35rem 0.8rem; white-space: nowrap; font-size: 0.85rem; color: #402800; background: #ffd84a; }
+.orders-button:hover { background: #ffe37d; }
+.orders-button svg { width: 1.2rem; height: 1.2rem; color: #1447b8; fill: #1f5cf0; }
+.orders-button b { font-size: 1rem; }
+.glance { display: none; margin-left: 0.3rem; padding-left: 0.7rem; border-left: 1px solid #40280040; text-align: left; }
+.glance small { color: inherit; }
+
 .forecast { display: flex; margin: 0; list-style: none; white-space: nowrap; }
 .forecast li { display: grid; justify-items: center; margin: 0; padding: 0.25rem min(0.5rem, 0.8vw) 0.1rem; border-radius: 10px; }
 .forecast svg { width: 1.4rem; height: 1.4rem; }
@@ -104,11 +111,20 @@ main { user-select: none; }
 /* Where the heaps are less than 5em apart, every other label drops to a second row. */
 .heap-label.may-drop { margin-top: clamp(0em, (5em - var(--spacing)) * 1000, 1.5em); }
 
-.help > *, .ledger > *, .stopped > * { margin-block: 0 0.8rem; }
-.help > button, .ledger > button, .stopped > button { margin-bottom: 0; }
-.help h2 { outline: none; }
-dialog.help, dialog.ledger { width: 38rem; }
+.help > *, .ledger > *, .orders > *, .stopped > * { margin-block: 0 0.8rem; }
+.help > button, .ledger > button, .orders > button, .stopped > button { margin-bottom: 0; }
+.help h2, .orders h2 { outline: none; }
+dialog.help, dialog.ledger, dialog.orders { width: 38rem; }
 .ledger tbody tr:last-of-type { font-weight: 700; }
+
+.next-call { display: flex; align-items: center; gap: 0.4rem; font-weight: 600; }
+.orders li { flex-wrap: wrap; justify-content: space-between; gap: 0.2rem 0.8rem; }
+.orders li > * { flex: none; margin: 0; }
+.orders li p, .order-bar { width: 100%; }
+.orders li p { color: var(--muted-foreground); font-size: 0.9em; }
+.order-bar { display: flex; overflow: hidden; height: 8px; border-radius: 4px; background: #0002; }
+.order-bar div { flex: none; background: var(--mineral); }
+.order-bar div + div { opacity: 0.4; }
 
 /* These are palette.stet's colors for brine, from seawater's strength to the bitter salts' limit. */
 .legend {
@@ -122,6 +138,10 @@ dialog.help, dialog.ledger { width: 38rem; }
 .legend span + span { border-left: 1px solid; }
 
 .toasts { --toasts-inset: auto 0.6rem 4.2rem auto; }
+
+@media (min-width: 62rem) {
+  .glance { display: grid; }
+}
 
 @media (orientation: landscape) {
   .inspector.near-left { inset: 4.6rem 0.6rem auto auto; }
@@ -150,4 +170,16 @@ dialog.help, dialog.ledger { width: 38rem; }
   .toolbar .panel { --gap: 0rem; }
   .toolbar .crew { padding-inline: 0.25rem; }
   .toolbar button:not(.icon) { gap: 0.2rem; padding-inline: 0.4rem; }
+}
+
+/* On an upright phone the title gives up some of its room to the orders. */
+@media (max-width: 32rem) {
+  .almanac { gap: 0.25rem; }
+  .title { padding: 0.25rem 0.5rem; }
+  .title h1 { font-size: clamp(0.65rem, 3.1vw, 1rem); line-height: 1.1; }
+  .title p { gap: 0 0.3rem; font-size: clamp(0.6rem, 2.5vw, 0.75rem); line-height: 1.2; }
+  .orders-button { flex: none; flex-direction: column; gap: 0.1rem; padding: 0.5rem 0.35rem 0.35rem; }
+  .orders-button b { font-size: 0.7rem; }
+  .forecast { padding-inline: 0.15rem; }
+  .forecast li { padding-inline: 0.6vw; }
 }

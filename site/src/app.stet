@@ -17,6 +17,7 @@ import ./panels/help { Action, Help }
 import ./panels/inspector { Inspector }
 import ./panels/labels { Labels }
 import ./panels/ledger { Ledger }
+import ./panels/order_list { OrderList }
 import ./panels/stopped { Stopped }
 import ./panels/toolbar { Toolbar }
 import ./rules/orders { Orders }
@@ -55,7 +56,7 @@ claim before keeper.start_again() { dialog.confirm returned true }
 // A tab that has lost the works can't overwrite them.
 claim before Storage.set(_, key, _) { key == keeper.holder_key or keeper.has_works() returned true }
 
-type Sheet = help | ledger
+type Sheet = help | ledger | orders
 
 var sheet: Sheet? = none
 var keys = shortcuts.Listener()
@@ -109,6 +110,7 @@ fn act(chosen: Action) {
     :pause => game.set_pace(if game.pace == :paused { :steady } else { :paused })
     :hurry => game.set_pace(if game.pace == :quick { :steady } else { :quick })
     :switch_crew => game.set_crew_working(not game.world.crew.is_working)
+    :show_orders => @sheet = :orders
     :show_ledger => @sheet = :ledger
     :show_help => @sheet = :help
   }
@@ -140,12 +142,13 @@ view Page() {
       <p class="panel no-gpu">"This page needs WebGPU."</p>
     } else {
       <Labels/>
-      <Almanac/>
+      <Almanac on.orders={@sheet = :orders}/>
       <Inspector/>
       <Toolbar on.ledger={@sheet = :ledger} on.help={@sheet = :help}/>
     }
     if @sheet == :help { <Help on.close={@sheet = none}/> }
     if @sheet == :ledger { <Ledger on.close={@sheet = none}/> }
+    if @sheet == :orders { <OrderList on.close={@sheet = none}/> }
     if keeper.whereabouts == :in_another_tab { <Stopped/> }
     <dialog.ConfirmDialog/>
     <toasts.ToastList/>

@@ -31,6 +31,15 @@ pub fn Boat.is_on_course(self) -> Bool {
 
 pub fn Boat.is_leaving(self) -> Bool { @clock > casts_off }
 
+// Whether it's at the jetty, with the time and the room for another heap.
+pub fn Boat.is_taking_heaps(self) -> Bool {
+  @clock >= moors and @clock + loading_seconds <= casts_off and @cargo.size < most_heaps
+}
+
+pub fn Boat.seconds_until_it_moors(self) -> F32 {
+  if @clock < moors { moors - @clock } else { moors + voyage_seconds - @clock }
+}
+
 // From 0 at the jetty to 1 out of sight.
 pub fn Boat.way_out(self) -> F32 {
   saturate(max(moors - @clock, @clock - casts_off) / sailing_seconds)
@@ -53,7 +62,7 @@ pub fn Boat.advance(edit self, seconds: F32, today: Int, edit yard: Yard, edit s
   if @clock > casts_off + sailing_seconds { (@clock, @cargo) = (@clock - voyage_seconds, []) }
 
   is_ready = @clock >= (@cargo.last()?.loaded else moors) + loading_seconds
-  if not is_ready or @clock + loading_seconds > casts_off or @cargo.size == most_heaps { return }
+  if not is_ready or not @is_taking_heaps() { return }
   from = yard.next_for_sale(stock) else return
   @cargo.push(Cargo { heap: stock.heaps[from], from, loaded: @clock })
   yard.load(from, today, edit stock)

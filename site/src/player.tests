@@ -180,6 +180,14 @@ pub fn Player.read_ledger(self) -> Map<Text, Minerals> {
   rows
 }
 
+// Opens the list of orders, reads each of its lines but the first two, and closes it again.
+pub fn Player.read_orders(self) -> List<Text> {
+  @tab.click("Orders")
+  lines = @tab.texts(css(".next-call, .orders h3, .orders li > :not(.order-bar)"))
+  @tab.click("Close")
+  lines
+}
+
 // How many plots it is from a place to the middle of something on the page.
 pub fn Player.distance_to(self, target: Str, x: F32, y: F32) -> F32 {
   box = @tab.bounding_box(target)

@@ -138,6 +138,12 @@ fn World.work(edit self, seconds: F64) {
   if @works.ticks % ticks_between_reviews == 0 { @review() }
 }
 
+// The nearest hour to when the boat next moors, counted from the first midnight.
+pub fn World.hour_of_next_call(self) -> Int {
+  ticks_to_go = (@boat.seconds_until_it_moors() * weather.ticks_a_second).to_int_clamped()
+  (@works.ticks + ticks_to_go + weather.ticks_an_hour / 2) / weather.ticks_an_hour
+}
+
 // The walls are the one part of the works that other modules may change for themselves.
 pub fn World.walls(self) -> edit Walls { @works.walls }
 

@@ -176,3 +176,19 @@ test "in a full yard with four promises, the player and all four salters find pl
   expect ids[..4].map(id => world.works.stock.heaps[id]) == piles[..4]
   expect world.yard.promised == before.promised and world.yard.orders == before.orders
 }
+
+test "the boat moors at the hour that was given for its next call, for a month" {
+  set_time_limit(10m)
+  var world = World(1), calls = List<Int>()
+  world.set_crew_working(false)
+  while world.works.day() < 30 {
+    (hour, was_away) = (world.hour_of_next_call(), not world.boat.is_taking_heaps())
+    world.advance(0.25)
+    if was_away and world.boat.is_taking_heaps() {
+      expect (world.works.ticks - hour * ticks_an_hour).abs() <= ticks_an_hour / 2
+      calls.push(hour)
+    }
+  }
+
+  expect calls == List.filled_by(15, k => 15 + k * 48)
+}

@@ -3,8 +3,8 @@ import json { Json }
 import shading { Vec2, exp, mix, vec2 }
 import ./rules/heap
 import ./rules/land { PlotId }
-import ./rules/minerals { Mineral, Minerals }
-import ./rules/orders { Orders }
+import ./rules/minerals { Grams, Mineral, Minerals }
+import ./rules/orders { Order, Orders }
 import ./rules/stock { HeapId, Stock, heap_count }
 
 pub const toss_seconds: F32 = 1.5
@@ -172,6 +172,13 @@ pub fn heap_at(at: Vec2, stock: Stock) -> HeapId? {
 pub fn Yard.is_growing(self, id: Int) -> Bool { @growing.any((_, place) => place == id) }
 
 pub fn Yard.is_promised(self, id: HeapId) -> Bool { @promised.has(id) }
+
+pub fn Yard.promised_to(self, order: Order, stock: Stock) -> Grams {
+  @promised
+    .map(id => stock.heaps[id])
+    .filter(pile => order.terms.are_met_by(pile))
+    .sum(pile => pile.weight())
+}
 
 fn Yard.is_free(self, id: HeapId) -> Bool { not @is_growing(id) and not @is_promised(id) }
 

@@ -1,12 +1,13 @@
-// The bar along the top of the window: the date, the forecast and the takings.
+// The bar along the top of the window: the date, the takings, the orders and the forecast.
 import icons { Icon }
 import ../game
 import ../rules/weather { Sky }
+import ./order_list { OrdersButton }
 import ./wording
 
 const days_forecast = 5
 
-pub view Almanac() {
+pub view Almanac(on.orders) {
   live today = game.world.works.day()
   live hour = game.world.works.hour()
   live forecast = List.filled_by(days_forecast, ahead => game.world.works.sky(ahead))
@@ -22,6 +23,7 @@ pub view Almanac() {
         </span>
       </p>
     </div>
+    <OrdersButton on.open={on.orders()}/>
     <ol class="panel forecast" aria-label="Forecast">
       for ahead, sky in @forecast key ahead {
         <li class="sky-{sky.name}" data-tip={sky.label}>

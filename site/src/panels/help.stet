@@ -3,7 +3,14 @@ import widgets/dialog
 import widgets/shortcuts { Command }
 import ../hand { Tool }
 
-pub type Action = pick_up(Tool) | pause | hurry | switch_crew | show_ledger | show_help
+pub type Action =
+  | pick_up(Tool)
+  | pause
+  | hurry
+  | switch_crew
+  | show_orders
+  | show_ledger
+  | show_help
 
 pub const commands: List<Command<Action>> = [
   Command { id: :pick_up(:tend), label: "Tend the gates", keys: "t" },
@@ -14,6 +21,7 @@ pub const commands: List<Command<Action>> = [
   Command { id: :pause, label: "Pause or play", keys: "p" },
   Command { id: :hurry, label: "Fast forward", keys: "f" },
   Command { id: :switch_crew, label: "Crew on or off", keys: "c" },
+  Command { id: :show_orders, label: "Orders", keys: "o" },
   Command { id: :show_ledger, label: "Ledger", keys: "l" },
   Command { id: :show_help, label: "How to play", keys: "?" },
 ]

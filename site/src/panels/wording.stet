@@ -1,12 +1,15 @@
 // How the page words its figures.
 import ../rules/heap { Purity }
 import ../rules/minerals { Grams, Mineral, Minerals }
-import ../rules/orders { Orders }
+import ../rules/orders { Orders, Terms }
 import ../yard { Refusal }
 
 pub fn kilograms(grams: Grams) -> Text {
   if 0 < grams < 1000 { "{grams} g" } else { "{(grams / 1000).with_commas()} kg" }
 }
+
+// This is rounded down to a kilogram, so an order never looks filled before it is.
+pub fn tonnes(grams: Grams) -> Text { "{F64(grams / 1000) / 1000.0}" }
 
 pub fn coins(count: Int) -> Text { count.with_noun("coin", "coins") }
 
@@ -22,6 +25,8 @@ pub table order_for(mineral: Mineral) -> Str {
   :salt   => "the salt order"
   :bitter => "the order for bitter salts"
 }
+
+pub fn ordinal(terms: Terms) -> Str { ["first", "second", "third"][terms.rank - 1] }
 
 fn share_of(mineral: Mineral, pile: Minerals) -> Text {
   "{percent(heap.share(pile, mineral))} {mineral.label.lower_ascii()}"
@@ -59,3 +64,4 @@ fn nearest_miss(pile: Minerals, orders: Orders) -> Text {
 expect purity(Minerals { salt: 9705, chalk: 295 }) == "97.05%"
 expect [0, 999, 1_234_999].map(grams => kilograms(grams)) == ["0 kg", "999 g", "1,234 kg"]
 expect [9750, 9000].map(share => least_share(share)) == ["97.5%", "90%"]
+expect [0, 1000, 9_999_999, 4_000_000].map(grams => tonnes(grams)) == ["0", "0.001", "9.999", "4"]
