@@ -70,7 +70,7 @@ main { user-select: none; }
 .inspector h2 { margin: 0; font-size: 1.05rem; }
 .inspector p { margin: 0; color: var(--muted-foreground); }
 .inspector .verdict { margin-top: 0.5rem; color: inherit; font-weight: 600; }
-.inspector .suits { margin-top: 0.25rem; color: #1447b8; }
+.inspector .suits { color: #1447b8; }
 
 .gauge { display: grid; grid-template-columns: 1fr auto; margin-top: 0.35rem; font-variant-numeric: tabular-nums; }
 .gauge [role="meter"] { grid-column: span 2; overflow: hidden; border-radius: 4px; background: #0002; }
@@ -151,6 +151,22 @@ dialog.help, dialog.ledger, dialog.orders { width: 38rem; }
 /* A low window has no room for messages under the card, so they stand between it and the pointer. */
 @media (orientation: landscape) and (max-height: 44rem) {
   main:has(.inspector.near-left) .toasts { --toasts-inset: auto 13.2rem 4.2rem auto; max-width: max(100vw - 13.2rem - 235px, 12rem); }
+}
+
+/* On a phone held sideways, the top bar is slim, so that every heap can be clicked. */
+@media (orientation: landscape) and (max-height: 30rem) {
+  .almanac { top: 0.2rem; }
+  .title { padding-block: 0.15rem; }
+  .title h1 { font-size: 0.95rem; line-height: 1.1; }
+  .title p { font-size: 0.75rem; line-height: 1.25; }
+  .orders-button { min-height: 2.2rem; padding-block: 0.1rem; }
+  .glance { line-height: 1.15; }
+  .forecast { padding-block: 0.1rem; }
+  .forecast li { padding-block: 0.1rem 0; }
+  .forecast svg { width: 1.1rem; height: 1.1rem; }
+  .forecast small { font-size: 0.65rem; line-height: 1.2; }
+  .inspector { padding-block: 0.4rem; line-height: 1.25; }
+  .inspector.near-left { top: 2.9rem; }
 }
 
 /* In a tall window the sea is at the top, so the card goes there. */

@@ -17,6 +17,9 @@ import ./wording
 const near_left: F32 = 230
 const near_top: F32 = 180
 
+// A heap's card is taller, since it may name an order.
+const near_top_for_heap: F32 = 205
+
 // In a tall window, the card's top is usually this many pixels down.
 const usual_top: F32 = 67
 
@@ -37,13 +40,14 @@ fn subject_at(at: Vec2, works: Works) -> Subject? {
 pub view Inspector() {
   live subject = if game.hand.at is some(at) { subject_at(at, game.world.works) } else { none }
   live pixel = game.viewpoint.pixel_of(game.hand.at else Vec2.zero())
+  live top = if @subject is some(:heap(_)) { near_top_for_heap } else { near_top }
   live drop = drop_for(areas.messages.area, game.window)
 
   if @subject is some(subject) {
     <aside
       class="panel inspector"
       class.near-left={@pixel.x < near_left}
-      class.near-top={@pixel.y < near_top + @drop}
+      class.near-top={@pixel.y < @top + @drop}
       style.--drop="{@drop}px"
     >
       match subject {
@@ -74,6 +78,12 @@ view PondFacts(pond: Pond) {
 
 view HeapFacts(pile: Minerals, is_promised: Bool) {
   <h2>{heap.grade(pile).label}</h2>
+  if wording.order_suited(pile, game.world.yard.orders) is some(suited) {
+    <p class="suits">
+      {suited}
+      if is_promised { " "<b>"Promised."</b> }
+    </p>
+  }
   for mineral in Mineral.all {
     grams = pile.grams(mineral)
     <Gauge
@@ -83,12 +93,6 @@ view HeapFacts(pile: Minerals, is_promised: Bool) {
     />
   }
   <p class="verdict">"{wording.purity(pile)} pure, worth {wording.coins(heap.price(pile))}."</p>
-  if wording.order_suited(pile, game.world.yard.orders) is some(suited) {
-    <p class="suits">
-      {suited}
-      if is_promised { " "<b>"Promised."</b> }
-    </p>
-  }
 }
 
 view Gauge(mineral: Mineral, percent: Int, amount: Str) {
