@@ -137,6 +137,11 @@ dialog.help, dialog.ledger, dialog.orders { width: 38rem; }
 }
 .legend span + span { border-left: 1px solid; }
 
+.confetti { position: fixed; inset: 0; overflow: hidden; pointer-events: none; }
+.confetti i { position: absolute; top: -2rem; width: 0.6rem; height: 1rem; animation: flutter 4s linear; }
+@keyframes flutter { to { transform: translate(3rem, calc(100vh + 4rem)) rotate3d(1, 2, 1, 1440deg); } }
+@media (prefers-reduced-motion) { .confetti { display: none; } }
+
 .toasts { --toasts-inset: auto 0.6rem 4.2rem auto; }
 
 @media (min-width: 62rem) {

@@ -13,6 +13,7 @@ import ./game
 import ./hand { Hand }
 import ./keeper
 import ./panels/almanac { Almanac }
+import ./panels/confetti { Confetti }
 import ./panels/help { Action, Help }
 import ./panels/inspector { Inspector }
 import ./panels/labels { Labels }
@@ -146,6 +147,7 @@ view Page() {
       <Inspector/>
       <Toolbar on.ledger={@sheet = :ledger} on.help={@sheet = :help}/>
     }
+    if game.celebrate.running { <Confetti/> }
     if @sheet == :help { <Help on.close={@sheet = none}/> }
     if @sheet == :ledger { <Ledger on.close={@sheet = none}/> }
     if @sheet == :orders { <OrderList on.close={@sheet = none}/> }

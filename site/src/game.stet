@@ -40,11 +40,29 @@ pub fn new_world() -> World { World(Random.below(1_000_000)) }
 pub fn resume(take other: World, chosen: Pace) {
   (@world, @pace) = (other, chosen)
   (@hand, @landing, @is_keyed) = (Hand(), none, false)
+  celebrate.stop()
 }
 
 pub fn advance(seconds: F64, is_held: Bool) {
   if window_size() != @window { (@window, @placement) = (window_size(), Placement {}) }
+  already_filled = @world.yard.orders.filled.size
   @world.advance(seconds, pace: if is_held { 0 } else { @pace.times })
+
+  // Only what has just happened is told, so a reload tells nothing again.
+  news = @world.yard.orders.filled[already_filled..]
+  for filled in news {
+    toasts.show(wording.news_of(filled), kind: :success, duration: 9s)
+  }
+
+  if not news.is_empty() and @world.yard.orders.are_all_filled() { celebrate() }
+}
+
+// It's no dialog, so that it can't break off a stroke.
+pub action celebrate() {
+  skip if running
+
+  words = wording.celebration(@world.yard.orders.filled)
+  _ = await toasts.show_with_button(words, "Play on", kind: :success, duration: 0s)
 }
 
 pub fn set_pace(chosen: Pace) { @pace = chosen }

@@ -3,8 +3,8 @@ import ./hand { Tool }
 import ./panels/help
 import ./player { Hue, Player }
 import ./rules/minerals { Minerals }
-import ./saved
-import ./world { put_heap, put_promised }
+import ./saved { run_until }
+import ./world { leave_last_order, put_heap, put_promised, tick_at, with_bare_yard }
 
 with test_tabs
 
@@ -275,4 +275,55 @@ test "a pond of chalk is raked, named as suiting its order, promised and shipped
   expect player.tab.texts(css(".date, .coins")) == ["Day 1, 23:00", "200 coins"]
   expect player.tab.texts(css(".heap-label")) == ["75.00%", "84.43%", "97.06%"]
   expect player.read_ledger()["Shipped"] == Minerals { chalk: 2_385_838 }
+}
+
+// Eight orders are filled on day 5, which is late for two of them. The boat is about to load 4 t
+// for the ninth.
+fn before_last_heap(delivered: Int) -> Text {
+  var nearly = with_bare_yard()
+  run_until(edit nearly, tick_at(5, 15))
+  leave_last_order(edit nearly, delivered)
+  _ = put_promised(edit nearly, Minerals { salt: 3_900_000, chalk: 100_000 })
+  saved.write(nearly, :steady)
+}
+
+test "the ninth order is celebrated once, play goes on, and a reload at once doesn't repeat it" {
+  set_time_limit(15m)
+  player = Player.with_saved(before_last_heap(6_000_000))
+  player.tab.set_frame_rate(20)
+  coins = player.saved_world().yard.coins
+  while not player.tab.is_visible("Play on") { wait(50ms) }
+  expect player.messages().sorted() == [
+    "Hurrah! You filled all nine orders by day 5, and 7 of them on time. Play on",
+    "You filled the salt order on time, and earned 3,000 coins. That was the last of its three.",
+  ]
+  expect player.tab.count(css(".confetti")) == 1
+  expect player.saved_world().yard.coins == coins + 3400
+
+  if each(true, false) { player.reload() } else { player.tab.click("Play on") }
+  player.tab.set_frame_rate(4)
+  wait(10s)
+  expect player.messages().is_empty() and player.tab.count(css(".confetti")) == 0
+  expect player.tab.texts(css(".date, .coins"))
+    == ["Day 5, 21:00", "{(coins + 3400).with_commas()} coins"]
+  expect player.read_orders()[1] == "Filled: 9 of 9"
+}
+
+test "a gram short of the ninth order, the heap is paid for and there's nothing to tell" {
+  set_time_limit(15m)
+  player = Player.with_saved(before_last_heap(5_999_999))
+  coins = player.saved_world().yard.coins
+  wait(3s)
+  expect player.saved_world().yard.coins == coins + 400 and player.messages().is_empty()
+  expect player.read_orders()[4] == "9.999 of 10 t delivered, and 0 t promised"
+}
+
+test "starting again ends the celebration" {
+  set_time_limit(15m)
+  player = Player.with_saved(before_last_heap(6_000_000))
+  wait(3s)
+  expect player.tab.is_visible("Play on")
+  player.tab.press_in("Start again", "enter")
+  player.tab.click("Yes, start again")
+  expect not player.tab.is_visible("Play on") and player.tab.count(css(".confetti")) == 0
 }

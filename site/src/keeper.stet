@@ -29,6 +29,9 @@ var has_warned = false
 // Only the player changes works that are paused, so even half a stroke is saved at once.
 live while_paused = if game.pace == :paused { game.world.kept() } else { none }
 
+// An order that's filled is saved at once, so that a reload doesn't fill it and tell of it again.
+live orders_filled = game.world.yard.orders.filled.size
+
 // Trying to save finds out if another tab has taken the works. It also undoes a save that the last
 // holder made just as this tab took them.
 live other_tabs = storage.watch("", on.outside_change: save())
@@ -36,7 +39,11 @@ live other_tabs = storage.watch("", on.outside_change: save())
 task open { take_works() }
 
 task keep {
-  restart on game.pace, game.world.crew.is_working, game.strokes_ended, @while_paused
+  restart on game.pace,
+    game.world.crew.is_working,
+    game.strokes_ended,
+    @orders_filled,
+    @while_paused
 
   loop {
     save()

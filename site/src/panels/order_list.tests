@@ -44,6 +44,8 @@ test "the list follows the first salt order until it's filled, through a reload 
   expect player.read_orders()[4] == "0 of 3 t delivered, and 3.839 t promised"
 
   player.run_until_paid()
+  expect player.messages()
+    == ["You filled the salt order on time, and earned 200 coins. The next is for 12 t at 97%."]
   for _ in 0..2 {
     expect player.tab.texts(css(".coins")) == ["583 coins"]
     expect player.read_orders()
@@ -83,6 +85,8 @@ test "the list shows an order as late, and then as filled for half its reward" {
   expect lines[10] == "Due by the end of day 5"
 
   player.run_until_paid()
+  expect player.messages()
+    == ["You filled the salt order late, and earned 100 coins. The next is for 12 t at 97%."]
   later = player.read_orders()
   expect player.tab.texts(css(".coins")) == ["483 coins"]
   expect (later[2], later[10]) == ("Due by the end of day 11", "Due by the end of day 5")

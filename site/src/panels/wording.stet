@@ -1,7 +1,7 @@
 // How the page words its figures.
 import ../rules/heap { Purity }
 import ../rules/minerals { Grams, Mineral, Minerals }
-import ../rules/orders { Orders, Terms }
+import ../rules/orders { Filled, Orders, Terms }
 import ../yard { Refusal }
 
 pub fn kilograms(grams: Grams) -> Text {
@@ -51,6 +51,19 @@ pub fn refusal(why: Refusal, orders: Orders) -> Text {
     :too_many => "Only four heaps can be promised at once. Click one with a flag to take it back."
     :unsuited(pile) => "That heap suits no order. {nearest_miss(pile, orders)}"
   }
+}
+
+pub fn news_of(filled: Filled) -> Text {
+  (terms, reward) = (filled.order.terms, coins(filled.reward()))
+  timing = if filled.is_on_time() { "on time" } else { "late" }
+  news = "You filled {order_for(terms.mineral)} {timing}, and earned {reward}."
+  next = terms.next() else return "{news} That was the last of its three."
+  "{news} The next is for {next.tonnes} t at {least_share(next.share)}."
+}
+
+pub fn celebration(all: [Filled]) -> Text {
+  (day, on_time) = (all[all.size - 1].day + 1, all.count(it => it.is_on_time()))
+  "Hurrah! You filled all nine orders by day {day}, and {on_time} of them on time."
 }
 
 // Tells of the open order whose share the heap has the greatest part of.

@@ -89,6 +89,12 @@ pub fn Orders.new(today: Int) -> Orders {
 
 pub fn Orders.open_for(self, mineral: Mineral) -> Order? { @open[Int(mineral)] }
 
+pub fn Orders.are_all_filled(self) -> Bool {
+  claim result == every terms: Terms { @filled.any(it => it.order.terms == terms) }
+
+  Mineral.all.all(mineral => @open_for(mineral) is none)
+}
+
 // The open order whose share a heap reaches. The shares are so high that there can't be two.
 pub fn Orders.suited_by(self, pile: Minerals) -> Order? {
   claim if result is some(order) { @open_for(order.terms.mineral) == order }
