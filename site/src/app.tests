@@ -416,6 +416,7 @@ test "keys pick up the tools, and open the help, which stops the clock" {
   player.tab.press("?")
   wait(5s)
   expect player.tab.is_visible("How to make salt")
+  expect player.tab.texts(css(".recipes b")) == ["Chalk:", "The purest salt:", "Bitter salts:"]
   expect player.tab.texts(css(".date")) == ["Day 1, 08:00"]
   player.tab.click("Close")
   expect not player.tab.is_visible("How to make salt")

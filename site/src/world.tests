@@ -192,3 +192,26 @@ test "the boat moors at the hour that was given for its next call, for a month" 
 
   expect calls == List.filled_by(15, k => 15 + k * 48)
 }
+
+// This goes by the pond's card.
+fn run_until_settling(edit world: World, plot: PlotId, mineral: Mineral) {
+  while Survey(world.works).pond_with(plot).fullness(mineral, world.works.stock) < 100 {
+    world.advance(0.05)
+  }
+}
+
+test "the help's three ways give heaps that reach the shares of the third orders" {
+  set_time_limit(3m)
+  var world = World(1)
+  world.set_crew_working(false)
+  expect heap.share(rake_pond(edit world, 0), :chalk) >= 9900
+
+  pan = each(13, 16, 78)
+  run_until_settling(edit world, pan, :salt)
+  _ = rake_pond(edit world, pan)
+  run_until_settling(edit world, pan, :bitter)
+  expect heap.share(rake_pond(edit world, pan), :salt) >= 9750
+
+  run_until(edit world, tick_at(6, 12))
+  expect heap.share(rake_pond(edit world, pan), :bitter) >= 4100
+}

@@ -13,7 +13,7 @@ pub type Action =
   | show_help
 
 pub const commands: List<Command<Action>> = [
-  Command { id: :pick_up(:tend), label: "Tend the gates", keys: "t" },
+  Command { id: :pick_up(:tend), label: "Tend the gates and heaps", keys: "t" },
   Command { id: :pick_up(:rake), label: "Rake", keys: "r" },
   Command { id: :pick_up(:wall), label: "Draw a wall", keys: "w" },
   Command { id: :pick_up(:gate), label: "Fit a gate", keys: "g" },
@@ -57,6 +57,23 @@ pub view Help(on.close) {
     <p>
       "Watch the forecast: rain dissolves the salt in a pond, but not in a heap. The land steps down from the sea. Put a wall and a gate at each step of the flats, and the crew will work those ponds too. Scroll or pinch to look closer."
     </p>
+    <h3>"How to fill orders"</h3>
+    <p>
+      "With Tend, click a finished heap to promise it to the order that it suits, and again to take it back. The boat loads promised heaps first, and only those count. A late order pays half. You can rake under brine, and a pond's card says what's settling."
+    </p>
+    <ul class="recipes">
+      <li>
+        <b>"Chalk:"</b>" rake a blue or green pond by the sea, before any salt has settled in it."
+      </li>
+      <li>
+        <b>"The purest salt:"</b>
+        " once salt is settling in a pan, rake it to clear out the chalk. Rake the new crust without draining it, before the brine turns bitter."
+      </li>
+      <li>
+        <b>"Bitter salts:"</b>
+        " don't drain the pan. Rake out its salt as the brine turns bitter, leave the rest to dry, and rake again before it rains."
+      </li>
+    </ul>
     <details>
       <summary>"Keys"</summary>
       <p>

@@ -65,7 +65,7 @@ view NextCall() {
 
   <p class="next-call">
     <Icon name={icons.sailboat}/>
-    if game.world.boat.is_taking_heaps() { "The boat is loading now, and" } else { "The boat" }
+    if game.world.boat.is_taking_heaps() { "The boat is taking heaps now, and" } else { "The boat" }
     " next calls on day {@hours / 24 + 1} at {(@hours % 24).zero_pad(2)}:00."
   </p>
 }

@@ -50,7 +50,7 @@ test "the list follows the first salt order until it's filled, through a reload 
     expect player.tab.texts(css(".coins")) == ["583 coins"]
     expect player.read_orders()
       == [
-        "The boat is loading now, and next calls on day 3 at 15:00.",
+        "The boat is taking heaps now, and next calls on day 3 at 15:00.",
         "Salt, second order",
         "Due by the end of day 7",
         "12 t in heaps of 97% or more, within 6 days, for 1,000 coins.",
