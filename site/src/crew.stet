@@ -7,7 +7,7 @@ import ./rules/chores { Chore, chores }
 import ./rules/land { PlotId }
 import ./rules/walls { Walls }
 import ./rules/works { Works }
-import ./yard { Raker, Yard }
+import ./yard { Raker, Yard, crew_size }
 
 // In plots a second.
 const walking_speed: F32 = 2.2
@@ -28,6 +28,7 @@ pub type Salter {
   claim @job is not none or every leg in @legs { leg.rakes is none }
 
 pub type Crew { pub readonly salters: List<Salter>, pub readonly is_working: Bool = true }
+  claim @salters.size == crew_size
 
 const first_places = [vec2(5, 3), vec2(11, 6), vec2(15, 0), vec2(17, 8)]
 

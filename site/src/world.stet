@@ -128,6 +128,20 @@ pub fn World.advance(edit self, seconds: F64, pace: Int = 1) {
 
 // Moves on by no more than a tick.
 fn World.work(edit self, seconds: F64) {
+  spec before = old self
+
+  // Either the orders and the promised heaps are as they were, or one of those heaps is now on the
+  // boat, and has been counted toward its order.
+  claim @snapshot().has_left_promises(before.snapshot())
+    or @boat.cargo.last() is some(load)
+      and before.yard.is_promised(load.from)
+      and not @yard.is_promised(load.from)
+      and load.heap == before.works.stock.heaps[load.from]
+      and @yard.orders.have_counted(load.heap, before.works.day(), before.yard.orders)
+      and every id in before.yard.promised {
+        id == load.from or @works.stock.heaps[id] == before.works.stock.heaps[id]
+      }
+
   @crew.advance(F32(seconds), edit @works, edit @yard)
   @boat.advance(F32(seconds), @works.day(), edit @yard, edit @works.stock)
   @flock.advance(F32(seconds), @works.stock)

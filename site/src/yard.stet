@@ -20,8 +20,11 @@ const least_raked = 1000
 // A plot's crust as it's seen flying to its heap. The Stock has moved it already.
 pub data Toss { from: PlotId, to: HeapId, crust: Minerals, age: F32 = 0 }
 
+pub const crew_size = 4
+
 // A salter goes by its number in the crew.
-pub type Raker = player | salter(Int)
+pub type SalterId = Int where 0 <= it < crew_size
+pub type Raker = player | salter(SalterId)
 
 // `shown_tonnes` follows each heap's weight, so that a heap is seen to grow and shrink. `furrows`
 // says how fresh the marks of a rake are on each plot, from 1 down to 0. `by_age` has every place,
@@ -182,6 +185,26 @@ pub fn Yard.promised_to(self, order: Order, stock: Stock) -> Grams {
 
 fn Yard.is_free(self, id: HeapId) -> Bool { not @is_growing(id) and not @is_promised(id) }
 
+// The oldest place whose heap is neither promised nor still being raked.
+fn Yard.oldest_free_place(self) -> HeapId? {
+  claim result is some(id) and @is_free(id)
+
+  proof a_place_is_free(self)
+  @by_age.first_where(it => @is_free(it))
+}
+
+// Four promises and five rakers can't take up ten places.
+proof fn a_place_is_free(yard: Yard) {
+  claim any id in 0..heap_count { yard.is_free(id) }
+
+  rakers = [Raker.player, :salter(0), :salter(1), :salter(2), :salter(3)]
+  taken =
+    yard.promised.map(id => Int(id)) + rakers.map(raker => Int(yard.place_kept_for(raker) else 0))
+  if every id in 0..heap_count { taken.has(id) } {
+    pigeonhole(range_list(0, heap_count), id => id, taken)
+  }
+}
+
 // Empty places are used in turn. A full yard sells its oldest finished heap that isn't promised.
 fn Yard.start_heap(edit self, raker: Raker, edit stock: Stock) -> HeapId {
   claim @place_kept_for(raker) == result and stock.heaps[result] == Minerals {}
@@ -191,7 +214,7 @@ fn Yard.start_heap(edit self, raker: Raker, edit stock: Stock) -> HeapId {
   claim @with_stock(stock).has_left_promises(old @with_stock(stock))
 
   id = @by_age.first_where(it => stock.heaps[it].weight() == 0 and @is_free(it))
-    else @by_age.first_where(it => @is_free(it))
+    else @oldest_free_place()
     else panic("There are more places than rakers and promises.")
   @sell(id, edit stock)
   @by_age = @by_age.filter(it => it != id) + [id]
@@ -245,6 +268,11 @@ pub fn Yard.toggle_promise(edit self, id: HeapId, stock: Stock) -> Refusal? {
 pub fn Yard.next_for_sale(self, stock: Stock) -> HeapId? {
   claim if result is some(id) { not @is_growing(id) }
   claim @promised.is_empty() or result is some(id) and @is_promised(id)
+  claim every place, id in @by_age {
+    if @is_promised(id) and every older in @by_age[..place] { not @is_promised(older) } {
+      result == id
+    }
+  }
 
   if @by_age.first_where(id => @is_promised(id)) is some(id) { return id }
   standing = @by_age.filter(id => stock.heaps[id].weight() > 0)
