@@ -10,7 +10,7 @@ A seaside salt works in the browser, written in Stet and drawn by WebGPU. Seawat
 - **Watch.** Four salters work the gates and rake the pans, flamingos follow the green brine, and a boat buys the heaps. You can pause, hurry and zoom. Strong brine, salt and heaps keep their colors at night and in a storm.
 - **Take over.** Click a gate or rake a pond, and the crew stands down and leaves you hints. A gate drops shut when its water stops.
 - **Rake.** A clean heap is white, a chalky one is gray and a bitter one is amber. Seawater that's simply dried is 75% salt, and the boat pays twenty times as much for 96%. Only a full yard sells a heap to make room, and it picks the oldest that isn't promised, but no heap is sold while it's still being raked.
-- **Fill orders.** Click a heap with Tend to promise it to an order for salt, chalk or bitter salts. The Orders button opens the list.
+- **Fill orders.** Click a heap with Tend to promise it to an order for salt, chalk or bitter salts. The yellow Orders button opens the list, and the clock runs on behind it. The help says how to get each mineral.
 - **Build.** Draw walls, fit gates and dig them away. The crew works the ponds that you make, by the gates that lead down to a lower terrace from where a pond's water lies. Only the outer dike can't be dug. A tool marks just the walls and gates that it will change.
 - **Look closer.** Point at a pond to see its greatest depth and how near each mineral is to its limit, or open the ledger to see where every gram has gone. A bar is full just while its mineral is at its limit somewhere in the pond, not counting a film of less than a millimeter. The title names the last mineral to get there, but "Nearly ready to salt" goes before chalk.
 - **Use the keyboard.** Tab to the works, and the arrows move a cursor. Space clicks, or drags while it's held, and plus and minus zoom.
@@ -27,14 +27,16 @@ Each mineral has three orders, open one at a time. Each gives a weight of heaps,
 | Bitter salts | 2 t, 30%, 4 days, 400 | 5 t, 35%, 8 days, 1,200 | 8 t, 41%, 12 days, 3,000 |
 
 - **When it's due.** An order that opens on day 1 with 2 days is due by the end of day 3. A late one stays open, for half its reward. The day that its last heap is loaded decides, and not the day of the promise.
-- **Promising.** With Tend, a click, a tap or Space promises a finished heap to the open order whose share it reaches, and gives it a flag. Another takes it back. The crew stays at work, and never promises. A heap that's still being raked, one that suits no order and a fifth are refused, with the first of those reasons that applies.
+- **Promising.** With Tend, a click, a tap or Space promises a finished heap to the open order whose share it reaches, and gives it a flag. Another takes it back. The crew stays at work, and never promises. A heap that's still being raked, one that suits no order and a fifth are refused, with the first of those reasons that applies. For a heap that suits none, the message names the order whose share it has the greatest part of.
 - **The boat** loads promised heaps first, oldest first, even if that leaves fewer than four on show. Then it buys the oldest of the rest, down to four on show. It holds four in all. A promised heap is paid for at its usual price, and its whole weight counts toward its order. No other sale counts.
 - **Once the weight is reached,** the reward is paid, the page says so, and that mineral's next order opens from zero. Heaps that were promised to the old order pass to the new one if they reach its share. Otherwise, or after the third, they're freed.
-- **When all nine are filled,** the page celebrates once, with the day and how many were on time. Play goes on.
+- **When all nine are filled,** the page celebrates once, with confetti and a message that gives the day and how many were on time. Play goes on.
+
+A heap's label is its share of salt, whatever it's promised for. Its card and the message after raking name the order that it suits. The list rounds weights down to a kilogram.
 
 ## What's kept
 The browser keeps the works, with no button to press, and no time passes while the page is closed.
-- **A reload or a later visit** brings back the brine, crusts, walls, gates, heaps and their order of age, orders, promises, coins, ledger, clock, forecast, boat, crew's switch and pace, all as they stood at one moment. It loses at most the last half second of play, and nothing if the game was paused, though a browser that's killed may lose a minute. The birds, the salters' places, the tool and the zoom start afresh, and there's no welcome.
+- **A reload or a later visit** brings back the brine, crusts, walls, gates, heaps and their order of age, orders, promises, coins, ledger, clock, forecast, boat, crew's switch and pace, all as they stood at one moment. It loses at most the last half second of play, and no promise, no filled order and nothing if the game was paused, though a browser that's killed may lose a minute. The birds, the salters' places, the tool and the zoom start afresh, and there's no welcome.
 - **An unfinished stroke or job** comes back as a finished heap. A salter rakes the rest of its pan into a new one, however little is left.
 - **Start again** asks first, with the clock stopped. It gives what a first visit does: the starting works with new weather, no coins and the first three orders, at the usual pace and with the crew on.
 - **A save from before there were orders** opens with the first three, which count their days from its current day.
@@ -51,17 +53,22 @@ These are **proved**:
 - **A closed pond keeps its minerals.** Any group of plots that's ringed by walls and shut gates has the same grams of each mineral after a tick, and only the weather changes its water. That holds while the water on both sides, with that tick's rain, is no higher than the walls. A tick never opens a gate, and neither it nor the crew builds or takes away a wall or a gate. That a wall is 135 mm high, and what flows once a gate is open or a wall is topped, are only tested.
 - **A mineral settles when its own concentration is past its limit, and only then.** Just the excess settles. After each tick no brine is past any limit, and wherever a crust has gained a mineral, the brine on it can't hold another gram of that. A tonne of seawater, however far it has dried, is never past salt's limit until two thirds of its chalk is more than it can hold, or past the bitter salts' until two thirds of its salt is.
 - **A heap holds just what its stroke or its salter's job raked.** Each stroke and job starts with no heap, keeps to one, and adds exactly the crust that it takes off the ground, and no brine. Until it's over, the boat can't buy that heap, a full yard can't sell it, and nobody else adds to it. A stroke that's let go or broken off reports its own heap. Which plots get raked is only tested.
-- **A heap that's sold is paid for at its price,** and is booked as shipped. Raking sells nothing while the yard has an empty place. What the price is, and that the oldest heap goes first, are only tested.
+- **A heap that's sold is paid for at its price,** and is booked as shipped. Raking sells nothing while the yard has an empty place. What the price is, and that the oldest of the heaps that aren't promised goes first, are only tested.
+- **An order counts only promised heaps that reach its share, each once and to the gram.** A heap counts only as the boat loads it, and is gone from the yard when it has. The share is compared exactly, with no rounding.
+- **Each reward is paid exactly once:** in full or by half, as the heap that reaches the weight is loaded. No order is skipped or filled twice, the next opens from zero with its days counted from then, and a promise passes to it just if its heap reaches the new share. The figures in the table of orders are only tested.
+- **A promised heap stays as it is, and leaves the yard only on the boat,** for its order. It's freed only by the player's hand, or when its order is filled and the next won't take it. Whenever the boat picks a heap, it picks the oldest promised one if there is one. When it picks, and that it stops at four, are only tested.
+- **A heap can be promised just when** it's finished, it suits an open order and fewer than four are promised. The crew never promises. Which heap a click is on, and which reason is given, are only tested.
+- **Every raker finds a place for a new heap,** however many are promised.
 - **A heap's purity is its share of salt,** rounded down to a hundredth of a percent, and is 100% only if there's nothing else in it.
 - **No weather or flood changes a heap.**
-- **What's saved reads back as it was:** the same grams in every place, walls, gates, currents, clock, weather, coins, order of heaps, boat, crew's switch and pace, with every heap finished. Text whose books don't balance is never loaded, and all of the rules above hold of works that were. When the page saves, and that a salter rakes the rest of its pan, are only tested.
+- **What's saved reads back as it was:** the same grams in every place, walls, gates, currents, clock, weather, coins, order of heaps, orders, promises, boat, crew's switch and pace, with every heap finished. Text whose books don't balance is never loaded, and all of the rules above hold of works that were. When the page saves, and that a salter rakes the rest of its pan, are only tested.
 - **Start again only happens after a yes,** and a tab only writes the works after a check has said that it still has them. That check itself is only tested.
 - **A pond's bar is full just when one of its plots has a millimeter or more of brine that can't hold another gram of that mineral.** The title, and how full the bar is short of that, are only tested.
 - **The spot that's chosen for a hint is clear of the card.** Measuring the card and the hint is only tested.
 
-The compiler also checks that the page has no way round these: once the works are laid out or loaded, only a tick moves, dries or settles brine, and only the hand and the crew rake. The proofs are about calls that return, so they don't rule out a panic or a hang, and they stop short of what the page prints and draws.
+The compiler also checks that the page has no way round these: once the works are laid out or loaded, only a tick moves, dries or settles brine, and only the hand and the crew rake, and only the boat delivers to an order. The proofs are about calls that return, so they don't rule out a panic or a hang, and they stop short of what the page prints and draws.
 
-These are **checked at run time**, wherever the compiler hasn't proved them: that no count of grams is negative or overflows, that an index is in range, and that the yard has a place for each raker. Each save and load also checks that the dike stands, that the yard's order has each place once, and that the coins, clocks and currents are in range. Coins aren't checked against what was shipped, since the books don't keep each sale's grade.
+These are **checked at run time**, wherever the compiler hasn't proved them: that no count of grams is negative or overflows, and that an index is in range. Each save and load also checks that the dike stands, that the yard's order has each place once, that the coins, clocks and currents are in range, that each promised heap suits an order, and that the orders are dated no later than today and have had no more weight than was shipped. Coins aren't checked against what was shipped, since the books don't keep each sale's grade.
 
 These are **only tested**:
 - How fast brine flows and mixes, when a gate drops, and that rain dissolves a crust of salt.
@@ -69,18 +76,20 @@ These are **only tested**:
 - That a pinch changes nothing, that the keyboard does what the mouse does, and that any stroke that rakes stands the crew down.
 - The starting works, the crew's choices and hints, when the boat calls, the flamingos and the forecast.
 - That brine goes from blue through green to pink, that of two heaps with the same impurity, the purer is whiter, and that strong brine and heaps look much the same in any light.
+- That promising leaves the crew at work, the hour of the boat's next call, the news of an order and the celebration, and that the help's three ways reach the shares of the third orders.
+- That a save from before there were orders opens as it was, and earns what it would have.
 - That loaded works go on as the original would, the messages about saving, and which tab has the works.
-- That a tool marks what it will change, that no message covers the card, and that the heaps' labels stand apart.
-- What the page shows. Its tests read the text, and look in the picture for the brines, crusts, walls, gates, heaps, salters, birds, boat, buildings, night and rain. Their heap figures are worked out from the minerals' limits, or from the crust that left the ground.
+- That a tool marks what it will change, that no message covers the card, that the heaps' labels stand apart, and that the top bar hides no pond or heap.
+- What the page shows. Its tests read the text, and look in the picture for the brines, crusts, walls, gates, heaps, flags, salters, birds, boat, buildings, night and rain. Their heap figures are worked out from the minerals' limits, or from the crust that left the ground.
 
-Ripples, foam, cloud shadows, wind and other fine detail have only been looked at. It has only been run on a GPU that's drawn in software, so its frame rate on a real one hasn't been measured.
+Ripples, foam, cloud shadows, wind, confetti and other fine detail have only been looked at. It has only been run on a GPU that's drawn in software, so its frame rate on a real one hasn't been measured.
 
 ## The code
 It's all in site/src.
-- rules/ has the works, in whole numbers. Start with plot.stet, stock.stet and works.stet, which have the claims about brine. Their lemmas are in rules/proofs.
-- world.stet adds the crew, the yard, the boat and the flock, and hand.stet has the player's tools. The claims about heaps start in yard.stet.
-- saved.stet turns a world into text and back, and keeper.stet keeps that in the browser. If you change a type that's saved, run `stet accept`.
+- rules/ has the works, in whole numbers. Start with plot.stet, stock.stet and works.stet, which have the claims about brine. Their lemmas are in rules/proofs. orders.stet has the nine orders.
+- world.stet adds the crew, the yard, the boat and the flock, and hand.stet has the player's tools. The claims about heaps and promises start in yard.stet.
+- saved.stet turns a world into text and back, and keeper.stet keeps that in the browser. If you change a type that's saved, run `stet accept`. golden/ has a save from before there were orders.
 - draw/ paints it all, starting from scene.stet. There are no images, since each shape is cut out by a shader.
 - app.stet, game.stet and panels/ are the page.
 
-The page uses Stet's look, icons, dialog, toasts, tooltips, shortcuts, data_table and gestures. It leaves out extra/zoomable, which enlarges finished markup and pans at any drag. Here the shaders redraw at each zoom, and the tools need the drags. It leaves out widgets/floating for the hints, since that keeps a box inside the window but not clear of another box. It uses `Storage` and not a slot, which would have every tab follow each save, and doesn't say why a value couldn't be read.
+The page uses Stet's look, icons, dialog, toasts, tooltips, shortcuts, data_table and gestures. The orders are the look's list and not a data_table, since each is a few sentences and a bar, with no columns to compare. It leaves out extra/zoomable, which enlarges finished markup and pans at any drag. Here the shaders redraw at each zoom, and the tools need the drags. It leaves out widgets/floating for the hints, since that keeps a box inside the window but not clear of another box. It uses `Storage` and not a slot, which would have every tab follow each save, and doesn't say why a value couldn't be read.

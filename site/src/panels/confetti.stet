@@ -1,4 +1,4 @@
-// Paper in the colors of the brines, which falls once over the whole window and takes no clicks.
+// Colored paper, which falls once over the whole window and takes no clicks.
 import shading { random }
 
 const pieces = 90
