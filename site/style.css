@@ -174,6 +174,11 @@ dialog.help, dialog.ledger, dialog.orders { width: 38rem; }
   .inspector.near-left { top: 2.9rem; }
 }
 
+/* A message that names an order takes three lines, which on a phone must fit in the room of two. */
+@media (max-width: 32rem), (max-height: 30rem) {
+  .toast { padding-block: 0.25rem; font-size: 0.8rem; line-height: 1.2; }
+}
+
 /* In a tall window the sea is at the top, so the card goes there. */
 @media (orientation: portrait) {
   .inspector p:not(.verdict, .suits) { display: none; }
