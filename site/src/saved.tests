@@ -5,6 +5,7 @@ import ./rules/heap
 import ./rules/land { south_from }
 import ./rules/minerals { Mineral, Minerals }
 import ./rules/orders { Orders }
+import ./rules/stock { HeapId, heap_count }
 import ./rules/weather { ticks_a_day, ticks_an_hour }
 import ./world { deliver, leave_last_order, put_promised, tick_at, with_bare_yard }
 import ./yard { Toss }
@@ -219,4 +220,41 @@ test "works whose nine orders are filled come back with none open" {
   var world = with_bare_yard()
   leave_last_order(edit world, 10_000_000)
   expect world.yard.orders.filled.size == 9 and reloaded(world).yard.orders == world.yard.orders
+}
+
+test "with the crew at work, a player who promises all that suits is paid just what's owed" {
+  set_time_limit(5m)
+  var world = World(each(1, 2)), counted = 0
+  while world.works.day() < 16 {
+    for id in 0..heap_count {
+      if not world.yard.is_promised(id) { _ = world.toggle_promise(id) }
+    }
+
+    (before, promised) = (copy world.works.stock.heaps, copy world.yard.promised)
+    (coins, filled) = (world.yard.coins, world.yard.orders.filled.size)
+    world.advance(0.05)
+
+    // This goes by the heaps that left the yard.
+    gone = List
+      .filled_by(heap_count, id => HeapId(id))
+      .filter(id => world.works.stock.heaps[id].weight() < before[id].weight())
+    for id in promised {
+      if gone.has(id) { counted += before[id].weight() }
+      expect if gone.has(id) {
+        world.boat.cargo.last()?.heap == before[id]
+      } else {
+        world.works.stock.heaps[id] == before[id]
+      }
+    }
+
+    expect world.yard.coins - coins
+      == gone.sum(id => heap.price(before[id]))
+        + world.yard.orders.filled[filled..].sum(it => it.reward())
+    if world.works.ticks % 500 == 0 { world = reloaded(world) }
+  }
+
+  orders = world.yard.orders
+  expect orders.filled.size >= 2
+  expect counted
+    == orders.filled.sum(it => it.order.delivered) + (orders.open_for(:salt)?.delivered else 0)
 }
