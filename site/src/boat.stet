@@ -55,6 +55,7 @@ pub fn Boat.advance(edit self, seconds: F32, today: Int, edit yard: Yard, edit s
   // Nothing changes in the yard, unless a heap goes from there to the deck.
   claim identical(yard.with_stock(stock), before)
     or @cargo.last() is some(load)
+      and load.from == before.yard.next_for_sale(before.stock)
       and load.heap == before.stock.heaps[load.from]
       and yard.with_stock(stock).has_loaded(load.from, today, before)
 

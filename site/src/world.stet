@@ -128,11 +128,24 @@ pub fn World.advance(edit self, seconds: F64, pace: Int = 1) {
 
 // Moves on by no more than a tick.
 fn World.work(edit self, seconds: F64) {
-  spec before = old self
+  claim @has_honored_promises(old self)
 
-  // Either the orders and the promised heaps are as they were, or one of those heaps is now on the
-  // boat, and has been counted toward its order.
-  claim @snapshot().has_left_promises(before.snapshot())
+  @crew.advance(F32(seconds), edit @works, edit @yard)
+  prove @snapshot().has_left_promises(old @snapshot())
+  @boat.advance(F32(seconds), @works.day(), edit @yard, edit @works.stock)
+  prove @has_honored_promises(old self)
+  @flock.advance(F32(seconds), @works.stock)
+  @unspent += seconds
+  if @unspent < tick_seconds { return }
+  @unspent -= tick_seconds
+  @works.tick()
+  if @works.ticks % ticks_between_reviews == 0 { @review() }
+}
+
+// Either the orders and the promised heaps are as they were, or one of those heaps is now on the
+// boat, and has been counted toward its order.
+spec fn World.has_honored_promises(self, before: World) -> Bool {
+  @snapshot().has_left_promises(before.snapshot())
     or @boat.cargo.last() is some(load)
       and before.yard.is_promised(load.from)
       and not @yard.is_promised(load.from)
@@ -141,15 +154,6 @@ fn World.work(edit self, seconds: F64) {
       and every id in before.yard.promised {
         id == load.from or @works.stock.heaps[id] == before.works.stock.heaps[id]
       }
-
-  @crew.advance(F32(seconds), edit @works, edit @yard)
-  @boat.advance(F32(seconds), @works.day(), edit @yard, edit @works.stock)
-  @flock.advance(F32(seconds), @works.stock)
-  @unspent += seconds
-  if @unspent < tick_seconds { return }
-  @unspent -= tick_seconds
-  @works.tick()
-  if @works.ticks % ticks_between_reviews == 0 { @review() }
 }
 
 // The nearest hour to when the boat next moors, counted from the first midnight.
