@@ -6,11 +6,15 @@ A seaside salt works in the browser, written in Stet and drawn by WebGPU. Seawat
     stet prove   # proves the claims
     stet test    # runs the tests, some of them in Chromium
 
+## Open question
+Should a promised heap be allowed in a tip? The ticket for tipping doesn't say, and an earlier rule has a promised heap stay as it is until the boat takes it. So for now the tip is refused, and the player takes the promise back first.
+
 ## What you can do
 - **Watch.** Four salters work the gates and rake the pans, flamingos follow the green brine, and a boat buys the heaps. You can pause, hurry and zoom. Strong brine, salt and heaps keep their colors at night and in a storm.
 - **Take over.** Click a gate or rake a pond, and the crew stands down and leaves you hints. A gate drops shut when its water stops.
 - **Rake.** A clean heap is white, a chalky one is gray and a bitter one is amber. Seawater that's simply dried is 75% salt, and the boat pays twenty times as much for 96%. Only a full yard sells a heap to make room, and it picks the oldest that isn't promised, but no heap is sold while it's still being raked.
 - **Fill orders.** Click a heap with Tend to promise it to an order for salt, chalk or bitter salts. The yellow Orders button opens the list, and the clock runs on behind it. The help says how to get each mineral.
+- **Tip.** Drag a heap onto another with Tend, to make one load of them or to blend them.
 - **Build.** Draw walls, fit gates and dig them away. The crew works the ponds that you make, by the gates that lead down to a lower terrace from where a pond's water lies. Only the outer dike can't be dug. A tool marks just the walls and gates that it will change.
 - **Look closer.** Point at a pond to see its greatest depth and how near each mineral is to its limit, or open the ledger to see where every gram has gone. A bar is full just while its mineral is at its limit somewhere in the pond, not counting a film of less than a millimeter. The title names the last mineral to get there, but "Nearly ready to salt" goes before chalk.
 - **Use the keyboard.** Tab to the works, and the arrows move a cursor. Space clicks, or drags while it's held, and plus and minus zoom.
@@ -34,9 +38,18 @@ Each mineral has three orders, open one at a time. Each gives a weight of heaps,
 
 A heap's label is its share of salt, whatever it's promised for. Its card and the message after raking name the order that it suits. The list rounds weights down to a kilogram.
 
+## Tipping
+With Tend, drag a finished heap onto another and let go, by the mouse, a finger or the arrows with Space held. All of the first goes onto the second, and the first's place is empty.
+- **The joined heap** has exactly the grams of each mineral that the two had, and keeps the second's place and age. No other heap changes, nothing is sold, and no coin is earned or spent. The crew stays at work, and never tips.
+- **It can't be undone,** so while the first is held over the second, the card gives the weight, purity, grade and price that they'd make, and any order that it would suit. After the tip, a message says the same.
+- **A tip is refused** if the heap in hand has been sold, if either heap is still being raked, or if either is promised. That's decided as it's let go. The card and then a message give the first of those reasons that applies.
+- **A heap that's carried is still in the yard,** so the boat or a full yard may sell it. A new heap in its place is never tipped instead.
+- **Once a drag has left its heap,** letting go anywhere but on another heap changes nothing, even on a gate or back where it began. Nor does a drag that's broken off. A press on a heap that only trembles is a click on that heap.
+- **Zoomed in,** a drag that starts on a heap carries it, and any other drag with Tend moves the view.
+
 ## What's kept
 The browser keeps the works, with no button to press, and no time passes while the page is closed.
-- **A reload or a later visit** brings back the brine, crusts, walls, gates, heaps and their order of age, orders, promises, coins, ledger, clock, forecast, boat, crew's switch and pace, all as they stood at one moment. It loses at most the last half second of play, and no promise, no filled order and nothing if the game was paused, though a browser that's killed may lose a minute. The birds, the salters' places, the tool and the zoom start afresh, and there's no welcome.
+- **A reload or a later visit** brings back the brine, crusts, walls, gates, heaps and their order of age, orders, promises, coins, ledger, clock, forecast, boat, crew's switch and pace, all as they stood at one moment. It loses at most the last half second of play, and no promise, no tip, no filled order and nothing if the game was paused, though a browser that's killed may lose a minute. The birds, the salters' places, the tool and the zoom start afresh, and there's no welcome.
 - **An unfinished stroke or job** comes back as a finished heap. A salter rakes the rest of its pan into a new one, however little is left.
 - **Start again** asks first, with the clock stopped. It gives what a first visit does: the starting works with new weather, no coins and the first three orders, at the usual pace and with the crew on.
 - **A save from before there were orders** opens with the first three, which count their days from its current day.
