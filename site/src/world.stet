@@ -11,7 +11,7 @@ import ./rules/plan
 import ./rules/stock { HeapId }
 import ./rules/weather
 import ./rules/works { Works }
-import ./yard { KeptYard, Raker, Refusal, Snapshot, Yard }
+import ./yard { Grip, KeptYard, Raker, Refusal, Snapshot, Tip, Yard }
 import ./rules/walls { Walls }
 
 const tick_seconds = 1.0 / F64(weather.ticks_a_second)
@@ -184,6 +184,30 @@ pub fn World.toggle_promise(edit self, id: HeapId) -> Refusal? {
   claim identical(@works, old @works) and identical(@crew, old @crew)
 
   @yard.toggle_promise(id, @works.stock)
+}
+
+// The player tips one heap onto another.
+pub fn World.tip(edit self, held: Grip, onto: HeapId) -> Tip {
+  proved require held.place != onto
+  claim @has_tipped(held, onto, result, old self)
+
+  @yard.tip(held, onto, edit @works.stock)
+}
+
+// Whether the tip came out as foreseen, and changed the two heaps or nothing. The yard has the
+// coins, the orders, the promises and the heaps' ages.
+pub spec fn World.has_tipped(self, held: Grip, onto: HeapId, tip: Tip, before: World) -> Bool {
+  tip == before.yard.foresee_tip(held, onto, before.works.stock)
+    and identical(@yard, before.yard)
+    and identical(@crew, before.crew)
+    and identical(@boat, before.boat)
+    and identical(@works.walls, before.works.walls)
+    and if tip is :makes(pile) {
+      @works.stock.has_tipped(held.place, onto, before.works.stock)
+        and @works.stock.heaps[onto] == pile
+    } else {
+      identical(@works, before.works)
+    }
 }
 
 pub fn World.set_crew_working(edit self, is_working: Bool) {

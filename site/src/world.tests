@@ -215,3 +215,93 @@ test "the help's three ways give heaps that reach the shares of the third orders
   run_until(edit world, tick_at(6, 12))
   expect heap.share(rake_pond(edit world, pan), :bitter) >= 4100
 }
+
+fn tip(edit world: World, from: HeapId, onto: HeapId) -> Tip {
+  if from == onto { panic("A tip takes two heaps.") }
+  world.tip(world.yard.grip(from), onto)
+}
+
+test "the three first heaps are tipped into one, for no coins" {
+  var world = World(1)
+  (road, kitchen) = (world.works.stock.heaps[0], Minerals { chalk: 601_462, salt: 6_378_667 })
+  expect tip(edit world, 1, 2) == :makes(kitchen)
+  expect world.works.stock.heaps[..3] == [road, Minerals {}, kitchen]
+  expect (heap.grade(kitchen), heap.price(kitchen)) == (:kitchen, 349)
+  expect world.yard.orders.suited_by(kitchen) is none
+
+  _ = tip(edit world, 2, 0)
+  all = world.works.stock.heaps[0]
+  expect (all.weight(), heap.purity(all), heap.price(all)) == (12_180_129, 8438, 243)
+  expect world.works.stock.heaps[1..].all(pile => pile.weight() == 0)
+  expect world.yard.coins == 0 and world.works.stock.shipped == Minerals {}
+}
+
+test "two heaps of chalk that are tipped together fill the chalk order in one load" {
+  var world = World(1)
+  world.set_crew_working(false)  // On the page, the first stroke does this.
+  expect [60, 120].map(plot => rake_pond(edit world, plot))
+    == [Minerals { chalk: 1_642_800 }, Minerals { chalk: 905_148 }]
+  expect tip(edit world, 4, 3) == :makes(Minerals { chalk: 2_547_948 })
+  expect world.toggle_promise(3) is none
+  while not world.boat.is_leaving() { world.advance(0.05) }
+  expect world.boat.cargo.map(load => load.heap) == [Minerals { chalk: 2_547_948 }]
+  expect world.yard.coins == 200 and world.works.day() == 0
+}
+
+test "tipped either way, a blend suits the third salt order by the gram" {
+  (more_in_poor, more_in_good, purity) = each((0, 0, 9750), (1, 0, 9749), (0, 1, 9749))
+  var world = with_bare_yard()
+  leave_last_order(edit world, 1)
+  poor = put_heap(edit world, Minerals { salt: 930_000, chalk: 70_000 + more_in_poor })
+  good = put_heap(edit world, Minerals { salt: 2_970_000, chalk: 30_000 + more_in_good })
+  (from, onto) = each((poor, good), (good, poor))
+  _ = tip(edit world, from, onto)
+  blend = world.works.stock.heaps[onto]
+  expect (blend.weight(), heap.purity(blend), heap.price(blend))
+    == (4_000_000 + more_in_poor + more_in_good, purity, 400)
+  expect world.yard.orders.suited_by(blend)?.terms
+    == if purity == 9750 { some(orders.Terms.third_salt) } else { none }
+}
+
+test "the joined heap is as old as the one that was tipped onto" {
+  (from, onto, bought) = each((0, 5, 100_001), (5, 0, 200_005))
+  var world = with_bare_yard()
+  ids = List.filled_by(6, k => put_heap(edit world, Minerals { salt: 100_000 + k }))
+  _ = tip(edit world, ids[from], ids[onto])
+  run_until(edit world, tick_at(2, 0))
+  expect world.boat.cargo.map(load => load.heap) == [Minerals { salt: bought }]
+}
+
+test "a tip makes room in a full yard, so the next stroke sells nothing" {
+  var world = with_bare_yard()
+  ids = List.filled_by(10, k => put_heap(edit world, Minerals { salt: 100_000 + k }))
+  (coins, shipped) = (world.yard.coins, world.works.stock.shipped)
+  emptied = ids[each(0, 4, 9)]
+  _ = tip(edit world, emptied, ids[2])
+  world.rake(16)
+  expect world.yard.place_kept_for(:player) == emptied
+  expect (world.yard.coins, world.works.stock.shipped) == (coins, shipped)
+}
+
+test "a salter's heap can't be tipped either way, and ends with just what that job raked" {
+  var world = World(1)
+  while not world.yard.is_growing(3) { world.advance(0.05) }
+  var untouched = copy world
+  while world.yard.is_growing(3) {
+    expect tip(edit world, 0, 3) == :unfinished and tip(edit world, 3, 0) == :unfinished
+    world.advance(0.05)
+    untouched.advance(0.05)
+  }
+
+  expect world.works == untouched.works
+}
+
+test "a promised heap can't be tipped either way, until the promise is taken back" {
+  var world = World(1)
+  _ = world.toggle_promise(2)
+  (from, onto) = each((1, 2), (2, 1))
+  expect tip(edit world, from, onto) == :promised
+  expect world.works == World(1).works and world.yard.promised == [2]
+  _ = world.toggle_promise(2)
+  expect tip(edit world, from, onto) is :makes(_)
+}

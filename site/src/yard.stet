@@ -1,4 +1,5 @@
-// The yard where raked salt is heaped up, promised and sold. The heaps themselves are in the Stock.
+// The yard where raked salt is heaped up, tipped together, promised and sold. The heaps themselves
+// are in the Stock.
 import json { Json }
 import shading { Vec2, exp, mix, vec2 }
 import ./rules/heap
@@ -30,7 +31,8 @@ pub type Raker = player | salter(SalterId)
 // says how fresh the marks of a rake are on each plot, from 1 down to 0. `by_age` has every place,
 // in the order that their last heaps were started. `growing` has the place of each heap that's
 // still being raked, which is kept for its raker until the stroke or job is over. A heap
-// that's `promised` is for the one open order that it suits.
+// that's `promised` is for the one open order that it suits. `starts` counts the heaps that have
+// been started in each place since the page opened.
 pub type Yard {
   pub readonly coins: Int = 0,
   pub readonly orders: Orders,
@@ -40,6 +42,7 @@ pub type Yard {
   pub readonly furrows: List<F32> = List.filled(land.plot_count, F32(0)),
   by_age: List<HeapId>,
   growing: Map<Raker, HeapId> = Map(),
+  starts: [Int; heap_count] = [0; heap_count],
 }
   claim every id in 0..heap_count { @by_age.has(id) }
   // No two rakers share a heap.
@@ -219,6 +222,7 @@ fn Yard.start_heap(edit self, raker: Raker, edit stock: Stock) -> HeapId {
   @sell(id, edit stock)
   @by_age = @by_age.filter(it => it != id) + [id]
   @growing[raker] = id
+  @starts[id] += 1
   id
 }
 
@@ -261,6 +265,52 @@ pub fn Yard.toggle_promise(edit self, id: HeapId, stock: Stock) -> Refusal? {
   if @promised.size == most_promised { return :too_many }
   @promised.push(id)
   none
+}
+
+// A heap that the player has taken hold of. It may be sold meanwhile, and its place used again, so
+// this says which of that place's heaps it is.
+pub type Grip { pub readonly place: HeapId, start: Int }
+
+pub fn Yard.grip(self, place: HeapId) -> Grip { Grip { place, start: @starts[place] } }
+
+fn Yard.still_has(self, held: Grip, stock: Stock) -> Bool {
+  stock.heaps[held.place].weight() > 0 and @grip(held.place) == held
+}
+
+// The heap that a tip makes, or why it can't be made.
+pub type Tip = makes(Minerals) | sold | unfinished | promised
+
+pub fn Yard.foresee_tip(self, held: Grip, onto: HeapId, stock: Stock) -> Tip {
+  claim (result is :makes(_))
+    == (@grip(held.place) == held and every id in [held.place, onto] {
+      stock.heaps[id].weight() > 0
+        and not @promised.has(id)
+        and every raker: Raker { @place_kept_for(raker) != id }
+    })
+
+  if not @still_has(held, stock) or stock.heaps[onto].weight() == 0 { return :sold }
+  if @is_growing(held.place) or @is_growing(onto) { return :unfinished }
+  if @is_promised(held.place) or @is_promised(onto) { return :promised }
+  :makes(stock.heaps[held.place].plus(stock.heaps[onto]))
+}
+
+// The yard itself doesn't change, so the joined heap has the age of the one that's tipped onto.
+pub fn Yard.tip(self, held: Grip, onto: HeapId, edit stock: Stock) -> Tip {
+  proved require held.place != onto
+  claim result == @foresee_tip(held, onto, old stock)
+  claim if result is :makes(pile) {
+    stock.has_tipped(held.place, onto, old stock) and stock.heaps[onto] == pile
+  } else {
+    identical(stock, old stock)
+  }
+
+  // No tip spoils a promise, or a heap that's being raked.
+  claim @with_stock(stock).has_left_promises(@with_stock(old stock))
+  claim every raker: Raker { @with_stock(stock).has_spared(raker, @with_stock(old stock)) }
+
+  outcome = @foresee_tip(held, onto, stock)
+  if outcome is :makes(_) { stock.tip(held.place, onto) }
+  outcome
 }
 
 // The oldest promised heap. Failing that it's the oldest finished heap, unless that's one of the

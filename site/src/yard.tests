@@ -71,8 +71,21 @@ pub fn put_heap(edit yard: Yard, pile: Minerals, edit stock: Stock) -> HeapId {
 // The model of the orders is written from the ticket, and has a Book for each mineral. A promise
 // names its mineral, where the yard goes by what a heap suits.
 data Book { filled: Int = 0, opened: Int = 0, delivered: Int = 0 }
-data Lot { id: HeapId, minerals: Minerals, raker: Raker?, promised_to: Mineral? = none }
-type Model { books: List<Book> = List.filled(3, Book {}), lots: List<Lot> = [], coins: Int = 0 }
+
+data Lot {
+  number: Int,
+  id: HeapId,
+  minerals: Minerals,
+  raker: Raker?,
+  promised_to: Mineral? = none,
+}
+
+type Model {
+  books: List<Book> = List.filled(3, Book {}),
+  lots: List<Lot> = [],
+  coins: Int = 0,
+  lots_started: Int = 0,
+}
 
 // The tonnes, the share in thousandths, the days and the reward.
 fn Model.terms(self, mineral: Mineral) -> (Int, Int, Int, Int)? {
@@ -130,18 +143,34 @@ fn Model.rake(edit self, id: HeapId, raker: Raker, pile: Minerals) {
     @coins += heap.price(@lots.remove(oldest else panic("There's no place.")).minerals)
   }
 
-  @lots.push(Lot { id, minerals: pile, raker })
+  @lots_started += 1
+  @lots.push(Lot { number: @lots_started, id, minerals: pile, raker })
 }
 
-test "while five rake, the player promises and the boat loads, the yard agrees with a plain model" (
+// The lots are in order of age, so the joined one keeps the second's.
+fn Model.tip(edit self, held: Int, onto: Int) -> Tip {
+  first = @lots.find_where(lot => lot.number == held) else return :sold
+  both = [@lots[first], @lots[onto]]
+  if both.any(lot => lot.raker is not none) { return :unfinished }
+  if both.any(lot => lot.promised_to is not none) { return :promised }
+  joined = Minerals.by(mineral => both.sum(lot => lot.minerals.grams(mineral)))
+  @lots[onto].minerals = joined
+  _ = @lots.remove(first)
+  :makes(joined)
+}
+
+test "while five rake, the player promises and tips, and the boat loads, a plain model agrees" (
   seed: Int,
 ) {
   var stock = Stock(), rng = random.new(seed)
   var yard = Yard(stock), model = Model {}
-  for step in 0..800 {
-    today = step / 20
+
+  // Heaps are taken hold of well before they're tipped, so some are sold in between.
+  var grips = List<(Grip, Int)>()
+  for step in 0..1000 {
+    today = step / 25
     raker = [Raker.player, :salter(0), :salter(1), :salter(2), :salter(3)][rng.below(5)]
-    match rng.below(12) {
+    match rng.below(15) {
       0..=2 => {
         // A heap is at one of the nine shares, or just short of it.
         terms = orders.Terms.all[rng.below(9)]
@@ -158,6 +187,17 @@ test "while five rake, the player promises and the boat loads, the yard agrees w
       7..=10 => if not model.lots.is_empty() {
         k = rng.below(model.lots.size)
         expect yard.toggle_promise(model.lots[k].id, stock) == model.click(k)
+      }
+      11..=12 => if not model.lots.is_empty() {
+        lot = model.lots[rng.below(model.lots.size)]
+        grips.push((yard.grip(lot.id), lot.number))
+      }
+      13 => if not model.lots.is_empty() and grips.pop() is some((held, number)) {
+        k = rng.below(model.lots.size)
+        onto = model.lots[k].id
+        if onto != held.place {
+          expect yard.tip(held, onto, edit stock) == model.tip(number, k)
+        }
       }
       else => {
         if yard.next_for_sale(stock) is some(id) { yard.load(id, today, edit stock) }

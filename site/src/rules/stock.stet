@@ -171,6 +171,28 @@ pub fn Stock.rake(edit self, id: PlotId, heap: HeapId) {
   @plots[id].crust = Minerals {}
 }
 
+// Puts all of one heap on another.
+pub fn Stock.tip(edit self, from: HeapId, onto: HeapId) {
+  proved require from != onto
+  claim @has_tipped(from, onto, old self)
+
+  @heaps[onto] = @heaps[onto].plus(@heaps[from])
+  @heaps[from] = Minerals {}
+}
+
+// Whether one place has every gram of the two heaps, the other has none, and all else is as it was.
+pub spec fn Stock.has_tipped(self, from: HeapId, onto: HeapId, before: Stock) -> Bool {
+  (every mineral: Mineral {
+    @heaps[onto].grams(mineral)
+      == before.heaps[from].grams(mineral) + before.heaps[onto].grams(mineral)
+  })
+    and @heaps[from] == Minerals {}
+    and (every id: HeapId { id == from or id == onto or @heaps[id] == before.heaps[id] })
+    and @plots == before.plots
+    and (@shipped, @from_sea, @to_sea) == (before.shipped, before.from_sea, before.to_sea)
+    and (@rained, @evaporated) == (before.rained, before.evaporated)
+}
+
 // Clears a place in the yard, and returns the heap that stood there.
 pub fn Stock.ship(edit self, heap: HeapId) -> Minerals {
   claim result == (old @heaps)[heap] and @heaps[heap] == Minerals {}
