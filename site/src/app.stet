@@ -27,14 +27,18 @@ import ./rules/stock { Stock }
 import ./rules/works { Works }
 import ./yard { Yard }
 
-// Once the works are laid out, only a tick moves, dries or settles brine, and only the yard rakes
-// or ships. So no handler can go round their claims.
+// Once the works are laid out, only a tick moves, dries or settles brine, and only the yard rakes,
+// tips or ships. So no handler can go round their claims.
 claim never uses Stock.pour except [Works.tick, plan.starting_works]
 claim never uses Stock.rain_on except [Works.tick]
 claim never uses Stock.evaporate except [Works.tick, plan.starting_works]
 claim never uses Stock.settle except [Works.tick, plan.starting_works]
 claim never uses Stock.rake except [Yard.rake, plan.starting_works]
+claim never uses Stock.tip except [Yard.tip]
 claim never uses Stock.ship except [Yard.sell]
+
+// A heap is only tipped as the player lets go of it, so the crew never tips.
+claim never uses Yard.tip except [Hand.release]
 
 // Only the player promises a heap, and it only counts toward an order as the boat loads it.
 claim never uses Yard.toggle_promise except [Hand.release]

@@ -75,6 +75,10 @@ pub fn pick_up(tool: Tool) { heed(@hand.pick_up(tool, edit @world)) }
 fn heed(deed: Deed?) {
   if deed is none { return }
   if deed is some(:refused(why)) { return toasts.show(wording.refusal(why, @world.yard.orders)) }
+  if deed is some(:tipped(tip)) {
+    return toasts.show(wording.news_of_tip(tip, @world.yard.orders))
+  }
+
   if @world.crew.is_working {
     set_crew_working(false)
     toasts.show("The works are yours. Switch the crew on to hand them back.")

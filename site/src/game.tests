@@ -66,6 +66,19 @@ test "a rake that's interrupted still tells of its heap, and stands the crew dow
 
 type Ending = lift | interruption | second_finger | other_tool | same_tool
 
+fn Player.end_touch(self, ending: Ending, tool_key: Str) {
+  match ending {
+    :lift => {}
+    :interruption => @tab.cancel_touch()
+    :second_finger => @touch(14, 9.5, finger: 2)
+    :other_tool => @tab.press("w")
+    :same_tool => @tab.press(tool_key)
+  }
+
+  if ending != :interruption { @tab.finger_up() }
+  if ending == :second_finger { @tab.finger_up(finger: 2) }
+}
+
 test "however a stroke ends, the player hears of its heap once, and takes over only if it raked" {
   set_time_limit(15m)
   player = Player()
@@ -76,16 +89,7 @@ test "however a stroke ends, the player hears of its heap once, and takes over o
       player.tab.press("r")
       player.touch(F32(x), y)
       player.slide_to(F32(x) + 2, y)
-      match ending {
-        :lift => {}
-        :interruption => player.tab.cancel_touch()
-        :second_finger => player.touch(14, 9.5, finger: 2)
-        :other_tool => player.tab.press("w")
-        :same_tool => player.tab.press("r")
-      }
-
-      if ending != :interruption { player.tab.finger_up() }
-      if ending == :second_finger { player.tab.finger_up(finger: 2) }
+      player.end_touch(ending, tool_key: "r")
       told = player.tab.screen().split_text("You raked").list().size - 1
       expect (ending, told, player.tab.is_checked("Crew")) == (ending, heaps, heaps == 0)
     }
@@ -326,4 +330,94 @@ test "starting again ends the celebration" {
   player.tab.press_in("Start again", "enter")
   player.tab.click("Yes, start again")
   expect not player.tab.is_visible("Play on") and player.tab.count(css(".confetti")) == 0
+}
+
+// The three first heaps, all in one.
+const all_three = Minerals { chalk: 1_121_462, salt: 10_278_667, bitter: 780_000 }
+
+test "one heap is dragged onto another, the crew stays on, and a reload at once keeps the tip" {
+  set_time_limit(15m)
+  player = Player()
+  player.tip(1, 2)
+  expect player.messages()
+    == ["Together they make 6,980 kg, 91.38% pure. Kitchen salt, worth 349 coins."]
+  for _ in 0..2 {
+    expect player.tab.texts(css(".heap-label, .coins")) == ["75.00%", "91.38%", "0 coins"]
+    expect player.saved_world().works.stock.heaps[1..3]
+      == [Minerals {}, Minerals { chalk: 601_462, salt: 6_378_667 }]
+    expect player.tab.is_checked("Crew")
+    player.reload()
+  }
+
+  player.tip(2, 0)
+  expect player.messages()
+    == ["Together they make 12,180 kg, 84.38% pure. Gray salt, worth 243 coins."]
+  expect player.tab.texts(css(".heap-label")) == ["84.38%"]
+  expect player.saved_world().works.stock.heaps[0] == all_three
+}
+
+test "two ponds of chalk are raked, tipped together, named as suiting their order and shipped" {
+  set_time_limit(15m)
+  player = Player.with_saved(saved.write(World(1), :paused))
+  player.tab.click("Rake")
+  player.drag([(0.5, 3.5), (7.5, 3.5), (7.5, 4.5), (0.5, 4.5), (0.5, 5.5), (7.5, 5.5)])
+  player.drag([(0.5, 6.5), (5.5, 6.5), (5.5, 7.5), (0.5, 7.5)])
+  player.tab.click("Tend")
+  player.tip(4, 3)
+  expect player.messages().has(
+    "Together they make 2,547 kg, 0.00% pure. Spoil, worth 0 coins. It's 100.00% chalk and suits the chalk order."
+  )
+
+  player.click_heap(3)
+  player.tab.press("f")
+  wait(7750ms)
+  expect player.tab.texts(css(".date, .coins")) == ["Day 1, 23:00", "200 coins"]
+  expect player.saved_world().boat.cargo.map(load => load.heap) == [Minerals { chalk: 2_547_948 }]
+}
+
+test "a tip that can't be made is refused with the reason, and the crew stays on" {
+  set_time_limit(15m)
+  player = Player()
+  while player.tab.count(css(".heap-label")) == 3 { wait(250ms) }
+  player.tab.click("Pause")
+  player.click_heap(2)
+  before = player.saved_world().kept()
+  for (other, reason) in [
+    (3, "One of those heaps is still being raked. You can tip once it's finished."),
+    (2, "A promised heap has to stay as it is. Click it to take the promise back first."),
+  ] {
+    for (from, onto) in [(0, other), (other, 0)] {
+      player.tip(from, onto)
+      expect player.messages() == [reason] and player.saved_world().kept() == before
+      wait(6s)
+    }
+  }
+
+  player.tab.click("Fast forward")
+  player.hold_heap(0, 1)
+  while player.tab.texts(css(".heap-label")).has("75.00%") { wait(250ms) }
+  player.tab.pointer_up()
+  expect player.messages()
+    .has("The heap that you picked up has been sold, so there's nothing to tip.")
+  expect player.tab.texts(css(".heap-label")).has("84.43%") and player.tab.is_checked("Crew")
+}
+
+test "a heap that's let go anywhere else, or whose drag is broken off, changes nothing" {
+  set_time_limit(15m)
+  player = Player()
+  player.tab.click("Pause")
+  before = player.saved_world().kept()
+  for (x, y) in [(11.9, -1.75), (0, 4.5), (6.9, -1.75)] {
+    player.drag([(6.9, -1.75), (9, 1), (F32(x), F32(y))])
+  }
+
+  for ending in [Ending.second_finger, :interruption, :same_tool, :other_tool] {
+    player.touch(6.9, -1.75)
+    player.slide_to(5.3, -1.75)
+    player.end_touch(ending, tool_key: "t")
+  }
+
+  player.tab.click("Rake")
+  player.tip(2, 1)
+  expect player.saved_world().kept() == before and player.messages().is_empty()
 }

@@ -7,7 +7,7 @@ import ./rules/ponds { Survey }
 import ./rules/stock { HeapId }
 import ./rules/walls { Barrier, Walls }
 import ./world { World }
-import ./yard { Refusal }
+import ./yard { Grip, Refusal, Tip }
 
 pub table Tool | label: Str | tip: Str {
   tend         | "Tend"     | "Click a gate to open it, or a heap to promise it to an order"
@@ -24,8 +24,9 @@ const reach: F32 = 0.9
 const longest_click: F32 = 0.5
 
 // From a press to its release. A rake stays within `pond`, so that a slip over the wall doesn't
-// spoil the heap.
-data Stroke { start: Vec2, pond: List<PlotId> = [] }
+// spoil the heap. `held` is the heap that Tend came down on, and the stroke `is_carrying` that once
+// it has left it.
+data Stroke { start: Vec2, pond: List<PlotId> = [], held: Grip? = none, is_carrying: Bool = false }
 
 pub type Hand {
   pub readonly tool: Tool = :tend,
@@ -34,7 +35,7 @@ pub type Hand {
 }
 
 // What a stroke has done that the page may want to tell of.
-pub type Deed = worked_gate | raked(Minerals) | refused(Refusal)
+pub type Deed = worked_gate | raked(Minerals) | refused(Refusal) | tipped(Tip)
 
 pub fn Hand.new() -> Hand { Hand {} }
 
@@ -76,9 +77,14 @@ pub fn Hand.press(edit self, at: Vec2, edit world: World) {
   }
 
   _ = @break_off(edit world)
-  (@at, @stroke) = (at, Stroke { start: at })
+  (@at, @stroke) = (at, Stroke { start: at, held: @grip_at(at, world) })
   world.flock.startle(at, world.works.stock)
   @move_to(at, edit world)
+}
+
+// The heap that a press here would take hold of.
+pub fn Hand.grip_at(self, at: Vec2, world: World) -> Grip? {
+  if @tool == :tend { world.yard.grip(try yard.heap_at(at, world.works.stock)) } else { none }
 }
 
 pub fn Hand.move_to(edit self, to: Vec2, edit world: World) {
@@ -86,7 +92,24 @@ pub fn Hand.move_to(edit self, to: Vec2, edit world: World) {
 
   from = @at else to
   @at = to
-  if @tool == :rake and edit @stroke is some(stroke) { stroke.rake(from, to, edit world) }
+  if edit @stroke is some(stroke) {
+    if @tool == :rake { stroke.rake(from, to, edit world) }
+    if stroke.held is some(held) and yard.heap_at(to, world.works.stock) != held.place {
+      stroke.is_carrying = true
+    }
+  }
+}
+
+// The heap that has been dragged from its place. It's still in the yard until it's tipped.
+pub fn Hand.carried(self) -> Grip? {
+  stroke = try @stroke
+  if @tool == :tend and stroke.is_carrying { stroke.held } else { none }
+}
+
+// The heap that's carried, and the other heap that it's over.
+pub fn Hand.tip_aimed_at(self, world: World) -> (Grip, HeapId)? {
+  (held, onto) = (try @carried(), try yard.heap_at(try @at, world.works.stock))
+  if onto == held.place { none } else { (held, onto) }
 }
 
 // A quick pointer jumps, so this rakes all along the way.
@@ -111,14 +134,29 @@ pub fn Hand.release(edit self, edit world: World) -> Deed? {
     result == :raked(pile) and world.snapshot().heap_of(:player) is none
   }
 
-  claim world.works.stock == old world.works.stock
+  // A heap that's carried is tipped onto the one that it's over, or else nothing changes at all.
+  claim if (old self).tip_aimed_at(old world) is some((held, onto)) {
+    result is some(:tipped(tip)) and world.has_tipped(held, onto, tip, old world)
+  } else {
+    world.works.stock == old world.works.stock
+      and result is not some(:tipped(_))
+      and ((old self).carried() is none or (result is none and identical(world, old world)))
+  }
 
+  if @carried() is not none { return @let_go_of_heap(edit world) }
   edges = @targets(world)
   stroke = try @stroke.take()
   @tool.work_on(edges, edit world.walls())
   if @tool == :tend and not edges.is_empty() { return :worked_gate }
   if @heap_clicked(stroke, world) is some(id) { return :refused(try world.toggle_promise(id)) }
   :raked(try world.finish_stroke())
+}
+
+fn Hand.let_go_of_heap(edit self, edit world: World) -> Deed? {
+  aim = @tip_aimed_at(world)
+  @stroke = none
+  (held, onto) = try aim
+  :tipped(world.tip(held, onto))
 }
 
 // A drag that only ends on a heap isn't a click on it.
@@ -152,6 +190,7 @@ pub fn Hand.targets(self, world: World) -> List<Edge> {
 }
 
 fn Hand.edges_aimed_at(self, world: World) -> List<Edge> {
+  if @carried() is not none { return [] }
   at = @at else return []
   start = @stroke?.start else at
   if @tool is :wall | :dig and (at - start).length() > longest_click {

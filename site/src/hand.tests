@@ -2,6 +2,7 @@ import random
 import shading { vec2 }
 import ./rules/heap
 import ./rules/land { east_from, south_from }
+import ./world { put_heap }
 
 fn drag(edit world: World, tool: Tool, path: [Vec2]) -> Deed? {
   var hand = Hand()
@@ -152,9 +153,13 @@ test "a click with Tend promises a heap or takes it back, but no drag or other t
   var world = World(1)
   (clean, beside) = (yard.place_of(2), yard.place_of(3))
   for tool in [Tool.rake, :wall, :gate, :dig] { _ = drag(edit world, tool, [clean]) }
-  for path in [[beside, clean], [clean, beside], [yard.place_of(1), clean], [beside, beside]] {
+  for path in [[beside, clean], [clean, beside], [beside, beside]] {
     expect drag(edit world, :tend, path) is none
   }
+
+  var tipped = copy world
+  expect drag(edit tipped, :tend, [yard.place_of(1), clean]) is some(:tipped(_))
+  expect tipped.yard.promised.is_empty()
 
   expect world.yard.promised.is_empty()
   expect drag(edit world, :tend, [clean, clean + 0.2]) is none and world.yard.promised == [2]
@@ -167,4 +172,61 @@ test "a heap that a salter is raking is refused until it's finished" {
   expect drag(edit world, :tend, [yard.place_of(3)]) == :refused(:unfinished)
   while world.yard.is_growing(3) { world.advance(0.05) }
   expect drag(edit world, :tend, [yard.place_of(3)]) is none and world.yard.promised == [3]
+}
+
+test "a drag with Tend tips its heap onto the one where it ends, and none that it passed over" {
+  var world = World(1)
+  before = copy world.works.stock.heaps
+  path = [yard.place_of(0), yard.place_of(1), vec2(0, 4.5), yard.place_of(2)]
+  joined = before[0].plus(before[2])
+  expect drag(edit world, :tend, path) == :tipped(:makes(joined))
+  expect world.works.stock.heaps[..3] == [Minerals {}, before[1], joined]
+  expect world.works.walls == World(1).works.walls
+}
+
+test "a heap that's let go at an empty place, a gate or back at home changes and marks nothing" {
+  var world = World(1), hand = Hand()
+  hand.press(yard.place_of(2), edit world)
+  hand.move_to(yard.place_of(1), edit world)
+  hand.move_to(each(yard.place_of(5), vec2(0, 4.5), yard.place_of(2)), edit world)
+  expect hand.targets(world).is_empty() and hand.tip_aimed_at(world) is none
+  expect hand.release(edit world) is none and world.kept() == World(1).kept()
+}
+
+test "no other tool tips, and nor does a drag that's broken off" {
+  var world = World(1), hand = Hand()
+  (from, onto) = (yard.place_of(2), yard.place_of(1))
+  for tool in [Tool.rake, :wall, :gate, :dig] {
+    expect drag(edit world, tool, [from, onto]) is none
+  }
+
+  hand.press(from, edit world)
+  hand.move_to(onto, edit world)
+  _ = if each(true, false) { hand.cancel(edit world) } else { hand.pick_up(:tend, edit world) }
+  hand.move_to(onto, edit world)
+  expect hand.release(edit world) is none and world.works.stock == World(1).works.stock
+}
+
+test "a heap that's sold while it's carried isn't tipped, and nor is the next in its place" {
+  set_time_limit(3m)
+  var world = World(1), hand = Hand()
+  hand.press(yard.place_of(0), edit world)
+  hand.move_to(yard.place_of(2), edit world)
+  pile = world.works.stock.heaps[0]
+  while world.yard.coins == 0 { world.advance(0.05) }
+
+  // The next heap there has just the same grams.
+  if each(true, false) { expect put_heap(edit world, pile) == 0 }
+  before = world.kept()
+  expect hand.release(edit world) == :tipped(:sold) and world.kept() == before
+}
+
+test "a heap that's finished while it's carried is tipped whole" {
+  var world = World(1), hand = Hand()
+  while not world.yard.is_growing(3) { world.advance(0.05) }
+  hand.press(yard.place_of(3), edit world)
+  hand.move_to(yard.place_of(2), edit world)
+  while world.yard.is_growing(3) { world.advance(0.05) }
+  joined = world.works.stock.heaps[2].plus(world.works.stock.heaps[3])
+  expect hand.release(edit world) == :tipped(:makes(joined))
 }

@@ -99,6 +99,20 @@ pub fn Player.click(self, x: F32, y: F32) {
 
 pub fn Player.click_heap(self, id: HeapId) { @click(yard.place_of(id).x, yard.place_of(id).y) }
 
+pub fn Player.point_at_heap(self, id: HeapId) { @point_at(yard.place_of(id).x, yard.place_of(id).y) }
+
+// Drags one heap over another, and keeps the button down.
+pub fn Player.hold_heap(self, from: HeapId, over: HeapId) {
+  @point_at_heap(from)
+  @tab.pointer_down()
+  @point_at_heap(over)
+}
+
+pub fn Player.tip(self, from: HeapId, onto: HeapId) {
+  @hold_heap(from, onto)
+  @tab.pointer_up()
+}
+
 pub fn Player.drag(self, path: [(F32, F32)]) {
   @point_at(path[0].0, path[0].1)
   @tab.pointer_down()

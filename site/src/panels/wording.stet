@@ -2,7 +2,7 @@
 import ../rules/heap { Purity }
 import ../rules/minerals { Grams, Mineral, Minerals }
 import ../rules/orders { Filled, Orders, Terms }
-import ../yard { Refusal }
+import ../yard { Refusal, Tip }
 
 pub fn kilograms(grams: Grams) -> Text {
   if 0 < grams < 1000 { "{grams} g" } else { "{(grams / 1000).with_commas()} kg" }
@@ -50,6 +50,15 @@ pub fn refusal(why: Refusal, orders: Orders) -> Text {
     :unfinished => "That heap is still being raked. You can promise it once it's finished."
     :too_many => "Only four heaps can be promised at once. Click one with a flag to take it back."
     :unsuited(pile) => "That heap suits no order. {nearest_miss(pile, orders)}"
+  }
+}
+
+pub fn news_of_tip(tip: Tip, orders: Orders) -> Text {
+  match tip {
+    :makes(pile) => "Together they make {heap_summary(pile, orders)}"
+    :sold => "The heap that you picked up has been sold, so there's nothing to tip."
+    :unfinished => "One of those heaps is still being raked. You can tip once it's finished."
+    :promised => "A promised heap has to stay as it is. Click it to take the promise back first."
   }
 }
 
