@@ -19,7 +19,7 @@ var placement = Placement {}
 var pointers = Pointers()
 
 // Where a press came down, until its stroke starts. A finger's waits for it to slide or lift, since
-// it may be half of a pinch.
+// it may be half of a pinch. But it takes hold of a heap at once, as that changes nothing yet.
 var landing: Vec2? = none
 
 // Where the arrow keys have got to, and whether it's they that have the hand.
@@ -103,7 +103,7 @@ pub fn press(event: PointerEvent) {
   if @pointers.count() > 1 { return }
   @hand.move_to(place_of(event), edit @world)
   @landing = place_of(event)
-  if not event.touch { start_stroke() }
+  if not event.touch or @hand.grip_at(place_of(event), @world) is not none { start_stroke() }
 }
 
 fn start_stroke() {
@@ -115,10 +115,10 @@ fn break_off() {
   heed(@hand.cancel(edit @world))
 }
 
-// Tending needs no dragging, so with that tool a drag moves the view, if it's zoomed in.
+// With Tend, a drag that doesn't start on a heap moves the view, if it's zoomed in.
 pub fn move_pointer(event: PointerEvent) {
   leave_keys()
-  can_drag_view = @hand.tool == :tend and @placement.scale > 1.0
+  can_drag_view = @hand.tool == :tend and not @hand.is_holding_heap() and @placement.scale > 1.0
   if @pointers.move(event) is some(motion) {
     if motion.pointer_count > 1 or can_drag_view {
       break_off()
@@ -126,6 +126,9 @@ pub fn move_pointer(event: PointerEvent) {
     }
 
     start_stroke()
+  } else if @hand.is_holding_heap() {
+    // This may still be a click. Heaps touch, so a tremble could otherwise tip one onto the next.
+    return
   }
 
   @hand.move_to(place_of(event), edit @world)

@@ -1,3 +1,4 @@
+import shading { vec2 }
 import test_tabs { css, wait }
 import ./hand { Tool }
 import ./panels/help
@@ -5,6 +6,7 @@ import ./player { Hue, Player }
 import ./rules/minerals { Minerals }
 import ./saved { run_until }
 import ./world { leave_last_order, put_heap, put_promised, tick_at, with_bare_yard }
+import ./yard
 
 with test_tabs
 
@@ -420,4 +422,79 @@ test "a heap that's let go anywhere else, or whose drag is broken off, changes n
   player.tab.click("Rake")
   player.tip(2, 1)
   expect player.saved_world().kept() == before and player.messages().is_empty()
+}
+
+// A pixel of the heap that has this label, however the view has been zoomed or moved.
+fn Player.find_heap(self, label: Str) -> (F64, F64) {
+  box = @tab.bounding_box(css(".heap-label", text: label))
+  (box.x + box.width / 2.0, box.y - 6.0)
+}
+
+fn Player.drag_pixels(self, from: (F64, F64), to: (F64, F64), is_by_finger: Bool) {
+  if is_by_finger {
+    @tab.finger_down(css("canvas"), from.0, from.1)
+    @tab.finger_move(css("canvas"), to.0, to.1)
+    @tab.finger_up()
+  } else {
+    @tab.point_at(css("canvas"), from.0, from.1)
+    @tab.pointer_down()
+    @tab.point_at(css("canvas"), to.0, to.1)
+    @tab.pointer_up()
+  }
+}
+
+test "the keyboard tips heaps as the mouse does" {
+  set_time_limit(15m)
+  player = Player.with_saved(saved.write(World(1), :paused))
+  player.tab.focus(css("canvas"))
+  player.steer_between((10.0, 4.5), (5.5, -1.5))
+  for (key, plots) in [("right", 1.5), ("left", 3.5)] {
+    player.tab.key_down("space")
+    player.steer(key, plots)
+    player.tab.key_up("space")
+  }
+
+  expect player.tab.texts(css(".heap-label")) == ["84.38%"] and player.tab.is_checked("Crew")
+  expect player.saved_world().works.stock.heaps[0] == all_three
+}
+
+test "a finger tips heaps on a phone held upright" {
+  set_time_limit(15m)
+  player = Player.with_saved(none, width: 360, height: 640)
+  for (from, onto) in [(5.3, 6.9), (6.9, 3.6)] {
+    player.touch(F32(from), -1.75)
+    player.slide_to(F32(onto), -1.75)
+    player.tab.finger_up()
+  }
+
+  expect player.tab.texts(css(".heap-label")) == ["84.38%"] and player.tab.is_checked("Crew")
+  expect player.saved_world().works.stock.heaps[0] == all_three
+}
+
+test "zoomed in, a drag from a heap carries it, and a drag from an empty place moves the view" {
+  set_time_limit(15m)
+  is_by_finger = each(false, true)
+  player = Player.with_saved(saved.write(World(1), :paused))
+  player.spread_fingers(5.3, -1.75)
+  [first, second, third] = ["75.00%", "84.43%", "97.06%"].map(label => player.find_heap(label))
+    else panic("There are three heaps.")
+  expect third.0 - first.0 > 300.0
+  player.drag_pixels(second, third, is_by_finger)
+  player.drag_pixels(third, first, is_by_finger)
+  expect player.saved_world().works.stock.heaps[0] == all_three
+  expect player.find_heap("84.38%") == first
+
+  player.drag_pixels(second, (second.0 + 50.0, second.1), is_by_finger)
+  expect (player.find_heap("84.38%").0 - first.0 - 50.0).abs() < 1.0
+}
+
+test "a click that trembles from the edge of one heap onto the next is a click on the first" {
+  set_time_limit(15m)
+  player = Player.with_saved(saved.write(World(1), :paused))
+  edge = player.view.pixel_of(yard.place_of(1) + vec2(0.85, 0)).to_f64()
+  for (is_by_finger, promised) in [(false, 1), (true, 0)] {
+    player.drag_pixels((edge.x + 1.0, edge.y), (edge.x - 1.0, edge.y), is_by_finger)
+    expect player.tab.count(css(".heap-label")) == 3
+    expect player.saved_world().yard.promised.count(id => id == 2) == promised
+  }
 }

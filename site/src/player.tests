@@ -99,7 +99,9 @@ pub fn Player.click(self, x: F32, y: F32) {
 
 pub fn Player.click_heap(self, id: HeapId) { @click(yard.place_of(id).x, yard.place_of(id).y) }
 
-pub fn Player.point_at_heap(self, id: HeapId) { @point_at(yard.place_of(id).x, yard.place_of(id).y) }
+pub fn Player.point_at_heap(self, id: HeapId) {
+  @point_at(yard.place_of(id).x, yard.place_of(id).y)
+}
 
 // Drags one heap over another, and keeps the button down.
 pub fn Player.hold_heap(self, from: HeapId, over: HeapId) {
