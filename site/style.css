@@ -70,6 +70,7 @@ main { user-select: none; }
 .inspector h2 { margin: 0; font-size: 1.05rem; }
 .inspector p { margin: 0; color: var(--muted-foreground); }
 .inspector .verdict { margin-top: 0.5rem; color: inherit; font-weight: 600; }
+.inspector .outcome { color: inherit; font-weight: 600; }
 .inspector .suits { color: #1447b8; }
 
 .gauge { display: grid; grid-template-columns: 1fr auto; margin-top: 0.35rem; font-variant-numeric: tabular-nums; }
@@ -181,7 +182,7 @@ dialog.help, dialog.ledger, dialog.orders { width: 38rem; }
 
 /* In a tall window the sea is at the top, so the card goes there. */
 @media (orientation: portrait) {
-  .inspector p:not(.verdict, .suits) { display: none; }
+  .inspector p:not(.verdict, .suits, .outcome) { display: none; }
   .inspector .verdict { position: absolute; inset: 0.3rem 0.6rem auto auto; }
   .inspector { inset: calc(4.2rem + var(--drop)) 0.6rem auto; width: auto; display: grid; grid-template-columns: repeat(3, 1fr); column-gap: 0.7rem; }
   .inspector.near-top { inset: auto 0.6rem 6.8rem; }

@@ -340,9 +340,17 @@ const all_three = Minerals { chalk: 1_121_462, salt: 10_278_667, bitter: 780_000
 test "one heap is dragged onto another, the crew stays on, and a reload at once keeps the tip" {
   set_time_limit(15m)
   player = Player()
-  player.tip(1, 2)
-  expect player.messages()
-    == ["Together they make 6,980 kg, 91.38% pure. Kitchen salt, worth 349 coins."]
+  player.hold_heap(1, 2)
+  wait(1s)
+  outcome = "Together they make 6,980 kg, 91.38% pure. Kitchen salt, worth 349 coins."
+  expect player.tab.texts(css(".inspector > *")) == ["Let go to tip", outcome]
+  expect player.tab.texts(css(".heap-label")) == ["75.00%", "84.43%", "97.06%"]
+  expect player.saved_world().works.stock.heaps == World(1).works.stock.heaps
+
+  player.tab.pointer_up()
+  expect player.messages() == [outcome]
+  expect player.tab.texts(css(".inspector h2, .verdict, .suits"))
+    == ["Kitchen salt", "91.38% pure, worth 349 coins."]
   for _ in 0..2 {
     expect player.tab.texts(css(".heap-label, .coins")) == ["75.00%", "91.38%", "0 coins"]
     expect player.saved_world().works.stock.heaps[1..3]
@@ -389,7 +397,9 @@ test "a tip that can't be made is refused with the reason, and the crew stays on
     (2, "A promised heap has to stay as it is. Click it to take the promise back first."),
   ] {
     for (from, onto) in [(0, other), (other, 0)] {
-      player.tip(from, onto)
+      player.hold_heap(from, onto)
+      expect player.tab.texts(css(".inspector > *")) == ["Can't tip", reason]
+      player.tab.pointer_up()
       expect player.messages() == [reason] and player.saved_world().kept() == before
       wait(6s)
     }
@@ -416,7 +426,9 @@ test "a heap that's let go anywhere else, or whose drag is broken off, changes n
   for ending in [Ending.second_finger, :interruption, :same_tool, :other_tool] {
     player.touch(6.9, -1.75)
     player.slide_to(5.3, -1.75)
+    expect player.tab.is_visible("Let go to tip")
     player.end_touch(ending, tool_key: "t")
+    expect not player.tab.is_visible("Let go to tip")
   }
 
   player.tab.click("Rake")
@@ -451,6 +463,7 @@ test "the keyboard tips heaps as the mouse does" {
   for (key, plots) in [("right", 1.5), ("left", 3.5)] {
     player.tab.key_down("space")
     player.steer(key, plots)
+    expect player.tab.is_visible("Let go to tip")
     player.tab.key_up("space")
   }
 

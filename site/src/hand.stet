@@ -109,9 +109,15 @@ pub fn Hand.carried(self) -> Grip? {
 }
 
 // The heap that's carried, and the other heap that it's over.
-pub fn Hand.tip_aimed_at(self, world: World) -> (Grip, HeapId)? {
+fn Hand.tip_aimed_at(self, world: World) -> (Grip, HeapId)? {
   (held, onto) = (try @carried(), try yard.heap_at(try @at, world.works.stock))
   if onto == held.place { none } else { (held, onto) }
+}
+
+// What would come of letting go here, if a heap is held over another.
+pub fn Hand.foresee_tip(self, world: World) -> Tip? {
+  (held, onto) = try @tip_aimed_at(world)
+  world.yard.foresee_tip(held, onto, world.works.stock)
 }
 
 // A quick pointer jumps, so this rakes all along the way.
@@ -141,9 +147,12 @@ pub fn Hand.release(edit self, edit world: World) -> Deed? {
     result is some(:tipped(tip)) and world.has_tipped(held, onto, tip, old world)
   } else {
     world.works.stock == old world.works.stock
-      and result is not some(:tipped(_))
       and ((old self).carried() is none or (result is none and identical(world, old world)))
   }
+
+  // What the player was shown is what happens.
+  claim (old self).foresee_tip(old world)
+    == if result is some(:tipped(tip)) { some(tip) } else { none }
 
   if @carried() is not none { return @let_go_of_heap(edit world) }
   edges = @targets(world)

@@ -1,13 +1,14 @@
-// A card that tells what's in the pond or the heap under the pointer.
+// A card that tells what's in the pond or the heap under the pointer, or what a tip would make.
 import shading { Vec2 }
 import ../game
+import ../hand { Hand }
 import ../places
 import ../rules/heap
 import ../rules/minerals { Mineral, Minerals }
 import ../rules/ponds { Pond, Survey }
 import ../rules/stock { HeapId, Stock }
-import ../rules/works { Works }
-import ../yard
+import ../world { World }
+import ../yard { Tip }
 import ./areas
 import ./spots { Area }
 import ./wording
@@ -30,17 +31,19 @@ fn drop_for(messages: Area?, window: Vec2) -> F32 {
   max(F32(area.bottom + 10), window.y * 0.27) - usual_top
 }
 
-type Subject = pond(Pond) | heap(HeapId)
+type Subject = pond(Pond) | heap(HeapId) | tip(Tip)
 
-fn subject_at(at: Vec2, works: Works) -> Subject? {
+fn subject_of(hand: Hand, world: World) -> Subject? {
+  if hand.foresee_tip(world) is some(tip) { return :tip(tip) }
+  (at, works) = (try hand.at, world.works)
   if places.plot_under(at) is some(plot) { return :pond(Survey(works).pond_with(plot)) }
   :heap(try yard.heap_at(at, works.stock))
 }
 
 pub view Inspector() {
-  live subject = if game.hand.at is some(at) { subject_at(at, game.world.works) } else { none }
+  live subject = subject_of(game.hand, game.world)
   live pixel = game.viewpoint.pixel_of(game.hand.at else Vec2.zero())
-  live top = if @subject is some(:heap(_)) { near_top_for_heap } else { near_top }
+  live top = if @subject is some(:heap(_) | :tip(_)) { near_top_for_heap } else { near_top }
   live drop = drop_for(areas.messages.area, game.window)
 
   if @subject is some(subject) {
@@ -56,6 +59,7 @@ pub view Inspector() {
           pile={game.world.works.stock.heaps[id]}
           is_promised={game.world.yard.is_promised(id)}
         />
+        :tip(tip) => <TipFacts tip={tip}/>
       }
     </aside>
   }
@@ -93,6 +97,13 @@ view HeapFacts(pile: Minerals, is_promised: Bool) {
     />
   }
   <p class="verdict">"{wording.purity(pile)} pure, worth {wording.coins(heap.price(pile))}."</p>
+}
+
+view TipFacts(tip: Tip) {
+  <h2>
+    if tip is :makes(_) { "Let go to tip" } else { "Can't tip" }
+  </h2>
+  <p class="outcome">{wording.news_of_tip(tip, game.world.yard.orders)}</p>
 }
 
 view Gauge(mineral: Mineral, percent: Int, amount: Str) {

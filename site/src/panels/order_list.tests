@@ -194,3 +194,26 @@ test "in any window, a heap's card names its order clear of the heap and the top
     }
   }
 }
+
+test "in any window, the card of a tip names its order clear of the heap and the top bar" {
+  set_time_limit(15m)
+  var player = Player.with_saved(at_its_most_crowded())
+  for (width, height) in windows {
+    player.resize(width, height)
+    player.hold_heap(5, 4)
+    for id in [1, 4, 8] {
+      at = yard.place_of(id) - 0.5
+      player.point_at(at.x, at.y)
+      expect player.tab.is_visible(
+        "Together they make 8,000 kg, 57.50% pure. Spoil, worth 0 coins. It's 42.50% bitter salts and suits the order for bitter salts."
+      )
+      card = player.tab.bounding_box(css(".inspector"))
+      expect (width, id, player.is_under(css(".inspector"), at.x, at.y)) == (width, id, false)
+      expect (width, id, card.overlaps(player.tab.bounding_box(css(".almanac"))))
+        == (width, id, false)
+    }
+
+    player.point_at_heap(5)
+    player.tab.pointer_up()
+  }
+}
