@@ -297,6 +297,27 @@ test "a promised heap has a flag, by day or night and either way up, until it's 
   }
 }
 
+test "a carried heap follows the pointer and rings its target, which then takes the blend's color" {
+  set_time_limit(15m)
+  player = Player.with_saved(saved.write(World(1), :paused))
+  player.point_at_heap(2)
+  player.tab.pointer_down()
+  player.point_at(12, -1.5)
+  player.look()
+  expect player.hue_at(11.9, -2) == :white and player.hue_at(6.8, -2) == :white
+  expect not player.sees_near(3.6, -0.75, :white)
+  amber = player.color_round(3.5, -2)
+
+  player.point_at_heap(0)
+  player.look()
+  expect player.hue_at(11.9, -2) == :brown and player.sees_near(3.6, -0.75, :white)
+
+  player.tab.pointer_up()
+  player.look()
+  expect player.hue_at(6.8, -2) == :brown and not player.sees_near(3.6, -0.75, :white)
+  expect player.color_round(3.5, -2)[2] > amber[2] + 15
+}
+
 test "the card reads out the pond or the heap under the pointer" {
   set_time_limit(15m)
   player = Player()
@@ -417,6 +438,7 @@ test "keys pick up the tools, and open the help, which stops the clock" {
   wait(5s)
   expect player.tab.is_visible("How to make salt")
   expect player.tab.texts(css(".recipes b")) == ["Chalk:", "The purest salt:", "Bitter salts:"]
+  expect player.tab.has_text(css(".tipping"), "With Tend, drag a finished heap onto another")
   expect player.tab.texts(css(".date")) == ["Day 1, 08:00"]
   player.tab.click("Close")
   expect not player.tab.is_visible("How to make salt")

@@ -10,7 +10,7 @@ import ./world { World }
 import ./yard { Grip, Refusal, Tip }
 
 pub table Tool | label: Str | tip: Str {
-  tend         | "Tend"     | "Click a gate to open it, or a heap to promise it to an order"
+  tend         | "Tend"     | "Click a gate to open it, or a heap to promise it. Drag one heap onto another to tip it"
   rake         | "Rake"     | "Drag over a pond to rake its crust into a heap"
   wall         | "Wall"     | "Drag to draw a wall"
   gate         | "Gate"     | "Click a wall to fit a gate in it"

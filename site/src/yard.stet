@@ -277,6 +277,10 @@ fn Yard.still_has(self, held: Grip, stock: Stock) -> Bool {
   stock.heaps[held.place].weight() > 0 and @grip(held.place) == held
 }
 
+pub fn Yard.can_lift(self, held: Grip, stock: Stock) -> Bool {
+  @still_has(held, stock) and @is_free(held.place)
+}
+
 // The heap that a tip makes, or why it can't be made.
 pub type Tip = makes(Minerals) | sold | unfinished | promised
 

@@ -4,6 +4,7 @@ import shading {
   white,
 }
 import ../boat
+import ../hand { Hand }
 import ../places
 import ../rules/minerals { Minerals }
 import ../world { World }
@@ -48,6 +49,14 @@ pub fn cargo(world: World, hull: Hull, view: View) -> List<Cone> {
       color: color_of(load.heap),
     }
   })
+}
+
+// A small likeness of the heap that's being carried, just above the pointer.
+pub fn in_hand(hand: Hand, world: World, view: View) -> List<Cone> {
+  (some(held), some(at)) = (hand.carried(), hand.at) else return []
+  if not world.yard.can_lift(held, world.works.stock) { return [] }
+  color = color_of(world.works.stock.heaps[held.place])
+  [Cone { at: view.to_scene(at) - vec2(0, 0.35), radius: 0.5, color }]
 }
 
 pub Cone is Painted {

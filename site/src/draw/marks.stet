@@ -4,6 +4,7 @@ import ../hand { Hand }
 import ../places
 import ../rules/land { Edge }
 import ../world { World }
+import ../yard
 import ./ink { Ink, Painted }
 import ./shapes { to_line }
 import ./stage { Stage }
@@ -29,6 +30,11 @@ pub fn of_hand(hand: Hand, world: World, view: View) -> List<Mark> {
       :dig => along(edge, doomed, view)
       else => along(edge, chosen, view)
     })
+  }
+
+  if hand.foresee_tip(world) is some(:makes(_))
+      and yard.heap_at(at, world.works.stock) is some(id) {
+    marks.push(ring(yard.place_of(id), 1.05, chosen, view))
   }
 
   if hand.tool == :rake { marks.push(ring(at, 0.4, chosen, view)) }

@@ -25,7 +25,8 @@ pub fn draw(canvas: HTMLCanvasElement, world: World, hand: Hand, view: View) {
   stage = Stage(world, view, frame.height)
   hull = Hull(world.boat, stage)
   tiles = Tiles(world.works, world.yard.furrows)
-  cones = heaps.cones(world, view) + heaps.cargo(world, hull, view)
+  cones =
+    heaps.cones(world, view) + heaps.cargo(world, hull, view) + heaps.in_hand(hand, world, view)
   frame.render_to_screen(black, (edit pass) => {
     pass.camera = view.camera
     pass.fill(pixel => ground.color_at(pixel.position_2d(), tiles, stage))

@@ -74,10 +74,14 @@ pub view Help(on.close) {
         " don't drain the pan. Rake out its salt as the brine turns bitter, leave the rest to dry, and rake again before it rains."
       </li>
     </ul>
+    <h3>"How to put heaps together"</h3>
+    <p class="tipping">
+      "With Tend, drag a finished heap onto another and let go, to tip all of it on. That saves a place on the boat, or blends a poor heap with a good one. It can't be undone, so the card shows what they'd make before you let go. To back out, let go clear of the other heaps. If either heap is promised, take that back first."
+    </p>
     <details>
       <summary>"Keys"</summary>
       <p>
-        "Tab to the works, and the arrows move a cursor over them. Press Space to click, or hold it to drag. Plus and minus zoom."
+        "Tab to the works, and the arrows move a cursor over them. Press Space to click, or hold it to drag, as when you tip a heap. Plus and minus zoom."
       </p>
       <shortcuts.Sheet commands={commands}/>
     </details>
