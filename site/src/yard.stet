@@ -347,7 +347,17 @@ pub fn Yard.load(edit self, id: HeapId, today: Int, edit stock: Stock) {
     @promised = @promised.filter(it => it != id and @orders.suited_by(stock.heaps[it]) is not none)
   }
 
+  prove every other: HeapId {
+    @is_promised(other)
+      == (other != id
+        and before.yard.is_promised(other)
+        and @orders.suited_by(stock.heaps[other]) is not none)
+  }
+
   @sell(id, edit stock)
+  prove every other: HeapId {
+    other == id or identical(stock.heaps[other], before.stock.heaps[other])
+  }
 }
 
 // Whether just this heap has gone, for its price and any reward, and counted only if it was
