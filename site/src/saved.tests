@@ -258,3 +258,25 @@ test "with the crew at work, a player who promises all that suits is paid just w
   expect counted
     == orders.filled.sum(it => it.order.delivered) + (orders.open_for(:salt)?.delivered else 0)
 }
+
+test "with the crew at work, a player who tips all onto one heap loses no gram through reloads" {
+  set_time_limit(5m)
+  var world = World(1), hand = Hand(), total = world.works.stock.heaps[0]
+  while world.works.day() < 12 {
+    world.advance(0.25)
+    for id in 1..heap_count {
+      pile = world.works.stock.heaps[id]
+      is_ready = pile.weight() > 0 and not world.yard.is_growing(id)
+      hand.press(yard.place_of(id), edit world)
+      hand.move_to(yard.place_of(0), edit world)
+      expect (hand.release(edit world) is some(:tipped(:makes(_)))) == is_ready
+      if is_ready { (total, world) = (total.plus(pile), reloaded(world)) }
+    }
+
+    expect world.works.stock.heaps[0] == total
+  }
+
+  // The yard never had more heaps than are kept on show.
+  expect total.weight() > 60_000_000
+  expect world.yard.coins == 0 and world.works.stock.shipped == Minerals {}
+}
