@@ -187,6 +187,7 @@ dialog.help, dialog.ledger, dialog.orders { width: 38rem; }
   .inspector { inset: calc(4.2rem + var(--drop)) 0.6rem auto; width: auto; display: grid; grid-template-columns: repeat(3, 1fr); column-gap: 0.7rem; }
   .inspector.near-top { inset: auto 0.6rem 6.8rem; }
   .inspector > :not(.gauge) { grid-column: span 3; }
+  .inspector h2 { justify-self: start; }
   .gauge > * { grid-column: span 2; }
   .invitation { rotate: -90deg; }
   .toasts { --toasts-inset: 4.4rem 0.6rem auto auto; }
@@ -209,4 +210,10 @@ dialog.help, dialog.ledger, dialog.orders { width: 38rem; }
   .orders-button b { font-size: 0.7rem; }
   .forecast { padding-inline: 0.15rem; }
   .forecast li { padding-inline: 0.6vw; }
+}
+
+/* On the narrowest phones, a great heap's price would run into its grade. */
+@media (max-width: 22rem) {
+  .inspector h2 { font-size: 0.85rem; }
+  .inspector .verdict { font-size: 0.7rem; }
 }

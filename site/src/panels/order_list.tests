@@ -217,3 +217,18 @@ test "in any window, the card of a tip names its order clear of the heap and the
     player.tab.pointer_up()
   }
 }
+
+test "on an upright phone, the price of a year's salt in one heap stands clear of its grade" {
+  set_time_limit(15m)
+  var world = with_bare_yard()
+  ids = [0, 1].map(_ => put_heap(edit world, Minerals { salt: 1_200_000_000 }))
+  var player = Player.with_saved(saved.write(world, :paused))
+  player.tip(ids[0], ids[1])
+  for (width, height) in windows[..3] {
+    player.resize(width, height)
+    player.point_at_heap(ids[1])
+    expect player.tab.is_visible("100.00% pure, worth 240,000 coins.")
+    expect not player.tab.bounding_box(css(".inspector h2"))
+      .overlaps(player.tab.bounding_box(css(".verdict")))
+  }
+}
