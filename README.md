@@ -65,12 +65,14 @@ These are **proved**:
 - **Brine arrives where it's sent.** A pour moves the water that's asked for, or all that there is, with its share of each mineral rounded down. It changes no other plot, and no crust.
 - **A closed pond keeps its minerals.** Any group of plots that's ringed by walls and shut gates has the same grams of each mineral after a tick, and only the weather changes its water. That holds while the water on both sides, with that tick's rain, is no higher than the walls. A tick never opens a gate, and neither it nor the crew builds or takes away a wall or a gate. That a wall is 135 mm high, and what flows once a gate is open or a wall is topped, are only tested.
 - **A mineral settles when its own concentration is past its limit, and only then.** Just the excess settles. After each tick no brine is past any limit, and wherever a crust has gained a mineral, the brine on it can't hold another gram of that. A tonne of seawater, however far it has dried, is never past salt's limit until two thirds of its chalk is more than it can hold, or past the bitter salts' until two thirds of its salt is.
-- **A heap holds just what its stroke or its salter's job raked.** Each stroke and job starts with no heap, keeps to one, and adds exactly the crust that it takes off the ground, and no brine. Until it's over, the boat can't buy that heap, a full yard can't sell it, and nobody else adds to it. A stroke that's let go or broken off reports its own heap. Which plots get raked is only tested.
+- **A heap holds just what its stroke or its salter's job raked,** until it's in a tip. Each stroke and job starts with no heap, keeps to one, and adds exactly the crust that it takes off the ground, and no brine. Until it's over, the boat can't buy that heap, a full yard can't sell it, no tip changes it, and nobody else adds to it. A stroke that's let go or broken off reports its own heap. Which plots get raked is only tested.
 - **A heap that's sold is paid for at its price,** and is booked as shipped. Raking sells nothing while the yard has an empty place. What the price is, and that the oldest of the heaps that aren't promised goes first, are only tested.
 - **An order counts only promised heaps that reach its share, each once and to the gram.** A heap counts only as the boat loads it, and is gone from the yard when it has. The share is compared exactly, with no rounding.
 - **Each reward is paid exactly once:** in full or by half, as the heap that reaches the weight is loaded. No order is skipped or filled twice, the next opens from zero with its days counted from then, and a promise passes to it just if its heap reaches the new share. The figures in the table of orders are only tested.
 - **A promised heap stays as it is, and leaves the yard only on the boat,** for its order. It's freed only by the player's hand, or when its order is filled and the next won't take it. Whenever the boat picks a heap, it picks the oldest promised one if there is one. When it picks, and that it stops at four, are only tested.
 - **A heap can be promised just when** it's finished, it suits an open order and fewer than four are promised. The crew never promises. Which heap a click is on, and which reason is given, are only tested.
+- **A tip leaves exactly the grams of each mineral that the two heaps had** in the second's place, and empties the first's. It changes no other heap, sells nothing, and leaves the coins, orders, promises, ages of the places and crew as they were.
+- **A tip is made just when** both heaps are in the yard, finished and not promised, and one that's refused changes nothing. Letting go does just what was worked out for the card, and letting go of a carried heap where no tip is aimed changes nothing at all. Which heaps a drag is on, when it has left its own, telling a sold heap from the next in its place, and which reason is given are only tested.
 - **Every raker finds a place for a new heap,** however many are promised.
 - **A heap's purity is its share of salt,** rounded down to a hundredth of a percent, and is 100% only if there's nothing else in it.
 - **No weather or flood changes a heap.**
@@ -79,7 +81,7 @@ These are **proved**:
 - **A pond's bar is full just when one of its plots has a millimeter or more of brine that can't hold another gram of that mineral.** The title, and how full the bar is short of that, are only tested.
 - **The spot that's chosen for a hint is clear of the card.** Measuring the card and the hint is only tested.
 
-The compiler also checks that the page has no way round these: once the works are laid out or loaded, only a tick moves, dries or settles brine, and only the hand and the crew rake, and only the boat delivers to an order. The proofs are about calls that return, so they don't rule out a panic or a hang, and they stop short of what the page prints and draws.
+The compiler also checks that the page has no way round these: once the works are laid out or loaded, only a tick moves, dries or settles brine, only the hand and the crew rake, only the hand tips, as it lets go, and only the boat delivers to an order. The proofs are about calls that return, so they don't rule out a panic or a hang, and they stop short of what the page prints and draws.
 
 These are **checked at run time**, wherever the compiler hasn't proved them: that no count of grams is negative or overflows, and that an index is in range. Each save and load also checks that the dike stands, that the yard's order has each place once, that the coins, clocks and currents are in range, that each promised heap suits an order, and that the orders are dated no later than today and have had no more weight than was shipped. Coins aren't checked against what was shipped, since the books don't keep each sale's grade.
 
@@ -90,19 +92,20 @@ These are **only tested**:
 - The starting works, the crew's choices and hints, when the boat calls, the flamingos and the forecast.
 - That brine goes from blue through green to pink, that of two heaps with the same impurity, the purer is whiter, and that strong brine and heaps look much the same in any light.
 - That promising leaves the crew at work, the hour of the boat's next call, the news of an order and the celebration, and that the help's three ways reach the shares of the third orders.
+- That the page leaves the crew at work after a tip and saves it at once, that a drag that's broken off tips nothing, and which drags move the view.
 - That a save from before there were orders opens as it was, and earns what it would have.
 - That loaded works go on as the original would, the messages about saving, and which tab has the works.
 - That a tool marks what it will change, that no message covers the card, that the heaps' labels stand apart, and that the top bar hides no pond or heap.
-- What the page shows. Its tests read the text, and look in the picture for the brines, crusts, walls, gates, heaps, flags, salters, birds, boat, buildings, night and rain. Their heap figures are worked out from the minerals' limits, or from the crust that left the ground.
+- What the page shows. Its tests read the text, and look in the picture for the brines, crusts, walls, gates, heaps, the heap in hand, flags, salters, birds, boat, buildings, night and rain. Their heap figures are worked out from the minerals' limits, or from the crust that left the ground.
 
 Ripples, foam, cloud shadows, wind, confetti and other fine detail have only been looked at. It has only been run on a GPU that's drawn in software, so its frame rate on a real one hasn't been measured.
 
 ## The code
 It's all in site/src.
 - rules/ has the works, in whole numbers. Start with plot.stet, stock.stet and works.stet, which have the claims about brine. Their lemmas are in rules/proofs. orders.stet has the nine orders.
-- world.stet adds the crew, the yard, the boat and the flock, and hand.stet has the player's tools. The claims about heaps and promises start in yard.stet.
+- world.stet adds the crew, the yard, the boat and the flock, and hand.stet has the player's tools. The claims about heaps, tips and promises start in yard.stet.
 - saved.stet turns a world into text and back, and keeper.stet keeps that in the browser. If you change a type that's saved, run `stet accept`. golden/ has a save from before there were orders.
 - draw/ paints it all, starting from scene.stet. There are no images, since each shape is cut out by a shader.
 - app.stet, game.stet and panels/ are the page.
 
-The page uses Stet's look, icons, dialog, toasts, tooltips, shortcuts, data_table and gestures. The orders are the look's list and not a data_table, since each is a few sentences and a bar, with no columns to compare. It leaves out extra/zoomable, which enlarges finished markup and pans at any drag. Here the shaders redraw at each zoom, and the tools need the drags. It leaves out widgets/floating for the hints, since that keeps a box inside the window but not clear of another box. It uses `Storage` and not a slot, which would have every tab follow each save, and doesn't say why a value couldn't be read.
+The page uses Stet's look, icons, dialog, toasts, tooltips, shortcuts, data_table and gestures. The orders are the look's list and not a data_table, since each is a few sentences and a bar, with no columns to compare. It leaves out extra/zoomable, which enlarges finished markup and pans at any drag. Here the shaders redraw at each zoom, and the tools need the drags. It leaves out extra/sortable for tipping, since that reorders rows of markup, and the heaps are drawn by the GPU and keep their places. It leaves out widgets/floating for the hints, since that keeps a box inside the window but not clear of another box. It uses `Storage` and not a slot, which would have every tab follow each save, and doesn't say why a value couldn't be read.
