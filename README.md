@@ -59,35 +59,52 @@ The browser keeps the works, with no button to press, and no time passes while t
 ## Its rules
 Water and minerals are counted in whole grams, in one `Stock`, whose fields no other module can write.
 
-These are **proved**:
+These are **proved**, apart from what each says is only tested. The proofs don't rule out a panic or a hang, and they stop short of what the page prints and draws.
+
+*Brine*
 - **Every mineral is conserved to the gram.** What has come from the sea always equals what's in brine, crusts and heaps, plus what has been shipped or has gone back to the sea. Water balances too, counting rain and evaporation.
-- **Evaporation removes only water,** and rain adds only water. In each tick, the works gain and lose just as much as that hour's sky says. Rain falls only in the wet hours of a shower or a storm, and brine dries at all other times. Which sky a day has is only tested.
-- **Brine arrives where it's sent.** A pour moves the water that's asked for, or all that there is, with its share of each mineral rounded down. It changes no other plot, and no crust.
-- **A closed pond keeps its minerals.** Any group of plots that's ringed by walls and shut gates has the same grams of each mineral after a tick, and only the weather changes its water. That holds while the water on both sides, with that tick's rain, is no higher than the walls. A tick never opens a gate, and neither it nor the crew builds or takes away a wall or a gate. That a wall is 135 mm high, and what flows once a gate is open or a wall is topped, are only tested.
-- **A mineral settles when its own concentration is past its limit, and only then.** Just the excess settles. After each tick no brine is past any limit, and wherever a crust has gained a mineral, the brine on it can't hold another gram of that. A tonne of seawater, however far it has dried, is never past salt's limit until two thirds of its chalk is more than it can hold, or past the bitter salts' until two thirds of its salt is.
-- **A heap holds just what its stroke or its salter's job raked,** until it's in a tip. Each stroke and job starts with no heap, keeps to one, and adds exactly the crust that it takes off the ground, and no brine. Until it's over, the boat can't buy that heap, a full yard can't sell it, no tip changes it, and nobody else adds to it. A stroke that's let go or broken off reports its own heap. Which plots get raked is only tested.
-- **A heap that's sold is paid for at its price,** and is booked as shipped. Raking sells nothing while the yard has an empty place. What the price is, and that the oldest of the heaps that aren't promised goes first, are only tested.
-- **An order counts only promised heaps that reach its share, each once and to the gram.** A heap counts only as the boat loads it, and is gone from the yard when it has. The share is compared exactly, with no rounding.
-- **Each reward is paid exactly once:** in full or by half, as the heap that reaches the weight is loaded. No order is skipped or filled twice, the next opens from zero with its days counted from then, and a promise passes to it just if its heap reaches the new share. The figures in the table of orders are only tested.
-- **A promised heap stays as it is, and leaves the yard only on the boat,** for its order. It's freed only by the player's hand, or when its order is filled and the next won't take it. Whenever the boat picks a heap, it picks the oldest promised one if there is one. When it picks, and that it stops at four, are only tested.
-- **A heap can be promised just when** it's finished, it suits an open order and fewer than four are promised. The crew never promises. Which heap a click is on, and which reason is given, are only tested.
-- **A tip leaves exactly the grams of each mineral that the two heaps had** in the second's place, and empties the first's. It changes no other heap, sells nothing, and leaves the coins, orders, promises, ages of the places and crew as they were.
-- **A tip is made just when** both heaps are in the yard, finished and not promised, and one that's refused changes nothing. Letting go does just what was worked out for the card, and letting go of a carried heap where no tip is aimed changes nothing at all. Which heaps a drag is on, when it has left its own, telling a sold heap from the next in its place, and which reason is given are only tested.
-- **Every raker finds a place for a new heap,** however many are promised.
+- **Evaporation removes only water,** and rain adds only water, each just as much as that hour's sky says. Rain falls only in the wet hours of a shower or a storm, and brine dries at all other times. Which sky a day has is only tested.
+- **Brine that flows takes its share of each mineral with it,** rounded down to a gram, and all of it arrives. Flowing moves no crust.
+- **A closed pond keeps its minerals,** unless it's raked, and only the weather changes its water. A pond is closed if it's ringed by walls and shut gates that the water on neither side tops. What flows once a gate is open or a wall is topped, and that a wall is 135 mm high, are only tested.
+- **No gate opens by itself,** and neither the weather nor the crew builds or takes away a wall or a gate.
+- **A mineral settles when its own concentration is past its limit, and only then.** Just the excess settles.
+- **In seawater, chalk settles first, then salt, then bitter salts.** As a tonne of it dries, two thirds of each has settled before the next begins.
+
+*Heaps*
 - **A heap's purity is its share of salt,** rounded down to a hundredth of a percent, and is 100% only if there's nothing else in it.
+- **A heap holds just what its stroke or its salter's job raked,** until it's in a tip. That's exactly the crust that left the ground, and no brine. However a stroke ends, it reports its own heap. Which plots get raked is only tested.
+- **A heap that's still being raked is left alone.** It can't be sold or tipped, and nobody else adds to it.
 - **No weather or flood changes a heap.**
-- **What's saved reads back as it was:** the same grams in every place, walls, gates, currents, clock, weather, coins, order of heaps, orders, promises, boat, crew's switch and pace, with every heap finished. Text whose books don't balance is never loaded, and all of the rules above hold of works that were. When the page saves, and that a salter rakes the rest of its pan, are only tested.
-- **Start again only happens after a yes,** and a tab only writes the works after a check has said that it still has them. That check itself is only tested.
-- **A pond's bar is full just when one of its plots has a millimeter or more of brine that can't hold another gram of that mineral.** The title, and how full the bar is short of that, are only tested.
+- **Every raker finds a place for a new heap,** however many are promised, and nothing is sold to make room while a place is empty.
+- **A heap that's sold is paid for at its price,** and is booked as shipped.
+- **A tip puts exactly the grams of both heaps in the second's place,** and empties the first's. The joined heap has the second's age. No other heap changes, nothing is sold, and the coins, orders and promises stay as they were.
+- **A tip is made just when** both heaps are in the yard, finished and not promised. Letting go makes just the heap that was worked out for the card. If the tip is refused, or the carried heap isn't over another, nothing changes. Telling a sold heap from the next one in its place is only tested.
+
+*Orders*
+- **A heap can be promised just when** it's finished, it suits an open order and fewer than four are promised. The crew never promises.
+- **A promised heap stays as it is, and leaves the yard only on the boat,** which loads promised heaps before any others. Raking, tipping, the crew and the weather never undo a promise, and the boat only does when the order is filled and the next won't take the heap. That nothing else but the player's click undoes one is only tested.
+- **An order counts only promised heaps that reach its share,** each once and to the gram, as the boat loads it. The share is compared with no rounding.
+- **Each reward is paid once,** as the order's last heap is loaded: in full, or by half if it's late. No order is skipped or filled twice. The next opens from zero with its full time, and a promise passes to it just if its heap reaches the new share.
+
+*The page*
+- **What's saved reads back as it was:** the same grams in every place, walls, gates, currents, clock, weather, coins, heaps' ages, orders, promises, boat, crew's switch and pace, with every heap finished. A save whose books don't balance is never loaded, and the rules above hold of one that is. When the page saves, and that a salter rakes the rest of its pan, are only tested.
+- **Start again only happens after a yes.**
+- **A tab never saves without having checked that it has the works.** That the check is right, and is made again for every save, is only tested.
+- **A pond's bar is full just when** one of its plots has a millimeter or more of brine that can't hold another gram of that mineral. The title, and how full the bar is short of that, are only tested.
 - **The spot that's chosen for a hint is clear of the card.** Measuring the card and the hint is only tested.
 
-The compiler also checks that the page has no way round these: once the works are laid out or loaded, only a tick moves, dries or settles brine, only the hand and the crew rake, only the hand tips, as it lets go, and only the boat delivers to an order. The proofs are about calls that return, so they don't rule out a panic or a hang, and they stop short of what the page prints and draws.
+Several of those rules rest on these, which are **only tested**:
+- **Which heap a click or a drag is on,** when a drag has left its heap, and which reason a refusal gives.
+- **Which heap is the oldest,** and so which is sold or loaded first, even among promised heaps. The same goes for when the boat loads, and that it stops at four.
+- **The prices and the figures in the table of orders,** and that nothing but a sale or a reward changes the coins.
+
+The compiler also checks who may do what. Once the works are laid out or loaded, only the passing of time moves, dries or settles brine. Only the player and the crew rake, only the player tips, and only the boat delivers to an order.
 
 These are **checked at run time**, wherever the compiler hasn't proved them: that no count of grams is negative or overflows, and that an index is in range. Each save and load also checks that the dike stands, that the yard's order has each place once, that the coins, clocks and currents are in range, that each promised heap suits an order, and that the orders are dated no later than today and have had no more weight than was shipped. Coins aren't checked against what was shipped, since the books don't keep each sale's grade.
 
-These are **only tested**:
+These are **only tested** too:
 - How fast brine flows and mixes, when a gate drops, and that rain dissolves a crust of salt.
-- Finding the ponds, their depths and the gates that lead down, which plots a stroke or a job rakes, the other tools, grades and prices.
+- Finding the ponds, their depths and the gates that lead down, the other tools, and grades.
 - That a pinch changes nothing, that the keyboard does what the mouse does, and that any stroke that rakes stands the crew down.
 - The starting works, the crew's choices and hints, when the boat calls, the flamingos and the forecast.
 - That brine goes from blue through green to pink, that of two heaps with the same impurity, the purer is whiter, and that strong brine and heaps look much the same in any light.
@@ -95,7 +112,7 @@ These are **only tested**:
 - That the page leaves the crew at work after a tip and saves it at once, that a drag that's broken off tips nothing, and which drags move the view.
 - That a save from before there were orders opens as it was, and earns what it would have.
 - That loaded works go on as the original would, the messages about saving, and which tab has the works.
-- That a tool marks what it will change, that no message covers the card, that the heaps' labels stand apart, and that the top bar hides no pond or heap.
+- That a tool marks what it will change, that no message covers the card, that the heaps' labels stand apart, and that the top bar hides no pond or heap. No test lays the page out for a touch screen, where the toolbar is taller and can hide the card (see REVIEWS.md).
 - What the page shows. Its tests read the text, and look in the picture for the brines, crusts, walls, gates, heaps, the heap in hand, flags, salters, birds, boat, buildings, night and rain. Their heap figures are worked out from the minerals' limits, or from the crust that left the ground.
 
 Ripples, foam, cloud shadows, wind, confetti and other fine detail have only been looked at. It has only been run on a GPU that's drawn in software, so its frame rate on a real one hasn't been measured.
