@@ -30,3 +30,32 @@ In a scratch copy I made these slips together, and all 195 claims were still pro
 - A new heap is counted as the oldest, so the boat takes the newest promised heap first.
 - The yard's animation frees every promise and clears the coins, at each frame.
 - The timed saves check once that the tab has the works, and then go on writing without another check.
+
+## 2027-01-08, at 1ee7b90
+This looked where the review above didn't, and its bugs and questions still stand. I played a development build in Chromium, by mouse, wheel, keys and emulated touch. I tried gestures that overlap, keys behind dialogs, Back to a tab that has lost the works, a heap that's sold under the pointer, an empty yard, and the bars and dialogs of a late game in windows from 320×568 to 1920×1080. The page's ledger added up on days 12, 35, 105 and 125. Outside the page, the crew ran the starting works for 400 days, and nine rebuilt ones for 30, from no inner walls to a gate on every edge. Nothing panicked, the starting lines never stalled, and every save read back. Nothing was tried on a real phone or a real GPU.
+
+### Bugs
+The first two start from a new works that's paused. Places are in pixels.
+
+**1. If one finger of a pinch lands on a message or the toolbar, the other finger tips, digs or rakes.**
+- *Input:* at 390×844 with a touch screen, tip the 84.43% heap onto the 97.06% heap. While its message is up, pinch to zoom in on the yard. One finger goes from (40, 284), on the 75.00% heap, to (45, 365). The other goes from (90, 100), on the message, to (100, 40). Either may land first.
+- *Right answer:* the works don't change. README.md says that a pinch changes nothing, and in the ticket's case 8 a second finger breaks off the drag. Once the message has faded, the same pinch only zooms.
+- *What it did:* it tipped the 75.00% heap onto the 91.38% heap, and left one of 12,180 kg. That can't be undone, and the two were worth 375 coins where the one is worth 243.
+- *Also seen,* with the second finger on the toolbar, which lies over the pans:
+  - With Dig, a pinch from (167, 600) and (167, 690) to (167, 480) and (167, 780) dug away five lengths of wall between ponds of brine, with no message.
+  - With Rake, a pinch from (120, 640) and (120, 690) to (120, 560) and (120, 780) raked 655 kg, and stood the crew down.
+
+**2. After the wheel zooms out in the middle of a drag, letting go tips onto a heap that the pointer isn't on.**
+- *Input:* at 1280×720, point at the 75.00% heap, at (431, 124), and zoom in by three notches of the wheel (100 pixels each). Drag that heap to (732, 145), on the 97.06% heap. With the button still down, zoom out by three notches. The pointer is now on bare ground, three places past the last heap. Let go without moving the mouse.
+- *Right answer:* no tip. "Letting go anywhere but on another heap changes nothing." That's what happens if the mouse moves by one pixel first.
+- *What it did:* it tipped the heap onto the 97.06% heap, which made 9,039 kg at 84.37%. Until the mouse moves, the card goes on offering that tip.
+- *Also seen:* drag to (553, 133) instead, and zooming out leaves the pointer in the middle of the 97.06% heap. Letting go tipped onto the 84.43% heap.
+
+**3. On an upright phone, the ledger cuts off a total of 1,000 tonnes or more.**
+- *Input:* leave a new works to the crew until day 125, which is 25 minutes at fast forward. At 390×844 with a touch screen, open the ledger and scroll it to Salt.
+- *Right answer:* the whole figure, which was 1,089,041,365. The ledger is there to show "where every gram has gone", and says that its first five rows add up to the last.
+- *What it did:* the last row read "1,089,041,…", and a tap on it showed no more. The books themselves were right.
+- *Also seen:* the names of the last two rows are cut too, as "Back in the s…" and "Taken from …" at 360×640.
+
+### For the owner to decide
+- **Should a long drag with Tend work a gate?** With no zoom, a finger that slid from the north pan across the works, and lifted in a sea pond 0.6 of a plot from its gate, worked that gate and stood the crew down. README.md only speaks of clicking a gate, and once zoomed in, the same drag moves the view.
