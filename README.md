@@ -6,9 +6,6 @@ A seaside salt works in the browser, written in Stet and drawn by WebGPU. Seawat
     stet prove   # proves the claims
     stet test    # runs the tests, some of them in Chromium
 
-## Open question
-Should a promised heap be allowed in a tip? The ticket for tipping doesn't say, and an earlier rule has a promised heap stay as it is until the boat takes it. So for now the tip is refused, and the player takes the promise back first.
-
 ## What you can do
 - **Watch.** Four salters work the gates and rake the pans, flamingos follow the green brine, and a boat buys the heaps. You can pause, hurry and zoom. Strong brine, salt and heaps keep their colors at night and in a storm.
 - **Take over.** Click a gate or rake a pond, and the crew stands down and leaves you hints. A gate drops shut when its water stops.
@@ -42,10 +39,17 @@ A heap's label is its share of salt, whatever it's promised for. Its card and th
 With Tend, drag a finished heap onto another and let go, by the mouse, a finger or the arrows with Space held. All of the first goes onto the second, and the first's place is empty.
 - **The joined heap** has exactly the grams of each mineral that the two had, and keeps the second's place and age. No other heap changes, nothing is sold, and no coin is earned or spent. The crew stays at work, and never tips.
 - **It can't be undone,** so while the first is held over the second, the card gives the weight, purity, grade and price that they'd make, and any order that it would suit. After the tip, a message says the same.
-- **A tip is refused** if the heap in hand has been sold, if either heap is still being raked, or if either is promised. That's decided as it's let go. The card and then a message give the first of those reasons that applies.
+- **A tip is refused** if the heap in hand has been sold, if either heap is still being raked, or if either is promised, so the player takes a promise back first. That's decided as it's let go. The card and then a message give the first of those reasons that applies.
 - **A heap that's carried is still in the yard,** so the boat or a full yard may sell it. A new heap in its place is never tipped instead.
 - **Once a drag has left its heap,** letting go anywhere but on another heap changes nothing, even on a gate or back where it began. Nor does a drag that's broken off. A press on a heap that only trembles is a click on that heap.
 - **Zoomed in,** a drag that starts on a heap carries it, and any other drag with Tend moves the view.
+
+## Pointing and dragging
+- **Tend works a gate** only if the press both begins and ends at that gate.
+- **A drag is broken off,** with any tool, by Escape, a dialog that opens, or losing the works to another tab. It then never tips, promises, builds, digs or works a gate. What a rake has already gathered stays as a finished heap.
+
+## The window
+- **A message may cover ponds and heaps,** but never the card or a button.
 
 ## What's kept
 The browser keeps the works, with no button to press, and no time passes while the page is closed.
@@ -53,7 +57,7 @@ The browser keeps the works, with no button to press, and no time passes while t
 - **An unfinished stroke or job** comes back as a finished heap. A salter rakes the rest of its pan into a new one, however little is left.
 - **Start again** asks first, with the clock stopped. It gives what a first visit does: the starting works with new weather, no coins and the first three orders, at the usual pace and with the crew on.
 - **A save from before there were orders** opens with the first three, which count their days from its current day.
-- **If what's saved can't be read, or its books don't balance,** a new works takes its place, and the page says which it was. If the browser won't save, play goes on, and the page says so once and keeps trying.
+- **If what's saved can't be read, or its books don't balance,** a new works takes its place and is saved over it, and the page says which it was. If the browser won't save, play goes on, and the page says so once and keeps trying.
 - **With two tabs,** the one opened last has the works. The other stops, says so, and offers to take them back as they now stand.
 
 ## Its rules
