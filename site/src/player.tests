@@ -21,7 +21,13 @@ pub fn Player.new(width: Int = 680, height: Int = 500) -> Player {
 }
 
 pub fn Player.with_saved(text: Str?, width: Int = 680, height: Int = 500) -> Player {
+  Player.with_screen(text, width, height, has_touch: false)
+}
+
+// On a touch screen, the page's buttons and words are larger.
+pub fn Player.with_screen(text: Str?, width: Int, height: Int, has_touch: Bool = true) -> Player {
   player = Player.at_blank_tab(width: width, height: height)
+  if has_touch { player.tab.add_touch_screen() }
   player.tab.store(:local, "works", text)
   player.visit()
   player
@@ -132,6 +138,17 @@ pub fn Player.touch(self, x: F32, y: F32, finger: Int = 1) {
 pub fn Player.slide_to(self, x: F32, y: F32, finger: Int = 1) {
   pixel = @view.pixel_of(vec2(x, y)).to_f64()
   @tab.finger_move(css("canvas"), pixel.x, pixel.y, finger: finger)
+}
+
+// Slides a finger from one heap over another, and keeps it there.
+pub fn Player.hold_heap_by_finger(self, from: HeapId, over: HeapId) {
+  @touch(yard.place_of(from).x, yard.place_of(from).y)
+  @slide_to(yard.place_of(over).x, yard.place_of(over).y)
+}
+
+pub fn Player.tip_by_finger(self, from: HeapId, onto: HeapId) {
+  @hold_heap_by_finger(from, onto)
+  @tab.finger_up()
 }
 
 // Pinches outward from a place, as far as the page will zoom.
