@@ -128,6 +128,6 @@ test "wherever the card is, no message covers it, and every hint shows clear of 
   }
 }
 
-fn is_in_window(box: BoundingBox, width: Int, height: Int) -> Bool {
+pub fn is_in_window(box: BoundingBox, width: Int, height: Int) -> Bool {
   0.0 <= box.x <= F64(width) - box.width and 0.0 <= box.y <= F64(height) - box.height
 }

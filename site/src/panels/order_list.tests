@@ -140,7 +140,7 @@ const windows = [
 ]
 
 // The yard is full of heaps that have the wordiest card, and the coins have six digits.
-fn at_its_most_crowded() -> Text {
+pub fn at_its_most_crowded() -> Text {
   var world = with_bare_yard()
   for k in 0..heap_count {
     id = put_heap(edit world, Minerals { salt: 2_300_000, bitter: 1_700_000 })
