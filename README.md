@@ -49,7 +49,10 @@ With Tend, drag a finished heap onto another and let go, by the mouse, a finger 
 - **A drag is broken off,** with any tool, by Escape, a dialog that opens, or losing the works to another tab. It then never tips, promises, builds, digs or works a gate. What a rake has already gathered stays as a finished heap.
 
 ## The window
-- **A message may cover ponds and heaps,** but never the card or a button.
+From 320×568 up, either way round:
+- **The card and every button are whole and clear.** On a touch screen, the bars' buttons are at least 44 pixels each way. On a phone the toolbar is two rows upright and one sideways.
+- **With no zoom, the bars hide no pond, gate or place in the yard.** The picture shrinks or moves as far as that takes.
+- **A message may cover ponds and heaps,** but never the card or a button, even a dialog's. If the messages don't all fit, the older ones are scrolled to.
 
 ## What's kept
 The browser keeps the works, with no button to press, and no time passes while the page is closed.

@@ -9,7 +9,14 @@
 html, body { height: 100%; overflow: hidden; background: #1274c4; }
 canvas { position: fixed; inset: 0; width: 100%; height: 100%; touch-action: none; }
 canvas:focus-visible { outline: 2px solid white; outline-offset: -2px; }
-main { user-select: none; }
+
+/* The card and the messages stay in the room between the bars, which the page measures. */
+main {
+  --room-top: calc(var(--top-bar) + 0.25rem);
+  --room-bottom: calc(var(--bottom-bar) + 0.25rem);
+  --room-height: calc(100dvh - var(--room-top) - var(--room-bottom));
+  user-select: none;
+}
 
 .panel {
   pointer-events: auto;
@@ -55,7 +62,8 @@ main { user-select: none; }
 
 .toolbar {
   position: fixed;
-  inset: auto 0.6rem 0.6rem;
+  inset: auto 0 0;
+  padding: 0 0.6rem 0.6rem;
   display: flex;
   flex-wrap: wrap;
   justify-content: center;
@@ -64,9 +72,9 @@ main { user-select: none; }
 }
 .toolbar [aria-pressed="true"] { color: var(--primary-foreground); background: var(--primary); }
 
-.toolbar .crew { padding: 0 0.6rem; }
+.toolbar .crew { align-self: stretch; align-items: center; padding: 0 0.6rem; }
 
-.inspector { position: fixed; left: 0.6rem; bottom: 4.2rem; width: 12rem; padding: 0.6rem; pointer-events: none; font-size: 0.8rem; }
+.inspector { position: fixed; left: 0.6rem; bottom: var(--room-bottom); width: 12rem; padding: 0.6rem; pointer-events: none; font-size: 0.8rem; }
 .inspector h2 { margin: 0; font-size: 1.05rem; }
 .inspector p { margin: 0; color: var(--muted-foreground); }
 .inspector .verdict { margin-top: 0.5rem; color: inherit; font-weight: 600; }
@@ -143,20 +151,46 @@ dialog.help, dialog.ledger, dialog.orders { width: 38rem; }
 @keyframes flutter { to { transform: translate(3rem, calc(100vh + 4rem)) rotate3d(1, 2, 1, 1440deg); } }
 @media (prefers-reduced-motion) { .confetti { display: none; } }
 
-.toasts { --toasts-inset: auto 0.6rem 4.2rem auto; }
+/* Messages leave room for the tallest card. Older ones that don't fit are scrolled to. */
+.toasts {
+  --toasts-inset: auto 0.6rem var(--room-bottom) auto;
+  max-height: var(--messages-height) !important; /* The widget sets its own on the element. */
+  overflow: hidden auto;
+  scrollbar-width: none;
+}
+
+@media (pointer: coarse) {
+  .almanac .orders-button { min-height: 44px; }
+}
 
 @media (min-width: 62rem) {
   .glance { display: grid; }
 }
 
 @media (orientation: landscape) {
-  .inspector.near-left { inset: 4.6rem 0.6rem auto auto; }
-  .toasts { max-width: calc(100vw - 13.8rem); }
+  .inspector.near-left { inset: var(--room-top) 0.6rem auto auto; }
+  .toasts { --messages-height: calc(var(--room-height) - 15.5rem); max-width: calc(100vw - 13.8rem); }
 }
 
 /* A low window has no room for messages under the card, so they stand between it and the pointer. */
 @media (orientation: landscape) and (max-height: 44rem) {
-  main:has(.inspector.near-left) .toasts { --toasts-inset: auto 13.2rem 4.2rem auto; max-width: max(100vw - 13.2rem - 235px, 12rem); }
+  .toasts { --messages-height: var(--room-height); }
+  main:has(.inspector.near-left) .toasts { --toasts-inset: auto 13.2rem var(--room-bottom) auto; max-width: calc(100vw - 13.2rem - 235px); }
+}
+
+/* If it's narrow as well, they pass above or below the pointer. Several may still reach it, so they
+   let a mouse through, or the card would go and they'd jump back. */
+@media (orientation: landscape) and (max-height: 44rem) and (max-width: 48rem) {
+  main:has(.inspector.near-left) .toasts { --toasts-inset: auto auto var(--room-bottom) 0.6rem; max-width: calc(100vw - 13.8rem); }
+  main:has(.inspector.near-left.in-lower-half) .toasts { --toasts-inset: var(--room-top) auto auto 0.6rem; }
+  @media (hover: hover) {
+    main:has(.inspector.near-left) :is(.toasts, .toast) { pointer-events: none; }
+  }
+}
+
+/* A dialog's buttons are in the lower half of the window, so messages keep to the upper. */
+@media (orientation: portrait), (max-height: 44rem) {
+  main:has(dialog) .toasts { --toasts-inset: var(--room-top) 0.6rem auto auto; --messages-height: calc(50dvh - var(--room-top)); }
 }
 
 /* On a phone held sideways, the top bar is slim, so that every heap can be clicked. */
@@ -172,11 +206,10 @@ dialog.help, dialog.ledger, dialog.orders { width: 38rem; }
   .forecast svg { width: 1.1rem; height: 1.1rem; }
   .forecast small { font-size: 0.65rem; line-height: 1.2; }
   .inspector { padding-block: 0.4rem; line-height: 1.25; }
-  .inspector.near-left { top: 2.9rem; }
 }
 
 /* A message that names an order takes three lines, which on a phone must fit in the room of two. */
-@media (max-width: 32rem), (max-height: 30rem) {
+@media (max-width: 42rem), (max-height: 30rem), (pointer: coarse) and (max-height: 48rem) {
   .toast { padding-block: 0.25rem; font-size: 0.8rem; line-height: 1.2; }
 }
 
@@ -184,13 +217,13 @@ dialog.help, dialog.ledger, dialog.orders { width: 38rem; }
 @media (orientation: portrait) {
   .inspector p:not(.verdict, .suits, .outcome) { display: none; }
   .inspector .verdict { position: absolute; inset: 0.3rem 0.6rem auto auto; }
-  .inspector { inset: calc(4.2rem + var(--drop)) 0.6rem auto; width: auto; display: grid; grid-template-columns: repeat(3, 1fr); column-gap: 0.7rem; }
-  .inspector.near-top { inset: auto 0.6rem 6.8rem; }
+  .inspector { inset: calc(var(--room-top) + var(--drop)) 0.6rem auto; width: auto; display: grid; grid-template-columns: repeat(3, 1fr); column-gap: 0.7rem; }
+  .inspector.near-top { inset: auto 0.6rem var(--room-bottom); }
   .inspector > :not(.gauge) { grid-column: span 3; }
   .inspector h2 { justify-self: start; }
   .gauge > * { grid-column: span 2; }
   .invitation { rotate: -90deg; }
-  .toasts { --toasts-inset: 4.4rem 0.6rem auto auto; }
+  .toasts { --toasts-inset: var(--room-top) 0.6rem auto auto; --messages-height: calc(var(--room-height) - 9rem); }
 }
 
 @media (max-width: 760px) {
@@ -198,6 +231,15 @@ dialog.help, dialog.ledger, dialog.orders { width: 38rem; }
   .toolbar .panel { --gap: 0rem; }
   .toolbar .crew { padding-inline: 0.25rem; }
   .toolbar button:not(.icon) { gap: 0.2rem; padding-inline: 0.4rem; }
+}
+
+/* On a phone, each name goes under its icon. Then the toolbar is one row sideways and two upright,
+   with every button still a finger wide. */
+@media (max-width: 42rem), (pointer: coarse) and (max-width: 56rem) {
+  .toolbar { padding: 0 0 0.2rem; gap: 3px; }
+  .toolbar .panel { --gap: 0rem; padding: 1px; border-radius: 11px; }
+  .toolbar .panel > :is(button, .crew) { display: grid; grid-template-columns: auto; place-content: center; justify-items: center; gap: 0.1rem; width: 44px; height: 44px; padding: 0; font-size: 0.7rem; line-height: 1; }
+  .toolbar .crew input { margin: 0; }
 }
 
 /* On an upright phone the title gives up some of its room to the orders. */

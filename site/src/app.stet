@@ -124,6 +124,8 @@ fn act(chosen: Action) {
 view Page() {
   <main
     class="light"
+    style.--top-bar="{game.bars.top}px"
+    style.--bottom-bar="{game.bars.bottom}px"
     on.keydown={
       if @keys.press(event, help.commands) is some(chosen) and not event.repeat { act(chosen) }
     }

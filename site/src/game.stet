@@ -2,8 +2,9 @@
 import shading { Vec2, vec2 }
 import extra/gestures { Motion, Placement, Pointers }
 import widgets/toasts
-import ./draw/view { View }
+import ./draw/view { Bars, View }
 import ./hand { Deed, Hand, Tool }
+import ./panels/areas
 import ./panels/wording
 import ./rules/land
 import ./world { Pace, World }
@@ -26,8 +27,14 @@ var landing: Vec2? = none
 var cursor = vec2(10, 4.5)
 pub var is_keyed = false
 
-pub live viewpoint =
-  View(@window).zoomed(F32(@placement.scale), vec2(F32(@placement.x), F32(@placement.y)))
+// The bars are measured, since a touch screen, a narrow window or larger text makes them taller.
+pub live bars = Bars {
+  top: F32(areas.almanac.area?.bottom else 0),
+  bottom: if areas.toolbar.area is some(area) { F32(area.bottom - area.top) } else { 0 },
+}
+
+pub live viewpoint = View(@window, bars: @bars)
+  .zoomed(F32(@placement.scale), vec2(F32(@placement.x), F32(@placement.y)))
 
 fn window_size() -> Vec2 {
   (width, height) = Window.size()

@@ -1,7 +1,7 @@
 // What the page's tests do with it. Places are on the land, in plots.
 import shading { vec2 }
 import test_tabs { BrowserTab, TestColor, css, open_blank_tab, wait }
-import ./draw/view { View }
+import ./draw/view { Bars, View }
 import ./rules/minerals { Minerals }
 import ./rules/stock { HeapId }
 import ./saved
@@ -26,10 +26,11 @@ pub fn Player.with_saved(text: Str?, width: Int = 680, height: Int = 500) -> Pla
 
 // On a touch screen, the page's buttons and words are larger.
 pub fn Player.with_screen(text: Str?, width: Int, height: Int, has_touch: Bool = true) -> Player {
-  player = Player.at_blank_tab(width: width, height: height)
+  var player = Player.at_blank_tab(width: width, height: height)
   if has_touch { player.tab.add_touch_screen() }
   player.tab.store(:local, "works", text)
   player.visit()
+  player.find_works(width, height)
   player
 }
 
@@ -58,8 +59,15 @@ fn Player.await_first_frame(self) {
 
 pub fn Player.resize(edit self, width: Int, height: Int) {
   @tab.resize(width, height)
-  @view = View(vec2(F32(width), F32(height)))
   wait(1s / frames_a_second)
+  @find_works(width, height)
+}
+
+// The works lie between the bars.
+fn Player.find_works(edit self, width: Int, height: Int) {
+  (top, bottom) = (@tab.bounding_box(css(".almanac")), @tab.bounding_box(css(".toolbar")))
+  bars = Bars { top: F32((top.y + top.height).ceil()), bottom: F32(F64(height) - bottom.y.floor()) }
+  @view = View(vec2(F32(width), F32(height)), bars: bars)
 }
 
 pub fn Player.saved_world(self) -> World {

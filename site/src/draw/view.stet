@@ -7,22 +7,31 @@ import shading { Camera2d, Vec2, sin, vec2 }
 const middle = vec2(9, 4.3)
 const extent = vec2(27, 15.4)
 
-// The page's own bars take about this many pixels, above and below together.
-const bars_height: F32 = 130
+// The picture leaves about this many pixels for the page's bars, above and below together.
+const usual_bars: F32 = 130
+
+// The corners of the part that no bar may hide: the ponds, any gate and the greatest heaps.
+const works_from = vec2(-0.8, -3)
+const works_to = vec2(20.8, 11.8)
+
+// How many pixels the page's bars take from the top and the bottom of the window.
+pub data Bars { top: F32 = 0, bottom: F32 = 0 }
 
 // A tall window turns the land so that the sea is at the top. `scale` is in pixels to a plot.
 pub data View { camera: Camera2d, is_turned: Bool, scale: F32 }
 
-pub fn View.new(window: Vec2) -> View {
+// The picture is centered, but shrinks and moves as far as it must to keep the works clear of the
+// bars.
+pub fn View.new(window: Vec2, bars: Bars = Bars {}) -> View {
   is_turned = window.y > window.x
-  room = vec2(window.x, max(window.y - bars_height, window.y * 0.75)) / turn_if(is_turned, extent)
-  scale = max(min(room.x, room.y), 1)
+  (first, last) = (turn_if(is_turned, works_from).y, turn_if(is_turned, works_to).y)
+  room = vec2(window.x, max(window.y - usual_bars, window.y * 0.75)) / turn_if(is_turned, extent)
+  between_bars = (window.y - bars.top - bars.bottom) / (last - first)
+  scale = max(min(min(room.x, room.y), between_bars), 1)
   size = window / scale
-  View {
-    camera: Camera2d { top_left: turn_if(is_turned, middle) - size / 2, size },
-    is_turned,
-    scale,
-  }
+  centered = turn_if(is_turned, middle) - size / 2
+  top = min(max(centered.y, last - size.y + bars.bottom / scale), first - bars.top / scale)
+  View { camera: Camera2d { top_left: vec2(centered.x, top), size }, is_turned, scale }
 }
 
 // The view once its picture has been enlarged by `zoom`, and then moved by `shift` pixels.

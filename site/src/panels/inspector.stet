@@ -13,22 +13,20 @@ import ./areas
 import ./spots { Area }
 import ./wording
 
-// The card lies along the window's left or top, and goes to the far side when the pointer is within
-// this many pixels of that. There it covers more of the works, so it waits until it has to.
+// The card lies along the window's left or under its top bar, and goes to the far side when the
+// pointer is within this many pixels of that. There it covers more of the works, so it waits until
+// it has to.
 const near_left: F32 = 230
-const near_top: F32 = 180
+const near_top: F32 = 117
 
 // A heap's card is taller, since it may name an order.
-const near_top_for_heap: F32 = 205
-
-// In a tall window, the card's top is usually this many pixels down.
-const usual_top: F32 = 67
+const near_top_for_heap: F32 = 142
 
 // How far the card drops in a tall window, where messages come in its usual place. It goes on past
 // the sea gates, which are a quarter of the way down.
-fn drop_for(messages: Area?, window: Vec2) -> F32 {
+fn drop_for(messages: Area?, window: Vec2, top_bar: F32) -> F32 {
   area = messages else return 0
-  max(F32(area.bottom + 10), window.y * 0.27) - usual_top
+  max(F32(area.bottom), window.y * 0.26) - top_bar
 }
 
 type Subject = pond(Pond) | heap(HeapId) | tip(Tip)
@@ -44,13 +42,14 @@ pub view Inspector() {
   live subject = subject_of(game.hand, game.world)
   live pixel = game.viewpoint.pixel_of(game.hand.at else Vec2.zero())
   live top = if @subject is some(:heap(_) | :tip(_)) { near_top_for_heap } else { near_top }
-  live drop = drop_for(areas.messages.area, game.window)
+  live drop = drop_for(areas.messages.area, game.window, game.bars.top)
 
   if @subject is some(subject) {
     <aside
       class="panel inspector"
       class.near-left={@pixel.x < near_left}
-      class.near-top={@pixel.y < @top + @drop}
+      class.near-top={@pixel.y < game.bars.top + @drop + @top}
+      class.in-lower-half={@pixel.y > game.window.y / 2}
       style.--drop="{@drop}px"
     >
       match subject {
