@@ -1,5 +1,7 @@
 // What the mouse and fingers do on the page, when something else happens in the middle of a drag.
+import shading { Vec2, vec2 }
 import test_tabs { css, wait }
+import ./hand { Tool }
 import ./player { Player }
 import ./saved
 import ./world { World }
@@ -13,7 +15,7 @@ fn Player.grams_in_heaps(self) -> List<Int> {
 // The second finger lands on something that lies over the picture, and not on the picture itself.
 fn Player.touch_over(self, target: Str) { @tab.finger_down(target, 20.0, 20.0, finger: 2) }
 
-fn Player.slide_away(self, target: Str) { @tab.finger_move(target, 30.0, -40.0, finger: 2) }
+fn Player.slide_away(self, target: Str) { @tab.finger_move(target, 70.0, 20.0, finger: 2) }
 
 test "a pinch with one finger on a message tips nothing, and a drag then tips as usual" {
   set_time_limit(15m)
@@ -46,5 +48,51 @@ test "a pinch with one finger on the toolbar neither digs nor rakes" {
     player.tab.finger_move("Wall", 20.0, 80.0, finger: 2)
     for finger in 1..=2 { player.tab.finger_up(finger: finger) }
     expect player.saved_world().works == World(1).works and player.tab.is_checked("Crew")
+  }
+}
+
+// Each of the things that a stroke can do to the starting works.
+table Change | tool: Tool | from: Vec2       | to: Vec2 {
+  tip        | :tend      | vec2(3.6, -1.75) | vec2(5.3, -1.75)
+  promise    | :tend      | vec2(6.9, -1.75) | vec2(6.9, -1.75)
+  work_gate  | :tend      | vec2(20, 1.5)    | vec2(20, 1.5)
+  build      | :wall      | vec2(14, 8)      | vec2(14, 11)
+  fit_gate   | :gate      | vec2(13.5, 8)    | vec2(13.5, 8)
+  dig        | :dig       | vec2(19, 3)      | vec2(16, 3)
+  rake       | :rake      | vec2(19.5, 1.5)  | vec2(16.5, 1.5)
+}
+
+type Landing = second | first | first_and_slides
+
+test "with another finger on a message or a bar, no stroke changes the works, as it does alone" {
+  set_time_limit(15m)
+
+  // The message about a save that can't be read stays up.
+  player = Player.with_screen("unreadable", 390, 844)
+  player.tab.click("Pause")
+  for number, change in Change.all {
+    player.tab.tap(change.tool.label)
+    before = player.saved_text()
+    for landing in Landing.all {
+      turn = number + Int(landing)
+      other = css([".toast[data-kind=warning]", ".crew", ".forecast"][turn % 3])
+      if landing != :second { player.touch_over(other) }
+      if landing == :first_and_slides { player.slide_away(other) }
+      player.touch(change.from.x, change.from.y)
+      if landing == :second { player.touch_over(other) }
+
+      // Either the other finger lifts before this one moves, or it's the last to lift.
+      if turn % 2 == 0 { player.tab.finger_up(finger: 2) }
+      player.slide_to(change.to.x, change.to.y)
+      player.tab.finger_up()
+      if turn % 2 == 1 { player.tab.finger_up(finger: 2) }
+      expect (change, landing, player.saved_text() == before) == (change, landing, true)
+    }
+
+    player.touch(change.from.x, change.from.y)
+    player.slide_to(change.to.x, change.to.y)
+    player.tab.finger_up()
+    expect (change, player.saved_text() == before) == (change, false)
+    wait(6s)
   }
 }
