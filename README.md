@@ -46,6 +46,7 @@ With Tend, drag a finished heap onto another and let go, by the mouse, a finger 
 
 ## Pointing and dragging
 - **Tend works a gate** only if the press both begins and ends at that gate.
+- **A second finger** anywhere on the page breaks off the stroke, whichever lands first, so a pinch never uses a tool. It zooms only if both fingers are on the picture.
 - **A drag is broken off,** with any tool, by Escape, a dialog that opens, or losing the works to another tab. It then never tips, promises, builds, digs or works a gate. What a rake has already gathered stays as a finished heap.
 
 ## The window

@@ -109,6 +109,14 @@ task play {
   }
 }
 
+// The picture doesn't hear a finger that's on a message or a bar, so the whole page listens. Any
+// press ends the drag before it. A touch also counts the fingers that were down already, even one
+// that the browser has taken for scrolling.
+task watch_for_pinches {
+  document.on_pointerdown(_ => game.drop_drag(), capture: true)
+  document.on_touchstart(event => if event.touches.size > 1 { game.drop_drag() }, capture: true)
+}
+
 fn act(chosen: Action) {
   match chosen {
     :pick_up(tool) => game.pick_up(tool)

@@ -102,7 +102,7 @@ fn heed(deed: Deed?) {
 
 fn place_of(event: PointerEvent) -> Vec2 { @viewpoint.land_under(vec2(F32(event.x), F32(event.y))) }
 
-// A second finger turns a stroke into a pinch.
+// A second finger turns a stroke into a pinch. `drop_drag` is for one that lands off the picture.
 pub fn press(event: PointerEvent) {
   if event.button != 0 { return }
   @pointers.press(event)
@@ -115,6 +115,11 @@ pub fn press(event: PointerEvent) {
 
 fn start_stroke() {
   if @landing.take() is some(at) { @hand.press(at, edit @world) }
+}
+
+// Breaks off a stroke, or a press that's about to start one. If there's neither, the card stays.
+pub fn drop_drag() {
+  if @landing is not none or @hand.is_in_stroke() { break_off() }
 }
 
 fn break_off() {

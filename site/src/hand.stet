@@ -100,6 +100,8 @@ pub fn Hand.move_to(edit self, to: Vec2, edit world: World) {
   }
 }
 
+pub fn Hand.is_in_stroke(self) -> Bool { @stroke is not none }
+
 pub fn Hand.is_holding_heap(self) -> Bool { @stroke?.held is not none }
 
 // The heap that has been dragged from its place. It's still in the yard until it's tipped.
