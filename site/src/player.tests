@@ -174,6 +174,24 @@ pub fn Player.spread_fingers(self, x: F32, y: F32) {
   for (finger, _) in fingers { @tab.finger_up(finger: finger) }
 }
 
+// Zooms all the way in on a heap, and finds the new view by where that heap's label has gone.
+pub fn Player.zoom_in_on(edit self, id: HeapId, label: Str) {
+  was = @view.pixel_of(yard.place_of(id))
+  (pixel, fingers) = (was.to_f64(), [(1, -1.0), (2, 1.0)])
+  for (finger, side) in fingers {
+    @tab.finger_down(css("canvas"), pixel.x, pixel.y + side * 10.0, finger: finger)
+  }
+
+  for (finger, side) in fingers {
+    @tab.finger_move(css("canvas"), pixel.x, pixel.y + side * 41.0, finger: finger)
+  }
+
+  for (finger, _) in fingers { @tab.finger_up(finger: finger) }
+  box = @tab.bounding_box(css(".heap-label", text: label))
+  top = vec2(F32(box.x + box.width / 2.0), F32(box.y - box.height * 0.2))
+  @view = @view.zoomed(4, top - vec2(0, 0.4 * 4 * @view.scale) - was * 4)
+}
+
 pub type Hue = white | gray | red | brown | yellow | green | blue | pink
 
 // Whether any of a small grid of points round a place has this hue. It finds things that move.

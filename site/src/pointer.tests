@@ -1,10 +1,11 @@
-// What the mouse and fingers do on the page, when something else happens in the middle of a drag.
+// What the mouse and fingers are taken to be on, and what else may happen in the middle of a drag.
 import shading { Vec2, vec2 }
 import test_tabs { css, wait }
 import ./hand { Tool }
 import ./player { Player }
 import ./saved
 import ./world { World }
+import ./yard
 
 with test_tabs
 
@@ -94,5 +95,44 @@ test "with another finger on a message or a bar, no stroke changes the works, as
     player.tab.finger_up()
     expect (change, player.saved_text() == before) == (change, false)
     wait(6s)
+  }
+}
+
+// The purity on the card, if that's a heap's.
+fn Player.heap_on_card(self) -> Text? {
+  (purity, rest) = (try @tab.texts(css(".verdict")).first()).cut_text(" pure")
+  if rest is none { none } else { purity }
+}
+
+test "a finger that slides from the peak of a large heap down its side is on that heap throughout" {
+  set_time_limit(15m)
+  var player = Player.with_screen(saved.write(World(1), :paused), 390, 844)
+  player.tip_by_finger(0, 2)
+  wait(6s)
+  player.zoom_in_on(2, "84.37%")
+
+  // Zoomed in, this heap is 96 pixels tall.
+  foot = player.view.pixel_of(yard.place_of(2)).to_f64()
+  (x, peak) = (foot.x, foot.y - 91.0)
+  player.look()
+  expect [peak, peak - 10.0].map(y => player.tab.color_at(css("canvas"), x, y).b > 130)
+    == [true, false]
+  player.tab.finger_down(css("canvas"), x, peak)
+  expect player.heap_on_card() == "84.37%"
+  player.tab.finger_move(css("canvas"), x, peak + 50.0)
+  player.tab.finger_up()
+  expect player.grams_in_heaps() == [3_140_800, 9_039_329]
+}
+
+test "on a small phone, a touch anywhere on a heap's label shows that heap's card" {
+  set_time_limit(15m)
+  player = Player.with_screen(saved.write(World(1), :paused), 360, 640)
+  for purity in ["75.00%", "84.43%", "97.06%"] {
+    box = player.tab.bounding_box(css(".heap-label", text: purity))
+    for (across, down) in [(0.03, 0.05), (0.97, 0.05), (0.5, 0.95), (0.03, 0.95), (0.97, 0.95)] {
+      player.tab.finger_down(css("canvas"), box.x + box.width * across, box.y + box.height * down)
+      expect (across, down, player.heap_on_card()) == (across, down, some(purity))
+      player.tab.cancel_touch()
+    }
   }
 }
