@@ -3,8 +3,9 @@ import shading { Vec2, vec2 }
 import test_tabs { css, wait }
 import ./hand { Tool }
 import ./player { Player }
+import ./rules/minerals { Minerals }
 import ./saved
-import ./world { World }
+import ./world { World, put_heap, with_bare_yard }
 import ./yard
 
 with test_tabs
@@ -134,5 +135,56 @@ test "on a small phone, a touch anywhere on a heap's label shows that heap's car
       expect (across, down, player.heap_on_card()) == (across, down, some(purity))
       player.tab.cancel_touch()
     }
+  }
+}
+
+// Great heaps beside great and small ones: the tonnes in each, and how many plots tall it's drawn.
+const mixed_heaps = [
+  (9, 0.95), (1, 0.52), (27, 0.95), (9, 0.95), (1, 0.52), (1, 0.52), (9, 0.95), (3, 0.7), (9, 0.95),
+  (9, 0.95),
+]
+
+// The first is 99% salt, the next 98%, and so on.
+fn with_mixed_heaps() -> Text {
+  var world = with_bare_yard()
+  for id, (tonnes, _) in mixed_heaps {
+    pile = Minerals { salt: tonnes * 10_000 * (99 - id), chalk: tonnes * 10_000 * (1 + id) }
+    if put_heap(edit world, pile) != id { panic("The places are used in turn.") }
+  }
+
+  saved.write(world, :paused)
+}
+
+test "in any window and at any zoom, the card is that of the label or the heap that's seen there" {
+  set_time_limit(15m)
+  var player = Player.with_saved(with_mixed_heaps())
+  for (width, height, is_zoomed) in [
+    (320, 568, false), (390, 844, true), (568, 320, false), (1280, 720, false), (844, 390, true),
+  ] {
+    player.resize(width, height)
+    if is_zoomed { player.zoom_in_on(2, "97.00%") }
+    labels = player.tab.bounding_boxes(css(".heap-label"))
+    bars = player.tab.bounding_boxes(css(".almanac, .toolbar"))
+    var tried = 0
+    for id, (_, radius) in mixed_heaps {
+      (foot, box) = (player.view.pixel_of(yard.place_of(id)).to_f64(), labels[id])
+      size = radius * F64(player.view.scale)
+      on_heap = [(0.0, -0.9), (-0.7, -0.1), (0.7, -0.1), (0.0, 0.35)].map(
+        ((x, y)) => (foot.x + x * size, foot.y + y * size)
+      )
+      on_label = [(box.x + 1.0, box.y + 1.0), (box.x + box.width - 1.0, box.y + box.height - 1.0)]
+      for (x, y) in on_heap + on_label {
+        if not (0.0 < x < F64(width) and bars[0].y + bars[0].height < y < bars[1].y) { continue }
+
+        // A label lies over any heap.
+        seen = labels.find_where(it => 0.0 <= x - it.x <= it.width and 0.0 <= y - it.y <= it.height)
+          else id
+        player.tab.point_at(css("canvas"), x, y)
+        expect (width, x, y, player.heap_on_card()) == (width, x, y, some("{99 - seen}.00%"))
+        tried += 1
+      }
+    }
+
+    expect tried >= if is_zoomed { 18 } else { 60 }
   }
 }
