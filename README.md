@@ -45,6 +45,7 @@ With Tend, drag a finished heap onto another and let go, by the mouse, a finger 
 - **Zoomed in,** a drag that starts on a heap carries it, and any other drag with Tend moves the view.
 
 ## Pointing and dragging
+- **A pointer is on the heap, or the heap's label, that's seen under it.** Labels lie over heaps, and over any pond or gate. Where no heap or label is seen, a near miss counts for the heap whose outline is nearest.
 - **Tend works a gate** only if the press both begins and ends at that gate.
 - **A second finger** anywhere on the page breaks off the stroke, whichever lands first, so a pinch never uses a tool. It zooms only if both fingers are on the picture.
 - **A drag is broken off,** with any tool, by Escape, a dialog that opens, or losing the works to another tab. It then never tips, promises, builds, digs or works a gate. What a rake has already gathered stays as a finished heap.

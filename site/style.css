@@ -110,15 +110,13 @@ main {
 .hint-right::after { right: 100%; top: 50%; translate: 1px -50%; border-right-color: #ffd84a; }
 .invitation { translate: -50% -50%; white-space: nowrap; font: italic clamp(13px, 1.5vmax, 22px) var(--font-heading); color: #fff6e4; text-shadow: 0 1px 3px #402810; }
 .heap-label {
-  translate: -50% 0.2em;
-  font-size: min(clamp(9px, 1vmax, 13px), var(--spacing) * 0.42);
+  display: flex;
+  justify-content: center;
   font-weight: 600;
   line-height: 1;
   color: white;
   text-shadow: 0 1px 2px #301808, 0 0 2px #301808;
 }
-/* Where the heaps are less than 5em apart, every other label drops to a second row. */
-.heap-label.may-drop { margin-top: clamp(0em, (5em - var(--spacing)) * 1000, 1.5em); }
 
 .help > *, .ledger > *, .orders > *, .stopped > * { margin-block: 0 0.8rem; }
 .help > button, .ledger > button, .orders > button, .stopped > button { margin-bottom: 0; }

@@ -1,5 +1,5 @@
 import random
-import ./hand { Deed, Hand }
+import ./hand { Deed, Hand, desktop }
 import ./rules/heap { Grade }
 import ./rules/land { east_from, south_from }
 import ./rules/minerals { Minerals }
@@ -54,7 +54,7 @@ test "the crew works a line of ponds that the player builds" {
 }
 
 test "a salter's heap is neither sold nor shared, however many the player starts meanwhile" {
-  var world = World(1), hand = Hand()
+  var world = World(1), hand = Hand(desktop)
   while world.yard.tosses.is_empty() { world.advance(0.05) }
   first = world.yard.tosses[0]
 
@@ -99,7 +99,7 @@ fn Tally.follow_crew(edit self, edit world: World) {
 test "while the player, the crew and the boat share the yard, each heap is what its raker lifted" {
   set_time_limit(3m)
   (seed, ticks_a_stroke) = each((1, 4), (2, 40), (3, 1000))
-  var world = World(seed), hand = Hand(), rng = random.new(seed), tally = Tally {}
+  var world = World(seed), hand = Hand(desktop), rng = random.new(seed), tally = Tally {}
   var most_at_once = 0, row_start = 0
   _ = hand.pick_up(:rake, edit world)
   for tick in 0..3000 {

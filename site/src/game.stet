@@ -13,7 +13,7 @@ const most_zoom = 4.0
 
 pub var pace = Pace.steady
 pub var world = new_world()
-pub var hand = Hand()
+pub var hand = Hand(View(window_size()))
 pub var strokes_ended = 0
 pub var window = window_size()
 var placement = Placement {}
@@ -36,6 +36,12 @@ pub live bars = Bars {
 pub live viewpoint = View(@window, bars: @bars)
   .zoomed(F32(@placement.scale), vec2(F32(@placement.x), F32(@placement.y)))
 
+task keep_hand_in_view {
+  restart on @viewpoint
+
+  @hand.look_through(@viewpoint)
+}
+
 fn window_size() -> Vec2 {
   (width, height) = Window.size()
   vec2(F32(width), F32(height))
@@ -46,7 +52,7 @@ pub fn new_world() -> World { World(Random.below(1_000_000)) }
 // Puts other works in the place of these. A stroke that's under way goes with the old ones.
 pub fn resume(take other: World, chosen: Pace) {
   (@world, @pace) = (other, chosen)
-  (@hand, @landing, @is_keyed) = (Hand(), none, false)
+  (@hand, @landing, @is_keyed) = (Hand(@viewpoint), none, false)
   celebrate.stop()
 }
 

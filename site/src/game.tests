@@ -504,7 +504,12 @@ test "zoomed in, a drag from a heap carries it, and a drag from an empty place m
 test "a click that trembles from the edge of one heap onto the next is a click on the first" {
   set_time_limit(15m)
   player = Player.with_saved(saved.write(World(1), :paused))
-  edge = player.view.pixel_of(yard.place_of(1) + vec2(0.85, 0)).to_f64()
+  edge = player.view.pixel_of(yard.place_of(1) + vec2(0.81, 0)).to_f64()
+  for (side, grade) in [(-1.0, "Gray salt"), (1.0, "Flower of salt")] {
+    player.tab.point_at(css("canvas"), edge.x + side, edge.y)
+    expect player.tab.texts(css(".inspector h2")) == [grade]
+  }
+
   for (is_by_finger, promised) in [(false, 1), (true, 0)] {
     player.drag_pixels((edge.x + 1.0, edge.y), (edge.x - 1.0, edge.y), is_by_finger)
     expect player.tab.count(css(".heap-label")) == 3

@@ -1,11 +1,13 @@
 // What the player's pointer does to the world, with each tool. Its places are on the land.
 import shading { Vec2 }
+import ./draw/view { View }
 import ./places
 import ./rules/land { Edge, PlotId }
 import ./rules/minerals { Mineral, Minerals }
 import ./rules/ponds { Survey }
 import ./rules/stock { HeapId }
 import ./rules/walls { Barrier, Walls }
+import ./sight
 import ./world { World }
 import ./yard { Grip, Refusal, Tip }
 
@@ -28,7 +30,9 @@ const longest_click: F32 = 0.5
 // it has left it.
 data Stroke { start: Vec2, pond: List<PlotId> = [], held: Grip? = none, is_carrying: Bool = false }
 
+// Which heap the hand is on depends on the `view`, since heaps stand up and labels keep their size.
 pub type Hand {
+  view: View,
   pub readonly tool: Tool = :tend,
   pub readonly at: Vec2? = none,
   stroke: Stroke? = none,
@@ -37,7 +41,9 @@ pub type Hand {
 // What a stroke has done that the page may want to tell of.
 pub type Deed = worked_gate | raked(Minerals) | refused(Refusal) | tipped(Tip)
 
-pub fn Hand.new() -> Hand { Hand {} }
+pub fn Hand.new(view: View) -> Hand { Hand { view } }
+
+pub fn Hand.look_through(edit self, view: View) { @view = view }
 
 pub fn Hand.pick_up(edit self, tool: Tool, edit world: World) -> Deed? {
   claim tells_of_heap(result, world, old world)
@@ -84,8 +90,10 @@ pub fn Hand.press(edit self, at: Vec2, edit world: World) {
 
 // The heap that a press here would take hold of.
 pub fn Hand.grip_at(self, at: Vec2, world: World) -> Grip? {
-  if @tool == :tend { world.yard.grip(try yard.heap_at(at, world.works.stock)) } else { none }
+  if @tool == :tend { world.yard.grip(try sight.heap_at(at, world, @view)) } else { none }
 }
+
+pub fn Hand.heap_under(self, world: World) -> HeapId? { sight.heap_at(try @at, world, @view) }
 
 pub fn Hand.move_to(edit self, to: Vec2, edit world: World) {
   claim world.snapshot().is_raking_by(:player, old world.snapshot())
@@ -94,7 +102,7 @@ pub fn Hand.move_to(edit self, to: Vec2, edit world: World) {
   @at = to
   if edit @stroke is some(stroke) {
     if @tool == :rake { stroke.rake(from, to, edit world) }
-    if stroke.held is some(held) and yard.heap_at(to, world.works.stock) != held.place {
+    if stroke.held is some(held) and sight.heap_at(to, world, @view) != held.place {
       stroke.is_carrying = true
     }
   }
@@ -112,7 +120,7 @@ pub fn Hand.carried(self) -> Grip? {
 
 // The heap that's carried, and the other heap that it's over.
 fn Hand.tip_aimed_at(self, world: World) -> (Grip, HeapId)? {
-  (held, onto) = (try @carried(), try yard.heap_at(try @at, world.works.stock))
+  (held, onto) = (try @carried(), try @heap_under(world))
   if onto == held.place { none } else { (held, onto) }
 }
 
@@ -174,12 +182,8 @@ fn Hand.let_go_of_heap(edit self, edit world: World) -> Deed? {
 
 // A drag that only ends on a heap isn't a click on it.
 fn Hand.heap_clicked(self, stroke: Stroke, world: World) -> HeapId? {
-  pressed = yard.heap_at(stroke.start, world.works.stock)
-  if @tool == :tend and yard.heap_at(try @at, world.works.stock) == pressed {
-    pressed
-  } else {
-    none
-  }
+  pressed = (try stroke.held).place
+  if @heap_under(world) == pressed { pressed } else { none }
 }
 
 fn Tool.work_on(self, edges: [Edge], edit walls: Walls) {
@@ -203,8 +207,10 @@ pub fn Hand.targets(self, world: World) -> List<Edge> {
 }
 
 fn Hand.edges_aimed_at(self, world: World) -> List<Edge> {
-  if @carried() is not none { return [] }
   at = @at else return []
+
+  // A heap or its label may be within reach of a gate, and then Tend is on the heap.
+  if @is_holding_heap() or (@stroke is none and @grip_at(at, world) is not none) { return [] }
   start = @stroke?.start else at
   if @tool is :wall | :dig and (at - start).length() > longest_click {
     return land.edges_between(places.nearest_corner(start), places.nearest_corner(at))

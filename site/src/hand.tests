@@ -4,8 +4,10 @@ import ./rules/heap
 import ./rules/land { east_from, south_from }
 import ./world { put_heap }
 
+pub const desktop = View(vec2(1280, 720))
+
 fn drag(edit world: World, tool: Tool, path: [Vec2]) -> Deed? {
-  var hand = Hand()
+  var hand = Hand(desktop)
   _ = hand.pick_up(tool, edit world)
   hand.press(path[0], edit world)
   for at in path { hand.move_to(at, edit world) }
@@ -34,7 +36,7 @@ test "one quick stroke rakes each plot that it crosses, but none beyond the wall
 
 test "a rake that's held down for days keeps its heap from the boat and the crew" {
   set_time_limit(3m)
-  var world = World(1), hand = Hand()
+  var world = World(1), hand = Hand(desktop)
   crust = world.works.stock.plots[16].crust
   _ = hand.pick_up(:rake, edit world)
   hand.press(vec2(16.5, 0.5), edit world)
@@ -43,7 +45,7 @@ test "a rake that's held down for days keeps its heap from the boat and the crew
 }
 
 test "however a stroke is broken off, its heap is finished, and the next stroke has its own" {
-  var world = World(1), hand = Hand()
+  var world = World(1), hand = Hand(desktop)
   crusts = world.works.stock.plots[16..18].map(plot => plot.crust)
   _ = hand.pick_up(:rake, edit world)
   hand.press(vec2(16.5, 0.5), edit world)
@@ -70,7 +72,7 @@ test "a full yard sells its oldest heap to make room" {
 
 test "a yard with room sells nothing, even after the boat has passed over a heap" {
   set_time_limit(3m)
-  var world = World(1), hand = Hand()
+  var world = World(1), hand = Hand(desktop)
   _ = hand.pick_up(:rake, edit world)
   hand.press(vec2(0.5, 0.5), edit world)
   world.advance(120.0)
@@ -110,7 +112,7 @@ test "a shaky click digs the one wall that's under it" {
 test "with any tool, the edges that are marked are just those that change when it's let go" (
   seed: Int,
 ) {
-  var world = World(1), hand = Hand(), rng = random.new(seed)
+  var world = World(1), hand = Hand(desktop), rng = random.new(seed)
   for _ in 0..40 {
     start = vec2(F32(rng.below(41)), F32(rng.below(23))) / 2
     way = vec2(F32(rng.between(-6, 6)), F32(rng.between(-6, 6))) * F32(rng.below(2))
@@ -125,7 +127,7 @@ test "with any tool, the edges that are marked are just those that change when i
 }
 
 test "a stroke that's canceled builds nothing" {
-  var world = World(1), hand = Hand()
+  var world = World(1), hand = Hand(desktop)
   _ = hand.pick_up(:wall, edit world)
   hand.press(vec2(12, 8), edit world)
   hand.move_to(vec2(12, 11), edit world)
@@ -185,7 +187,7 @@ test "a drag with Tend tips its heap onto the one where it ends, and none that i
 }
 
 test "a heap that's let go at an empty place, a gate or back at home changes and marks nothing" {
-  var world = World(1), hand = Hand()
+  var world = World(1), hand = Hand(desktop)
   hand.press(yard.place_of(2), edit world)
   hand.move_to(yard.place_of(1), edit world)
   hand.move_to(each(yard.place_of(5), vec2(0, 4.5), yard.place_of(2)), edit world)
@@ -194,7 +196,7 @@ test "a heap that's let go at an empty place, a gate or back at home changes and
 }
 
 test "no other tool tips, and nor does a drag that's broken off" {
-  var world = World(1), hand = Hand()
+  var world = World(1), hand = Hand(desktop)
   (from, onto) = (yard.place_of(2), yard.place_of(1))
   for tool in [Tool.rake, :wall, :gate, :dig] {
     expect drag(edit world, tool, [from, onto]) is none
@@ -209,7 +211,7 @@ test "no other tool tips, and nor does a drag that's broken off" {
 
 test "a heap that's sold while it's carried isn't tipped, and nor is the next in its place" {
   set_time_limit(3m)
-  var world = World(1), hand = Hand()
+  var world = World(1), hand = Hand(desktop)
   hand.press(yard.place_of(0), edit world)
   hand.move_to(yard.place_of(2), edit world)
   pile = world.works.stock.heaps[0]
@@ -222,11 +224,22 @@ test "a heap that's sold while it's carried isn't tipped, and nor is the next in
 }
 
 test "a heap that's finished while it's carried is tipped whole" {
-  var world = World(1), hand = Hand()
+  var world = World(1), hand = Hand(desktop)
   while not world.yard.is_growing(3) { world.advance(0.05) }
   hand.press(yard.place_of(3), edit world)
   hand.move_to(yard.place_of(2), edit world)
   while world.yard.is_growing(3) { world.advance(0.05) }
   joined = world.works.stock.heaps[2].plus(world.works.stock.heaps[3])
   expect hand.release(edit world) == :tipped(:makes(joined))
+}
+
+test "a click on a label that lies by a gate is on the heap, and one beside it works the gate" {
+  var world = World(1), hand = Hand(View(vec2(568, 320)))
+  _ = drag(edit world, :gate, [vec2(6.5, 0)])
+  for (at, is_on_gate) in [(vec2(6.6, -0.2), false), (vec2(6.5, 0.7), true)] {
+    hand.move_to(at, edit world)
+    expect hand.targets(world).is_empty() != is_on_gate
+    hand.press(at, edit world)
+    expect (hand.release(edit world) == :worked_gate) == is_on_gate and world.yard.promised == [2]
+  }
 }

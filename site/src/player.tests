@@ -70,7 +70,9 @@ fn Player.find_works(edit self, width: Int, height: Int) {
   @view = View(vec2(F32(width), F32(height)), bars: bars)
 }
 
-pub fn Player.saved_text(self) -> Text { @tab.stored(:local, "works") else panic("Nothing is saved.") }
+pub fn Player.saved_text(self) -> Text {
+  @tab.stored(:local, "works") else panic("Nothing is saved.")
+}
 
 pub fn Player.saved_world(self) -> World { saved.read(@saved_text()).0 }
 

@@ -1,6 +1,6 @@
 import random
 import shading { vec2 }
-import ./hand { Hand, Tool }
+import ./hand { Hand, Tool, desktop }
 import ./rules/heap
 import ./rules/land { south_from }
 import ./rules/minerals { Mineral, Minerals }
@@ -65,7 +65,7 @@ test "a heap that the boat has bought is paid for once, however often the works 
 }
 
 test "an unfinished stroke comes back as a finished heap, and the next stroke has its own" {
-  var world = World(1), hand = Hand()
+  var world = World(1), hand = Hand(desktop)
   crusts = world.works.stock.plots[16..18].map(plot => plot.crust)
   _ = hand.pick_up(:rake, edit world)
   hand.press(vec2(16.5, 0.5), edit world)
@@ -99,7 +99,7 @@ test "a salter who was part of the way through a pan rakes the rest into one new
 
 test "whatever the player has done, the works can be saved and come back the same" (seed: Int) {
   set_time_limit(5m)
-  var world = World(seed), hand = Hand(), rng = random.new(seed)
+  var world = World(seed), hand = Hand(desktop), rng = random.new(seed)
   for _ in 0..30 {
     _ = hand.pick_up(Tool.all[rng.below(Tool.all.size)], edit world)
     hand.press(vec2(F32(rng.below(41)), F32(rng.below(23))) / 2, edit world)
@@ -261,7 +261,7 @@ test "with the crew at work, a player who promises all that suits is paid just w
 
 test "with the crew at work, a player who tips all onto one heap loses no gram through reloads" {
   set_time_limit(5m)
-  var world = World(1), hand = Hand(), total = world.works.stock.heaps[0]
+  var world = World(1), hand = Hand(desktop), total = world.works.stock.heaps[0]
   while world.works.day() < 12 {
     world.advance(0.25)
     for id in 1..heap_count {

@@ -166,15 +166,6 @@ fn tonnes(minerals: Minerals) -> F32 { F32(minerals.weight()) / 1_000_000 }
 
 pub fn place_of(id: HeapId) -> Vec2 { vec2(3.6 + F32(id) * heap_spacing, -1.75) }
 
-// The heap that a pointer is on.
-pub fn heap_at(at: Vec2, stock: Stock) -> HeapId? {
-  for id, pile in stock.heaps {
-    if pile.weight() > 0 and (place_of(id) - at).length() < 0.85 { return id }
-  }
-
-  none
-}
-
 pub fn Yard.is_growing(self, id: Int) -> Bool { @growing.any((_, place) => place == id) }
 
 pub fn Yard.is_promised(self, id: HeapId) -> Bool { @promised.has(id) }

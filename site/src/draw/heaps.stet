@@ -1,12 +1,12 @@
 // The heaps in the yard, their flags, and the grains that fly to them from a rake.
 import shading {
-  Quad, Rgb, Rgba, Vec2, abs, noise, random, rgb, saturate, sin, smoothstep, sqrt, srgb, vec2,
-  white,
+  Quad, Rgb, Rgba, Vec2, abs, noise, random, rgb, saturate, sin, smoothstep, srgb, vec2, white,
 }
 import ../boat
 import ../hand { Hand }
 import ../places
 import ../rules/minerals { Minerals }
+import ../sight { radius_of, to_cone }
 import ../world { World }
 import ../yard
 import ./hull { Hull }
@@ -21,10 +21,6 @@ fn color_of(pile: Minerals) -> Rgb {
 }
 
 pub data Cone { at: Vec2, radius: F32, color: Rgb }
-
-fn radius_of(id: Int, world: World) -> F32 {
-  min(0.1 + 0.42 * world.yard.shown_tonnes[id].cbrt(), 0.95)
-}
 
 pub fn cones(world: World, view: View) -> List<Cone> {
   var all = List<Cone>()
@@ -82,13 +78,6 @@ fn paint_cone(edit ink: Ink, color: Rgb, stage: Stage) {
   glint = saturate(sin(stage.time * 1.5 + luck.y * 80)).powi(60) * smoothstep(0.8, 1, luck.x)
   lit = color.mix(color * rgb(0.58, 0.62, 0.76), shade) * (0.96 + luck.x * 0.1 + glint)
   ink.fill(to_cone(at) + furrows * 0.025, lit)
-}
-
-// The distance to the outline of a heap whose radius is 1, with y running up from its foot.
-fn to_cone(at: Vec2) -> F32 {
-  above_slope = (sqrt(at.x * at.x + 0.03) * 1.15 + at.y - 1.2) * 0.65
-  beyond_foot = (vec2(at.x, min(at.y, 0) * 2.2).length() - 1) * 0.5
-  max(above_slope, beyond_foot)
 }
 
 // Any tint would pass for an impurity, so a heap keeps nearly all of its light in the dark.

@@ -32,8 +32,7 @@ pub fn of_hand(hand: Hand, world: World, view: View) -> List<Mark> {
     })
   }
 
-  if hand.foresee_tip(world) is some(:makes(_))
-      and yard.heap_at(at, world.works.stock) is some(id) {
+  if hand.foresee_tip(world) is some(:makes(_)) and hand.heap_under(world) is some(id) {
     marks.push(ring(yard.place_of(id), 1.05, chosen, view))
   }
 

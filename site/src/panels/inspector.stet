@@ -33,9 +33,8 @@ type Subject = pond(Pond) | heap(HeapId) | tip(Tip)
 
 fn subject_of(hand: Hand, world: World) -> Subject? {
   if hand.foresee_tip(world) is some(tip) { return :tip(tip) }
-  (at, works) = (try hand.at, world.works)
-  if places.plot_under(at) is some(plot) { return :pond(Survey(works).pond_with(plot)) }
-  :heap(try yard.heap_at(at, works.stock))
+  if hand.heap_under(world) is some(id) { return :heap(id) }
+  :pond(Survey(world.works).pond_with(try places.plot_under(try hand.at)))
 }
 
 pub view Inspector() {

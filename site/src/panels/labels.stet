@@ -5,37 +5,39 @@ import ../draw/view { View }
 import ../game
 import ../rules/chores { Chore }
 import ../rules/plan
-import ../yard
+import ../rules/stock { HeapId }
+import ../sight
 import ./areas
 import ./spots { Hint }
-import ./wording
 
 pub view Labels() {
   live piles = game.world.works.stock.heaps
   live are_flats_bare = not plan.are_flats_built_on(game.world.works.walls)
 
   for id, pile in @piles key id {
-    if pile.weight() > 0 {
-      <Pinned
-        at={yard.place_of(id)}
-        below={0.4}
-        class="heap-label"
-        class.may-drop={id % 2 == 0 and not game.viewpoint.is_turned}
-        style.--spacing="{yard.heap_spacing * game.viewpoint.scale}px"
-      >
-        {wording.purity(pile)}
-      </Pinned>
-    }
+    if pile.weight() > 0 { <HeapLabel id={id}/> }
   }
   if not game.world.crew.is_working { <Hints/> }
   if @are_flats_bare and game.hand.tool != :wall {
-    <Pinned at={vec2(13.5, 9.5)} below={0} class="invitation">
-      "Wall in ponds of your own here"
-    </Pinned>
+    <Pinned at={vec2(13.5, 9.5)} class="invitation">"Wall in ponds of your own here"</Pinned>
   }
   if game.is_keyed and game.hand.at is some(at) {
-    <Pinned at={at} below={0} class="cursor" aria-hidden="true">"+"</Pinned>
+    <Pinned at={at} class="cursor" aria-hidden="true">"+"</Pinned>
   }
+}
+
+view HeapLabel(id: HeapId) {
+  live label = sight.label_of(id, game.world, game.viewpoint)
+
+  <span
+    class="heap-label"
+    style.left="{@label.top_left.x}px"
+    style.top="{@label.top_left.y}px"
+    style.width="{@label.size.x}px"
+    style.font-size="{@label.size.y}px"
+  >
+    {@label.words}
+  </span>
 }
 
 view Hints() {
@@ -68,9 +70,8 @@ fn hint_for(chore: Chore, view: View) -> Hint {
   }
 }
 
-// `below` is in plots, down the window.
-view Pinned(at: Vec2, below: F32, children: view(), ...span) {
-  live pixel = game.viewpoint.pixel_of(at) + vec2(0, below * game.viewpoint.scale)
+view Pinned(at: Vec2, children: view(), ...span) {
+  live pixel = game.viewpoint.pixel_of(at)
 
   <span style.left="{@pixel.x}px" style.top="{@pixel.y}px" ...>children()</span>
 }

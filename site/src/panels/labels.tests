@@ -4,6 +4,7 @@ import ../rules/land { south_from }
 import ../rules/stock { heap_count }
 import ../saved
 import ../world { World }
+import ../yard
 
 with test_tabs
 
