@@ -188,3 +188,22 @@ test "in any window and at any zoom, the card is that of the label or the heap t
     expect tried >= if is_zoomed { 18 } else { 60 }
   }
 }
+
+fn Player.wheel_in(self) { @tab.scroll_by(css("canvas"), 0.0, -300.0) }
+
+fn Player.wheel_out(self) {
+  for _ in 0..6 { @tab.scroll_by(css("canvas"), 0.0, 300.0) }
+}
+
+test "once the wheel has left the pointer on bare ground, the card offers no tip and none is made" {
+  set_time_limit(15m)
+  var player = Player.with_saved(saved.write(World(1), :paused), width: 1280, height: 720)
+  player.zoom_in_on(1, "84.43%")
+  player.hold_heap(0, 2)
+  player.tab.point_at(css("canvas"), 740.0, 140.0)
+  expect player.tab.is_visible("Let go to tip")
+  player.wheel_out()
+  expect not player.tab.is_visible(css(".inspector"))
+  player.tab.pointer_up()
+  expect player.grams_in_heaps() == [5_200_000, 3_140_800, 3_839_329]
+}
