@@ -6,7 +6,7 @@ import ./world { put_heap }
 
 pub const desktop = View(vec2(1280, 720))
 
-fn drag(edit world: World, tool: Tool, path: [Vec2]) -> Deed? {
+pub fn drag(edit world: World, tool: Tool, path: [Vec2]) -> Deed? {
   var hand = Hand(desktop)
   _ = hand.pick_up(tool, edit world)
   hand.press(path[0], edit world)

@@ -1,7 +1,7 @@
 // What the mouse and fingers are taken to be on, and what else may happen in the middle of a drag.
 import shading { Vec2, vec2 }
 import test_tabs { css, wait }
-import ./hand { Tool }
+import ./hand { Tool, drag }
 import ./player { Player }
 import ./rules/minerals { Minerals }
 import ./saved
@@ -189,10 +189,13 @@ test "in any window and at any zoom, the card is that of the label or the heap t
   }
 }
 
-fn Player.wheel_in(self) { @tab.scroll_by(css("canvas"), 0.0, -300.0) }
+// A test's wheel zooms about the middle of the window, and leaves the pointer where it is.
+fn Player.wheel_in(self) {
+  for _ in 0..3 { @tab.scroll_by(css("canvas"), 0.0, -100.0) }
+}
 
 fn Player.wheel_out(self) {
-  for _ in 0..6 { @tab.scroll_by(css("canvas"), 0.0, 300.0) }
+  for _ in 0..6 { @tab.scroll_by(css("canvas"), 0.0, 100.0) }
 }
 
 test "once the wheel has left the pointer on bare ground, the card offers no tip and none is made" {
@@ -206,4 +209,48 @@ test "once the wheel has left the pointer on bare ground, the card offers no tip
   expect not player.tab.is_visible(css(".inspector"))
   player.tab.pointer_up()
   expect player.grams_in_heaps() == [5_200_000, 3_140_800, 3_839_329]
+}
+
+test "with any tool, letting go after the wheel has zoomed acts on what's under the pointer now" {
+  set_time_limit(15m)
+  var world = World(1)
+  player = Player.with_saved(saved.write(world, :paused), width: 1280, height: 720)
+  for change in [Change.tip, :work_gate, :build, :fit_gate, :dig] {
+    player.tab.click(change.tool.label)
+    player.point_at(change.from.x, change.from.y)
+    player.tab.pointer_down()
+
+    // The pointer goes to where its goal will be, once the wheel has zoomed out again.
+    player.wheel_in()
+    player.point_at(change.to.x, change.to.y)
+    player.wheel_out()
+    player.tab.pointer_up()
+    _ = drag(edit world, change.tool, [change.from, change.to])
+    expect (change, player.saved_world().works == world.works) == (change, true)
+    wait(6s)
+  }
+}
+
+type Shift = wheel | plus_key | resize
+
+test "however the picture moves under a still mouse, the card is as if the mouse had just moved" {
+  set_time_limit(15m)
+  var player = Player.with_saved(saved.write(World(1), :paused), width: 1280, height: 720)
+  player.tab.focus(css("canvas"))
+  for shift in Shift.all {
+    pixel = player.view.pixel_of(vec2(18.5, 1.5)).to_f64()
+    player.tab.point_at(css("canvas"), pixel.x, pixel.y)
+    expect player.tab.texts(css(".inspector h2")) == ["Salt is settling"]
+    match shift {
+      :wheel => player.wheel_in()
+      :plus_key => for _ in 0..3 { player.tab.press("+") }
+      :resize => player.resize(1600, 720)
+    }
+
+    card = player.tab.texts(css(".inspector"))
+    player.tab.point_at(css("canvas"), pixel.x + 1.0, pixel.y)
+    expect (shift, card) == (shift, player.tab.texts(css(".inspector")))
+    expect not card[0].contains("Salt is settling")
+    player.wheel_out()
+  }
 }
