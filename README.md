@@ -46,6 +46,7 @@ With Tend, drag a finished heap onto another and let go, by the mouse, a finger 
 
 ## Pointing and dragging
 - **A pointer is on the heap, or the heap's label, that's seen under it.** Labels lie over heaps, and over any pond or gate. Where no heap or label is seen, a near miss counts for the heap whose outline is nearest.
+- **If the picture moves under a pointer,** as when the wheel zooms, the card, the marks and letting go follow what's under it now. A rake takes the plot that it's now on, and none between.
 - **Tend works a gate** only if the press both begins and ends at that gate.
 - **A second finger** anywhere on the page breaks off the stroke, whichever lands first, so a pinch never uses a tool. It zooms only if both fingers are on the picture.
 - **A drag is broken off,** with any tool, by Escape, a dialog that opens, or losing the works to another tab. It then never tips, promises, builds, digs or works a gate. What a rake has already gathered stays as a finished heap.

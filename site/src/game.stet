@@ -23,6 +23,9 @@ var pointers = Pointers()
 // it may be half of a pinch. But it takes hold of a heap at once, as that changes nothing yet.
 var landing: Vec2? = none
 
+// The pixel of the mouse, or of a finger that's down, while it has the hand.
+var pointer: Vec2? = none
+
 // Where the arrow keys have got to, and whether it's they that have the hand.
 var cursor = vec2(10, 4.5)
 pub var is_keyed = false
@@ -36,12 +39,6 @@ pub live bars = Bars {
 pub live viewpoint = View(@window, bars: @bars)
   .zoomed(F32(@placement.scale), vec2(F32(@placement.x), F32(@placement.y)))
 
-task keep_hand_in_view {
-  restart on @viewpoint
-
-  @hand.look_through(@viewpoint)
-}
-
 fn window_size() -> Vec2 {
   (width, height) = Window.size()
   vec2(F32(width), F32(height))
@@ -52,12 +49,13 @@ pub fn new_world() -> World { World(Random.below(1_000_000)) }
 // Puts other works in the place of these. A stroke that's under way goes with the old ones.
 pub fn resume(take other: World, chosen: Pace) {
   (@world, @pace) = (other, chosen)
-  (@hand, @landing, @is_keyed) = (Hand(@viewpoint), none, false)
+  (@hand, @landing, @pointer, @is_keyed) = (Hand(@viewpoint), none, none, false)
   celebrate.stop()
 }
 
 pub fn advance(seconds: F64, is_held: Bool) {
   if window_size() != @window { (@window, @placement) = (window_size(), Placement {}) }
+  keep_aim()
   already_filled = @world.yard.orders.filled.size
   @world.advance(seconds, pace: if is_held { 0 } else { @pace.times })
 
@@ -106,7 +104,21 @@ fn heed(deed: Deed?) {
 
 // ## The pointer
 
-fn place_of(event: PointerEvent) -> Vec2 { @viewpoint.land_under(vec2(F32(event.x), F32(event.y))) }
+fn pixel_of(event: PointerEvent) -> Vec2 { vec2(F32(event.x), F32(event.y)) }
+
+fn place_of(event: PointerEvent) -> Vec2 { @viewpoint.land_under(pixel_of(event)) }
+
+fn aim(event: PointerEvent) {
+  @pointer = pixel_of(event)
+  @hand.move_to(place_of(event), edit @world)
+}
+
+// The picture can move under a pointer that's still, and the hand stays with the pointer.
+fn keep_aim() {
+  if @hand.view == @viewpoint { return }
+  @hand.look_through(@viewpoint, @pointer, edit @world)
+  if @landing is not none { @landing = @hand.at }
+}
 
 // A second finger turns a stroke into a pinch. `drop_drag` is for one that lands off the picture.
 pub fn press(event: PointerEvent) {
@@ -114,7 +126,7 @@ pub fn press(event: PointerEvent) {
   @pointers.press(event)
   break_off()
   if @pointers.count() > 1 { return }
-  @hand.move_to(place_of(event), edit @world)
+  aim(event)
   @landing = place_of(event)
   if not event.touch or @hand.grip_at(place_of(event), @world) is not none { start_stroke() }
 }
@@ -129,7 +141,7 @@ pub fn drop_drag() {
 }
 
 fn break_off() {
-  (@landing, @is_keyed) = (none, false)
+  (@landing, @pointer, @is_keyed) = (none, none, false)
   heed(@hand.cancel(edit @world))
 }
 
@@ -149,13 +161,14 @@ pub fn move_pointer(event: PointerEvent) {
     return
   }
 
-  @hand.move_to(place_of(event), edit @world)
+  aim(event)
 }
 
 pub fn release(event: PointerEvent) {
   @pointers.lift(event)
   start_stroke()
   end_stroke()
+  if event.touch { @pointer = none }
 }
 
 fn end_stroke() {
@@ -178,6 +191,7 @@ fn follow(motion: Motion) {
   @placement.follow(motion, min_scale: 1.0, max_scale: most_zoom)
   @placement.x = @placement.x.clamp(F64(@window.x) * (1.0 - @placement.scale), 0.0)
   @placement.y = @placement.y.clamp(F64(@window.y) * (1.0 - @placement.scale), 0.0)
+  keep_aim()
 }
 
 // ## The keyboard
@@ -214,7 +228,7 @@ pub fn leave_keys() {
 fn move_cursor(on_screen: Vec2) {
   moved = @cursor + @viewpoint.turn(on_screen) / 2
   @cursor = moved.max(vec2(0, -1.5)).min(vec2(land.columns, land.rows))
-  @is_keyed = true
+  (@pointer, @is_keyed) = (none, true)
   @hand.move_to(@cursor, edit @world)
   follow_cursor()
 }

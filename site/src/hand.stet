@@ -32,7 +32,7 @@ data Stroke { start: Vec2, pond: List<PlotId> = [], held: Grip? = none, is_carry
 
 // Which heap the hand is on depends on the `view`, since heaps stand up and labels keep their size.
 pub type Hand {
-  view: View,
+  pub readonly view: View,
   pub readonly tool: Tool = :tend,
   pub readonly at: Vec2? = none,
   stroke: Stroke? = none,
@@ -42,8 +42,6 @@ pub type Hand {
 pub type Deed = worked_gate | raked(Minerals) | refused(Refusal) | tipped(Tip)
 
 pub fn Hand.new(view: View) -> Hand { Hand { view } }
-
-pub fn Hand.look_through(edit self, view: View) { @view = view }
 
 pub fn Hand.pick_up(edit self, tool: Tool, edit world: World) -> Deed? {
   claim tells_of_heap(result, world, old world)
@@ -106,6 +104,17 @@ pub fn Hand.move_to(edit self, to: Vec2, edit world: World) {
       stroke.is_carrying = true
     }
   }
+}
+
+// The picture has moved, and the hand goes to what's now under its `pointer`, if it has one. A rake
+// takes nothing on the way, since it wasn't drawn over that.
+pub fn Hand.look_through(edit self, view: View, pointer: Vec2?, edit world: World) {
+  claim world.snapshot().is_raking_by(:player, old world.snapshot())
+
+  @view = view
+  to = view.land_under(pointer else return)
+  @at = to
+  @move_to(to, edit world)
 }
 
 pub fn Hand.is_in_stroke(self) -> Bool { @stroke is not none }

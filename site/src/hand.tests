@@ -243,3 +243,12 @@ test "a click on a label that lies by a gate is on the heap, and one beside it w
     expect (hand.release(edit world) == :worked_gate) == is_on_gate and world.yard.promised == [2]
   }
 }
+
+test "when the picture moves under a rake, it takes the plot that it's now on, and none between" {
+  var world = World(1), hand = Hand(desktop.zoomed(2, vec2(-1280, 0)))
+  before = copy world.works.stock.plots
+  _ = hand.pick_up(:rake, edit world)
+  hand.press(vec2(16.5, 0.5), edit world)
+  hand.look_through(desktop, desktop.pixel_of(vec2(19.5, 0.5)), edit world)
+  expect hand.release(edit world) == :raked(before[16].crust.plus(before[19].crust))
+}
