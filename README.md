@@ -55,6 +55,7 @@ With Tend, drag a finished heap onto another and let go, by the mouse, a finger 
 From 320×568 up, either way round:
 - **The card and every button are whole and clear.** On a touch screen, the bars' buttons are at least 44 pixels each way. On a phone the toolbar is two rows upright and one sideways.
 - **With no zoom, the bars hide no pond, gate or place in the yard.** The picture shrinks or moves as far as that takes.
+- **The ledger shows every figure and name in full,** and scrolls sideways if it has to.
 - **A message may cover ponds and heaps,** but never the card or a button, even a dialog's. If the messages don't all fit, the older ones are scrolled to.
 
 ## What's kept

@@ -33,8 +33,9 @@ pub view Ledger(on.close) {
   live columns = [data_table.column("place", "Where", sortable: false)] + Mineral.all.map(
     mineral => data_table.column(mineral.name, mineral.label, sortable: false, numeric: true)
   )
-  live books =
-    data_table.table(entries(game.world.works.stock), row => row.place, @columns, is_paged: false)
+
+  // The six rows are one page. A table that's not paged has fixed columns, which cut long figures.
+  live books = data_table.table(entries(game.world.works.stock), row => row.place, @columns)
 
   <dialog.Dialog class="ledger" aria-label="Ledger" on.close={on.close()}>
     <h2>"The ledger"</h2>

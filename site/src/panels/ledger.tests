@@ -15,10 +15,10 @@ fn after_taking(seawater: Int) -> Text {
 
 const cells = ".ledger :is(th, td), .ledger :is(th, td) *"
 
-test "on a phone, a ledger of over a thousand tonnes of salt can be read in full, and adds up" {
+test "a ledger of a thousand tonnes of salt, or of far more, can be read in full, and adds up" {
   set_time_limit(15m)
-  var player = Player.with_screen(after_taking(35_000_000_000), 320, 568)
-  for (width, height) in [(320, 568), (390, 844)] {
+  var player = Player.with_screen(after_taking(each(35_000_000_000, 35_000_000_000_000)), 320, 568)
+  for (width, height) in [(320, 568), (390, 844), (568, 320), (1280, 720)] {
     player.resize(width, height)
     rows = player.read_ledger().values()
     expect rows[5].salt > 1_000_000_000
