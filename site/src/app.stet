@@ -71,6 +71,9 @@ var has_gpu: Bool? = none
 // The works are held still while the player reads how to play, or has a question to answer.
 live is_held = @sheet == :help or keeper.ask_to_start_again.running or keeper.whereabouts != :here
 
+live has_dialog =
+  @sheet is not none or keeper.ask_to_start_again.running or keeper.whereabouts == :in_another_tab
+
 // A browser may take its GPU away, as after a long sleep. The world isn't kept there, so it goes on
 // from where it was.
 task find_gpu {
@@ -117,6 +120,12 @@ task watch_for_pinches {
   document.on_touchstart(event => if event.touches.size > 1 { game.drop_drag() }, capture: true)
 }
 
+task back_out_for_dialog {
+  run while @has_dialog
+
+  game.back_out()
+}
+
 fn act(chosen: Action) {
   match chosen {
     :pick_up(tool) => game.pick_up(tool)
@@ -135,6 +144,7 @@ view Page() {
     style.--top-bar="{game.bars.top}px"
     style.--bottom-bar="{game.bars.bottom}px"
     on.keydown={
+      if event.key == "Escape" { game.back_out() }
       if @keys.press(event, help.commands) is some(chosen) and not event.repeat { act(chosen) }
     }
   >
@@ -158,7 +168,7 @@ view Page() {
     } else {
       <Labels/>
       <Almanac on.orders={@sheet = :orders}/>
-      <Inspector/>
+      if not @has_dialog { <Inspector/> }
       <Toolbar on.ledger={@sheet = :ledger} on.help={@sheet = :help}/>
     }
     if game.celebrate.running { <Confetti/> }

@@ -80,7 +80,10 @@ pub fn set_pace(chosen: Pace) { @pace = chosen }
 
 pub fn set_crew_working(is_working: Bool) { @world.set_crew_working(is_working) }
 
-pub fn pick_up(tool: Tool) { heed(@hand.pick_up(tool, edit @world)) }
+pub fn pick_up(tool: Tool) {
+  @landing = none
+  heed(@hand.pick_up(tool, edit @world))
+}
 
 // A player who works a gate or rakes has taken over, however the stroke came to an end.
 fn heed(deed: Deed?) {
@@ -139,6 +142,16 @@ fn start_stroke() {
 pub fn drop_drag() {
   if @landing is not none or @hand.is_in_stroke() { break_off() }
 }
+
+// The player has backed out, so a pointer that's still down doesn't even move the view.
+pub fn back_out() {
+  drop_drag()
+  @pointers = Pointers()
+}
+
+// Another tab has the works, and any heap that was being raked is finished there. There's no news
+// of it here.
+pub fn lose_works() { _ = @hand.cancel(edit @world) }
 
 fn break_off() {
   (@landing, @pointer, @is_keyed) = (none, none, false)

@@ -254,3 +254,113 @@ test "however the picture moves under a still mouse, the card is as if the mouse
     player.wheel_out()
   }
 }
+
+type Break = escape | orders | ledger | help | start_again
+
+fn Player.break_off(self, how: Break) {
+  match how {
+    :escape => @tab.press("escape")
+    :orders => @tab.press("o")
+    :ledger => @tab.press("l")
+    :help => @tab.press("?")
+    :start_again => @tab.press_in("Start again", "enter")
+  }
+}
+
+test "Escape or any dialog breaks off a drag with any tool, and the next drag works as usual" {
+  set_time_limit(15m)
+  is_by_finger = each(false, true)
+  player = Player.with_saved(saved.write(World(1), :paused))
+  for number, change in Change.all.filter(it => it != :rake) {
+    player.tab.click(change.tool.label)
+    before = player.saved_text()
+
+    // A finger is slow to simulate, so it tries the ways in turn.
+    ways = Break.all.filter(how => not is_by_finger or Int(how) == number % 5)
+    for how in ways.map(it => some(it)) + [none] {
+      if is_by_finger {
+        player.touch(change.from.x, change.from.y)
+        player.slide_to(change.to.x, change.to.y)
+      } else {
+        player.point_at(change.from.x, change.from.y)
+        player.tab.pointer_down()
+        player.point_at(change.to.x, change.to.y)
+      }
+
+      if how is some(way) { player.break_off(way) }
+      if is_by_finger { player.tab.finger_up() } else { player.tab.pointer_up() }
+      expect (change, how, player.saved_text() == before) == (change, how, how is not none)
+      expect how is none or player.messages().is_empty()
+      player.tab.press("escape")
+    }
+
+    wait(6s)
+  }
+}
+
+test "Escape breaks off a drag by the keys, and one that's moving the view" {
+  set_time_limit(15m)
+  var player = Player.with_saved(saved.write(World(1), :paused))
+  player.tab.focus(css("canvas"))
+  player.steer_between((10.0, 4.5), (5.5, -1.5))
+  player.tab.key_down("space")
+  player.steer("right", 1.5)
+  expect player.tab.is_visible("Let go to tip")
+  player.tab.press("escape")
+  player.tab.key_repeat("space")
+  player.tab.key_up("space")
+  expect player.saved_world().kept() == World(1).kept()
+
+  player.zoom_in_on(1, "84.43%")
+  player.point_at(5, 0.5)
+  player.tab.pointer_down()
+  player.point_at(5.5, 0.5)
+  labels = player.tab.bounding_boxes(css(".heap-label"))
+  player.tab.press("escape")
+  player.point_at(6.5, 0.5)
+  expect player.tab.bounding_boxes(css(".heap-label")) == labels
+}
+
+test "a rake that's broken off leaves what it has gathered as a finished heap, and takes no more" {
+  set_time_limit(15m)
+  player = Player.with_saved(saved.write(World(1), :paused))
+  player.tab.click("Rake")
+  for row, how in [Break.escape, :orders] {
+    player.point_at(16.5, F32(row) + 0.5)
+    player.tab.pointer_down()
+    player.break_off(how)
+    expect player.messages().count(text => text.starts_with("You raked")) == 1
+    player.tab.press("escape")
+    player.point_at(19.5, F32(row) + 0.5)
+    player.tab.pointer_up()
+    expect player.saved_world().works.stock.heaps[3 + row]
+      == World(1).works.stock.plots[16 + row * 20].crust
+    wait(6s)
+  }
+}
+
+test "a tab that loses the works drops its drag, and tells of nothing" {
+  set_time_limit(15m)
+  first = Player.with_saved(saved.write(World(1), :paused))
+  second = Player.at_blank_tab()
+  first.hold_heap(1, 2)
+  second.visit()
+  first.tab.pointer_up()
+  expect first.messages().is_empty()
+  expect every player in [first, second] {
+    player.tab.texts(css(".heap-label")) == ["75.00%", "84.43%", "97.06%"]
+  }
+
+  first.tab.click("Take the works back")
+  first.tab.click("Rake")
+  first.point_at(16.5, 0.5)
+  first.tab.pointer_down()
+  second.tab.click("Take the works back")
+  first.tab.pointer_up()
+  expect first.messages().is_empty()
+
+  // Only a finished heap can be promised.
+  second.click_heap(3)
+  expect second.saved_world().yard.promised == [3]
+  expect second.saved_world().works.stock.heaps[3] == World(1).works.stock.plots[16].crust
+}

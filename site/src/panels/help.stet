@@ -76,7 +76,7 @@ pub view Help(on.close) {
     </ul>
     <h3>"How to put heaps together"</h3>
     <p class="tipping">
-      "With Tend, drag a finished heap onto another and let go, to tip all of it on. That saves a place on the boat, or blends a poor heap with a good one. It can't be undone, so the card shows what they'd make before you let go. To back out, let go clear of the other heaps. If either heap is promised, take that back first."
+      "With Tend, drag a finished heap onto another and let go, to tip all of it on. That saves a place on the boat, or blends a poor heap with a good one. It can't be undone, so the card shows what they'd make before you let go. To back out, press Escape or let go clear of the other heaps. If either heap is promised, take that back first."
     </p>
     <details>
       <summary>"Keys"</summary>
