@@ -225,8 +225,12 @@ fn Hand.edges_aimed_at(self, world: World) -> List<Edge> {
     return land.edges_between(places.nearest_corner(start), places.nearest_corner(at))
   }
 
-  nearest = places.nearest_edge(at, reach, edge => can_click(@tool, world.works.walls.at(edge)))
-  [nearest else return []]
+  nearest = @edge_near(at, world) else return []
+  if @tool == :tend and @edge_near(start, world) != nearest { [] } else { [nearest] }
+}
+
+fn Hand.edge_near(self, at: Vec2, world: World) -> Edge? {
+  places.nearest_edge(at, reach, edge => can_click(@tool, world.works.walls.at(edge)))
 }
 
 fn can_click(tool: Tool, barrier: Barrier) -> Bool {

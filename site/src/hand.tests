@@ -252,3 +252,16 @@ test "when the picture moves under a rake, it takes the plot that it's now on, a
   hand.look_through(desktop, desktop.pixel_of(vec2(19.5, 0.5)), edit world)
   expect hand.release(edit world) == :raked(before[16].crust.plus(before[19].crust))
 }
+
+test "Tend works a gate only if the press begins and ends at that gate" {
+  var world = World(1)
+  gates = land.edges.filter(edge => world.works.walls.at(edge).is_gate())
+  start = gates[each(0..gates.size)]
+  for end in gates {
+    path = [places.of_edge(start), vec2(10, 9.5), places.of_edge(end)]
+    expect (drag(edit world, :tend, path) == :worked_gate) == (start == end)
+    expect drag(edit world, :tend, path[1..]) is none
+  }
+
+  expect land.edges.filter(edge => world.works.walls.at(edge) is :open_gate(_)) == [start]
+}

@@ -3,6 +3,7 @@ import shading { Vec2, vec2 }
 import test_tabs { css, wait }
 import ./hand { Tool, drag }
 import ./player { Player }
+import ./rules/land
 import ./rules/minerals { Minerals }
 import ./saved
 import ./world { World, put_heap, with_bare_yard }
@@ -363,4 +364,21 @@ test "a tab that loses the works drops its drag, and tells of nothing" {
   second.click_heap(3)
   expect second.saved_world().yard.promised == [3]
   expect second.saved_world().works.stock.heaps[3] == World(1).works.stock.plots[16].crust
+}
+
+test "a drag from across the works leaves a gate shut, but a click or a trembling tap opens it" {
+  set_time_limit(15m)
+  player = Player.with_saved(saved.write(World(1), :paused))
+  player.drag([(18, 1.5), (0, 4.5)])
+  expect player.saved_world().kept() == World(1).kept() and player.tab.is_checked("Crew")
+
+  if each(true, false) {
+    player.click(0, 4.5)
+  } else {
+    player.touch(0, 4.5)
+    player.tab.finger_up()
+  }
+
+  expect player.saved_world().works.walls.at(land.south_from(0, 4)) is :open_gate(_)
+  expect not player.tab.is_checked("Crew")
 }
