@@ -53,6 +53,11 @@ pub fn Hand.pick_up(edit self, tool: Tool, edit world: World) -> Deed? {
 pub fn Hand.cancel(edit self, edit world: World) -> Deed? {
   claim tells_of_heap(result, world, old world)
 
+  // Breaking off never tips, promises, builds, digs or works a gate, and leaves no stroke that
+  // could.
+  claim identical(world.works, old world.works) and world.yard.promised == old world.yard.promised
+  claim not @is_in_stroke()
+
   @at = none
   @break_off(edit world)
 }
@@ -95,6 +100,7 @@ pub fn Hand.heap_under(self, world: World) -> HeapId? { sight.heap_at(try @at, w
 
 pub fn Hand.move_to(edit self, to: Vec2, edit world: World) {
   claim world.snapshot().is_raking_by(:player, old world.snapshot())
+  claim (old self).is_in_stroke() or (not @is_in_stroke() and identical(world, old world))
 
   from = @at else to
   @at = to
@@ -110,6 +116,7 @@ pub fn Hand.move_to(edit self, to: Vec2, edit world: World) {
 // takes nothing on the way, since it wasn't drawn over that.
 pub fn Hand.look_through(edit self, view: View, pointer: Vec2?, edit world: World) {
   claim world.snapshot().is_raking_by(:player, old world.snapshot())
+  claim (old self).is_in_stroke() or (not @is_in_stroke() and identical(world, old world))
 
   @view = view
   to = view.land_under(pointer else return)
@@ -173,6 +180,9 @@ pub fn Hand.release(edit self, edit world: World) -> Deed? {
   claim (old self).foresee_tip(old world)
     == if result is some(:tipped(tip)) { some(tip) } else { none }
 
+  // Letting go of a stroke that was broken off does nothing.
+  claim (old self).is_in_stroke() or (result is none and identical(world, old world))
+
   if @carried() is not none { return @let_go_of_heap(edit world) }
   edges = @targets(world)
   stroke = try @stroke.take()
@@ -192,7 +202,7 @@ fn Hand.let_go_of_heap(edit self, edit world: World) -> Deed? {
 // A drag that only ends on a heap isn't a click on it.
 fn Hand.heap_clicked(self, stroke: Stroke, world: World) -> HeapId? {
   pressed = (try stroke.held).place
-  if @heap_under(world) == pressed { pressed } else { none }
+  if @tool == :tend and @heap_under(world) == pressed { pressed } else { none }
 }
 
 fn Tool.work_on(self, edges: [Edge], edit walls: Walls) {
