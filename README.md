@@ -98,6 +98,7 @@ These are **proved**, apart from what each says is only tested. The proofs don't
 - **Each reward is paid once,** as the order's last heap is loaded: in full, or by half if it's late. No order is skipped or filled twice. The next opens from zero with its full time, and a promise passes to it just if its heap reaches the new share.
 
 *The page*
+- **Once a stroke is broken off, moving, zooming and letting go change nothing** until the next press. Breaking it off changes no gram, wall, gate or promise. That a second finger, Escape, a dialog or another tab does break it off, and that a pinch starts no new one, are only tested.
 - **What's saved reads back as it was:** the same grams in every place, walls, gates, currents, clock, weather, coins, heaps' ages, orders, promises, boat, crew's switch and pace, with every heap finished. A save whose books don't balance is never loaded, and the rules above hold of one that is. When the page saves, and that a salter rakes the rest of its pan, are only tested.
 - **Start again only happens after a yes.**
 - **A tab never saves without having checked that it has the works.** That the check is right, and is made again for every save, is only tested.
@@ -105,7 +106,7 @@ These are **proved**, apart from what each says is only tested. The proofs don't
 - **The spot that's chosen for a hint is clear of the card.** Measuring the card and the hint is only tested.
 
 Several of those rules rest on these, which are **only tested**:
-- **Which heap a click or a drag is on,** when a drag has left its heap, and which reason a refusal gives.
+- **Which heap a click or a drag is on,** even after a zoom, when a drag has left its heap, and which reason a refusal gives.
 - **Which heap is the oldest,** and so which is sold or loaded first, even among promised heaps. The same goes for when the boat loads, and that it stops at four.
 - **The prices and the figures in the table of orders,** and that nothing but a sale or a reward changes the coins.
 
@@ -116,14 +117,15 @@ These are **checked at run time**, wherever the compiler hasn't proved them: tha
 These are **only tested** too:
 - How fast brine flows and mixes, when a gate drops, and that rain dissolves a crust of salt.
 - Finding the ponds, their depths and the gates that lead down, the other tools, and grades.
-- That a pinch changes nothing, that the keyboard does what the mouse does, and that any stroke that rakes stands the crew down.
+- That a pinch changes nothing, wherever its fingers land, that Tend works only the gate where a press begins and ends, that the keyboard does what the mouse does and reaches every heap, and that any stroke that rakes stands the crew down.
 - The starting works, the crew's choices and hints, when the boat calls, the flamingos and the forecast.
 - That brine goes from blue through green to pink, that of two heaps with the same impurity, the purer is whiter, and that strong brine and heaps look much the same in any light.
 - That promising leaves the crew at work, the hour of the boat's next call, the news of an order and the celebration, and that the help's three ways reach the shares of the third orders.
-- That the page leaves the crew at work after a tip and saves it at once, that a drag that's broken off tips nothing, and which drags move the view.
+- That the page leaves the crew at work after a tip and saves it at once, and which drags move the view.
 - That a save from before there were orders opens as it was, and earns what it would have.
 - That loaded works go on as the original would, the messages about saving, and which tab has the works.
-- That a tool marks what it will change, that no message covers the card, that the heaps' labels stand apart, and that the top bar hides no pond or heap. No test lays the page out for a touch screen, where the toolbar is taller and can hide the card (see REVIEWS.md).
+- That a tool marks what it will change, that the heaps' labels stand apart, and that the ledger cuts nothing off.
+- That the card, the messages and the buttons are whole and apart, and that the bars hide none of the works. That's tried in fourteen windows, with a touch screen and without. Touch is emulated in Chromium, and no real phone has been tried.
 - What the page shows. Its tests read the text, and look in the picture for the brines, crusts, walls, gates, heaps, the heap in hand, flags, salters, birds, boat, buildings, night and rain. Their heap figures are worked out from the minerals' limits, or from the crust that left the ground.
 
 Ripples, foam, cloud shadows, wind, confetti and other fine detail have only been looked at. It has only been run on a GPU that's drawn in software, so its frame rate on a real one hasn't been measured.
@@ -131,7 +133,7 @@ Ripples, foam, cloud shadows, wind, confetti and other fine detail have only bee
 ## The code
 It's all in site/src.
 - rules/ has the works, in whole numbers. Start with plot.stet, stock.stet and works.stet, which have the claims about brine. Their lemmas are in rules/proofs. orders.stet has the nine orders.
-- world.stet adds the crew, the yard, the boat and the flock, and hand.stet has the player's tools. The claims about heaps, tips and promises start in yard.stet.
+- world.stet adds the crew, the yard, the boat and the flock, and hand.stet has the player's tools. sight.stet says where heaps and labels are seen, and so which one a pointer is on. The claims about heaps, tips and promises start in yard.stet.
 - saved.stet turns a world into text and back, and keeper.stet keeps that in the browser. If you change a type that's saved, run `stet accept`. golden/ has a save from before there were orders.
 - draw/ paints it all, starting from scene.stet. There are no images, since each shape is cut out by a shader.
 - app.stet, game.stet and panels/ are the page.

@@ -1,4 +1,5 @@
 # Reviews
+The bugs in both reviews below have been fixed, and README.md gives the owner's answers as rules.
 
 ## 2027-01-08, at 77e2d00
 I read the rules, the state and the panels, and played the built page in Chromium by mouse and by emulated touch, in windows from 320×568 to 1024×640 and 768×1024. I tried letting go over the bars and outside the window, and a dialog, a resize, a reload and a second tab in the middle of a drag. I also ran six games of 2,500 random steps each, with every tool, tips, promises and reloads. Those kept every gram, and no tip changed a third heap or a coin. Nothing was tried on a real phone or a real GPU.
