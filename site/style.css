@@ -72,7 +72,7 @@ main {
 }
 .toolbar [aria-pressed="true"] { color: var(--primary-foreground); background: var(--primary); }
 
-.toolbar .crew { align-self: stretch; align-items: center; padding: 0 0.6rem; }
+.toolbar .crew { align-self: stretch; align-content: center; padding: 0 0.6rem; }
 
 .inspector { position: fixed; left: 0.6rem; bottom: var(--room-bottom); width: 12rem; padding: 0.6rem; pointer-events: none; font-size: 0.8rem; }
 .inspector h2 { margin: 0; font-size: 1.05rem; }
