@@ -3,7 +3,9 @@ import ./player { Player }
 import ./rules/minerals { Minerals }
 import ./rules/ponds { Survey }
 import ./rules/weather { ticks_a_day, ticks_an_hour }
-import ./saved { add_to, run_until }
+import ./saved
+import ./testing/saves { add_to }
+import ./testing/worlds { run_until }
 import ./world { World }
 
 with test_tabs

@@ -1,9 +1,10 @@
 import random
-import ./hand { Deed, Hand, desktop }
+import ./hand { Deed, Hand }
 import ./rules/heap { Grade }
 import ./rules/land { east_from, south_from }
 import ./rules/minerals { Minerals }
 import ./rules/stock { HeapId }
+import ./testing/worlds { desktop }
 import ./world { World }
 
 // Each heap that the crew rakes in these days, with the first plot that went into it.

@@ -4,8 +4,10 @@ import ./hand { Tool }
 import ./panels/help
 import ./player { Hue, Player }
 import ./rules/minerals { Minerals }
-import ./saved { run_until }
-import ./world { leave_last_order, put_heap, put_promised, tick_at, with_bare_yard }
+import ./saved
+import ./testing/worlds {
+  leave_last_order, put_heap, put_promised, run_until, tick_at, with_bare_yard,
+}
 import ./yard
 
 with test_tabs

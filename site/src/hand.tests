@@ -2,17 +2,7 @@ import random
 import shading { vec2 }
 import ./rules/heap
 import ./rules/land { east_from, south_from }
-import ./world { put_heap }
-
-pub const desktop = View(vec2(1280, 720))
-
-pub fn drag(edit world: World, tool: Tool, path: [Vec2]) -> Deed? {
-  var hand = Hand(desktop)
-  _ = hand.pick_up(tool, edit world)
-  hand.press(path[0], edit world)
-  for at in path { hand.move_to(at, edit world) }
-  hand.release(edit world)
-}
+import ./testing/worlds { desktop, drag, put_heap }
 
 test "a click works the gate that's near, and nothing where there's none" {
   var world = World(1)

@@ -3,7 +3,8 @@ import ./player { Player }
 import ./rules/land
 import ./rules/minerals { Minerals }
 import ./rules/weather
-import ./saved { add_to, run_until }
+import ./testing/saves { add_to }
+import ./testing/worlds { run_until }
 import ./world { World }
 
 with test_tabs

@@ -1,12 +1,13 @@
 // What the mouse and fingers are taken to be on, and what else may happen in the middle of a drag.
 import shading { Vec2, vec2 }
 import test_tabs { css, wait }
-import ./hand { Tool, drag }
+import ./hand { Tool }
 import ./player { Player }
 import ./rules/land
 import ./rules/minerals { Minerals }
 import ./saved
-import ./world { World, put_heap, with_bare_yard }
+import ./testing/worlds { drag, put_heap, with_bare_yard }
+import ./world { World }
 import ./yard
 
 with test_tabs

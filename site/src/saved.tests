@@ -1,31 +1,19 @@
 import random
 import shading { vec2 }
-import ./hand { Hand, Tool, desktop }
+import ./hand { Hand, Tool }
 import ./rules/heap
 import ./rules/land { south_from }
 import ./rules/minerals { Mineral, Minerals }
 import ./rules/orders { Orders }
 import ./rules/stock { HeapId, heap_count }
 import ./rules/weather { ticks_a_day, ticks_an_hour }
-import ./world { deliver, leave_last_order, put_promised, tick_at, with_bare_yard }
+import ./testing/saves { add_to, before_orders }
+import ./testing/worlds {
+  deliver, desktop, leave_last_order, put_promised, run_until, tick_at, with_bare_yard,
+}
 import ./yard { Toss }
 
 fn reloaded(world: World) -> World { read(write(world, :paused)).0 }
-
-pub fn run_until(edit world: World, tick: Int) {
-  while world.works.ticks < tick { world.advance(0.05) }
-}
-
-// Adds to the first number that has this name, after `within`.
-pub fn add_to(text: Str, within: Str, name: Str, added: Int) -> Text {
-  (head, some(part)) = text.cut_text("\"{within}\":") else panic("There's no such part.")
-  (before, some(rest)) = part.cut_text("\"{name}\":") else panic("There's no such number.")
-  end = rest.skip(0, digits)
-  number = rest[..end].to_int() else panic("That isn't a number.")
-  "{head}\"{within}\":{before}\"{name}\":{number + added}{rest[end..]}"
-}
-
-const digits = ascii_set("0123456789")
 
 test "works that are saved an hour before the storm go on just as the original does" {
   set_time_limit(3m)
@@ -170,9 +158,6 @@ test "a promised heap is counted and rewarded once, however often the works are 
 
   expect world.yard.orders.filled.map(it => it.order.delivered) == [3_839_329]
 }
-
-// The program wrote this before it had orders, with seed 1, at 10:00 on day 6.
-pub const before_orders: Str = embed "golden/before_orders.json"
 
 test "a save from before orders opens as it was, and its crew earns what it would have" {
   set_time_limit(10m)

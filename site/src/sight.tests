@@ -1,5 +1,5 @@
 import ./rules/minerals { Minerals }
-import ./world { put_heap, with_bare_yard }
+import ./testing/worlds { put_heap, with_bare_yard }
 
 type Side = Int where 320 <= it <= 2000
 type Zoom = Int where 1 <= it <= 4

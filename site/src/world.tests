@@ -1,39 +1,14 @@
 import ./rules/heap
 import ./rules/minerals { Mineral }
-import ./rules/orders { Order, heap_with }
+import ./rules/orders { Order }
 import ./rules/ponds { Survey }
-import ./rules/weather { ticks_a_day, ticks_an_hour }
-import ./saved { run_until }
-
-// Days are counted from 1 here, as the page does.
-pub fn tick_at(day: Int, hour: Int) -> Int { (day - 1) * ticks_a_day + hour * ticks_an_hour }
+import ./rules/weather { ticks_an_hour }
+import ./testing/worlds {
+  deliver, heap_with, leave_last_order, put_heap, put_promised, run_until, tick_at, with_bare_yard,
+}
 
 fn due_day(world: World, mineral: Mineral) -> Int? {
   world.yard.orders.open_for(mineral).map(order => order.due + 1)
-}
-
-pub fn put_heap(edit world: World, pile: Minerals) -> HeapId {
-  yard.put_heap(edit world.yard, pile, edit world.works.stock)
-}
-
-pub fn put_promised(edit world: World, pile: Minerals) -> HeapId {
-  id = put_heap(edit world, pile)
-  if world.toggle_promise(id) is not none { panic("That heap was refused.") }
-  id
-}
-
-// Delivers a heap at once, without waiting for the boat.
-pub fn deliver(edit world: World, pile: Minerals) {
-  id = put_promised(edit world, pile)
-  world.yard.load(id, world.works.day(), edit world.works.stock)
-}
-
-// A new works whose three heaps have been sold, and whose crew is off.
-pub fn with_bare_yard() -> World {
-  var world = World(1)
-  world.set_crew_working(false)
-  for id in 0..3 { world.yard.load(id, 0, edit world.works.stock) }
-  world
 }
 
 // Runs until the boat has loaded one more heap, and returns what was paid.
@@ -44,7 +19,7 @@ fn load_next(edit world: World) -> Int {
 }
 
 // Rakes the whole pond that a plot is in.
-pub fn rake_pond(edit world: World, plot: PlotId) -> Minerals {
+fn rake_pond(edit world: World, plot: PlotId) -> Minerals {
   for id in Survey(world.works).pond_with(plot).plots { world.rake(id) }
   world.finish_stroke() else panic("There was nothing to rake.")
 }
@@ -99,16 +74,6 @@ test "brine that's left to dry after its salt is raked fills the order for bitte
   expect promise(edit world, amber) is none
   run_until(edit world, tick_at(6, 0))
   expect world.yard.coins == 400 and due_day(world, :bitter) == 13
-}
-
-// Fills every order but the third for salt, and delivers this much toward that.
-pub fn leave_last_order(edit world: World, delivered: Int) {
-  for terms in orders.Terms.all {
-    if terms == :third_salt { continue }
-    deliver(edit world, heap_with(terms.mineral, 10_000, terms.grams()))
-  }
-
-  deliver(edit world, Minerals { salt: delivered })
 }
 
 test "the last order goes by the gram, both in a heap's share and in its weight" {

@@ -1,6 +1,5 @@
 import random
-import ./rules/orders { heap_with }
-import ./rules/stock { add_to_heap }
+import ./testing/worlds { heap_with }
 
 type Step = rake | finish | call_boat
 
@@ -52,20 +51,6 @@ test "heaps are sold oldest first, by the boat or a yard that's full, whoever is
     expect stock.shipped == shipped
     expect piles.all(pile => stock.heaps.has(pile.minerals))
   }
-}
-
-// Adds to a raker's heap, as if these grams had been raked.
-fn pile_on(edit yard: Yard, raker: Raker, pile: Minerals, edit stock: Stock) -> HeapId {
-  id = yard.place_kept_for(raker) else yard.start_heap(raker, edit stock)
-  add_to_heap(edit stock, id, pile)
-  id
-}
-
-// Puts a finished heap in the yard.
-pub fn put_heap(edit yard: Yard, pile: Minerals, edit stock: Stock) -> HeapId {
-  id = pile_on(edit yard, :player, pile, edit stock)
-  _ = yard.finish_heap(:player, stock)
-  id
 }
 
 // The model of the orders is written from the ticket, and has a Book for each mineral. A promise

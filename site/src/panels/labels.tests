@@ -1,8 +1,10 @@
 import test_tabs { BoundingBox, css, wait }
 import ../player { Player }
 import ../rules/land { south_from }
+import ../rules/minerals { Minerals }
 import ../rules/stock { heap_count }
 import ../saved
+import ../testing/worlds { put_heap, with_bare_yard }
 import ../world { World }
 import ../yard
 
@@ -25,26 +27,11 @@ test "on a phone held sideways, the heaps' labels stand apart" {
   expect are_apart(player.tab.bounding_boxes(css(".heap-label")))
 }
 
-// Every heap is pure salt, which has the widest label. Rain takes that out of dried seawater, and
-// leaves the chalk.
+// Every heap is pure salt, which has the widest label.
 fn with_full_yard() -> World {
-  var kept = World(1).kept()
-  edit stock = kept.works.stock
-  for id in 0..heap_count {
-    _ = stock.ship(id)
-    stock.pour(:sea, :plot(218), 100_000)
-    stock.evaporate(218, 100_000)
-    stock.settle(218)
-    stock.rain_on(218, 100_000)
-    for _ in 0..300 { stock.settle(218) }
-    stock.pour(:plot(218), :plot(219), 100_000)
-    stock.evaporate(219, 95_000)
-    stock.settle(219)
-    stock.pour(:plot(219), :ditch, 100_000)
-    stock.rake(219, id)
-  }
-
-  World.restored(kept)
+  var world = with_bare_yard()
+  for _ in 0..heap_count { _ = put_heap(edit world, Minerals { salt: 2000 }) }
+  world
 }
 
 test "in any window, a full yard's labels stand apart, each by its own heap" {

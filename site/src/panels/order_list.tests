@@ -4,8 +4,10 @@ import ../player { Player }
 import ../rules/land
 import ../rules/minerals { Minerals }
 import ../rules/stock { heap_count }
-import ../saved { add_to, before_orders, run_until }
-import ../world { World, deliver, put_heap, put_promised, tick_at, with_bare_yard }
+import ../saved
+import ../testing/saves { add_to, before_orders }
+import ../testing/worlds { deliver, put_heap, put_promised, run_until, tick_at, with_bare_yard }
+import ../world { World }
 import ../yard
 
 with test_tabs

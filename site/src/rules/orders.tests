@@ -1,9 +1,4 @@
-// A heap of this weight that has just these hundredths of a percent of one mineral.
-pub fn heap_with(mineral: Mineral, hundredths: Int, grams: Int) -> Minerals {
-  (wanted, filler) =
-    (grams * hundredths / 10_000, if mineral == :salt { Mineral.chalk } else { :salt })
-  Minerals.by(it => if it == mineral { wanted } else if it == filler { grams - wanted } else { 0 })
-}
+import ../testing/worlds { heap_with }
 
 test "each mineral's three orders open in turn, and pay in full until the end of their last day" {
   // Each has its tonnes, share, days and reward.

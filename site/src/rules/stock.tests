@@ -47,10 +47,3 @@ test "a pour moves what it's asked to, or all that there is" {
   expect stock.to_sea
     == Brine { water: 250_000, dissolved: Minerals { chalk: 1000, salt: 7500, bitter: 1500 } }
 }
-
-// Adds just these grams to a heap, and books them as come from the sea.
-pub fn add_to_heap(edit stock: Stock, id: HeapId, pile: Minerals) {
-  var heaps = copy stock.heaps
-  heaps[id] = heaps[id].plus(pile)
-  stock = Stock { ..stock, heaps, from_sea: stock.from_sea.plus(Brine { dissolved: pile }) }
-}
