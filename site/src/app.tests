@@ -1,9 +1,9 @@
 import test_tabs { css, open_tab, wait }
-import ./player { Player }
 import ./rules/minerals { Minerals }
 import ./rules/ponds { Survey }
 import ./rules/weather { ticks_a_day, ticks_an_hour }
 import ./saved
+import ./testing/player { Player }
 import ./testing/saves { add_to }
 import ./testing/worlds { run_until }
 import ./world { World }
@@ -110,7 +110,7 @@ test "a drained pan is white with salt, which a rake moves to a heap that shows 
   lifted = Minerals.by(it => unraked["In crusts"].grams(it) - raked["In crusts"].grams(it))
   (kilograms, share) = (lifted.weight() / 1000, share_of_salt(lifted))
   expect raked["In heaps"] == unraked["In heaps"].plus(lifted)
-  expect player.tab.texts(css(".heap-label")) == first_labels + [share]
+  expect player.heap_labels() == first_labels + [share]
   expect player.tab.is_visible(
     "You raked {kilograms.with_commas()} kg, {share} pure. Flower of salt, worth {kilograms / 10} coins. It's {share} salt and suits the salt order."
   )
@@ -190,7 +190,7 @@ test "the crew rakes heaps for the boat, stands still in a pause, and gives way 
   // There was a frame of 5 ticks before the pause, and there have been 21 quick ones of 20 since.
   lifted = lifted_by_crew(5 + 21 * 20)
   expect lifted.size == 2
-  expect player.tab.texts(css(".heap-label")) == first_labels[1..] + lifted.map(share_of_salt)
+  expect player.heap_labels() == first_labels[1..] + lifted.map(share_of_salt)
   expect player.tab.texts(css(".coins")) == ["26 coins"]
   expect player.hue_at(-2.1, -0.85) == :brown and player.hue_at(-3.08, -1) == :brown
 
@@ -242,7 +242,7 @@ fn in_the_small_hours() -> World {
 
 test "at night, peach brine isn't gray, pink brine isn't wine, and a clean heap is white" {
   set_time_limit(15m)
-  player = Player.with_saved(saved.write(in_the_small_hours(), :paused))
+  player = Player.paused(in_the_small_hours())
   player.look()
   expect player.tab.texts(css(".date")) == ["Day 2, 01:00"]
   (peach, pink) = (player.color_at(14, 1.5), player.color_at(18, 1.5))
@@ -284,8 +284,8 @@ test "a promised heap has a flag, by day or night and either way up, until it's 
   set_time_limit(15m)
   (width, height, pennant, is_night) =
     each((680, 500, (7.1, -2.7), false), (390, 780, (6.4, -2.65), true))
-  player = Player.with_saved(
-    saved.write(if is_night { in_the_small_hours() } else { World(1) }, :paused),
+  player = Player.paused(
+    if is_night { in_the_small_hours() } else { World(1) },
     width: width,
     height: height,
   )
@@ -295,13 +295,13 @@ test "a promised heap has a flag, by day or night and either way up, until it's 
     player.look()
     color = player.color_at(x, y)
     expect (color.b > 200 and color.r < 90) == is_flagged
-    expect player.tab.texts(css(".heap-label")).has("97.06%")
+    expect player.heap_labels().has("97.06%")
   }
 }
 
 test "a carried heap follows the pointer and rings its target, which then takes the blend's color" {
   set_time_limit(15m)
-  player = Player.with_saved(saved.write(World(1), :paused))
+  player = Player.paused(World(1))
   player.point_at_heap(2)
   player.tab.pointer_down()
   player.point_at(12, -1.5)
@@ -353,7 +353,7 @@ test "the north pan is turning bitter from the tick when bitter salts settle, an
   world.set_crew_working(false)
   run_until(edit world, 885)
   world.advance(0.025)  // Each frame then ends well between two ticks.
-  player = Player.with_saved(saved.write(world, :paused))
+  player = Player.paused(world)
   player.tab.set_frame_rate(20)
   wait(1s)
   player.point_at(18, 1.5)

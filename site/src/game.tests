@@ -2,9 +2,9 @@ import shading { vec2 }
 import test_tabs { css, wait }
 import ./hand { Tool }
 import ./panels/help
-import ./player { Hue, Player }
 import ./rules/minerals { Minerals }
 import ./saved
+import ./testing/player { Hue, Player }
 import ./testing/worlds {
   leave_last_order, put_heap, put_promised, run_until, tick_at, with_bare_yard,
 }
@@ -267,7 +267,7 @@ test "a heap that can't be promised is refused with the reason, and the crew sta
 
 test "a pond of chalk is raked, named as suiting its order, promised and shipped" {
   set_time_limit(15m)
-  player = Player.with_saved(saved.write(World(1), :paused))
+  player = Player.paused(World(1))
   player.tab.click("Rake")
   player.drag([(0.5, 0.5), (6.5, 0.5), (6.5, 1.5), (0.5, 1.5), (0.5, 2.5), (6.5, 2.5)])
   suited = "It's 100.00% chalk and suits the chalk order."
@@ -276,12 +276,12 @@ test "a pond of chalk is raked, named as suiting its order, promised and shipped
   player.tab.click("Tend")
   player.point_at(8.6, -1.75)
   expect player.tab.texts(css(".suits")) == [suited]
-  expect player.tab.texts(css(".heap-label"))[3] == "0.00%"
+  expect player.heap_labels()[3] == "0.00%"
   player.click_heap(3)
   player.tab.press("f")
   wait(7750ms)
   expect player.tab.texts(css(".date, .coins")) == ["Day 1, 23:00", "200 coins"]
-  expect player.tab.texts(css(".heap-label")) == ["75.00%", "84.43%", "97.06%"]
+  expect player.heap_labels() == ["75.00%", "84.43%", "97.06%"]
   expect player.read_ledger()["Shipped"] == Minerals { chalk: 2_385_838 }
 }
 
@@ -346,7 +346,7 @@ test "one heap is dragged onto another, the crew stays on, and a reload at once 
   wait(1s)
   outcome = "Together they make 6,980 kg, 91.38% pure. Kitchen salt, worth 349 coins."
   expect player.tab.texts(css(".inspector > *")) == ["Let go to tip", outcome]
-  expect player.tab.texts(css(".heap-label")) == ["75.00%", "84.43%", "97.06%"]
+  expect player.heap_labels() == ["75.00%", "84.43%", "97.06%"]
   expect player.saved_world().works.stock.heaps == World(1).works.stock.heaps
 
   player.tab.pointer_up()
@@ -364,13 +364,13 @@ test "one heap is dragged onto another, the crew stays on, and a reload at once 
   player.tip(2, 0)
   expect player.messages()
     == ["Together they make 12,180 kg, 84.38% pure. Gray salt, worth 243 coins."]
-  expect player.tab.texts(css(".heap-label")) == ["84.38%"]
+  expect player.heap_labels() == ["84.38%"]
   expect player.saved_world().works.stock.heaps[0] == all_three
 }
 
 test "two ponds of chalk are raked, tipped together, named as suiting their order and shipped" {
   set_time_limit(15m)
-  player = Player.with_saved(saved.write(World(1), :paused))
+  player = Player.paused(World(1))
   player.tab.click("Rake")
   player.drag([(0.5, 3.5), (7.5, 3.5), (7.5, 4.5), (0.5, 4.5), (0.5, 5.5), (7.5, 5.5)])
   player.drag([(0.5, 6.5), (5.5, 6.5), (5.5, 7.5), (0.5, 7.5)])
@@ -409,11 +409,11 @@ test "a tip that can't be made is refused with the reason, and the crew stays on
 
   player.tab.click("Fast forward")
   player.hold_heap(0, 1)
-  while player.tab.texts(css(".heap-label")).has("75.00%") { wait(250ms) }
+  while player.heap_labels().has("75.00%") { wait(250ms) }
   player.tab.pointer_up()
   expect player.messages()
     .has("The heap that you picked up has been sold, so there's nothing to tip.")
-  expect player.tab.texts(css(".heap-label")).has("84.43%") and player.tab.is_checked("Crew")
+  expect player.heap_labels().has("84.43%") and player.tab.is_checked("Crew")
 }
 
 test "a heap that's let go anywhere else, or whose drag is broken off, changes nothing" {
@@ -444,22 +444,9 @@ fn Player.find_heap(self, label: Str) -> (F64, F64) {
   (box.x + box.width / 2.0, box.y - 6.0)
 }
 
-fn Player.drag_pixels(self, from: (F64, F64), to: (F64, F64), is_by_finger: Bool) {
-  if is_by_finger {
-    @tab.finger_down(css("canvas"), from.0, from.1)
-    @tab.finger_move(css("canvas"), to.0, to.1)
-    @tab.finger_up()
-  } else {
-    @tab.point_at(css("canvas"), from.0, from.1)
-    @tab.pointer_down()
-    @tab.point_at(css("canvas"), to.0, to.1)
-    @tab.pointer_up()
-  }
-}
-
 test "the keyboard tips heaps as the mouse does" {
   set_time_limit(15m)
-  player = Player.with_saved(saved.write(World(1), :paused))
+  player = Player.paused(World(1))
   player.tab.focus(css("canvas"))
   player.steer_between((10.0, 4.5), (5.5, -1.5))
   for (key, plots) in [("right", 1.5), ("left", 3.5)] {
@@ -469,7 +456,7 @@ test "the keyboard tips heaps as the mouse does" {
     player.tab.key_up("space")
   }
 
-  expect player.tab.texts(css(".heap-label")) == ["84.38%"] and player.tab.is_checked("Crew")
+  expect player.heap_labels() == ["84.38%"] and player.tab.is_checked("Crew")
   expect player.saved_world().works.stock.heaps[0] == all_three
 }
 
@@ -482,14 +469,14 @@ test "a finger tips heaps on a phone held upright" {
     player.tab.finger_up()
   }
 
-  expect player.tab.texts(css(".heap-label")) == ["84.38%"] and player.tab.is_checked("Crew")
+  expect player.heap_labels() == ["84.38%"] and player.tab.is_checked("Crew")
   expect player.saved_world().works.stock.heaps[0] == all_three
 }
 
 test "zoomed in, a drag from a heap carries it, and a drag from an empty place moves the view" {
   set_time_limit(15m)
   is_by_finger = each(false, true)
-  player = Player.with_saved(saved.write(World(1), :paused))
+  player = Player.paused(World(1))
   player.spread_fingers(5.3, -1.75)
   [first, second, third] = ["75.00%", "84.43%", "97.06%"].map(label => player.find_heap(label))
     else panic("There are three heaps.")
@@ -505,7 +492,7 @@ test "zoomed in, a drag from a heap carries it, and a drag from an empty place m
 
 test "a click that trembles from the edge of one heap onto the next is a click on the first" {
   set_time_limit(15m)
-  player = Player.with_saved(saved.write(World(1), :paused))
+  player = Player.paused(World(1))
   edge = player.view.pixel_of(yard.place_of(1) + vec2(0.81, 0)).to_f64()
   for (side, grade) in [(-1.0, "Gray salt"), (1.0, "Flower of salt")] {
     player.tab.point_at(css("canvas"), edge.x + side, edge.y)

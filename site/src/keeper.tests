@@ -1,8 +1,8 @@
 import test_tabs { css, open_tab, wait }
-import ./player { Player }
 import ./rules/land
 import ./rules/minerals { Minerals }
 import ./rules/weather
+import ./testing/player { Player }
 import ./testing/saves { add_to }
 import ./testing/worlds { run_until }
 import ./world { World }
@@ -12,8 +12,6 @@ with test_tabs
 const welcome = "The crew is at work. Watch them, or click a red gate to take over."
 
 fn Player.almanac(self) -> List<Text> { @tab.texts(css(".date, .coins, .forecast li")) }
-
-fn Player.heaps(self) -> List<Text> { @tab.texts(css(".heap-label")) }
 
 test "a reload brings back paused works with their hour, forecast, walls, gates and ledger" {
   set_time_limit(15m)
@@ -84,7 +82,7 @@ test "a reload just after the boat's first purchase neither loses its coins nor 
   player.tab.click("Pause")
   player.reload()
   for _ in 0..2 {
-    expect player.almanac()[1] == "26 coins" and not player.heaps().has("75.00%")
+    expect player.almanac()[1] == "26 coins" and not player.heap_labels().has("75.00%")
     expect player.read_ledger()["Shipped"]
       == Minerals { chalk: 520_000, salt: 3_900_000, bitter: 780_000 }
     player.tab.click("Fast forward")
@@ -108,12 +106,12 @@ test "a reload in the middle of a stroke leaves a finished heap of just what was
   halves = [west, east].map(
     half => Minerals.by(mineral => half.sum(id => before.plots[id].crust.grams(mineral)))
   )
-  expect player.heaps().size == 4
+  expect player.heap_labels().size == 4
   expect player.saved_world().works.stock.heaps[3..5] == [halves[0], Minerals {}]
 
   player.tab.click("Rake")
   player.drag([(18.5, 0.5), (18.5, 2.5), (19.5, 2.5), (19.5, 0.5)])
-  expect player.heaps().size == 5 and player.saved_world().works.stock.heaps[3..5] == halves
+  expect player.heap_labels().size == 5 and player.saved_world().works.stock.heaps[3..5] == halves
 }
 
 test "saved works with a gram too many, or cut off halfway, give way to new ones, and say why" {
@@ -175,7 +173,7 @@ test "Start again changes nothing if it's declined, and otherwise gives the star
   expect player.messages() == [welcome]
   for _ in 0..2 {
     expect player.almanac()[..2] == ["Day 1, 08:00", "0 coins"]
-    expect player.heaps() == ["75.00%", "84.43%", "97.06%"]
+    expect player.heap_labels() == ["75.00%", "84.43%", "97.06%"]
     player.reload()
   }
 

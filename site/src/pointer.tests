@@ -2,19 +2,15 @@
 import shading { Vec2, vec2 }
 import test_tabs { css, wait }
 import ./hand { Tool }
-import ./player { Player }
 import ./rules/land
 import ./rules/minerals { Minerals }
 import ./saved
-import ./testing/worlds { drag, put_heap, with_bare_yard }
+import ./testing/player { Player }
+import ./testing/worlds { Change, drag, put_heap, with_bare_yard }
 import ./world { World }
 import ./yard
 
 with test_tabs
-
-fn Player.grams_in_heaps(self) -> List<Int> {
-  @saved_world().works.stock.heaps.map(pile => pile.weight()).filter(grams => grams > 0)
-}
 
 // The second finger lands on something that lies over the picture, and not on the picture itself.
 fn Player.touch_over(self, target: Str) { @tab.finger_down(target, 20.0, 20.0, finger: 2) }
@@ -23,7 +19,7 @@ fn Player.slide_away(self, target: Str) { @tab.finger_move(target, 70.0, 20.0, f
 
 test "a pinch with one finger on a message tips nothing, and a drag then tips as usual" {
   set_time_limit(15m)
-  player = Player.with_screen(saved.write(World(1), :paused), 390, 844)
+  player = Player.paused(World(1), width: 390, height: 844, has_touch: true)
   player.tip_by_finger(1, 2)
   wait(250ms)
   for (lands_first, lifts_first) in [(1, 1), (1, 2), (2, 1), (2, 2)] {
@@ -34,7 +30,7 @@ test "a pinch with one finger on a message tips nothing, and a drag then tips as
     player.slide_away(css(".toast"))
     for finger in [lifts_first, 3 - lifts_first] { player.tab.finger_up(finger: finger) }
     expect player.grams_in_heaps() == [5_200_000, 6_980_129]
-    expect player.tab.texts(css(".heap-label")) == ["75.00%", "91.38%"]
+    expect player.heap_labels() == ["75.00%", "91.38%"]
   }
 
   player.tip_by_finger(0, 2)
@@ -43,7 +39,7 @@ test "a pinch with one finger on a message tips nothing, and a drag then tips as
 
 test "a pinch with one finger on the toolbar neither digs nor rakes" {
   set_time_limit(15m)
-  player = Player.with_screen(saved.write(World(1), :paused), 390, 844)
+  player = Player.paused(World(1), width: 390, height: 844, has_touch: true)
   for (tool, from, to) in [("Dig", (19.5, 2.9), (12.0, 2.9)), ("Rake", (19.5, 1.5), (16.5, 1.5))] {
     player.tab.tap(tool)
     player.touch(F32(from.0), F32(from.1))
@@ -55,24 +51,13 @@ test "a pinch with one finger on the toolbar neither digs nor rakes" {
   }
 }
 
-// Each of the things that a stroke can do to the starting works.
-table Change | tool: Tool | from: Vec2       | to: Vec2 {
-  tip        | :tend      | vec2(3.6, -1.75) | vec2(5.3, -1.75)
-  promise    | :tend      | vec2(6.9, -1.75) | vec2(6.9, -1.75)
-  work_gate  | :tend      | vec2(20, 1.5)    | vec2(20, 1.5)
-  build      | :wall      | vec2(14, 8)      | vec2(14, 11)
-  fit_gate   | :gate      | vec2(13.5, 8)    | vec2(13.5, 8)
-  dig        | :dig       | vec2(19, 3)      | vec2(16, 3)
-  rake       | :rake      | vec2(19.5, 1.5)  | vec2(16.5, 1.5)
-}
-
 type Landing = second | first | first_and_slides
 
 test "with another finger on a message or a bar, no stroke changes the works, as it does alone" {
   set_time_limit(15m)
 
   // The message about a save that can't be read stays up.
-  player = Player.with_screen("unreadable", 390, 844)
+  player = Player.with_saved("unreadable", width: 390, height: 844, has_touch: true)
   player.tab.click("Pause")
   for number, change in Change.all {
     player.tab.tap(change.tool.label)
@@ -101,15 +86,9 @@ test "with another finger on a message or a bar, no stroke changes the works, as
   }
 }
 
-// The purity on the card, if that's a heap's.
-fn Player.heap_on_card(self) -> Text? {
-  (purity, rest) = (try @tab.texts(css(".verdict")).first()).cut_text(" pure")
-  if rest is none { none } else { purity }
-}
-
 test "a finger that slides from the peak of a large heap down its side is on that heap throughout" {
   set_time_limit(15m)
-  var player = Player.with_screen(saved.write(World(1), :paused), 390, 844)
+  var player = Player.paused(World(1), width: 390, height: 844, has_touch: true)
   player.tip_by_finger(0, 2)
   wait(6s)
   player.zoom_in_on(2, "84.37%")
@@ -129,7 +108,7 @@ test "a finger that slides from the peak of a large heap down its side is on tha
 
 test "on a small phone, a touch anywhere on a heap's label shows that heap's card" {
   set_time_limit(15m)
-  player = Player.with_screen(saved.write(World(1), :paused), 360, 640)
+  player = Player.paused(World(1), width: 360, height: 640, has_touch: true)
   for purity in ["75.00%", "84.43%", "97.06%"] {
     box = player.tab.bounding_box(css(".heap-label", text: purity))
     for (across, down) in [(0.03, 0.05), (0.97, 0.05), (0.5, 0.95), (0.03, 0.95), (0.97, 0.95)] {
@@ -191,18 +170,9 @@ test "in any window and at any zoom, the card is that of the label or the heap t
   }
 }
 
-// A test's wheel zooms about the middle of the window, and leaves the pointer where it is.
-fn Player.wheel_in(self) {
-  for _ in 0..3 { @tab.scroll_by(css("canvas"), 0.0, -100.0) }
-}
-
-fn Player.wheel_out(self) {
-  for _ in 0..6 { @tab.scroll_by(css("canvas"), 0.0, 100.0) }
-}
-
 test "once the wheel has left the pointer on bare ground, the card offers no tip and none is made" {
   set_time_limit(15m)
-  var player = Player.with_saved(saved.write(World(1), :paused), width: 1280, height: 720)
+  var player = Player.paused(World(1), width: 1280, height: 720)
   player.zoom_in_on(1, "84.43%")
   player.hold_heap(0, 2)
   player.tab.point_at(css("canvas"), 740.0, 140.0)
@@ -216,7 +186,7 @@ test "once the wheel has left the pointer on bare ground, the card offers no tip
 test "with any tool, letting go after the wheel has zoomed acts on what's under the pointer now" {
   set_time_limit(15m)
   var world = World(1)
-  player = Player.with_saved(saved.write(world, :paused), width: 1280, height: 720)
+  player = Player.paused(world, width: 1280, height: 720)
   for change in [Change.tip, :work_gate, :build, :fit_gate, :dig] {
     player.tab.click(change.tool.label)
     player.point_at(change.from.x, change.from.y)
@@ -237,7 +207,7 @@ type Shift = wheel | plus_key | resize
 
 test "however the picture moves under a still mouse, the card is as if the mouse had just moved" {
   set_time_limit(15m)
-  var player = Player.with_saved(saved.write(World(1), :paused), width: 1280, height: 720)
+  var player = Player.paused(World(1), width: 1280, height: 720)
   player.tab.focus(css("canvas"))
   for shift in Shift.all {
     pixel = player.view.pixel_of(vec2(18.5, 1.5)).to_f64()
@@ -272,7 +242,7 @@ fn Player.break_off(self, how: Break) {
 test "Escape or any dialog breaks off a drag with any tool, and the next drag works as usual" {
   set_time_limit(15m)
   is_by_finger = each(false, true)
-  player = Player.with_saved(saved.write(World(1), :paused))
+  player = Player.paused(World(1))
   for number, change in Change.all.filter(it => it != :rake) {
     player.tab.click(change.tool.label)
     before = player.saved_text()
@@ -302,7 +272,7 @@ test "Escape or any dialog breaks off a drag with any tool, and the next drag wo
 
 test "Escape breaks off a drag by the keys, and one that's moving the view" {
   set_time_limit(15m)
-  var player = Player.with_saved(saved.write(World(1), :paused))
+  var player = Player.paused(World(1))
   player.tab.focus(css("canvas"))
   player.steer_between((10.0, 4.5), (5.5, -1.5))
   player.tab.key_down("space")
@@ -325,7 +295,7 @@ test "Escape breaks off a drag by the keys, and one that's moving the view" {
 
 test "a rake that's broken off leaves what it has gathered as a finished heap, and takes no more" {
   set_time_limit(15m)
-  player = Player.with_saved(saved.write(World(1), :paused))
+  player = Player.paused(World(1))
   player.tab.click("Rake")
   for row, how in [Break.escape, :orders] {
     player.point_at(16.5, F32(row) + 0.5)
@@ -343,15 +313,13 @@ test "a rake that's broken off leaves what it has gathered as a finished heap, a
 
 test "a tab that loses the works drops its drag, and tells of nothing" {
   set_time_limit(15m)
-  first = Player.with_saved(saved.write(World(1), :paused))
+  first = Player.paused(World(1))
   second = Player.at_blank_tab()
   first.hold_heap(1, 2)
   second.visit()
   first.tab.pointer_up()
   expect first.messages().is_empty()
-  expect every player in [first, second] {
-    player.tab.texts(css(".heap-label")) == ["75.00%", "84.43%", "97.06%"]
-  }
+  expect every player in [first, second] { player.heap_labels() == ["75.00%", "84.43%", "97.06%"] }
 
   first.tab.click("Take the works back")
   first.tab.click("Rake")
@@ -369,7 +337,7 @@ test "a tab that loses the works drops its drag, and tells of nothing" {
 
 test "a drag from across the works leaves a gate shut, but a click or a trembling tap opens it" {
   set_time_limit(15m)
-  player = Player.with_saved(saved.write(World(1), :paused))
+  player = Player.paused(World(1))
   player.drag([(18, 1.5), (0, 4.5)])
   expect player.saved_world().kept() == World(1).kept() and player.tab.is_checked("Crew")
 

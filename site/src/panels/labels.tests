@@ -1,9 +1,8 @@
 import test_tabs { BoundingBox, css, wait }
-import ../player { Player }
 import ../rules/land { south_from }
 import ../rules/minerals { Minerals }
 import ../rules/stock { heap_count }
-import ../saved
+import ../testing/player { Player }
 import ../testing/worlds { put_heap, with_bare_yard }
 import ../world { World }
 import ../yard
@@ -36,8 +35,8 @@ fn with_full_yard() -> World {
 
 test "in any window, a full yard's labels stand apart, each by its own heap" {
   set_time_limit(15m)
-  var player = Player.with_saved(saved.write(with_full_yard(), :paused))
-  expect player.tab.texts(css(".heap-label")) == ["100.00%"; heap_count]
+  var player = Player.paused(with_full_yard())
+  expect player.heap_labels() == ["100.00%"; heap_count]
   for width in [320, 390, 568, 680, 780, 932, 1280, 1600] {
     for height in [320, 390, 500, 640, 900] {
       player.resize(width, height)
@@ -51,11 +50,6 @@ test "in any window, a full yard's labels stand apart, each by its own heap" {
   }
 }
 
-fn Player.overlaps_card(self, target: Str) -> Bool {
-  card = @tab.bounding_box(css(".inspector"))
-  @tab.bounding_boxes(target).any(box => box.overlaps(card))
-}
-
 test "on a phone, neither the message nor the hint to fill lies where the card is" {
   set_time_limit(15m)
   player = Player(width: 390, height: 780)
@@ -63,13 +57,13 @@ test "on a phone, neither the message nor the hint to fill lies where the card i
   player.point_at(18, 1.5)
   wait(250ms)
   expect player.messages() == ["The works are yours. Switch the crew on to hand them back."]
-  expect not player.overlaps_card(css(".toast"))
-  expect not player.overlaps_card(css(".hint", text: "Fill"))
+  expect not player.has_any_overlap(css(".inspector"), css(".toast"))
+  expect not player.has_any_overlap(css(".inspector"), css(".hint", text: "Fill"))
 
   // With the message gone, the card is back at the top, and the hint is still at its gate.
   wait(6s)
   expect player.messages().is_empty() and player.tab.bounding_box(css(".inspector")).y < 70.0
-  expect not player.overlaps_card(css(".hint", text: "Fill"))
+  expect not player.has_any_overlap(css(".inspector"), css(".hint", text: "Fill"))
   expect player.distance_to(css(".hint", text: "Fill"), 0, 4.5) < 1.1
 }
 
@@ -85,7 +79,7 @@ fn with_many_hints() -> World {
 test "wherever the card is, no message covers it, and every hint shows clear of it" {
   set_time_limit(15m)
   (width, height) = each((390, 780), (360, 640), (780, 390), (640, 360), (1024, 768))
-  player = Player.with_saved(saved.write(with_many_hints(), :paused), width: width, height: height)
+  player = Player.paused(with_many_hints(), width: width, height: height)
   player.tab.click("Rake")
   expect Set.of(player.tab.texts(css(".hint"))).size == 4
   for messages in 0..=3 {
@@ -103,11 +97,15 @@ test "wherever the card is, no message covers it, and every hint shows clear of 
       player.point_at(across, down)
       wait(500ms)
       expect player.messages().size == messages
-      expect (messages, x, messages > 0 and player.overlaps_card(css(".toast")))
+      expect (
+        messages,
+        x,
+        messages > 0 and player.has_any_overlap(css(".inspector"), css(".toast")),
+      ) == (messages, x, false)
+      expect (messages, x, player.has_any_overlap(css(".inspector"), css(".hint")))
         == (messages, x, false)
-      expect (messages, x, player.overlaps_card(css(".hint"))) == (messages, x, false)
       expect not player.is_under(css(".inspector"), across, down)
-      expect not player.overlaps_card(css(".almanac, .toolbar"))
+      expect not player.has_any_overlap(css(".inspector"), css(".almanac, .toolbar"))
       expect player.tab.bounding_boxes(css(".hint")).all(box => is_in_window(box, width, height))
       tried += 1
     }

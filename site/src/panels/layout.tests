@@ -2,10 +2,10 @@
 import shading { vec2 }
 import test_tabs { css, wait }
 import ../places
-import ../player { Player }
 import ../rules/land
 import ../rules/plan
 import ../rules/stock { heap_count }
+import ../testing/player { Player }
 import ../yard
 import ./labels { is_in_window }
 import ./order_list { at_its_most_crowded }
@@ -15,15 +15,10 @@ with test_tabs
 const buttons = ".almanac button, .toolbar button, .crew"
 const bars = ".almanac > *, .toolbar > *"
 
-fn Player.has_any_overlap(self, selector: Str, other: Str) -> Bool {
-  boxes = @tab.bounding_boxes(css(other))
-  @tab.bounding_boxes(css(selector)).any(box => boxes.any(it => it.overlaps(box)))
-}
-
 test "on a phone, a tip's card is clear while a message is up, and the bars hide no gate or heap" {
   set_time_limit(15m)
   is_by_finger = each(true, false)
-  var player = Player.with_screen(none, 320, 568, has_touch: is_by_finger)
+  var player = Player.with_saved(none, width: 320, height: 568, has_touch: is_by_finger)
   gates = land.edges.filter(edge => plan.starting_walls().at(edge).is_gate())
   for (width, height) in [(320, 568), (568, 320), (360, 640), (640, 360), (390, 844), (844, 390)] {
     player.resize(width, height)
@@ -36,8 +31,9 @@ test "on a phone, a tip's card is clear while a message is up, and the bars hide
       .has("Together they make 6,980 kg, 91.38% pure. Kitchen salt, worth 349 coins.")
     expect player.tab.texts(css(".outcome"))
       == ["Together they make 12,180 kg, 84.38% pure. Gray salt, worth 243 coins."]
-    expect (width, player.has_any_overlap(".inspector", "{bars}, .toast")) == (width, false)
-    expect (width, player.has_any_overlap(".toast", buttons)) == (width, false)
+    expect (width, player.has_any_overlap(css(".inspector"), css("{bars}, .toast")))
+      == (width, false)
+    expect (width, player.has_any_overlap(css(".toast"), css(buttons))) == (width, false)
 
     if is_by_finger { player.tab.finger_up() } else { player.tab.pointer_up() }
     player.tab.hover("Pause")
@@ -68,7 +64,8 @@ fn Player.shows_whole(self, selector: Str, width: Int, height: Int) -> Bool {
 test "in any window, the bars hide none of the works, and their buttons are whole and easy to tap" {
   set_time_limit(15m)
   has_touch = each(true, false)
-  var player = Player.with_screen(at_its_most_crowded(), 320, 568, has_touch: has_touch)
+  var player =
+    Player.with_saved(at_its_most_crowded(), width: 320, height: 568, has_touch: has_touch)
   for (width, height) in windows {
     player.resize(width, height)
     expect (width, player.shows_whole("{buttons}, .title, .forecast", width, height))
@@ -93,7 +90,7 @@ test "in any window, the bars hide none of the works, and their buttons are whol
 // Brings three of the longest messages. Frames come quickly, so that much can be tried before they
 // go.
 fn with_three_messages(has_touch: Bool) -> Player {
-  player = Player.with_screen(at_its_most_crowded(), 680, 500, has_touch: has_touch)
+  player = Player.with_saved(at_its_most_crowded(), width: 680, height: 500, has_touch: has_touch)
   player.tab.set_frame_rate(40)
   wait(250ms)
   for (from, onto) in [(1, 5), (8, 7), (7, 5)] { player.tip(from, onto) }
@@ -130,8 +127,11 @@ test "no message covers a dialog's button" {
       wait(200ms)
       player.tab.focus(css("dialog > button, dialog button.danger"))
       expect player.messages().size == 3
-      expect (width, opener, player.has_any_overlap(".toasts", "dialog button:not(.toast *)"))
-        == (width, opener, false)
+      expect (
+        width,
+        opener,
+        player.has_any_overlap(css(".toasts"), css("dialog button:not(.toast *)")),
+      ) == (width, opener, false)
       player.tab.press("escape")
     }
   }

@@ -1,7 +1,7 @@
 import test_tabs { css }
-import ../player { Player }
 import ../rules/minerals { Minerals }
 import ../saved
+import ../testing/player { Player }
 import ../world { World }
 
 with test_tabs
@@ -17,7 +17,12 @@ const cells = ".ledger :is(th, td), .ledger :is(th, td) *"
 
 test "a ledger of a thousand tonnes of salt, or of far more, can be read in full, and adds up" {
   set_time_limit(15m)
-  var player = Player.with_screen(after_taking(each(35_000_000_000, 35_000_000_000_000)), 320, 568)
+  var player = Player.with_saved(
+    after_taking(each(35_000_000_000, 35_000_000_000_000)),
+    width: 320,
+    height: 568,
+    has_touch: true,
+  )
   for (width, height) in [(320, 568), (390, 844), (568, 320), (1280, 720)] {
     player.resize(width, height)
     rows = player.read_ledger().values()

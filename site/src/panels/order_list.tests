@@ -1,10 +1,10 @@
 import test_tabs { css, wait }
 import ../places
-import ../player { Player }
 import ../rules/land
 import ../rules/minerals { Minerals }
 import ../rules/stock { heap_count }
 import ../saved
+import ../testing/player { Player }
 import ../testing/saves { add_to, before_orders }
 import ../testing/worlds { deliver, put_heap, put_promised, run_until, tick_at, with_bare_yard }
 import ../world { World }
@@ -74,7 +74,7 @@ test "the list shows an order as late, and then as filled for half its reward" {
   var world = World(1)
   world.set_crew_working(false)
   run_until(edit world, tick_at(4, 22))
-  player = Player.with_saved(saved.write(world, :paused))
+  player = Player.paused(world)
   player.click_heap(2)
   lines = player.read_orders()
   expect lines[..5] == [
@@ -110,7 +110,7 @@ test "each order has its own deliveries and promises, and a wide window shows th
     _ = put_promised(edit world, pile)
   }
 
-  player = Player.with_saved(saved.write(world, :paused), width: 1024, height: 500)
+  player = Player.paused(world, width: 1024, height: 500)
   expect player.tab.texts(css(".glance")) == [
     "Salt 2.999 of 3 t Due day 3",
     "Chalk 0 of 2 t Due day 3",
@@ -224,7 +224,7 @@ test "on an upright phone, the price of a year's salt in one heap stands clear o
   set_time_limit(15m)
   var world = with_bare_yard()
   ids = [0, 1].map(_ => put_heap(edit world, Minerals { salt: 1_200_000_000 }))
-  var player = Player.with_saved(saved.write(world, :paused))
+  var player = Player.paused(world)
   player.tip(ids[0], ids[1])
   for (width, height) in windows[..3] {
     player.resize(width, height)

@@ -84,3 +84,14 @@ pub fn drag(edit world: World, tool: Tool, path: [Vec2]) -> Deed? {
   for at in path { hand.move_to(at, edit world) }
   hand.release(edit world)
 }
+
+// Each of the things that a stroke can do to the starting works.
+pub table Change | tool: Tool | from: Vec2       | to: Vec2 {
+  tip            | :tend      | vec2(3.6, -1.75) | vec2(5.3, -1.75)
+  promise        | :tend      | vec2(6.9, -1.75) | vec2(6.9, -1.75)
+  work_gate      | :tend      | vec2(20, 1.5)    | vec2(20, 1.5)
+  build          | :wall      | vec2(14, 8)      | vec2(14, 11)
+  fit_gate       | :gate      | vec2(13.5, 8)    | vec2(13.5, 8)
+  dig            | :dig       | vec2(19, 3)      | vec2(16, 3)
+  rake           | :rake      | vec2(19.5, 1.5)  | vec2(16.5, 1.5)
+}
