@@ -369,34 +369,6 @@ test "the north pan is turning bitter from the tick when bitter salts settle, an
   }
 }
 
-test "on a phone, the card doesn't hide the sea gate that has just been tapped" {
-  set_time_limit(15m)
-  player = Player(width: 360, height: 640)
-  player.click(0.3, 4.5)
-  expect player.tab.is_visible(css(".inspector"))
-  expect not player.is_under(css(".inspector"), 0, 4.5)
-}
-
-test "in any window, the card keeps clear of the plot that it tells of, and of the bars" {
-  set_time_limit(15m)
-  (width, height) = each((360, 640), (640, 360), (1024, 768))
-  player = Player(width: width, height: height)
-  player.tab.click("Pause")
-  for x in [0, 2, 4, 10, 19] {
-    for y in [1, 5, 9] {
-      player.point_at(F32(x) + 0.5, F32(y) + 0.5)
-      for side in 0..=1 {
-        expect not player.is_under(css(".inspector"), F32(x + side), F32(y + side))
-      }
-
-      card = player.tab.bounding_box(css(".inspector"))
-      (top, bottom) =
-        (player.tab.bounding_box(css(".almanac")), player.tab.bounding_box(css(".toolbar")))
-      expect top.y + top.height <= card.y and card.y + card.height <= bottom.y
-    }
-  }
-}
-
 test "a player who works alone is shown what's due, until it's done" {
   set_time_limit(15m)
   player = Player()

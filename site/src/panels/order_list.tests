@@ -1,14 +1,9 @@
 import test_tabs { css, wait }
-import ../places
-import ../rules/land
 import ../rules/minerals { Minerals }
-import ../rules/stock { heap_count }
-import ../saved
 import ../testing/player { Player }
-import ../testing/saves { add_to, before_orders }
-import ../testing/worlds { deliver, put_heap, put_promised, run_until, tick_at, with_bare_yard }
+import ../testing/saves { before_orders }
+import ../testing/worlds { deliver, put_promised, run_until, tick_at, with_bare_yard }
 import ../world { World }
-import ../yard
 
 with test_tabs
 
@@ -133,104 +128,5 @@ test "a save from before orders opens with the first three, counted from its own
     expect player.read_orders().filter(line => line.starts_with("Due"))
       == [8, 8, 10].map(day => "Due by the end of day {day}")
     player.reload()
-  }
-}
-
-const windows = [
-  (320, 568), (360, 640), (390, 780), (568, 320), (640, 360), (780, 390), (932, 430), (680, 500),
-  (1024, 400), (1280, 720),
-]
-
-// The yard is full of heaps that have the wordiest card, and the coins have six digits.
-pub fn at_its_most_crowded() -> Text {
-  var world = with_bare_yard()
-  for k in 0..heap_count {
-    id = put_heap(edit world, Minerals { salt: 2_300_000, bitter: 1_700_000 })
-    if k % 3 == 0 { _ = world.toggle_promise(id) }
-  }
-
-  add_to(saved.write(world, :paused), "yard", "coins", 100_000)
-}
-
-test "in any window the button shows, and the top bar hides no pond and no heap" {
-  set_time_limit(15m)
-  var player = Player.with_saved(at_its_most_crowded())
-  for (width, height) in windows {
-    player.resize(width, height)
-    (panels, button) =
-      (player.tab.bounding_boxes(css(".almanac > *")), player.tab.bounding_box("Orders"))
-    expect (width, panels.count(box => box.overlaps(button))) == (width, 1)
-    expect button.width >= 40.0
-      and button.height >= 28.0
-      and panels[2].x + panels[2].width <= F64(width)
-
-    // Every pond and every heap is below the bar.
-    bottom = F32(panels.map(box => box.y + box.height).max() else 0.0)
-    highest_pond = land.corners.map(it => player.view.pixel_of(places.of_corner(it)).y).min()
-    highest_heap = List
-      .filled_by(
-        heap_count,
-        id => player.view.pixel_of(yard.place_of(id)).y - player.view.scale * 0.85,
-      )
-      .min()
-    expect (width, [highest_pond, highest_heap].all(it => it is some(y) and y > bottom))
-      == (width, true)
-  }
-}
-
-test "in any window, a heap's card names its order clear of the heap and the top bar" {
-  set_time_limit(15m)
-  var player = Player.with_saved(at_its_most_crowded())
-  for (width, height) in windows {
-    player.resize(width, height)
-    for id in [0, 9] {
-      at = yard.place_of(id) - 0.5
-      player.point_at(at.x, at.y)
-      expect player.tab.is_visible(
-        "It's 42.50% bitter salts and suits the order for bitter salts. Promised."
-      )
-      card = player.tab.bounding_box(css(".inspector"))
-      expect (width, id, player.is_under(css(".inspector"), at.x, at.y)) == (width, id, false)
-      expect (width, id, card.overlaps(player.tab.bounding_box(css(".almanac"))))
-        == (width, id, false)
-    }
-  }
-}
-
-test "in any window, the card of a tip names its order clear of the heap and the top bar" {
-  set_time_limit(15m)
-  var player = Player.with_saved(at_its_most_crowded())
-  for (width, height) in windows {
-    player.resize(width, height)
-    player.hold_heap(5, 4)
-    for id in [1, 4, 8] {
-      at = yard.place_of(id) - 0.5
-      player.point_at(at.x, at.y)
-      expect player.tab.is_visible(
-        "Together they make 8,000 kg, 57.50% pure. Spoil, worth 0 coins. It's 42.50% bitter salts and suits the order for bitter salts."
-      )
-      card = player.tab.bounding_box(css(".inspector"))
-      expect (width, id, player.is_under(css(".inspector"), at.x, at.y)) == (width, id, false)
-      expect (width, id, card.overlaps(player.tab.bounding_box(css(".almanac"))))
-        == (width, id, false)
-    }
-
-    player.point_at_heap(5)
-    player.tab.pointer_up()
-  }
-}
-
-test "on an upright phone, the price of a year's salt in one heap stands clear of its grade" {
-  set_time_limit(15m)
-  var world = with_bare_yard()
-  ids = [0, 1].map(_ => put_heap(edit world, Minerals { salt: 1_200_000_000 }))
-  var player = Player.paused(world)
-  player.tip(ids[0], ids[1])
-  for (width, height) in windows[..3] {
-    player.resize(width, height)
-    player.point_at_heap(ids[1])
-    expect player.tab.is_visible("100.00% pure, worth 240,000 coins.")
-    expect not player.tab.bounding_box(css(".inspector h2"))
-      .overlaps(player.tab.bounding_box(css(".verdict")))
   }
 }

@@ -140,6 +140,11 @@ pub fn Player.touch(self, x: F32, y: F32, finger: Int = 1) {
   @tab.finger_move(css("canvas"), pixel.x + 2.0, pixel.y, finger: finger)
 }
 
+pub fn Player.tap(self, x: F32, y: F32) {
+  @touch(x, y)
+  @tab.finger_up()
+}
+
 pub fn Player.slide_to(self, x: F32, y: F32, finger: Int = 1) {
   pixel = @view.pixel_of(vec2(x, y)).to_f64()
   @tab.finger_move(css("canvas"), pixel.x, pixel.y, finger: finger)
