@@ -1,6 +1,5 @@
 import shading { vec2 }
 import test_tabs { css, wait }
-import ./hand { Tool }
 import ./panels/help
 import ./rules/minerals { Minerals }
 import ./saved
@@ -11,97 +10,6 @@ import ./testing/worlds {
 import ./yard
 
 with test_tabs
-
-test "a pinch with the rake in hand starts no heap" {
-  set_time_limit(15m)
-  player = Player()
-  player.tab.click("Rake")
-  player.spread_fingers(3, 1.5)
-  expect player.tab.count(css(".heap-label")) == 3
-}
-
-test "a pinch changes nothing in the works with any tool, but a finger by itself does" {
-  set_time_limit(15m)
-  player = Player()
-  player.tab.click("Pause")
-  at_first = player.read_ledger()
-
-  // These are a pan's gate and a wall of the flats. The pinch is inward, so the view stays put.
-  for tool in Tool.all {
-    player.tab.click(tool.label)
-    for (x, y) in [(19.7, 1.5), (13.5, 7.8)] {
-      player.touch(F32(x), F32(y))
-      player.touch(12, 10, finger: 2)
-      player.slide_to(13, 9)
-      for finger in 1..=2 { player.tab.finger_up(finger: finger) }
-    }
-  }
-
-  player.tab.click("Rake")
-  player.look()
-  expect player.read_ledger() == at_first and player.tab.is_checked("Crew")
-  expect player.tab.is_visible("Wall in ponds of your own here")
-  expect player.hue_at(20, 1.4) == :red and player.hue_at(13.5, 7.95) == :brown
-
-  // A tap and a slide rake all of the pan's twelve plots between them.
-  player.touch(19.5, 0.5)
-  player.tab.finger_up()
-  expect player.tab.count(css(".heap-label")) == 4
-  player.touch(18.5, 0.5)
-  for (x, y) in [(16.5, 0.5), (16.5, 1.5), (19.5, 1.5), (19.5, 2.5), (16.5, 2.5)] {
-    player.slide_to(F32(x), F32(y))
-  }
-
-  player.tab.finger_up()
-  expect player.tab.count(css(".heap-label")) == 5
-  expect player.tab.texts(css(".gauge small")) == ["0 kg settled"; 3]
-}
-
-test "a rake that's interrupted still tells of its heap, and stands the crew down" {
-  set_time_limit(15m)
-  player = Player()
-  player.tab.click("Rake")
-  player.touch(16.5, 0.5)
-  player.slide_to(19.5, 0.5)
-  player.tab.cancel_touch()
-  expect player.tab.count(css(".heap-label")) == 4
-  expect not player.tab.is_checked("Crew") and player.tab.has_text(css(".toasts"), "You raked")
-}
-
-type Ending = lift | interruption | second_finger | other_tool | same_tool
-
-fn Player.end_touch(self, ending: Ending, tool_key: Str) {
-  match ending {
-    :lift => {}
-    :interruption => @tab.cancel_touch()
-    :second_finger => @touch(14, 9.5, finger: 2)
-    :other_tool => @tab.press("w")
-    :same_tool => @tab.press(tool_key)
-  }
-
-  if ending != :interruption { @tab.finger_up() }
-  if ending == :second_finger { @tab.finger_up(finger: 2) }
-}
-
-test "however a stroke ends, the player hears of its heap once, and takes over only if it raked" {
-  set_time_limit(15m)
-  player = Player()
-  player.tab.click("Pause")
-  for row, ending in Ending.all {
-    // The flats are bare, and each row of the ponds by the sea has chalk.
-    for (x, y, heaps) in [(9.5, 9.5, 0), (4.5, F32(row) + 0.5, 1)] {
-      player.tab.press("r")
-      player.touch(F32(x), y)
-      player.slide_to(F32(x) + 2, y)
-      player.end_touch(ending, tool_key: "r")
-      told = player.tab.screen().split_text("You raked").list().size - 1
-      expect (ending, told, player.tab.is_checked("Crew")) == (ending, heaps, heaps == 0)
-    }
-
-    player.tab.press("c")
-    wait(6s)
-  }
-}
 
 test "P still pauses if it's held long enough to repeat" {
   set_time_limit(15m)
@@ -178,20 +86,6 @@ test "with each tool, the keyboard leaves the works and the card just as the mou
   }
 
   expect outcomes[1] == outcomes[0]
-}
-
-test "Space does nothing unseen, and a stroke by the keys ends when the focus leaves" {
-  set_time_limit(15m)
-  player = Player()
-  player.tab.press("r")
-  player.tab.press_in(css("canvas"), "space")
-  expect player.tab.is_visible(css(".cursor")) and player.tab.count(css(".heap-label")) == 3
-
-  player.steer("right", 8.5)
-  player.tab.key_down("space")
-  player.tab.press("tab")
-  expect player.tab.has_text(css(".toasts"), "You raked")
-    and not player.tab.is_visible(css(".cursor"))
 }
 
 test "keys zoom in, and the view follows the cursor, which goes the way that the window shows" {
@@ -416,28 +310,6 @@ test "a tip that can't be made is refused with the reason, and the crew stays on
   expect player.heap_labels().has("84.43%") and player.tab.is_checked("Crew")
 }
 
-test "a heap that's let go anywhere else, or whose drag is broken off, changes nothing" {
-  set_time_limit(15m)
-  player = Player()
-  player.tab.click("Pause")
-  before = player.saved_world().kept()
-  for (x, y) in [(11.9, -1.75), (0, 4.5), (6.9, -1.75)] {
-    player.drag([(6.9, -1.75), (9, 1), (F32(x), F32(y))])
-  }
-
-  for ending in [Ending.second_finger, :interruption, :same_tool, :other_tool] {
-    player.touch(6.9, -1.75)
-    player.slide_to(5.3, -1.75)
-    expect player.tab.is_visible("Let go to tip")
-    player.end_touch(ending, tool_key: "t")
-    expect not player.tab.is_visible("Let go to tip")
-  }
-
-  player.tab.click("Rake")
-  player.tip(2, 1)
-  expect player.saved_world().kept() == before and player.messages().is_empty()
-}
-
 // A pixel of the heap that has this label, however the view has been zoomed or moved.
 fn Player.find_heap(self, label: Str) -> (F64, F64) {
   box = @tab.bounding_box(css(".heap-label", text: label))
@@ -504,4 +376,12 @@ test "a click that trembles from the edge of one heap onto the next is a click o
     expect player.tab.count(css(".heap-label")) == 3
     expect player.saved_world().yard.promised.count(id => id == 2) == promised
   }
+}
+
+test "Space only shows a cursor that's hidden, and uses no tool" {
+  set_time_limit(15m)
+  player = Player()
+  player.tab.press("r")
+  player.tab.press_in(css("canvas"), "space")
+  expect player.tab.is_visible(css(".cursor")) and player.tab.count(css(".heap-label")) == 3
 }

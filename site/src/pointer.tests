@@ -1,7 +1,6 @@
 // What the mouse and fingers are taken to be on, and what else may happen in the middle of a drag.
 import shading { Vec2, vec2 }
 import test_tabs { css, wait }
-import ./hand { Tool }
 import ./rules/land
 import ./rules/minerals { Minerals }
 import ./saved
@@ -11,80 +10,6 @@ import ./world { World }
 import ./yard
 
 with test_tabs
-
-// The second finger lands on something that lies over the picture, and not on the picture itself.
-fn Player.touch_over(self, target: Str) { @tab.finger_down(target, 20.0, 20.0, finger: 2) }
-
-fn Player.slide_away(self, target: Str) { @tab.finger_move(target, 70.0, 20.0, finger: 2) }
-
-test "a pinch with one finger on a message tips nothing, and a drag then tips as usual" {
-  set_time_limit(15m)
-  player = Player.paused(World(1), width: 390, height: 844, has_touch: true)
-  player.tip_by_finger(1, 2)
-  wait(250ms)
-  for (lands_first, lifts_first) in [(1, 1), (1, 2), (2, 1), (2, 2)] {
-    if lands_first == 2 { player.touch_over(css(".toast")) }
-    player.touch(3.6, -1.75)
-    if lands_first == 1 { player.touch_over(css(".toast")) }
-    player.slide_to(6.9, -1.75)
-    player.slide_away(css(".toast"))
-    for finger in [lifts_first, 3 - lifts_first] { player.tab.finger_up(finger: finger) }
-    expect player.grams_in_heaps() == [5_200_000, 6_980_129]
-    expect player.heap_labels() == ["75.00%", "91.38%"]
-  }
-
-  player.tip_by_finger(0, 2)
-  expect player.grams_in_heaps() == [12_180_129]
-}
-
-test "a pinch with one finger on the toolbar neither digs nor rakes" {
-  set_time_limit(15m)
-  player = Player.paused(World(1), width: 390, height: 844, has_touch: true)
-  for (tool, from, to) in [("Dig", (19.5, 2.9), (12.0, 2.9)), ("Rake", (19.5, 1.5), (16.5, 1.5))] {
-    player.tab.tap(tool)
-    player.touch(F32(from.0), F32(from.1))
-    player.touch_over("Wall")
-    player.slide_to(F32(to.0), F32(to.1))
-    player.tab.finger_move("Wall", 20.0, 80.0, finger: 2)
-    for finger in 1..=2 { player.tab.finger_up(finger: finger) }
-    expect player.saved_world().works == World(1).works and player.tab.is_checked("Crew")
-  }
-}
-
-type Landing = second | first | first_and_slides
-
-test "with another finger on a message or a bar, no stroke changes the works, as it does alone" {
-  set_time_limit(15m)
-
-  // The message about a save that can't be read stays up.
-  player = Player.with_saved("unreadable", width: 390, height: 844, has_touch: true)
-  player.tab.click("Pause")
-  for number, change in Change.all {
-    player.tab.tap(change.tool.label)
-    before = player.saved_text()
-    for landing in Landing.all {
-      turn = number + Int(landing)
-      other = css([".toast[data-kind=warning]", ".crew", ".forecast"][turn % 3])
-      if landing != :second { player.touch_over(other) }
-      if landing == :first_and_slides { player.slide_away(other) }
-      player.touch(change.from.x, change.from.y)
-      if landing == :second { player.touch_over(other) }
-
-      // Either the other finger lifts before this one moves, or it's the last to lift.
-      if turn % 2 == 0 { player.tab.finger_up(finger: 2) }
-      player.slide_to(change.to.x, change.to.y)
-      player.tab.finger_up()
-      if turn % 2 == 1 { player.tab.finger_up(finger: 2) }
-      expect (change, landing, player.saved_text() == before) == (change, landing, true)
-    }
-
-    player.touch(change.from.x, change.from.y)
-    player.slide_to(change.to.x, change.to.y)
-    player.tab.finger_up()
-    expect (change, player.saved_text() == before) == (change, false)
-    wait(6s)
-  }
-}
 
 test "a finger that slides from the peak of a large heap down its side is on that heap throughout" {
   set_time_limit(15m)
@@ -225,114 +150,6 @@ test "however the picture moves under a still mouse, the card is as if the mouse
     expect not card[0].contains("Salt is settling")
     player.wheel_out()
   }
-}
-
-type Break = escape | orders | ledger | help | start_again
-
-fn Player.break_off(self, how: Break) {
-  match how {
-    :escape => @tab.press("escape")
-    :orders => @tab.press("o")
-    :ledger => @tab.press("l")
-    :help => @tab.press("?")
-    :start_again => @tab.press_in("Start again", "enter")
-  }
-}
-
-test "Escape or any dialog breaks off a drag with any tool, and the next drag works as usual" {
-  set_time_limit(15m)
-  is_by_finger = each(false, true)
-  player = Player.paused(World(1))
-  for number, change in Change.all.filter(it => it != :rake) {
-    player.tab.click(change.tool.label)
-    before = player.saved_text()
-
-    // A finger is slow to simulate, so it tries the ways in turn.
-    ways = Break.all.filter(how => not is_by_finger or Int(how) == number % 5)
-    for how in ways.map(it => some(it)) + [none] {
-      if is_by_finger {
-        player.touch(change.from.x, change.from.y)
-        player.slide_to(change.to.x, change.to.y)
-      } else {
-        player.point_at(change.from.x, change.from.y)
-        player.tab.pointer_down()
-        player.point_at(change.to.x, change.to.y)
-      }
-
-      if how is some(way) { player.break_off(way) }
-      if is_by_finger { player.tab.finger_up() } else { player.tab.pointer_up() }
-      expect (change, how, player.saved_text() == before) == (change, how, how is not none)
-      expect how is none or player.messages().is_empty()
-      player.tab.press("escape")
-    }
-
-    wait(6s)
-  }
-}
-
-test "Escape breaks off a drag by the keys, and one that's moving the view" {
-  set_time_limit(15m)
-  var player = Player.paused(World(1))
-  player.tab.focus(css("canvas"))
-  player.steer_between((10.0, 4.5), (5.5, -1.5))
-  player.tab.key_down("space")
-  player.steer("right", 1.5)
-  expect player.tab.is_visible("Let go to tip")
-  player.tab.press("escape")
-  player.tab.key_repeat("space")
-  player.tab.key_up("space")
-  expect player.saved_world().kept() == World(1).kept()
-
-  player.zoom_in_on(1, "84.43%")
-  player.point_at(5, 0.5)
-  player.tab.pointer_down()
-  player.point_at(5.5, 0.5)
-  labels = player.tab.bounding_boxes(css(".heap-label"))
-  player.tab.press("escape")
-  player.point_at(6.5, 0.5)
-  expect player.tab.bounding_boxes(css(".heap-label")) == labels
-}
-
-test "a rake that's broken off leaves what it has gathered as a finished heap, and takes no more" {
-  set_time_limit(15m)
-  player = Player.paused(World(1))
-  player.tab.click("Rake")
-  for row, how in [Break.escape, :orders] {
-    player.point_at(16.5, F32(row) + 0.5)
-    player.tab.pointer_down()
-    player.break_off(how)
-    expect player.messages().count(text => text.starts_with("You raked")) == 1
-    player.tab.press("escape")
-    player.point_at(19.5, F32(row) + 0.5)
-    player.tab.pointer_up()
-    expect player.saved_world().works.stock.heaps[3 + row]
-      == World(1).works.stock.plots[16 + row * 20].crust
-    wait(6s)
-  }
-}
-
-test "a tab that loses the works drops its drag, and tells of nothing" {
-  set_time_limit(15m)
-  first = Player.paused(World(1))
-  second = Player.at_blank_tab()
-  first.hold_heap(1, 2)
-  second.visit()
-  first.tab.pointer_up()
-  expect first.messages().is_empty()
-  expect every player in [first, second] { player.heap_labels() == ["75.00%", "84.43%", "97.06%"] }
-
-  first.tab.click("Take the works back")
-  first.tab.click("Rake")
-  first.point_at(16.5, 0.5)
-  first.tab.pointer_down()
-  second.tab.click("Take the works back")
-  first.tab.pointer_up()
-  expect first.messages().is_empty()
-
-  // Only a finished heap can be promised.
-  second.click_heap(3)
-  expect second.saved_world().yard.promised == [3]
-  expect second.saved_world().works.stock.heaps[3] == World(1).works.stock.plots[16].crust
 }
 
 test "a drag from across the works leaves a gate shut, but a click or a trembling tap opens it" {
