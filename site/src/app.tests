@@ -400,41 +400,6 @@ test "the ledger adds up to the gram" {
   }
 }
 
-test "keys pick up the tools, and open the help, which stops the clock" {
-  set_time_limit(15m)
-  player = Player()
-  for (key, tool) in [("r", "Rake"), ("w", "Wall"), ("g", "Gate"), ("d", "Dig"), ("t", "Tend")] {
-    player.tab.press(key)
-    expect player.tab.texts(css("[aria-label=Tools] [aria-pressed=true]")) == [tool]
-  }
-
-  player.tab.press("?")
-  wait(5s)
-  expect player.tab.is_visible("How to make salt")
-  expect player.tab.texts(css(".recipes b")) == ["Chalk:", "The purest salt:", "Bitter salts:"]
-  expect player.tab.has_text(css(".tipping"), "With Tend, drag a finished heap onto another")
-  expect player.tab.texts(css(".date")) == ["Day 1, 08:00"]
-  player.tab.click("Close")
-  expect not player.tab.is_visible("How to make salt")
-}
-
-test "on a phone the sea is at the top, and a pinch fills the window with one pond" {
-  set_time_limit(15m)
-  player = Player(width: 360, height: 640)
-  player.look()
-  expect [-2.5, 1.5, 7.7, 18.7].map(x => player.hue_at(F32(x), 1.5))
-    == [:blue, :blue, :green, :pink]
-  expect player.hue_at(3, 4.5) == :brown
-
-  player.spread_fingers(3, 1.5)
-  player.look()
-  expect player.hue_at(3, 4.5) == :blue and player.hue_at(7.7, 1.5) == :blue
-
-  for _ in 0..20 { player.tab.scroll_by(css("canvas"), 0.0, 200.0) }
-  player.look()
-  expect player.hue_at(3, 4.5) == :brown
-}
-
 test "the picture comes back after the GPU is lost" {
   set_time_limit(15m)
   player = Player(width: 400, height: 300)

@@ -1,15 +1,17 @@
-// What the mouse and fingers are taken to be on, and what else may happen in the middle of a drag.
-import shading { Vec2, vec2 }
+// What the mouse and fingers are taken to be on.
+import shading { vec2 }
 import test_tabs { css, wait }
-import ./rules/land
-import ./rules/minerals { Minerals }
-import ./saved
-import ./testing/player { Player }
-import ./testing/worlds { Change, drag, put_heap, with_bare_yard }
-import ./world { World }
-import ./yard
+import ../rules/land
+import ../rules/minerals { Minerals }
+import ../saved
+import ../testing/player { Player }
+import ../testing/worlds { Change, drag, put_heap, with_bare_yard }
+import ../world { World }
+import ../yard
 
 with test_tabs
+
+// ## Heaps, labels and gates
 
 test "a finger that slides from the peak of a large heap down its side is on that heap throughout" {
   set_time_limit(15m)
@@ -95,6 +97,41 @@ test "in any window and at any zoom, the card is that of the label or the heap t
   }
 }
 
+test "a click that trembles from the edge of one heap onto the next is a click on the first" {
+  set_time_limit(15m)
+  player = Player.paused(World(1))
+  edge = player.view.pixel_of(yard.place_of(1) + vec2(0.81, 0)).to_f64()
+  for (side, grade) in [(-1.0, "Gray salt"), (1.0, "Flower of salt")] {
+    player.tab.point_at(css("canvas"), edge.x + side, edge.y)
+    expect player.tab.texts(css(".inspector h2")) == [grade]
+  }
+
+  for (is_by_finger, promised) in [(false, 1), (true, 0)] {
+    player.drag_pixels((edge.x + 1.0, edge.y), (edge.x - 1.0, edge.y), is_by_finger)
+    expect player.tab.count(css(".heap-label")) == 3
+    expect player.saved_world().yard.promised.count(id => id == 2) == promised
+  }
+}
+
+test "a drag from across the works leaves a gate shut, but a click or a trembling tap opens it" {
+  set_time_limit(15m)
+  player = Player.paused(World(1))
+  player.drag([(18, 1.5), (0, 4.5)])
+  expect player.saved_world().kept() == World(1).kept() and player.tab.is_checked("Crew")
+
+  if each(true, false) {
+    player.click(0, 4.5)
+  } else {
+    player.touch(0, 4.5)
+    player.tab.finger_up()
+  }
+
+  expect player.saved_world().works.walls.at(land.south_from(0, 4)) is :open_gate(_)
+  expect not player.tab.is_checked("Crew")
+}
+
+// ## When the picture moves under a pointer
+
 test "once the wheel has left the pointer on bare ground, the card offers no tip and none is made" {
   set_time_limit(15m)
   var player = Player.paused(World(1), width: 1280, height: 720)
@@ -150,21 +187,4 @@ test "however the picture moves under a still mouse, the card is as if the mouse
     expect not card[0].contains("Salt is settling")
     player.wheel_out()
   }
-}
-
-test "a drag from across the works leaves a gate shut, but a click or a trembling tap opens it" {
-  set_time_limit(15m)
-  player = Player.paused(World(1))
-  player.drag([(18, 1.5), (0, 4.5)])
-  expect player.saved_world().kept() == World(1).kept() and player.tab.is_checked("Crew")
-
-  if each(true, false) {
-    player.click(0, 4.5)
-  } else {
-    player.touch(0, 4.5)
-    player.tab.finger_up()
-  }
-
-  expect player.saved_world().works.walls.at(land.south_from(0, 4)) is :open_gate(_)
-  expect not player.tab.is_checked("Crew")
 }
