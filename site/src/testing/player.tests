@@ -7,6 +7,7 @@ import ../rules/stock { HeapId }
 import ../saved
 import ../world { World }
 import ../yard
+import ./saves { works_key }
 
 // A test's GPU is slow, so the page gets few frames, and only draws when the player looks.
 const frames_a_second = 4
@@ -42,7 +43,7 @@ pub fn Player.with_saved(
 ) -> Player {
   var player = Player.at_blank_tab(width: width, height: height)
   if has_touch { player.tab.add_touch_screen() }
-  player.tab.store(:local, "works", text)
+  player.tab.store(:local, works_key, text)
   player.visit()
   player.find_works(width, height)
   player
@@ -214,7 +215,7 @@ pub fn Player.steer_between(self, from: (F64, F64), to: (F64, F64)) {
 // ## What is saved
 
 pub fn Player.saved_text(self) -> Text {
-  @tab.stored(:local, "works") else panic("Nothing is saved.")
+  @tab.stored(:local, works_key) else panic("Nothing is saved.")
 }
 
 pub fn Player.saved_world(self) -> World { saved.read(@saved_text()).0 }

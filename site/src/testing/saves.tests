@@ -1,5 +1,7 @@
 // Helpers for the text that the browser keeps.
 
+pub const works_key = "works"
+
 // The program wrote this before it had orders, with seed 1, at 10:00 on day 6.
 pub const before_orders: Str = embed "../golden/before_orders.json"
 

@@ -1,11 +1,14 @@
+// What the browser keeps, starting again, and which tab has the works.
 import test_tabs { css, open_tab, wait }
-import ./rules/land
-import ./rules/minerals { Minerals }
-import ./rules/weather
-import ./testing/player { Player }
-import ./testing/saves { add_to }
-import ./testing/worlds { run_until }
-import ./world { World }
+import ../keeper { holder_key }
+import ../rules/land
+import ../rules/minerals { Minerals }
+import ../rules/weather { ticks_a_day }
+import ../saved
+import ../testing/player { Player }
+import ../testing/saves { add_to, works_key }
+import ../testing/worlds { run_until }
+import ../world { World }
 
 with test_tabs
 
@@ -151,7 +154,7 @@ test "if the browser won't save, play goes on, the page says so once, and it sav
 
 fn on_day_three() -> Text {
   var world = World(1)
-  run_until(edit world, 2 * weather.ticks_a_day)
+  run_until(edit world, 2 * ticks_a_day)
   saved.write(world, :quick)
 }
 
