@@ -4,7 +4,7 @@ import ./rules/heap { Grade }
 import ./rules/land { east_from, south_from }
 import ./rules/minerals { Minerals }
 import ./rules/stock { HeapId }
-import ./testing/worlds { desktop }
+import ./testing/worlds { desktop, run_until, tick_at }
 import ./world { World }
 
 // Each heap that the crew rakes in these days, with the first plot that went into it.
@@ -36,6 +36,15 @@ test "four salters who work at once keep all three lines making good salt, throu
   }
 
   expect from_lines.all(((_, pile)) => heap.grade(pile) is :flower | :kitchen)
+}
+
+test "left to work for thirty days, the crew earns and ships just this much" {
+  set_time_limit(5m)
+  var world = World(2)
+  run_until(edit world, tick_at(31, 0))
+  expect world.yard.coins == 13_841
+  expect world.works.stock.shipped
+    == Minerals { chalk: 7_787_244, salt: 154_030_120, bitter: 1_280_896 }
 }
 
 test "the crew works a line of ponds that the player builds" {

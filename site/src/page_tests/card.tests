@@ -1,7 +1,7 @@
 // What the card says. Where it stands is in layout.tests.
 import test_tabs { css, wait }
 import ../testing/player { Player }
-import ../testing/worlds { run_until }
+import ../testing/worlds { run_until, tick_at }
 import ../world { World }
 
 with test_tabs
@@ -52,5 +52,17 @@ test "the north pan is turning bitter from the tick when bitter salts settle, an
     player.tab.press("p")
     wait(50ms)
     player.tab.press("p")
+  }
+}
+
+test "in the storm, the flats hold rainwater, and the north pan is back to brine" {
+  set_time_limit(15m)
+  var world = World(1)
+  world.set_crew_working(false)
+  run_until(edit world, tick_at(6, 16))
+  player = Player.paused(world, width: 1280, height: 720)
+  for (x, y, state) in [(13.5, 9.5, "Rainwater"), (18.0, 1.5, "Brine")] {
+    player.point_at(F32(x), F32(y))
+    expect player.tab.texts(css(".inspector h2")) == [state]
   }
 }

@@ -2,7 +2,7 @@
 import test_tabs { css, wait }
 import ../panels/help
 import ../testing/player { Hue, Player }
-import ../testing/worlds { drag }
+import ../world { World }
 
 with test_tabs
 
@@ -71,6 +71,24 @@ test "Space only shows a cursor that's hidden, and uses no tool" {
   expect player.tab.is_visible(css(".cursor")) and player.tab.count(css(".heap-label")) == 3
 }
 
+test "the keys leave the hand to a mouse that's down, and an arrow with Ctrl shows no cursor" {
+  set_time_limit(15m)
+  player = Player.paused(World(1), width: 1280, height: 720)
+  player.tab.focus(css("canvas"))
+  player.hold_heap(1, 2)
+  for key in ["left", "space"] { player.tab.press(key) }
+  expect not player.tab.is_visible(css(".cursor"))
+  expect player.tab.texts(css(".outcome"))
+    == ["Together they make 6,980 kg, 91.38% pure. Kitchen salt, worth 349 coins."]
+
+  player.tab.pointer_up()
+  expect player.heap_labels() == ["75.00%", "91.38%"]
+  player.tab.press("ctrl+left")
+  expect not player.tab.is_visible(css(".cursor"))
+  player.tab.press("left")
+  expect player.tab.is_visible(css(".cursor"))
+}
+
 // ## Shortcuts
 
 test "keys pick up the tools, and open the help, which stops the clock" {
@@ -89,6 +107,24 @@ test "keys pick up the tools, and open the help, which stops the clock" {
   expect player.tab.texts(css(".date")) == ["Day 1, 08:00"]
   player.tab.click("Close")
   expect not player.tab.is_visible("How to make salt")
+}
+
+test "F and P switch the pace, and the clock runs on behind the ledger and the orders" {
+  set_time_limit(15m)
+  player = Player.paused(World(1), width: 1280, height: 720)
+  for (key, pace) in [
+    ("f", "Fast forward"), ("p", "Pause"), ("p", "Play"), ("f", "Fast forward"), ("f", "Play"),
+  ] {
+    player.tab.press(key)
+    expect player.tab.attribute(css("[aria-label=Time] [aria-pressed=true]"), "aria-label") == pace
+  }
+
+  for (opener, time, date) in [("Ledger", 4500ms, "Day 1, 10:00"), ("Orders", 4s, "Day 1, 12:00")] {
+    player.tab.click(opener)
+    wait(time)
+    expect player.tab.texts(css(".date")) == [date]
+    player.tab.click("Close")
+  }
 }
 
 test "P still pauses if it's held long enough to repeat" {

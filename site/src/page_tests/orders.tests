@@ -262,3 +262,17 @@ test "starting again ends the celebration" {
   player.tab.click("Yes, start again")
   expect not player.tab.is_visible("Play on") and player.tab.count(css(".confetti")) == 0
 }
+
+test "once all nine orders are filled, even pure salt suits none, and the list says so" {
+  set_time_limit(15m)
+  var world = with_bare_yard()
+  leave_last_order(edit world, 10_000_000)
+  id = put_heap(edit world, Minerals { salt: 1_000_000 })
+  player = Player.paused(world, width: 1280, height: 720)
+  player.click_heap(id)
+  expect player.messages() == ["That heap suits no order. They've all been filled."]
+  expect player.saved_world().yard.promised.is_empty()
+  player.tab.click("Orders")
+  expect player.tab.is_visible("There are none left to fill.")
+  expect player.tab.is_visible("Filled: 9 of 9")
+}

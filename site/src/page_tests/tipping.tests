@@ -86,6 +86,19 @@ test "a tip that can't be made is refused with the reason, and the crew stays on
   expect player.heap_labels().has("84.43%") and player.tab.is_checked("Crew")
 }
 
+test "a heap that's carried over the toolbar and back is still tipped" {
+  set_time_limit(15m)
+  player = Player.paused(World(1), width: 1280, height: 720)
+  player.point_at_heap(1)
+  player.tab.pointer_down()
+  rake = player.tab.bounding_box("Rake")
+  player.tab.point_at(css("canvas"), rake.x + rake.width / 2.0, rake.y + rake.height / 2.0)
+  player.point_at_heap(2)
+  expect player.tab.is_visible("Let go to tip")
+  player.tab.pointer_up()
+  expect player.heap_labels() == ["75.00%", "91.38%"]
+}
+
 // A pixel of the heap that has this label, however the view has been zoomed or moved.
 fn Player.find_heap(self, label: Str) -> (F64, F64) {
   box = @tab.bounding_box(css(".heap-label", text: label))

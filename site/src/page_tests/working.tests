@@ -191,3 +191,12 @@ test "a player who works alone is shown what's due, until it's done" {
   wait(6s)
   expect player.tab.texts(css(".hint")) == ["Fill", "Rake the salt"]
 }
+
+test "a sea gate that's open while its pond runs into the next has a hint to shut it" {
+  set_time_limit(15m)
+  player = Player.paused(World(1), width: 1280, height: 720)
+  player.click(0, 1.5)
+  player.click(7, 2.5)
+  expect player.tab.texts(css(".hint")) == ["Shut", "Drain", "Fill"]
+  expect player.distance_to(css(".hint", text: "Shut"), 0, 1.5) < 1.1
+}

@@ -1,6 +1,7 @@
 // Zooming and moving the view.
 import test_tabs { css }
 import ../testing/player { Player }
+import ../world { World }
 
 with test_tabs
 
@@ -39,4 +40,14 @@ test "keys zoom in, and the view follows the cursor, which goes the way that the
 
   player.tab.press("0")
   expect player.distance_to(css(".cursor"), 1.5, 1.5) < 0.1
+}
+
+test "resizing the window ends the zoom" {
+  set_time_limit(15m)
+  var player = Player.paused(World(1), width: 1280, height: 720)
+  at_first = player.tab.bounding_boxes(css(".heap-label"))
+  player.wheel_in()
+  expect player.tab.bounding_boxes(css(".heap-label")) != at_first
+  for width in [1200, 1280] { player.resize(width, 720) }
+  expect player.tab.bounding_boxes(css(".heap-label")) == at_first
 }
