@@ -62,7 +62,7 @@ pub fn advance(seconds: F64, is_held: Bool) {
   // Only what has just happened is told, so a reload tells nothing again.
   news = @world.yard.orders.filled[already_filled..]
   for filled in news {
-    toasts.show(wording.news_of(filled), kind: :success, duration: 9s)
+    toasts.show(wording.news_of_order(filled), kind: :success, duration: 9s)
   }
 
   if not news.is_empty() and @world.yard.orders.are_all_filled() { celebrate() }
@@ -85,24 +85,32 @@ pub fn pick_up(tool: Tool) {
   heed(@hand.pick_up(tool, edit @world))
 }
 
-// A player who works a gate or rakes has taken over, however the stroke came to an end.
+// Acts on what a stroke has done, however it came to an end.
 fn heed(deed: Deed?) {
-  if deed is none { return }
-  if deed is some(:refused(why)) { return toasts.show(wording.refusal(why, @world.yard.orders)) }
-  if deed is some(:tipped(tip)) {
-    return toasts.show(wording.news_of_tip(tip, @world.yard.orders))
-  }
+  done = deed else return
+  if done is :worked_gate | :raked(_) { take_over() }
+  tell_of(done)
+}
 
+// A player who works a gate or rakes has taken over from the crew, and is shown what's now due.
+fn take_over() {
   if @world.crew.is_working {
     set_crew_working(false)
     toasts.show("The works are yours. Switch the crew on to hand them back.")
   }
 
-  if deed is some(:raked(pile)) {
-    toasts.show("You raked {wording.heap_summary(pile, @world.yard.orders)}")
-  }
-
   @world.review()
+}
+
+// A gate that swings, or a flag that comes or goes, speaks for itself.
+fn tell_of(deed: Deed) {
+  orders = @world.yard.orders
+  match deed {
+    :worked_gate | :toggled_promise => {}
+    :raked(pile) => toasts.show("You raked {wording.heap_summary(pile, orders)}")
+    :promise_refused(why) => toasts.show(wording.promise_refusal(why, orders))
+    :tried_tip(outcome) => toasts.show(wording.news_of_tip(outcome, orders))
+  }
 }
 
 // ## The pointer

@@ -9,9 +9,9 @@ import ./rules/stock { HeapId }
 import ./rules/walls { Barrier, Walls }
 import ./sight
 import ./world { World }
-import ./yard { Grip, Refusal, Tip }
+import ./yard { Grip, PromiseRefusal, TipOutcome }
 
-pub table Tool | label: Str | tip: Str {
+pub table Tool | label: Str | tooltip: Str {
   tend         | "Tend"     | "Click a gate to open it, or a heap to promise it. Drag one heap onto another to tip it"
   rake         | "Rake"     | "Drag over a pond to rake its crust into a heap"
   wall         | "Wall"     | "Drag to draw a wall"
@@ -39,7 +39,12 @@ pub type Hand {
 }
 
 // What a stroke has done that the page may want to tell of.
-pub type Deed = worked_gate | raked(Minerals) | refused(Refusal) | tipped(Tip)
+pub type Deed =
+  | worked_gate
+  | raked(Minerals)
+  | toggled_promise
+  | promise_refused(PromiseRefusal)
+  | tried_tip(TipOutcome)
 
 pub fn Hand.new(view: View) -> Hand { Hand { view } }
 
@@ -141,7 +146,7 @@ fn Hand.tip_aimed_at(self, world: World) -> (Grip, HeapId)? {
 }
 
 // What would come of letting go here, if a heap is held over another.
-pub fn Hand.foresee_tip(self, world: World) -> Tip? {
+pub fn Hand.foresee_tip(self, world: World) -> TipOutcome? {
   (held, onto) = try @tip_aimed_at(world)
   world.yard.foresee_tip(held, onto, world.works.stock)
 }
@@ -170,7 +175,7 @@ pub fn Hand.release(edit self, edit world: World) -> Deed? {
 
   // A heap that's carried is tipped onto the one that it's over, or else nothing changes at all.
   claim if (old self).tip_aimed_at(old world) is some((held, onto)) {
-    result is some(:tipped(tip)) and world.has_tipped(held, onto, tip, old world)
+    result is some(:tried_tip(tip)) and world.has_tipped(held, onto, tip, old world)
   } else {
     world.works.stock == old world.works.stock
       and ((old self).carried() is none or (result is none and identical(world, old world)))
@@ -178,7 +183,7 @@ pub fn Hand.release(edit self, edit world: World) -> Deed? {
 
   // What the player was shown is what happens.
   claim (old self).foresee_tip(old world)
-    == if result is some(:tipped(tip)) { some(tip) } else { none }
+    == if result is some(:tried_tip(tip)) { some(tip) } else { none }
 
   // Letting go of a stroke that was broken off does nothing.
   claim (old self).is_in_stroke() or (result is none and identical(world, old world))
@@ -188,7 +193,11 @@ pub fn Hand.release(edit self, edit world: World) -> Deed? {
   stroke = try @stroke.take()
   @tool.work_on(edges, edit world.walls())
   if @tool == :tend and not edges.is_empty() { return :worked_gate }
-  if @heap_clicked(stroke, world) is some(id) { return :refused(try world.toggle_promise(id)) }
+  if @heap_clicked(stroke, world) is some(id) {
+    refusal = world.toggle_promise(id)
+    return if refusal is some(why) { :promise_refused(why) } else { :toggled_promise }
+  }
+
   :raked(try world.finish_stroke())
 }
 
@@ -196,7 +205,7 @@ fn Hand.let_go_of_heap(edit self, edit world: World) -> Deed? {
   aim = @tip_aimed_at(world)
   @stroke = none
   (held, onto) = try aim
-  :tipped(world.tip(held, onto))
+  :tried_tip(world.tip(held, onto))
 }
 
 // A drag that only ends on a heap isn't a click on it.

@@ -150,20 +150,22 @@ test "a click with Tend promises a heap or takes it back, but no drag or other t
   }
 
   var tipped = copy world
-  expect drag(edit tipped, :tend, [yard.place_of(1), clean]) is some(:tipped(_))
+  expect drag(edit tipped, :tend, [yard.place_of(1), clean]) is some(:tried_tip(_))
   expect tipped.yard.promised.is_empty()
 
   expect world.yard.promised.is_empty()
-  expect drag(edit world, :tend, [clean, clean + 0.2]) is none and world.yard.promised == [2]
-  expect drag(edit world, :tend, [clean]) is none and world.yard.promised.is_empty()
+  expect drag(edit world, :tend, [clean, clean + 0.2]) == :toggled_promise
+  expect world.yard.promised == [2]
+  expect drag(edit world, :tend, [clean]) == :toggled_promise and world.yard.promised.is_empty()
 }
 
 test "a heap that a salter is raking is refused until it's finished" {
   var world = World(1)
   while not world.yard.is_growing(3) { world.advance(0.05) }
-  expect drag(edit world, :tend, [yard.place_of(3)]) == :refused(:unfinished)
+  expect drag(edit world, :tend, [yard.place_of(3)]) == :promise_refused(:unfinished)
   while world.yard.is_growing(3) { world.advance(0.05) }
-  expect drag(edit world, :tend, [yard.place_of(3)]) is none and world.yard.promised == [3]
+  expect drag(edit world, :tend, [yard.place_of(3)]) == :toggled_promise
+  expect world.yard.promised == [3]
 }
 
 test "a drag with Tend tips its heap onto the one where it ends, and none that it passed over" {
@@ -171,7 +173,7 @@ test "a drag with Tend tips its heap onto the one where it ends, and none that i
   before = copy world.works.stock.heaps
   path = [yard.place_of(0), yard.place_of(1), vec2(0, 4.5), yard.place_of(2)]
   joined = before[0].plus(before[2])
-  expect drag(edit world, :tend, path) == :tipped(:makes(joined))
+  expect drag(edit world, :tend, path) == :tried_tip(:makes(joined))
   expect world.works.stock.heaps[..3] == [Minerals {}, before[1], joined]
   expect world.works.walls == World(1).works.walls
 }
@@ -210,7 +212,7 @@ test "a heap that's sold while it's carried isn't tipped, and nor is the next in
   // The next heap there has just the same grams.
   if each(true, false) { expect put_heap(edit world, pile) == 0 }
   before = world.kept()
-  expect hand.release(edit world) == :tipped(:sold) and world.kept() == before
+  expect hand.release(edit world) == :tried_tip(:refused(:sold)) and world.kept() == before
 }
 
 test "a heap that's finished while it's carried is tipped whole" {
@@ -220,7 +222,7 @@ test "a heap that's finished while it's carried is tipped whole" {
   hand.move_to(yard.place_of(2), edit world)
   while world.yard.is_growing(3) { world.advance(0.05) }
   joined = world.works.stock.heaps[2].plus(world.works.stock.heaps[3])
-  expect hand.release(edit world) == :tipped(:makes(joined))
+  expect hand.release(edit world) == :tried_tip(:makes(joined))
 }
 
 test "a click on a label that lies by a gate is on the heap, and one beside it works the gate" {

@@ -254,7 +254,7 @@ test "with the crew at work, a player who tips all onto one heap loses no gram t
       is_ready = pile.weight() > 0 and not world.yard.is_growing(id)
       hand.press(yard.place_of(id), edit world)
       hand.move_to(yard.place_of(0), edit world)
-      expect (hand.release(edit world) is some(:tipped(:makes(_)))) == is_ready
+      expect (hand.release(edit world) is some(:tried_tip(:makes(_)))) == is_ready
       if is_ready { (total, world) = (total.plus(pile), reloaded(world)) }
     }
 

@@ -11,7 +11,7 @@ import ./rules/plan
 import ./rules/stock { HeapId }
 import ./rules/weather
 import ./rules/works { Works }
-import ./yard { Grip, KeptYard, Raker, Refusal, Snapshot, Tip, Yard }
+import ./yard { Grip, KeptYard, PromiseRefusal, Raker, Snapshot, TipOutcome, Yard }
 import ./rules/walls { Walls }
 
 const tick_seconds = 1.0 / F64(weather.ticks_a_second)
@@ -180,14 +180,14 @@ pub fn World.finish_stroke(edit self) -> Minerals? {
   @yard.finish_heap(:player, @works.stock)
 }
 
-pub fn World.toggle_promise(edit self, id: HeapId) -> Refusal? {
+pub fn World.toggle_promise(edit self, id: HeapId) -> PromiseRefusal? {
   claim identical(@works, old @works) and identical(@crew, old @crew)
 
   @yard.toggle_promise(id, @works.stock)
 }
 
 // The player tips one heap onto another.
-pub fn World.tip(edit self, held: Grip, onto: HeapId) -> Tip {
+pub fn World.tip(edit self, held: Grip, onto: HeapId) -> TipOutcome {
   proved require held.place != onto
   claim @has_tipped(held, onto, result, old self)
 
@@ -196,7 +196,13 @@ pub fn World.tip(edit self, held: Grip, onto: HeapId) -> Tip {
 
 // Whether the tip came out as foreseen, and changed the two heaps or nothing. The yard has the
 // coins, the orders, the promises and the heaps' ages.
-pub spec fn World.has_tipped(self, held: Grip, onto: HeapId, tip: Tip, before: World) -> Bool {
+pub spec fn World.has_tipped(
+  self,
+  held: Grip,
+  onto: HeapId,
+  tip: TipOutcome,
+  before: World,
+) -> Bool {
   tip == before.yard.foresee_tip(held, onto, before.works.stock)
     and identical(@yard, before.yard)
     and identical(@crew, before.crew)

@@ -24,7 +24,7 @@ fn rake_pond(edit world: World, plot: PlotId) -> Minerals {
   world.finish_stroke() else panic("There was nothing to rake.")
 }
 
-fn promise(edit world: World, pile: Minerals) -> Refusal? {
+fn promise(edit world: World, pile: Minerals) -> PromiseRefusal? {
   world.toggle_promise(world.works.stock.heaps.find(pile) else panic("There's no such heap."))
 }
 
@@ -181,7 +181,7 @@ test "the help's three ways give heaps that reach the shares of the third orders
   expect heap.share(rake_pond(edit world, pan), :bitter) >= 4100
 }
 
-fn tip(edit world: World, from: HeapId, onto: HeapId) -> Tip {
+fn tip(edit world: World, from: HeapId, onto: HeapId) -> TipOutcome {
   if from == onto { panic("A tip takes two heaps.") }
   world.tip(world.yard.grip(from), onto)
 }
@@ -253,7 +253,8 @@ test "a salter's heap can't be tipped either way, and ends with just what that j
   while not world.yard.is_growing(3) { world.advance(0.05) }
   var untouched = copy world
   while world.yard.is_growing(3) {
-    expect tip(edit world, 0, 3) == :unfinished and tip(edit world, 3, 0) == :unfinished
+    expect tip(edit world, 0, 3) == :refused(:unfinished)
+    expect tip(edit world, 3, 0) == :refused(:unfinished)
     world.advance(0.05)
     untouched.advance(0.05)
   }
@@ -265,7 +266,7 @@ test "a promised heap can't be tipped either way, until the promise is taken bac
   var world = World(1)
   _ = world.toggle_promise(2)
   (from, onto) = each((1, 2), (2, 1))
-  expect tip(edit world, from, onto) == :promised
+  expect tip(edit world, from, onto) == :refused(:promised)
   expect world.works == World(1).works and world.yard.promised == [2]
   _ = world.toggle_promise(2)
   expect tip(edit world, from, onto) is :makes(_)

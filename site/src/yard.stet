@@ -229,11 +229,10 @@ pub fn Yard.finish_heap(edit self, raker: Raker, stock: Stock) -> Minerals? {
   stock.heaps[try @growing.swap_remove(raker)]
 }
 
-// Why a heap can't be promised.
-pub type Refusal = unfinished | unsuited(Minerals) | too_many
+pub type PromiseRefusal = unfinished | unsuited(Minerals) | too_many
 
 // Promises a heap to the order that it suits, or takes it back if it's promised already.
-pub fn Yard.toggle_promise(edit self, id: HeapId, stock: Stock) -> Refusal? {
+pub fn Yard.toggle_promise(edit self, id: HeapId, stock: Stock) -> PromiseRefusal? {
   spec before = old self
   spec can_promise = not before.is_growing(id)
     and before.orders.suited_by(stock.heaps[id]) is not none
@@ -273,9 +272,10 @@ pub fn Yard.can_lift(self, held: Grip, stock: Stock) -> Bool {
 }
 
 // The heap that a tip makes, or why it can't be made.
-pub type Tip = makes(Minerals) | sold | unfinished | promised
+pub type TipOutcome = makes(Minerals) | refused(TipRefusal)
+pub type TipRefusal = sold | unfinished | promised
 
-pub fn Yard.foresee_tip(self, held: Grip, onto: HeapId, stock: Stock) -> Tip {
+pub fn Yard.foresee_tip(self, held: Grip, onto: HeapId, stock: Stock) -> TipOutcome {
   claim (result is :makes(_))
     == (@grip(held.place) == held and every id in [held.place, onto] {
       stock.heaps[id].weight() > 0
@@ -283,14 +283,14 @@ pub fn Yard.foresee_tip(self, held: Grip, onto: HeapId, stock: Stock) -> Tip {
         and every raker: Raker { @place_kept_for(raker) != id }
     })
 
-  if not @still_has(held, stock) or stock.heaps[onto].weight() == 0 { return :sold }
-  if @is_growing(held.place) or @is_growing(onto) { return :unfinished }
-  if @is_promised(held.place) or @is_promised(onto) { return :promised }
+  if not @still_has(held, stock) or stock.heaps[onto].weight() == 0 { return :refused(:sold) }
+  if @is_growing(held.place) or @is_growing(onto) { return :refused(:unfinished) }
+  if @is_promised(held.place) or @is_promised(onto) { return :refused(:promised) }
   :makes(stock.heaps[held.place].plus(stock.heaps[onto]))
 }
 
 // The yard itself doesn't change, so the joined heap has the age of the one that's tipped onto.
-pub fn Yard.tip(self, held: Grip, onto: HeapId, edit stock: Stock) -> Tip {
+pub fn Yard.tip(self, held: Grip, onto: HeapId, edit stock: Stock) -> TipOutcome {
   proved require held.place != onto
   claim result == @foresee_tip(held, onto, old stock)
   claim if result is :makes(pile) {

@@ -53,8 +53,8 @@ test "heaps are sold oldest first, by the boat or a yard that's full, whoever is
   }
 }
 
-// The model of the orders is written from the ticket, and has a Book for each mineral. A promise
-// names its mineral, where the yard goes by what a heap suits.
+// The model of the orders is written from the rules in README.md, and has a Book for each mineral.
+// A promise names its mineral, where the yard goes by what a heap suits.
 data Book { filled: Int = 0, opened: Int = 0, delivered: Int = 0 }
 
 data Lot {
@@ -87,7 +87,7 @@ fn Model.reaches(self, pile: Minerals, mineral: Mineral) -> Bool {
   @terms(mineral) is some((_, share, _, _)) and pile.grams(mineral) * 1000 >= share * pile.weight()
 }
 
-fn Model.click(edit self, k: Int) -> Refusal? {
+fn Model.click(edit self, k: Int) -> PromiseRefusal? {
   if @lots[k].promised_to.take() is not none { return none }
   if @lots[k].raker is not none { return :unfinished }
   wanted = Mineral.all.first_where(it => @reaches(@lots[k].minerals, it))
@@ -133,11 +133,11 @@ fn Model.rake(edit self, id: HeapId, raker: Raker, pile: Minerals) {
 }
 
 // The lots are in order of age, so the joined one keeps the second's.
-fn Model.tip(edit self, held: Int, onto: Int) -> Tip {
-  first = @lots.find_where(lot => lot.number == held) else return :sold
+fn Model.tip(edit self, held: Int, onto: Int) -> TipOutcome {
+  first = @lots.find_where(lot => lot.number == held) else return :refused(:sold)
   both = [@lots[first], @lots[onto]]
-  if both.any(lot => lot.raker is not none) { return :unfinished }
-  if both.any(lot => lot.promised_to is not none) { return :promised }
+  if both.any(lot => lot.raker is not none) { return :refused(:unfinished) }
+  if both.any(lot => lot.promised_to is not none) { return :refused(:promised) }
   joined = Minerals.by(mineral => both.sum(lot => lot.minerals.grams(mineral)))
   @lots[onto].minerals = joined
   _ = @lots.remove(first)

@@ -8,7 +8,7 @@ import ../rules/minerals { Mineral, Minerals }
 import ../rules/ponds { Pond, Survey }
 import ../rules/stock { HeapId, Stock }
 import ../world { World }
-import ../yard { Tip }
+import ../yard { TipOutcome }
 import ./areas
 import ./spots { Area }
 import ./wording
@@ -29,7 +29,7 @@ fn drop_for(messages: Area?, window: Vec2, top_bar: F32) -> F32 {
   max(F32(area.bottom), window.y * 0.26) - top_bar
 }
 
-type Subject = pond(Pond) | heap(HeapId) | tip(Tip)
+type Subject = pond(Pond) | heap(HeapId) | tip(TipOutcome)
 
 fn subject_of(hand: Hand, world: World) -> Subject? {
   if hand.foresee_tip(world) is some(tip) { return :tip(tip) }
@@ -97,7 +97,7 @@ view HeapFacts(pile: Minerals, is_promised: Bool) {
   <p class="verdict">"{wording.purity(pile)} pure, worth {wording.coins(heap.price(pile))}."</p>
 }
 
-view TipFacts(tip: Tip) {
+view TipFacts(tip: TipOutcome) {
   <h2>
     if tip is :makes(_) { "Let go to tip" } else { "Can't tip" }
   </h2>

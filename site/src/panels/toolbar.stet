@@ -12,7 +12,7 @@ pub view Toolbar(on.ledger, on.help) {
         <button
           class="ghost"
           aria-pressed={game.hand.tool == tool}
-          data-tip={tool.tip}
+          data-tip={tool.tooltip}
           on.click={game.pick_up(tool)}
         >
           <ToolIcon tool={tool}/>

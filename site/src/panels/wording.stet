@@ -2,7 +2,7 @@
 import ../rules/heap { Purity }
 import ../rules/minerals { Grams, Mineral, Minerals }
 import ../rules/orders { Filled, Orders, Terms }
-import ../yard { Refusal, Tip }
+import ../yard { PromiseRefusal, TipOutcome, TipRefusal }
 
 pub fn kilograms(grams: Grams) -> Text {
   if 0 < grams < 1000 { "{grams} g" } else { "{(grams / 1000).with_commas()} kg" }
@@ -45,7 +45,7 @@ pub fn heap_summary(pile: Minerals, orders: Orders) -> Text {
   if order_suited(pile, orders) is some(suited) { "{summary} {suited}" } else { summary }
 }
 
-pub fn refusal(why: Refusal, orders: Orders) -> Text {
+pub fn promise_refusal(why: PromiseRefusal, orders: Orders) -> Text {
   match why {
     :unfinished => "That heap is still being raked. You can promise it once it's finished."
     :too_many => "Only four heaps can be promised at once. Click one with a flag to take it back."
@@ -53,16 +53,20 @@ pub fn refusal(why: Refusal, orders: Orders) -> Text {
   }
 }
 
-pub fn news_of_tip(tip: Tip, orders: Orders) -> Text {
-  match tip {
+table tip_refusal(why: TipRefusal) -> Str {
+  :sold       => "The heap that you picked up has been sold, so there's nothing to tip."
+  :unfinished => "One of those heaps is still being raked. You can tip once it's finished."
+  :promised   => "A promised heap has to stay as it is. Click it to take the promise back first."
+}
+
+pub fn news_of_tip(outcome: TipOutcome, orders: Orders) -> Text {
+  match outcome {
     :makes(pile) => "Together they make {heap_summary(pile, orders)}"
-    :sold => "The heap that you picked up has been sold, so there's nothing to tip."
-    :unfinished => "One of those heaps is still being raked. You can tip once it's finished."
-    :promised => "A promised heap has to stay as it is. Click it to take the promise back first."
+    :refused(why) => tip_refusal(why)
   }
 }
 
-pub fn news_of(filled: Filled) -> Text {
+pub fn news_of_order(filled: Filled) -> Text {
   (terms, reward) = (filled.order.terms, coins(filled.reward()))
   timing = if filled.is_on_time() { "on time" } else { "late" }
   news = "You filled {order_for(terms.mineral)} {timing}, and earned {reward}."
