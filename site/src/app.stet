@@ -7,11 +7,13 @@ import widgets/shortcuts
 import widgets/toasts
 import widgets/tooltips
 import ./boat { Boat }
+import ./camera
 import ./crew { Crew, Salter }
 import ./draw/scene
 import ./game
 import ./hand { Hand }
 import ./keeper
+import ./news
 import ./panels/almanac { Almanac }
 import ./panels/confetti { Confetti }
 import ./panels/help { Action, Help }
@@ -108,7 +110,7 @@ task play {
     game.advance(min(now - last_frame, 250.0) / 1000.0, is_held: @is_held)
     last_frame = now
     graphics.resize_to_display(canvas, most_pixels: 3_000_000)
-    scene.draw(canvas, game.world, game.hand, game.viewpoint)
+    scene.draw(canvas, game.world, game.hand, camera.viewpoint)
   }
 }
 
@@ -141,8 +143,8 @@ fn act(chosen: Action) {
 view Page() {
   <main
     class="light"
-    style.--top-bar="{game.bars.top}px"
-    style.--bottom-bar="{game.bars.bottom}px"
+    style.--top-bar="{camera.bars.top}px"
+    style.--bottom-bar="{camera.bars.bottom}px"
     on.keydown={
       if event.key == "Escape" { game.back_out() }
       if @keys.press(event, help.commands) is some(chosen) and not event.repeat { act(chosen) }
@@ -171,7 +173,7 @@ view Page() {
       if not @has_dialog { <Inspector/> }
       <Toolbar on.ledger={@sheet = :ledger} on.help={@sheet = :help}/>
     }
-    if game.celebrate.running { <Confetti/> }
+    if news.celebrate.running { <Confetti/> }
     if @sheet == :help { <Help on.close={@sheet = none}/> }
     if @sheet == :ledger { <Ledger on.close={@sheet = none}/> }
     if @sheet == :orders { <OrderList on.close={@sheet = none}/> }

@@ -1,22 +1,17 @@
 // The page's state, and the only ways to change it.
 import shading { Vec2, vec2 }
-import extra/gestures { Motion, Placement, Pointers }
-import widgets/toasts
-import ./draw/view { Bars, View }
+import extra/gestures { Motion, Pointers }
+import ./camera
+import ./draw/view { View }
 import ./hand { Deed, Hand, Tool }
-import ./panels/areas
-import ./panels/wording
+import ./news
 import ./rules/land
 import ./world { Pace, World }
 
-const most_zoom = 4.0
-
 pub var pace = Pace.steady
 pub var world = new_world()
-pub var hand = Hand(View(window_size()))
+pub var hand = Hand(View(camera.window))
 pub var strokes_ended = 0
-pub var window = window_size()
-var placement = Placement {}
 var pointers = Pointers()
 
 // Where a press came down, until its stroke starts. A finger's waits for it to slide or lift, since
@@ -30,50 +25,21 @@ var pointer: Vec2? = none
 var cursor = vec2(10, 4.5)
 pub var is_keyed = false
 
-// The bars are measured, since a touch screen, a narrow window or larger text makes them taller.
-pub live bars = Bars {
-  top: F32(areas.almanac.area?.bottom else 0),
-  bottom: if areas.toolbar.area is some(area) { F32(area.bottom - area.top) } else { 0 },
-}
-
-pub live viewpoint = View(@window, bars: @bars)
-  .zoomed(F32(@placement.scale), vec2(F32(@placement.x), F32(@placement.y)))
-
-fn window_size() -> Vec2 {
-  (width, height) = Window.size()
-  vec2(F32(width), F32(height))
-}
-
 pub fn new_world() -> World { World(Random.below(1_000_000)) }
 
 // Puts other works in the place of these. A stroke that's under way goes with the old ones.
 pub fn resume(take other: World, chosen: Pace) {
   (@world, @pace) = (other, chosen)
-  (@hand, @landing, @pointer, @is_keyed) = (Hand(@viewpoint), none, none, false)
-  celebrate.stop()
+  (@hand, @landing, @pointer, @is_keyed) = (Hand(camera.viewpoint), none, none, false)
+  news.celebrate.stop()
 }
 
 pub fn advance(seconds: F64, is_held: Bool) {
-  if window_size() != @window { (@window, @placement) = (window_size(), Placement {}) }
+  camera.fit_window()
   keep_aim()
   already_filled = @world.yard.orders.filled.size
   @world.advance(seconds, pace: if is_held { 0 } else { @pace.times })
-
-  // Only what has just happened is told, so a reload tells nothing again.
-  news = @world.yard.orders.filled[already_filled..]
-  for filled in news {
-    toasts.show(wording.news_of_order(filled), kind: :success, duration: 9s)
-  }
-
-  if not news.is_empty() and @world.yard.orders.are_all_filled() { celebrate() }
-}
-
-// It's no dialog, so that it can't break off a stroke.
-pub action celebrate() {
-  skip if running
-
-  words = wording.celebration(@world.yard.orders.filled)
-  _ = await toasts.show_with_button(words, "Play on", kind: :success, duration: 0s)
+  news.tell_of_orders(@world.yard.orders, already_filled)
 }
 
 pub fn set_pace(chosen: Pace) { @pace = chosen }
@@ -89,35 +55,24 @@ pub fn pick_up(tool: Tool) {
 fn heed(deed: Deed?) {
   done = deed else return
   if done is :worked_gate | :raked(_) { take_over() }
-  tell_of(done)
+  news.tell_of_deed(done, @world.yard.orders)
 }
 
 // A player who works a gate or rakes has taken over from the crew, and is shown what's now due.
 fn take_over() {
   if @world.crew.is_working {
     set_crew_working(false)
-    toasts.show("The works are yours. Switch the crew on to hand them back.")
+    news.tell_of_takeover()
   }
 
   @world.review()
-}
-
-// A gate that swings, or a flag that comes or goes, speaks for itself.
-fn tell_of(deed: Deed) {
-  orders = @world.yard.orders
-  match deed {
-    :worked_gate | :toggled_promise => {}
-    :raked(pile) => toasts.show("You raked {wording.heap_summary(pile, orders)}")
-    :promise_refused(why) => toasts.show(wording.promise_refusal(why, orders))
-    :tried_tip(outcome) => toasts.show(wording.news_of_tip(outcome, orders))
-  }
 }
 
 // ## The pointer
 
 fn pixel_of(event: PointerEvent) -> Vec2 { vec2(F32(event.x), F32(event.y)) }
 
-fn place_of(event: PointerEvent) -> Vec2 { @viewpoint.land_under(pixel_of(event)) }
+fn place_of(event: PointerEvent) -> Vec2 { camera.viewpoint.land_under(pixel_of(event)) }
 
 fn aim(event: PointerEvent) {
   @pointer = pixel_of(event)
@@ -126,8 +81,8 @@ fn aim(event: PointerEvent) {
 
 // The picture can move under a pointer that's still, and the hand stays with the pointer.
 fn keep_aim() {
-  if @hand.view == @viewpoint { return }
-  @hand.look_through(@viewpoint, @pointer, edit @world)
+  if @hand.view == camera.viewpoint { return }
+  @hand.look_through(camera.viewpoint, @pointer, edit @world)
   if @landing is not none { @landing = @hand.at }
 }
 
@@ -169,11 +124,11 @@ fn break_off() {
 // With Tend, a drag that doesn't start on a heap moves the view, if it's zoomed in.
 pub fn move_pointer(event: PointerEvent) {
   leave_keys()
-  can_drag_view = @hand.tool == :tend and not @hand.is_holding_heap() and @placement.scale > 1.0
+  can_drag_view = @hand.tool == :tend and not @hand.is_holding_heap() and camera.is_zoomed_in()
   if @pointers.move(event) is some(motion) {
     if motion.pointer_count > 1 or can_drag_view {
       break_off()
-      return follow(motion)
+      return move_view(motion)
     }
 
     start_stroke()
@@ -205,13 +160,10 @@ pub fn cancel(event: PointerEvent) {
   break_off()
 }
 
-pub fn turn_wheel(event: PointerEvent) { follow(gestures.wheel(event, always_zooms: true)) }
+pub fn turn_wheel(event: PointerEvent) { move_view(gestures.wheel(event, always_zooms: true)) }
 
-// The enlarged picture always covers the window, so the works can't be lost.
-fn follow(motion: Motion) {
-  @placement.follow(motion, min_scale: 1.0, max_scale: most_zoom)
-  @placement.x = @placement.x.clamp(F64(@window.x) * (1.0 - @placement.scale), 0.0)
-  @placement.y = @placement.y.clamp(F64(@window.y) * (1.0 - @placement.scale), 0.0)
+fn move_view(motion: Motion) {
+  camera.follow(motion)
   keep_aim()
 }
 
@@ -229,7 +181,7 @@ pub fn press_key(event: KeyEvent) {
     " " if not @is_keyed => move_cursor(Vec2.zero())
     " " => if not event.repeat { @hand.press(@cursor, edit @world) }
     else => {
-      follow(gestures.key(event, F64(@window.x), F64(@window.y)) else return)
+      move_view(gestures.key(event, F64(camera.window.x), F64(camera.window.y)) else return)
       if @is_keyed { follow_cursor() }
     }
   }
@@ -247,16 +199,11 @@ pub fn leave_keys() {
 
 // Steps of half a plot reach every corner, gate, plot and heap.
 fn move_cursor(on_screen: Vec2) {
-  moved = @cursor + @viewpoint.turn(on_screen) / 2
+  moved = @cursor + camera.viewpoint.turn(on_screen) / 2
   @cursor = moved.max(vec2(0, -1.5)).min(vec2(land.columns, land.rows))
   (@pointer, @is_keyed) = (none, true)
   @hand.move_to(@cursor, edit @world)
   follow_cursor()
 }
 
-// Keeps the cursor in the middle half of the window, as far as the zoom allows.
-fn follow_cursor() {
-  pixel = @viewpoint.pixel_of(@cursor)
-  shift = (pixel.max(@window / 4).min(@window * 0.75) - pixel).to_f64()
-  follow(Motion { x: 0.0, y: 0.0, dx: shift.x, dy: shift.y })
-}
+fn follow_cursor() { move_view(camera.motion_toward(@cursor)) }

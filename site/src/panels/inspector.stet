@@ -1,5 +1,6 @@
 // A card that tells what's in the pond or the heap under the pointer, or what a tip would make.
 import shading { Vec2 }
+import ../camera
 import ../game
 import ../hand { Hand }
 import ../places
@@ -39,16 +40,16 @@ fn subject_of(hand: Hand, world: World) -> Subject? {
 
 pub view Inspector() {
   live subject = subject_of(game.hand, game.world)
-  live pixel = game.viewpoint.pixel_of(game.hand.at else Vec2.zero())
+  live pixel = camera.viewpoint.pixel_of(game.hand.at else Vec2.zero())
   live top = if @subject is some(:heap(_) | :tip(_)) { near_top_for_heap } else { near_top }
-  live drop = drop_for(areas.messages.area, game.window, game.bars.top)
+  live drop = drop_for(areas.messages.area, camera.window, camera.bars.top)
 
   if @subject is some(subject) {
     <aside
       class="panel inspector"
       class.near-left={@pixel.x < near_left}
-      class.near-top={@pixel.y < game.bars.top + @drop + @top}
-      class.in-lower-half={@pixel.y > game.window.y / 2}
+      class.near-top={@pixel.y < camera.bars.top + @drop + @top}
+      class.in-lower-half={@pixel.y > camera.window.y / 2}
       style.--drop="{@drop}px"
     >
       match subject {

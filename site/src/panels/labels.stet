@@ -1,5 +1,6 @@
 // Words that are pinned to places in the picture.
 import shading { Vec2, vec2 }
+import ../camera
 import ../crew
 import ../draw/view { View }
 import ../game
@@ -27,7 +28,7 @@ pub view Labels() {
 }
 
 view HeapLabel(id: HeapId) {
-  live label = sight.label_of(id, game.world, game.viewpoint)
+  live label = sight.label_of(id, game.world, camera.viewpoint)
 
   <span
     class="heap-label"
@@ -43,9 +44,9 @@ view HeapLabel(id: HeapId) {
 view Hints() {
   live due = game.world.due
   live taken = [areas.messages.area, areas.almanac.area, areas.toolbar.area].filter_map(it => it)
-    + spots.round_window(game.window.x.to_int_clamped(), game.window.y.to_int_clamped())
+    + spots.round_window(camera.window.x.to_int_clamped(), camera.window.y.to_int_clamped())
   live placed =
-    spots.for_hints(@due.map(chore => hint_for(chore, game.viewpoint)), areas.card.area, @taken)
+    spots.for_hints(@due.map(chore => hint_for(chore, camera.viewpoint)), areas.card.area, @taken)
 
   for number, spot in @placed key number {
     <span
@@ -71,7 +72,7 @@ fn hint_for(chore: Chore, view: View) -> Hint {
 }
 
 view Pinned(at: Vec2, children: view(), ...span) {
-  live pixel = game.viewpoint.pixel_of(at)
+  live pixel = camera.viewpoint.pixel_of(at)
 
   <span style.left="{@pixel.x}px" style.top="{@pixel.y}px" ...>children()</span>
 }
