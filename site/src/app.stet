@@ -51,7 +51,7 @@ claim never uses Orders.deliver except [Yard.load]
 claim never uses Yard.rake except [Hand.move_to, Salter.walk]
 
 claim never uses Yard.finish_heap except [
-  Hand.break_off,
+  Hand.drop_stroke,
   Hand.release,
   Salter.finish,
   Crew.set_working,
@@ -114,18 +114,10 @@ task play {
   }
 }
 
-// The picture doesn't hear a finger that's on a message or a bar, so the whole page listens. Any
-// press ends the drag before it. A touch also counts the fingers that were down already, even one
-// that the browser has taken for scrolling.
-task watch_for_pinches {
-  document.on_pointerdown(_ => game.drop_drag(), capture: true)
-  document.on_touchstart(event => if event.touches.size > 1 { game.drop_drag() }, capture: true)
-}
-
-task back_out_for_dialog {
+task break_off_for_dialog {
   run while @has_dialog
 
-  game.back_out()
+  game.break_off(:dialog)
 }
 
 fn act(chosen: Action) {
@@ -146,7 +138,7 @@ view Page() {
     style.--top-bar="{camera.bars.top}px"
     style.--bottom-bar="{camera.bars.bottom}px"
     on.keydown={
-      if event.key == "Escape" { game.back_out() }
+      if event.key == "Escape" { game.break_off(:escape) }
       if @keys.press(event, help.commands) is some(chosen) and not event.repeat { act(chosen) }
     }
   >
@@ -155,15 +147,15 @@ view Page() {
       tabindex="0"
       aria-label="A seaside salt works. Its ponds step down from the sea, and turn from blue through green to pink. The arrow keys move a cursor, and Space uses the tool."
       on.mount={@screen = element}
-      on.pointerdown={game.press(event)}
+      on.pointerdown={game.press_pointer(event)}
       on.pointermove={game.move_pointer(event)}
-      on.pointerup={game.release(event)}
+      on.pointerup={game.release_pointer(event)}
       on.wheel.prevent={game.turn_wheel(event)}
-      on.pointercancel={game.cancel(event)}
-      on.pointerleave={if not event.touch { game.cancel(event) }}
+      on.pointercancel={game.lose_pointer(event)}
+      on.pointerleave={if not event.touch { game.lose_pointer(event) }}
       on.keydown={game.press_key(event)}
       on.keyup={game.release_key(event)}
-      on.blur={game.leave_keys()}
+      on.blur={game.break_off(:focus_lost)}
     ></canvas>
     if @has_gpu == false {
       <p class="panel no-gpu">"This page needs WebGPU."</p>

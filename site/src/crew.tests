@@ -72,7 +72,7 @@ test "a salter's heap is neither sold nor shared, however many the player starts
   _ = hand.pick_up(:rake, edit world)
   for k in 0..12 {
     hand.press(vec2(F32(k % 6), F32(k / 6)) + 0.5, edit world)
-    _ = hand.cancel(edit world)
+    _ = hand.withdraw(edit world)
   }
 
   expect world.yard.tosses.size == 13

@@ -52,10 +52,11 @@ pub fn Hand.pick_up(edit self, tool: Tool, edit world: World) -> Deed? {
   claim tells_of_heap(result, world, old world)
 
   @tool = tool
-  @break_off(edit world)
+  @drop_stroke(edit world)
 }
 
-pub fn Hand.cancel(edit self, edit world: World) -> Deed? {
+// Takes the hand off the works, which breaks off any stroke.
+pub fn Hand.withdraw(edit self, edit world: World) -> Deed? {
   claim tells_of_heap(result, world, old world)
 
   // Breaking off never tips, promises, builds, digs or works a gate, and leaves no stroke that
@@ -64,11 +65,11 @@ pub fn Hand.cancel(edit self, edit world: World) -> Deed? {
   claim not @is_in_stroke()
 
   @at = none
-  @break_off(edit world)
+  @drop_stroke(edit world)
 }
 
 // What the stroke has raked so far stays in the yard, as a finished heap.
-fn Hand.break_off(edit self, edit world: World) -> Deed? {
+fn Hand.drop_stroke(edit self, edit world: World) -> Deed? {
   @stroke = none
   :raked(try world.finish_stroke())
 }
@@ -90,7 +91,7 @@ pub fn Hand.press(edit self, at: Vec2, edit world: World) {
       == (old world.snapshot()).in_crusts(mineral) - world.snapshot().in_crusts(mineral)
   }
 
-  _ = @break_off(edit world)
+  _ = @drop_stroke(edit world)
   (@at, @stroke) = (at, Stroke { start: at, held: @grip_at(at, world) })
   world.flock.startle(at, world.works.stock)
   @move_to(at, edit world)

@@ -41,7 +41,7 @@ test "however a stroke is broken off, its heap is finished, and the next stroke 
   hand.press(vec2(16.5, 0.5), edit world)
   expect world.yard.is_growing(3)
   match each(0..3) {
-    0 => expect hand.cancel(edit world) == :raked(crusts[0])
+    0 => expect hand.withdraw(edit world) == :raked(crusts[0])
     1 => expect hand.pick_up(:rake, edit world) == :raked(crusts[0])
     else => hand.press(vec2(16.5, -5), edit world)
   }
@@ -121,7 +121,7 @@ test "a stroke that's canceled builds nothing" {
   _ = hand.pick_up(:wall, edit world)
   hand.press(vec2(12, 8), edit world)
   hand.move_to(vec2(12, 11), edit world)
-  _ = hand.cancel(edit world)
+  _ = hand.withdraw(edit world)
   expect hand.release(edit world) is none and world.works.walls == World(1).works.walls
 }
 
@@ -196,7 +196,7 @@ test "no other tool tips, and nor does a drag that's broken off" {
 
   hand.press(from, edit world)
   hand.move_to(onto, edit world)
-  _ = if each(true, false) { hand.cancel(edit world) } else { hand.pick_up(:tend, edit world) }
+  _ = if each(true, false) { hand.withdraw(edit world) } else { hand.pick_up(:tend, edit world) }
   hand.move_to(onto, edit world)
   expect hand.release(edit world) is none and world.works.stock == World(1).works.stock
 }

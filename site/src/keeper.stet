@@ -106,7 +106,7 @@ fn has_works() -> Bool {
   if Storage.get(:local, holder_key) is some(holder) and holder != @known_holder {
     @whereabouts = :in_another_tab
     ask_to_start_again.stop()
-    game.lose_works()
+    game.break_off(:works_lost)
   }
 
   @whereabouts == :here

@@ -22,7 +22,7 @@ pub view Labels() {
   if @are_flats_bare and game.hand.tool != :wall {
     <Pinned at={vec2(13.5, 9.5)} class="invitation">"Wall in ponds of your own here"</Pinned>
   }
-  if game.is_keyed and game.hand.at is some(at) {
+  if game.shows_cursor and game.hand.at is some(at) {
     <Pinned at={at} class="cursor" aria-hidden="true">"+"</Pinned>
   }
 }
