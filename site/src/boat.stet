@@ -1,9 +1,10 @@
 // The boat that calls every other day, and buys the promised heaps and the older ones.
 import json { Json }
 import shading { Vec2, saturate, vec2 }
+import ./rakers { Raker }
 import ./rules/minerals { Minerals }
 import ./rules/stock { HeapId, Stock }
-import ./yard { Raker, Yard }
+import ./yard { Yard }
 
 // These are seconds into a voyage.
 const moors: F32 = 14

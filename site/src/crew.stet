@@ -2,12 +2,13 @@
 import json { Json }
 import shading { Vec2, sign, vec2 }
 import ./places
+import ./rakers { Raker, crew_size }
 import ./routes
 import ./rules/chores { Chore, chores }
 import ./rules/land { PlotId }
 import ./rules/walls { Walls }
 import ./rules/works { Works }
-import ./yard { Raker, Yard, crew_size }
+import ./yard { Yard }
 
 // In plots a second.
 const walking_speed: F32 = 2.2

@@ -12,9 +12,11 @@ fn harvest(edit world: World, days: Int) -> List<(PlotId, Minerals)> {
   var finished = List<(PlotId, Minerals)>(), growing = Map<HeapId, PlotId>()
   while world.works.day() < days {
     world.advance(0.25)
-    for toss in world.yard.tosses { _ = growing.get_or_insert(toss.to, toss.from) }
+    for toss in world.yard.scenery.tosses { _ = growing.get_or_insert(toss.to, toss.from) }
     for id, plot in copy growing {
-      if world.yard.tosses.any(toss => toss.to == id) or world.yard.is_growing(id) { continue }
+      if world.yard.scenery.tosses.any(toss => toss.to == id) or world.yard.is_growing(id) {
+        continue
+      }
 
       finished.push((plot, world.works.stock.heaps[id]))
       _ = growing.swap_remove(id)
@@ -65,8 +67,8 @@ test "the crew works a line of ponds that the player builds" {
 
 test "a salter's heap is neither sold nor shared, however many the player starts meanwhile" {
   var world = World(1), hand = Hand(desktop)
-  while world.yard.tosses.is_empty() { world.advance(0.05) }
-  first = world.yard.tosses[0]
+  while world.yard.scenery.tosses.is_empty() { world.advance(0.05) }
+  first = world.yard.scenery.tosses[0]
 
   // It's the page that stands the crew down, so here they keep their jobs.
   _ = hand.pick_up(:rake, edit world)
@@ -75,7 +77,7 @@ test "a salter's heap is neither sold nor shared, however many the player starts
     _ = hand.withdraw(edit world)
   }
 
-  expect world.yard.tosses.size == 13
+  expect world.yard.scenery.tosses.size == 13
   expect world.works.stock.heaps[first.to] == first.crust
 }
 

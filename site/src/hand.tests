@@ -143,14 +143,14 @@ test "the dike stands and the crew stays ashore, through days of scribbling with
 
 test "a click with Tend promises a heap or takes it back, but no drag or other tool does" {
   var world = World(1)
-  (clean, beside) = (yard.place_of(2), yard.place_of(3))
+  (clean, beside) = (places.of_heap(2), places.of_heap(3))
   for tool in [Tool.rake, :wall, :gate, :dig] { _ = drag(edit world, tool, [clean]) }
   for path in [[beside, clean], [clean, beside], [beside, beside]] {
     expect drag(edit world, :tend, path) is none
   }
 
   var tipped = copy world
-  expect drag(edit tipped, :tend, [yard.place_of(1), clean]) is some(:tried_tip(_))
+  expect drag(edit tipped, :tend, [places.of_heap(1), clean]) is some(:tried_tip(_))
   expect tipped.yard.promised.is_empty()
 
   expect world.yard.promised.is_empty()
@@ -162,16 +162,16 @@ test "a click with Tend promises a heap or takes it back, but no drag or other t
 test "a heap that a salter is raking is refused until it's finished" {
   var world = World(1)
   while not world.yard.is_growing(3) { world.advance(0.05) }
-  expect drag(edit world, :tend, [yard.place_of(3)]) == :promise_refused(:unfinished)
+  expect drag(edit world, :tend, [places.of_heap(3)]) == :promise_refused(:unfinished)
   while world.yard.is_growing(3) { world.advance(0.05) }
-  expect drag(edit world, :tend, [yard.place_of(3)]) == :toggled_promise
+  expect drag(edit world, :tend, [places.of_heap(3)]) == :toggled_promise
   expect world.yard.promised == [3]
 }
 
 test "a drag with Tend tips its heap onto the one where it ends, and none that it passed over" {
   var world = World(1)
   before = copy world.works.stock.heaps
-  path = [yard.place_of(0), yard.place_of(1), vec2(0, 4.5), yard.place_of(2)]
+  path = [places.of_heap(0), places.of_heap(1), vec2(0, 4.5), places.of_heap(2)]
   joined = before[0].plus(before[2])
   expect drag(edit world, :tend, path) == :tried_tip(:makes(joined))
   expect world.works.stock.heaps[..3] == [Minerals {}, before[1], joined]
@@ -180,16 +180,16 @@ test "a drag with Tend tips its heap onto the one where it ends, and none that i
 
 test "a heap that's let go at an empty place, a gate or back at home changes and marks nothing" {
   var world = World(1), hand = Hand(desktop)
-  hand.press(yard.place_of(2), edit world)
-  hand.move_to(yard.place_of(1), edit world)
-  hand.move_to(each(yard.place_of(5), vec2(0, 4.5), yard.place_of(2)), edit world)
+  hand.press(places.of_heap(2), edit world)
+  hand.move_to(places.of_heap(1), edit world)
+  hand.move_to(each(places.of_heap(5), vec2(0, 4.5), places.of_heap(2)), edit world)
   expect hand.targets(world).is_empty() and hand.tip_aimed_at(world) is none
   expect hand.release(edit world) is none and world.kept() == World(1).kept()
 }
 
 test "no other tool tips, and nor does a drag that's broken off" {
   var world = World(1), hand = Hand(desktop)
-  (from, onto) = (yard.place_of(2), yard.place_of(1))
+  (from, onto) = (places.of_heap(2), places.of_heap(1))
   for tool in [Tool.rake, :wall, :gate, :dig] {
     expect drag(edit world, tool, [from, onto]) is none
   }
@@ -204,8 +204,8 @@ test "no other tool tips, and nor does a drag that's broken off" {
 test "a heap that's sold while it's carried isn't tipped, and nor is the next in its place" {
   set_time_limit(3m)
   var world = World(1), hand = Hand(desktop)
-  hand.press(yard.place_of(0), edit world)
-  hand.move_to(yard.place_of(2), edit world)
+  hand.press(places.of_heap(0), edit world)
+  hand.move_to(places.of_heap(2), edit world)
   pile = world.works.stock.heaps[0]
   while world.yard.coins == 0 { world.advance(0.05) }
 
@@ -218,8 +218,8 @@ test "a heap that's sold while it's carried isn't tipped, and nor is the next in
 test "a heap that's finished while it's carried is tipped whole" {
   var world = World(1), hand = Hand(desktop)
   while not world.yard.is_growing(3) { world.advance(0.05) }
-  hand.press(yard.place_of(3), edit world)
-  hand.move_to(yard.place_of(2), edit world)
+  hand.press(places.of_heap(3), edit world)
+  hand.move_to(places.of_heap(2), edit world)
   while world.yard.is_growing(3) { world.advance(0.05) }
   joined = world.works.stock.heaps[2].plus(world.works.stock.heaps[3])
   expect hand.release(edit world) == :tried_tip(:makes(joined))

@@ -1,12 +1,19 @@
 // Converts between the grid of the rules and exact places on the land.
 import shading { Vec2, floor, round, vec2 }
 import ./rules/land { Corner, Edge, PlotId }
+import ./rules/stock { HeapId }
+
+// In plots.
+pub const heap_spacing: F32 = 1.66
 
 pub fn of_corner(corner: Corner) -> Vec2 { vec2(F32(corner.x), F32(corner.y)) }
 
 pub fn of_edge(edge: Edge) -> Vec2 { (of_corner(edge.start) + of_corner(edge.end())) / 2 }
 
 pub fn of_plot(id: PlotId) -> Vec2 { vec2(F32(id % land.columns), F32(id / land.columns)) + 0.5 }
+
+// The heaps stand in a row, in the yard to the north of the ponds.
+pub fn of_heap(id: HeapId) -> Vec2 { vec2(3.6 + F32(id) * heap_spacing, -1.75) }
 
 pub fn middle_of(plots: [PlotId]) -> Vec2 {
   var sum = Vec2.zero()

@@ -1,17 +1,18 @@
 import random
 import shading { vec2 }
 import ./hand { Hand, Tool }
+import ./places
 import ./rules/heap
 import ./rules/land { south_from }
 import ./rules/minerals { Mineral, Minerals }
 import ./rules/orders { Orders }
 import ./rules/stock { HeapId, heap_count }
 import ./rules/weather { ticks_a_day, ticks_an_hour }
+import ./scenery { Toss }
 import ./testing/saves { add_to, before_orders }
 import ./testing/worlds {
   deliver, desktop, leave_last_order, put_promised, run_until, tick_at, with_bare_yard,
 }
-import ./yard { Toss }
 
 fn reloaded(world: World) -> World { read(write(world, :paused)).0 }
 
@@ -68,14 +69,14 @@ test "a salter who was part of the way through a pan rakes the rest into one new
   var world = World(1)
   pan = [16, 17, 18, 19, 36, 37, 38, 39, 56, 57, 58, 59]
   raked = each(1, 6, 11)
-  while pan.count(id => world.yard.furrows[id] > 0) < raked { world.advance(0.05) }
-  left = pan.filter(id => world.yard.furrows[id] == 0)
+  while pan.count(id => world.yard.scenery.furrows[id] > 0) < raked { world.advance(0.05) }
+  left = pan.filter(id => world.yard.scenery.furrows[id] == 0)
 
   // A second reload comes before the salter has got back to the pan.
   var loaded = reloaded(reloaded(world)), tosses = Map<Int, Toss>()
   for _ in 0..400 {
     loaded.advance(0.05)
-    for toss in loaded.yard.tosses {
+    for toss in loaded.yard.scenery.tosses {
       if pan.has(toss.from) { tosses[toss.from] = toss }
     }
   }
@@ -252,8 +253,8 @@ test "with the crew at work, a player who tips all onto one heap loses no gram t
     for id in 1..heap_count {
       pile = world.works.stock.heaps[id]
       is_ready = pile.weight() > 0 and not world.yard.is_growing(id)
-      hand.press(yard.place_of(id), edit world)
-      hand.move_to(yard.place_of(0), edit world)
+      hand.press(places.of_heap(id), edit world)
+      hand.move_to(places.of_heap(0), edit world)
       expect (hand.release(edit world) is some(:tried_tip(:makes(_)))) == is_ready
       if is_ready { (total, world) = (total.plus(pile), reloaded(world)) }
     }

@@ -3,9 +3,9 @@
 import shading { Vec2, sqrt, vec2 }
 import ./draw/view { View }
 import ./panels/wording
+import ./places
 import ./rules/stock { HeapId, heap_count }
 import ./world { World }
-import ./yard
 
 // A miss is near if it's within this many plots of a heap's place, or else of its outline.
 const near_place: F32 = 0.85
@@ -13,7 +13,7 @@ const near_outline: F32 = 0.15
 
 // In plots. A heap is as tall as this too.
 pub fn radius_of(id: Int, world: World) -> F32 {
-  min(0.1 + 0.42 * world.yard.shown_tonnes[id].cbrt(), 0.95)
+  min(0.1 + 0.42 * world.yard.scenery.shown_tonnes[id].cbrt(), 0.95)
 }
 
 // The distance to the outline of a heap whose radius is 1, with y running up from its foot.
@@ -27,7 +27,7 @@ pub fn to_cone(at: Vec2) -> F32 {
 pub data Label { words: Text, top_left: Vec2, size: Vec2 }
 
 pub fn label_of(id: HeapId, world: World, view: View) -> Label {
-  (window, spacing) = (view.camera.size * view.scale, yard.heap_spacing * view.scale)
+  (window, spacing) = (view.camera.size * view.scale, places.heap_spacing * view.scale)
   height = min((max(window.x, window.y) / 100).clamp(9, 13), spacing * 0.39)
   words = wording.purity(world.works.stock.heaps[id])
   size = vec2(F32(words.size) * 0.6, 1) * height
@@ -35,7 +35,7 @@ pub fn label_of(id: HeapId, world: World, view: View) -> Label {
   // Where the heaps are close side by side, every other label drops to a second row.
   is_dropped = id % 2 == 0 and not view.is_turned and spacing < height * 5
   below = view.scale * 0.4 + height * if is_dropped { 1.7 } else { 0.2 }
-  Label { words, top_left: view.pixel_of(yard.place_of(id)) + vec2(size.x / -2, below), size }
+  Label { words, top_left: view.pixel_of(places.of_heap(id)) + vec2(size.x / -2, below), size }
 }
 
 fn Label.covers(self, pixel: Vec2) -> Bool {
@@ -54,7 +54,7 @@ pub fn heap_at(at: Vec2, world: World, view: View) -> HeapId? {
     else standing.last_where(id => to_outline(id, at, world, view) <= 0)
     else standing
       .filter(
-        id => (yard.place_of(id) - at).length() < near_place
+        id => (places.of_heap(id) - at).length() < near_place
           or to_outline(id, at, world, view) < near_outline
       )
       .min_by(id => to_outline(id, at, world, view))
@@ -63,5 +63,5 @@ pub fn heap_at(at: Vec2, world: World, view: View) -> HeapId? {
 // In plots, and negative inside the heap.
 fn to_outline(id: HeapId, at: Vec2, world: World, view: View) -> F32 {
   radius = radius_of(id, world)
-  to_cone((view.to_scene(at) - view.to_scene(yard.place_of(id))) * vec2(1, -1) / radius) * radius
+  to_cone((view.to_scene(at) - view.to_scene(places.of_heap(id))) * vec2(1, -1) / radius) * radius
 }

@@ -29,7 +29,7 @@ test "the keyboard reaches every heap, whatever their sizes, the window and the 
 
 test "a near miss counts for the heap that it's nearest, and a wide one for none" {
   (world, upright) = (with_heaps([1, 9000]), View(vec2(390, 844)).zoomed(4, Vec2.zero()))
-  (small, great) = (upright.to_scene(yard.place_of(0)), upright.to_scene(yard.place_of(1)))
+  (small, great) = (upright.to_scene(places.of_heap(0)), upright.to_scene(places.of_heap(1)))
 
   // The second is just beside the great heap's peak, though it's nearer the small one's place.
   spots = [small + vec2(0.7, 0), great + vec2(0.2, -0.92), small + vec2(1, 0), great + vec2(1.5, 0)]
@@ -39,7 +39,7 @@ test "a near miss counts for the heap that it's nearest, and a wide one for none
 
 test "where two great heaps overlap, the pointer is on the one in front" {
   (world, view) = (with_heaps([9000, 9000]), View(vec2(1280, 720)))
-  at = view.to_land(view.to_scene(yard.place_of(1)) - vec2(0.9, 0))
+  at = view.to_land(view.to_scene(places.of_heap(1)) - vec2(0.9, 0))
   expect to_outline(0, at, world, view) < to_outline(1, at, world, view) < 0
   expect heap_at(at, world, view) == 1
 }

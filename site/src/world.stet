@@ -4,6 +4,7 @@ import shading { saturate }
 import ./boat { Boat }
 import ./crew { Crew, KeptCrew }
 import ./flock { Flock }
+import ./rakers { Raker }
 import ./rules/chores { Chore, chores }
 import ./rules/land { PlotId }
 import ./rules/minerals { Minerals }
@@ -11,7 +12,7 @@ import ./rules/plan
 import ./rules/stock { HeapId }
 import ./rules/weather
 import ./rules/works { Works }
-import ./yard { Grip, KeptYard, PromiseRefusal, Raker, Snapshot, TipOutcome, Yard }
+import ./yard { Grip, KeptYard, PromiseRefusal, Snapshot, TipOutcome, Yard }
 import ./rules/walls { Walls }
 
 const tick_seconds = 1.0 / F64(weather.ticks_a_second)

@@ -1,47 +1,36 @@
 // The yard where raked salt is heaped up, tipped together, promised and sold. The heaps themselves
 // are in the Stock.
 import json { Json }
-import shading { Vec2, exp, mix, vec2 }
+import ./rakers { Raker }
 import ./rules/heap
 import ./rules/land { PlotId }
 import ./rules/minerals { Grams, Mineral, Minerals }
 import ./rules/orders { Order, Orders }
 import ./rules/stock { HeapId, Stock, heap_count }
+import ./scenery { Scenery }
 
-pub const toss_seconds: F32 = 1.5
 const kept_on_show = 4
 pub const most_promised = 4
-
-// In plots.
-pub const heap_spacing: F32 = 1.66
 
 // A rake can't lift a dusting of fewer grams than this.
 const least_raked = 1000
 
-// A plot's crust as it's seen flying to its heap. The Stock has moved it already.
-pub data Toss { from: PlotId, to: HeapId, crust: Minerals, age: F32 = 0 }
-
-pub const crew_size = 4
-
-// A salter goes by its number in the crew.
-pub type SalterId = Int where 0 <= it < crew_size
-pub type Raker = player | salter(SalterId)
-
-// `shown_tonnes` follows each heap's weight, so that a heap is seen to grow and shrink. `furrows`
-// says how fresh the marks of a rake are on each plot, from 1 down to 0. `by_age` has every place,
-// in the order that their last heaps were started. `growing` has the place of each heap that's
-// still being raked, which is kept for its raker until the stroke or job is over. A heap
-// that's `promised` is for the one open order that it suits. `starts` counts the heaps that have
-// been started in each place since the page opened.
 pub type Yard {
   pub readonly coins: Int = 0,
   pub readonly orders: Orders,
+
+  // Each of these heaps is for the one open order that it suits.
   pub readonly promised: List<HeapId> = [],
-  pub readonly tosses: List<Toss> = [],
-  pub readonly shown_tonnes: List<F32>,
-  pub readonly furrows: List<F32> = List.filled(land.plot_count, F32(0)),
+  pub readonly scenery: Scenery,
+
+  // Every place, in the order that their last heaps were started.
   by_age: List<HeapId>,
+
+  // The place of each heap that's still being raked, which is kept for its raker until the stroke
+  // or job is over.
   growing: Map<Raker, HeapId> = Map(),
+
+  // How many heaps have been started in each place since the page opened, for a Grip to go by.
   starts: [Int; heap_count] = [0; heap_count],
 }
   claim every id in 0..heap_count { @by_age.has(id) }
@@ -150,7 +139,7 @@ pub fn Yard.restored(kept: KeptYard, stock: Stock, today: Int) -> Yard {
     coins: kept.coins,
     orders: kept.orders_on(today),
     promised: kept.promised,
-    shown_tonnes: stock.heaps.map(tonnes),
+    scenery: Scenery(stock),
     by_age: kept.by_age,
   }
 }
@@ -161,10 +150,6 @@ pub spec fn Yard.agrees_with(self, kept: KeptYard, today: Int) -> Bool {
     and identical(@orders, kept.orders_on(today))
     and @promised == kept.promised
 }
-
-fn tonnes(minerals: Minerals) -> F32 { F32(minerals.weight()) / 1_000_000 }
-
-pub fn place_of(id: HeapId) -> Vec2 { vec2(3.6 + F32(id) * heap_spacing, -1.75) }
 
 pub fn Yard.is_growing(self, id: Int) -> Bool { @growing.any((_, place) => place == id) }
 
@@ -390,15 +375,7 @@ pub fn Yard.rake(edit self, raker: Raker, plot: PlotId, edit stock: Stock) {
   if crust.weight() < least_raked { return }
   id = @growing.get(raker) else @start_heap(raker, edit stock)
   stock.rake(plot, id)
-  @tosses.push(Toss { from: plot, to: id, crust })
-  @furrows[plot] = 1
+  @scenery.show_raking(plot, id, crust)
 }
 
-pub fn Yard.animate(edit self, stock: Stock, seconds: F32) {
-  for edit toss in @tosses { toss.age += seconds }
-  @tosses.retain(toss => toss.age < toss_seconds)
-  for edit furrow in @furrows { furrow = max(furrow - seconds / 40, 0) }
-  for id, pile in stock.heaps {
-    @shown_tonnes[id] = mix(tonnes(pile), @shown_tonnes[id], exp(seconds * -1.6))
-  }
-}
+pub fn Yard.animate(edit self, stock: Stock, seconds: F32) { @scenery.animate(stock, seconds) }

@@ -6,9 +6,9 @@ import ../boat
 import ../hand { Hand }
 import ../places
 import ../rules/minerals { Minerals }
+import ../scenery
 import ../sight { radius_of, to_cone }
 import ../world { World }
-import ../yard
 import ./hull { Hull }
 import ./ink { Ink, Painted }
 import ./palette
@@ -27,7 +27,7 @@ pub fn cones(world: World, view: View) -> List<Cone> {
   for id, pile in world.works.stock.heaps {
     if pile.weight() == 0 { continue }
     radius = radius_of(id, world)
-    all.push(Cone { at: view.to_scene(yard.place_of(id)), radius, color: color_of(pile) })
+    all.push(Cone { at: view.to_scene(places.of_heap(id)), radius, color: color_of(pile) })
   }
 
   all
@@ -38,7 +38,7 @@ pub fn cargo(world: World, hull: Hull, view: View) -> List<Cone> {
   List.filled_by(world.boat.cargo.size, number => {
     load = world.boat.cargo[number]
     progress = smoothstep(0, boat.loading_seconds, world.boat.clock - load.loaded)
-    below = view.to_scene(yard.place_of(load.from)).mix(hull.berth(number), progress)
+    below = view.to_scene(places.of_heap(load.from)).mix(hull.berth(number), progress)
     Cone {
       at: below - vec2(0, progress * (1 - progress) * 4),
       radius: 0.7 - progress * 0.42,
@@ -100,7 +100,7 @@ pub data Flag { at: Vec2, facing: F32 }
 // In a tall window another heap's label is just above each heap, so there a flag flies to the side.
 pub fn flags(world: World, view: View) -> List<Flag> {
   world.yard.promised.map(id => {
-    foot = view.to_scene(yard.place_of(id))
+    foot = view.to_scene(places.of_heap(id))
     if view.is_turned { return Flag { at: foot + vec2(-0.7, 0.2), facing: -1 } }
     Flag { at: foot - vec2(0, radius_of(id, world) * 0.3), facing: 1 }
   })
@@ -127,10 +127,10 @@ const grains_in_a_toss = 16
 
 pub fn grains(world: World, view: View) -> List<Grain> {
   var all = List<Grain>()
-  for toss in world.yard.tosses {
-    to = view.to_scene(yard.place_of(toss.to)) - vec2(0, 0.3)
+  for toss in world.yard.scenery.tosses {
+    to = view.to_scene(places.of_heap(toss.to)) - vec2(0, 0.3)
     for k in 0..grains_in_a_toss {
-      progress = toss.age / yard.toss_seconds * 1.5 - F32(k) / grains_in_a_toss * 0.5
+      progress = toss.age / scenery.toss_seconds * 1.5 - F32(k) / grains_in_a_toss * 0.5
       if not 0 < progress < 1 { continue }
       scatter = vec2(random(toss.from * 99 + k), random(toss.from * 99 + k + 50)) - 0.5
       from = view.to_scene(places.of_plot(toss.from) + scatter * 0.9)

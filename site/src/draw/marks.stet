@@ -4,7 +4,6 @@ import ../hand { Hand }
 import ../places
 import ../rules/land { Edge }
 import ../world { World }
-import ../yard
 import ./ink { Ink, Painted }
 import ./shapes { to_line }
 import ./stage { Stage }
@@ -33,7 +32,7 @@ pub fn of_hand(hand: Hand, world: World, view: View) -> List<Mark> {
   }
 
   if hand.foresee_tip(world) is some(:makes(_)) and hand.heap_under(world) is some(id) {
-    marks.push(ring(yard.place_of(id), 1.05, chosen, view))
+    marks.push(ring(places.of_heap(id), 1.05, chosen, view))
   }
 
   if hand.tool == :rake { marks.push(ring(at, 0.4, chosen, view)) }

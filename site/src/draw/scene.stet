@@ -24,7 +24,7 @@ pub fn draw(canvas: HTMLCanvasElement, world: World, hand: Hand, view: View) {
   frame = Frame.new(canvas)
   stage = Stage(world, view, frame.height)
   hull = Hull(world.boat, stage)
-  tiles = Tiles(world.works, world.yard.furrows)
+  tiles = Tiles(world.works, world.yard.scenery.furrows)
   cones =
     heaps.cones(world, view) + heaps.cargo(world, hull, view) + heaps.in_hand(hand, world, view)
   frame.render_to_screen(black, (edit pass) => {

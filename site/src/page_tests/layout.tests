@@ -12,7 +12,6 @@ import ../testing/player { Player }
 import ../testing/saves { add_to }
 import ../testing/worlds { put_heap, with_bare_yard }
 import ../world { World }
-import ../yard
 
 with test_tabs
 
@@ -70,7 +69,7 @@ test "in any window, the bars hide none of the works, and their buttons are whol
     // A gate may stand on any edge, and the greatest heap reaches nearly a plot from its place.
     reaches = land.edges.map(edge => (places.of_edge(edge), F32(0.5)))
       + land.corners.map(corner => (places.of_corner(corner), F32(0.25)))
-      + List.filled_by(heap_count, id => (yard.place_of(id), F32(0.95)))
+      + List.filled_by(heap_count, id => (places.of_heap(id), F32(0.95)))
     (top, bottom) =
       (player.tab.bounding_box(css(".almanac")), player.tab.bounding_box(css(".toolbar")))
     for (at, reach) in reaches {
@@ -120,7 +119,7 @@ test "in any window, a heap's card names its order clear of the heap and the top
   for (width, height) in windows {
     player.resize(width, height)
     for id in [0, 9] {
-      at = yard.place_of(id) - 0.5
+      at = places.of_heap(id) - 0.5
       player.point_at(at.x, at.y)
       expect player.tab.is_visible(
         "It's 42.50% bitter salts and suits the order for bitter salts. Promised."
@@ -140,7 +139,7 @@ test "in any window, the card of a tip names its order clear of the heap and the
     player.resize(width, height)
     player.hold_heap(5, 4)
     for id in [1, 4, 8] {
-      at = yard.place_of(id) - 0.5
+      at = places.of_heap(id) - 0.5
       player.point_at(at.x, at.y)
       expect player.tab.is_visible(
         "Together they make 8,000 kg, 57.50% pure. Spoil, worth 0 coins. It's 42.50% bitter salts and suits the order for bitter salts."
@@ -196,7 +195,7 @@ test "in a phone's window, no message hides a tip's card, and the bars hide no g
     if is_by_finger { player.tab.finger_up() } else { player.tab.pointer_up() }
     player.tab.hover("Pause")
     wait(9s)
-    for at in gates.map(places.of_edge) + List.filled_by(heap_count, id => yard.place_of(id)) {
+    for at in gates.map(places.of_edge) + List.filled_by(heap_count, id => places.of_heap(id)) {
       expect (width, at, player.is_under(css(bars), at.x, at.y)) == (width, at, false)
     }
 
@@ -220,14 +219,14 @@ test "in any window, three long messages, any card and every button are whole an
   var player = with_three_messages(has_touch: each(true, false))
 
   // A pointer that's down can go under the messages. It carries a heap, or starts on bare ground.
-  start = each(yard.place_of(5), vec2(10, -3.2))
+  start = each(places.of_heap(5), vec2(10, -3.2))
   player.point_at(start.x, start.y)
   player.tab.pointer_down()
 
   // The messages would fade before all the windows had been tried, so each run has half.
   for (width, height) in windows.chunks(10).list()[each(0, 1)] {
     player.resize(width, height)
-    for at in [yard.place_of(0), yard.place_of(2), vec2(0.5, 10.5), vec2(18.5, 1.5)] {
+    for at in [places.of_heap(0), places.of_heap(2), vec2(0.5, 10.5), vec2(18.5, 1.5)] {
       player.point_at(at.x, at.y)
       wait(25ms)
       expect player.tab.count(css(".inspector, .toast")) == 4
@@ -360,7 +359,7 @@ test "in any window, a full yard's labels stand apart, each by its own heap" {
       expect (width, height, are_apart(boxes)) == (width, height, true)
       for id, box in boxes {
         top = player.view.land_under(vec2(F32(box.x + box.width / 2.0), F32(box.y)))
-        expect (top.x - yard.place_of(id).x).abs() < 0.6 and top.y < 0
+        expect (top.x - places.of_heap(id).x).abs() < 0.6 and top.y < 0
       }
     }
   }

@@ -1,13 +1,13 @@
 // What the mouse and fingers are taken to be on.
 import shading { vec2 }
 import test_tabs { css, wait }
+import ../places
 import ../rules/land
 import ../rules/minerals { Minerals }
 import ../saved
 import ../testing/player { Player }
 import ../testing/worlds { Change, drag, put_heap, with_bare_yard }
 import ../world { World }
-import ../yard
 
 with test_tabs
 
@@ -21,7 +21,7 @@ test "a finger that slides from the peak of a large heap down its side is on tha
   player.zoom_in_on(2, "84.37%")
 
   // Zoomed in, this heap is 96 pixels tall.
-  foot = player.view.pixel_of(yard.place_of(2)).to_f64()
+  foot = player.view.pixel_of(places.of_heap(2)).to_f64()
   (x, peak) = (foot.x, foot.y - 91.0)
   player.look()
   expect [peak, peak - 10.0].map(y => player.tab.color_at(css("canvas"), x, y).b > 130)
@@ -75,7 +75,7 @@ test "in any window and at any zoom, the card is that of the label or the heap t
     bars = player.tab.bounding_boxes(css(".almanac, .toolbar"))
     var tried = 0
     for id, (_, radius) in mixed_heaps {
-      (foot, box) = (player.view.pixel_of(yard.place_of(id)).to_f64(), labels[id])
+      (foot, box) = (player.view.pixel_of(places.of_heap(id)).to_f64(), labels[id])
       size = radius * F64(player.view.scale)
       on_heap = [(0.0, -0.9), (-0.7, -0.1), (0.7, -0.1), (0.0, 0.35)].map(
         ((x, y)) => (foot.x + x * size, foot.y + y * size)
@@ -100,7 +100,7 @@ test "in any window and at any zoom, the card is that of the label or the heap t
 test "a click that trembles from the edge of one heap onto the next is a click on the first" {
   set_time_limit(15m)
   player = Player.paused(World(1))
-  edge = player.view.pixel_of(yard.place_of(1) + vec2(0.81, 0)).to_f64()
+  edge = player.view.pixel_of(places.of_heap(1) + vec2(0.81, 0)).to_f64()
   for (side, grade) in [(-1.0, "Gray salt"), (1.0, "Flower of salt")] {
     player.tab.point_at(css("canvas"), edge.x + side, edge.y)
     expect player.tab.texts(css(".inspector h2")) == [grade]

@@ -2,11 +2,11 @@
 import shading { vec2 }
 import test_tabs { BrowserTab, TestColor, css, open_blank_tab, wait }
 import ../draw/view { Bars, View }
+import ../places
 import ../rules/minerals { Minerals }
 import ../rules/stock { HeapId }
 import ../saved
 import ../world { World }
-import ../yard
 import ./saves { works_key }
 
 // A test's GPU is slow, so the page gets few frames, and only draws when the player looks.
@@ -98,10 +98,10 @@ pub fn Player.click(self, x: F32, y: F32) {
   @tab.pointer_up()
 }
 
-pub fn Player.click_heap(self, id: HeapId) { @click(yard.place_of(id).x, yard.place_of(id).y) }
+pub fn Player.click_heap(self, id: HeapId) { @click(places.of_heap(id).x, places.of_heap(id).y) }
 
 pub fn Player.point_at_heap(self, id: HeapId) {
-  @point_at(yard.place_of(id).x, yard.place_of(id).y)
+  @point_at(places.of_heap(id).x, places.of_heap(id).y)
 }
 
 // Drags one heap over another, and keeps the button down.
@@ -153,8 +153,8 @@ pub fn Player.slide_to(self, x: F32, y: F32, finger: Int = 1) {
 
 // Slides a finger from one heap over another, and keeps it there.
 pub fn Player.hold_heap_by_finger(self, from: HeapId, over: HeapId) {
-  @touch(yard.place_of(from).x, yard.place_of(from).y)
-  @slide_to(yard.place_of(over).x, yard.place_of(over).y)
+  @touch(places.of_heap(from).x, places.of_heap(from).y)
+  @slide_to(places.of_heap(over).x, places.of_heap(over).y)
 }
 
 pub fn Player.tip_by_finger(self, from: HeapId, onto: HeapId) {
@@ -192,7 +192,7 @@ pub fn Player.spread_fingers(self, x: F32, y: F32) {
 
 // Zooms all the way in on a heap, and finds the new view by where that heap's label has gone.
 pub fn Player.zoom_in_on(edit self, id: HeapId, label: Str) {
-  place = yard.place_of(id)
+  place = places.of_heap(id)
   @spread_fingers(place.x, place.y)
   box = @tab.bounding_box(css(".heap-label", text: label))
   top = vec2(F32(box.x + box.width / 2.0), F32(box.y - box.height * 0.2))
