@@ -1,5 +1,5 @@
 // The yard where raked salt is heaped up, tipped together, promised and sold. The heaps themselves
-// are in the Stock.
+// are in the Stock. The claims here are in the words of yard/snapshot.stet.
 import json { Json }
 import ./rakers { Raker }
 import ./rules/heap
@@ -8,6 +8,8 @@ import ./rules/minerals { Grams, Mineral, Minerals }
 import ./rules/orders { Order, Orders }
 import ./rules/stock { HeapId, Stock, heap_count }
 import ./scenery { Scenery }
+
+part yard/kept, yard/proofs, yard/snapshot
 
 const kept_on_show = 4
 pub const most_promised = 4
@@ -46,123 +48,38 @@ fn are_distinct(ids: [HeapId]) -> Bool {
   every id in 0..heap_count { ids.count(it => it == id) <= 1 }
 }
 
-pub fn Yard.place_kept_for(self, raker: Raker) -> HeapId? { @growing.get(raker) }
-
-// The yard and its heaps at one moment, for claims to compare with another.
-pub spec data Snapshot { yard: Yard, stock: Stock }
-
-pub spec fn Yard.with_stock(self, stock: Stock) -> Snapshot { Snapshot { yard: self, stock } }
-
-// The heap of the stroke or job that a raker has under way, if that has raked anything yet.
-pub spec fn Snapshot.heap_of(self, raker: Raker) -> Minerals? {
-  if @yard.place_kept_for(raker) is some(id) { @stock.heaps[id] } else { none }
-}
-
-pub spec fn Snapshot.raked_by(self, raker: Raker, mineral: Mineral) -> Int {
-  if @heap_of(raker) is some(pile) { pile.grams(mineral) } else { 0 }
-}
-
-pub spec fn Snapshot.in_crusts(self, mineral: Mineral) -> Int { @stock.in_crusts(mineral) }
-
-spec fn Snapshot.has_room(self) -> Bool {
-  any id in 0..heap_count { @stock.heaps[id].weight() == 0 and @yard.is_free(id) }
-}
-
-// Whether each promised heap has an open order whose share it reaches.
-pub spec fn Snapshot.can_keep_promises(self) -> Bool {
-  every id in @yard.promised { @yard.orders.suited_by(@stock.heaps[id]) is not none }
-}
-
-// Whether the orders, the promises and the promised heaps are all just as they were.
-pub spec fn Snapshot.has_left_promises(self, before: Snapshot) -> Bool {
-  identical(@yard.orders, before.yard.orders)
-    and @yard.promised == before.yard.promised
-    and every id in before.yard.promised { @stock.heaps[id] == before.stock.heaps[id] }
-}
-
-pub spec fn Snapshot.has_spared(self, raker: Raker, before: Snapshot) -> Bool {
-  @yard.place_kept_for(raker) == before.yard.place_kept_for(raker)
-    and @heap_of(raker) == before.heap_of(raker)
-}
-
-pub spec fn Snapshot.has_spared_all_but(self, raker: Raker, before: Snapshot) -> Bool {
-  every other: Raker { other == raker or @has_spared(other, before) }
-}
-
-// Whether all the crust that has left the ground is on this raker's one heap, and nothing else is.
-pub spec fn Snapshot.is_raking_by(self, raker: Raker, before: Snapshot) -> Bool {
-  @has_spared_all_but(raker, before)
-    and @has_left_promises(before)
-    and (before.heap_of(raker) is none
-      or @yard.place_kept_for(raker) == before.yard.place_kept_for(raker))
-    and every mineral: Mineral {
-      @raked_by(raker, mineral) - before.raked_by(raker, mineral)
-        == before.in_crusts(mineral) - @in_crusts(mineral)
-    }
-}
-
 pub fn Yard.new(stock: Stock) -> Yard {
-  Yard.restored(
-    KeptYard { coins: 0, by_age: List.filled_by(heap_count, id => HeapId(id)) },
-    stock,
-    0,
-  )
-}
-
-// What a reload keeps. Nobody is raking after one, so every heap comes back finished.
-pub data KeptYard is Json {
-  coins: Int,
-  by_age: List<HeapId>,
-  orders: Orders? = none,
-  promised: List<HeapId> = [],
-}
-  where coins >= 0
-    and by_age.size == heap_count
-    and (every id in 0..heap_count { by_age.has(id) })
-    and promised.size <= most_promised
-    and are_distinct(promised)
-
-// A save from before there were orders has none, and its first three open on the day it's at.
-fn KeptYard.orders_on(self, today: Int) -> Orders { @orders else Orders(today) }
-
-pub fn KeptYard.is_sound(self, stock: Stock, today: Int) -> Bool {
-  (@orders is none or @orders_on(today).are_sound(today, stock.shipped))
-    and @promised.all(id => @orders_on(today).suited_by(stock.heaps[id]) is not none)
-}
-
-pub fn Yard.kept(self) -> KeptYard {
-  KeptYard { coins: @coins, by_age: @by_age, orders: @orders, promised: @promised }
-}
-
-pub fn Yard.restored(kept: KeptYard, stock: Stock, today: Int) -> Yard {
   Yard {
-    coins: kept.coins,
-    orders: kept.orders_on(today),
-    promised: kept.promised,
+    orders: Orders(0),
     scenery: Scenery(stock),
-    by_age: kept.by_age,
+    by_age: List.filled_by(heap_count, id => HeapId(id)),
   }
 }
 
-pub spec fn Yard.agrees_with(self, kept: KeptYard, today: Int) -> Bool {
-  @coins == kept.coins
-    and @by_age == kept.by_age
-    and identical(@orders, kept.orders_on(today))
-    and @promised == kept.promised
-}
+pub fn Yard.place_kept_for(self, raker: Raker) -> HeapId? { @growing.get(raker) }
 
 pub fn Yard.is_growing(self, id: Int) -> Bool { @growing.any((_, place) => place == id) }
 
 pub fn Yard.is_promised(self, id: HeapId) -> Bool { @promised.has(id) }
 
-pub fn Yard.promised_to(self, order: Order, stock: Stock) -> Grams {
-  @promised
-    .map(id => stock.heaps[id])
-    .filter(pile => order.terms.are_met_by(pile))
-    .sum(pile => pile.weight())
-}
-
 fn Yard.is_free(self, id: HeapId) -> Bool { not @is_growing(id) and not @is_promised(id) }
+
+pub fn Yard.animate(edit self, stock: Stock, seconds: F32) { @scenery.animate(stock, seconds) }
+
+// ## Raking
+
+// Rakes a plot into a raker's heap. That's only started once there's something to put on it.
+pub fn Yard.rake(edit self, raker: Raker, plot: PlotId, edit stock: Stock) {
+  claim @with_stock(stock).is_raking_by(raker, old @with_stock(stock))
+  claim stock.plots[plot].crust.weight() < least_raked
+  claim if (old @with_stock(stock)).has_room() { stock.shipped == old stock.shipped }
+
+  crust = stock.plots[plot].crust
+  if crust.weight() < least_raked { return }
+  id = @growing.get(raker) else @start_heap(raker, edit stock)
+  stock.rake(plot, id)
+  @scenery.show_raking(plot, id, crust)
+}
 
 // The oldest place whose heap is neither promised nor still being raked.
 fn Yard.oldest_free_place(self) -> HeapId? {
@@ -170,18 +87,6 @@ fn Yard.oldest_free_place(self) -> HeapId? {
 
   proof a_place_is_free(self)
   @by_age.first_where(it => @is_free(it))
-}
-
-// Four promises and five rakers can't take up ten places.
-proof fn a_place_is_free(yard: Yard) {
-  claim any id in 0..heap_count { yard.is_free(id) }
-
-  rakers = [Raker.player, :salter(0), :salter(1), :salter(2), :salter(3)]
-  taken =
-    yard.promised.map(id => Int(id)) + rakers.map(raker => Int(yard.place_kept_for(raker) else 0))
-  if every id in 0..heap_count { taken.has(id) } {
-    pigeonhole(range_list(0, heap_count), id => id, taken)
-  }
 }
 
 // Empty places are used in turn. A full yard sells its oldest finished heap that isn't promised.
@@ -214,6 +119,8 @@ pub fn Yard.finish_heap(edit self, raker: Raker, stock: Stock) -> Minerals? {
   stock.heaps[try @growing.swap_remove(raker)]
 }
 
+// ## Promising
+
 pub type PromiseRefusal = unfinished | unsuited(Minerals) | too_many
 
 // Promises a heap to the order that it suits, or takes it back if it's promised already.
@@ -241,6 +148,15 @@ pub fn Yard.toggle_promise(edit self, id: HeapId, stock: Stock) -> PromiseRefusa
   @promised.push(id)
   none
 }
+
+pub fn Yard.promised_to(self, order: Order, stock: Stock) -> Grams {
+  @promised
+    .map(id => stock.heaps[id])
+    .filter(pile => order.terms.are_met_by(pile))
+    .sum(pile => pile.weight())
+}
+
+// ## Tipping
 
 // A heap that the player has taken hold of. It may be sold meanwhile, and its place used again, so
 // this says which of that place's heaps it is.
@@ -293,6 +209,8 @@ pub fn Yard.tip(self, held: Grip, onto: HeapId, edit stock: Stock) -> TipOutcome
   outcome
 }
 
+// ## Selling
+
 // The oldest promised heap. Failing that it's the oldest finished heap, unless that's one of the
 // few that are kept on show.
 pub fn Yard.next_for_sale(self, stock: Stock) -> HeapId? {
@@ -336,26 +254,6 @@ pub fn Yard.load(edit self, id: HeapId, today: Int, edit stock: Stock) {
   }
 }
 
-// Whether just this heap has gone, for its price and any reward, and counted only if it was
-// promised. Any other promise stands, so long as an open order will take its heap.
-pub spec fn Snapshot.has_loaded(self, id: HeapId, today: Int, before: Snapshot) -> Bool {
-  (pile, now, was) = (before.stock.heaps[id], @yard, before.yard)
-  @stock.heaps[id] == Minerals {}
-    and now.coins == was.coins + heap.price(pile) + now.orders.rewards() - was.orders.rewards()
-    and (if was.is_promised(id) {
-      now.orders.have_counted(pile, today, was.orders)
-    } else {
-      identical(now.orders, was.orders)
-    })
-    and every other: HeapId {
-      (other == id or @stock.heaps[other] == before.stock.heaps[other])
-        and now.is_promised(other)
-          == (other != id
-            and was.is_promised(other)
-            and now.orders.suited_by(@stock.heaps[other]) is not none)
-    }
-}
-
 fn Yard.sell(edit self, id: HeapId, edit stock: Stock) {
   proved require @is_free(id)
   claim @with_stock(stock).has_left_promises(old @with_stock(stock))
@@ -364,18 +262,3 @@ fn Yard.sell(edit self, id: HeapId, edit stock: Stock) {
 
   @coins += heap.price(stock.ship(id))
 }
-
-// Rakes a plot into a raker's heap. That's only started once there's something to put on it.
-pub fn Yard.rake(edit self, raker: Raker, plot: PlotId, edit stock: Stock) {
-  claim @with_stock(stock).is_raking_by(raker, old @with_stock(stock))
-  claim stock.plots[plot].crust.weight() < least_raked
-  claim if (old @with_stock(stock)).has_room() { stock.shipped == old stock.shipped }
-
-  crust = stock.plots[plot].crust
-  if crust.weight() < least_raked { return }
-  id = @growing.get(raker) else @start_heap(raker, edit stock)
-  stock.rake(plot, id)
-  @scenery.show_raking(plot, id, crust)
-}
-
-pub fn Yard.animate(edit self, stock: Stock, seconds: F32) { @scenery.animate(stock, seconds) }
