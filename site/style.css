@@ -10,7 +10,8 @@ html, body { height: 100%; overflow: hidden; background: #1274c4; }
 canvas { position: fixed; inset: 0; width: 100%; height: 100%; touch-action: none; }
 canvas:focus-visible { outline: 2px solid white; outline-offset: -2px; }
 
-/* The card and the messages stay in the room between the bars, which the page measures. */
+/* The card and the messages stay in the room between the bars, which the page measures. It also
+   sets --near-left and each --card-… here, from panels/card_size.stet. */
 main {
   --room-top: calc(var(--top-bar) + 0.25rem);
   --room-bottom: calc(var(--bottom-bar) + 0.25rem);
@@ -74,7 +75,7 @@ main {
 
 .toolbar .crew { align-self: stretch; align-content: center; padding: 0 0.6rem; }
 
-.inspector { position: fixed; left: 0.6rem; bottom: var(--room-bottom); width: 12rem; padding: 0.6rem; pointer-events: none; font-size: 0.8rem; }
+.inspector { position: fixed; left: var(--card-margin); bottom: var(--room-bottom); width: var(--card-width); padding: 0.6rem; pointer-events: none; font-size: 0.8rem; }
 .inspector h2 { margin: 0; font-size: 1.05rem; }
 .inspector p { margin: 0; color: var(--muted-foreground); }
 .inspector .verdict { margin-top: 0.5rem; color: inherit; font-weight: 600; }
@@ -149,46 +150,12 @@ dialog.help, dialog.ledger, dialog.orders { width: 38rem; }
 @keyframes flutter { to { transform: translate(3rem, calc(100vh + 4rem)) rotate3d(1, 2, 1, 1440deg); } }
 @media (prefers-reduced-motion) { .confetti { display: none; } }
 
-/* Messages leave room for the tallest card. Older ones that don't fit are scrolled to. */
-.toasts {
-  --toasts-inset: auto 0.6rem var(--room-bottom) auto;
-  max-height: var(--messages-height) !important; /* The widget sets its own on the element. */
-  overflow: hidden auto;
-  scrollbar-width: none;
-}
-
 @media (pointer: coarse) {
   .almanac .orders-button { min-height: 44px; }
 }
 
 @media (min-width: 62rem) {
   .glance { display: grid; }
-}
-
-@media (orientation: landscape) {
-  .inspector.near-left { inset: var(--room-top) 0.6rem auto auto; }
-  .toasts { --messages-height: calc(var(--room-height) - 15.5rem); max-width: calc(100vw - 13.8rem); }
-}
-
-/* A low window has no room for messages under the card, so they stand between it and the pointer. */
-@media (orientation: landscape) and (max-height: 44rem) {
-  .toasts { --messages-height: var(--room-height); }
-  main:has(.inspector.near-left) .toasts { --toasts-inset: auto 13.2rem var(--room-bottom) auto; max-width: calc(100vw - 13.2rem - 235px); }
-}
-
-/* If it's narrow as well, they pass above or below the pointer. Several may still reach it, so they
-   let a mouse through, or the card would go and they'd jump back. */
-@media (orientation: landscape) and (max-height: 44rem) and (max-width: 48rem) {
-  main:has(.inspector.near-left) .toasts { --toasts-inset: auto auto var(--room-bottom) 0.6rem; max-width: calc(100vw - 13.8rem); }
-  main:has(.inspector.near-left.in-lower-half) .toasts { --toasts-inset: var(--room-top) auto auto 0.6rem; }
-  @media (hover: hover) {
-    main:has(.inspector.near-left) :is(.toasts, .toast) { pointer-events: none; }
-  }
-}
-
-/* A dialog's buttons are in the lower half of the window, so messages keep to the upper. */
-@media (orientation: portrait), (max-height: 44rem) {
-  main:has(dialog) .toasts { --toasts-inset: var(--room-top) 0.6rem auto auto; --messages-height: calc(50dvh - var(--room-top)); }
 }
 
 /* On a phone held sideways, the top bar is slim, so that every heap can be clicked. */
@@ -204,24 +171,6 @@ dialog.help, dialog.ledger, dialog.orders { width: 38rem; }
   .forecast svg { width: 1.1rem; height: 1.1rem; }
   .forecast small { font-size: 0.65rem; line-height: 1.2; }
   .inspector { padding-block: 0.4rem; line-height: 1.25; }
-}
-
-/* A message that names an order takes three lines, which on a phone must fit in the room of two. */
-@media (max-width: 42rem), (max-height: 30rem), (pointer: coarse) and (max-height: 48rem) {
-  .toast { padding-block: 0.25rem; font-size: 0.8rem; line-height: 1.2; }
-}
-
-/* In a tall window the sea is at the top, so the card goes there. */
-@media (orientation: portrait) {
-  .inspector p:not(.verdict, .suits, .outcome) { display: none; }
-  .inspector .verdict { position: absolute; inset: 0.3rem 0.6rem auto auto; }
-  .inspector { inset: calc(var(--room-top) + var(--drop)) 0.6rem auto; width: auto; display: grid; grid-template-columns: repeat(3, 1fr); column-gap: 0.7rem; }
-  .inspector.near-top { inset: auto 0.6rem var(--room-bottom); }
-  .inspector > :not(.gauge) { grid-column: span 3; }
-  .inspector h2 { justify-self: start; }
-  .gauge > * { grid-column: span 2; }
-  .invitation { rotate: -90deg; }
-  .toasts { --toasts-inset: var(--room-top) 0.6rem auto auto; --messages-height: calc(var(--room-height) - 9rem); }
 }
 
 @media (max-width: 760px) {
@@ -252,8 +201,86 @@ dialog.help, dialog.ledger, dialog.orders { width: 38rem; }
   .forecast li { padding-inline: 0.6vw; }
 }
 
+/* ## Where the card stands. It goes to the far side when the pointer is near. */
+
+@media (orientation: landscape) {
+  .inspector.near-left { inset: var(--room-top) var(--card-margin) auto auto; }
+}
+
+/* In a tall window the sea is at the top, so the card goes there. */
+@media (orientation: portrait) {
+  .inspector p:not(.verdict, .suits, .outcome) { display: none; }
+  .inspector .verdict { position: absolute; inset: 0.3rem 0.6rem auto auto; }
+  .inspector { inset: calc(var(--room-top) + var(--drop)) 0.6rem auto; width: auto; display: grid; grid-template-columns: repeat(3, 1fr); column-gap: 0.7rem; }
+  .inspector.near-top { inset: auto 0.6rem var(--room-bottom); }
+  .inspector > :not(.gauge) { grid-column: span 3; }
+  .inspector h2 { justify-self: start; }
+  .gauge > * { grid-column: span 2; }
+  .invitation { rotate: -90deg; }
+}
+
 /* On the narrowest phones, a great heap's price would run into its grade. */
 @media (max-width: 22rem) {
   .inspector h2 { font-size: 0.85rem; }
   .inspector .verdict { font-size: 0.7rem; }
+}
+
+/* ## Where the messages stand. They keep clear of the card, and of a dialog's buttons, which are in
+   the lower half of the window. Older ones that don't fit are scrolled to.
+
+   A window is upright, roomy or low, and only one rule of each kind below applies at a time. Two
+   sizes there follow from the card's, though a media query can't be given a variable:
+   - A height of 44rem leaves about 20rem for messages, after the bars and the tallest card.
+   - A width of 48rem leaves about 20rem for them, between --near-left and --card-column. */
+
+.toasts {
+  --card-column: calc(var(--card-width) + 2 * var(--card-margin));
+  --top-left: var(--room-top) auto auto 0.6rem;
+  --top-right: var(--room-top) 0.6rem auto auto;
+  --bottom-left: auto auto var(--room-bottom) 0.6rem;
+  --bottom-right: auto 0.6rem var(--room-bottom) auto;
+  --above-dialog-buttons: calc(50dvh - var(--room-top));
+  --beside-card: calc(100vw - var(--card-column) - 0.6rem);
+  max-height: var(--messages-height) !important; /* The widget sets its own on the element. */
+  overflow: hidden auto;
+  scrollbar-width: none;
+}
+
+/* Upright, they're at the top, and leave room below for the card. */
+@media (orientation: portrait) {
+  .toasts { --toasts-inset: var(--top-right); }
+  main:has(dialog) .toasts { --messages-height: var(--above-dialog-buttons); }
+  main:not(:has(dialog)) .toasts { --messages-height: calc(var(--room-height) - var(--card-tallest-across) - 1rem); }
+}
+
+/* A roomy window has them beside the card when that's on the left, and under it on the right. */
+@media (orientation: landscape) and (height > 44rem) {
+  .toasts { --toasts-inset: var(--bottom-right); --messages-height: calc(var(--room-height) - var(--card-tallest-at-side) - 1.75rem); max-width: var(--beside-card); }
+}
+
+/* A low one has no room for them under the card, so they move when it goes to the right. */
+@media (orientation: landscape) and (height <= 44rem) {
+  main:has(dialog) .toasts { --toasts-inset: var(--top-right); --messages-height: var(--above-dialog-buttons); max-width: var(--beside-card); }
+  main:not(:has(dialog, .near-left)) .toasts { --toasts-inset: var(--bottom-right); --messages-height: var(--room-height); max-width: var(--beside-card); }
+
+  /* They stand between the card and the pointer, 5px from the farthest that it can be. */
+  @media (width > 48rem) {
+    main:has(.near-left) .toasts { --toasts-inset: auto var(--card-column) var(--room-bottom) auto; --messages-height: var(--room-height); max-width: calc(100vw - var(--card-column) - var(--near-left) - 5px); }
+  }
+
+  /* If that's too narrow, they pass above or below the pointer. Several may still reach it, so they
+     let a mouse through, or the card would go and they'd jump back. */
+  @media (width <= 48rem) {
+    main:has(.near-left) .toasts { --messages-height: var(--room-height); max-width: var(--beside-card); }
+    main:has(.near-left.in-lower-half) .toasts { --toasts-inset: var(--top-left); }
+    main:has(.near-left:not(.in-lower-half)) .toasts { --toasts-inset: var(--bottom-left); }
+    @media (hover: hover) {
+      main:has(.near-left) :is(.toasts, .toast) { pointer-events: none; }
+    }
+  }
+}
+
+/* A message that names an order takes three lines, which on a phone must fit in the room of two. */
+@media (max-width: 42rem), (max-height: 30rem), (pointer: coarse) and (max-height: 48rem) {
+  .toast { padding-block: 0.25rem; font-size: 0.8rem; line-height: 1.2; }
 }

@@ -15,6 +15,7 @@ import ./hand { Hand }
 import ./keeper
 import ./news
 import ./panels/almanac { Almanac }
+import ./panels/card_size
 import ./panels/confetti { Confetti }
 import ./panels/help { Action, Help }
 import ./panels/inspector { Inspector }
@@ -137,6 +138,11 @@ view Page() {
     class="light"
     style.--top-bar="{camera.bars.top}px"
     style.--bottom-bar="{camera.bars.bottom}px"
+    style.--card-width="{card_size.width}rem"
+    style.--card-margin="{card_size.margin}rem"
+    style.--card-tallest-at-side="{card_size.tallest_at_side}rem"
+    style.--card-tallest-across="{card_size.tallest_across}rem"
+    style.--near-left="{card_size.near_left}px"
     on.keydown={
       if event.key == "Escape" { game.break_off(:escape) }
       if @keys.press(event, help.commands) is some(chosen) and not event.repeat { act(chosen) }

@@ -7,7 +7,10 @@ import shading { Camera2d, Vec2, sin, vec2 }
 const middle = vec2(9, 4.3)
 const extent = vec2(27, 15.4)
 
-// The picture leaves about this many pixels for the page's bars, above and below together.
+// The whole of `extent` is framed as if the bars took this many pixels, above and below together.
+// So the framing goes by the window alone, and taller bars just cover a little more of the sea and
+// the shore. The measured `Bars` are a limit on that framing, and count only where they'd otherwise
+// hide some of the works.
 const usual_bars: F32 = 130
 
 // The corners of the part that no bar may hide: the ponds, any gate and the greatest heaps.

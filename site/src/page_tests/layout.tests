@@ -2,6 +2,7 @@
 // window. A phone's window is tried both with a touch screen and without, since the styles differ.
 import shading { vec2 }
 import test_tabs { BoundingBox, css, wait }
+import ../panels/card_size
 import ../places
 import ../rules/land { south_from }
 import ../rules/minerals { Minerals }
@@ -80,6 +81,29 @@ test "in any window, the bars hide none of the works, and their buttons are whol
 }
 
 // ## The card
+
+// Whether the card fits a height in rem that card_size.stet gives, with less than a line to spare.
+fn Player.has_card_as_tall_as(self, rem: F64) -> Bool {
+  spare = F64(card_size.pixels(rem)) - @tab.bounding_box(css(".inspector")).height
+  0.0 <= spare < 16.0
+}
+
+// A touch screen has larger words. Each window is one in which that card is at its tallest.
+test "the card has the sizes that the rest of the layout is worked out from" {
+  set_time_limit(15m)
+  var player = Player.with_saved(at_its_most_crowded(), width: 1280, height: 720, has_touch: true)
+  player.point_at_heap(3)
+  expect player.tab.bounding_box(css(".inspector")).width == F64(card_size.pixels(card_size.width))
+  expect player.has_card_as_tall_as(card_size.tallest_at_side)
+
+  player.resize(360, 640)
+  player.point_at_heap(3)
+  expect player.has_card_as_tall_as(card_size.tallest_across)
+
+  player.resize(320, 568)
+  player.point_at(18.5, 1.5)
+  expect player.has_card_as_tall_as(card_size.tallest_across_for_pond)
+}
 
 test "in a phone's window, the card doesn't hide the sea gate that has just been clicked or tapped" {
   set_time_limit(15m)

@@ -11,17 +11,9 @@ import ../rules/stock { HeapId, Stock }
 import ../world { World }
 import ../yard { TipOutcome }
 import ./areas
+import ./card_size { near_left, near_top_for_heap, near_top_for_pond }
 import ./spots { Area }
 import ./wording
-
-// The card lies along the window's left or under its top bar, and goes to the far side when the
-// pointer is within this many pixels of that. There it covers more of the works, so it waits until
-// it has to.
-const near_left: F32 = 230
-const near_top: F32 = 117
-
-// A heap's card is taller, since it may name an order.
-const near_top_for_heap: F32 = 142
 
 // How far the card drops in a tall window, where messages come in its usual place. It goes on past
 // the sea gates, which are a quarter of the way down.
@@ -41,7 +33,12 @@ fn subject_of(hand: Hand, world: World) -> Subject? {
 pub view Inspector() {
   live subject = subject_of(game.hand, game.world)
   live pixel = camera.viewpoint.pixel_of(game.hand.at else Vec2.zero())
-  live top = if @subject is some(:heap(_) | :tip(_)) { near_top_for_heap } else { near_top }
+  live top = if @subject is some(:heap(_) | :tip(_)) {
+    near_top_for_heap
+  } else {
+    near_top_for_pond
+  }
+
   live drop = drop_for(areas.messages.area, camera.window, camera.bars.top)
 
   if @subject is some(subject) {
