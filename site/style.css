@@ -228,8 +228,8 @@ dialog.help, dialog.ledger, dialog.orders { width: 38rem; }
 /* ## Where the messages stand. They keep clear of the card, and of a dialog's buttons, which are in
    the lower half of the window. Older ones that don't fit are scrolled to.
 
-   A window is upright, roomy or low, and only one rule of each kind below applies at a time. Two
-   sizes there follow from the card's, though a media query can't be given a variable:
+   A window is upright, roomy or low, and no rule below overrides another. A media query can't read
+   a variable, so these two sizes have to be changed by hand if the card's size changes:
    - A height of 44rem leaves about 20rem for messages, after the bars and the tallest card.
    - A width of 48rem leaves about 20rem for them, between --near-left and --card-column. */
 

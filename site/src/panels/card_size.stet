@@ -1,6 +1,6 @@
 // The card's size, and the distances that follow from it. The page hands these to style.css, which
-// places the card and the messages by them. Only two of its media queries can't be given a size,
-// so if you change one, look under "Where the messages stand" there.
+// places the card and the messages by them. If you change a size, also see the two media queries
+// that are named there under "Where the messages stand".
 
 // In rem. In a wide window the card stands at one side, `margin` from the edge.
 pub const width = 12.0

@@ -33,19 +33,14 @@ fn subject_of(hand: Hand, world: World) -> Subject? {
 pub view Inspector() {
   live subject = subject_of(game.hand, game.world)
   live pixel = camera.viewpoint.pixel_of(game.hand.at else Vec2.zero())
-  live top = if @subject is some(:heap(_) | :tip(_)) {
-    near_top_for_heap
-  } else {
-    near_top_for_pond
-  }
-
+  live near_top = if @subject is some(:pond(_)) { near_top_for_pond } else { near_top_for_heap }
   live drop = drop_for(areas.messages.area, camera.window, camera.bars.top)
 
   if @subject is some(subject) {
     <aside
       class="panel inspector"
       class.near-left={@pixel.x < near_left}
-      class.near-top={@pixel.y < camera.bars.top + @drop + @top}
+      class.near-top={@pixel.y < camera.bars.top + @drop + @near_top}
       class.in-lower-half={@pixel.y > camera.window.y / 2}
       style.--drop="{@drop}px"
     >
